@@ -1,0 +1,15 @@
+# Notes
+
+## Open questions
+- **What is a chain?** The spec doesn't say. Here it's all the commands that are linked, directly or through others, by one reading what another wrote, and its cost is their sum. That's stricter than the longest path through them, and so logs results sooner. In return no two chains ever wait for each other, and the limit holds under either reading.
+- **What are the records and the operations?** Records are a fixed number of signed 64-bit integers, and a transaction is one command.
+- **Does the limit bound all of recovery?** No, just each chain. Recovery also reads the whole log, and there are no checkpoints, since the spec asks for none.
+
+## Rules that must always hold
+1. I get the same records back whichever form each transaction was logged in.
+2. I get the same records back on any number of threads.
+3. No chain that recovery reruns costs more than my limit.
+4. A command that's rerun sees exactly the values that it first read.
+5. A crash never loses a transaction that I've synced, and never leaves part of one.
+6. A transaction that's refused changes nothing.
+7. A damaged log is reported, and never passed off as my records.
