@@ -1,0 +1,157 @@
+// The operations that a transaction can run. Which records a command reads and writes, and what it
+// costs, follow from the command alone. So recovery can find the chains without running anything.
+
+import splitmix
+
+import ./spans { Span }
+
+pub type Denominator = Int where it >= 1
+
+pub type Command =
+  // Sets each record to the value, without reading it.
+  | fill(span: Span, value: Int)
+  | add(span: Span, amount: Int)
+  // Multiplies each record by a fraction, and rounds to the nearest integer, or the even one at a
+  // tie.
+  | scale(span: Span, numerator: Int, denominator: Denominator)
+  // Copies the records so that they start at `to`. The two places may overlap.
+  | duplicate(span: Span, to: Size)
+  // Puts the records in ascending order.
+  | sort(span: Span)
+  // Takes the amount from one record and adds it to another. A record may go below zero.
+  | transfer(from: Size, to: Size, amount: Int)
+  // Sets the record `to` to the records' total.
+  | sum(span: Span, to: Size)
+  // Sets the record `to` to a hash of the records, which is mixed `rounds` more times. The hash is
+  // SplitMix64, so it isn't for secrets.
+  | digest(span: Span, rounds: Size, to: Size)
+
+pub type Refusal = no_such_record | overflow
+
+pub Refusal is Shown {
+  fn text(self) -> Text {
+    match self {
+      :no_such_record => "the command names a record that the store doesn't have"
+      :overflow => "a result of the command doesn't fit in 64 bits"
+    }
+  }
+}
+
+// Whether a store of this size has every record that the command names.
+pub fn Command.fits(self, record_count: Size) -> Bool {
+  match self {
+    :fill(span, _) | :add(span, _) | :scale(span, _, _) | :sort(span) => span.end <= record_count
+    :duplicate(span, to) => span.end <= record_count and to + span.size() <= record_count
+    :transfer(from, to, _) => from < record_count and to < record_count
+    :sum(span, to) | :digest(span, _, to) => span.end <= record_count and to < record_count
+  }
+}
+
+// The records that the command's results depend on.
+internal fn Command.reads(self) -> [Span; 2] {
+  match self {
+    :fill(_, _) => [spans.empty, spans.empty]
+    :add(span, _) | :scale(span, _, _) | :duplicate(span, _) | :sort(span) => [span, spans.empty]
+    :sum(span, _) | :digest(span, _, _) => [span, spans.empty]
+    :transfer(from, to, _) => [Span.single(from), Span.single(to)]
+  }
+}
+
+// The records that the command sets, whether or not that changes them.
+internal fn Command.writes(self) -> [Span; 2] {
+  match self {
+    :fill(span, _) | :add(span, _) | :scale(span, _, _) | :sort(span) => [span, spans.empty]
+    :duplicate(span, to) => [Span(to, to + span.size()), spans.empty]
+    :sum(_, to) | :digest(_, _, to) => [Span.single(to), spans.empty]
+    :transfer(from, to, _) => [Span.single(from), Span.single(to)]
+  }
+}
+
+// The steps that running the command is counted as: one to start it, and one for each record that
+// it visits, round that it mixes or comparison that it may make.
+pub fn Command.cost(self) -> Int {
+  // If a command were free, a chain of any length could stay within the limit.
+  claim result >= 1
+
+  1 + match self {
+    :fill(span, _) | :add(span, _) | :scale(span, _, _) => span.size()
+    :duplicate(span, _) | :sum(span, _) => span.size()
+    :sort(span) => span.size() * u64(span.size()).bit_width()
+    :transfer(_, _, _) => 2
+    :digest(span, rounds, _) => span.size() + rounds
+  }
+}
+
+internal fn Command.run(self, edit records: [Int]) fails Refusal {
+  require @fits(records.size)
+
+  claim if fails { records == old records }
+
+  match self {
+    :fill(span, value) => records[span.start..span.end].fill(value)
+    :add(span, amount) => add(edit records[span.start..span.end], amount)
+    :scale(span, numerator, denominator) => {
+      scale(edit records[span.start..span.end], numerator, denominator)
+    }
+    :duplicate(span, to) => records.copy_items(span.start, to, span.size())
+    :sort(span) => records[span.start..span.end].sort()
+    :transfer(from, to, amount) => if from != to {
+      debited = records[from].checked_sub(amount) else fail :overflow
+      credited = records[to].checked_add(amount) else fail :overflow
+      records[from] = debited
+      records[to] = credited
+    }
+    :sum(span, to) => records[to] = total(records[span.start..span.end]) else fail :overflow
+    :digest(span, rounds, to) => records[to] = digest(records[span.start..span.end], rounds)
+  }
+}
+
+simd fn add(edit values: [Int], amount: Int) fails Refusal {
+  claim if fails { values == old values }
+
+  if extremes(values).any(value => value.checked_add(amount) is none) { fail :overflow }
+
+  // No sum lies beyond the extremes' sums, so none wraps. A guard would keep this loop scalar.
+  for edit value in values { value = value +% amount }
+}
+
+fn scale(edit values: [Int], numerator: Int, denominator: Denominator) fails Refusal {
+  claim if fails { values == old values }
+
+  if extremes(values).any(value => value.mul_div(numerator, denominator, :half_even) is none) {
+    fail :overflow
+  }
+
+  for edit value in values {
+    value = value.mul_div(numerator, denominator, :half_even)
+      else panic("the extremes fit, so all that's between them does")
+  }
+}
+
+// The least and the greatest of the values and zero.
+simd fn extremes(values: [Int]) -> [Int; 2] {
+  var least = 0, greatest = 0
+  for value in values {
+    least = min(least, value)
+    greatest = max(greatest, value)
+  }
+
+  [least, greatest]
+}
+
+// Only the final total has to fit, and not those along the way.
+fn total(values: [Int]) -> Int? {
+  var sum = i128(0)
+  for value in values { sum += value }
+  Int.of(sum)
+}
+
+fn digest(values: [Int], rounds: Size) -> Int {
+  var hash = u64(0)
+  for value in values {
+    hash = splitmix.mix((hash +% splitmix.increment) ^ u64.wrap(value))
+  }
+
+  for _ in 0..rounds { hash = splitmix.mix(hash +% splitmix.increment) }
+  Int.wrap(hash)
+}

@@ -1,0 +1,75 @@
+// Slow and plain versions for the tests to compare with. They share the package's types, and call
+// none of its functions.
+
+import splitmix
+
+import ./commands { Command }
+
+// What a command did: the records that it looked at, and the values that it set.
+pub data Effect { reads: Map<Int, Int> = Map(), writes: Map<Int, i128> = Map() }
+
+fn Effect.look(edit self, records: [Int], record: Int) -> i128 {
+  @reads[record] = records[record]
+  records[record]
+}
+
+pub fn effect_of(command: Command, records: [Int]) -> Effect {
+  var effect = Effect {}
+  match command {
+    :fill(span, value) => for at in span.start..span.end { effect.writes[at] = value }
+    :add(span, amount) => for at in span.start..span.end {
+      effect.writes[at] = effect.look(records, at) + amount
+    }
+    :scale(span, numerator, denominator) => for at in span.start..span.end {
+      effect.writes[at] = nearest(effect.look(records, at) * numerator, denominator)
+    }
+    :duplicate(span, to) => for at in span.start..span.end {
+      effect.writes[to + at - span.start] = effect.look(records, at)
+    }
+    :sort(span) => {
+      var values = List<i128>()
+      for at in span.start..span.end { values.push(effect.look(records, at)) }
+      for rank, value in values.sorted() { effect.writes[span.start + rank] = value }
+    }
+    :transfer(from, to, amount) => {
+      effect.writes[from] = effect.look(records, from)
+      effect.writes[to] = effect.look(records, to)
+      effect.writes.get_or_insert(from, 0) -= amount
+      effect.writes.get_or_insert(to, 0) += amount
+    }
+    :sum(span, to) => {
+      var sum = i128(0)
+      for at in span.start..span.end { sum += effect.look(records, at) }
+      effect.writes[to] = sum
+    }
+    :digest(span, rounds, to) => {
+      var hash = u64(0)
+      for at in span.start..span.end + rounds {
+        value = if at < span.end { u64.wrap(effect.look(records, at)) } else { 0 }
+        hash = splitmix.mix((hash +% splitmix.increment) ^ value)
+      }
+
+      effect.writes[to] = Int.wrap(hash)
+    }
+  }
+
+  effect
+}
+
+fn nearest(numerator: i128, denominator: i128) -> i128 {
+  if numerator < 0 { return -nearest(-numerator, denominator) }
+  whole = numerator / denominator
+  twice_rest = 2 * (numerator % denominator)
+  if twice_rest > denominator or (twice_rest == denominator and whole % 2 == 1) {
+    whole + 1
+  } else {
+    whole
+  }
+}
+
+// The records after the effect, or none if a value doesn't fit.
+pub fn Effect.applied_to(self, records: [Int]) -> List<Int>? {
+  var after = copy records
+  for record, value in @writes { after[record] = try Int.of(value) }
+  after
+}

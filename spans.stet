@@ -1,0 +1,16 @@
+// The records from `start` up to, but not including, `end`.
+pub data Span { start: Size, end: Size } where start <= end
+
+pub const empty = Span { start: 0, end: 0 }
+
+pub fn Span.new(start: Size, end: Size) -> Span {
+  require start <= end
+
+  Span { start, end }
+}
+
+pub fn Span.single(record: Size) -> Span { Span { start: record, end: record + 1 } }
+
+pub fn Span.size(self) -> Size { @end - @start }
+
+pub fn Span.has(self, record: Int) -> Bool { @start <= record < @end }
