@@ -3,6 +3,7 @@
 pub module
 
 import ./commands
+import ./disks
 import ./spans
 
 pub type Denominator = commands.Denominator
@@ -10,3 +11,5 @@ pub type Denominator = commands.Denominator
 pub type Command = commands.Command
 pub type Refusal = commands.Refusal
 pub type Span = spans.Span
+pub type SimulatedDisk = disks.SimulatedDisk
+pub type PowerLost = disks.PowerLost

@@ -1,0 +1,94 @@
+// A simulated disk, which holds one file in memory and can lose its power.
+//
+// What has been synced is safe. Of the bytes that were appended since, a power cut may lose any
+// number from the end, and may garble those in any sector. Each sector that was overwritten since
+// is either all old or all new, whatever became of the others.
+
+import random
+
+internal const sector_size = 512
+
+pub type SimulatedDisk {
+  // What a read would return now, whether or not it has been synced.
+  pub readonly bytes: List<u8>,
+  synced_size: Size,
+  // The synced bytes of each sector that has been overwritten since, by the offset of the sector.
+  overwritten: Map<Size, List<u8>> = Map(),
+  // How many more operations work before the power fails, if it's going to.
+  operations_left: Size? = none,
+} where synced_size <= bytes.size
+
+pub data PowerLost {}
+
+pub PowerLost is Shown {
+  fn text(self) -> Text { "the disk has lost its power" }
+}
+
+// Makes a disk that holds these bytes, as if they had been synced.
+pub fn SimulatedDisk.new(take bytes: List<u8>) -> SimulatedDisk {
+  SimulatedDisk { synced_size: bytes.size, bytes }
+}
+
+// Lets this many more writes and syncs work, and fails every one after them.
+internal fn SimulatedDisk.cut_power_after(edit self, operations: Size) {
+  if @operations_left != 0 { @operations_left = operations }
+}
+
+internal fn SimulatedDisk.append(edit self, bytes: [u8]) fails PowerLost {
+  @use_power()
+  @bytes.extend(bytes)
+}
+
+// Replaces synced bytes, which must all be in one sector.
+internal fn SimulatedDisk.overwrite(edit self, at: Size, bytes: [u8]) fails PowerLost {
+  require at + bytes.size <= @synced_size, at % sector_size + bytes.size <= sector_size
+
+  @use_power()
+  sector = at - at % sector_size
+  if not @overwritten.has(sector) {
+    @overwritten[sector] = copy @bytes[sector..min(sector + sector_size, @synced_size)]
+  }
+
+  @bytes[at..at + bytes.size].copy_from(bytes)
+}
+
+internal fn SimulatedDisk.sync(edit self) fails PowerLost {
+  @use_power()
+  @synced_size = @bytes.size
+  @overwritten.clear()
+}
+
+fn SimulatedDisk.use_power(edit self) fails PowerLost {
+  left = @operations_left else return
+  if left == 0 { fail PowerLost {} }
+  @operations_left = left - 1
+}
+
+// Returns a disk that holds just the first bytes of this one.
+internal fn SimulatedDisk.cut_to(take self, size: Size) -> SimulatedDisk {
+  var bytes = take @bytes
+  bytes.truncate(size)
+  SimulatedDisk(bytes)
+}
+
+// Returns the disk as it's found after a power cut. The seed decides what becomes of each write
+// that wasn't synced.
+internal fn SimulatedDisk.after_power_cut(take self, seed: u64) -> SimulatedDisk {
+  var rng = random.new(seed), bytes = take @bytes
+  for sector, synced in @overwritten {
+    if rng.chance(0.5) { bytes[sector..sector + synced.size].copy_from(synced) }
+  }
+
+  if rng.chance(0.5) {
+    bytes.truncate(@synced_size + rng.below(bytes.size - @synced_size + 1))
+  }
+
+  var at = @synced_size
+  while at < bytes.size {
+    end = min((at + 1).round_up(sector_size), bytes.size)
+    if rng.chance(0.25) { bytes[at..end].copy_from(rng.bytes(end - at)) }
+    at = end
+  }
+
+  SimulatedDisk(bytes)
+}
