@@ -1,0 +1,94 @@
+import random
+
+import ./workloads { random_value }
+
+fn command_entry(command: Command) -> List<u8> {
+  var out = List<u8>()
+  put_command(edit out, command)
+  out
+}
+
+fn results_entry(before: [Int], after: [Int]) -> List<u8> {
+  var out = List<u8>()
+  _ = put_results(edit out, [Span(0, after.size)], before, after)
+  out
+}
+
+fn applied(entry: [u8], take records: List<Int>) -> List<Int> {
+  var input = cursor.new(entry)
+  _ = read_entry(edit input, records.size, run => run.apply(edit records))
+  records
+}
+
+test command_entry {
+  :fill(Span(2, 5), -1)     => [1, 2, 3, 1]
+  :add(Span(0, 1000), 1)    => [2, 0, 0xe8, 7, 2]
+  :scale(Span(2, 5), 4, 9)  => [3, 2, 3, 8, 9]
+  :duplicate(Span(2, 5), 9) => [4, 2, 3, 9]
+  :sort(Span(2, 5))         => [5, 2, 3]
+  :transfer(7, 1, 5)        => [6, 7, 1, 10]
+  :sum(Span(2, 5), 9)       => [7, 2, 3, 9]
+  :digest(Span(2, 5), 4, 9) => [8, 2, 3, 4, 9]
+}
+
+test results_entry {
+  [4, 5], [4, 5]                          => [0, 0]
+  [0, 0, 0, 0, 0], [0, 127, -128, 0, 128] => [0, 16, 2, 0x7f, 0x80, 9, 2, 0x80, 0, 0]
+}
+
+test "a command is read back as it was written" (command: Command) {
+  entry = command_entry(command)
+  var input = cursor.new(entry)
+  if command.fits(1 << 56) {
+    expect read_entry(edit input, 1 << 56, _ => {}) == command and input.is_at_end()
+  } else {
+    expect read_entry(edit input, 1 << 56, _ => {}) fails Malformed {}
+  }
+}
+
+test "results turn the old values into the new ones" (seed: u64) {
+  var rng = random.new(seed)
+  odds = [0.02, 0.5, 1.0][rng.below(3)]
+  before = List.filled_by(rng.below(700), _ => random_value(edit rng))
+  after = before.map(value => if rng.chance(odds) { ~value } else { value })
+  expect applied(results_entry(before, after), before) == after
+}
+
+test "the values at the edges of each width" {
+  for width in 1..8 {
+    edge = 1 << (8 * width - 1)
+    for (value, size) in [
+      (edge - 1, width),
+      (-edge, width),
+      (edge, width + 1),
+      (-edge - 1, width + 1),
+    ] {
+      entry = results_entry([0], [value])
+      expect entry.size == 4 + size and applied(entry, [0]) == [value]
+    }
+  }
+}
+
+test "results that are too large leave no trace" {
+  var out: List<u8> = [9]
+  written = [Span(2, 3), Span(0, 1)]
+  expect not put_results(edit out, written, [0, 0], [1, 0, 3], max_size: 7)
+  expect out == [9]
+  expect put_results(edit out, written, [0, 0], [1, 0, 3], max_size: 8)
+  expect applied(out[1..], [5, 5, 5]) == [1, 5, 3]
+}
+
+test "an entry that's cut short is refused" {
+  for entry in [results_entry([0, 0, 0], [300, 0, 1]), command_entry(:sum(Span(0, 2), 2))] {
+    for size in 0..entry.size { expect applied(entry[..size], [0, 0, 0]) fails Malformed {} }
+  }
+}
+
+test "an entry that no store of this size writes is refused" {
+  expect applied([9], [0]) fails Malformed {}
+  expect applied([3, 0, 1, 2, 0], [0]) fails Malformed {}  // It divides by zero.
+  expect applied([5, 0, 2], [0]) fails Malformed {}
+  expect applied([0, 8, 2, 7, 0], [0]) fails Malformed {}  // Its run is past the last record.
+  expect applied([0, 8, 1, 7, 0], [0]) fails Malformed {}  // Its run is before the first.
+  expect applied([0, 1, 0, 0], [0]) fails Malformed {}     // Its run is empty.
+}
