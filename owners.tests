@@ -1,0 +1,53 @@
+import random
+
+import ./workloads { random_span }
+
+// Each record's owners, which should never be more than one.
+fn Owners.listed(self) -> List<List<Size>> {
+  var listed = List<List<Size>>.filled(@exceptions.size, [])
+  @each_owned_span(
+    (span, owner) => for record in span.start..span.end { listed[record].push(owner) }
+  )
+
+  listed
+}
+
+test "it agrees with a plain list of each record's owner" (seed: u64) {
+  var rng = random.new(seed)
+  record_count = [1, 63, 64, 65, 128, 200][rng.below(6)]
+  var owners = Owners(record_count), model = List<List<Size>>.filled(record_count, [])
+  for _ in 0..40 {
+    span = random_span(edit rng, record_count)
+    owner = rng.below(4)
+    edit modeled = model[span.start..span.end]
+    match rng.below(4) {
+      0 => {
+        owners.release(span)
+        for edit listed in modeled { listed.clear() }
+      }
+      1 => {
+        owners.reassign(span, owner)
+        for edit listed in modeled { listed.fill(owner) }
+      }
+      else => {
+        owners.assign(span, owner)
+        for edit listed in modeled { listed = [owner] }
+      }
+    }
+
+    expect owners.listed() == model
+
+    probe = random_span(edit rng, record_count)
+    var found = Set<Size>()
+    owners.each_owner(probe, each => found.add(each))
+    expect found == Set.of(model[probe.start..probe.end].flatten())
+  }
+}
+
+test "a block with one owner is visited once, however many it had before" {
+  var owners = Owners(128), visits = 0
+  for record in 0..128 { owners.assign(Span.single(record), record) }
+  owners.reassign(Span(0, 128), 7)
+  owners.each_owner(Span(0, 128), _ => { visits += 1 })
+  expect visits == 2
+}
