@@ -73,3 +73,58 @@ pub fn Effect.applied_to(self, records: [Int]) -> List<Int>? {
   for record, value in @writes { after[record] = try Int.of(value) }
   after
 }
+
+pub fn cost_of(command: Command, effect: Effect) -> Int {
+  1 + match command {
+    :fill(_, _) => effect.writes.size
+    :transfer(_, _, _) => 2
+    :digest(_, rounds, _) => effect.reads.size + rounds
+    :sort(_) => effect.reads.size * effect.reads.size.to_radix(2).size
+    else => effect.reads.size
+  }
+}
+
+// Every logged command has a label, which it shares with the rest of its chain.
+pub data PlainChains {
+  labels: List<Int> = [],
+  costs: List<Int> = [],
+  // The command that last wrote each record, unless the record's value has been logged since.
+  writers: Map<Int, Int> = Map(),
+}
+
+fn PlainChains.labels_of(self, records: [Int]) -> Set<Int> {
+  Set.of(records.filter_map(record => @labels[try @writers.get(record)]))
+}
+
+fn PlainChains.chain_cost(self, label: Int) -> Int {
+  var total = 0
+  for command, cost in @costs {
+    if @labels[command] == label { total += cost }
+  }
+
+  total
+}
+
+// What the command's chain would cost, if it were added.
+pub fn PlainChains.cost_with(self, command: Command, effect: Effect) -> Int {
+  cost_of(command, effect) + @labels_of(effect.reads.keys()).keys().sum(label => @chain_cost(label))
+}
+
+pub fn PlainChains.add(edit self, command: Command, effect: Effect) {
+  added = @labels.size
+  joined = @labels_of(effect.reads.keys())
+  for edit label in @labels {
+    if joined.has(label) { label = added }
+  }
+
+  @labels.push(added)
+  @costs.push(cost_of(command, effect))
+  for record, _ in effect.writes { @writers[record] = added }
+}
+
+pub fn PlainChains.cut(edit self, record: Int) { _ = @writers.swap_remove(record) }
+
+// The costs of the chains that some record's value depends on, in ascending order.
+pub fn PlainChains.needed_costs(self) -> List<Int> {
+  @labels_of(@writers.keys()).keys().map(label => @chain_cost(label)).sorted()
+}

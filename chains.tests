@@ -1,0 +1,71 @@
+import random
+
+import ./model { PlainChains }
+import ./workloads { random_command, random_span }
+
+fn Chains.needed_costs(self) -> List<Int> { @needed().map(chain => Int(chain.cost)).sorted() }
+
+fn chains_of(commands: [Command], limit: Steps = 1000) -> Chains {
+  var chains = Chains(10, limit)
+  for command in commands {
+    _ = chains.try_add(command) else panic("the limit is too low")
+  }
+
+  chains
+}
+
+test "a command merges the chains that it reads from, and counts each once" {
+  var chains = chains_of([:fill(Span(0, 4), 1), :fill(Span(4, 6), 2), :fill(Span(6, 7), 3)])
+  expect chains.needed_costs() == [2, 3, 5]
+  _ = chains.try_add(:sum(Span(0, 6), 9))
+  expect chains.needed_costs() == [2, 5 + 3 + 7]
+}
+
+test "reading the same logged values, or overwriting, joins nothing" {
+  chains = chains_of([:sum(Span(0, 3), 8), :duplicate(Span(0, 2), 5), :fill(Span(0, 6), 1)])
+  expect chains.needed_costs() == [3, 4, 7]
+}
+
+test "a chain may reach the limit but not pass it, and a cut starts a new one" {
+  transfer = Command.transfer(0, 1, 5)
+  var chains = chains_of([transfer, transfer], limit: 6)
+  expect chains.try_add(:sum(Span(0, 1), 2)) is none
+  expect chains.needed_costs() == [6]
+  chains.cut(Span(0, 1))
+  expect chains.try_add(:sum(Span(0, 1), 2)) is not none
+  expect chains.needed_costs() == [2, 6]
+}
+
+test "a chain whose records have all been overwritten isn't needed" {
+  var chains = chains_of([:transfer(0, 1, 5), :fill(Span(0, 1), 7)])
+  expect chains.needed_costs() == [2, 3]
+  chains.cut(Span(1, 2))
+  expect chains.needed_costs() == [2]
+}
+
+test "a cost too large for an Int is over the largest limit" {
+  ages = Command.digest(Span(0, 1), 1 << 56, 0)
+  var chains = chains_of(List.filled(127, ages), limit: Int.max_value())
+  expect chains.try_add(ages) is none
+}
+
+test "it agrees with the plain version" (seed: u64) {
+  var rng = random.new(seed)
+  records = List.filled(1 + rng.below(200), 0)
+  limit = [0, 10, 100, 1000, 100_000][rng.below(5)]
+  var chains = Chains(records.size, limit), plain = PlainChains {}
+  for _ in 0..60 {
+    if rng.below(5) == 0 {
+      span = random_span(edit rng, records.size)
+      chains.cut(span)
+      for record in span.start..span.end { plain.cut(record) }
+    }
+
+    command = random_command(edit rng, records.size)
+    effect = model.effect_of(command, records)
+    is_within_limit = plain.cost_with(command, effect) <= limit
+    expect (chains.try_add(command) is not none) == is_within_limit
+    if is_within_limit { plain.add(command, effect) }
+    expect chains.needed_costs() == plain.needed_costs()
+  }
+}
