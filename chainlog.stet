@@ -1,15 +1,123 @@
-// A store that logs each transaction either as its command or as its results.
+// A store of integer records that logs each transaction either as its command or as its results,
+// to keep both the log and its replay short.
+//
+//     var store = Store(Settings { record_count: 100_000, chain_limit: 1_000_000 })
+//     _ = store.execute(:add(Span(0, 50_000), 25))
+//     store.sync()
 
 pub module
 
+import cursor
+
+import ./chains { Chains }
 import ./commands
 import ./disks
+import ./entries
+import ./journal { Journal }
+import ./policy
 import ./spans
 
-pub type Denominator = commands.Denominator
-
 pub type Command = commands.Command
+pub type Denominator = commands.Denominator
 pub type Refusal = commands.Refusal
 pub type Span = spans.Span
+pub type Settings = policy.Settings
+pub type Steps = chains.Steps
+pub type StepsPerByte = policy.StepsPerByte
 pub type SimulatedDisk = disks.SimulatedDisk
 pub type PowerLost = disks.PowerLost
+
+pub type Form = command | results
+
+// How a transaction was logged.
+pub data Receipt {
+  form: Form,
+  // The bytes that it added to the log.
+  size: Size,
+  // Whether it would have been logged as a command, but for the chain limit.
+  hit_limit: Bool,
+}
+
+// It's unique, since a copy would be a second store with a disk of its own.
+pub unique type Store {
+  pub readonly records: List<Int>,
+  // How many transactions it has run, counting those that were recovered.
+  pub readonly transactions: Size,
+  journal: Journal,
+  chains: Chains,
+  // What the latest command overwrote. It's a field only so that its memory is reused.
+  overwritten: List<Int> = [],
+}
+
+// Makes a store on a new disk, with every record at 0.
+pub fn Store.new(settings: Settings) -> Store {
+  Store {
+    records: List.filled(settings.record_count, 0),
+    transactions: 0,
+    journal: Journal(settings),
+    chains: Chains(settings.record_count, settings.chain_limit),
+  }
+}
+
+// Runs a command as one transaction, and logs it. It survives a crash only after the next `sync`.
+//
+// `prefer` overrides the store's choice of form, though never the chain limit.
+pub fn Store.execute(edit self, command: Command, prefer: Form? = none) -> Receipt fails Refusal {
+  if not command.fits(@records.size) { fail :no_such_record }
+  @overwritten.clear()
+  for span in command.writes() { @overwritten.extend(@records[span.start..span.end]) }
+  command.run(edit @records)
+  @transactions += 1
+  @log(command, prefer)
+}
+
+// Logs the command that has just run.
+fn Store.log(edit self, command: Command, prefer: Form?) -> Receipt {
+  command_size = entries.command_size(command)
+  max_results_size = match prefer {
+    none => @settings().max_results_size(command_size, command.cost())
+    some(:command) => 0
+    some(:results) => Int.max_value()
+  }
+
+  if @try_log_results(command, max_results_size) is some(size) {
+    return Receipt { form: :results, size, hit_limit: false }
+  }
+
+  if @chains.try_add(command) is not none {
+    entries.put_command(edit @journal.unsynced, command)
+    return Receipt { form: :command, size: command_size, hit_limit: false }
+  }
+
+  size = @try_log_results(command, Int.max_value()) else panic("no entry is that large")
+  Receipt { form: :results, size, hit_limit: true }
+}
+
+// Returns the entry's size. If that would be over `max_size`, this logs nothing and returns none.
+fn Store.try_log_results(edit self, command: Command, max_size: Int) -> Size? {
+  edit log = @journal.unsynced
+  start = log.size
+  if not entries.put_results(edit log, command.writes(), @overwritten, @records, max_size) {
+    return none
+  }
+
+  // The entry is read back, so that the store cuts exactly the records that recovery will.
+  var input = cursor.new(log[start..])
+  _ = entries.read_entry(edit input, @records.size, run => @chains.cut(run.span)) catch _ {
+    panic("the store can read what it has just written")
+  }
+
+  log.size - start
+}
+
+// Makes every transaction so far survive a crash. If this fails, those since the last sync will all
+// be recovered or all be lost, and nothing more can be saved until the store has been recovered.
+pub fn Store.sync(edit self) fails PowerLost { @journal.sync() }
+
+pub fn Store.settings(self) -> Settings { @journal.settings() }
+
+// The bytes that all the transactions take in the log, whether or not they've been synced.
+pub fn Store.log_size(self) -> Size { @journal.synced().size + @journal.unsynced.size }
+
+// The cost of each chain that recovery would rerun, after a sync. This looks at the whole store.
+pub fn Store.chain_costs(self) -> List<Steps> { @chains.needed().map(chain => chain.cost) }

@@ -12,7 +12,7 @@
 // A run has whole values and never differences, so that applying it needs no earlier command.
 
 import cursor { Cursor }
-import leb128
+import leb128 { zigzag }
 
 import ./commands { Command, Denominator }
 import ./spans { Span }
@@ -27,27 +27,32 @@ pub data Run { span: Span, width: Width, values: [u8] } where values.size == spa
 pub data Malformed {}
 
 pub fn put_command(edit out: List<u8>, command: Command) {
-  match command {
-    :fill(span, value) => put(edit out, 1, span, [leb128.zigzag(value)])
-    :add(span, amount) => put(edit out, 2, span, [leb128.zigzag(amount)])
-    :scale(span, numerator, denominator) => {
-      put(edit out, 3, span, [leb128.zigzag(numerator), u64(denominator)])
-    }
-    :duplicate(span, to) => put(edit out, 4, span, [u64(to)])
-    :sort(span) => put(edit out, 5, span, [])
-    :transfer(from, to, amount) => {
-      for number in [6, u64(from), u64(to), leb128.zigzag(amount)] { leb128.put(edit out, number) }
-    }
-    :sum(span, to) => put(edit out, 7, span, [u64(to)])
-    :digest(span, rounds, to) => put(edit out, 8, span, [u64(rounds), u64(to)])
-  }
+  with_varints(command, numbers => for number in numbers { leb128.put(edit out, number) })
 }
 
-fn put(edit out: List<u8>, tag: u8, span: Span, arguments: [u64]) {
-  out.push(tag)
-  leb128.put(edit out, u64(span.start))
-  leb128.put(edit out, u64(span.size()))
-  for argument in arguments { leb128.put(edit out, argument) }
+pub fn command_size(command: Command) -> Size {
+  var size = 0
+  with_varints(command, numbers => {
+    size = numbers.sum(number => (number | 1).bit_width().ceil_div(7))
+  })
+
+  size
+}
+
+// Calls `use` once, with the numbers of the command's entry.
+inline fn with_varints(command: Command, use: fn([u64])) {
+  match command {
+    :fill(span, value) => use([1, u64(span.start), u64(span.size()), zigzag(value)])
+    :add(span, amount) => use([2, u64(span.start), u64(span.size()), zigzag(amount)])
+    :scale(span, numerator, denominator) => {
+      use([3, u64(span.start), u64(span.size()), zigzag(numerator), u64(denominator)])
+    }
+    :duplicate(span, to) => use([4, u64(span.start), u64(span.size()), u64(to)])
+    :sort(span) => use([5, u64(span.start), u64(span.size())])
+    :transfer(from, to, amount) => use([6, u64(from), u64(to), zigzag(amount)])
+    :sum(span, to) => use([7, u64(span.start), u64(span.size()), u64(to)])
+    :digest(span, rounds, to) => use([8, u64(span.start), u64(span.size()), u64(rounds), u64(to)])
+  }
 }
 
 // Appends an entry with each of the `written` records that has changed. `before` has their earlier

@@ -38,6 +38,7 @@ test results_entry {
 
 test "a command is read back as it was written" (command: Command) {
   entry = command_entry(command)
+  expect command_size(command) == entry.size
   var input = cursor.new(entry)
   if command.fits(1 << 56) {
     expect read_entry(edit input, 1 << 56, _ => {}) == command and input.is_at_end()

@@ -1,0 +1,58 @@
+const everything = Span(0, 1000)
+
+fn new_store(chain_limit: Steps = 1_000_000) -> Store {
+  Store(Settings { record_count: 1000, chain_limit })
+}
+
+test "a short command that changes many records is logged as a command" {
+  var store = new_store()
+  expect store.execute(:add(everything, 5)) == Receipt { form: :command, size: 5, hit_limit: false }
+  expect store.records == List.filled(1000, 5)
+  expect store.log_size() == 5 and store.chain_costs() == [1001]
+}
+
+test "a long calculation that changes one record is logged as its result" {
+  var store = new_store()
+  receipt = store.execute(:digest(everything, 100_000, 0))
+  expect receipt == Receipt { form: :results, size: 12, hit_limit: false }
+  expect store.chain_costs() == []
+}
+
+test "a command that writes many records but changes few is logged as its results" {
+  var store = new_store()
+  _ = store.execute(:fill(Span.single(0), 7))
+  expect store.execute(:sort(everything)) == Receipt { form: :results, size: 9, hit_limit: false }
+}
+
+test "steps_per_byte tips the balance" {
+  // The command takes 5 bytes and 70 steps, and its result takes 12 bytes.
+  for (steps_per_byte, form) in [(9, Form.results), (10, Form.command)] {
+    var store = Store(Settings { record_count: 1, chain_limit: 100, steps_per_byte })
+    expect store.execute(:digest(Span(0, 1), 68, 0)).form == form
+  }
+}
+
+test "results cut a chain that would pass the limit, and then a new one starts" {
+  var store = new_store(chain_limit: 2002), receipts = List<Receipt>()
+  for _ in 0..4 { receipts.push(store.execute(:add(everything, 1))) }
+  expect receipts.map(receipt => receipt.form) == [:command, :command, :results, :command]
+  expect receipts.map(receipt => receipt.hit_limit) == [false, false, true, false]
+  expect store.chain_costs() == [1001]
+}
+
+test "a caller can choose the form, but can't pass the limit" {
+  var store = new_store(chain_limit: 5000)
+  expect store.execute(:add(everything, 1), prefer: :results).form == :results
+  expect store.execute(:digest(Span(0, 0), 4999, 0), prefer: :command).form == :command
+  expect store.execute(:digest(Span(0, 0), 5000, 1), prefer: :command).hit_limit
+  expect store.chain_costs() == [5000]
+}
+
+test "a refused transaction changes nothing" {
+  var store = new_store()
+  _ = store.execute(:fill(Span.single(999), Int.max_value()))
+  before = (store.records, store.transactions, store.log_size(), store.chain_costs())
+  expect store.execute(:add(everything, 1)) fails :overflow
+  expect store.execute(:fill(Span(0, 1001), 1)) fails :no_such_record
+  expect (store.records, store.transactions, store.log_size(), store.chain_costs()) == before
+}
