@@ -66,6 +66,9 @@ fn Chains.find_sources(edit self, command: Command) {
 // Notes that these records' values are now in the log, so that reading them joins no chain.
 pub fn Chains.cut(edit self, span: Span) { @owners.release(span) }
 
+// Every chain's id is less than this.
+pub fn Chains.id_count(self) -> Size { @nodes.size }
+
 // The id that a chain has now, after any merges.
 pub fn Chains.current_id(self, chain: Size) -> Size { root_of(@nodes, chain) }
 

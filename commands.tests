@@ -45,18 +45,14 @@ test "a command fits only a store that has its last record" {
   for command in commands { expect command.fits(5) and not command.fits(4) }
 }
 
-fn records_in(footprint: [Span]) -> Set<Int> {
-  Set.of(footprint.flat_map(span => List.filled_by(span.size(), at => span.start + at)))
-}
-
 test "commands read, write and refuse what the model does" (seed: u64) {
   var rng = random.new(seed)
   for _ in 0..50 {
     records = List.filled_by(1 + rng.below(40), _ => random_value(edit rng))
     command = random_command(edit rng, records.size)
     effect = model.effect_of(command, records)
-    expect records_in(command.reads()) == Set.of(effect.reads.keys())
-    expect records_in(command.writes()) == Set.of(effect.writes.keys())
+    expect Set.of(model.records_in(command.reads())) == Set.of(effect.reads.keys())
+    expect Set.of(model.records_in(command.writes())) == Set.of(effect.writes.keys())
     if effect.applied_to(records) is some(expected) {
       expect after(command, records) == expected
     } else {

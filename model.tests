@@ -4,6 +4,11 @@
 import splitmix
 
 import ./commands { Command }
+import ./spans { Span }
+
+pub fn records_in(footprint: [Span]) -> List<Int> {
+  footprint.flat_map(span => List.filled_by(span.end - span.start, at => span.start + at))
+}
 
 // What a command did: the records that it looked at, and the values that it set.
 pub data Effect { reads: Map<Int, Int> = Map(), writes: Map<Int, i128> = Map() }

@@ -1,0 +1,58 @@
+import ./commands { Command }
+import ./model
+
+const settings = Settings { record_count: 10, chain_limit: 12 }
+
+// Each of these commands takes four bytes.
+fn log_of(commands: [Command]) -> List<u8> {
+  var log = List<u8>()
+  for command in commands { entries.put_command(edit log, command) }
+  log
+}
+
+test "each chain goes to one thread, unless nothing needs it" {
+  log = log_of([
+    :fill(Span(8, 9), 1),  // The last command overwrites this.
+    :fill(Span(0, 1), 1),
+    :fill(Span(1, 2), 1),
+    :add(Span(5, 7), 1),
+    :transfer(0, 1, 1),
+    :sum(Span(5, 6), 8),
+  ])
+
+  shares = Plan(log, settings, each(2, 3, 1000)).shares
+  expect shares.map(share => share.commands) == [[4, 8, 16], [12, 20]]
+  expect shares.map(share => model.records_in(share.owned).sorted()) == [[0, 1], [5, 6, 8]]
+  expect Plan(log, settings, 1).shares.map(share => share.commands) == [[4, 8, 12, 16, 20]]
+}
+
+test "an empty log still has a share, to recover the records that no chain owns" {
+  expect Plan([], settings, 4).shares == [Share {}]
+}
+
+test "a log whose chain is over its own limit is refused, as is one that can't be read" {
+  log = log_of([:add(Span(0, 5), 1), :add(Span(0, 6), 1)])
+  expect Plan(log, settings, 1) fails :bad_entry(52)
+  expect Plan(log[..3], settings, 1) fails :bad_entry(48)
+}
+
+test "every chain is dealt once, and no hand is more than one chain ahead" (
+  costs: List<u16>,
+  head_start: u16,
+  extra_hands: u8,
+) {
+  needed = List.filled_by(costs.size, id => Chain { id, cost: Int(costs[id]) + 1 })
+  max_hands = 1 + Int(extra_hands) % 5
+  hands = deal(needed, max_hands, head_start)
+  expect hands.size <= max_hands and hands[1..].all(hand => not hand.is_empty())
+  expect hands.flatten().sorted() == needed.map(chain => chain.id)
+
+  var loads = hands.map(hand => hand.sum(id => Int(needed[id].cost)))
+  loads[0] += head_start
+  loads.grow_to(max_hands, 0)
+  for index, hand in hands {
+    for id in hand {
+      expect loads.all(other => loads[index] - needed[id].cost <= other)
+    }
+  }
+}
