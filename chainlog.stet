@@ -4,17 +4,18 @@
 //     var store = Store(Settings { record_count: 100_000, chain_limit: 1_000_000 })
 //     _ = store.execute(:add(Span(0, 50_000), 25))
 //     store.sync()
+//     store = Store.recover(store.crash(seed: 1), threads: 4)
 
 pub module
-
-import cursor
 
 import ./chains { Chains }
 import ./commands
 import ./disks
 import ./entries
 import ./journal { Journal }
+import ./plans { Plan }
 import ./policy
+import ./replay
 import ./spans
 
 pub type Command = commands.Command
@@ -26,6 +27,8 @@ pub type Steps = chains.Steps
 pub type StepsPerByte = policy.StepsPerByte
 pub type SimulatedDisk = disks.SimulatedDisk
 pub type PowerLost = disks.PowerLost
+pub type Damage = journal.Damage
+pub type ThreadCount = plans.ThreadCount
 
 pub type Form = command | results
 
@@ -58,6 +61,19 @@ pub fn Store.new(settings: Settings) -> Store {
     chains: Chains(settings.record_count, settings.chain_limit),
   }
 }
+
+// Rebuilds the store as it was at its last sync, ready for more transactions. It uses at most
+// `threads` threads, and each one that's running may need as much memory as the records do.
+pub fn Store.recover(take disk: SimulatedDisk, threads: ThreadCount) -> Store fails Damage {
+  opened = Journal.open(disk)
+  plan = Plan(opened.synced(), opened.settings(), threads)
+  records = replay.recover_records(opened.synced(), plan)
+  Store { records, transactions: plan.transactions, journal: opened, chains: take plan.chains }
+}
+
+// The settings of the store on this disk. They decide how much memory recovery takes, and how long
+// a chain may run, so look at them first if the disk came from someone else.
+pub fn settings_on(disk: SimulatedDisk) -> Settings fails Damage { journal.settings_on(disk) }
 
 // Runs a command as one transaction, and logs it. It survives a crash only after the next `sync`.
 //
@@ -102,17 +118,27 @@ fn Store.try_log_results(edit self, command: Command, max_size: Int) -> Size? {
   }
 
   // The entry is read back, so that the store cuts exactly the records that recovery will.
-  var input = cursor.new(log[start..])
-  _ = entries.read_entry(edit input, @records.size, run => @chains.cut(run.span)) catch _ {
-    panic("the store can read what it has just written")
-  }
-
+  _ = entries.reread(log[start..], @records.size, run => @chains.cut(run.span))
   log.size - start
 }
 
 // Makes every transaction so far survive a crash. If this fails, those since the last sync will all
 // be recovered or all be lost, and nothing more can be saved until the store has been recovered.
 pub fn Store.sync(edit self) fails PowerLost { @journal.sync() }
+
+// Makes the disk lose its power after this many more operations. A sync with anything to save takes
+// four, so this can stop one at each of its stages.
+pub fn Store.cut_power_after(edit self, operations: Size) {
+  @journal.disk.cut_power_after(operations)
+}
+
+// Ends the store with a power cut, and returns the disk as it's found afterward. The seed decides
+// what becomes of the writes of a sync that didn't finish.
+pub fn Store.crash(take self, seed: u64) -> SimulatedDisk {
+  (take @journal.disk).after_power_cut(seed)
+}
+
+pub fn Store.disk(self) -> read SimulatedDisk { @journal.disk }
 
 pub fn Store.settings(self) -> Settings { @journal.settings() }
 

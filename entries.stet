@@ -138,6 +138,12 @@ pub fn read_entry(edit input: Cursor, record_count: Size, visit: fn(Run)) -> Com
   }
 }
 
+// Like `read_entry`, for bytes that are known to start with a good entry.
+pub fn reread(bytes: [u8], record_count: Size, visit: fn(Run)) -> Command? {
+  var input = cursor.new(bytes)
+  read_entry(edit input, record_count, visit) catch _ { panic("this entry is known to be good") }
+}
+
 fn read_command(edit input: Cursor, tag: u8) -> Command {
   match tag {
     1 => :fill(read_span(edit input), input.zigzag_varint())

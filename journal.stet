@@ -58,8 +58,6 @@ fn read_header(file: [u8]) -> Header fails Damage {
   Header { settings, entries_size, entries_checksum: file.load_le32(40) }
 }
 
-// The settings of the store on this disk. They decide how much memory recovery takes, so look at
-// them first if the disk came from someone else.
 pub fn settings_on(disk: SimulatedDisk) -> Settings fails Damage {
   read_header(disk.bytes).settings
 }
