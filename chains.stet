@@ -46,8 +46,12 @@ pub fn Chains.try_add(edit self, command: Command) -> Size? {
 
   // Reassigning changes no record's chain, but it saves the next reader from visiting each of the
   // owners that have just been merged.
-  for span in command.reads() { @owners.reassign(span, chain) }
-  for span in command.writes() { @owners.assign(span, chain) }
+  writes = command.writes()
+  for span in command.reads() {
+    if not writes.has(span) { @owners.reassign(span, chain) }
+  }
+
+  for span in writes { @owners.assign(span, chain) }
   chain
 }
 

@@ -7,6 +7,7 @@
 import ./spans { Span }
 
 const block_size = 64
+const whole_block = u64.max_value()
 
 // Each mask has a bit for each record of the block, and no record is in both.
 type Block {
@@ -44,9 +45,14 @@ pub fn Owners.release(edit self, span: Span) {
 
 // Visits the owners of the span's records. An owner may be visited more than once.
 pub fn Owners.each_owner(self, span: Span, visit: fn(Size)) {
+  var previous: Size? = none
   each_block(span, (index, mask) => {
     block = @blocks[index]
-    if (block.common & mask) != 0 { visit(block.owner) }
+    if previous != block.owner and (block.common & mask) != 0 {
+      visit(block.owner)
+      previous = block.owner
+    }
+
     each_record(index, block.exceptional & mask, record => visit(@exceptions[record]))
   })
 }
@@ -59,8 +65,13 @@ pub fn Owners.each_owned_span(self, visit: fn(Span, Size)) {
   }
 }
 
-fn Owners.assign_in_block(edit self, index: Size, mask: u64, owner: Size) {
+inline fn Owners.assign_in_block(edit self, index: Size, mask: u64, owner: Size) {
   edit block = @blocks[index]
+  if mask == whole_block {
+    block = Block { common: mask, owner }
+    return
+  }
+
   block.release(mask)
   if block.owner == owner {
     block.common |= mask
@@ -89,8 +100,14 @@ inline fn each_block(span: Span, visit: fn(Size, u64)) {
   while at < span.end {
     first_bit = at % block_size
     size = min(block_size - first_bit, span.end - at)
-    visit(at / block_size, mask_of(first_bit, size))
-    at += size
+    if size == block_size {
+      // With a constant mask, most of what `visit` does is compiled away.
+      for index in at / block_size..span.end / block_size { visit(index, whole_block) }
+      at = span.end - span.end % block_size
+    } else {
+      visit(at / block_size, mask_of(first_bit, size))
+      at += size
+    }
   }
 }
 
@@ -117,5 +134,5 @@ inline fn each_span(index: Size, mask: u64, visit: fn(Span)) {
 fn mask_of(first_bit: Size, size: Size) -> u64 {
   require size >= 1, first_bit + size <= block_size
 
-  (u64.max_value() >> (block_size - size)) << first_bit
+  (whole_block >> (block_size - size)) << first_bit
 }

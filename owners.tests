@@ -44,10 +44,10 @@ test "it agrees with a plain list of each record's owner" (seed: u64) {
   }
 }
 
-test "a block with one owner is visited once, however many it had before" {
+test "blocks with one owner take one visit, however many owners they had before" {
   var owners = Owners(128), visits = 0
   for record in 0..128 { owners.assign(Span.single(record), record) }
   owners.reassign(Span(0, 128), 7)
   owners.each_owner(Span(0, 128), _ => { visits += 1 })
-  expect visits == 2
+  expect visits == 1
 }
