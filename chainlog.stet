@@ -105,8 +105,23 @@ fn Store.log(edit self, command: Command, prefer: Form?) -> Receipt {
     return Receipt { form: :command, size: command_size, hit_limit: false }
   }
 
+  @mark_owned_as_changed(command)
   size = @try_log_results(command, Int.max_value()) else panic("no entry is that large")
   Receipt { form: :results, size, hit_limit: true }
+}
+
+// A cut has to log even the unchanged records that a chain owns. Otherwise one of them, such as a 0
+// among scaled values, would tie every later command on that span to the same full chain.
+fn Store.mark_owned_as_changed(edit self, command: Command) {
+  var passed = 0
+  for span in command.writes() {
+    edit before = @overwritten[passed..passed + span.size()]
+    @chains.each_owned_span(span, (owned, _) => {
+      for record in owned.start..owned.end { before[record - span.start] = ~@records[record] }
+    })
+
+    passed += span.size()
+  }
 }
 
 // Returns the entry's size. If that would be over `max_size`, this logs nothing and returns none.

@@ -104,3 +104,10 @@ test "there may be more chains and threads than the machine could have" {
   store.sync()
   expect Store.recover(store.disk(), threads: Int.max_value()).records == store.records
 }
+
+test "a cut also frees the records that its command wrote but didn't change" {
+  var store = new_store(chain_limit: 3000), forms = List<Form>()
+  _ = store.execute(:fill(Span(1, 1000), 5))  // Doubling never changes the first record.
+  for _ in 0..4 { forms.push(store.execute(:scale(everything, 2, 1)).form) }
+  expect forms == [:command, :results, :command, :command]
+}

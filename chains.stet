@@ -16,6 +16,7 @@ type Node { parent: Size, cost: Steps, is_listed: Bool = false }
 
 pub type Chains {
   pub readonly limit: Steps,
+  pub readonly all_records: Span,
   nodes: List<Node> = [],
   owners: Owners,
   // The chains that the latest command read from. It's a field only so that its memory is reused.
@@ -26,7 +27,7 @@ pub type Chains {
 pub data Chain { id: Size, cost: Steps }
 
 pub fn Chains.new(record_count: Size, limit: Steps) -> Chains {
-  Chains { limit, owners: Owners(record_count) }
+  Chains { limit, all_records: Span(0, record_count), owners: Owners(record_count) }
 }
 
 // Adds a command that's to be logged as one, and returns its chain. If that chain would cost more
@@ -76,9 +77,9 @@ pub fn Chains.id_count(self) -> Size { @nodes.size }
 // The id that a chain has now, after any merges.
 pub fn Chains.current_id(self, chain: Size) -> Size { root_of(@nodes, chain) }
 
-// Visits each span of records that a chain owns, with that chain's current id.
-pub fn Chains.each_owned_span(self, visit: fn(Span, Size)) {
-  @owners.each_owned_span((span, owner) => visit(span, @current_id(owner)))
+// Visits each piece of the span that a chain owns, with that chain's current id.
+pub fn Chains.each_owned_span(self, span: Span, visit: fn(Span, Size)) {
+  @owners.each_owned_span(span, (piece, owner) => visit(piece, @current_id(owner)))
 }
 
 // The chains that still own a record. Nothing needs the others, so they're never rerun.
@@ -86,7 +87,7 @@ pub fn Chains.needed(self) -> List<Chain> {
   claim every chain in result { chain.cost <= @limit }
 
   var is_needed = List.filled(@nodes.size, false)
-  @each_owned_span((_, chain) => { is_needed[chain] = true })
+  @each_owned_span(@all_records, (_, chain) => { is_needed[chain] = true })
 
   var needed = List<Chain>()
   for id, node in @nodes {

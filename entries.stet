@@ -3,7 +3,7 @@
 //
 // A command has a tag from 1 to 8, and then its arguments in order. A span is its start and size.
 //
-// Results have the tag 0, then a run for each stretch of records that changed, and then a 0:
+// Results have the tag 0, then a run for each stretch of logged records, and then a 0:
 //
 //   varint    8 times the number of records, plus the width in bytes of each, minus 1
 //   zigzag    the first record, minus the end of the run before it

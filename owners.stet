@@ -57,12 +57,15 @@ pub fn Owners.each_owner(self, span: Span, visit: fn(Size)) {
   })
 }
 
-// Visits every owned record once, as part of a span whose records all have the same owner.
-pub fn Owners.each_owned_span(self, visit: fn(Span, Size)) {
-  for index, block in @blocks {
-    each_span(index, block.common, span => visit(span, block.owner))
-    each_record(index, block.exceptional, record => visit(Span.single(record), @exceptions[record]))
-  }
+// Visits each of the span's owned records once, in pieces whose records have the same owner.
+pub fn Owners.each_owned_span(self, span: Span, visit: fn(Span, Size)) {
+  each_block(span, (index, mask) => {
+    block = @blocks[index]
+    each_span(index, block.common & mask, piece => visit(piece, block.owner))
+    each_record(index, block.exceptional & mask, record => {
+      visit(Span.single(record), @exceptions[record])
+    })
+  })
 }
 
 inline fn Owners.assign_in_block(edit self, index: Size, mask: u64, owner: Size) {

@@ -2,12 +2,12 @@ import random
 
 import ./workloads { random_span }
 
-// Each record's owners, which should never be more than one.
-fn Owners.listed(self) -> List<List<Size>> {
-  var listed = List<List<Size>>.filled(@exceptions.size, [])
-  @each_owned_span(
-    (span, owner) => for record in span.start..span.end { listed[record].push(owner) }
-  )
+// The owners of each record in the span, which should never be more than one.
+fn Owners.listed(self, span: Span) -> List<List<Size>> {
+  var listed = List<List<Size>>.filled(span.size(), [])
+  @each_owned_span(span, (piece, owner) => {
+    for record in piece.start..piece.end { listed[record - span.start].push(owner) }
+  })
 
   listed
 }
@@ -35,9 +35,10 @@ test "it agrees with a plain list of each record's owner" (seed: u64) {
       }
     }
 
-    expect owners.listed() == model
+    expect owners.listed(Span(0, record_count)) == model
 
     probe = random_span(edit rng, record_count)
+    expect owners.listed(probe) == model[probe.start..probe.end]
     var found = Set<Size>()
     owners.each_owner(probe, each => found.add(each))
     expect found == Set.of(model[probe.start..probe.end].flatten())

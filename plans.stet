@@ -79,7 +79,7 @@ fn share_out(
     }
   }
 
-  chains.each_owned_span((span, chain) => {
+  chains.each_owned_span(chains.all_records, (span, chain) => {
     index = share_of[chain] else panic("a chain that owns a record is needed")
     shares[index].owned.push(span)
   })

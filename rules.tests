@@ -54,7 +54,9 @@ fn execute(edit store: Store, edit expected: Expected, command: Command, prefer:
     :results => {
       expect if receipt.hit_limit { is_over_limit } else { prefer != :command }
       for record, _ in effect.writes {
-        if after[record] != expected.records[record] { expected.chains.cut(record) }
+        if receipt.hit_limit or after[record] != expected.records[record] {
+          expected.chains.cut(record)
+        }
       }
     }
   }
