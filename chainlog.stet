@@ -51,9 +51,13 @@ pub unique type Store {
   // What the latest command overwrote. It's a field only so that its memory is reused.
   overwritten: List<Int> = [],
 }
+  claim @chains.limit == @journal.settings().chain_limit
+  claim every pub method { @settings() == (old self).settings() }
 
 // Makes a store on a new disk, with every record at 0.
 pub fn Store.new(settings: Settings) -> Store {
+  claim result.settings() == settings
+
   Store {
     records: List.filled(settings.record_count, 0),
     transactions: 0,
@@ -79,6 +83,14 @@ pub fn settings_on(disk: SimulatedDisk) -> Settings fails Damage { journal.setti
 //
 // `prefer` overrides the store's choice of form, though never the chain limit.
 pub fn Store.execute(edit self, command: Command, prefer: Form? = none) -> Receipt fails Refusal {
+  claim if fails {
+    @records == old @records and @transactions == old @transactions
+  }
+
+  claim if fails {
+    identical(@journal, old @journal) and identical(@chains, old @chains)
+  }
+
   if not command.fits(@records.size) { fail :no_such_record }
   @overwritten.clear()
   for span in command.writes() { @overwritten.extend(@records[span.start..span.end]) }
@@ -161,4 +173,8 @@ pub fn Store.settings(self) -> Settings { @journal.settings() }
 pub fn Store.log_size(self) -> Size { @journal.synced().size + @journal.unsynced.size }
 
 // The cost of each chain that recovery would rerun, after a sync. This looks at the whole store.
-pub fn Store.chain_costs(self) -> List<Steps> { @chains.needed().map(chain => chain.cost) }
+pub fn Store.chain_costs(self) -> List<Steps> {
+  claim every cost in result { cost <= @settings().chain_limit }
+
+  @chains.needed().map(chain => chain.cost)
+}

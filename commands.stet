@@ -87,6 +87,12 @@ internal fn Command.run(self, edit records: [Int]) fails Refusal {
 
   claim if fails { records == old records }
 
+  // A change outside `writes` would be missing from the log.
+  claim records.size == old records.size
+  claim every record in 0..records.size {
+    @writes()[0].has(record) or @writes()[1].has(record) or records[record] == (old records)[record]
+  }
+
   match self {
     :fill(span, value) => records[span.start..span.end].fill(value)
     :add(span, amount) => add(edit records[span.start..span.end], amount)
