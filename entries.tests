@@ -93,3 +93,9 @@ test "an entry that no store of this size writes is refused" {
   expect applied([0, 8, 1, 7, 0], [0]) fails Malformed {}  // Its run is before the first.
   expect applied([0, 1, 0, 0], [0]) fails Malformed {}     // Its run is empty.
 }
+
+test "a span whose end is too large for any store is refused" {
+  var entry: List<u8> = [5]
+  for _ in 0..2 { leb128.put(edit entry, 1 << 56) }
+  expect applied(entry, [0]) fails Malformed {}
+}
