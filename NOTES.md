@@ -13,3 +13,13 @@
 5. A crash never loses a transaction that I've synced, and never leaves part of one.
 6. A transaction that's refused changes nothing.
 7. A damaged log is reported, and never passed off as my records.
+
+## Other rules
+- A store's settings are saved on its disk, and can't be changed afterward.
+- A command that costs more than the limit by itself still runs, and is logged as results.
+- A transaction that changes nothing is still logged and counted.
+- A cut also logs the records that its command wrote but didn't change, if recovering them would need a chain. Records that it only read stay in their chains.
+- A transfer may take a record below zero, and one from a record to itself does nothing.
+- A sum is refused only if its final total overflows.
+- After a failed sync, transactions still run in memory, but none can be saved until the store is recovered.
+- Recovery uses at most 256 threads, however many are asked for.
