@@ -1,6 +1,7 @@
 // Slow and plain versions for the tests to compare with. They share the package's types, and call
 // none of its functions.
 
+import leb128 { zigzag }
 import splitmix
 
 import ./commands { Command }
@@ -87,6 +88,58 @@ pub fn cost_of(command: Command, effect: Effect) -> Int {
     :sort(_) => effect.reads.size * effect.reads.size.to_radix(2).size
     else => effect.reads.size
   }
+}
+
+pub fn command_entry(command: Command) -> List<u8> {
+  numbers: List<u64> = match command {
+    :fill(span, value) => with_span(1, span, [zigzag(value)])
+    :add(span, amount) => with_span(2, span, [zigzag(amount)])
+    :scale(span, numerator, denominator) =>
+      with_span(3, span, [zigzag(numerator), u64(denominator)])
+    :duplicate(span, to) => with_span(4, span, [u64(to)])
+    :sort(span) => with_span(5, span, [])
+    :transfer(from, to, amount) => [6, u64(from), u64(to), zigzag(amount)]
+    :sum(span, to) => with_span(7, span, [u64(to)])
+    :digest(span, rounds, to) => with_span(8, span, [u64(rounds), u64(to)])
+  }
+
+  var entry = List<u8>()
+  for number in numbers { leb128.put(edit entry, number) }
+  entry
+}
+
+fn with_span(tag: u64, span: Span, rest: List<u64>) -> List<u64> {
+  first: List<u64> = [tag, u64(span.start), u64(span.end - span.start)]
+  first + rest
+}
+
+// The entry that has the new value of each record that the command wrote, if it `is_logged`.
+pub fn results_entry(command: Command, effect: Effect, is_logged: fn(Int) -> Bool) -> List<u8> {
+  // Each end of a transfer has a run of its own, even if they're neighbors or the same record.
+  var written = effect.writes.keys(), longest = 256
+  if command is :transfer(from, to, _) {
+    written = [from, to]
+    longest = 1
+  }
+
+  logged = written.filter(is_logged)
+  var entry: List<u8> = [0], at = 0, previous_end = 0
+  while at < logged.size {
+    start = logged[at]
+    var size = 1, width = 1
+    while size < longest and logged.get(at + size) == start + size { size += 1 }
+    values = logged[at..at + size].filter_map(record => Int(try effect.writes.get(record)))
+    while values.any(value => not -1 <= (value >> (8 * width - 1)) <= 0) { width += 1 }
+
+    leb128.put(edit entry, u64(8 * size + width - 1))
+    leb128.put_zigzag(edit entry, start - previous_end)
+    for value in values { entry.extend(u64.wrap(value).le_bytes()[..width]) }
+    at += size
+    previous_end = start + size
+  }
+
+  entry.push(0)
+  entry
 }
 
 // Every logged command has a label, which it shares with the rest of its chain.

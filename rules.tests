@@ -2,7 +2,7 @@
 
 import random { Rng }
 
-import ./chainlog { Command, Form, PowerLost, Settings, Store }
+import ./chainlog { Command, Form, PowerLost, Receipt, Settings, Span, Store }
 import ./journal { Journal }
 import ./model { PlainChains }
 import ./plans { Plan }
@@ -13,6 +13,7 @@ import ./workloads { random_command }
 data Expected {
   records: List<Int>,
   transactions: Int = 0,
+  log: List<u8> = [],
   chains: PlainChains = PlainChains {},
   // The values that each logged command read, by its offset in the log.
   reads: Map<Int, Map<Int, Int>> = Map(),
@@ -42,25 +43,34 @@ fn execute(edit store: Store, edit expected: Expected, command: Command, prefer:
     return
   }
 
-  receipt = store.execute(command, prefer)
-  expect store.log_size() == offset + receipt.size
-  is_over_limit = expected.chains.cost_with(command, effect) > store.settings().chain_limit
-  match receipt.form {
+  settings = store.settings()
+  var entry = model.command_entry(command)
+  changes =
+    model.results_entry(command, effect, record => after[record] != expected.records[record])
+  saved = changes.size - entry.size
+  is_worth_it = saved * settings.steps_per_byte >= model.cost_of(command, effect)
+  wants_command = if prefer is some(form) { form == :command } else { is_worth_it }
+  hit_limit = wants_command and expected.chains.cost_with(command, effect) > settings.chain_limit
+  form: Form = if wants_command and not hit_limit { :command } else { :results }
+  match form {
     :command => {
-      expect prefer != :results and not is_over_limit and not receipt.hit_limit
       expected.chains.add(command, effect)
       expected.reads[offset] = effect.reads
     }
     :results => {
-      expect if receipt.hit_limit { is_over_limit } else { prefer != :command }
-      for record, _ in effect.writes {
-        if receipt.hit_limit or after[record] != expected.records[record] {
-          expected.chains.cut(record)
-        }
-      }
+      logged = Set.of(effect.writes.keys().filter(record => {
+        is_changed = after[record] != expected.records[record]
+        is_changed or (hit_limit and expected.chains.writers.has(record))
+      }))
+
+      entry = model.results_entry(command, effect, record => logged.has(record))
+      for record in logged { expected.chains.cut(record) }
     }
   }
 
+  expect store.execute(command, prefer) == Receipt { form, size: entry.size, hit_limit }
+  expect store.log_size() == offset + entry.size
+  expected.log.extend(entry)
   expected.records = after
   expected.transactions += 1
 }
@@ -76,6 +86,8 @@ fn expect_same(store: Store, expected: Expected) {
   expect store.records == expected.records
   expect store.transactions == expected.transactions
   expect store.chain_costs().map(cost => Int(cost)).sorted() == expected.chains.needed_costs()
+  expect store.log_size() == expected.log.size
+  expect expected.log.starts_with(store.disk().bytes[journal.header_size..])
 }
 
 test "the same records come back, whatever the forms and the number of threads" (seed: u64) {
@@ -93,6 +105,37 @@ test "the same records come back, whatever the forms and the number of threads" 
     expect_same(store, expected)
     store.sync()
     for threads in [1, 2, 3, 64] { expect_same(Store.recover(store.disk(), threads), expected) }
+  }
+}
+
+test "a small bank's business is logged and recovered as the model says" (seed: u64) {
+  var rng = random.new(seed)
+  branches = [Span(0, 70), Span(70, 140), Span(140, 210)]
+  settings = Settings { record_count: 282, chain_limit: 100 + rng.below(1000) }
+  var store = Store(settings), expected = Expected(settings)
+  for branch in branches {
+    execute(edit store, edit expected, :fill(branch, 1_000_000), none)
+  }
+
+  for day in 0..4 {
+    var commands = List<Command>()
+    for _ in 0..25 {
+      start = branches[rng.below(3)].start
+      to = if rng.below(20) == 0 { rng.below(210) } else { start + rng.below(70) }
+      commands.push(:transfer(start + rng.below(70), to, rng.below(10_000)))
+    }
+
+    for branch in branches {
+      commands.extend([:scale(branch, 10_001, 10_000), :sum(branch, 280)])
+    }
+
+    audited = branches[day % 3]
+    commands.extend([:add(audited, -25), :digest(audited, 200, 281)])
+    commands.extend([:duplicate(audited, 210), :sort(Span(210, 280))])
+    for command in commands { execute(edit store, edit expected, command, none) }
+    store.sync()
+    store = Store.recover(store.crash(seed), threads: 1 + rng.below(4))
+    expect_same(store, expected)
   }
 }
 
