@@ -8,6 +8,7 @@
 
 pub module
 
+import ./arithmetic
 import ./chains { Chains }
 import ./commands
 import ./disks
@@ -19,7 +20,7 @@ import ./replay
 import ./spans
 
 pub type Command = commands.Command
-pub type Denominator = commands.Denominator
+pub type Denominator = arithmetic.Denominator
 pub type Refusal = commands.Refusal
 pub type Span = spans.Span
 pub type Settings = policy.Settings

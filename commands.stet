@@ -1,11 +1,10 @@
 // The operations that a transaction can run. Which records a command reads and writes, and what it
 // costs, follow from the command alone. So recovery can find the chains without running anything.
 
-import splitmix
+import sorted/numbers { sort_ints }
 
+import ./arithmetic { Denominator, digest, total, try_add, try_scale }
 import ./spans { Span }
-
-pub type Denominator = Int where it >= 1
 
 pub type Command =
   // Sets each record to the value, without reading it.
@@ -85,7 +84,7 @@ pub fn Command.cost(self) -> Int {
 internal fn Command.run(self, edit records: [Int]) fails Refusal {
   require @fits(records.size)
 
-  claim if fails { records == old records }
+  tested claim if fails { records == old records }
 
   // A change outside `writes` would be missing from the log.
   claim records.size == old records.size
@@ -95,12 +94,16 @@ internal fn Command.run(self, edit records: [Int]) fails Refusal {
 
   match self {
     :fill(span, value) => records[span.start..span.end].fill(value)
-    :add(span, amount) => add(edit records[span.start..span.end], amount)
+    :add(span, amount) => if not try_add(edit records[span.start..span.end], amount) {
+      fail :overflow
+    }
     :scale(span, numerator, denominator) => {
-      scale(edit records[span.start..span.end], numerator, denominator)
+      if not try_scale(edit records[span.start..span.end], numerator, denominator) {
+        fail :overflow
+      }
     }
     :duplicate(span, to) => records.copy_items(span.start, to, span.size())
-    :sort(span) => records[span.start..span.end].sort()
+    :sort(span) => sort_ints(edit records[span.start..span.end])
     :transfer(from, to, amount) => if from != to {
       debited = records[from].checked_sub(amount) else fail :overflow
       credited = records[to].checked_add(amount) else fail :overflow
@@ -110,54 +113,4 @@ internal fn Command.run(self, edit records: [Int]) fails Refusal {
     :sum(span, to) => records[to] = total(records[span.start..span.end]) else fail :overflow
     :digest(span, rounds, to) => records[to] = digest(records[span.start..span.end], rounds)
   }
-}
-
-simd fn add(edit values: [Int], amount: Int) fails Refusal {
-  claim if fails { values == old values }
-
-  if extremes(values).any(value => value.checked_add(amount) is none) { fail :overflow }
-
-  // No sum lies beyond the extremes' sums, so none wraps. A guard would keep this loop scalar.
-  for edit value in values { value = value +% amount }
-}
-
-fn scale(edit values: [Int], numerator: Int, denominator: Denominator) fails Refusal {
-  claim if fails { values == old values }
-
-  if extremes(values).any(value => value.mul_div(numerator, denominator, :half_even) is none) {
-    fail :overflow
-  }
-
-  for edit value in values {
-    value = value.mul_div(numerator, denominator, :half_even)
-      else panic("the extremes fit, so all that's between them does")
-  }
-}
-
-// The least and the greatest of the values and zero.
-simd fn extremes(values: [Int]) -> [Int; 2] {
-  var least = 0, greatest = 0
-  for value in values {
-    least = min(least, value)
-    greatest = max(greatest, value)
-  }
-
-  [least, greatest]
-}
-
-// Only the final total has to fit, and not those along the way.
-fn total(values: [Int]) -> Int? {
-  var sum = i128(0)
-  for value in values { sum += value }
-  Int.of(sum)
-}
-
-fn digest(values: [Int], rounds: Size) -> Int {
-  var hash = u64(0)
-  for value in values {
-    hash = splitmix.mix((hash +% splitmix.increment) ^ u64.wrap(value))
-  }
-
-  for _ in 0..rounds { hash = splitmix.mix(hash +% splitmix.increment) }
-  Int.wrap(hash)
 }

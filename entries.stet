@@ -14,7 +14,8 @@
 import cursor { Cursor }
 import leb128 { zigzag }
 
-import ./commands { Command, Denominator }
+import ./arithmetic { Denominator }
+import ./commands { Command }
 import ./spans { Span }
 
 // Runs are short, so that one large value widens only its neighbors.
