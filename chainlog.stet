@@ -8,9 +8,10 @@
 
 pub module
 
+import hint
 import ./arithmetic
 import ./chains { Chains }
-import ./commands
+import ./commands { transfer_cost }
 import ./disks
 import ./entries
 import ./journal { Journal }
@@ -84,14 +85,47 @@ pub fn settings_on(disk: SimulatedDisk) -> Settings fails Damage { journal.setti
 //
 // `prefer` overrides the store's choice of form, though never the chain limit.
 pub fn Store.execute(edit self, command: Command, prefer: Form? = none) -> Receipt fails Refusal {
-  claim if fails {
+  tested claim if fails {
     @records == old @records and @transactions == old @transactions
   }
 
-  claim if fails {
+  tested claim if fails {
     identical(@journal, old @journal) and identical(@chains, old @chains)
   }
 
+  if command is :transfer(from, to, amount) and from != to and amount != 0 {
+    if prefer is some(form) { return @transfer(from, to, amount, form) }
+    if @settings().is_worth(entries.least_transfer_saving(from, to, amount), transfer_cost) {
+      return @transfer(from, to, amount, :command)
+    }
+  }
+
+  @execute_any(command, prefer)
+}
+
+// Runs a transfer that changes both its records. Nothing here waits for their values unless it has
+// to, so the processor can fetch the records of several transactions at once.
+inline fn Store.transfer(edit self, from: Size, to: Size, amount: Int, form: Form) -> Receipt
+    fails Refusal {
+  if from >= @records.size or to >= @records.size { fail :no_such_record }
+  commands.transfer(edit @records, from, to, amount)
+  @transactions += 1
+  if form == :command {
+    chain = @chains.try_add_inner_transfer(from, to) else @chains.try_add_transfer(from, to)
+    if chain is not none {
+      size = entries.put_transfer(edit @journal.unsynced, from, to, amount)
+      return Receipt { form, size, hit_limit: false }
+    }
+  }
+
+  @chains.cut(Span.single(from))
+  @chains.cut(Span.single(to))
+  size = entries.put_transfer_results(edit @journal.unsynced, from, to, @records)
+  Receipt { form: :results, size, hit_limit: form == :command }
+}
+
+fn Store.execute_any(edit self, command: Command, prefer: Form?) -> Receipt fails Refusal {
+  hint.no_inline()
   if not command.fits(@records.size) { fail :no_such_record }
   @overwritten.clear()
   for span in command.writes() { @overwritten.extend(@records[span.start..span.end]) }

@@ -5,24 +5,24 @@
 //
 // Overwriting a record joins nothing, since each thread of a recovery has records of its own.
 
-import ./commands { Command }
-import ./owners { Owners }
+import ./commands { Command, transfer_cost }
+import ./owners { Owners, nobody }
 import ./spans { Span }
 
 pub type Steps = Int where it >= 0
 
-// The nodes form a union-find forest. A root is its own parent, and stands for a whole chain.
-type Node { parent: Size, cost: Steps, is_listed: Bool = false }
-
 pub type Chains {
   pub readonly limit: Steps,
   pub readonly all_records: Span,
-  nodes: List<Node> = [],
+  // A union-find forest. A root stands for a whole chain and holds its cost, and any other node
+  // holds its parent's id, negated. The first node is nobody, and only it costs 0.
+  nodes: List<Int> = [0],
   owners: Owners,
-  // The chains that the latest command read from. It's a field only so that its memory is reused.
-  sources: List<Size> = [],
+  // These are empty between calls, and are fields only so that their memory is reused.
+  found_owners: List<Size> = [],
+  sources: List<Chain> = [],
 }
-  claim every node in @nodes { node.cost <= @limit }
+  tested claim every node in @nodes { node <= @limit }
 
 pub data Chain { id: Size, cost: Steps }
 
@@ -33,18 +33,58 @@ pub fn Chains.new(record_count: Size, limit: Steps) -> Chains {
 // Adds a command that's to be logged as one, and returns its chain. If that chain would cost more
 // than the limit, this adds nothing and returns none.
 pub fn Chains.try_add(edit self, command: Command) -> Size? {
-  @find_sources(command)
-  var cost = command.cost()
-  for source in @sources { cost = try cost.checked_add(@nodes[source].cost) }
-  if cost > @limit { return none }
+  @try_add_after(command, () => {})
+}
 
-  // With the costliest as the root, a node gets deeper only when its chain's cost at least doubles.
-  // So paths stay short without being compressed.
-  chain = @sources.max_by(source => @nodes[source].cost) else @nodes.size
-  if chain == @nodes.size { @nodes.push(Node { parent: chain, cost }) }
-  @nodes[chain].cost = cost
-  for source in @sources { @nodes[source].parent = chain }
+// Like `try_add`, but once it knows that there's room, it calls `run`, and adds nothing if that
+// fails.
+pub fn Chains.try_add_after<E>(edit self, command: Command, run: fn() fails E) -> Size? fails E {
+  var sources = @sources.take()
+  @find_sources(command, edit sources)
+  var cost = i128(command.cost()), costliest = Chain { id: nobody, cost: 0 }
+  for source in sources {
+    cost += source.cost
+    if source.cost > costliest.cost { costliest = source }
+  }
 
+  var added: Size? = none
+  if cost <= @limit {
+    run()
+
+    // With the costliest as the root, a node gets deeper only when its chain's cost at least
+    // doubles. So paths stay short without being compressed.
+    chain = @id_or_new(costliest.id)
+    for source in sources { @nodes[source.id] = -chain }
+    @nodes[chain] = Int(cost)
+    @hand_over(command, chain)
+    added = chain
+  }
+
+  sources.clear()
+  @sources = sources
+  added
+}
+
+// Lists each chain that the command reads from, once.
+fn Chains.find_sources(edit self, command: Command, edit sources: List<Chain>) {
+  for span in command.reads() { @owners.list_owners(span, edit @found_owners) }
+  sources.grow_to(@found_owners.size, Chain { id: nobody, cost: 0 })
+
+  // A chain that has been listed costs 0 for the moment.
+  var count = 0
+  for owner in @found_owners {
+    source = chain_of(@nodes, owner)
+    @nodes[source.id] = 0
+    sources[count] = source
+    count += Int(source.cost > 0)
+  }
+
+  @found_owners.clear()
+  sources.truncate(count)
+  for source in sources { @nodes[source.id] = source.cost }
+}
+
+fn Chains.hand_over(edit self, command: Command, chain: Size) {
   // Reassigning changes no record's chain, but it saves the next reader from visiting each of the
   // owners that have just been merged.
   writes = command.writes()
@@ -53,29 +93,51 @@ pub fn Chains.try_add(edit self, command: Command) -> Size? {
   }
 
   for span in writes { @owners.assign(span, chain) }
+}
+
+// Like `try_add` for a transfer, in the usual case that one chain plainly owns both its records.
+// In any other case, this returns none.
+pub inline fn Chains.try_add_inner_transfer(edit self, from: Size, to: Size) -> Size? {
+  chain = @owners.common_owner(from, to)
+  edit cost = @nodes[chain]
+  if not 0 < cost <= @limit - transfer_cost { return none }
+  cost += transfer_cost
   chain
 }
 
-fn Chains.find_sources(edit self, command: Command) {
-  @sources.clear()
-  for span in command.reads() {
-    @owners.each_owner(span, owner => {
-      source = root_of(@nodes, owner)
-      if not replace(edit @nodes[source].is_listed, true) { @sources.push(source) }
-    })
-  }
+// Like `try_add`, for any transfer.
+pub inline fn Chains.try_add_transfer(edit self, from: Size, to: Size) -> Size? {
+  first = chain_of(@nodes, @owners.owner_of(from))
+  second = chain_of(@nodes, @owners.owner_of(to))
+  second_cost = if second.id == first.id { 0 } else { second.cost }
+  if second_cost > @limit - first.cost - transfer_cost { return none }
 
-  for source in @sources { @nodes[source].is_listed = false }
+  chain = @id_or_new(if second.cost > first.cost { second.id } else { first.id })
+  @nodes[first.id] = -chain
+  @nodes[second.id] = -chain
+  @nodes[nobody] = 0  // Either of those may be nobody, and this is cheaper than asking.
+  @nodes[chain] = first.cost + second_cost + transfer_cost
+  @owners.assign_one(from, chain)
+  @owners.assign_one(to, chain)
+  chain
+}
+
+inline fn Chains.id_or_new(edit self, chain: Size) -> Size {
+  if chain != nobody { return chain }
+  @nodes.push(0)
+  @nodes.size - 1
 }
 
 // Notes that these records' values are now in the log, so that reading them joins no chain.
-pub fn Chains.cut(edit self, span: Span) { @owners.release(span) }
+pub inline fn Chains.cut(edit self, span: Span) {
+  if span.size() == 1 { @owners.release_one(span.start) } else { @owners.release(span) }
+}
 
 // Every chain's id is less than this.
 pub fn Chains.id_count(self) -> Size { @nodes.size }
 
 // The id that a chain has now, after any merges.
-pub fn Chains.current_id(self, chain: Size) -> Size { root_of(@nodes, chain) }
+pub fn Chains.current_id(self, chain: Size) -> Size { chain_of(@nodes, chain).id }
 
 // Visits each piece of the span that a chain owns, with that chain's current id.
 pub fn Chains.each_owned_span(self, span: Span, visit: fn(Span, Size)) {
@@ -91,14 +153,14 @@ pub fn Chains.needed(self) -> List<Chain> {
 
   var needed = List<Chain>()
   for id, node in @nodes {
-    if is_needed[id] { needed.push(Chain { id, cost: node.cost }) }
+    if is_needed[id] { needed.push(Chain { id, cost: node }) }
   }
 
   needed
 }
 
-fn root_of(nodes: [Node], node: Size) -> Size {
-  var at = node
-  while nodes[at].parent != at { at = nodes[at].parent }
-  at
+inline fn chain_of(nodes: [Int], node: Size) -> Chain {
+  var id = node
+  while nodes[id] < 0 { id = -nodes[id] }
+  Chain { id, cost: nodes[id] }
 }

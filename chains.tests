@@ -69,3 +69,23 @@ test "it agrees with the plain version" (seed: u64) {
     expect chains.needed_costs() == plain.needed_costs()
   }
 }
+
+test "the shortcuts for a transfer leave the same chains, with the same ids" (seed: u64) {
+  var rng = random.new(seed)
+  record_count = 1 + rng.below(200)
+  var general = Chains(record_count, [2, 10, 100, 1000][rng.below(4)]), quick = copy general
+  for _ in 0..100 {
+    if rng.below(5) == 0 {
+      span = random_span(edit rng, record_count)
+      general.cut(span)
+      quick.cut(span)
+      command = random_command(edit rng, record_count)
+      expect quick.try_add(command) == general.try_add(command)
+    }
+
+    (from, to) = (rng.below(record_count), rng.below(record_count))
+    chain = quick.try_add_inner_transfer(from, to) else quick.try_add_transfer(from, to)
+    expect chain == general.try_add(:transfer(from, to, 1))
+    expect quick.needed() == general.needed()
+  }
+}

@@ -66,6 +66,8 @@ internal fn Command.writes(self) -> [Span; 2] {
   }
 }
 
+internal const transfer_cost = Command.transfer(0, 0, 0).cost()
+
 // The steps that running the command is counted as: one to start it, and one for each record that
 // it visits, round that it mixes or comparison that it may make.
 pub fn Command.cost(self) -> Int {
@@ -104,13 +106,16 @@ internal fn Command.run(self, edit records: [Int]) fails Refusal {
     }
     :duplicate(span, to) => records.copy_items(span.start, to, span.size())
     :sort(span) => sort_ints(edit records[span.start..span.end])
-    :transfer(from, to, amount) => if from != to {
-      debited = records[from].checked_sub(amount) else fail :overflow
-      credited = records[to].checked_add(amount) else fail :overflow
-      records[from] = debited
-      records[to] = credited
-    }
+    :transfer(from, to, amount) => transfer(edit records, from, to, amount)
     :sum(span, to) => records[to] = total(records[span.start..span.end]) else fail :overflow
     :digest(span, rounds, to) => records[to] = digest(records[span.start..span.end], rounds)
   }
+}
+
+pub inline fn transfer(edit records: [Int], from: Size, to: Size, amount: Int) fails Refusal {
+  if from == to { return }
+  debited = records[from].checked_sub(amount) else fail :overflow
+  credited = records[to].checked_add(amount) else fail :overflow
+  records[from] = debited
+  records[to] = credited
 }

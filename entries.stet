@@ -17,6 +17,9 @@ import leb128 { zigzag }
 import ./arithmetic { Denominator }
 import ./commands { Command }
 import ./spans { Span }
+import ./varints { put_low_bytes, put_pair, put_short_pair, short_limit, varint_size }
+
+const transfer_tag: u8 = 6
 
 // Runs are short, so that one large value widens only its neighbors.
 internal const max_run_size = 256
@@ -33,11 +36,49 @@ pub fn put_command(edit out: List<u8>, command: Command) {
 
 pub fn command_size(command: Command) -> Size {
   var size = 0
-  with_varints(command, numbers => {
-    size = numbers.sum(number => (number | 1).bit_width().ceil_div(7))
-  })
+  with_varints(command, numbers => { size = numbers.sum(varint_size) })
 
   size
+}
+
+// Like `put_command`, for a transfer. It returns the entry's size.
+pub inline fn put_transfer(edit out: List<u8>, from: Size, to: Size, amount: Int) -> Size {
+  start = out.size
+  if (u64(from) | u64(to) | zigzag(amount)) < short_limit {
+    put_short_pair(edit out, u64(transfer_tag), u64(from))
+    put_short_pair(edit out, u64(to), zigzag(amount))
+  } else {
+    put_command(edit out, :transfer(from, to, amount))
+  }
+
+  out.size - start
+}
+
+// Like `put_results`, for a transfer whose records are both logged.
+pub inline fn put_transfer_results(
+  edit out: List<u8>,
+  from: Size,
+  to: Size,
+  records: [Int],
+) -> Size {
+  start = out.size
+  out.push(0)
+  put_single_run(edit out, from, records[from])
+  put_single_run(edit out, to - from - 1, records[to])
+  out.push(0)
+  out.size - start
+}
+
+// If a transfer changes its records, its command is at least this much shorter than its results.
+// They take six bytes or more besides their gaps, and the first gap is no shorter than `from`.
+pub inline fn least_transfer_saving(from: Size, to: Size, amount: Int) -> Int {
+  6 + varint_size(zigzag(to - from - 1)) - (1 + varint_size(u64(to)) + varint_size(zigzag(amount)))
+}
+
+inline fn put_single_run(edit out: List<u8>, gap: Int, value: Int) {
+  width = width_needed([value])
+  put_pair(edit out, u64(8 + width - 1), zigzag(gap))
+  put_low_bytes(edit out, u64.wrap(value), width)
 }
 
 // Calls `use` once, with the numbers of the command's entry.
@@ -104,8 +145,7 @@ fn next_run(old_values: [Int], new_values: [Int], from: Size) -> Span? {
 
 fn put_run(edit out: List<u8>, gap: Int, values: [Int]) {
   width = width_needed(values)
-  leb128.put(edit out, u64(8 * values.size + width - 1))
-  leb128.put_zigzag(edit out, gap)
+  put_pair(edit out, u64(8 * values.size + width - 1), zigzag(gap))
 
   // Each value is stored as eight bytes, and the next one overwrites those that weren't needed.
   start = out.size

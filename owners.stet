@@ -6,25 +6,63 @@
 
 import ./spans { Span }
 
-const block_size = 64
+pub const nobody = 0
+
+pub const block_size = 64
 const whole_block = u64.max_value()
 
-// Each mask has a bit for each record of the block, and no record is in both.
-type Block {
-  // The records that `owner` owns.
-  common: u64 = 0,
-  owner: Size = 0,
-  // The records whose owners are in `Owners.exceptions`.
-  exceptional: u64 = 0,
-}
+// `common` has a bit for each record of the block that `owner` owns.
+type Block { common: u64 = 0, owner: Size = nobody }
 
-pub type Owners { blocks: List<Block>, exceptions: List<Size> }
+pub type Owners {
+  blocks: List<Block>,
+  // For each block, the records that have some other owner, which is in `exceptions`.
+  exceptional: List<u64>,
+  exceptions: List<Size>,
+} where exceptional.size == blocks.size
 
 pub fn Owners.new(record_count: Size) -> Owners {
+  block_count = record_count.ceil_div(block_size)
   Owners {
-    blocks: List.filled(record_count.ceil_div(block_size), Block {}),
+    blocks: List.filled(block_count, Block {}),
+    exceptional: List.filled(block_count, 0),
     exceptions: List.filled(record_count, 0),
   }
+}
+
+// Returns an owner that has both records, if their blocks show that at a glance, or else nobody.
+pub inline fn Owners.common_owner(self, first: Size, second: Size) -> Size {
+  a = @blocks[first / block_size]
+  b = @blocks[second / block_size]
+  both = (a.common >> (first % block_size)) & (b.common >> (second % block_size))
+  if (both & 1) != 0 and a.owner == b.owner { a.owner } else { nobody }
+}
+
+pub inline fn Owners.owner_of(self, record: Size) -> Size {
+  index = record / block_size
+  if (@exceptional[index] & bit_of(record)) != 0 { return @exceptions[record] }
+  block = @blocks[index]
+  block.owner * Int((block.common & bit_of(record)) != 0)
+}
+
+// Like `assign`, for one record.
+pub inline fn Owners.assign_one(edit self, record: Size, owner: Size) {
+  index = record / block_size
+  bit = bit_of(record)
+  edit block = @blocks[index]
+  others = block.common & ~bit
+
+  // A branch here would be a coin toss, so this picks by a mask. The last line does no harm either
+  // way.
+  is_common = u64(0) -% u64(Int((others == 0) | (block.owner == owner)))
+  block.common = others | (bit & is_common)
+  block.owner = if others == 0 { owner } else { block.owner }
+  @exceptional[index] = (@exceptional[index] | bit) ^ (bit & is_common)
+  @exceptions[record] = owner
+}
+
+pub inline fn Owners.release_one(edit self, record: Size) {
+  @release_in_block(record / block_size, bit_of(record))
 }
 
 pub fn Owners.assign(edit self, span: Span, owner: Size) {
@@ -34,26 +72,26 @@ pub fn Owners.assign(edit self, span: Span, owner: Size) {
 // Like `assign`, but leaves out the records that have no owner.
 pub fn Owners.reassign(edit self, span: Span, owner: Size) {
   each_block(span, (index, mask) => {
-    owned = mask & (@blocks[index].common | @blocks[index].exceptional)
+    owned = mask & (@blocks[index].common | @exceptional[index])
     if owned != 0 { @assign_in_block(index, owned, owner) }
   })
 }
 
 pub fn Owners.release(edit self, span: Span) {
-  each_block(span, (index, mask) => @blocks[index].release(mask))
+  each_block(span, (index, mask) => @release_in_block(index, mask))
 }
 
-// Visits the owners of the span's records. An owner may be visited more than once.
-pub fn Owners.each_owner(self, span: Span, visit: fn(Size)) {
-  var previous: Size? = none
+// Appends the owners of the span's records to a list. An owner may be listed more than once.
+pub fn Owners.list_owners(self, span: Span, edit found: List<Size>) {
+  var previous: Size = nobody
   each_block(span, (index, mask) => {
     block = @blocks[index]
     if previous != block.owner and (block.common & mask) != 0 {
-      visit(block.owner)
+      found.push(block.owner)
       previous = block.owner
     }
 
-    each_record(index, block.exceptional & mask, record => visit(@exceptions[record]))
+    each_record(index, @exceptional[index] & mask, record => found.push(@exceptions[record]))
   })
 }
 
@@ -62,20 +100,20 @@ pub fn Owners.each_owned_span(self, span: Span, visit: fn(Span, Size)) {
   each_block(span, (index, mask) => {
     block = @blocks[index]
     each_span(index, block.common & mask, piece => visit(piece, block.owner))
-    each_record(index, block.exceptional & mask, record => {
+    each_record(index, @exceptional[index] & mask, record => {
       visit(Span.single(record), @exceptions[record])
     })
   })
 }
 
 inline fn Owners.assign_in_block(edit self, index: Size, mask: u64, owner: Size) {
+  @release_in_block(index, mask)
   edit block = @blocks[index]
   if mask == whole_block {
     block = Block { common: mask, owner }
     return
   }
 
-  block.release(mask)
   if block.owner == owner {
     block.common |= mask
     return
@@ -88,17 +126,19 @@ inline fn Owners.assign_in_block(edit self, index: Size, mask: u64, owner: Size)
     swap(edit block.owner, edit minority_owner)
   }
 
-  block.exceptional |= minority
+  @exceptional[index] |= minority
   each_record(index, minority, record => { @exceptions[record] = minority_owner })
 }
 
-fn Block.release(edit self, mask: u64) {
-  @common &= ~mask
-  @exceptional &= ~mask
+inline fn Owners.release_in_block(edit self, index: Size, mask: u64) {
+  @blocks[index].common &= ~mask
+  @exceptional[index] &= ~mask
 }
 
+fn bit_of(record: Size) -> u64 { u64(1) << (record % block_size) }
+
 // Visits each block that the span touches, with a mask of the span's records in it.
-inline fn each_block(span: Span, visit: fn(Size, u64)) {
+pub inline fn each_block(span: Span, visit: fn(Size, u64)) {
   var at = span.start
   while at < span.end {
     first_bit = at % block_size

@@ -18,9 +18,9 @@ test "it agrees with a plain list of each record's owner" (seed: u64) {
   var owners = Owners(record_count), model = List<List<Size>>.filled(record_count, [])
   for _ in 0..40 {
     span = random_span(edit rng, record_count)
-    owner = rng.below(4)
+    owner = 1 + rng.below(4)
     edit modeled = model[span.start..span.end]
-    match rng.below(4) {
+    match rng.below(6) {
       0 => {
         owners.release(span)
         for edit listed in modeled { listed.clear() }
@@ -28,6 +28,14 @@ test "it agrees with a plain list of each record's owner" (seed: u64) {
       1 => {
         owners.reassign(span, owner)
         for edit listed in modeled { listed.fill(owner) }
+      }
+      2 => for at, edit listed in modeled {
+        owners.release_one(span.start + at)
+        listed.clear()
+      }
+      3 => for at, edit listed in modeled {
+        owners.assign_one(span.start + at, owner + at % 3)
+        listed = [owner + at % 3]
       }
       else => {
         owners.assign(span, owner)
@@ -39,16 +47,21 @@ test "it agrees with a plain list of each record's owner" (seed: u64) {
 
     probe = random_span(edit rng, record_count)
     expect owners.listed(probe) == model[probe.start..probe.end]
-    var found = Set<Size>()
-    owners.each_owner(probe, each => found.add(each))
-    expect found == Set.of(model[probe.start..probe.end].flatten())
+    var found = List<Size>()
+    owners.list_owners(probe, edit found)
+    expect Set.of(found) == Set.of(model[probe.start..probe.end].flatten())
+
+    (first, second) = (rng.below(record_count), rng.below(record_count))
+    expect owners.owner_of(first) == (model[first].first() else nobody)
+    common = owners.common_owner(first, second)
+    expect common == nobody or (model[first] == [common] and model[second] == [common])
   }
 }
 
 test "blocks with one owner take one visit, however many owners they had before" {
-  var owners = Owners(128), visits = 0
-  for record in 0..128 { owners.assign(Span.single(record), record) }
+  var owners = Owners(128), found = List<Size>()
+  for record in 0..128 { owners.assign(Span.single(record), 1 + record) }
   owners.reassign(Span(0, 128), 7)
-  owners.each_owner(Span(0, 128), _ => { visits += 1 })
-  expect visits == 1
+  owners.list_owners(Span(0, 128), edit found)
+  expect found == [7]
 }

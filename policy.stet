@@ -21,3 +21,8 @@ internal fn Settings.max_results_size(self, command_size: Size, cost: Steps) -> 
 
   command_size + cost.ceil_div(@steps_per_byte) - 1
 }
+
+// Whether a command that's this much shorter than its results is worth its cost.
+internal fn Settings.is_worth(self, bytes_saved: Int, cost: Steps) -> Bool {
+  i128(bytes_saved) * @steps_per_byte >= cost
+}
