@@ -100,6 +100,26 @@ simd fn scale_small<n>(edit values: [Int], numerator: Int, denominator: Denomina
   done
 }
 
+// Whether scaling would move every value by more than a half, so that rounding can't bring it back.
+pub simd fn scale_surely_changes(values: [Int], numerator: Int, denominator: Denominator) -> Bool {
+  if numerator == denominator { return false }
+  distance = u64.wrap(max(numerator, denominator)) -% u64.wrap(min(numerator, denominator))
+
+  // Only a value from -still to still may stay, and adding `still` leaves those the least of all.
+  still = u64(denominator) / 2 / distance
+  var lanes = [u64.max_value(); row_size], done: Size = 0
+  while done + row_size <= values.size {
+    row = values[done..done + row_size]
+    for k in 0..row_size { lanes[k] = min(lanes[k], u64.wrap(row[k]) +% still) }
+    done += row_size
+  }
+
+  var least = u64.max_value()
+  for k in 0..row_size { least = min(least, lanes[k]) }
+  for value in values[done..] { least = min(least, u64.wrap(value) +% still) }
+  least > 2 * still
+}
+
 // The least and the greatest of the values and zero.
 simd fn extremes(values: [Int]) -> [Int; 2] {
   var least = 0, greatest = 0

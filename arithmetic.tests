@@ -71,3 +71,16 @@ test "an add or a total is exact, or else refused" (seed: u64) {
     expect added == (expected else values)
   }
 }
+
+test "a scale surely changes just the values that it moves by more than a half" {
+  for (numerator, denominator) in [(11, 10), (9, 10), (12, 11), (0, 1), (-1, 1), (7, 7), (1, 2)] {
+    for value in -7..=7 {
+      for at in [0, 31, 32] {
+        var values = List.filled(33, Int.min_value())
+        values[at] = value
+        moves = 2 * (value * (numerator - denominator)).abs() > denominator
+        expect scale_surely_changes(values, numerator, denominator) == moves
+      }
+    }
+  }
+}

@@ -84,7 +84,8 @@ pub fn settings_on(disk: SimulatedDisk) -> Settings fails Damage { journal.setti
 // Runs a command as one transaction, and logs it. It survives a crash only after the next `sync`.
 //
 // `prefer` overrides the store's choice of form, though never the chain limit.
-pub fn Store.execute(edit self, command: Command, prefer: Form? = none) -> Receipt fails Refusal {
+pub simd fn Store.execute(edit self, command: Command, prefer: Form? = none) -> Receipt
+    fails Refusal {
   tested claim if fails {
     @records == old @records and @transactions == old @transactions
   }
@@ -110,46 +111,68 @@ inline fn Store.transfer(edit self, from: Size, to: Size, amount: Int, form: For
   if from >= @records.size or to >= @records.size { fail :no_such_record }
   commands.transfer(edit @records, from, to, amount)
   @transactions += 1
+  edit log = @journal.unsynced
+  start = log.size
   if form == :command {
     chain = @chains.try_add_inner_transfer(from, to) else @chains.try_add_transfer(from, to)
     if chain is not none {
-      size = entries.put_transfer(edit @journal.unsynced, from, to, amount)
-      return Receipt { form, size, hit_limit: false }
+      entries.put_transfer(edit log, from, to, amount)
+      return Receipt { form, size: log.size - start, hit_limit: false }
     }
   }
 
   @chains.cut(Span.single(from))
   @chains.cut(Span.single(to))
-  size = entries.put_transfer_results(edit @journal.unsynced, from, to, @records)
-  Receipt { form: :results, size, hit_limit: form == :command }
+  entries.put_transfer_results(edit log, from, to, @records)
+  Receipt { form: :results, size: log.size - start, hit_limit: form == :command }
 }
 
 fn Store.execute_any(edit self, command: Command, prefer: Form?) -> Receipt fails Refusal {
   hint.no_inline()
   if not command.fits(@records.size) { fail :no_such_record }
-  @overwritten.clear()
-  for span in command.writes() { @overwritten.extend(@records[span.start..span.end]) }
-  command.run(edit @records)
-  @transactions += 1
-  @log(command, prefer)
-}
-
-// Logs the command that has just run.
-fn Store.log(edit self, command: Command, prefer: Form?) -> Receipt {
-  command_size = entries.command_size(command)
   max_results_size = match prefer {
-    none => @settings().max_results_size(command_size, command.cost())
+    none => @settings().max_results_size(entries.command_size(command), command.cost())
     some(:command) => 0
     some(:results) => Int.max_value()
   }
 
+  // Each changed record takes at least a byte, so a look at the first few often settles the form.
+  // The records then needn't be copied and compared.
+  written = command.writes()[0]
+  wants_command = max_results_size < written.size()
+    and command.surely_changes_first(max_results_size + 1, @records)
+  start = @journal.unsynced.size
+  receipt = if wants_command
+      and @chains.try_add_after(command, () => command.run(edit @records)) is not none {
+    entries.put_command(edit @journal.unsynced, command)
+    Receipt { form: :command, size: @journal.unsynced.size - start, hit_limit: false }
+  } else if (wants_command or prefer == :results)
+      and command.surely_changes_first(written.size(), @records) {
+    command.run(edit @records)
+    @chains.cut(written)
+    entries.put_whole_span(edit @journal.unsynced, written, @records)
+    Receipt { form: :results, size: @journal.unsynced.size - start, hit_limit: wants_command }
+  } else {
+    @run_and_compare(command, max_results_size)
+  }
+
+  @transactions += 1
+  receipt
+}
+
+// Runs a command, and logs it according to the records that turn out to have changed.
+fn Store.run_and_compare(edit self, command: Command, max_results_size: Int) -> Receipt
+    fails Refusal {
+  @overwritten.clear()
+  for span in command.writes() { @overwritten.extend(@records[span.start..span.end]) }
+  command.run(edit @records)
   if @try_log_results(command, max_results_size) is some(size) {
     return Receipt { form: :results, size, hit_limit: false }
   }
 
   if @chains.try_add(command) is not none {
     entries.put_command(edit @journal.unsynced, command)
-    return Receipt { form: :command, size: command_size, hit_limit: false }
+    return Receipt { form: :command, size: entries.command_size(command), hit_limit: false }
   }
 
   @mark_owned_as_changed(command)
@@ -180,7 +203,7 @@ fn Store.try_log_results(edit self, command: Command, max_size: Int) -> Size? {
   }
 
   // The entry is read back, so that the store cuts exactly the records that recovery will.
-  _ = entries.reread(log[start..], @records.size, run => @chains.cut(run.span))
+  _ = entries.reread(log.bytes()[start..], @records.size, run => @chains.cut(run.span))
   log.size - start
 }
 

@@ -83,6 +83,23 @@ pub fn Command.cost(self) -> Int {
   }
 }
 
+// Whether it's plain, without running the command, that it writes a single span and changes each of
+// the first records of it, unless it's refused.
+internal fn Command.surely_changes_first(self, count: Size, records: [Int]) -> Bool {
+  match self {
+    :fill(span, value) => not records[span.start..span.start + count].has(value)
+    :add(_, amount) => amount != 0
+    :scale(span, numerator, denominator) => {
+      arithmetic.scale_surely_changes(
+        records[span.start..span.start + count],
+        numerator,
+        denominator,
+      )
+    }
+    else => false
+  }
+}
+
 internal fn Command.run(self, edit records: [Int]) fails Refusal {
   require @fits(records.size)
 

@@ -15,23 +15,29 @@ import cursor { Cursor }
 import leb128 { zigzag }
 
 import ./arithmetic { Denominator }
+import ./buffers { Buffer }
 import ./commands { Command }
+import ./packing { Width }
 import ./spans { Span }
-import ./varints { put_low_bytes, put_pair, put_short_pair, short_limit, varint_size }
+import ./varints { store_varint, varint_size }
 
 const transfer_tag: u8 = 6
 
 // Runs are short, so that one large value widens only its neighbors.
 internal const max_run_size = 256
 
-type Width = Int where 1 <= it <= 8
-
 pub data Run { span: Span, width: Width, values: [u8] } where values.size == span.size() * width
 
 pub data Malformed {}
 
-pub fn put_command(edit out: List<u8>, command: Command) {
-  with_varints(command, numbers => for number in numbers { leb128.put(edit out, number) })
+pub fn put_command(edit out: Buffer, command: Command) {
+  with_varints(command, numbers => put_varints(edit out, numbers))
+}
+
+fn put_varints(edit out: Buffer, numbers: [u64]) {
+  for number in numbers {
+    out.append_by(leb128.max_size, (edit room) => store_varint(edit room, 0, number))
+  }
 }
 
 pub fn command_size(command: Command) -> Size {
@@ -41,32 +47,25 @@ pub fn command_size(command: Command) -> Size {
   size
 }
 
-// Like `put_command`, for a transfer. It returns the entry's size.
-pub inline fn put_transfer(edit out: List<u8>, from: Size, to: Size, amount: Int) -> Size {
-  start = out.size
-  if (u64(from) | u64(to) | zigzag(amount)) < short_limit {
-    put_short_pair(edit out, u64(transfer_tag), u64(from))
-    put_short_pair(edit out, u64(to), zigzag(amount))
-  } else {
-    put_command(edit out, :transfer(from, to, amount))
-  }
-
-  out.size - start
+// Like `put_command`, for a transfer.
+pub inline fn put_transfer(edit out: Buffer, from: Size, to: Size, amount: Int) {
+  out.append_by(1 + 3 * leb128.max_size, (edit room) => {
+    room[0] = transfer_tag
+    var end = store_varint(edit room, 1, u64(from))
+    end = store_varint(edit room, end, u64(to))
+    store_varint(edit room, end, zigzag(amount))
+  })
 }
 
 // Like `put_results`, for a transfer whose records are both logged.
-pub inline fn put_transfer_results(
-  edit out: List<u8>,
-  from: Size,
-  to: Size,
-  records: [Int],
-) -> Size {
-  start = out.size
-  out.push(0)
-  put_single_run(edit out, from, records[from])
-  put_single_run(edit out, to - from - 1, records[to])
-  out.push(0)
-  out.size - start
+pub inline fn put_transfer_results(edit out: Buffer, from: Size, to: Size, records: [Int]) {
+  out.append_by(2 + 2 * (1 + leb128.max_size + 8), (edit room) => {
+    room[0] = 0
+    var end = store_single_run(edit room, 1, from, records[from])
+    end = store_single_run(edit room, end, to - from - 1, records[to])
+    room[end] = 0
+    end + 1
+  })
 }
 
 // If a transfer changes its records, its command is at least this much shorter than its results.
@@ -75,10 +74,12 @@ pub inline fn least_transfer_saving(from: Size, to: Size, amount: Int) -> Int {
   6 + varint_size(zigzag(to - from - 1)) - (1 + varint_size(u64(to)) + varint_size(zigzag(amount)))
 }
 
-inline fn put_single_run(edit out: List<u8>, gap: Int, value: Int) {
-  width = width_needed([value])
-  put_pair(edit out, u64(8 + width - 1), zigzag(gap))
-  put_low_bytes(edit out, u64.wrap(value), width)
+inline fn store_single_run(edit room: [u8], at: Size, gap: Int, value: Int) -> Size {
+  width = packing.width_of(value)
+  room[at] = u8(8 + width - 1)
+  end = store_varint(edit room, at + 1, zigzag(gap))
+  room.store_le64(end, u64.wrap(value))
+  end + width
 }
 
 // Calls `use` once, with the numbers of the command's entry.
@@ -101,14 +102,14 @@ inline fn with_varints(command: Command, use: fn([u64])) {
 // values, one span after another. If the entry would take more than `max_size` bytes, this stops
 // early, appends nothing and returns false.
 pub fn put_results(
-  edit out: List<u8>,
+  edit out: Buffer,
   written: [Span],
   before: [Int],
   records: [Int],
   max_size: Int = Int.max_value(),
 ) -> Bool {
   entry_start = out.size
-  out.push(0)
+  out.extend([0])
   var previous_end = 0, compared = 0
   for span in written {
     old_values = before[compared..compared + span.size()]
@@ -123,10 +124,21 @@ pub fn put_results(
     }
   }
 
-  out.push(0)
+  out.extend([0])
   if out.size - entry_start <= max_size { return true }
   out.truncate(entry_start)
   false
+}
+
+// Appends an entry with every record of a span.
+pub fn put_whole_span(edit out: Buffer, span: Span, records: [Int]) {
+  out.extend([0])
+  var gap = span.start
+  for values in records[span.start..span.end].chunks(max_run_size) {
+    put_run(edit out, replace(edit gap, 0), values)
+  }
+
+  out.extend([0])
 }
 
 // Finds the first stretch of values that have changed, at `from` or later.
@@ -143,21 +155,15 @@ fn next_run(old_values: [Int], new_values: [Int], from: Size) -> Span? {
   Span(start, end)
 }
 
-fn put_run(edit out: List<u8>, gap: Int, values: [Int]) {
-  width = width_needed(values)
-  put_pair(edit out, u64(8 * values.size + width - 1), zigzag(gap))
-
-  // Each value is stored as eight bytes, and the next one overwrites those that weren't needed.
-  start = out.size
-  out.grow_by(values.size * width + 8, 0)
-  for at, value in values { out.store_le64(start + at * width, u64.wrap(value)) }
-  out.truncate(start + values.size * width)
-}
-
-fn width_needed(values: [Int]) -> Width {
-  var magnitudes = u64(0)
-  for value in values { magnitudes |= u64.wrap(value ^ (value >> 63)) }
-  magnitudes.bit_width() / 8 + 1
+fn put_run(edit out: Buffer, gap: Int, values: [Int]) {
+  width = packing.width_needed(values)
+  size = values.size * width
+  out.append_by(2 * leb128.max_size + size + packing.slack, (edit room) => {
+    var start = store_varint(edit room, 0, u64(8 * values.size + width - 1))
+    start = store_varint(edit room, start, zigzag(gap))
+    packing.pack(values, width, edit room[start..])
+    start + size
+  })
 }
 
 // Reads one entry of a store that has `record_count` records. If it's a command, this returns it.
@@ -226,10 +232,5 @@ fn read_runs(edit input: Cursor, record_count: Size, visit: fn(Run)) {
 }
 
 pub fn Run.apply(self, edit records: [Int]) {
-  unused_bits = 64 - 8 * @width
-  for at, edit record in records[@span.start..@span.end] {
-    offset = at * @width
-    word = @values.le64(offset) else @values[offset..].load_le64_padded()
-    record = Int.wrap(word <<% unused_bits) >> unused_bits
-  }
+  packing.unpack(@values, @width, edit records[@span.start..@span.end])
 }

@@ -3,15 +3,15 @@ import random
 import ./workloads { random_value }
 
 fn command_entry(command: Command) -> List<u8> {
-  var out = List<u8>()
+  var out = Buffer()
   put_command(edit out, command)
-  out
+  out.bytes()
 }
 
 fn results_entry(before: [Int], after: [Int]) -> List<u8> {
-  var out = List<u8>()
+  var out = Buffer()
   _ = put_results(edit out, [Span(0, after.size)], before, after)
-  out
+  out.bytes()
 }
 
 fn applied(entry: [u8], take records: List<Int>) -> List<Int> {
@@ -47,6 +47,18 @@ test "a command is read back as it was written" (command: Command) {
   }
 }
 
+test "the shortcuts for a transfer's command agree with the general code" (
+  from: Size,
+  to: Size,
+  amount: Int,
+) {
+  var out = Buffer()
+  put_transfer(edit out, from, to, amount)
+  expect out.bytes() == command_entry(:transfer(from, to, amount))
+  least_results_size = 6 + varint_size(zigzag(from)) + varint_size(zigzag(to - from - 1))
+  expect least_transfer_saving(from, to, amount) <= least_results_size - out.size
+}
+
 test "results turn the old values into the new ones" (seed: u64) {
   var rng = random.new(seed)
   odds = [0.02, 0.5, 1.0][rng.below(3)]
@@ -71,12 +83,13 @@ test "the values at the edges of each width" {
 }
 
 test "results that are too large leave no trace" {
-  var out: List<u8> = [9]
+  var out = Buffer()
+  out.extend([9])
   written = [Span(2, 3), Span(0, 1)]
   expect not put_results(edit out, written, [0, 0], [1, 0, 3], max_size: 7)
-  expect out == [9]
+  expect out.bytes() == [9]
   expect put_results(edit out, written, [0, 0], [1, 0, 3], max_size: 8)
-  expect applied(out[1..], [5, 5, 5]) == [1, 5, 3]
+  expect applied(out.bytes()[1..], [5, 5, 5]) == [1, 5, 3]
 }
 
 test "an entry that's cut short is refused" {

@@ -11,6 +11,7 @@
 
 import crc { crc32c }
 
+import ./buffers { Buffer }
 import ./chains { Steps }
 import ./disks { PowerLost, SimulatedDisk }
 import ./policy { Settings, StepsPerByte }
@@ -65,7 +66,7 @@ pub fn settings_on(disk: SimulatedDisk) -> Settings fails Damage {
 pub type Journal {
   pub disk: SimulatedDisk,
   // The entries that the next sync will write.
-  pub unsynced: List<u8> = [],
+  pub unsynced: Buffer = Buffer(),
   header: Header,
 }
 
@@ -90,17 +91,17 @@ pub fn Journal.synced(self) -> [u8] { @disk.bytes[header_size..header_size + @he
 pub fn Journal.sync(edit self) fails PowerLost {
   claim @settings() == (old self).settings()
 
-  if @unsynced.is_empty() { return }
+  if @unsynced.size == 0 { return }
   header = Header {
     settings: @header.settings,
     entries_size: @header.entries_size + @unsynced.size,
-    entries_checksum: crc32c(@header.entries_checksum, @unsynced),
+    entries_checksum: crc32c(@header.entries_checksum, @unsynced.bytes()),
   }
 
-  @disk.append(@unsynced)
+  @disk.append(@unsynced.bytes())
   @disk.sync()
   @disk.overwrite(0, header.encoded())
   @disk.sync()
   @header = header
-  @unsynced.clear()
+  @unsynced.truncate(0)
 }

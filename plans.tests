@@ -1,3 +1,4 @@
+import ./buffers { Buffer }
 import ./commands { Command }
 import ./model
 
@@ -5,9 +6,9 @@ const settings = Settings { record_count: 10, chain_limit: 12 }
 
 // Each of these commands takes four bytes.
 fn log_of(commands: [Command]) -> List<u8> {
-  var log = List<u8>()
+  var log = Buffer()
   for command in commands { entries.put_command(edit log, command) }
-  log
+  log.bytes()
 }
 
 test "each chain goes to one thread, unless nothing needs it" {

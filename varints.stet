@@ -2,46 +2,40 @@
 // bytes would be mispredicted.
 
 import arrays
-import leb128
+import hint
 
 // A number is short if its varint takes at most four bytes.
-pub const short_limit: u64 = 1 << 28
+const short_limit: u64 = 1 << 28
 
-pub inline fn varint_size(number: u64) -> Size {
+pub type VarintSize = Int where 1 <= it <= 10
+
+pub inline fn varint_size(number: u64) -> VarintSize {
   // For every width up to 64, this is a seventh of it rounded up, and at least 1.
   (9 * number.bit_width() + 64) / 64
 }
 
-pub inline fn put_pair(edit out: List<u8>, first: u64, second: u64) {
-  if (first | second) < short_limit {
-    put_short_pair(edit out, first, second)
-  } else {
-    leb128.put(edit out, first)
-    leb128.put(edit out, second)
-  }
-}
-
-pub inline fn put_short_pair(edit out: List<u8>, first: u64, second: u64) {
-  require first < short_limit, second < short_limit
-
-  word = encoded(first) | (encoded(second) <<% (8 * varint_size(first)))
-  put_low_bytes(edit out, word, varint_size(first) + varint_size(second))
-}
-
-pub inline fn put_low_bytes(edit out: List<u8>, word: u64, count: Size) {
-  start = out.size
-  out.put_le64(word)
-  out.truncate(start + count)
-}
-
 // The bits that say that another byte follows, by the width of a short number.
-const continuations: [u32; 29] =
-  arrays.filled_by(width => u32(0x80_8080) >> (8 * ((28 - max(width, 1)) / 7)))
+const continuations: [u32; 65] =
+  arrays.filled_by(width => u32(0x80_8080) >> (8 * ((28 - width.clamp(1, 28)) / 7)))
 
-inline fn encoded(number: u64) -> u64 {
-  require number < short_limit
+// Returns where the varint ends. It may spoil the three bytes after that.
+pub inline fn store_varint(edit bytes: [u8], at: Size, number: u64) -> Size {
+  require at + 10 <= bytes.size
 
-  // Adding some of a number's bits to it moves those bits up.
-  halves = number +% 3 *% (number & 0xfff_c000)
-  (halves +% (halves & 0x3f80_3f80)) | continuations[number.bit_width()]
+  if number < short_limit {
+    // Adding some of a number's bits to it moves those bits up.
+    halves = number + 3 * (number & 0xfff_c000)
+    spread = u32(halves + (halves & 0x3f80_3f80))
+    bytes.store_le32(at, spread | continuations[number.bit_width()])
+  } else {
+    store_long(edit bytes[at..at + varint_size(number)], number)
+  }
+
+  at + varint_size(number)
+}
+
+fn store_long(edit bytes: [u8], number: u64) {
+  hint.no_inline()
+  for at, edit byte in bytes { byte = u8.wrap(number >> (7 * at)) | 0x80 }
+  bytes[bytes.size - 1] &= 0x7f
 }

@@ -1,0 +1,67 @@
+// Integers that are stored in the same few bytes each, in two's complement, lowest byte first.
+
+pub type Width = Int where 1 <= it <= 8
+
+// `pack` may spoil this many bytes after its values.
+pub const slack = 64
+
+pub inline fn width_of(value: Int) -> Width { magnitude(value).bit_width() / 8 + 1 }
+
+inline fn magnitude(value: Int) -> Int { value ^ (value >> 63) }
+
+pub simd fn width_needed(values: [Int]) -> Width {
+  var lanes = [0; 8], done: Size = 0
+  while done + 32 <= values.size {
+    row = values[done..done + 32]
+    for part in 0..4 {
+      for k in 0..8 { lanes[k] |= magnitude(row[8 * part + k]) }
+    }
+
+    done += 32
+  }
+
+  var magnitudes = 0
+  for k in 0..8 { magnitudes |= lanes[k] }
+  for value in values[done..] { magnitudes |= magnitude(value) }
+  width_of(magnitudes)
+}
+
+pub simd fn pack(values: [Int], width: Width, edit bytes: [u8]) {
+  require bytes.size >= values.size * width + slack
+
+  done = match width {
+    1 => pack_rows(values, 1, edit bytes)
+    2 => pack_rows(values, 2, edit bytes)
+    3 => pack_rows(values, 3, edit bytes)
+    4 => pack_rows(values, 4, edit bytes)
+    else => 0
+  }
+
+  // Each value is stored as eight bytes, and the next one overwrites those that weren't needed.
+  for at in done..values.size { bytes.store_le64(at * width, u64.wrap(values[at])) }
+}
+
+inline fn pack_rows(values: [Int], width: Width, edit bytes: [u8]) -> Size {
+  var done: Size = 0
+  while done + 16 <= values.size {
+    row = values[done..done + 16]
+    edit out = bytes[done * width..done * width + 64]
+    var words = [u8(0); 64]
+    for k in 0..16 { words.store_le32(4 * k, u32.wrap(row[k])) }
+    for k in 0..64 { out[k] = words[(k / width * 4 + k % width) % 64] }
+    done += 16
+  }
+
+  done
+}
+
+pub inline fn unpack(bytes: [u8], width: Width, edit values: [Int]) {
+  require bytes.size == values.size * width
+
+  unused_bits = 64 - 8 * width
+  for at, edit value in values {
+    offset = at * width
+    word = bytes.le64(offset) else bytes[offset..].load_le64_padded()
+    value = Int.wrap(word <<% unused_bits) >> unused_bits
+  }
+}
