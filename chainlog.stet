@@ -19,6 +19,7 @@ import ./plans { Plan }
 import ./policy
 import ./replay
 import ./spans
+import ./surveys { Survey }
 
 pub type Command = commands.Command
 pub type Denominator = arithmetic.Denominator
@@ -72,9 +73,9 @@ pub fn Store.new(settings: Settings) -> Store {
 // `threads` threads, and each one that's running may need as much memory as the records do.
 pub fn Store.recover(take disk: SimulatedDisk, threads: ThreadCount) -> Store fails Damage {
   opened = Journal.open(disk)
-  plan = Plan(opened.synced(), opened.settings(), threads)
-  records = replay.recover_records(opened.synced(), plan)
-  Store { records, transactions: plan.transactions, journal: opened, chains: take plan.chains }
+  Survey { chains, transactions, sections } = Survey(opened.synced(), opened.settings())
+  records = replay.recover_records(opened.synced(), Plan(chains, sections, threads))
+  Store { records, transactions, journal: opened, chains }
 }
 
 // The settings of the store on this disk. They decide how much memory recovery takes, and how long
@@ -203,7 +204,7 @@ fn Store.try_log_results(edit self, command: Command, max_size: Int) -> Size? {
   }
 
   // The entry is read back, so that the store cuts exactly the records that recovery will.
-  _ = entries.reread(log.bytes()[start..], @records.size, run => @chains.cut(run.span))
+  _ = entries.reread(log.bytes(), start, @records.size, run => @chains.cut(run.span))
   log.size - start
 }
 

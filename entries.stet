@@ -11,15 +11,15 @@
 //
 // A run has whole values and never differences, so that applying it needs no earlier command.
 
-import cursor { Cursor }
-import leb128 { zigzag }
+import leb128 { from_zigzag, zigzag }
+import masks { clear_first_set_bit, first_set_bit }
 
 import ./arithmetic { Denominator }
 import ./buffers { Buffer }
 import ./commands { Command }
 import ./packing { Width }
 import ./spans { Span }
-import ./varints { store_varint, varint_size }
+import ./varints { load_varint, short_value, store_varint, varint_size }
 
 const transfer_tag: u8 = 6
 
@@ -166,68 +166,149 @@ fn put_run(edit out: Buffer, gap: Int, values: [Int]) {
   })
 }
 
-// Reads one entry of a store that has `record_count` records. If it's a command, this returns it.
-// Otherwise this passes each of its runs to `visit`, without decoding their values.
-pub fn read_entry(edit input: Cursor, record_count: Size, visit: fn(Run)) -> Command?
+// Reads the entry at `at` in the log of a store that has `record_count` records, and moves `at`
+// past it. If it's a command, this returns it. Otherwise this passes each of its runs to `visit`,
+// without decoding their values.
+pub inline fn read_entry(log: [u8], edit at: Size, record_count: Size, visit: fn(Run)) -> Command?
     fails Malformed {
-  {
-    tag = input.u8()
-    if tag == 0 {
-      read_runs(edit input, record_count, visit)
-      return none
+  tag = log.get(at) else fail Malformed {}
+  at += 1
+  if tag == 0 {
+    read_runs(log, edit at, record_count, visit)
+    return none
+  }
+
+  (command, end) = read_command(log, at, tag)
+  if not command.fits(record_count) { fail Malformed {} }
+  at = end
+  command
+}
+
+// Like `read_entry`, for an entry that's known to be good.
+pub fn reread(log: [u8], start: Size, record_count: Size, visit: fn(Run)) -> Command? {
+  var at = start
+  read_entry(log, edit at, record_count, visit) catch _ { panic("this entry is known to be good") }
+}
+
+// Returns the arguments of an entry that's known to be good, if it's a transfer.
+pub inline fn reread_transfer(log: [u8], start: Size) -> (Size, Size, Int)? {
+  if log[start] != transfer_tag { return none }
+  var at: Size = start + 1
+  (read_size(log, edit at), read_size(log, edit at), read_int(log, edit at)) catch _ {
+    panic("this entry is known to be good")
+  }
+}
+
+// The records of a transfer whose varints are short.
+pub data Ends { from: u32, to: u32 }
+
+// Reads transfers from `start` until about `limit`, lists their records and their entries' sizes,
+// and returns where it stopped. It leaves anything unusual for `read_entry`.
+pub inline fn skim_transfers(
+  log: [u8],
+  start: Size,
+  limit: Size,
+  record_count: Size,
+  edit found: List<Ends>,
+  edit sizes: List<Int>,
+) -> Size {
+  var at = start
+  while at < limit and at + 72 <= log.size and log[at] == transfer_tag {
+    window = log[at..at + 72]
+
+    // A transfer is four varints, counting its tag. So with a mask of the bytes that end a varint,
+    // finding one entry doesn't have to wait for a load from the one before.
+    var stops = ~masks.bitmask_x64(k => window[k] >= 0x80), used = 0
+
+    // Five nearly always fit, and a fixed number is predicted well.
+    for _ in 0..5 {
+      stops = clear_first_set_bit(stops)
+      from_stop = first_set_bit(stops)
+      stops = clear_first_set_bit(stops)
+      to_stop = first_set_bit(stops)
+      stops = clear_first_set_bit(stops)
+      last = first_set_bit(stops)
+      stops = clear_first_set_bit(stops)
+      if window[used] != transfer_tag { return at + used }
+      if last == 64 and used > 0 { break }
+
+      (from_size, to_size) = (from_stop - used, to_stop - from_stop)
+      is_short = 1 <= from_size <= 4 and 1 <= to_size <= 4 and last - to_stop < leb128.max_size
+      if not is_short { return at + used }
+      from = short_value(window.load_le32(used + 1), from_size)
+      to = short_value(window.load_le32(from_stop + 1), to_size)
+      if max(from, to) >= record_count { return at + used }
+
+      found.push(Ends { from, to })
+      sizes.push(last + 1 - used)
+      used = last + 1
     }
 
-    command = read_command(edit input, tag)
-    if not command.fits(record_count) { fail Malformed {} }
-    command
-  } catch cursor.Error(_) {
-    fail Malformed {}
+    at += used
   }
+
+  at
 }
 
-// Like `read_entry`, for bytes that are known to start with a good entry.
-pub fn reread(bytes: [u8], record_count: Size, visit: fn(Run)) -> Command? {
-  var input = cursor.new(bytes)
-  read_entry(edit input, record_count, visit) catch _ { panic("this entry is known to be good") }
-}
+// Returns the command whose arguments are at `start`, and where they end.
+fn read_command(log: [u8], start: Size, tag: u8) -> (Command, Size) {
+  var at = start
+  if tag == transfer_tag {
+    transfer =
+      Command.transfer(read_size(log, edit at), read_size(log, edit at), read_int(log, edit at))
+    return (transfer, at)
+  }
 
-fn read_command(edit input: Cursor, tag: u8) -> Command {
-  match tag {
-    1 => :fill(read_span(edit input), input.zigzag_varint())
-    2 => :add(read_span(edit input), input.zigzag_varint())
-    3 => :scale(read_span(edit input), input.zigzag_varint(), read_denominator(edit input))
-    4 => :duplicate(read_span(edit input), input.varint_size())
-    5 => :sort(read_span(edit input))
-    6 => :transfer(input.varint_size(), input.varint_size(), input.zigzag_varint())
-    7 => :sum(read_span(edit input), input.varint_size())
-    8 => :digest(read_span(edit input), input.varint_size(), input.varint_size())
+  first = read_size(log, edit at)
+  span = Span(first, Size.of(first + read_size(log, edit at)) else fail Malformed {})
+  command: Command = match tag {
+    1 => :fill(span, read_int(log, edit at))
+    2 => :add(span, read_int(log, edit at))
+    3 => :scale(span, read_int(log, edit at), read_denominator(log, edit at))
+    4 => :duplicate(span, read_size(log, edit at))
+    5 => :sort(span)
+    7 => :sum(span, read_size(log, edit at))
+    8 => :digest(span, read_size(log, edit at), read_size(log, edit at))
     else => fail Malformed {}
   }
+
+  (command, at)
 }
 
-fn read_span(edit input: Cursor) -> Span {
-  start = input.varint_size()
-  Span(start, Size.of(start + input.varint_size()) else fail Malformed {})
+inline fn read_number(log: [u8], edit at: Size) -> u64 {
+  load_varint(log, edit at) else fail Malformed {}
 }
 
-fn read_denominator(edit input: Cursor) -> Denominator {
-  Denominator.of(input.varint()) else fail Malformed {}
+inline fn read_int(log: [u8], edit at: Size) -> Int { from_zigzag(read_number(log, edit at)) }
+
+inline fn read_size(log: [u8], edit at: Size) -> Size {
+  Size.of(read_number(log, edit at)) else fail Malformed {}
 }
 
-fn read_runs(edit input: Cursor, record_count: Size, visit: fn(Run)) {
+inline fn read_denominator(log: [u8], edit at: Size) -> Denominator {
+  Denominator.of(read_number(log, edit at)) else fail Malformed {}
+}
+
+inline fn read_runs(log: [u8], edit at: Size, record_count: Size, visit: fn(Run)) {
   var previous_end: Size = 0
   loop {
-    shape = input.varint_size()
+    var shape: Size = log.get(at) else fail Malformed {}
+    if shape < 0x80 { at += 1 } else { shape = read_size(log, edit at) }
     if shape == 0 { return }
     size = shape / 8
     width = shape % 8 + 1
-    gap = input.zigzag_varint()
+    gap = read_int(log, edit at)
     if not 1 <= size <= max_run_size { fail Malformed {} }
     if not -previous_end <= gap <= record_count - size - previous_end { fail Malformed {} }
 
+    // A full run is likely to be followed by more of its size, each with a header of three bytes.
+    if size == max_run_size { log.prefetch(at + 12 * (size * width + 3)) }
+
+    values = log.slice(at, at + size * width) else fail Malformed {}
+    at += values.size
     start = previous_end + gap
     previous_end = start + size
-    visit(Run { span: Span(start, previous_end), width, values: input.bytes(size * width) })
+    visit(Run { span: Span(start, previous_end), width, values })
   }
 }
 

@@ -15,8 +15,8 @@ fn results_entry(before: [Int], after: [Int]) -> List<u8> {
 }
 
 fn applied(entry: [u8], take records: List<Int>) -> List<Int> {
-  var input = cursor.new(entry)
-  _ = read_entry(edit input, records.size, run => run.apply(edit records))
+  var at: Size = 0
+  _ = read_entry(entry, edit at, records.size, run => run.apply(edit records))
   records
 }
 
@@ -39,11 +39,11 @@ test results_entry {
 test "a command is read back as it was written" (command: Command) {
   entry = command_entry(command)
   expect command_size(command) == entry.size
-  var input = cursor.new(entry)
+  var at: Size = 0
   if command.fits(1 << 56) {
-    expect read_entry(edit input, 1 << 56, _ => {}) == command and input.is_at_end()
+    expect read_entry(entry, edit at, 1 << 56, _ => {}) == command and at == entry.size
   } else {
-    expect read_entry(edit input, 1 << 56, _ => {}) fails Malformed {}
+    expect read_entry(entry, edit at, 1 << 56, _ => {}) fails Malformed {}
   }
 }
 

@@ -58,10 +58,59 @@ inline fn pack_rows(values: [Int], width: Width, edit bytes: [u8]) -> Size {
 pub inline fn unpack(bytes: [u8], width: Width, edit values: [Int]) {
   require bytes.size == values.size * width
 
+  done = if values.size < 32 { 0 } else { unpack_most(bytes, width, edit values) }
   unused_bits = 64 - 8 * width
-  for at, edit value in values {
+  for at in done..values.size {
     offset = at * width
     word = bytes.le64(offset) else bytes[offset..].load_le64_padded()
-    value = Int.wrap(word <<% unused_bits) >> unused_bits
+    values[at] = Int.wrap(word <<% unused_bits) >> unused_bits
   }
+}
+
+simd fn unpack_most(bytes: [u8], width: Width, edit values: [Int]) -> Size {
+  match width {
+    1 => unpack_rows(bytes, 1, edit values)
+    2 => unpack_rows(bytes, 2, edit values)
+    3 => unpack_rows(bytes, 3, edit values)
+    4 => unpack_rows(bytes, 4, edit values)
+    else => 0
+  }
+}
+
+inline fn unpack_rows(bytes: [u8], width: Width, edit values: [Int]) -> Size {
+  var done: Size = 0
+  while done * width + 64 <= bytes.size {
+    input = bytes[done * width..done * width + 64]
+    edit row = values[done..done + 16]
+    var packed = [u8(0); 64], words = [u8(0); 64]
+    for k in 0..64 { packed[k] = input[k] }
+
+    // Each value goes to the top of a word, so that shifting it down extends its sign.
+    for k in 0..64 { words[k] = packed[k / 4 * width + max(k % 4 + width - 4, 0)] }
+    for k in 0..16 {
+      row[k] = Int(i32.wrap(words.load_le32(4 * k)) >> (32 - 8 * width))
+    }
+
+    done += 16
+  }
+
+  done
+}
+
+// A list of integers that takes little memory.
+pub type Packed { width: Width, bytes: List<u8> }
+
+pub fn Packed.new(values: [Int]) -> Packed {
+  width = width_needed(values)
+  var bytes = List.filled(values.size * width + slack, u8(0))
+  pack(values, width, edit bytes)
+  bytes.truncate(values.size * width)
+  Packed { width, bytes }
+}
+
+pub fn Packed.unpack_into(self, edit values: List<Int>) {
+  count = @bytes.size / @width
+  values.truncate(count)
+  values.grow_to(count, 0)
+  unpack(@bytes, @width, edit values)
 }

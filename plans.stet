@@ -1,13 +1,9 @@
-// The first half of recovery. It reads the log without running anything, finds its chains just as
-// the store did, and deals them out to threads.
-
-import cursor
+// The third stage of recovery, which deals the chains that are still needed out to threads.
 
 import ./chains { Chain, Chains }
-import ./entries
-import ./journal { Damage }
-import ./policy { Settings }
+import ./owners { nobody }
 import ./spans { Span }
+import ./surveys { Section }
 
 pub type ThreadCount = Int where it >= 1
 
@@ -16,75 +12,74 @@ const max_shares = 256
 
 // One thread's work, which is a number of whole chains.
 pub data Share {
-  // The offsets in the log of the chains' commands, in ascending order.
-  commands: List<Size> = [],
   // The records that those chains own at the end of the log.
   owned: List<Span> = [],
 }
 
 pub data Plan {
   record_count: Size,
-  transactions: Size,
-  chains: Chains,
-  // The offsets in the log of the entries that hold results, in ascending order.
-  results: List<Size>,
+  sections: List<Section>,
+  // The share that reruns each chain, by any id that the chain has had.
+  share_of: List<u16>,
   // There's at least one. The first also recovers all the records that no chain owns.
   shares: List<Share>,
 }
 
-data LoggedCommand { offset: Size, chain: Size }
+const no_share: u16 = max_shares
 
-pub fn Plan.new(log: [u8], settings: Settings, threads: ThreadCount) -> Plan fails Damage {
-  var chains = Chains(settings.record_count, settings.chain_limit)
-  var commands = List<LoggedCommand>(), results = List<Size>(), logged_values = 0
-  var input = cursor.new(log)
-  while not input.is_at_end() {
-    offset = input.position()
-    bad_entry = Damage.bad_entry(journal.header_size + offset)
-    entry = entries.read_entry(edit input, settings.record_count, run => {
-      chains.cut(run.span)
-      logged_values += run.span.size()
-    }) catch _ {
-      fail bad_entry
-    }
+// Results are for every share.
+const every_share: u16 = max_shares + 1
 
-    if entry is some(command) {
-      commands.push(LoggedCommand { offset, chain: chains.try_add(command) else fail bad_entry })
-    } else {
-      results.push(offset)
-    }
-  }
-
-  shares = share_out(chains, commands, threads, logged_values)
-  transactions = commands.size + results.size
-  Plan { record_count: settings.record_count, transactions, chains, results, shares }
-}
-
-fn share_out(
-  chains: Chains,
-  commands: [LoggedCommand],
-  threads: ThreadCount,
-  logged_values: Int,
-) -> List<Share> {
-  hands = deal(chains.needed(), min(threads, max_shares), head_start: logged_values)
-  var share_of = List<u8?>.filled(chains.id_count(), none)
+pub fn Plan.new(chains: Chains, take sections: List<Section>, threads: ThreadCount) -> Plan {
+  head_start = sections.sum(section => section.logged_values)
+  hands = deal(chains.needed(), min(threads, max_shares), head_start)
+  var share_of = List.filled(chains.id_count(), no_share)
+  share_of[nobody] = every_share
   for index, hand in hands {
-    for chain in hand { share_of[chain] = u8(index) }
+    for chain in hand { share_of[chain] = u16(index) }
   }
+
+  for id in 0..share_of.size { share_of[id] = share_of[chains.current_id(id)] }
 
   var shares = List.filled(hands.size, Share {})
-  for command in commands {
-    if share_of[chains.current_id(command.chain)] is some(index) {
-      shares[index].commands.push(command.offset)
-    }
-  }
-
   chains.each_owned_span(chains.all_records, (span, chain) => {
-    index = share_of[chain] else panic("a chain that owns a record is needed")
-    shares[index].owned.push(span)
+    spans.push_joined(edit shares[share_of[chain]].owned, span)
   })
 
-  shares
+  Plan { record_count: chains.all_records.end, sections, share_of, shares }
+}
+
+// Visits each section with the offsets in the log of its results and of one share's commands.
+pub inline fn Plan.each_section<E>(self, share: Size, visit: fn([Int]) fails E) fails E {
+  var offsets = List<Int>(), chains = List<Int>()
+  for section in @sections {
+    section.entry_sizes.unpack_into(edit offsets)
+    section.chains.unpack_into(edit chains)
+    count = pick_entries(section.start, edit offsets, chains, @share_of, share)
+    visit(offsets[..count])
+  }
+}
+
+// Overwrites the first of the entries' sizes with the offsets of the share's entries, and returns
+// how many it has.
+fn pick_entries(
+  start: Size,
+  edit sizes: [Int],
+  chains: [Int],
+  share_of: [u16],
+  share: Size,
+) -> Size {
+  require sizes.size == chains.size
+
+  var offset: Int = start, count = 0
+  for at, chain in chains {
+    size = sizes[at]
+    sizes[count] = offset
+    count += Int((share_of[chain] == share) | (share_of[chain] == every_share))
+    offset += size
+  }
+
+  count
 }
 
 data Load { steps: i128, hand: Size }

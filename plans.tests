@@ -1,6 +1,9 @@
 import ./buffers { Buffer }
 import ./commands { Command }
+import ./entries
 import ./model
+import ./policy { Settings }
+import ./surveys { Survey }
 
 const settings = Settings { record_count: 10, chain_limit: 12 }
 
@@ -9,6 +12,20 @@ fn log_of(commands: [Command]) -> List<u8> {
   var log = Buffer()
   for command in commands { entries.put_command(edit log, command) }
   log.bytes()
+}
+
+fn plan_of(log: [u8], threads: ThreadCount) -> Plan {
+  survey = Survey(log, settings)
+  Plan(survey.chains, survey.sections, threads)
+}
+
+// The offsets of the entries that each share replays.
+fn Plan.offsets(self) -> List<List<Int>> {
+  List.filled_by(@shares.size, share => {
+    var all = List<Int>()
+    @each_section(share, offsets => all.extend(offsets))
+    all
+  })
 }
 
 test "each chain goes to one thread, unless nothing needs it" {
@@ -21,20 +38,20 @@ test "each chain goes to one thread, unless nothing needs it" {
     :sum(Span(5, 6), 8),
   ])
 
-  shares = Plan(log, settings, each(2, 3, 1000)).shares
-  expect shares.map(share => share.commands) == [[4, 8, 16], [12, 20]]
-  expect shares.map(share => model.records_in(share.owned).sorted()) == [[0, 1], [5, 6, 8]]
-  expect Plan(log, settings, 1).shares.map(share => share.commands) == [[4, 8, 12, 16, 20]]
+  plan = plan_of(log, each(2, 3, 1000))
+  expect plan.offsets() == [[4, 8, 16], [12, 20]]
+  expect plan.shares.map(share => model.records_in(share.owned).sorted()) == [[0, 1], [5, 6, 8]]
+  expect plan_of(log, 1).offsets() == [[4, 8, 12, 16, 20]]
 }
 
 test "an empty log still has a share, to recover the records that no chain owns" {
-  expect Plan([], settings, 4).shares == [Share {}]
+  expect plan_of([], 4).shares == [Share {}]
 }
 
 test "a log whose chain is over its own limit is refused, as is one that can't be read" {
   log = log_of([:add(Span(0, 5), 1), :add(Span(0, 6), 1)])
-  expect Plan(log, settings, 1) fails :bad_entry(52)
-  expect Plan(log[..3], settings, 1) fails :bad_entry(48)
+  expect plan_of(log, 1) fails :bad_entry(52)
+  expect plan_of(log[..3], 1) fails :bad_entry(48)
 }
 
 test "every chain is dealt once, and no hand is more than one chain ahead" (

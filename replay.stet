@@ -1,4 +1,4 @@
-// The second half of recovery, which runs each share of a plan on a thread of its own.
+// The last stage of recovery, which runs each share of a plan on a thread of its own.
 //
 // A thread starts with its own records, all 0, and goes through the log in order. It applies the
 // results, reruns its own commands and skips the rest. So its records go stale, but only while
@@ -33,53 +33,58 @@ pub fn recover_records(log: [u8], plan: Plan) -> List<Int> fails Damage {
 
 // Returns records that are right wherever the share owns them, and for the first share also
 // wherever no chain does. `watch` gets each command's offset, and the records that it's to run on.
-pub fn replay_share(log: [u8], plan: Plan, index: Size, watch: fn(Size, [Int])) -> List<Int>
+pub simd fn replay_share(log: [u8], plan: Plan, index: Size, watch: fn(Size, [Int])) -> List<Int>
     fails Damage {
-  share = plan.shares[index]
-  var records = List.filled(plan.record_count, 0), applied = 0
+  var records = List.filled(plan.record_count, 0)
   var is_wanted = List.filled(plan.record_count.ceil_div(page_size), index == 0)
-  if index != 0 {
-    mark_pages_read(log, share, plan.record_count, edit is_wanted)
-  }
+  if index != 0 { mark_pages_read(log, plan, index, edit is_wanted) }
 
-  for offset in share.commands {
-    while applied < plan.results.size and plan.results[applied] < offset {
-      apply_results(log[plan.results[applied]..], is_wanted, edit records)
-      applied += 1
+  plan.each_section(index, offsets => {
+    for offset in offsets {
+      // The store logs a command only once it has succeeded.
+      replay_entry(log, offset, is_wanted, edit records, watch) catch _ {
+        fail Damage.bad_entry(journal.header_size + offset)
+      }
     }
-
-    watch(offset, records)
-    command = first_command(log[offset..], records.size)
-
-    // The store logs a command only once it has succeeded.
-    command.run(edit records) catch _ { fail :bad_entry(journal.header_size + offset) }
-  }
-
-  if index == 0 {
-    for offset in plan.results[applied..] { apply_results(log[offset..], is_wanted, edit records) }
-  }
+  })
 
   records
 }
 
-fn mark_pages_read(log: [u8], share: Share, record_count: Size, edit is_read: [Bool]) {
-  for offset in share.commands {
-    for span in first_command(log[offset..], record_count).reads() {
-      is_read[span.start / page_size..span.end.ceil_div(page_size)].fill(true)
-    }
+inline fn replay_entry(
+  log: [u8],
+  offset: Size,
+  is_wanted: [Bool],
+  edit records: [Int],
+  watch: fn(Size, [Int]),
+) {
+  if entries.reread_transfer(log, offset) is some((from, to, amount)) {
+    watch(offset, records)
+    commands.transfer(edit records, from, to, amount)
+    return
   }
-}
 
-fn apply_results(entry: [u8], is_wanted: [Bool], edit records: [Int]) {
-  _ = entries.reread(entry, records.size, run => {
+  entry = entries.reread(log, offset, records.size, run => {
     if is_wanted[run.span.start / page_size..run.span.end.ceil_div(page_size)].has(true) {
       run.apply(edit records)
     }
   })
+
+  if entry is some(command) {
+    watch(offset, records)
+    command.run(edit records)
+  }
 }
 
-fn first_command(log: [u8], record_count: Size) -> Command {
-  entries.reread(log, record_count, _ => {}) else panic("the plan found a command here")
+fn mark_pages_read(log: [u8], plan: Plan, index: Size, edit is_read: [Bool]) {
+  plan.each_section(index, offsets => {
+    for offset in offsets {
+      command = entries.reread(log, offset, plan.record_count, _ => {}) else continue
+      for span in command.reads() {
+        is_read[span.start / page_size..span.end.ceil_div(page_size)].fill(true)
+      }
+    }
+  })
 }
 
 fn gather(records: [Int], owned: [Span]) -> List<Int> {

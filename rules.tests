@@ -7,6 +7,7 @@ import ./journal { Journal }
 import ./model { PlainChains }
 import ./plans { Plan }
 import ./replay
+import ./surveys { Survey }
 import ./workloads { random_command }
 
 // What a store should hold.
@@ -149,7 +150,9 @@ test "just the needed chains are rerun, and each command sees what it first read
   log = store.disk().bytes[journal.header_size..]
   offsets = expected.reads.keys()
   for threads in [1, 2, 3, 64] {
-    plan = Plan(log, settings, threads)
+    survey = Survey(log, settings, section_size: 1 + rng.below(200))
+    plan = Plan(survey.chains, survey.sections, threads)
+    expect replay.recover_records(log, plan) == expected.records
     var steps_by_thread = List.filled(plan.shares.size, 0)
     for index, edit steps in steps_by_thread {
       _ = replay.replay_share(log, plan, index, (offset, records) => {

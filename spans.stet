@@ -14,3 +14,12 @@ pub fn Span.single(record: Size) -> Span { Span { start: record, end: record + 1
 pub fn Span.size(self) -> Size { @end - @start }
 
 pub fn Span.has(self, record: Int) -> Bool { @start <= record < @end }
+
+// Appends a span to a list, or lengthens the last one if it ends where this one starts.
+pub fn push_joined(edit list: List<Span>, span: Span) {
+  if edit list.last() is some(last) and last.end == span.start {
+    last = Span(last.start, span.end)
+  } else {
+    list.push(span)
+  }
+}

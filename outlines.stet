@@ -1,0 +1,80 @@
+// The first stage of recovery. It checks that a section of the log is well formed, and lists the
+// records that its entries touch, without decoding any values.
+
+import ./commands { Command }
+import ./entries { Ends }
+import ./spans { Span }
+
+// What the next entries are: some transfers, one other command, or results with some spans.
+pub type Item = transfers(count: Size) | command | results(spans: Size)
+
+// Each item takes what it holds from the front of what's left of one of the other lists.
+pub data Outline {
+  record_count: Size,
+  // The section's bytes in the log.
+  start: Size = 0,
+  end: Size = 0,
+  // Whether it stops early, at an entry that can't be read.
+  is_cut_short: Bool = false,
+  entry_sizes: List<Int> = [],
+  items: List<Item> = [],
+  transfers: List<Ends> = [],
+  commands: List<Command> = [],
+  spans: List<Span> = [],
+}
+
+// Outlines whole entries from `start` on, until they take at least `size` bytes or the log ends.
+pub simd fn Outline.read(edit self, log: [u8], start: Size, size: Size) {
+  limit = min(start + size, log.size)
+  @items.clear()
+  @commands.clear()
+  @spans.clear()
+  @transfers.clear()
+  @entry_sizes.clear()
+  @is_cut_short = false
+
+  var at = start
+  while at < limit {
+    before = @transfers.size
+    at = entries.skim_transfers(log, at, limit, @record_count, edit @transfers, edit @entry_sizes)
+    if @transfers.size > before {
+      @items.push(:transfers(@transfers.size - before))
+      continue
+    }
+
+    end = @read_entry(log, at) catch _ {
+      @is_cut_short = true
+      break
+    }
+
+    @entry_sizes.push(end - at)
+    at = end
+  }
+
+  @start = start
+  @end = at
+}
+
+// Returns where the entry ends.
+inline fn Outline.read_entry(edit self, log: [u8], start: Size) -> Size {
+  first_span = @spans.size
+  var at = start
+  entry = entries.read_entry(log, edit at, @record_count, run => {
+    if @spans.size > first_span
+        and edit @spans.last() is some(last)
+        and last.end == run.span.start {
+      last = Span(last.start, run.span.end)
+    } else {
+      @spans.push(run.span)
+    }
+  })
+
+  if entry is some(command) {
+    @commands.push(command)
+    @items.push(:command)
+  } else {
+    @items.push(:results(@spans.size - first_span))
+  }
+
+  at
+}

@@ -1,0 +1,91 @@
+// The second stage of recovery. It goes through the log a section at a time, without running
+// anything, and finds its chains just as the store did.
+
+import ./chains { Chains }
+import ./entries { Ends }
+import ./journal { Damage }
+import ./outlines { Outline }
+import ./owners { nobody }
+import ./packing { Packed }
+import ./policy { Settings }
+
+// A section's outline should stay in the processor's cache.
+pub const usual_section_size = 64 * 1024
+
+pub data Section {
+  // Its bytes in the log.
+  start: Size,
+  end: Size,
+  logged_values: Size,
+  entry_sizes: Packed,
+  // The chain that each entry joined, which is nobody for results.
+  chains: Packed,
+}
+
+pub data Survey { chains: Chains, transactions: Size = 0, sections: List<Section> = [] }
+
+pub fn Survey.new(log: [u8], settings: Settings, section_size: Size = usual_section_size) -> Survey
+    fails Damage {
+  var survey = Survey { chains: Chains(settings.record_count, settings.chain_limit) }
+  var outline = Outline { record_count: settings.record_count }, joined = List<Int>()
+  while outline.end < log.size {
+    outline.read(log, outline.end, section_size)
+    survey.add(outline, edit joined)
+  }
+
+  survey
+}
+
+// `scratch` is a parameter only so that its memory is reused.
+simd fn Survey.add(edit self, outline: Outline, edit scratch: List<Int>) fails Damage {
+  scratch.grow_to(outline.entry_sizes.size, nobody)
+  edit joined = scratch[..outline.entry_sizes.size]
+  var done: Size = 0, transfers: Size = 0, commands: Size = 0, spans: Size = 0
+  for item in outline.items {
+    match item {
+      :transfers(count) => {
+        ends = outline.transfers[transfers..transfers + count]
+        added = add_transfers(edit @chains, ends, edit joined[done..done + count])
+        transfers += count
+        done += added
+        if added < count { break }
+      }
+      :command => {
+        joined[done] = @chains.try_add(outline.commands[commands]) else break
+        commands += 1
+        done += 1
+      }
+      :results(count) => {
+        for span in outline.spans[spans..spans + count] { @chains.cut(span) }
+        joined[done] = nobody
+        spans += count
+        done += 1
+      }
+    }
+  }
+
+  if done < joined.size or outline.is_cut_short {
+    fail :bad_entry(journal.header_size + outline.start + outline.entry_sizes[..done].sum())
+  }
+
+  @transactions += done
+  @sections.push(Section {
+    start: outline.start,
+    end: outline.end,
+    logged_values: outline.spans.sum(span => span.size()),
+    entry_sizes: Packed(outline.entry_sizes),
+    chains: Packed(joined),
+  })
+}
+
+// Notes the chain that each transfer joins, and returns how many there were room for.
+inline fn add_transfers(edit chains: Chains, transfers: [Ends], edit joined: [Int]) -> Size {
+  require joined.size == transfers.size
+
+  for at, Ends { from, to } in transfers {
+    chain = chains.try_add_inner_transfer(from, to) else chains.try_add_transfer(from, to)
+    joined[at] = chain else return at
+  }
+
+  transfers.size
+}
