@@ -5,6 +5,7 @@
 //
 // Overwriting a record joins nothing, since each thread of a recovery has records of its own.
 
+import hint
 import ./commands { Command, transfer_cost }
 import ./owners { Owners, nobody }
 import ./spans { Span }
@@ -40,22 +41,13 @@ pub fn Chains.try_add(edit self, command: Command) -> Size? {
 // fails.
 pub fn Chains.try_add_after<E>(edit self, command: Command, run: fn() fails E) -> Size? fails E {
   var sources = @sources.take()
-  @find_sources(command, edit sources)
-  var cost = i128(command.cost()), costliest = Chain { id: nobody, cost: 0 }
-  for source in sources {
-    cost += source.cost
-    if source.cost > costliest.cost { costliest = source }
-  }
-
+  merger = @find_sources(command, edit sources)
   var added: Size? = none
-  if cost <= @limit {
+  if merger.cost <= @limit {
     run()
-
-    // With the costliest as the root, a node gets deeper only when its chain's cost at least
-    // doubles. So paths stay short without being compressed.
-    chain = @id_or_new(costliest.id)
+    chain = @root_for(command, merger)
     for source in sources { @nodes[source.id] = -chain }
-    @nodes[chain] = Int(cost)
+    @nodes[chain] = Int(merger.cost)
     @hand_over(command, chain)
     added = chain
   }
@@ -65,23 +57,61 @@ pub fn Chains.try_add_after<E>(edit self, command: Command, run: fn() fails E) -
   added
 }
 
+// What comes of merging a command with the chains that it reads from.
+data Merger { cost: i128, costliest: Chain = Chain { id: nobody, cost: 0 }, is_tied: Bool = false }
+
 // Lists each chain that the command reads from, once.
-fn Chains.find_sources(edit self, command: Command, edit sources: List<Chain>) {
+fn Chains.find_sources(edit self, command: Command, edit sources: List<Chain>) -> Merger {
   for span in command.reads() { @owners.list_owners(span, edit @found_owners) }
   sources.grow_to(@found_owners.size, Chain { id: nobody, cost: 0 })
+  sources.truncate(take_chains(edit @nodes, @found_owners, edit sources))
+  @found_owners.clear()
 
-  // A chain that has been listed costs 0 for the moment.
-  var count = 0
-  for owner in @found_owners {
-    source = chain_of(@nodes, owner)
-    @nodes[source.id] = 0
-    sources[count] = source
-    count += Int(source.cost > 0)
+  var merger = Merger { cost: command.cost() }
+  for source in sources {
+    @nodes[source.id] = source.cost
+    merger.cost += source.cost
+    if source.cost >= merger.costliest.cost {
+      merger.is_tied = source.cost == merger.costliest.cost
+      merger.costliest = source
+    }
   }
 
-  @found_owners.clear()
-  sources.truncate(count)
-  for source in sources { @nodes[source.id] = source.cost }
+  merger
+}
+
+// Puts each of the owners' chains in `taken` once, leaves it costing 0, and returns how many there
+// are.
+fn take_chains(edit nodes: [Int], found: [Size], edit taken: [Chain]) -> Size {
+  var count = 0
+  for owner in found {
+    chain = chain_of(nodes, owner)
+    nodes[chain.id] = 0
+    taken[count] = chain
+    count += Int(chain.cost > 0)
+  }
+
+  count
+}
+
+// With the costliest as the root, a node gets deeper only when its chain's cost at least doubles.
+// So paths stay short without being compressed.
+fn Chains.root_for(edit self, command: Command, merger: Merger) -> Size {
+  if merger.costliest.id == nobody {
+    @nodes.push(0)
+    return @nodes.size - 1
+  }
+
+  if not merger.is_tied { return merger.costliest.id }
+
+  // Ids decide the order of `needed`, which callers see, so a tie goes to the first that's read.
+  for span in command.reads() {
+    owner =
+      @owners.first_owner_where(span, each => chain_of(@nodes, each).cost == merger.costliest.cost)
+    if owner is some(id) { return @current_id(id) }
+  }
+
+  panic("the command reads from that chain")
 }
 
 fn Chains.hand_over(edit self, command: Command, chain: Size) {
@@ -105,14 +135,30 @@ pub inline fn Chains.try_add_inner_transfer(edit self, from: Size, to: Size) -> 
   chain
 }
 
+// Like `try_add_inner_transfer`, for the case that neither record has an owner.
+pub inline fn Chains.try_add_lone_transfer(edit self, from: Size, to: Size) -> Size? {
+  if @owners.is_owned(from) or @owners.is_owned(to) or @limit < transfer_cost { return none }
+  chain = @nodes.size
+  @nodes.push(transfer_cost)
+  @owners.assign_one(from, chain)
+  @owners.assign_one(to, chain)
+  chain
+}
+
 // Like `try_add`, for any transfer.
 pub inline fn Chains.try_add_transfer(edit self, from: Size, to: Size) -> Size? {
+  @try_add_lone_transfer(from, to) else @try_merge_by_transfer(from, to)
+}
+
+// At least one of the records has an owner, unless the limit is too low for any transfer.
+simd fn Chains.try_merge_by_transfer(edit self, from: Size, to: Size) -> Size? {
+  hint.no_inline()
   first = chain_of(@nodes, @owners.owner_of(from))
   second = chain_of(@nodes, @owners.owner_of(to))
   second_cost = if second.id == first.id { 0 } else { second.cost }
   if second_cost > @limit - first.cost - transfer_cost { return none }
 
-  chain = @id_or_new(if second.cost > first.cost { second.id } else { first.id })
+  chain = if second.cost > first.cost { second.id } else { first.id }
   @nodes[first.id] = -chain
   @nodes[second.id] = -chain
   @nodes[nobody] = 0  // Either of those may be nobody, and this is cheaper than asking.
@@ -120,12 +166,6 @@ pub inline fn Chains.try_add_transfer(edit self, from: Size, to: Size) -> Size? 
   @owners.assign_one(from, chain)
   @owners.assign_one(to, chain)
   chain
-}
-
-inline fn Chains.id_or_new(edit self, chain: Size) -> Size {
-  if chain != nobody { return chain }
-  @nodes.push(0)
-  @nodes.size - 1
 }
 
 // Notes that these records' values are now in the log, so that reading them joins no chain.

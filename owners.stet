@@ -4,11 +4,13 @@
 // Recovery consults this for each command before any thread starts, so it has to be much quicker
 // than running the command. It therefore handles a block of 64 records at a time, by bit masks.
 
+import ./exceptions { Exceptions, PageMask, page_size }
 import ./spans { Span }
 
 pub const nobody = 0
 
 pub const block_size = 64
+const blocks_per_page = page_size / block_size
 const whole_block = u64.max_value()
 
 // `common` has a bit for each record of the block that `owner` owns.
@@ -16,17 +18,17 @@ type Block { common: u64 = 0, owner: Size = nobody }
 
 pub type Owners {
   blocks: List<Block>,
-  // For each block, the records that have some other owner, which is in `exceptions`.
-  exceptional: List<u64>,
-  exceptions: List<Size>,
-} where exceptional.size == blocks.size
+  // For each block, the records that have an owner. If it isn't the block's, it's in `exceptions`.
+  owned: List<u64>,
+  exceptions: Exceptions,
+} where owned.size == blocks.size
 
 pub fn Owners.new(record_count: Size) -> Owners {
   block_count = record_count.ceil_div(block_size)
   Owners {
     blocks: List.filled(block_count, Block {}),
-    exceptional: List.filled(block_count, 0),
-    exceptions: List.filled(record_count, 0),
+    owned: List.filled(block_count, 0),
+    exceptions: Exceptions(record_count),
   }
 }
 
@@ -38,61 +40,101 @@ pub inline fn Owners.common_owner(self, first: Size, second: Size) -> Size {
   if (both & 1) != 0 and a.owner == b.owner { a.owner } else { nobody }
 }
 
+pub inline fn Owners.is_owned(self, record: Size) -> Bool {
+  (@owned[record / block_size] & bit_of(record)) != 0
+}
+
 pub inline fn Owners.owner_of(self, record: Size) -> Size {
-  index = record / block_size
-  if (@exceptional[index] & bit_of(record)) != 0 { return @exceptions[record] }
-  block = @blocks[index]
-  block.owner * Int((block.common & bit_of(record)) != 0)
+  block = @blocks[record / block_size]
+  if (block.common & bit_of(record)) != 0 { return block.owner }
+  if @is_owned(record) { @exceptions.get(record) } else { nobody }
 }
 
 // Like `assign`, for one record.
 pub inline fn Owners.assign_one(edit self, record: Size, owner: Size) {
-  index = record / block_size
   bit = bit_of(record)
-  edit block = @blocks[index]
-  others = block.common & ~bit
+  @owned[record / block_size] |= bit
 
-  // A branch here would be a coin toss, so this picks by a mask. The last line does no harm either
-  // way.
-  is_common = u64(0) -% u64(Int((others == 0) | (block.owner == owner)))
-  block.common = others | (bit & is_common)
+  // A branch here would be a coin toss, so even a record that's common is put in the exceptions.
+  edit block = @blocks[record / block_size]
+  others = block.common & ~bit
   block.owner = if others == 0 { owner } else { block.owner }
-  @exceptional[index] = (@exceptional[index] | bit) ^ (bit & is_common)
-  @exceptions[record] = owner
+  block.common = others | (if block.owner == owner { bit } else { 0 })
+  @exceptions.put(record, owner)
 }
 
 pub inline fn Owners.release_one(edit self, record: Size) {
   @release_in_block(record / block_size, bit_of(record))
 }
 
-pub fn Owners.assign(edit self, span: Span, owner: Size) {
+pub simd fn Owners.assign(edit self, span: Span, owner: Size) {
   each_block(span, (index, mask) => @assign_in_block(index, mask, owner))
+  @forget_exceptions(span)
 }
 
 // Like `assign`, but leaves out the records that have no owner.
-pub fn Owners.reassign(edit self, span: Span, owner: Size) {
+pub simd fn Owners.reassign(edit self, span: Span, owner: Size) {
   each_block(span, (index, mask) => {
-    owned = mask & (@blocks[index].common | @exceptional[index])
+    owned = mask & @owned[index]
     if owned != 0 { @assign_in_block(index, owned, owner) }
   })
+
+  @forget_exceptions(span)
 }
 
-pub fn Owners.release(edit self, span: Span) {
+pub simd fn Owners.release(edit self, span: Span) {
   each_block(span, (index, mask) => @release_in_block(index, mask))
+  @forget_exceptions(span)
 }
 
-// Appends the owners of the span's records to a list. An owner may be listed more than once.
-pub fn Owners.list_owners(self, span: Span, edit found: List<Size>) {
-  var previous: Size = nobody
-  each_block(span, (index, mask) => {
-    block = @blocks[index]
-    if previous != block.owner and (block.common & mask) != 0 {
-      found.push(block.owner)
-      previous = block.owner
+// Clears each page that the span touches, if it has no exceptions left.
+inline fn Owners.forget_exceptions(edit self, span: Span) {
+  for page in span.start / page_size..span.end.ceil_div(page_size) {
+    if not @exceptions.has_any(page) { continue }
+    blocks = @blocks.chunk_up_to(page, blocks_per_page)
+    owned = @owned.chunk_up_to(page, blocks_per_page)
+    if blocks.size.all_below(k => blocks[k].common == owned[k]) { @exceptions.clear(page) }
+  }
+}
+
+// Appends the owners of the span's records to a list. It may repeat them, and add nobody.
+pub simd fn Owners.list_owners(self, span: Span, edit found: List<Size>) {
+  for page in span.start / page_size..span.end.ceil_div(page_size) {
+    piece = Span(max(span.start, page * page_size), min(span.end, (page + 1) * page_size))
+    var exceptional: PageMask = [0; blocks_per_page]
+    if piece.size() == page_size {
+      blocks = @blocks.chunk(page, blocks_per_page)
+      owned = @owned.chunk(page, blocks_per_page)
+      var owners: [Size; blocks_per_page] = [nobody; blocks_per_page], differences = 0
+      for k in 0..blocks_per_page {
+        owners[k] = if blocks[k].common != 0 { blocks[k].owner } else { nobody }
+        exceptional[k] = owned[k] & ~blocks[k].common
+      }
+
+      for k in 0..blocks_per_page { differences |= owners[k] ^ owners[0] }
+      if differences == 0 { found.push(owners[0]) } else { found.extend(owners) }
+    } else {
+      each_block(piece, (index, mask) => {
+        block = @blocks[index]
+        if (block.common & mask) != 0 { found.push(block.owner) }
+        exceptional[index % blocks_per_page] = @exceptional(index) & mask
+      })
     }
 
-    each_record(index, @exceptional[index] & mask, record => found.push(@exceptions[record]))
-  })
+    if @exceptions.has_any(page) { @exceptions.list_owners(page, exceptional, edit found) }
+  }
+}
+
+// The first of the span's owners that passes a test, in the order of `each_owned_span`.
+pub fn Owners.first_owner_where(self, span: Span, test: fn(Size) -> Bool) -> Size? {
+  var first: Size? = none, at = span.start
+  while first is none and at < span.end {
+    piece = Span(at, min((at + 1).round_up(block_size), span.end))
+    @each_owned_span(piece, (_, owner) => if first is none and test(owner) { first = owner })
+    at = piece.end
+  }
+
+  first
 }
 
 // Visits each of the span's owned records once, in pieces whose records have the same owner.
@@ -100,14 +142,14 @@ pub fn Owners.each_owned_span(self, span: Span, visit: fn(Span, Size)) {
   each_block(span, (index, mask) => {
     block = @blocks[index]
     each_span(index, block.common & mask, piece => visit(piece, block.owner))
-    each_record(index, @exceptional[index] & mask, record => {
-      visit(Span.single(record), @exceptions[record])
+    each_record(index, @exceptional(index) & mask, record => {
+      visit(Span.single(record), @exceptions.get(record))
     })
   })
 }
 
 inline fn Owners.assign_in_block(edit self, index: Size, mask: u64, owner: Size) {
-  @release_in_block(index, mask)
+  @owned[index] |= mask
   edit block = @blocks[index]
   if mask == whole_block {
     block = Block { common: mask, owner }
@@ -120,20 +162,22 @@ inline fn Owners.assign_in_block(edit self, index: Size, mask: u64, owner: Size)
   }
 
   // Of the two owners, the one with fewer records here has them listed one by one.
+  block.common &= ~mask
   var minority = mask, minority_owner = owner
   if mask.count_ones() > block.common.count_ones() {
     swap(edit block.common, edit minority)
     swap(edit block.owner, edit minority_owner)
   }
 
-  @exceptional[index] |= minority
-  each_record(index, minority, record => { @exceptions[record] = minority_owner })
+  each_record(index, minority, record => @exceptions.put(record, minority_owner))
 }
 
 inline fn Owners.release_in_block(edit self, index: Size, mask: u64) {
   @blocks[index].common &= ~mask
-  @exceptional[index] &= ~mask
+  @owned[index] &= ~mask
 }
+
+fn Owners.exceptional(self, index: Size) -> u64 { @owned[index] & ~@blocks[index].common }
 
 fn bit_of(record: Size) -> u64 { u64(1) << (record % block_size) }
 

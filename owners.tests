@@ -14,7 +14,7 @@ fn Owners.listed(self, span: Span) -> List<List<Size>> {
 
 test "it agrees with a plain list of each record's owner" (seed: u64) {
   var rng = random.new(seed)
-  record_count = [1, 63, 64, 65, 128, 200][rng.below(6)]
+  record_count = [1, 63, 64, 65, 128, 200, 1100][rng.below(7)]
   var owners = Owners(record_count), model = List<List<Size>>.filled(record_count, [])
   for _ in 0..40 {
     span = random_span(edit rng, record_count)
@@ -49,7 +49,8 @@ test "it agrees with a plain list of each record's owner" (seed: u64) {
     expect owners.listed(probe) == model[probe.start..probe.end]
     var found = List<Size>()
     owners.list_owners(probe, edit found)
-    expect Set.of(found) == Set.of(model[probe.start..probe.end].flatten())
+    expect Set.of(found.filter(each => each != nobody))
+      == Set.of(model[probe.start..probe.end].flatten())
 
     (first, second) = (rng.below(record_count), rng.below(record_count))
     expect owners.owner_of(first) == (model[first].first() else nobody)
@@ -58,10 +59,10 @@ test "it agrees with a plain list of each record's owner" (seed: u64) {
   }
 }
 
-test "blocks with one owner take one visit, however many owners they had before" {
-  var owners = Owners(128), found = List<Size>()
-  for record in 0..128 { owners.assign(Span.single(record), 1 + record) }
-  owners.reassign(Span(0, 128), 7)
-  owners.list_owners(Span(0, 128), edit found)
+test "a page with one owner lists it once, however many owners it had before" {
+  var owners = Owners(page_size), found = List<Size>()
+  for record in 0..page_size { owners.assign(Span.single(record), 1 + record) }
+  owners.reassign(Span(0, page_size), 7)
+  owners.list_owners(Span(0, page_size), edit found)
   expect found == [7]
 }

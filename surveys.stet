@@ -1,6 +1,7 @@
 // The second stage of recovery. It goes through the log a section at a time, without running
 // anything, and finds its chains just as the store did.
 
+import hint
 import ./chains { Chains }
 import ./entries { Ends }
 import ./journal { Damage }
@@ -82,9 +83,36 @@ simd fn Survey.add(edit self, outline: Outline, edit scratch: List<Int>) fails D
 inline fn add_transfers(edit chains: Chains, transfers: [Ends], edit joined: [Int]) -> Size {
   require joined.size == transfers.size
 
-  for at, Ends { from, to } in transfers {
+  var done: Size = 0
+  while done < transfers.size {
+    done += add_inner_transfers(edit chains, transfers[done..], edit joined[done..])
+    done += add_lone_transfers(edit chains, transfers[done..], edit joined[done..])
+    Ends { from, to } = transfers.get(done) else break
     chain = chains.try_add_inner_transfer(from, to) else chains.try_add_transfer(from, to)
-    joined[at] = chain else return at
+    joined[done] = chain else break
+    done += 1
+  }
+
+  done
+}
+
+simd fn add_inner_transfers(edit chains: Chains, transfers: [Ends], edit joined: [Int]) -> Size {
+  require joined.size == transfers.size
+
+  hint.no_inline()
+  for at, Ends { from, to } in transfers {
+    joined[at] = chains.try_add_inner_transfer(from, to) else return at
+  }
+
+  transfers.size
+}
+
+simd fn add_lone_transfers(edit chains: Chains, transfers: [Ends], edit joined: [Int]) -> Size {
+  require joined.size == transfers.size
+
+  hint.no_inline()
+  for at, Ends { from, to } in transfers {
+    joined[at] = chains.try_add_lone_transfer(from, to) else return at
   }
 
   transfers.size
