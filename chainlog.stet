@@ -74,7 +74,8 @@ pub fn Store.new(settings: Settings) -> Store {
 pub fn Store.recover(take disk: SimulatedDisk, threads: ThreadCount) -> Store fails Damage {
   opened = Journal.open(disk)
   Survey { chains, transactions, sections } = Survey(opened.synced(), opened.settings())
-  records = replay.recover_records(opened.synced(), Plan(chains, sections, threads))
+  plan = Plan(opened.synced(), chains, sections, threads)
+  records = replay.recover_records(opened.synced(), plan)
   Store { records, transactions, journal: opened, chains }
 }
 

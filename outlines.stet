@@ -10,7 +10,6 @@ pub type Item = transfers(count: Size) | command | results(spans: Size)
 
 // Each item takes what it holds from the front of what's left of one of the other lists.
 pub data Outline {
-  record_count: Size,
   // The section's bytes in the log.
   start: Size = 0,
   end: Size = 0,
@@ -24,7 +23,7 @@ pub data Outline {
 }
 
 // Outlines whole entries from `start` on, until they take at least `size` bytes or the log ends.
-pub simd fn Outline.read(edit self, log: [u8], start: Size, size: Size) {
+pub simd fn Outline.read(edit self, log: [u8], record_count: Size, start: Size, size: Size) {
   limit = min(start + size, log.size)
   @items.clear()
   @commands.clear()
@@ -36,13 +35,13 @@ pub simd fn Outline.read(edit self, log: [u8], start: Size, size: Size) {
   var at = start
   while at < limit {
     before = @transfers.size
-    at = entries.skim_transfers(log, at, limit, @record_count, edit @transfers, edit @entry_sizes)
+    at = entries.skim_transfers(log, at, limit, record_count, edit @transfers, edit @entry_sizes)
     if @transfers.size > before {
       @items.push(:transfers(@transfers.size - before))
       continue
     }
 
-    end = @read_entry(log, at) catch _ {
+    end = @read_entry(log, record_count, at) catch _ {
       @is_cut_short = true
       break
     }
@@ -56,10 +55,10 @@ pub simd fn Outline.read(edit self, log: [u8], start: Size, size: Size) {
 }
 
 // Returns where the entry ends.
-inline fn Outline.read_entry(edit self, log: [u8], start: Size) -> Size {
+inline fn Outline.read_entry(edit self, log: [u8], record_count: Size, start: Size) -> Size {
   first_span = @spans.size
   var at = start
-  entry = entries.read_entry(log, edit at, @record_count, run => {
+  entry = entries.read_entry(log, edit at, record_count, run => {
     if @spans.size > first_span
         and edit @spans.last() is some(last)
         and last.end == run.span.start {

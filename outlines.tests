@@ -52,8 +52,8 @@ test "an outline has what reading one entry at a time finds, even in a damaged l
       if entry is some(:transfer(from, to, _)) { ends.push((from, to)) }
     }
 
-    var outline = Outline { record_count }
-    outline.read(log, 0, log.size)
+    var outline = Outline {}
+    outline.read(log, record_count, 0, log.size)
     expect outline.entry_sizes == sizes and outline.transfer_ends() == ends
     expect outline.end == sizes.sum() and outline.is_cut_short == (outline.end < log.size)
   }

@@ -1,7 +1,10 @@
-// The third stage of recovery, which deals the chains that are still needed out to threads.
+// The third stage of recovery, which drops what has been overwritten, and deals the chains that are
+// left out to threads.
 
 import ./chains { Chain, Chains }
+import ./outlines { Outline }
 import ./owners { nobody }
+import ./record_sets { RecordSet }
 import ./spans { Span }
 import ./surveys { Section }
 
@@ -18,6 +21,7 @@ pub data Share {
 
 pub data Plan {
   record_count: Size,
+  // The sections that have anything to replay.
   sections: List<Section>,
   // The share that reruns each chain, by any id that the chain has had.
   share_of: List<u16>,
@@ -30,16 +34,18 @@ const no_share: u16 = max_shares
 // Results are for every share.
 const every_share: u16 = max_shares + 1
 
-pub fn Plan.new(chains: Chains, take sections: List<Section>, threads: ThreadCount) -> Plan {
+pub fn Plan.new(
+  log: [u8],
+  chains: Chains,
+  take surveyed: List<Section>,
+  threads: ThreadCount,
+) -> Plan {
+  needed = chains.needed()
+  is_needed = share_table(chains, [needed.map(chain => chain.id)])
+  sections = live_sections(log, chains.all_records.end, surveyed, chain => is_needed[chain] == 0)
   head_start = sections.sum(section => section.logged_values)
-  hands = deal(chains.needed(), min(threads, max_shares), head_start)
-  var share_of = List.filled(chains.id_count(), no_share)
-  share_of[nobody] = every_share
-  for index, hand in hands {
-    for chain in hand { share_of[chain] = u16(index) }
-  }
-
-  for id in 0..share_of.size { share_of[id] = share_of[chains.current_id(id)] }
+  hands = deal(needed, min(threads, max_shares), head_start)
+  share_of = share_table(chains, hands)
 
   var shares = List.filled(hands.size, Share {})
   chains.each_owned_span(chains.all_records, (span, chain) => {
@@ -47,6 +53,51 @@ pub fn Plan.new(chains: Chains, take sections: List<Section>, threads: ThreadCou
   })
 
   Plan { record_count: chains.all_records.end, sections, share_of, shares }
+}
+
+fn share_table(chains: Chains, hands: [List<Size>]) -> List<u16> {
+  var share_of = List.filled(chains.id_count(), no_share)
+  share_of[nobody] = every_share
+  for index, hand in hands {
+    for chain in hand { share_of[chain] = u16(index) }
+  }
+
+  for id in 0..share_of.size { share_of[id] = share_of[chains.current_id(id)] }
+  share_of
+}
+
+// Leaves out each section that has no command to rerun, if all its results are overwritten by
+// others before the next such command.
+fn live_sections(
+  log: [u8],
+  record_count: Size,
+  take sections: List<Section>,
+  is_needed: fn(Int) -> Bool,
+) -> List<Section> {
+  var live = List<Section>(), outline = Outline {}, chains = List<Int>()
+
+  // These are the records that are logged from here up to that command, and how many there could
+  // be.
+  var overwritten = RecordSet(record_count), most = 0
+  while sections.pop() is some(section) {
+    section.chains.unpack_into(edit chains)
+    if chains.any(is_needed) {
+      overwritten.clear()
+      most = 0
+    } else {
+      before = overwritten.size
+      most = max(most, section.records_logged)
+      if section.logged_values == 0 or before == most { continue }
+      outline.read(log[..section.end], record_count, section.start, section.end - section.start)
+      overwritten.add_all(outline.spans)
+      if overwritten.size == before { continue }
+    }
+
+    live.push(section)
+  }
+
+  live.reverse()
+  live
 }
 
 // Visits each section with the offsets in the log of its results and of one share's commands.

@@ -15,8 +15,8 @@ fn log_of(commands: [Command]) -> List<u8> {
 }
 
 fn plan_of(log: [u8], threads: ThreadCount) -> Plan {
-  survey = Survey(log, settings)
-  Plan(survey.chains, survey.sections, threads)
+  survey = Survey(log, settings, section_size: 1)
+  Plan(log, survey.chains, survey.sections, threads)
 }
 
 // The offsets of the entries that each share replays.
@@ -42,6 +42,13 @@ test "each chain goes to one thread, unless nothing needs it" {
   expect plan.offsets() == [[4, 8, 16], [12, 20]]
   expect plan.shares.map(share => model.records_in(share.owned).sorted()) == [[0, 1], [5, 6, 8]]
   expect plan_of(log, 1).offsets() == [[4, 8, 12, 16, 20]]
+}
+
+test "results are skipped only if they're overwritten before a command could read them" {
+  first: List<u8> = [0, 8, 0, 7, 0]
+  second: List<u8> = [0, 8, 2, 7, 0]
+  log = concat([second, first, first, log_of([:sum(Span(0, 2), 5)]), first, first])
+  expect plan_of(log, 1).offsets() == [[0, 10, 15, 24]]
 }
 
 test "an empty log still has a share, to recover the records that no chain owns" {

@@ -9,6 +9,7 @@ import ./outlines { Outline }
 import ./owners { nobody }
 import ./packing { Packed }
 import ./policy { Settings }
+import ./record_sets { RecordSet }
 
 // A section's outline should stay in the processor's cache.
 pub const usual_section_size = 64 * 1024
@@ -18,6 +19,8 @@ pub data Section {
   start: Size,
   end: Size,
   logged_values: Size,
+  // How many different records have a value in this section or an earlier one.
+  records_logged: Size,
   entry_sizes: Packed,
   // The chain that each entry joined, which is nobody for results.
   chains: Packed,
@@ -28,17 +31,19 @@ pub data Survey { chains: Chains, transactions: Size = 0, sections: List<Section
 pub fn Survey.new(log: [u8], settings: Settings, section_size: Size = usual_section_size) -> Survey
     fails Damage {
   var survey = Survey { chains: Chains(settings.record_count, settings.chain_limit) }
-  var outline = Outline { record_count: settings.record_count }, joined = List<Int>()
+  var outline = Outline {}, logged = RecordSet(settings.record_count), joined = List<Int>()
   while outline.end < log.size {
-    outline.read(log, outline.end, section_size)
-    survey.add(outline, edit joined)
+    outline.read(log, settings.record_count, outline.end, section_size)
+    logged.add_all(outline.spans)
+    survey.add(outline, logged.size, edit joined)
   }
 
   survey
 }
 
 // `scratch` is a parameter only so that its memory is reused.
-simd fn Survey.add(edit self, outline: Outline, edit scratch: List<Int>) fails Damage {
+simd fn Survey.add(edit self, outline: Outline, records_logged: Size, edit scratch: List<Int>)
+    fails Damage {
   scratch.grow_to(outline.entry_sizes.size, nobody)
   edit joined = scratch[..outline.entry_sizes.size]
   var done: Size = 0, transfers: Size = 0, commands: Size = 0, spans: Size = 0
@@ -74,6 +79,7 @@ simd fn Survey.add(edit self, outline: Outline, edit scratch: List<Int>) fails D
     start: outline.start,
     end: outline.end,
     logged_values: outline.spans.sum(span => span.size()),
+    records_logged,
     entry_sizes: Packed(outline.entry_sizes),
     chains: Packed(joined),
   })
