@@ -12,16 +12,15 @@
 // A run has whole values and never differences, so that applying it needs no earlier command.
 
 import leb128 { from_zigzag, zigzag }
-import masks { clear_first_set_bit, first_set_bit }
 
 import ./arithmetic { Denominator }
 import ./buffers { Buffer }
 import ./commands { Command }
 import ./packing { Width }
 import ./spans { Span }
-import ./varints { load_varint, short_value, store_varint, varint_size }
+import ./varints { load_varint, store_varint, varint_size }
 
-const transfer_tag: u8 = 6
+pub const transfer_tag: u8 = 6
 
 // Runs are short, so that one large value widens only its neighbors.
 internal const max_run_size = 256
@@ -188,66 +187,6 @@ pub inline fn read_entry(log: [u8], edit at: Size, record_count: Size, visit: fn
 pub fn reread(log: [u8], start: Size, record_count: Size, visit: fn(Run)) -> Command? {
   var at = start
   read_entry(log, edit at, record_count, visit) catch _ { panic("this entry is known to be good") }
-}
-
-// Returns the arguments of an entry that's known to be good, if it's a transfer.
-pub inline fn reread_transfer(log: [u8], start: Size) -> (Size, Size, Int)? {
-  if log[start] != transfer_tag { return none }
-  var at: Size = start + 1
-  (read_size(log, edit at), read_size(log, edit at), read_int(log, edit at)) catch _ {
-    panic("this entry is known to be good")
-  }
-}
-
-// The records of a transfer whose varints are short.
-pub data Ends { from: u32, to: u32 }
-
-// Reads transfers from `start` until about `limit`, lists their records and their entries' sizes,
-// and returns where it stopped. It leaves anything unusual for `read_entry`.
-pub inline fn skim_transfers(
-  log: [u8],
-  start: Size,
-  limit: Size,
-  record_count: Size,
-  edit found: List<Ends>,
-  edit sizes: List<Int>,
-) -> Size {
-  var at = start
-  while at < limit and at + 72 <= log.size and log[at] == transfer_tag {
-    window = log[at..at + 72]
-
-    // A transfer is four varints, counting its tag. So with a mask of the bytes that end a varint,
-    // finding one entry doesn't have to wait for a load from the one before.
-    var stops = ~masks.bitmask_x64(k => window[k] >= 0x80), used = 0
-
-    // Five nearly always fit, and a fixed number is predicted well.
-    for _ in 0..5 {
-      stops = clear_first_set_bit(stops)
-      from_stop = first_set_bit(stops)
-      stops = clear_first_set_bit(stops)
-      to_stop = first_set_bit(stops)
-      stops = clear_first_set_bit(stops)
-      last = first_set_bit(stops)
-      stops = clear_first_set_bit(stops)
-      if window[used] != transfer_tag { return at + used }
-      if last == 64 and used > 0 { break }
-
-      (from_size, to_size) = (from_stop - used, to_stop - from_stop)
-      is_short = 1 <= from_size <= 4 and 1 <= to_size <= 4 and last - to_stop < leb128.max_size
-      if not is_short { return at + used }
-      from = short_value(window.load_le32(used + 1), from_size)
-      to = short_value(window.load_le32(from_stop + 1), to_size)
-      if max(from, to) >= record_count { return at + used }
-
-      found.push(Ends { from, to })
-      sizes.push(last + 1 - used)
-      used = last + 1
-    }
-
-    at += used
-  }
-
-  at
 }
 
 // Returns the command whose arguments are at `start`, and where they end.

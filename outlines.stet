@@ -2,7 +2,8 @@
 // records that its entries touch, without decoding any values.
 
 import ./commands { Command }
-import ./entries { Ends }
+import ./entries
+import ./skimming { Ends }
 import ./spans { Span }
 
 // What the next entries are: some transfers, one other command, or results with some spans.
@@ -23,8 +24,22 @@ pub data Outline {
 }
 
 // Outlines whole entries from `start` on, until they take at least `size` bytes or the log ends.
-pub simd fn Outline.read(edit self, log: [u8], record_count: Size, start: Size, size: Size) {
+pub fn Outline.read(edit self, log: [u8], record_count: Size, start: Size, size: Size) {
   limit = min(start + size, log.size)
+  @read_until(log, record_count, start, limit, may_skim: true)
+  if not skimming.try_decode_ends(edit @transfers, record_count) {
+    @read_until(log, record_count, start, limit, may_skim: false)
+  }
+}
+
+simd fn Outline.read_until(
+  edit self,
+  log: [u8],
+  record_count: Size,
+  start: Size,
+  limit: Size,
+  may_skim: Bool,
+) {
   @items.clear()
   @commands.clear()
   @spans.clear()
@@ -35,7 +50,10 @@ pub simd fn Outline.read(edit self, log: [u8], record_count: Size, start: Size, 
   var at = start
   while at < limit {
     before = @transfers.size
-    at = entries.skim_transfers(log, at, limit, record_count, edit @transfers, edit @entry_sizes)
+    if may_skim {
+      at = skimming.skim(log, at, limit, edit @transfers, edit @entry_sizes)
+    }
+
     if @transfers.size > before {
       @items.push(:transfers(@transfers.size - before))
       continue

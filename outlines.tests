@@ -19,12 +19,12 @@ fn random_log(edit rng: Rng, record_count: Size) -> List<u8> {
   log
 }
 
-fn Outline.transfer_ends(self) -> List<(Int, Int)> {
-  var ends = List<(Int, Int)>(), transfers = 0, commands = 0
+fn Outline.transfer_ends(self) -> List<(Size, Size)> {
+  var ends = List<(Size, Size)>(), transfers = 0, commands = 0
   for item in @items {
     match item {
-      :transfers(count) => for Ends { from, to } in @transfers[transfers..transfers + count] {
-        ends.push((Int(from), Int(to)))
+      :transfers(count) => for both in @transfers[transfers..transfers + count] {
+        ends.push(skimming.split(both))
         transfers += 1
       }
       :command => {
@@ -44,7 +44,7 @@ test "an outline has what reading one entry at a time finds, even in a damaged l
     var log = random_log(edit rng, record_count)
     for _ in 0..rng.below(3) { log[rng.below(log.size)] ^= u8(1) << min(rng.below(12), 7) }
 
-    var sizes = List<Int>(), ends = List<(Int, Int)>(), at: Size = 0
+    var sizes = List<Int>(), ends = List<(Size, Size)>(), at: Size = 0
     while at < log.size {
       start = at
       entry = entries.read_entry(log, edit at, record_count, _ => {}) catch _ { break }

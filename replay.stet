@@ -5,12 +5,14 @@
 // another chain owns them, and its commands never read those. That's why each command sees what it
 // first saw, with no locks and no old versions kept.
 
+import hint
 import parallel
 
 import ./commands { Command }
 import ./entries
 import ./journal { Damage }
 import ./plans { Plan, Share }
+import ./skimming { Batch }
 import ./spans { Span }
 
 // A thread skips the results for each page of records that it never reads.
@@ -39,31 +41,38 @@ pub simd fn replay_share(log: [u8], plan: Plan, index: Size, watch: fn(Size, [In
   var is_wanted = List.filled(plan.record_count.ceil_div(page_size), index == 0)
   if index != 0 { mark_pages_read(log, plan, index, edit is_wanted) }
 
-  plan.each_section(index, offsets => {
-    for offset in offsets {
-      // The store logs a command only once it has succeeded.
-      replay_entry(log, offset, is_wanted, edit records, watch) catch _ {
-        fail Damage.bad_entry(journal.header_size + offset)
+  var batch = Batch {}
+  plan.each_section(
+    index,
+    all_offsets => for offsets in all_offsets.chunks(skimming.batch_size) {
+      batch.decode(log, offsets)
+      for at, offset in offsets {
+        // The store logs a command only once it has succeeded.
+        {
+          if batch.transfer(at) is some((from, to, amount)) {
+            watch(offset, records)
+            commands.transfer(edit records, from, to, amount)
+          } else {
+            replay_entry(log, offset, is_wanted, edit records, watch)
+          }
+        } catch _ {
+          fail Damage.bad_entry(journal.header_size + offset)
+        }
       }
-    }
-  })
+    },
+  )
 
   records
 }
 
-inline fn replay_entry(
+fn replay_entry(
   log: [u8],
   offset: Size,
   is_wanted: [Bool],
   edit records: [Int],
   watch: fn(Size, [Int]),
 ) {
-  if entries.reread_transfer(log, offset) is some((from, to, amount)) {
-    watch(offset, records)
-    commands.transfer(edit records, from, to, amount)
-    return
-  }
-
+  hint.no_inline()
   entry = entries.reread(log, offset, records.size, run => {
     if is_wanted[run.span.start / page_size..run.span.end.ceil_div(page_size)].has(true) {
       run.apply(edit records)

@@ -3,7 +3,7 @@
 
 import hint
 import ./chains { Chains }
-import ./entries { Ends }
+import ./skimming { Ends, split }
 import ./journal { Damage }
 import ./outlines { Outline }
 import ./owners { nobody }
@@ -93,7 +93,7 @@ inline fn add_transfers(edit chains: Chains, transfers: [Ends], edit joined: [In
   while done < transfers.size {
     done += add_inner_transfers(edit chains, transfers[done..], edit joined[done..])
     done += add_lone_transfers(edit chains, transfers[done..], edit joined[done..])
-    Ends { from, to } = transfers.get(done) else break
+    (from, to) = split(transfers.get(done) else break)
     chain = chains.try_add_inner_transfer(from, to) else chains.try_add_transfer(from, to)
     joined[done] = chain else break
     done += 1
@@ -106,7 +106,8 @@ simd fn add_inner_transfers(edit chains: Chains, transfers: [Ends], edit joined:
   require joined.size == transfers.size
 
   hint.no_inline()
-  for at, Ends { from, to } in transfers {
+  for at, ends in transfers {
+    (from, to) = split(ends)
     joined[at] = chains.try_add_inner_transfer(from, to) else return at
   }
 
@@ -117,7 +118,8 @@ simd fn add_lone_transfers(edit chains: Chains, transfers: [Ends], edit joined: 
   require joined.size == transfers.size
 
   hint.no_inline()
-  for at, Ends { from, to } in transfers {
+  for at, ends in transfers {
+    (from, to) = split(ends)
     joined[at] = chains.try_add_lone_transfer(from, to) else return at
   }
 

@@ -41,21 +41,36 @@ fn store_long(edit bytes: [u8], number: u64) {
   bytes[bytes.size - 1] &= 0x7f
 }
 
-// The value of a short varint, from a word that has it in its low `size` bytes.
-pub inline fn short_value(word: u32, size: Int) -> u32 {
-  require 1 <= size <= 4
+// A bit for each byte of the word that could end a varint.
+inline fn stops(word: u32) -> u32 { ~word & 0x8080_8080 }
 
-  groups = u64(word & 0x7f7f_7f7f) & ((u64(1) << (8 * size)) - 1)
+// Whether the word holds all of the varint that it starts with. The next three functions are right
+// only if it does. Each step of theirs has a vector instruction.
+pub inline fn starts_short(word: u32) -> Bool { stops(word) != 0 }
+
+pub inline fn first_value(word: u32) -> u32 {
+  groups = word & first_mask(word) & 0x7f7f_7f7f
   halves = groups -% ((groups & 0x7f00_7f00) >> 1)
-  u32.wrap((halves & 0x3fff) | ((halves >> 16) << 14))
+  (halves & 0x3fff) | ((halves >> 2) & 0xfff_c000)
 }
+
+// The four bytes that follow the word's first varint, given the next word.
+pub inline fn after_first(word: u32, next: u32) -> u32 { shifted(word, word, next) }
+
+// Drops as many bytes from two words as `leader`'s first varint has, and returns the next four.
+pub inline fn shifted(leader: u32, low: u32, high: u32) -> u32 {
+  // The product adds up an 8 for each byte that's outside the varint.
+  spare_bits = (((~first_mask(leader) & 0x0808_0808) *% 0x0101_0101) >> 24) & 31
+  ((low >> 1) >> Int(31 - spare_bits)) | (high <<% Int(spare_bits))
+}
+
+inline fn first_mask(word: u32) -> u32 { stops(word) ^ (stops(word) -% 1) }
 
 // Like `leb128.read`.
 pub inline fn load_varint(bytes: [u8], edit at: Size) -> u64? {
-  if bytes.le32(at) is some(word) and (~word & 0x8080_8080) != 0 {
-    size = (~word & 0x8080_8080).trailing_zeros() / 8 + 1
-    at += size
-    return u64(short_value(word, size))
+  if bytes.le32(at) is some(word) and starts_short(word) {
+    at += stops(word).trailing_zeros() / 8 + 1
+    return u64(first_value(word))
   }
 
   (number, end) = try load_long(bytes, at)
