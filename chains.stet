@@ -173,6 +173,8 @@ pub inline fn Chains.cut(edit self, span: Span) {
   if span.size() == 1 { @owners.release_one(span.start) } else { @owners.release(span) }
 }
 
+pub fn Chains.is_owned(self, record: Size) -> Bool { @owners.is_owned(record) }
+
 // Every chain's id is less than this.
 pub fn Chains.id_count(self) -> Size { @nodes.size }
 

@@ -250,7 +250,3 @@ inline fn read_runs(log: [u8], edit at: Size, record_count: Size, visit: fn(Run)
     visit(Run { span: Span(start, previous_end), width, values })
   }
 }
-
-pub fn Run.apply(self, edit records: [Int]) {
-  packing.unpack(@values, @width, edit records[@span.start..@span.end])
-}

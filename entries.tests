@@ -16,7 +16,10 @@ fn results_entry(before: [Int], after: [Int]) -> List<u8> {
 
 fn applied(entry: [u8], take records: List<Int>) -> List<Int> {
   var at: Size = 0
-  _ = read_entry(entry, edit at, records.size, run => run.apply(edit records))
+  _ = read_entry(entry, edit at, records.size, run => {
+    packing.unpack(run.values, run.width, edit records[run.span.start..run.span.end])
+  })
+
   records
 }
 

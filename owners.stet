@@ -125,26 +125,37 @@ pub simd fn Owners.list_owners(self, span: Span, edit found: List<Size>) {
   }
 }
 
-// The first of the span's owners that passes a test, in the order of `each_owned_span`.
+// The first of the span's owners that passes a test, taking each block's before its exceptions.
 pub fn Owners.first_owner_where(self, span: Span, test: fn(Size) -> Bool) -> Size? {
-  var first: Size? = none, at = span.start
-  while first is none and at < span.end {
-    piece = Span(at, min((at + 1).round_up(block_size), span.end))
-    @each_owned_span(piece, (_, owner) => if first is none and test(owner) { first = owner })
-    at = piece.end
-  }
+  var first: Size? = none
+  each_block(span, (index, mask) => {
+    if first is not none { return }
+    block = @blocks[index]
+    if (block.common & mask) != 0 and test(block.owner) { first = block.owner }
+    each_record(index, @exceptional(index) & mask, record => {
+      if first is none and test(@exceptions.get(record)) { first = @exceptions.get(record) }
+    })
+  })
 
   first
 }
 
-// Visits each of the span's owned records once, in pieces whose records have the same owner.
+// Visits the span's owned records in ascending order, in pieces whose records have the same owner.
 pub fn Owners.each_owned_span(self, span: Span, visit: fn(Span, Size)) {
   each_block(span, (index, mask) => {
     block = @blocks[index]
-    each_span(index, block.common & mask, piece => visit(piece, block.owner))
-    each_record(index, @exceptional(index) & mask, record => {
-      visit(Span.single(record), @exceptions.get(record))
-    })
+    var left = @owned[index] & mask
+    while left != 0 {
+      first_bit = left.trailing_zeros()
+      start = index * block_size + first_bit
+      common_size = (~((left & block.common) >> first_bit)).trailing_zeros()
+      size = max(common_size, 1)
+      visit(
+        Span(start, start + size),
+        if common_size > 0 { block.owner } else { @exceptions.get(start) },
+      )
+      left &= ~mask_of(first_bit, size)
+    }
   })
 }
 
@@ -203,18 +214,6 @@ inline fn each_record(index: Size, mask: u64, visit: fn(Size)) {
   while left != 0 {
     visit(index * block_size + left.trailing_zeros())
     left &= left - 1
-  }
-}
-
-// Visits each stretch of neighboring records in a block's mask.
-inline fn each_span(index: Size, mask: u64, visit: fn(Span)) {
-  var left = mask
-  while left != 0 {
-    first_bit = left.trailing_zeros()
-    size = (~(left >> first_bit)).trailing_zeros()
-    start = index * block_size + first_bit
-    visit(Span(start, start + size))
-    left &= ~mask_of(first_bit, size)
   }
 }
 

@@ -15,7 +15,7 @@ const max_shares = 256
 
 // One thread's work, which is a number of whole chains.
 pub data Share {
-  // The records that those chains own at the end of the log.
+  // The records that those chains own at the end of the log, in ascending order.
   owned: List<Span> = [],
 }
 
@@ -100,14 +100,21 @@ fn live_sections(
   live
 }
 
+// Every entry of a section, or just those in its `reaching`.
+pub type Extent = all | reaching
+
 // Visits each section with the offsets in the log of its results and of one share's commands.
-pub inline fn Plan.each_section<E>(self, share: Size, visit: fn([Int]) fails E) fails E {
-  var offsets = List<Int>(), chains = List<Int>()
+pub inline fn Plan.each_section<E>(self, share: Size, extent: Extent, visit: fn([Int]) fails E)
+    fails E {
+  var sizes = List<Int>(), chains = List<Int>()
   for section in @sections {
-    section.entry_sizes.unpack_into(edit offsets)
+    if extent == :reaching and section.reaching.size() == 0 { continue }
+    section.entry_sizes.unpack_into(edit sizes)
     section.chains.unpack_into(edit chains)
-    count = pick_entries(section.start, edit offsets, chains, @share_of, share)
-    visit(offsets[..count])
+    Span { start, end } = if extent == :all { Span(0, sizes.size) } else { section.reaching }
+    offset = section.start + sizes[..start].sum()
+    count = pick_entries(offset, edit sizes[start..end], chains[start..end], @share_of, share)
+    visit(sizes[start..start + count])
   }
 }
 

@@ -23,7 +23,7 @@ fn plan_of(log: [u8], threads: ThreadCount) -> Plan {
 fn Plan.offsets(self) -> List<List<Int>> {
   List.filled_by(@shares.size, share => {
     var all = List<Int>()
-    @each_section(share, offsets => all.extend(offsets))
+    @each_section(share, :all, offsets => all.extend(offsets))
     all
   })
 }

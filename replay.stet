@@ -8,21 +8,18 @@
 import hint
 import parallel
 
-import ./commands { Command }
 import ./entries
 import ./journal { Damage }
-import ./plans { Plan, Share }
+import ./plans { Plan }
 import ./skimming { Batch }
 import ./spans { Span }
-
-// A thread skips the results for each page of records that it never reads.
-const page_size = 512
+import ./workspaces { Workspace, page_size }
 
 pub fn recover_records(log: [u8], plan: Plan) -> List<Int> fails Damage {
   // The other threads hand over only what they own, so that their records are freed as they finish.
   var outcomes = parallel.filled_by(plan.shares.size, index => {
-    records = replay_share(log, plan, index, (_, _) => {})
-    if index == 0 { records } else { gather(records, plan.shares[index].owned) }
+    workspace = replay_share(log, plan, index, (_, _) => {})
+    if index == 0 { take workspace.values } else { workspace.keep_only(plan.shares[index].owned) }
   })
 
   var records = replace(edit outcomes[0], [])
@@ -35,72 +32,72 @@ pub fn recover_records(log: [u8], plan: Plan) -> List<Int> fails Damage {
 
 // Returns records that are right wherever the share owns them, and for the first share also
 // wherever no chain does. `watch` gets each command's offset, and the records that it's to run on.
-pub simd fn replay_share(log: [u8], plan: Plan, index: Size, watch: fn(Size, [Int])) -> List<Int>
+pub fn replay_share(log: [u8], plan: Plan, index: Size, watch: fn(Size, Workspace)) -> Workspace
     fails Damage {
-  var records = List.filled(plan.record_count, 0)
-  var is_wanted = List.filled(plan.record_count.ceil_div(page_size), index == 0)
-  if index != 0 { mark_pages_read(log, plan, index, edit is_wanted) }
-
-  var batch = Batch {}
-  plan.each_section(
-    index,
-    all_offsets => for offsets in all_offsets.chunks(skimming.batch_size) {
+  var workspace = Workspace(plan.record_count, pages_used(log, plan, index)), batch = Batch {}
+  plan.each_section(index, :all, all_offsets => {
+    for offsets in all_offsets.chunks(skimming.batch_size) {
       batch.decode(log, offsets)
-      for at, offset in offsets {
-        // The store logs a command only once it has succeeded.
-        {
-          if batch.transfer(at) is some((from, to, amount)) {
-            watch(offset, records)
-            commands.transfer(edit records, from, to, amount)
-          } else {
-            replay_entry(log, offset, is_wanted, edit records, watch)
-          }
-        } catch _ {
-          fail Damage.bad_entry(journal.header_size + offset)
-        }
+      var done = replay_transfers(batch, offsets, 0, edit workspace, watch)
+      while done < offsets.size {
+        replay_entry(log, offsets[done], plan.record_count, edit workspace, watch)
+        done = replay_transfers(batch, offsets, done + 1, edit workspace, watch)
       }
-    },
-  )
+    }
+  })
 
-  records
+  workspace
+}
+
+// Replays a batch's entries from `start` on, and returns the first that isn't a decoded transfer.
+inline fn replay_transfers(
+  batch: Batch,
+  offsets: [Int],
+  start: Size,
+  edit workspace: Workspace,
+  watch: fn(Size, Workspace),
+) -> Size fails Damage {
+  for at in start..offsets.size {
+    (from, to, amount) = batch.transfer(at) else return at
+    watch(offsets[at], workspace)
+    workspace.transfer(from, to, amount) catch _ { fail refused(offsets[at]) }
+  }
+
+  offsets.size
 }
 
 fn replay_entry(
   log: [u8],
   offset: Size,
-  is_wanted: [Bool],
-  edit records: [Int],
-  watch: fn(Size, [Int]),
-) {
+  record_count: Size,
+  edit workspace: Workspace,
+  watch: fn(Size, Workspace),
+) fails Damage {
   hint.no_inline()
-  entry = entries.reread(log, offset, records.size, run => {
-    if is_wanted[run.span.start / page_size..run.span.end.ceil_div(page_size)].has(true) {
-      run.apply(edit records)
-    }
-  })
-
-  if entry is some(command) {
-    watch(offset, records)
-    command.run(edit records)
-  }
+  command = entries.reread(log, offset, record_count, run => workspace.apply(run)) else return
+  watch(offset, workspace)
+  workspace.run(command) catch _ { fail refused(offset) }
 }
 
-fn mark_pages_read(log: [u8], plan: Plan, index: Size, edit is_read: [Bool]) {
-  plan.each_section(index, offsets => {
+// The store logs a command only once it has succeeded.
+fn refused(offset: Size) -> Damage { :bad_entry(journal.header_size + offset) }
+
+fn pages_used(log: [u8], plan: Plan, index: Size) -> List<Bool> {
+  var is_used = List.filled(plan.record_count.ceil_div(page_size), index == 0)
+  if index == 0 { return is_used }
+
+  plan.each_section(index, :reaching, offsets => {
     for offset in offsets {
       command = entries.reread(log, offset, plan.record_count, _ => {}) else continue
-      for span in command.reads() {
-        is_read[span.start / page_size..span.end.ceil_div(page_size)].fill(true)
+      for footprint in [command.reads(), command.writes()] {
+        for span in footprint {
+          for page in span.start / page_size..span.end.ceil_div(page_size) { is_used[page] = true }
+        }
       }
     }
   })
-}
 
-fn gather(records: [Int], owned: [Span]) -> List<Int> {
-  var values = List<Int>()
-  values.reserve(owned.sum(span => span.size()))
-  for span in owned { values.extend(records[span.start..span.end]) }
-  values
+  is_used
 }
 
 fn scatter(values: [Int], owned: [Span], edit records: [Int]) {

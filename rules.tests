@@ -155,9 +155,9 @@ test "just the needed chains are rerun, and each command sees what it first read
     expect replay.recover_records(log, plan) == expected.records
     var steps_by_thread = List.filled(plan.shares.size, 0)
     for index, edit steps in steps_by_thread {
-      _ = replay.replay_share(log, plan, index, (offset, records) => {
+      _ = replay.replay_share(log, plan, index, (offset, workspace) => {
         reads = expected.reads.get(offset) else panic("no command was logged here")
-        expect reads.all((record, value) => records[record] == value)
+        expect reads.all((record, value) => workspace.records(Span.single(record)) == [value])
         steps += expected.chains.costs[offsets.find(offset) else panic("it was just found")]
       })
     }

@@ -4,6 +4,7 @@
 import hint
 import ./chains { Chains }
 import ./skimming { Ends, split }
+import ./spans { Span }
 import ./journal { Damage }
 import ./outlines { Outline }
 import ./owners { nobody }
@@ -24,6 +25,8 @@ pub data Section {
   entry_sizes: Packed,
   // The chain that each entry joined, which is nobody for results.
   chains: Packed,
+  // Outside this range of its entries, a command touches only records that its chain already owns.
+  reaching: Span,
 }
 
 pub data Survey { chains: Chains, transactions: Size = 0, sections: List<Section> = [] }
@@ -46,25 +49,31 @@ simd fn Survey.add(edit self, outline: Outline, records_logged: Size, edit scrat
     fails Damage {
   scratch.grow_to(outline.entry_sizes.size, nobody)
   edit joined = scratch[..outline.entry_sizes.size]
-  var done: Size = 0, transfers: Size = 0, commands: Size = 0, spans: Size = 0
+  var done: Size = 0, transfers: Size = 0, commands: Size = 0, cuts: Size = 0
+  var reach_start = joined.size, reach_end = 0
   for item in outline.items {
     match item {
       :transfers(count) => {
         ends = outline.transfers[transfers..transfers + count]
-        added = add_transfers(edit @chains, ends, edit joined[done..done + count])
+        (added, reaches) = add_transfers(edit @chains, ends, edit joined[done..done + count])
+        if reaches {
+          (reach_start, reach_end) = (min(reach_start, done), done + count)
+        }
+
         transfers += count
         done += added
         if added < count { break }
       }
       :command => {
+        (reach_start, reach_end) = (min(reach_start, done), done + 1)
         joined[done] = @chains.try_add(outline.commands[commands]) else break
         commands += 1
         done += 1
       }
       :results(count) => {
-        for span in outline.spans[spans..spans + count] { @chains.cut(span) }
+        for span in outline.spans[cuts..cuts + count] { @chains.cut(span) }
         joined[done] = nobody
-        spans += count
+        cuts += count
         done += 1
       }
     }
@@ -82,24 +91,39 @@ simd fn Survey.add(edit self, outline: Outline, records_logged: Size, edit scrat
     records_logged,
     entry_sizes: Packed(outline.entry_sizes),
     chains: Packed(joined),
+    reaching: Span(min(reach_start, reach_end), reach_end),
   })
 }
 
-// Notes the chain that each transfer joins, and returns how many there were room for.
-inline fn add_transfers(edit chains: Chains, transfers: [Ends], edit joined: [Int]) -> Size {
+// Notes the chain that each transfer joins. It returns how many there were room for, and whether
+// any had a record with no owner. The two usual cases have loops of their own, which fit in
+// registers.
+inline fn add_transfers(
+  edit chains: Chains,
+  transfers: [Ends],
+  edit joined: [Int],
+) -> (Size, Bool) {
   require joined.size == transfers.size
 
-  var done: Size = 0
+  var done: Size = 0, reaches = false
   while done < transfers.size {
-    done += add_inner_transfers(edit chains, transfers[done..], edit joined[done..])
-    done += add_lone_transfers(edit chains, transfers[done..], edit joined[done..])
-    (from, to) = split(transfers.get(done) else break)
-    chain = chains.try_add_inner_transfer(from, to) else chains.try_add_transfer(from, to)
-    joined[done] = chain else break
+    (from, to) = split(transfers[done])
+    if chains.try_add_inner_transfer(from, to) is some(chain) {
+      joined[done] = chain
+      done += 1 + add_inner_transfers(edit chains, transfers[done + 1..], edit joined[done + 1..])
+      continue
+    }
+
+    unowned = Int(not chains.is_owned(from)) + Int(not chains.is_owned(to))
+    reaches |= unowned > 0
+    joined[done] = chains.try_add_transfer(from, to) else break
     done += 1
+    if unowned == 2 {
+      done += add_lone_transfers(edit chains, transfers[done..], edit joined[done..])
+    }
   }
 
-  done
+  (done, reaches)
 }
 
 simd fn add_inner_transfers(edit chains: Chains, transfers: [Ends], edit joined: [Int]) -> Size {
