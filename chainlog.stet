@@ -9,6 +9,7 @@
 pub module
 
 import hint
+import parallel
 import ./arithmetic
 import ./chains { Chains }
 import ./commands { transfer_cost }
@@ -73,10 +74,32 @@ pub fn Store.new(settings: Settings) -> Store {
 // `threads` threads, and each one that's running may need as much memory as the records do.
 pub fn Store.recover(take disk: SimulatedDisk, threads: ThreadCount) -> Store fails Damage {
   opened = Journal.open(disk)
-  Survey { chains, transactions, sections } = Survey(opened.synced(), opened.settings())
+  Survey { chains, transactions, sections } = verified_survey(opened, threads)
   plan = Plan(opened.synced(), chains, sections, threads)
   records = replay.recover_records(opened.synced(), plan)
   Store { records, transactions, journal: opened, chains }
+}
+
+// A shorter log than this is read before other threads would get going.
+const least_shared_log = 256 * 1024
+
+fn verified_survey(opened: Journal, threads: ThreadCount) -> Survey fails Damage {
+  log = opened.synced()
+  settings = opened.settings()
+
+  // A survey takes memory for each record, so it starts early only if the log is at least as large.
+  if threads == 1 or log.size < max(least_shared_log, settings.record_count) {
+    opened.verify()
+    return Survey(log, settings)
+  }
+
+  // If both fail, the bad checksum is what's reported.
+  (_, survey) = parallel.both_complete(
+    () => opened.verify(),
+    () => Survey(log, settings, uses_two_threads: threads > 2),
+  )
+
+  survey
 }
 
 // The settings of the store on this disk. They decide how much memory recovery takes, and how long

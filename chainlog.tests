@@ -111,3 +111,19 @@ test "a cut also frees the records that its command wrote but didn't change" {
   for _ in 0..4 { forms.push(store.execute(:scale(everything, 2, 1)).form) }
   expect forms == [:command, :results, :command, :command]
 }
+
+test "damage to a log that several threads read is reported as a bad checksum" {
+  var store = new_store()
+  while store.log_size() < least_shared_log {
+    _ = store.execute(:fill(everything, Int.min_value() + store.transactions), prefer: :results)
+  }
+
+  store.sync()
+  threads = each(2, 3)
+  expect Store.recover(store.disk(), threads).records == store.records
+
+  // One of these is a tag, which a survey notices too, and the other is a value.
+  var bytes = copy store.disk().bytes
+  bytes[journal.header_size + each(0, 100)] ^= 0x40
+  expect Store.recover(SimulatedDisk(bytes), threads) fails :bad_checksum
+}

@@ -75,12 +75,16 @@ pub fn Journal.new(settings: Settings) -> Journal {
   Journal { disk: SimulatedDisk(header.encoded()), header }
 }
 
+// Its entries can't be trusted until `verify` has succeeded.
 pub fn Journal.open(take disk: SimulatedDisk) -> Journal fails Damage {
   header = read_header(disk.bytes)
   end = header_size + header.entries_size
   if disk.bytes.size < end { fail :truncated }
-  if crc32c(0, disk.bytes[header_size..end]) != header.entries_checksum { fail :bad_checksum }
   Journal { disk: disk.cut_to(end), header }
+}
+
+pub fn Journal.verify(self) fails Damage {
+  if crc32c(0, @synced()) != @header.entries_checksum { fail :bad_checksum }
 }
 
 pub fn Journal.settings(self) -> Settings { @header.settings }

@@ -29,11 +29,14 @@ test "a power cut at any point keeps all of a sync or none, and the log goes on"
     expect is_confirmed == (operations == 4)
 
     var reopened = Journal.open(journal.disk.after_power_cut(seed))
+    reopened.verify()
     kept = copy reopened.synced()
     expect kept == concat(["first", batch]) or (not is_confirmed and kept == "first".bytes)
 
     reopened.save("last")
-    expect Journal.open(reopened.disk.after_power_cut(seed)).synced() == concat([kept, "last"])
+    reopened = Journal.open(reopened.disk.after_power_cut(seed))
+    reopened.verify()
+    expect reopened.synced() == concat([kept, "last"])
   }
 }
 
@@ -61,6 +64,6 @@ test "a number that's out of range is refused, even with a good checksum" {
 }
 
 fn damage_in(take file: List<u8>) -> Damage? {
-  _ = Journal.open(SimulatedDisk(file)) catch damage { return damage }
+  (Journal.open(SimulatedDisk(file)).verify()) catch damage { return damage }
   none
 }

@@ -3,6 +3,7 @@
 
 import ./commands { Command }
 import ./entries
+import ./record_sets { RecordSet }
 import ./skimming { Ends }
 import ./spans { Span }
 
@@ -16,6 +17,8 @@ pub data Outline {
   end: Size = 0,
   // Whether it stops early, at an entry that can't be read.
   is_cut_short: Bool = false,
+  // How many different records have a value in this section or an earlier one. An Outliner sets it.
+  records_logged: Size = 0,
   entry_sizes: List<Int> = [],
   items: List<Item> = [],
   transfers: List<Ends> = [],
@@ -23,21 +26,39 @@ pub data Outline {
   spans: List<Span> = [],
 }
 
-// Outlines whole entries from `start` on, until they take at least `size` bytes or the log ends.
-pub fn Outline.read(edit self, log: [u8], record_count: Size, start: Size, size: Size) {
-  limit = min(start + size, log.size)
-  @read_until(log, record_count, start, limit, may_skim: true)
+// Goes through a log from its start.
+pub type Outliner { record_count: Size, section_size: Size, at: Size = 0, logged: RecordSet }
+
+pub fn Outliner.new(record_count: Size, section_size: Size) -> Outliner {
+  Outliner { record_count, section_size, logged: RecordSet(record_count) }
+}
+
+// Returns false if there's nothing left that can be read.
+pub fn Outliner.next(edit self, log: [u8], edit outline: Outline) -> Bool {
+  if @at >= log.size { return false }
+  outline.read(log, @record_count, @at, @section_size)
+  @logged.add_all(outline.spans)
+  outline.records_logged = @logged.size
+  @at = if outline.is_cut_short { log.size } else { outline.end }
+  true
+}
+
+// Outlines whole entries from `start` on, until the log ends or they count for at least `size`.
+// Each entry counts for one, as do each span and every 256 bytes, so that sections take similar
+// times.
+pub fn Outline.read(edit self, log: [u8], record_count: Size, start: Size, size: Size = 1 << 56) {
+  @read_entries(log, record_count, start, size, may_skim: true)
   if not skimming.try_decode_ends(edit @transfers, record_count) {
-    @read_until(log, record_count, start, limit, may_skim: false)
+    @read_entries(log, record_count, start, size, may_skim: false)
   }
 }
 
-simd fn Outline.read_until(
+simd fn Outline.read_entries(
   edit self,
   log: [u8],
   record_count: Size,
   start: Size,
-  limit: Size,
+  size: Size,
   may_skim: Bool,
 ) {
   @items.clear()
@@ -48,10 +69,10 @@ simd fn Outline.read_until(
   @is_cut_short = false
 
   var at = start
-  while at < limit {
+  while at < log.size and @entry_sizes.size + @spans.size + (at - start) / 256 < size {
     before = @transfers.size
     if may_skim {
-      at = skimming.skim(log, at, limit, edit @transfers, edit @entry_sizes)
+      at = skimming.skim(log, at, size - @spans.size, edit @transfers, edit @entry_sizes)
     }
 
     if @transfers.size > before {

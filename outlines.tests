@@ -53,7 +53,7 @@ test "an outline has what reading one entry at a time finds, even in a damaged l
     }
 
     var outline = Outline {}
-    outline.read(log, record_count, 0, log.size)
+    outline.read(log, record_count, 0)
     expect outline.entry_sizes == sizes and outline.transfer_ends() == ends
     expect outline.end == sizes.sum() and outline.is_cut_short == (outline.end < log.size)
   }

@@ -88,7 +88,7 @@ fn live_sections(
       before = overwritten.size
       most = max(most, section.records_logged)
       if section.logged_values == 0 or before == most { continue }
-      outline.read(log[..section.end], record_count, section.start, section.end - section.start)
+      outline.read(log[..section.end], record_count, section.start)
       overwritten.add_all(outline.spans)
       if overwritten.size == before { continue }
     }

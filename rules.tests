@@ -150,7 +150,7 @@ test "just the needed chains are rerun, and each command sees what it first read
   log = store.disk().bytes[journal.header_size..]
   offsets = expected.reads.keys()
   for threads in [1, 2, 3, 64] {
-    survey = Survey(log, settings, section_size: 1 + rng.below(200))
+    survey = Survey(log, settings, uses_two_threads: threads > 2, section_size: 1 + rng.below(30))
     plan = Plan(log, survey.chains, survey.sections, threads)
     expect replay.recover_records(log, plan) == expected.records
     var steps_by_thread = List.filled(plan.shares.size, 0)

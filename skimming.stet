@@ -17,17 +17,18 @@ pub type Ends = u64
 
 pub inline fn split(ends: Ends) -> (Size, Size) { (Size(u32.wrap(ends)), Size(ends >> 32)) }
 
-// Passes over transfers from `start` until about `limit`, and returns where it stopped. For each,
-// it lists the entry's size and the word after its tag, which `try_decode_ends` then has to check.
+// Passes over transfers from `start` until there are about `most` sizes, and returns where it
+// stopped. For each, it lists the entry's size and the word after its tag, which `try_decode_ends`
+// has to check.
 pub inline fn skim(
   log: [u8],
   start: Size,
-  limit: Size,
+  most: Int,
   edit words: List<u64>,
   edit sizes: List<Int>,
 ) -> Size {
   var at = start
-  while at < limit and at + 80 <= log.size and log[at] == transfer_tag {
+  while sizes.size < most and at + 80 <= log.size and log[at] == transfer_tag {
     log.prefetch(at + 2048)
     window = log[at..at + 80]
 

@@ -6,14 +6,16 @@ import ./chains { Chains }
 import ./skimming { Ends, split }
 import ./spans { Span }
 import ./journal { Damage }
-import ./outlines { Outline }
+import ./outlines { Outline, Outliner }
 import ./owners { nobody }
 import ./packing { Packed }
 import ./policy { Settings }
-import ./record_sets { RecordSet }
 
 // A section's outline should stay in the processor's cache.
-pub const usual_section_size = 64 * 1024
+pub const usual_section_size = 4096
+
+// The two threads wait for each other after half this many sections.
+const pipeline_size = 16
 
 pub data Section {
   // Its bytes in the log.
@@ -31,22 +33,31 @@ pub data Section {
 
 pub data Survey { chains: Chains, transactions: Size = 0, sections: List<Section> = [] }
 
-pub fn Survey.new(log: [u8], settings: Settings, section_size: Size = usual_section_size) -> Survey
-    fails Damage {
+pub fn Survey.new(
+  log: [u8],
+  settings: Settings,
+  uses_two_threads: Bool = false,
+  section_size: Size = usual_section_size,
+) -> Survey fails Damage {
   var survey = Survey { chains: Chains(settings.record_count, settings.chain_limit) }
-  var outline = Outline {}, logged = RecordSet(settings.record_count), joined = List<Int>()
-  while outline.end < log.size {
-    outline.read(log, settings.record_count, outline.end, section_size)
-    logged.add_all(outline.spans)
-    survey.add(outline, logged.size, edit joined)
+  var outliner = Outliner(settings.record_count, section_size), joined = List<Int>()
+  if uses_two_threads {
+    var outlines = List.filled(pipeline_size, Outline {})
+    _ = outlines.pipeline(
+      Int.max_value(),
+      (_, edit outline) => outliner.next(log, edit outline),
+      (_, edit outline) => survey.add(outline, edit joined),
+    )
+  } else {
+    var outline = Outline {}
+    while outliner.next(log, edit outline) { survey.add(outline, edit joined) }
   }
 
   survey
 }
 
 // `scratch` is a parameter only so that its memory is reused.
-simd fn Survey.add(edit self, outline: Outline, records_logged: Size, edit scratch: List<Int>)
-    fails Damage {
+simd fn Survey.add(edit self, outline: Outline, edit scratch: List<Int>) fails Damage {
   scratch.grow_to(outline.entry_sizes.size, nobody)
   edit joined = scratch[..outline.entry_sizes.size]
   var done: Size = 0, transfers: Size = 0, commands: Size = 0, cuts: Size = 0
@@ -88,7 +99,7 @@ simd fn Survey.add(edit self, outline: Outline, records_logged: Size, edit scrat
     start: outline.start,
     end: outline.end,
     logged_values: outline.spans.sum(span => span.size()),
-    records_logged,
+    records_logged: outline.records_logged,
     entry_sizes: Packed(outline.entry_sizes),
     chains: Packed(joined),
     reaching: Span(min(reach_start, reach_end), reach_end),
