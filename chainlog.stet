@@ -74,8 +74,8 @@ pub fn Store.new(settings: Settings) -> Store {
 // `threads` threads, and each one that's running may need as much memory as the records do.
 pub fn Store.recover(take disk: SimulatedDisk, threads: ThreadCount) -> Store fails Damage {
   opened = Journal.open(disk)
-  Survey { chains, transactions, sections } = verified_survey(opened, threads)
-  plan = Plan(opened.synced(), chains, sections, threads)
+  Survey { chains, transactions, history } = verified_survey(opened, threads)
+  plan = Plan(opened.synced(), chains, history, threads)
   records = replay.recover_records(opened.synced(), plan)
   Store { records, transactions, journal: opened, chains }
 }
@@ -234,7 +234,10 @@ fn Store.try_log_results(edit self, command: Command, max_size: Int) -> Size? {
 
 // Makes every transaction so far survive a crash. If this fails, those since the last sync will all
 // be recovered or all be lost, and nothing more can be saved until the store has been recovered.
-pub fn Store.sync(edit self) fails PowerLost { @journal.sync() }
+pub fn Store.sync(edit self) fails PowerLost {
+  if @chains.is_crowded() { _ = @chains.compact() }
+  @journal.sync()
+}
 
 // Makes the disk lose its power after this many more operations. A sync with anything to save takes
 // four, so this can stop one at each of its stages.

@@ -8,9 +8,13 @@
 import hint
 import ./commands { Command, transfer_cost }
 import ./owners { Owners, nobody }
+import ./renumberings { Renumbering }
 import ./spans { Span }
 
 pub type Steps = Int where it >= 0
+
+// The forest may grow by a node for this many records before it's compacted.
+const records_per_node = 8
 
 pub type Chains {
   pub readonly limit: Steps,
@@ -19,6 +23,8 @@ pub type Chains {
   // holds its parent's id, negated. The first node is nobody, and only it costs 0.
   nodes: List<Int> = [0],
   owners: Owners,
+  // The number of nodes at which it's worth a look at the whole store to drop the dead ones.
+  crowded_size: Int,
   // These are empty between calls, and are fields only so that their memory is reused.
   found_owners: List<Size> = [],
   sources: List<Chain> = [],
@@ -28,7 +34,12 @@ pub type Chains {
 pub data Chain { id: Size, cost: Steps }
 
 pub fn Chains.new(record_count: Size, limit: Steps) -> Chains {
-  Chains { limit, all_records: Span(0, record_count), owners: Owners(record_count) }
+  Chains {
+    limit,
+    all_records: Span(0, record_count),
+    owners: Owners(record_count),
+    crowded_size: record_count / records_per_node,
+  }
 }
 
 // Adds a command that's to be logged as one, and returns its chain. If that chain would cost more
@@ -172,6 +183,47 @@ simd fn Chains.try_merge_by_transfer(edit self, from: Size, to: Size) -> Size? {
 pub inline fn Chains.cut(edit self, span: Span) {
   if span.size() == 1 { @owners.release_one(span.start) } else { @owners.release(span) }
 }
+
+// Whether it's time to compact, if the caller has this many words that it could then drop too.
+pub fn Chains.is_crowded(self, other_words: Size = 0) -> Bool {
+  @nodes.size + other_words > @crowded_size
+}
+
+// Drops the nodes that no record leads to. The others get new ids, in the same order.
+pub simd fn Chains.compact(edit self) -> OldIds {
+  var kept = List.filled(@nodes.size.ceil_div(64), u64(0)), found: List<Size> = [nobody], visits = 0
+  for start in 0..=@all_records.end by records_per_visit {
+    @owners.list_owners(Span(start, min(start + records_per_visit, @all_records.end)), edit found)
+    for owner in found {
+      for id in [owner, @current_id(owner)] { kept[id / 64] |= u64(1) << (id % 64) }
+    }
+
+    visits += found.size
+    found.clear()
+  }
+
+  old_ids = OldIds { nodes: @nodes.take(), renumbering: Renumbering(kept) }
+  old_ids.renumbering.each_kept(id => {
+    node = old_ids.nodes[id]
+    @nodes.push(
+      if node >= 0 { node } else { -(old_ids.chain_now(id) else panic("its root is kept")) }
+    )
+  })
+
+  @owners.renumber(id => old_ids.renumbering.new_id(id) else nobody)
+  @crowded_size = @nodes.size + visits + @all_records.end / records_per_node
+  old_ids
+}
+
+const records_per_visit = 1 << 14
+
+// What the ids meant before a compaction.
+pub type OldIds { nodes: List<Int>, renumbering: Renumbering }
+
+pub fn OldIds.count(self) -> Size { @nodes.size }
+
+// The id that the compaction gave this chain, unless it was dropped.
+pub fn OldIds.chain_now(self, id: Size) -> Size? { @renumbering.new_id(chain_of(@nodes, id).id) }
 
 pub fn Chains.is_owned(self, record: Size) -> Bool { @owners.is_owned(record) }
 

@@ -66,6 +66,14 @@ test "it agrees with the plain version" (seed: u64) {
     is_within_limit = plain.cost_with(command, effect) <= limit
     expect (chains.try_add(command) is not none) == is_within_limit
     if is_within_limit { plain.add(command, effect) }
+    if rng.below(8) == 0 {
+      before = chains.needed()
+      old_ids = chains.compact()
+      renumbered =
+        before.filter_map(chain => Chain { ..chain, id: try old_ids.chain_now(chain.id) })
+      expect renumbered.size == before.size and chains.needed() == renumbered
+    }
+
     expect chains.needed_costs() == plain.needed_costs()
   }
 }

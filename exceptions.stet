@@ -67,6 +67,19 @@ pub inline fn Exceptions.list_owners(self, number: Size, wanted: PageMask, edit 
 
 pub fn Exceptions.has_any(self, number: Size) -> Bool { not @pages[number].is_empty() }
 
+pub inline fn Exceptions.renumber(edit self, new_id: fn(Size) -> Size) {
+  for edit page in @pages {
+    is_table = page.size == page_size
+    for edit item in page {
+      item = if is_table {
+        new_id(item)
+      } else {
+        new_id(owner_of(item)) * page_size + place_of(item)
+      }
+    }
+  }
+}
+
 // Forgets a page's records. A list keeps its memory, and a table gives it back.
 pub fn Exceptions.clear(edit self, number: Size) {
   if @pages[number].size == page_size { @pages[number] = [] } else { @pages[number].clear() }

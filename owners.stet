@@ -87,6 +87,12 @@ pub simd fn Owners.release(edit self, span: Span) {
   @forget_exceptions(span)
 }
 
+// `new_id` may also be asked about owners that no longer have any record.
+pub simd fn Owners.renumber(edit self, new_id: fn(Size) -> Size) {
+  for edit block in @blocks { block.owner = new_id(block.owner) }
+  @exceptions.renumber(new_id)
+}
+
 // Clears each page that the span touches, if it has no exceptions left.
 inline fn Owners.forget_exceptions(edit self, span: Span) {
   for page in span.start / page_size..span.end.ceil_div(page_size) {

@@ -1,12 +1,13 @@
 // The third stage of recovery, which drops what has been overwritten, and deals the chains that are
 // left out to threads.
 
-import ./chains { Chain, Chains }
+import ./chains { Chain, Chains, OldIds }
+import ./histories { History, Section }
 import ./outlines { Outline }
 import ./owners { nobody }
+import ./packing { Packed }
 import ./record_sets { RecordSet }
 import ./spans { Span }
-import ./surveys { Section }
 
 pub type ThreadCount = Int where it >= 1
 
@@ -23,8 +24,8 @@ pub data Plan {
   record_count: Size,
   // The sections that have anything to replay.
   sections: List<Section>,
-  // The share that reruns each chain, by any id that the chain has had.
-  share_of: List<u16>,
+  // For each era, the share that reruns each of its chains.
+  share_of: List<List<u16>>,
   // There's at least one. The first also recovers all the records that no chain owns.
   shares: List<Share>,
 }
@@ -34,28 +35,23 @@ const no_share: u16 = max_shares
 // Results are for every share.
 const every_share: u16 = max_shares + 1
 
-pub fn Plan.new(
-  log: [u8],
-  chains: Chains,
-  take surveyed: List<Section>,
-  threads: ThreadCount,
-) -> Plan {
+pub fn Plan.new(log: [u8], chains: Chains, take history: History, threads: ThreadCount) -> Plan {
   needed = chains.needed()
-  is_needed = share_table(chains, [needed.map(chain => chain.id)])
-  sections = live_sections(log, chains.all_records.end, surveyed, chain => is_needed[chain] == 0)
+  alone = share_tables(chains, history.eras, [needed.map(chain => chain.id)])
+  sections = live_sections(log, chains.all_records.end, take history.sections, alone)
   head_start = sections.sum(section => section.logged_values)
   hands = deal(needed, min(threads, max_shares), head_start)
-  share_of = share_table(chains, hands)
+  share_of = share_tables(chains, history.eras, hands)
 
   var shares = List.filled(hands.size, Share {})
   chains.each_owned_span(chains.all_records, (span, chain) => {
-    spans.push_joined(edit shares[share_of[chain]].owned, span)
+    spans.push_joined(edit shares[share_of[history.eras.size][chain]].owned, span)
   })
 
   Plan { record_count: chains.all_records.end, sections, share_of, shares }
 }
 
-fn share_table(chains: Chains, hands: [List<Size>]) -> List<u16> {
+fn share_tables(chains: Chains, eras: [OldIds?], hands: [List<Size>]) -> List<List<u16>> {
   var share_of = List.filled(chains.id_count(), no_share)
   share_of[nobody] = every_share
   for index, hand in hands {
@@ -63,7 +59,37 @@ fn share_table(chains: Chains, hands: [List<Size>]) -> List<u16> {
   }
 
   for id in 0..share_of.size { share_of[id] = share_of[chains.current_id(id)] }
-  share_of
+
+  var tables: List<List<u16>> = [share_of]
+  for era in reverse eras {
+    later = tables[tables.size - 1]
+    table: List<u16> = if era is some(ids) {
+      List.filled_by(ids.count(), id => ids.chain_now(id).map(now => later[now]) else no_share)
+    } else {
+      [every_share, no_share]
+    }
+
+    tables.push(table)
+  }
+
+  tables.reverse()
+  tables
+}
+
+// In an era that has been forgotten, this id stands for every chain.
+const dead_chain = 1
+
+fn restored(section: Section, outline: Outline) -> Section {
+  var chains = List<Int>()
+  for item in outline.items {
+    match item {
+      :transfers(count) => chains.grow_by(count, dead_chain)
+      :command => chains.push(dead_chain)
+      :results(_) => chains.push(nobody)
+    }
+  }
+
+  Section { ..section, entry_sizes: Packed(outline.entry_sizes), chains: Packed(chains) }
 }
 
 // Leaves out each section that has no command to rerun, if all its results are overwritten by
@@ -72,7 +98,7 @@ fn live_sections(
   log: [u8],
   record_count: Size,
   take sections: List<Section>,
-  is_needed: fn(Int) -> Bool,
+  share_of: [List<u16>],
 ) -> List<Section> {
   var live = List<Section>(), outline = Outline {}, chains = List<Int>()
 
@@ -81,7 +107,7 @@ fn live_sections(
   var overwritten = RecordSet(record_count), most = 0
   while sections.pop() is some(section) {
     section.chains.unpack_into(edit chains)
-    if chains.any(is_needed) {
+    if chains.any(chain => share_of[section.era][chain] < no_share) {
       overwritten.clear()
       most = 0
     } else {
@@ -93,7 +119,7 @@ fn live_sections(
       if overwritten.size == before { continue }
     }
 
-    live.push(section)
+    live.push(if chains.is_empty() { restored(section, outline) } else { section })
   }
 
   live.reverse()
@@ -113,7 +139,13 @@ pub inline fn Plan.each_section<E>(self, share: Size, extent: Extent, visit: fn(
     section.chains.unpack_into(edit chains)
     Span { start, end } = if extent == :all { Span(0, sizes.size) } else { section.reaching }
     offset = section.start + sizes[..start].sum()
-    count = pick_entries(offset, edit sizes[start..end], chains[start..end], @share_of, share)
+    count = pick_entries(
+      offset,
+      edit sizes[start..end],
+      chains[start..end],
+      @share_of[section.era],
+      share,
+    )
     visit(sizes[start..start + count])
   }
 }

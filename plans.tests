@@ -16,7 +16,7 @@ fn log_of(commands: [Command]) -> List<u8> {
 
 fn plan_of(log: [u8], threads: ThreadCount) -> Plan {
   survey = Survey(log, settings, section_size: 1)
-  Plan(log, survey.chains, survey.sections, threads)
+  Plan(log, survey.chains, survey.history, threads)
 }
 
 // The offsets of the entries that each share replays.
@@ -80,4 +80,13 @@ test "every chain is dealt once, and no hand is more than one chain ahead" (
       expect loads.all(other => loads[index] - needed[id].cost <= other)
     }
   }
+}
+
+test "dead chains are forgotten, but not one that began long ago and still owns a record" {
+  churn = log_of(List.filled_by(50, value => Command.fill(Span(0, 1), value)))
+  expect Survey(churn, settings, section_size: 1).history.eras[0] is none
+  expect plan_of(concat([churn, [0, 8, 2, 7, 0], churn]), 1).offsets() == [[200, 401]]
+
+  log = concat([log_of([:fill(Span(5, 6), 1)]), churn, log_of([:transfer(5, 6, 1)]), churn])
+  expect plan_of(log, 2).offsets() == [[0, 204], [404]]
 }

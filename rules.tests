@@ -151,7 +151,7 @@ test "just the needed chains are rerun, and each command sees what it first read
   offsets = expected.reads.keys()
   for threads in [1, 2, 3, 64] {
     survey = Survey(log, settings, uses_two_threads: threads > 2, section_size: 1 + rng.below(30))
-    plan = Plan(log, survey.chains, survey.sections, threads)
+    plan = Plan(log, survey.chains, survey.history, threads)
     expect replay.recover_records(log, plan) == expected.records
     var steps_by_thread = List.filled(plan.shares.size, 0)
     for index, edit steps in steps_by_thread {

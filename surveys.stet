@@ -5,6 +5,7 @@ import hint
 import ./chains { Chains }
 import ./skimming { Ends, split }
 import ./spans { Span }
+import ./histories { History, Section }
 import ./journal { Damage }
 import ./outlines { Outline, Outliner }
 import ./owners { nobody }
@@ -17,21 +18,7 @@ pub const usual_section_size = 4096
 // The two threads wait for each other after half this many sections.
 const pipeline_size = 16
 
-pub data Section {
-  // Its bytes in the log.
-  start: Size,
-  end: Size,
-  logged_values: Size,
-  // How many different records have a value in this section or an earlier one.
-  records_logged: Size,
-  entry_sizes: Packed,
-  // The chain that each entry joined, which is nobody for results.
-  chains: Packed,
-  // Outside this range of its entries, a command touches only records that its chain already owns.
-  reaching: Span,
-}
-
-pub data Survey { chains: Chains, transactions: Size = 0, sections: List<Section> = [] }
+pub data Survey { chains: Chains, transactions: Size = 0, history: History = History() }
 
 pub fn Survey.new(
   log: [u8],
@@ -95,7 +82,8 @@ simd fn Survey.add(edit self, outline: Outline, edit scratch: List<Int>) fails D
   }
 
   @transactions += done
-  @sections.push(Section {
+  @history.add(edit @chains, done, Section {
+    era: @history.eras.size,
     start: outline.start,
     end: outline.end,
     logged_values: outline.spans.sum(span => span.size()),
