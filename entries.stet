@@ -241,7 +241,7 @@ inline fn read_runs(log: [u8], edit at: Size, record_count: Size, visit: fn(Run)
     if not -previous_end <= gap <= record_count - size - previous_end { fail Malformed {} }
 
     // A full run is likely to be followed by more of its size, each with a header of three bytes.
-    if size == max_run_size { log.prefetch(at + 12 * (size * width + 3)) }
+    if size == max_run_size { log.prefetch(at + 32 * (size * width + 3)) }
 
     values = log.slice(at, at + size * width) else fail Malformed {}
     at += values.size

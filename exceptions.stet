@@ -65,6 +65,12 @@ pub inline fn Exceptions.list_owners(self, number: Size, wanted: PageMask, edit 
   found.truncate(count)
 }
 
+pub fn Exceptions.prefetch(self, number: Size) {
+  if @has_any(number) {
+    for at in 0..24 by 8 { @pages[number].prefetch(at) }
+  }
+}
+
 pub fn Exceptions.has_any(self, number: Size) -> Bool { not @pages[number].is_empty() }
 
 pub inline fn Exceptions.renumber(edit self, new_id: fn(Size) -> Size) {

@@ -68,6 +68,14 @@ pub inline fn Owners.release_one(edit self, record: Size) {
 }
 
 pub simd fn Owners.assign(edit self, span: Span, owner: Size) {
+  if @sole_inner_owner(span) == owner {
+    for edge in edges(span) {
+      each_block(edge, (index, mask) => @assign_in_block(index, mask, owner))
+    }
+
+    return
+  }
+
   each_block(span, (index, mask) => @assign_in_block(index, mask, owner))
   @forget_exceptions(span)
 }
@@ -105,6 +113,38 @@ inline fn Owners.forget_exceptions(edit self, span: Span) {
 
 // Appends the owners of the span's records to a list. It may repeat them, and add nobody.
 pub simd fn Owners.list_owners(self, span: Span, edit found: List<Size>) {
+  if @sole_inner_owner(span) is some(owner) {
+    found.push(owner)
+    for edge in edges(span) { @list_by_pages(edge, edit found) }
+  } else {
+    @list_by_pages(span, edit found)
+  }
+}
+
+// The owner of all the blocks that lie wholly in a span, if there are some and they have just one.
+inline fn Owners.sole_inner_owner(self, span: Span) -> Size? {
+  blocks = try @blocks.slice(span.start.ceil_div(block_size), span.end / block_size)
+  first = try blocks.first()
+  if first.common != whole_block { return none }
+  var differences = u64(0)
+  for block in blocks {
+    differences |= ~block.common | u64(block.owner ^ first.owner)
+  }
+
+  if differences == 0 { first.owner } else { none }
+}
+
+// The parts of a span before and after the blocks that lie wholly in it.
+fn edges(span: Span) -> [Span; 2] {
+  [
+    Span(span.start, span.start.round_up(block_size)),
+    Span(span.end.round_down(block_size), span.end),
+  ]
+}
+
+simd fn Owners.list_by_pages(self, span: Span, edit found: List<Size>) {
+  if span.size() == 0 { return }
+  for page in span.start / page_size..span.end.ceil_div(page_size) { @exceptions.prefetch(page) }
   for page in span.start / page_size..span.end.ceil_div(page_size) {
     piece = Span(max(span.start, page * page_size), min(span.end, (page + 1) * page_size))
     var exceptional: PageMask = [0; blocks_per_page]
@@ -127,7 +167,7 @@ pub simd fn Owners.list_owners(self, span: Span, edit found: List<Size>) {
       })
     }
 
-    if @exceptions.has_any(page) { @exceptions.list_owners(page, exceptional, edit found) }
+    if exceptional.any(bits => bits != 0) { @exceptions.list_owners(page, exceptional, edit found) }
   }
 }
 

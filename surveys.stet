@@ -13,7 +13,7 @@ import ./packing { Packed }
 import ./policy { Settings }
 
 // A section's outline should stay in the processor's cache.
-pub const usual_section_size = 4096
+pub const usual_section_size = 4000
 
 // The two threads wait for each other after half this many sections.
 const pipeline_size = 16
