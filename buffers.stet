@@ -15,6 +15,15 @@ pub inline fn Buffer.append_by(edit self, room: Size, write: fn(edit [u8]) -> Si
   @size += write(edit @space[@size..@size + room])
 }
 
+pub fn Buffer.has_room(self, room: Size) -> Bool { @size + room <= @space.size }
+
+// Like `append_by`, with no call to make room, which would cost the caller its registers.
+pub inline fn Buffer.append_in_room(edit self, room: Size, write: fn(edit [u8]) -> Size) -> Size {
+  added = write(edit @space[@size..@size + room])
+  @size += added
+  added
+}
+
 fn Buffer.grow(edit self, room: Size) {
   hint.no_inline()
   @space.grow_to(@size + room + min(@size, 4096), 0)

@@ -52,6 +52,8 @@ pub unique type Store {
   pub readonly transactions: Size,
   journal: Journal,
   chains: Chains,
+  // The fewest bytes that a transfer's command has to save, to be worth its cost.
+  least_saving: Int,
   // What the latest command overwrote. It's a field only so that its memory is reused.
   overwritten: List<Int> = [],
 }
@@ -65,6 +67,7 @@ pub fn Store.new(settings: Settings) -> Store {
   Store {
     records: List.filled(settings.record_count, 0),
     transactions: 0,
+    least_saving: settings.least_saving(transfer_cost),
     journal: Journal(settings),
     chains: Chains(settings.record_count, settings.chain_limit),
   }
@@ -77,7 +80,13 @@ pub fn Store.recover(take disk: SimulatedDisk, threads: ThreadCount) -> Store fa
   Survey { chains, transactions, history } = verified_survey(opened, threads)
   plan = Plan(opened.synced(), chains, history, threads)
   records = replay.recover_records(opened.synced(), plan)
-  Store { records, transactions, journal: opened, chains }
+  Store {
+    least_saving: opened.settings().least_saving(transfer_cost),
+    records,
+    transactions,
+    journal: opened,
+    chains,
+  }
 }
 
 // A shorter log than this is read before other threads would get going.
@@ -109,7 +118,7 @@ pub fn settings_on(disk: SimulatedDisk) -> Settings fails Damage { journal.setti
 // Runs a command as one transaction, and logs it. It survives a crash only after the next `sync`.
 //
 // `prefer` overrides the store's choice of form, though never the chain limit.
-pub simd fn Store.execute(edit self, command: Command, prefer: Form? = none) -> Receipt
+pub inline fn Store.execute(edit self, command: Command, prefer: Form? = none) -> Receipt
     fails Refusal {
   tested claim if fails {
     @records == old @records and @transactions == old @transactions
@@ -119,27 +128,60 @@ pub simd fn Store.execute(edit self, command: Command, prefer: Form? = none) -> 
     identical(@journal, old @journal) and identical(@chains, old @chains)
   }
 
-  if command is :transfer(from, to, amount) and from != to and amount != 0 {
-    if prefer is some(form) { return @transfer(from, to, amount, form) }
-    if @settings().is_worth(entries.least_transfer_saving(from, to, amount), transfer_cost) {
-      return @transfer(from, to, amount, :command)
-    }
-  }
-
-  @execute_any(command, prefer)
+  :transfer(from, to, amount) = command else return @execute_any(command, prefer)
+  if prefer is not none { return @execute_odd_transfer(from, to, amount, prefer) }
+  @execute_transfer(from, to, amount)
 }
 
-// Runs a transfer that changes both its records. Nothing here waits for their values unless it has
-// to, so the processor can fetch the records of several transactions at once.
-inline fn Store.transfer(edit self, from: Size, to: Size, amount: Int, form: Form) -> Receipt
+// A transfer mostly waits for its two records. The fewer instructions this takes, the more
+// transactions' records the processor fetches at once, so all but the usual case is out of line.
+simd fn Store.execute_transfer(edit self, from: Size, to: Size, amount: Int) -> Receipt
     fails Refusal {
+  short =
+    entries.short_transfer(from, to, amount) else return @execute_odd_transfer(from, to, amount)
+  if short.least_saving() < @least_saving { return @execute_odd_transfer(from, to, amount) }
+
+  @run_transfer(from, to, amount)
+  edit log = @journal.unsynced
+  if log.has_room(entries.short_transfer_room)
+      and @chains.try_add_inner_transfer(from, to) is not none {
+    return Receipt { form: :command, size: short.put(edit log), hit_limit: false }
+  }
+
+  @log_transfer(from, to, amount, :command)
+}
+
+simd fn Store.execute_odd_transfer(
+  edit self,
+  from: Size,
+  to: Size,
+  amount: Int,
+  prefer: Form? = none,
+) -> Receipt fails Refusal {
+  hint.no_inline()
+  is_form_plain =
+    prefer is not none or entries.least_transfer_saving(from, to, amount) >= @least_saving
+  if from == to or amount == 0 or not is_form_plain {
+    return @execute_any(:transfer(from, to, amount), prefer)
+  }
+
+  @run_transfer(from, to, amount)
+  @log_transfer(from, to, amount, prefer else :command)
+}
+
+inline fn Store.run_transfer(edit self, from: Size, to: Size, amount: Int) fails Refusal {
   if from >= @records.size or to >= @records.size { fail :no_such_record }
   commands.transfer(edit @records, from, to, amount)
   @transactions += 1
+}
+
+// Logs a transfer that has just changed both its records, in this form if the limit allows.
+simd fn Store.log_transfer(edit self, from: Size, to: Size, amount: Int, form: Form) -> Receipt {
+  hint.no_inline()
   edit log = @journal.unsynced
   start = log.size
   if form == :command {
-    chain = @chains.try_add_inner_transfer(from, to) else @chains.try_add_transfer(from, to)
+    chain = @chains.try_add_transfer(from, to)
     if chain is not none {
       entries.put_transfer(edit log, from, to, amount)
       return Receipt { form, size: log.size - start, hit_limit: false }

@@ -18,7 +18,7 @@ import ./buffers { Buffer }
 import ./commands { Command }
 import ./packing { Width }
 import ./spans { Span }
-import ./varints { load_varint, store_varint, varint_size }
+import ./varints { load_varint, short_limit, short_size, store_short, store_varint, varint_size }
 
 pub const transfer_tag: u8 = 6
 
@@ -53,6 +53,33 @@ pub inline fn put_transfer(edit out: Buffer, from: Size, to: Size, amount: Int) 
     var end = store_varint(edit room, 1, u64(from))
     end = store_varint(edit room, end, u64(to))
     store_varint(edit room, end, zigzag(amount))
+  })
+}
+
+// The usual kind of transfer: it moves something, its numbers are short varints, and its records
+// are far enough apart that the gap between them would take two bytes or more.
+pub type ShortTransfer { from: u32, to: u32, zigzag_amount: u32 }
+
+pub const short_transfer_room = 13
+
+pub inline fn short_transfer(from: Size, to: Size, amount: Int) -> ShortTransfer? {
+  if (u64(from) | u64(to) | zigzag(amount)) >= short_limit { return none }
+  if amount == 0 or -64 <= to - from - 1 < 64 { return none }
+  ShortTransfer { from: u32(from), to: u32(to), zigzag_amount: u32(zigzag(amount)) }
+}
+
+// Like `least_transfer_saving`, but quicker and perhaps lower.
+pub inline fn ShortTransfer.least_saving(self) -> Int {
+  6 + 2 - (1 + short_size(@to) + short_size(@zigzag_amount))
+}
+
+// Like `put_transfer`, for a buffer that has `short_transfer_room`. It returns the entry's size.
+pub inline fn ShortTransfer.put(self, edit out: Buffer) -> Size {
+  out.append_in_room(short_transfer_room, (edit room) => {
+    room[0] = transfer_tag
+    var end = store_short(edit room, 1, @from)
+    end = store_short(edit room, end, @to)
+    store_short(edit room, end, @zigzag_amount)
   })
 }
 

@@ -62,6 +62,24 @@ test "the shortcuts for a transfer's command agree with the general code" (
   expect least_transfer_saving(from, to, amount) <= least_results_size - out.size
 }
 
+test "a short transfer has the usual entry, and saves at least what it says" {
+  records: List<Size> = [0, 63, 64, 65, 127, 128, 1 << 14, 1 << 21, (1 << 28) - 1, 1 << 28]
+  for from in records {
+    for to in records {
+      for amount in [0, 1, -64, 64, 8192, -(1 << 27), 1 << 27] {
+        short = short_transfer(from, to, amount) else continue
+        var out = Buffer()
+        out.append_by(short_transfer_room, (edit _room) => 0)
+        entry = command_entry(:transfer(from, to, amount))
+        expect short.put(edit out) == entry.size and out.bytes() == entry
+        expect short.least_saving() <= least_transfer_saving(from, to, amount)
+      }
+    }
+  }
+
+  expect short_transfer(0, 65, 1) is not none and short_transfer(0, 65, 0) is none
+}
+
 test "results turn the old values into the new ones" (seed: u64) {
   var rng = random.new(seed)
   odds = [0.02, 0.5, 1.0][rng.below(3)]

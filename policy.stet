@@ -22,7 +22,5 @@ internal fn Settings.max_results_size(self, command_size: Size, cost: Steps) -> 
   command_size + cost.ceil_div(@steps_per_byte) - 1
 }
 
-// Whether a command that's this much shorter than its results is worth its cost.
-internal fn Settings.is_worth(self, bytes_saved: Int, cost: Steps) -> Bool {
-  i128(bytes_saved) * @steps_per_byte >= cost
-}
+// The fewest bytes that a command has to save, to be worth this cost.
+internal fn Settings.least_saving(self, cost: Steps) -> Int { @max_results_size(0, cost) + 1 }

@@ -111,8 +111,8 @@ test "the same records come back, whatever the forms and the number of threads" 
 
 test "a small bank's business is logged and recovered as the model says" (seed: u64) {
   var rng = random.new(seed)
-  branches = [Span(0, 70), Span(70, 140), Span(140, 210)]
-  settings = Settings { record_count: 282, chain_limit: 100 + rng.below(1000) }
+  branches = [Span(0, 150), Span(150, 300)]
+  settings = Settings { record_count: 452, chain_limit: 200 + rng.below(2000) }
   var store = Store(settings), expected = Expected(settings)
   for branch in branches {
     execute(edit store, edit expected, :fill(branch, 1_000_000), none)
@@ -121,18 +121,18 @@ test "a small bank's business is logged and recovered as the model says" (seed: 
   for day in 0..4 {
     var commands = List<Command>()
     for _ in 0..25 {
-      start = branches[rng.below(3)].start
-      to = if rng.below(20) == 0 { rng.below(210) } else { start + rng.below(70) }
-      commands.push(:transfer(start + rng.below(70), to, rng.below(10_000)))
+      start = branches[rng.below(2)].start
+      to = if rng.below(20) == 0 { rng.below(300) } else { start + rng.below(150) }
+      commands.push(:transfer(start + rng.below(150), to, rng.below(10_000)))
     }
 
     for branch in branches {
-      commands.extend([:scale(branch, 10_001, 10_000), :sum(branch, 280)])
+      commands.extend([:scale(branch, 10_001, 10_000), :sum(branch, 450)])
     }
 
-    audited = branches[day % 3]
-    commands.extend([:add(audited, -25), :digest(audited, 200, 281)])
-    commands.extend([:duplicate(audited, 210), :sort(Span(210, 280))])
+    audited = branches[day % 2]
+    commands.extend([:add(audited, -25), :digest(audited, 200, 451)])
+    commands.extend([:duplicate(audited, 300), :sort(Span(300, 450))])
     for command in commands { execute(edit store, edit expected, command, none) }
     store.sync()
     store = Store.recover(store.crash(seed), threads: 1 + rng.below(4))

@@ -6,7 +6,7 @@ import hint
 import leb128
 
 // A number is short if its varint takes at most four bytes.
-const short_limit: u64 = 1 << 28
+pub const short_limit: u64 = 1 << 28
 
 pub type VarintSize = Int where 1 <= it <= 10
 
@@ -15,24 +15,30 @@ pub inline fn varint_size(number: u64) -> VarintSize {
   (9 * number.bit_width() + 64) / 64
 }
 
-// The bits that say that another byte follows, by the width of a short number.
-const continuations: [u32; 65] =
-  arrays.filled_by(width => u32(0x80_8080) >> (8 * ((28 - width.clamp(1, 28)) / 7)))
+// A short varint's size, and its bits that say that another byte follows.
+data Shape { size: u8 where 1 <= it <= 4, continuations: u32 }
+
+// They're listed by the number's leading zeros.
+const shapes: [Shape; 33] = arrays.filled_by(zeros => {
+  size = (32 - zeros).clamp(1, 28).ceil_div(7)
+  Shape { size: u8(size), continuations: u32(0x80_8080) >> (8 * (4 - size)) }
+})
+
+pub inline fn short_size(number: u32) -> Int { shapes[number.leading_zeros()].size }
 
 // Returns where the varint ends. It may spoil the three bytes after that.
 pub inline fn store_varint(edit bytes: [u8], at: Size, number: u64) -> Size {
-  require at + 10 <= bytes.size
-
-  if number < short_limit {
-    // Adding some of a number's bits to it moves those bits up.
-    halves = number + 3 * (number & 0xfff_c000)
-    spread = u32(halves + (halves & 0x3f80_3f80))
-    bytes.store_le32(at, spread | continuations[number.bit_width()])
-  } else {
-    store_long(edit bytes[at..at + varint_size(number)], number)
-  }
-
+  if number < short_limit { return store_short(edit bytes, at, u32(number)) }
+  store_long(edit bytes[at..at + varint_size(number)], number)
   at + varint_size(number)
+}
+
+pub inline fn store_short(edit bytes: [u8], at: Size, number: u32) -> Size {
+  // Adding some of a number's bits to it moves those bits up.
+  halves = u64(number) + 3 * u64(number & 0xfff_c000)
+  spread = u32.wrap(halves + (halves & 0x3f80_3f80))
+  bytes.store_le32(at, spread | shapes[number.leading_zeros()].continuations)
+  at + short_size(number)
 }
 
 fn store_long(edit bytes: [u8], number: u64) {
