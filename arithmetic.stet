@@ -158,10 +158,16 @@ fn wide_total(values: [Int]) -> i128 {
   sum
 }
 
-pub fn digest(values: [Int], rounds: Size) -> Int {
+// Each step waits for the one before, so only the length of that path counts.
+pub simd fn digest(values: [Int], rounds: Size) -> Int {
   var hash = u64(0)
   for value in values {
-    hash = splitmix.mix((hash +% splitmix.increment) ^ u64.wrap(value))
+    // This is splitmix.mix(sum ^ value), with the value's part of the first shift off the path.
+    sum = hash +% splitmix.increment
+    hash = (sum ^ (u64.wrap(value) ^ (u64.wrap(value) >> 30))) ^ (sum >> 30)
+    hash = hash *% 0xbf58_476d_1ce4_e5b9
+    hash = (hash ^ (hash >> 27)) *% 0x94d0_49bb_1331_11eb
+    hash ^= hash >> 31
   }
 
   for _ in 0..rounds { hash = splitmix.mix(hash +% splitmix.increment) }
