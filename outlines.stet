@@ -7,8 +7,14 @@ import ./record_sets { RecordSet }
 import ./skimming { Ends }
 import ./spans { Span }
 
-// What the next entries are: some transfers, one other command, or results with some spans.
-pub type Item = transfers(count: Size) | command | results(spans: Size)
+// What the next entries are.
+pub type Item =
+  | transfers(count: Size)
+  // Results for two records each.
+  | pairs(count: Size)
+  // One entry of any other kind.
+  | command
+  | results(spans: Size)
 
 // Each item takes what it holds from the front of what's left of one of the other lists.
 pub data Outline {
@@ -22,8 +28,20 @@ pub data Outline {
   entry_sizes: List<Int> = [],
   items: List<Item> = [],
   transfers: List<Ends> = [],
+  pairs: List<Ends> = [],
   commands: List<Command> = [],
   spans: List<Span> = [],
+}
+
+pub fn Outline.logged_values(self) -> Size { 2 * @pairs.size + @spans.sum(span => span.size()) }
+
+pub simd fn Outline.add_logged_to(self, edit records: RecordSet) {
+  records.add_all(@spans)
+  for ends in @pairs {
+    (first, second) = skimming.split(ends)
+    records.add(first)
+    records.add(second)
+  }
 }
 
 // Goes through a log from its start.
@@ -37,7 +55,7 @@ pub fn Outliner.new(record_count: Size, section_size: Size) -> Outliner {
 pub fn Outliner.next(edit self, log: [u8], edit outline: Outline) -> Bool {
   if @at >= log.size { return false }
   outline.read(log, @record_count, @at, @section_size)
-  @logged.add_all(outline.spans)
+  outline.add_logged_to(edit @logged)
   outline.records_logged = @logged.size
   @at = if outline.is_cut_short { log.size } else { outline.end }
   true
@@ -65,6 +83,7 @@ simd fn Outline.read_entries(
   @commands.clear()
   @spans.clear()
   @transfers.clear()
+  @pairs.clear()
   @entry_sizes.clear()
   @is_cut_short = false
 
@@ -77,6 +96,18 @@ simd fn Outline.read_entries(
 
     if @transfers.size > before {
       @items.push(:transfers(@transfers.size - before))
+      continue
+    }
+
+    earlier_pairs = @pairs.size
+    while @entry_sizes.size < size and skimming.read_pair(log, at, record_count) is some((a, b)) {
+      @pairs.push(skimming.ends_of(u32(a.record), u32(b.record)))
+      @entry_sizes.push(b.end + 1)
+      at += b.end + 1
+    }
+
+    if @pairs.size > earlier_pairs {
+      @items.push(:pairs(@pairs.size - earlier_pairs))
       continue
     }
 

@@ -11,6 +11,7 @@ fn random_log(edit rng: Rng, record_count: Size) -> List<u8> {
     to = rng.below(record_count) >> rng.below(12)
     log.extend(match rng.below(20) {
       0 => [0, 8, 0, 7, 0]
+      2..=4 => [0, 9, 0, 7, 7, 8, 1, 7, 0]
       1 => model.command_entry(random_command(edit rng, record_count))
       else => model.command_entry(:transfer(from, to, random_value(edit rng)))
     })
@@ -31,7 +32,7 @@ fn Outline.transfer_ends(self) -> List<(Size, Size)> {
         if @commands[commands] is :transfer(from, to, _) { ends.push((from, to)) }
         commands += 1
       }
-      :results(_) => {}
+      :pairs(_) | :results(_) => {}
     }
   }
 

@@ -59,12 +59,17 @@ pub inline fn unpack(bytes: [u8], width: Width, edit values: [Int]) {
   require bytes.size == values.size * width
 
   done = if values.size < 32 { 0 } else { unpack_most(bytes, width, edit values) }
-  unused_bits = 64 - 8 * width
   for at in done..values.size {
     offset = at * width
     word = bytes.le64(offset) else bytes[offset..].load_le64_padded()
-    values[at] = Int.wrap(word <<% unused_bits) >> unused_bits
+    values[at] = low_value(word, width)
   }
+}
+
+// The value that's in a word's low bytes.
+pub inline fn low_value(word: u64, width: Width) -> Int {
+  unused_bits = 64 - 8 * width
+  Int.wrap(word <<% unused_bits) >> unused_bits
 }
 
 simd fn unpack_most(bytes: [u8], width: Width, edit values: [Int]) -> Size {

@@ -84,6 +84,7 @@ fn restored(section: Section, outline: Outline) -> Section {
   for item in outline.items {
     match item {
       :transfers(count) => chains.grow_by(count, dead_chain)
+      :pairs(count) => chains.grow_by(count, nobody)
       :command => chains.push(dead_chain)
       :results(_) => chains.push(nobody)
     }
@@ -115,7 +116,7 @@ fn live_sections(
       most = max(most, section.records_logged)
       if section.logged_values == 0 or before == most { continue }
       outline.read(log[..section.end], record_count, section.start)
-      overwritten.add_all(outline.spans)
+      outline.add_logged_to(edit overwritten)
       if overwritten.size == before { continue }
     }
 

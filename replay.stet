@@ -38,10 +38,15 @@ pub fn replay_share(log: [u8], plan: Plan, index: Size, watch: fn(Size, Workspac
   plan.each_section(index, :all, all_offsets => {
     for offsets in all_offsets.chunks(skimming.batch_size) {
       batch.decode(log, offsets)
-      var done = replay_transfers(batch, offsets, 0, edit workspace, watch)
+      var done: Size = 0
       while done < offsets.size {
-        replay_entry(log, offsets[done], plan.record_count, edit workspace, watch)
-        done = replay_transfers(batch, offsets, done + 1, edit workspace, watch)
+        before = done
+        done = replay_transfers(batch, offsets, done, edit workspace, watch)
+        done += replay_pairs(log, offsets[done..], plan.record_count, edit workspace)
+        if done == before {
+          replay_entry(log, offsets[done], plan.record_count, edit workspace, watch)
+          done += 1
+        }
       }
     }
   })
@@ -61,6 +66,22 @@ inline fn replay_transfers(
     (from, to, amount) = batch.transfer(at) else return at
     watch(offsets[at], workspace)
     workspace.transfer(from, to, amount) catch _ { fail refused(offsets[at]) }
+  }
+
+  offsets.size
+}
+
+// Applies entries for as long as they're results for two records, and returns how many were.
+inline fn replay_pairs(
+  log: [u8],
+  offsets: [Int],
+  record_count: Size,
+  edit workspace: Workspace,
+) -> Size {
+  for at, offset in offsets {
+    (first, second) = skimming.read_pair(log, offset, record_count) else return at
+    workspace.set(first.record, first.value)
+    workspace.set(second.record, second.value)
   }
 
   offsets.size

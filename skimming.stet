@@ -1,11 +1,12 @@
-// Reads many of a log's transfers at once, with vectors. It takes only those whose numbers are
-// short varints, and leaves any other entry for `entries.read_entry`.
+// Reads a log's transfers quickly, in either form. It takes only those whose numbers are short
+// varints, and leaves any other entry for `entries.read_entry`.
 
 import leb128
 import masks { clear_first_set_bit, first_set_bit }
 
 import ./entries { transfer_tag }
-import ./varints { after_first, first_value, shifted, starts_short }
+import ./packing
+import ./varints { after_first, first_size, first_value, shifted, starts_short }
 
 const lanes = 16
 
@@ -14,6 +15,8 @@ const not_decoded = u32.max_value()
 
 // A transfer's two records, with `from` in the low half.
 pub type Ends = u64
+
+pub inline fn ends_of(from: u32, to: u32) -> Ends { u64(from) | (u64(to) << 32) }
 
 pub inline fn split(ends: Ends) -> (Size, Size) { (Size(u32.wrap(ends)), Size(ends >> 32)) }
 
@@ -80,7 +83,7 @@ pub simd fn try_decode_ends(edit words: List<u64>, record_count: Size) -> Bool {
       highest[k] = max(highest[k], if are_short { max(from[k], to[k]) } else { not_decoded })
     }
 
-    for k in 0..lanes { row[k] = u64(from[k]) | (u64(to[k]) << 32) }
+    for k in 0..lanes { row[k] = ends_of(from[k], to[k]) }
   }
 
   words.truncate(count)
@@ -130,4 +133,30 @@ pub simd fn Batch.decode(edit self, log: [u8], offsets: [Int]) {
 pub inline fn Batch.transfer(self, at: Size) -> (Size, Size, Int)? {
   if @from[at] == not_decoded { return none }
   (@from[at], @to[at], i32.wrap(@amount[at]))
+}
+
+// A run of one record, and where it ends in its entry.
+pub data Single { record: Int, value: Int, end: Int where 0 <= it <= 32 }
+
+// Reads an entry of results if it has two runs of one record each, as a transfer's has. Its last
+// byte is at the second one's `end`.
+pub inline fn read_pair(log: [u8], start: Size, record_count: Size) -> (Single, Single)? {
+  entry = try log.slice(start, start + 32)
+  if entry[0] != 0 { return none }
+  first = try read_single(entry, 1, 0)
+  second = try read_single(entry, first.end, first.record + 1)
+  fits = 0 <= first.record < record_count and 0 <= second.record < record_count
+  if fits and entry[second.end] == 0 { (first, second) } else { none }
+}
+
+inline fn read_single(entry: [u8], at: Size, previous_end: Int) -> Single? {
+  gap = entry.load_le32(at + 1)
+  if entry[at] / 8 != 1 or not starts_short(gap) { return none }
+  width = Int(entry[at] % 8) + 1
+  start = at + 1 + first_size(gap)
+  Single {
+    record: previous_end + leb128.from_zigzag(first_value(gap)),
+    value: packing.low_value(entry.load_le64(start), width),
+    end: start + width,
+  }
 }

@@ -47,7 +47,7 @@ pub fn Survey.new(
 simd fn Survey.add(edit self, outline: Outline, edit scratch: List<Int>) fails Damage {
   scratch.grow_to(outline.entry_sizes.size, nobody)
   edit joined = scratch[..outline.entry_sizes.size]
-  var done: Size = 0, transfers: Size = 0, commands: Size = 0, cuts: Size = 0
+  var done: Size = 0, transfers: Size = 0, pairs: Size = 0, commands: Size = 0, cuts: Size = 0
   var reach_start = joined.size, reach_end = 0
   for item in outline.items {
     match item {
@@ -61,6 +61,17 @@ simd fn Survey.add(edit self, outline: Outline, edit scratch: List<Int>) fails D
         transfers += count
         done += added
         if added < count { break }
+      }
+      :pairs(count) => {
+        for ends in outline.pairs[pairs..pairs + count] {
+          (first, second) = split(ends)
+          @chains.cut(Span.single(first))
+          @chains.cut(Span.single(second))
+          joined[done] = nobody
+          done += 1
+        }
+
+        pairs += count
       }
       :command => {
         (reach_start, reach_end) = (min(reach_start, done), done + 1)
@@ -86,7 +97,7 @@ simd fn Survey.add(edit self, outline: Outline, edit scratch: List<Int>) fails D
     era: @history.eras.size,
     start: outline.start,
     end: outline.end,
-    logged_values: outline.spans.sum(span => span.size()),
+    logged_values: outline.logged_values(),
     records_logged: outline.records_logged,
     entry_sizes: Packed(outline.entry_sizes),
     chains: Packed(joined),

@@ -70,12 +70,14 @@ pub inline fn shifted(leader: u32, low: u32, high: u32) -> u32 {
   ((low >> 1) >> Int(31 - spare_bits)) | (high <<% Int(spare_bits))
 }
 
+pub inline fn first_size(word: u32) -> Size { stops(word).trailing_zeros() / 8 + 1 }
+
 inline fn first_mask(word: u32) -> u32 { stops(word) ^ (stops(word) -% 1) }
 
 // Like `leb128.read`.
 pub inline fn load_varint(bytes: [u8], edit at: Size) -> u64? {
   if bytes.le32(at) is some(word) and starts_short(word) {
-    at += stops(word).trailing_zeros() / 8 + 1
+    at += first_size(word)
     return u64(first_value(word))
   }
 

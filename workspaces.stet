@@ -61,6 +61,12 @@ pub fn Workspace.run(edit self, command: Command) fails Refusal {
   moved.run(edit @values)
 }
 
+// Sets a record, if it's here.
+pub inline fn Workspace.set(edit self, record: Size, value: Int) {
+  place = record + @shifts[record / page_size]
+  if place >= 0 { @values[place] = value }
+}
+
 // Sets those of the run's records that are here.
 pub inline fn Workspace.apply(edit self, run: Run) {
   var start = run.span.start
