@@ -102,13 +102,17 @@ fn verified_survey(opened: Journal, threads: ThreadCount) -> Survey fails Damage
     return Survey(log, settings)
   }
 
-  // If both fail, the bad checksum is what's reported.
-  (_, survey) = parallel.both_complete(
+  // The survey stays on this thread, so that later work can reuse the memory that it frees.
+  var damage = Damage.bad_checksum
+  (survey, _) = parallel.both_complete(
+    () => some(Survey(log, settings, uses_two_threads: threads > 2)) catch found {
+      damage = found
+      none
+    },
     () => opened.verify(),
-    () => Survey(log, settings, uses_two_threads: threads > 2),
   )
 
-  survey
+  survey else fail damage
 }
 
 // The settings of the store on this disk. They decide how much memory recovery takes, and how long

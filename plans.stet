@@ -40,7 +40,9 @@ pub fn Plan.new(log: [u8], chains: Chains, take history: History, threads: Threa
   alone = share_tables(chains, history.eras, [needed.map(chain => chain.id)])
   sections = live_sections(log, chains.all_records.end, take history.sections, alone)
   head_start = sections.sum(section => section.logged_values)
-  hands = deal(needed, min(threads, max_shares), head_start)
+
+  // A thread for a lone chain would mostly repeat the first one's results, in records of its own.
+  hands = deal(needed, if needed.size == 1 { 1 } else { min(threads, max_shares) }, head_start)
   share_of = share_tables(chains, history.eras, hands)
 
   var shares = List.filled(hands.size, Share {})
