@@ -10,6 +10,7 @@ pub module
 
 import hint
 import parallel
+
 import ./arithmetic
 import ./chains { Chains }
 import ./commands { transfer_cost }
@@ -102,7 +103,8 @@ fn verified_survey(opened: Journal, threads: ThreadCount) -> Survey fails Damage
     return Survey(log, settings)
   }
 
-  // The survey stays on this thread, so that later work can reuse the memory that it frees.
+  // The survey stays on this thread, so that later work can reuse the memory that it frees. Its
+  // failure is held back, since a bad checksum is what explains a bad entry.
   var damage = Damage.bad_checksum
   (survey, _) = parallel.both_complete(
     () => some(Survey(log, settings, uses_two_threads: threads > 2)) catch found {
@@ -122,15 +124,12 @@ pub fn settings_on(disk: SimulatedDisk) -> Settings fails Damage { journal.setti
 // Runs a command as one transaction, and logs it. It survives a crash only after the next `sync`.
 //
 // `prefer` overrides the store's choice of form, though never the chain limit.
-pub inline fn Store.execute(edit self, command: Command, prefer: Form? = none) -> Receipt
-    fails Refusal {
-  tested claim if fails {
-    @records == old @records and @transactions == old @transactions
+pub fn Store.execute(edit self, command: Command, prefer: Form? = none) -> Receipt fails Refusal {
+  claim if fails {
+    @transactions == old @transactions and identical(@journal, old @journal)
   }
 
-  tested claim if fails {
-    identical(@journal, old @journal) and identical(@chains, old @chains)
-  }
+  tested claim if fails { @records == old @records and identical(@chains, old @chains) }
 
   :transfer(from, to, amount) = command else return @execute_any(command, prefer)
   if prefer is not none { return @execute_odd_transfer(from, to, amount, prefer) }
@@ -184,12 +183,9 @@ simd fn Store.log_transfer(edit self, from: Size, to: Size, amount: Int, form: F
   hint.no_inline()
   edit log = @journal.unsynced
   start = log.size
-  if form == :command {
-    chain = @chains.try_add_transfer(from, to)
-    if chain is not none {
-      entries.put_transfer(edit log, from, to, amount)
-      return Receipt { form, size: log.size - start, hit_limit: false }
-    }
+  if form == :command and @chains.try_add_transfer(from, to) is not none {
+    entries.put_transfer(edit log, from, to, amount)
+    return Receipt { form, size: log.size - start, hit_limit: false }
   }
 
   @chains.cut(Span.single(from))

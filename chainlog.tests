@@ -127,3 +127,30 @@ test "damage to a log that several threads read is reported as a bad checksum" {
   bytes[journal.header_size + each(0, 100)] ^= 0x40
   expect Store.recover(SimulatedDisk(bytes), threads) fails :bad_checksum
 }
+
+test "a wide command that's refused partway through changes nothing" {
+  var store = new_store()
+  _ = store.execute(:fill(everything, 12_345))
+  _ = store.execute(:fill(Span.single(999), Int.max_value()), prefer: :command)
+  before = (store.records, store.transactions, store.log_size(), store.chain_costs())
+  command = each(Command.add(everything, 1), Command.scale(everything, 10_001, 10_000))
+  expect store.execute(command, prefer: each(Form.all)) fails :overflow
+  expect (store.records, store.transactions, store.log_size(), store.chain_costs()) == before
+}
+
+test "a transfer is refused by every path" {
+  var store = new_store()
+  _ = store.execute(:fill(everything, Int.max_value()))
+  before = (store.records, store.transactions, store.log_size(), store.chain_costs())
+  for prefer in [none, some(Form.command), some(Form.results)] {
+    for (from, to) in [(0, 1000), (1000, 0), (999, 1000), (1000, 1000), (0, 1 << 40)] {
+      expect store.execute(:transfer(from, to, 1), prefer) fails :no_such_record
+    }
+
+    for to in [1, 500] {
+      expect store.execute(:transfer(0, to, 1), prefer) fails :overflow
+    }
+  }
+
+  expect (store.records, store.transactions, store.log_size(), store.chain_costs()) == before
+}

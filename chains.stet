@@ -25,11 +25,8 @@ pub type Chains {
   owners: Owners,
   // The number of nodes at which it's worth a look at the whole store to drop the dead ones.
   crowded_size: Int,
-  // These are empty between calls, and are fields only so that their memory is reused.
-  found_owners: List<Size> = [],
-  sources: List<Chain> = [],
 }
-  tested claim every node in @nodes { node <= @limit }
+  claim every node in @nodes { node <= @limit }
 
 pub data Chain { id: Size, cost: Steps }
 
@@ -51,21 +48,16 @@ pub fn Chains.try_add(edit self, command: Command) -> Size? {
 // Like `try_add`, but once it knows that there's room, it calls `run`, and adds nothing if that
 // fails.
 pub fn Chains.try_add_after<E>(edit self, command: Command, run: fn() fails E) -> Size? fails E {
-  var sources = @sources.take()
+  var sources = List<Chain>()
   merger = @find_sources(command, edit sources)
-  var added: Size? = none
-  if merger.cost <= @limit {
-    run()
-    chain = @root_for(command, merger)
-    for source in sources { @nodes[source.id] = -chain }
-    @nodes[chain] = Int(merger.cost)
-    @hand_over(command, chain)
-    added = chain
-  }
+  if merger.cost > @limit { return none }
 
-  sources.clear()
-  @sources = sources
-  added
+  run()
+  chain = @root_for(command, merger)
+  for source in sources { @nodes[source.id] = -chain }
+  @nodes[chain] = Int(merger.cost)
+  @hand_over(command, chain)
+  chain
 }
 
 // What comes of merging a command with the chains that it reads from.
@@ -73,13 +65,16 @@ data Merger { cost: i128, costliest: Chain = Chain { id: nobody, cost: 0 }, is_t
 
 // Lists each chain that the command reads from, once.
 fn Chains.find_sources(edit self, command: Command, edit sources: List<Chain>) -> Merger {
-  for span in command.reads() { @owners.list_owners(span, edit @found_owners) }
-  sources.grow_to(@found_owners.size, Chain { id: nobody, cost: 0 })
-  sources.truncate(take_chains(edit @nodes, @found_owners, edit sources))
-  @found_owners.clear()
+  var found = List<Size>()
+  found.reserve(64)
+  for span in command.reads() { @owners.list_owners(span, edit found) }
+  sources.grow_to(found.size, Chain { id: nobody, cost: 0 })
+  sources.truncate(take_chains(edit @nodes, @limit, found, edit sources))
 
   var merger = Merger { cost: command.cost() }
   for source in sources {
+    invariant every node in @nodes { node <= @limit }
+
     @nodes[source.id] = source.cost
     merger.cost += source.cost
     if source.cost >= merger.costliest.cost {
@@ -93,9 +88,19 @@ fn Chains.find_sources(edit self, command: Command, edit sources: List<Chain>) -
 
 // Puts each of the owners' chains in `taken` once, leaves it costing 0, and returns how many there
 // are.
-fn take_chains(edit nodes: [Int], found: [Size], edit taken: [Chain]) -> Size {
+fn take_chains(edit nodes: [Int], limit: Steps, found: [Size], edit taken: [Chain]) -> Size {
+  proved require every node in nodes { node <= limit }
+
+  claim every node in nodes { node <= limit }
+  claim result <= taken.size
+  claim every at in 0..result { taken[at].cost <= limit }
+
   var count = 0
   for owner in found {
+    invariant every node in nodes { node <= limit }
+    invariant 0 <= count <= taken.size
+    invariant every at in 0..count { taken[at].cost <= limit }
+
     chain = chain_of(nodes, owner)
     nodes[chain.id] = 0
     taken[count] = chain
