@@ -1,8 +1,6 @@
 // Bytes that are being written. Unlike a List, a buffer lends out the space past its end, so that a
 // writer can store whole words and vectors there, and then keep just the bytes that it needs.
 
-import hint
-
 pub type Buffer { space: List<u8> = [], pub readonly size: Size = 0 } where size <= space.size
 
 pub fn Buffer.new() -> Buffer { Buffer {} }
@@ -24,10 +22,7 @@ pub inline fn Buffer.append_in_room(edit self, room: Size, write: fn(edit [u8]) 
   added
 }
 
-fn Buffer.grow(edit self, room: Size) {
-  hint.no_inline()
-  @space.grow_to(@size + room + min(@size, 4096), 0)
-}
+fn Buffer.grow(edit self, room: Size) { @space.grow_to(@size + room + min(@size, 4096), 0) }
 
 pub fn Buffer.extend(edit self, bytes: [u8]) {
   @append_by(bytes.size, (edit room) => {

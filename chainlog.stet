@@ -8,7 +8,6 @@
 
 pub module
 
-import hint
 import parallel
 
 import ./arithmetic
@@ -161,7 +160,6 @@ simd fn Store.execute_odd_transfer(
   amount: Int,
   prefer: Form? = none,
 ) -> Receipt fails Refusal {
-  hint.no_inline()
   is_form_plain =
     prefer is not none or entries.least_transfer_saving(from, to, amount) >= @least_saving
   if from == to or amount == 0 or not is_form_plain {
@@ -180,7 +178,6 @@ inline fn Store.run_transfer(edit self, from: Size, to: Size, amount: Int) fails
 
 // Logs a transfer that has just changed both its records, in this form if the limit allows.
 simd fn Store.log_transfer(edit self, from: Size, to: Size, amount: Int, form: Form) -> Receipt {
-  hint.no_inline()
   edit log = @journal.unsynced
   start = log.size
   if form == :command and @chains.try_add_transfer(from, to) is not none {
@@ -195,7 +192,6 @@ simd fn Store.log_transfer(edit self, from: Size, to: Size, amount: Int, form: F
 }
 
 fn Store.execute_any(edit self, command: Command, prefer: Form?) -> Receipt fails Refusal {
-  hint.no_inline()
   if not command.fits(@records.size) { fail :no_such_record }
   max_results_size = match prefer {
     none => @settings().max_results_size(entries.command_size(command), command.cost())

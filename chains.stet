@@ -5,7 +5,6 @@
 //
 // Overwriting a record joins nothing, since each thread of a recovery has records of its own.
 
-import hint
 import ./commands { Command, transfer_cost }
 import ./owners { Owners, nobody }
 import ./renumberings { Renumbering }
@@ -168,7 +167,6 @@ pub inline fn Chains.try_add_transfer(edit self, from: Size, to: Size) -> Size? 
 
 // At least one of the records has an owner, unless the limit is too low for any transfer.
 simd fn Chains.try_merge_by_transfer(edit self, from: Size, to: Size) -> Size? {
-  hint.no_inline()
   first = chain_of(@nodes, @owners.owner_of(from))
   second = chain_of(@nodes, @owners.owner_of(to))
   second_cost = if second.id == first.id { 0 } else { second.cost }

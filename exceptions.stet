@@ -4,8 +4,6 @@
 // A page starts as a short list, with the latest assignment last, so that scattered records touch
 // little memory. If that fills up, it becomes a table with a place for each of its records.
 
-import hint
-
 pub const page_size = 512
 const max_list_size = page_size / 8
 
@@ -92,7 +90,6 @@ pub fn Exceptions.clear(edit self, number: Size) {
 }
 
 fn make_table(edit page: List<Int>) {
-  hint.no_inline()
   var table = List.filled(page_size, 0)
   for item in page { table[place_of(item)] = owner_of(item) }
   page = table

@@ -5,7 +5,6 @@
 // another chain owns them, and its commands never read those. That's why each command sees what it
 // first saw, with no locks and no old versions kept.
 
-import hint
 import parallel
 
 import ./entries
@@ -94,7 +93,6 @@ fn replay_entry(
   edit workspace: Workspace,
   watch: fn(Size, Workspace),
 ) fails Damage {
-  hint.no_inline()
   command = entries.reread(log, offset, record_count, run => workspace.apply(run)) else return
   watch(offset, workspace)
   workspace.run(command) catch _ { fail refused(offset) }

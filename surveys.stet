@@ -1,16 +1,15 @@
 // The second stage of recovery. It goes through the log a section at a time, without running
 // anything, and finds its chains just as the store did.
 
-import hint
 import ./chains { Chains }
-import ./skimming { Ends, split }
-import ./spans { Span }
 import ./histories { History, Section }
 import ./journal { Damage }
 import ./outlines { Outline, Outliner }
 import ./owners { nobody }
 import ./packing { Packed }
 import ./policy { Settings }
+import ./skimming { Ends, split }
+import ./spans { Span }
 
 // A section's outline should stay in the processor's cache.
 pub const usual_section_size = 4000
@@ -139,7 +138,6 @@ inline fn add_transfers(
 simd fn add_inner_transfers(edit chains: Chains, transfers: [Ends], edit joined: [Int]) -> Size {
   require joined.size == transfers.size
 
-  hint.no_inline()
   for at, ends in transfers {
     (from, to) = split(ends)
     joined[at] = chains.try_add_inner_transfer(from, to) else return at
@@ -151,7 +149,6 @@ simd fn add_inner_transfers(edit chains: Chains, transfers: [Ends], edit joined:
 simd fn add_lone_transfers(edit chains: Chains, transfers: [Ends], edit joined: [Int]) -> Size {
   require joined.size == transfers.size
 
-  hint.no_inline()
   for at, ends in transfers {
     (from, to) = split(ends)
     joined[at] = chains.try_add_lone_transfer(from, to) else return at

@@ -1,8 +1,6 @@
 // LEB128 varints, handled a word at a time. Their sizes are as good as random, so a loop over their
 // bytes would be mispredicted.
 
-import arrays
-import hint
 import leb128
 
 // A number is short if its varint takes at most four bytes.
@@ -19,10 +17,17 @@ pub inline fn varint_size(number: u64) -> VarintSize {
 data Shape { size: u8 where 1 <= it <= 4, continuations: u32 }
 
 // They're listed by the number's leading zeros.
-const shapes: [Shape; 33] = arrays.filled_by(zeros => {
-  size = (32 - zeros).clamp(1, 28).ceil_div(7)
-  Shape { size: u8(size), continuations: u32(0x80_8080) >> (8 * (4 - size)) }
-})
+const shapes = all_shapes()
+
+fn all_shapes() -> [Shape; 33] {
+  var all = [Shape { size: 1, continuations: 0 }; 33]
+  for zeros, edit shape in all {
+    size = (32 - zeros).clamp(1, 28).ceil_div(7)
+    shape = Shape { size: u8(size), continuations: u32(0x80_8080) >> (8 * (4 - size)) }
+  }
+
+  all
+}
 
 pub inline fn short_size(number: u32) -> Int { shapes[number.leading_zeros()].size }
 
@@ -42,7 +47,6 @@ pub inline fn store_short(edit bytes: [u8], at: Size, number: u32) -> Size {
 }
 
 fn store_long(edit bytes: [u8], number: u64) {
-  hint.no_inline()
   for at, edit byte in bytes { byte = u8.wrap(number >> (7 * at)) | 0x80 }
   bytes[bytes.size - 1] &= 0x7f
 }
@@ -50,7 +54,7 @@ fn store_long(edit bytes: [u8], number: u64) {
 // A bit for each byte of the word that could end a varint.
 inline fn stops(word: u32) -> u32 { ~word & 0x8080_8080 }
 
-// Whether the word holds all of the varint that it starts with. The next three functions are right
+// Whether the word holds all of the varint that it starts with. The functions below are right
 // only if it does. Each step of theirs has a vector instruction.
 pub inline fn starts_short(word: u32) -> Bool { stops(word) != 0 }
 
@@ -87,7 +91,6 @@ pub inline fn load_varint(bytes: [u8], edit at: Size) -> u64? {
 }
 
 fn load_long(bytes: [u8], start: Size) -> (u64, Size)? {
-  hint.no_inline()
   var at: Int = start
   number = try leb128.read(bytes, edit at)
   (number, at)
