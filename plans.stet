@@ -35,7 +35,10 @@ const no_share: u16 = max_shares
 // Results are for every share.
 const every_share: u16 = max_shares + 1
 
+// The chains and the history come from a survey of this log.
 pub fn Plan.new(log: [u8], chains: Chains, take history: History, threads: ThreadCount) -> Plan {
+  require history.sections.all(section => section.end <= log.size)
+
   needed = chains.needed()
   alone = share_tables(chains, history.eras, [needed.map(chain => chain.id)])
   sections = live_sections(log, chains.all_records.end, take history.sections, alone)
