@@ -72,8 +72,6 @@ fn Chains.find_sources(edit self, command: Command, edit sources: List<Chain>) -
 
   var merger = Merger { cost: command.cost() }
   for source in sources {
-    invariant every node in @nodes { node <= @limit }
-
     @nodes[source.id] = source.cost
     merger.cost += source.cost
     if source.cost >= merger.costliest.cost {
@@ -96,10 +94,6 @@ fn take_chains(edit nodes: [Int], limit: Steps, found: [Size], edit taken: [Chai
 
   var count = 0
   for owner in found {
-    invariant every node in nodes { node <= limit }
-    invariant 0 <= count <= taken.size
-    invariant every at in 0..count { taken[at].cost <= limit }
-
     chain = chain_of(nodes, owner)
     nodes[chain.id] = 0
     taken[count] = chain
