@@ -50,31 +50,43 @@ A logged command that reads what another logged command wrote joins that one's *
 | `store.disk().bytes`, `SimulatedDisk(bytes)` | Turn a disk into bytes and back |
 | `settings_on(disk)` | Reads a disk's settings. Check them before you recover a stranger's |
 
-Recovery reads the log once to find its chains, drops those whose records have all been overwritten, and deals the rest to threads. Each thread works on records of its own, so threads never wait for each other, but each may take 8 bytes a record. The disk is in memory, and the log only grows.
+Recovery goes through the log to find its chains, drops those whose records have all been overwritten, and deals the rest to threads. It skips stretches of results that later ones overwrite. Each thread works on its own copy of the pages of records that it uses, so chains never wait for each other, but a thread may take up to 8 bytes a record. The disk is in memory, and the log only grows.
 
 ## Speed
-bench/main.stet times a million records. These are from one run on four cores.
+These are from a shared machine with four cores and AVX-512, where times vary by a fifth or more.
+
+bench/bank.stet runs a bank of a million accounts for 360 days, which is 7.3 million transactions, and recovers it every 90 days.
+
+| Transfers | Log | Running | Four recoveries | On 4 threads | Peak memory on 1 and 4 |
+|-|-:|-:|-:|-:|-:|
+| all inside their branch | 73 MB | 1.25 s | 0.57 s | 0.33 s | 97 and 106 MB |
+| one in 20 to any account | 604 MB | 1.85 s | 1.06 s | 0.72 s | 630 and 634 MB |
+
+The digests take 0.6 s of the running time, since each round waits for the one before. Transfers between branches merge everything into one chain, so that recovery is mostly finding chains, which one thread has to do.
+
+bench/main.stet compares the ways of logging, on a million records.
 
 | Workload | Logging | Log | Recovery | On 4 threads |
 |-|-|-:|-:|-:|
-| 100,000 mixed transactions | all results | 488 MB | 157 ms | 160 ms |
-| | all commands | 0.8 MB | 995 ms | 1,001 ms |
-| | the store's choice | 25 MB | 31 ms | 24 ms |
-| 2,000 slow digests | all commands | 22 KB | 1,473 ms | 374 ms |
-| | the store's choice | 28 KB | under 1 ms | under 1 ms |
-| 3,000,000 random transfers | all results | 41 MB | 96 ms | 100 ms |
-| | the store's choice | 32 MB | 769 ms | 650 ms |
+| 100,000 mixed transactions | all results | 488 MB | 134 ms | 57 ms |
+| | all commands | 0.8 MB | 1,489 ms | 1,481 ms |
+| | the store's choice | 25 MB | 56 ms | 39 ms |
+| 2,000 slow digests | all commands | 22 KB | 2,354 ms | 590 ms |
+| | the store's choice | 28 KB | 1 ms | under 1 ms |
+| 3,000,000 random transfers | all results | 41 MB | 254 ms | 232 ms |
+| | the store's choice | 32 MB | 865 ms | 804 ms |
 
-With no limit, the mixed commands merge into one chain that threads can't share. Tiny scattered commands are the weak case: finding their chains, on one thread, takes longer than rerunning them. Pass `prefer: :results` for those if recovery matters more than the log's size.
+With no limit, the mixed commands merge into one chain that threads can't share. Tiny scattered commands are the weak case: finding their chains takes longer than rerunning them. Pass `prefer: :results` for those if recovery matters more than the log's size.
 
 ## What's proved
 - No cost that `chain_costs()` reports is over the store's limit, and no method changes that limit. That those costs are added up rightly, and are what recovery reruns, is only tested. Recovery also checks the limit on every log that it reads.
-- A refused transaction leaves the records, the log and the chains as they were. Which ones are refused is only tested.
+- A refused transaction leaves the log and the count of transactions as they were. That it leaves the records and the chains alone is only tested, as is which ones are refused.
 - A command changes no record outside those that it's tracked as writing, and costs at least one step.
 - The size at which a command becomes the better form follows the `steps_per_byte` rule above. Measuring the two forms against it is only tested.
 
 ## What's only tested
-Random histories are compared with a plain model (rules.tests), and test/threads.stet recovers a million records on real threads.
+Random histories are compared with a plain model (rules.tests), down to each receipt and each byte of the log. On real threads, test/threads.stet recovers a million records, and test/compatible.stet checks that long histories leave the same disk as the first version did.
+- Each command's arithmetic is exact, including a scale's, which uses floats for small enough values.
 - The same records come back for any mixture of forms and any number of threads.
 - A command that's rerun sees exactly the values that it first read.
 - A power cut at any stage keeps every sync that succeeded, and all or none of one that didn't.
