@@ -47,6 +47,18 @@ test "ties and their neighbors round exactly, up to and past the largest that fl
   }
 }
 
+// A wrong guess only makes a scale slow, so no other test would notice one.
+test "the floats' guesses are confirmed for all values that are small enough" (seed: u64) {
+  var rng = random.new(seed)
+  for _ in 0..20 {
+    numerator = random_of_width(edit rng, rng.below(float_bits))
+    denominator = 1 + rng.below(1 << rng.below(float_bits))
+    bits = float_bits - numerator.abs().bit_width()
+    var values = List.filled_by(2 * row_size, _ => random_of_width(edit rng, bits))
+    expect scale_small<row_size>(edit values, numerator, denominator) == values.size
+  }
+}
+
 test "a scale that overflows at its last value is undone" {
   for (numerator, denominator) in [(-1, 1), (3, 2), (-3, 2), (10_001, 10_000), (1 << 40, 3)] {
     expect_exact_scale(
