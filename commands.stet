@@ -1,9 +1,9 @@
 // The operations that a transaction can run. Which records a command reads and writes, and what it
 // costs, follow from the command alone. So recovery can find the chains without running anything.
 
-import sorted/numbers { sort_ints }
+import sorted/numbers { sort_ints, sorted_copy }
 
-import ./arithmetic { Denominator, digest, total, try_add, try_scale }
+import ./arithmetic { Denominator, digest, fits_int, total, try_add, try_scale }
 import ./spans { Span }
 
 pub type Command =
@@ -46,6 +46,41 @@ pub fn Command.fits(self, record_count: Size) -> Bool {
   }
 }
 
+// What each command means: the value that it leaves in a record, if numbers had no limit.
+pub spec fn Command.value_after(self, records: [Int], record: Int) -> Int {
+  require 0 <= record < records.size <= 1 << 56, @fits(records.size)
+
+  value = records[record]
+  match self {
+    :fill(span, filler) if span.has(record) => filler
+    :add(span, amount) if span.has(record) => value + amount
+    :scale(span, numerator, denominator) if span.has(record) =>
+      arithmetic.nearest(value * numerator, denominator)
+    :duplicate(span, to) if to <= record < to + span.size() => records[span.start + record - to]
+    :sort(span) if span.has(record) =>
+      sorted_copy(records[span.start..span.end])[record - span.start]
+    :transfer(from, to, amount) if record == from and from != to => value - amount
+    :transfer(from, to, amount) if record == to and from != to => value + amount
+    :sum(span, to) if record == to => records[span.start..span.end].sum()
+    :digest(span, rounds, to) if record == to =>
+      Int.wrap(arithmetic.remixed(arithmetic.hash_of(records[span.start..span.end]), rounds))
+    else => value
+  }
+}
+
+// Whether the command fits the first records, and turns them into the second.
+pub spec fn Command.gives(self, before: [Int], after: [Int]) -> Bool {
+  after.size == before.size
+    and @fits(before.size)
+    and every record in 0..before.size { after[record] == @value_after(before, record) }
+}
+
+// Whether the command fits the records, but would leave one with over 64 bits.
+pub spec fn Command.overflows(self, records: [Int]) -> Bool {
+  @fits(records.size)
+    and any record in 0..records.size { not fits_int(@value_after(records, record)) }
+}
+
 // The records that the command's results depend on.
 internal fn Command.reads(self) -> [Span; 2] {
   match self {
@@ -64,6 +99,29 @@ internal fn Command.writes(self) -> [Span; 2] {
     :sum(_, to) | :digest(_, _, to) => [Span.single(to), spans.empty]
     :transfer(from, to, _) => [Span.single(from), Span.single(to)]
   }
+}
+
+pub spec fn covers(footprint: [Span; 2], record: Int) -> Bool {
+  footprint[0].start <= record < footprint[0].end or footprint[1].start <= record < footprint[1].end
+}
+
+// A command writes the same values, or overflows alike, on any records that agree in its `reads`.
+pub proof fn depends_only_on_reads(command: Command, first: [Int], second: [Int]) {
+  require first.size == second.size, command.fits(first.size)
+  require every record in 0..first.size {
+    if covers(command.reads(), record) { first[record] == second[record] }
+  }
+
+  claim every record in 0..first.size {
+    if covers(command.writes(), record) {
+      command.value_after(first, record) == command.value_after(second, record)
+    }
+  }
+
+  claim command.overflows(first) == command.overflows(second)
+
+  span = command.reads()[0]
+  prove first[span.start..span.end] == second[span.start..span.end]
 }
 
 internal const transfer_cost = Command.transfer(0, 0, 0).cost()
@@ -103,7 +161,13 @@ internal fn Command.surely_changes_first(self, count: Size, records: [Int]) -> B
 internal fn Command.run(self, edit records: [Int]) fails Refusal {
   require @fits(records.size)
 
-  tested claim if fails { records == old records }
+  claim if succeeds {
+    @gives(old records, records)
+  } else {
+    fails :overflow and records == old records
+  }
+
+  claim fails == @overflows(old records)
 
   // A change outside `writes` would be missing from the log.
   claim records.size == old records.size
@@ -111,6 +175,7 @@ internal fn Command.run(self, edit records: [Int]) fails Refusal {
     @writes()[0].has(record) or @writes()[1].has(record) or records[record] == (old records)[record]
   }
 
+  proof overflow_by_kind(self, records)
   match self {
     :fill(span, value) => records[span.start..span.end].fill(value)
     :add(span, amount) => if not try_add(edit records[span.start..span.end], amount) {
@@ -135,4 +200,20 @@ pub inline fn transfer(edit records: [Int], from: Size, to: Size, amount: Int) f
   credited = records[to].checked_add(amount) else fail :overflow
   records[from] = debited
   records[to] = credited
+}
+
+proof fn overflow_by_kind(command: Command, records: [Int]) {
+  require command.fits(records.size)
+  claim command.overflows(records) == match command {
+    :add(span, amount) => any value in records[span.start..span.end] {
+      not fits_int(value + amount)
+    }
+    :scale(span, numerator, denominator) => any value in records[span.start..span.end] {
+      not fits_int(arithmetic.nearest(value * numerator, denominator))
+    }
+    :transfer(from, to, _) => not (fits_int(command.value_after(records, from))
+      and fits_int(command.value_after(records, to)))
+    :sum(_, to) => not fits_int(command.value_after(records, to))
+    else => false
+  }
 }
