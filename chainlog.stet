@@ -120,15 +120,28 @@ fn verified_survey(opened: Journal, threads: ThreadCount) -> Survey fails Damage
 // a chain may run, so look at them first if the disk came from someone else.
 pub fn settings_on(disk: SimulatedDisk) -> Settings fails Damage { journal.settings_on(disk) }
 
+spec fn Store.is_unchanged_from(self, before: Store) -> Bool {
+  @records == before.records
+    and @transactions == before.transactions
+    and identical(@journal, before.journal)
+    and identical(@chains, before.chains)
+}
+
+spec fn Store.has_run(self, command: Command, before: Store) -> Bool {
+  command.gives(before.records, @records) and @transactions == before.transactions + 1
+}
+
 // Runs a command as one transaction, and logs it. It survives a crash only after the next `sync`.
 //
 // `prefer` overrides the store's choice of form, though never the chain limit.
 pub fn Store.execute(edit self, command: Command, prefer: Form? = none) -> Receipt fails Refusal {
-  claim if fails {
-    @transactions == old @transactions and identical(@journal, old @journal)
-  }
+  // It's refused only if it has to be, and then it changes nothing.
+  claim (fails :no_such_record) == not command.fits(old @records.size)
+  claim (fails :overflow) == command.overflows(old @records)
+  claim if fails { @is_unchanged_from(old self) }
 
-  tested claim if fails { @records == old @records and identical(@chains, old @chains) }
+  // Whatever path and form it takes, the records are what the command makes of them.
+  claim if succeeds { @has_run(command, old self) }
 
   :transfer(from, to, amount) = command else return @execute_any(command, prefer)
   if prefer is not none { return @execute_odd_transfer(from, to, amount, prefer) }

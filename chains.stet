@@ -47,6 +47,8 @@ pub fn Chains.try_add(edit self, command: Command) -> Size? {
 // Like `try_add`, but once it knows that there's room, it calls `run`, and adds nothing if that
 // fails.
 pub fn Chains.try_add_after<E>(edit self, command: Command, run: fn() fails E) -> Size? fails E {
+  claim if fails or result is none { identical(self, old self) }
+
   var sources = List<Chain>()
   merger = @find_sources(command, edit sources)
   if merger.cost > @limit { return none }
@@ -64,6 +66,8 @@ data Merger { cost: i128, costliest: Chain = Chain { id: nobody, cost: 0 }, is_t
 
 // Lists each chain that the command reads from, once.
 fn Chains.find_sources(edit self, command: Command, edit sources: List<Chain>) -> Merger {
+  claim identical(self, old self)
+
   var found = List<Size>()
   found.reserve(64)
   for span in command.reads() { @owners.list_owners(span, edit found) }
@@ -71,7 +75,9 @@ fn Chains.find_sources(edit self, command: Command, edit sources: List<Chain>) -
   sources.truncate(take_chains(edit @nodes, @limit, found, edit sources))
 
   var merger = Merger { cost: command.cost() }
-  for source in sources {
+  for at, source in sources {
+    invariant are_taken(@nodes, old @nodes, sources[at..])
+
     @nodes[source.id] = source.cost
     merger.cost += source.cost
     if source.cost >= merger.costliest.cost {
@@ -83,6 +89,23 @@ fn Chains.find_sources(edit self, command: Command, edit sources: List<Chain>) -
   merger
 }
 
+// The nodes are as they were, except that each of these different chains costs 0 for now.
+spec fn are_taken(nodes: [Int], before: [Int], taken: [Chain]) -> Bool {
+  nodes.size == before.size
+    and (every chain in taken {
+      chain.id < nodes.size
+        and nodes[chain.id] == 0
+        and before[chain.id] == chain.cost
+        and chain.cost > 0
+    })
+    and (every j in 0..taken.size {
+      every i in 0..j { taken[i].id != taken[j].id }
+    })
+    and every id in 0..nodes.size {
+      nodes[id] == before[id] or any chain in taken { chain.id == id }
+    }
+}
+
 // Puts each of the owners' chains in `taken` once, leaves it costing 0, and returns how many there
 // are.
 fn take_chains(edit nodes: [Int], limit: Steps, found: [Size], edit taken: [Chain]) -> Size {
@@ -91,9 +114,12 @@ fn take_chains(edit nodes: [Int], limit: Steps, found: [Size], edit taken: [Chai
   claim every node in nodes { node <= limit }
   claim result <= taken.size
   claim every at in 0..result { taken[at].cost <= limit }
+  claim are_taken(nodes, old nodes, taken[..result])
 
   var count = 0
   for owner in found {
+    invariant 0 <= count <= taken.size and are_taken(nodes, old nodes, taken[..count])
+
     chain = chain_of(nodes, owner)
     nodes[chain.id] = 0
     taken[count] = chain
