@@ -59,6 +59,7 @@ pub inline fn put_transfer(edit out: Buffer, from: Size, to: Size, amount: Int) 
 // The usual kind of transfer: it moves something, its numbers are short varints, and its records
 // are far enough apart that the gap between them would take two bytes or more.
 pub type ShortTransfer { from: u32, to: u32, zigzag_amount: u32 }
+  claim @from < short_limit and @to < short_limit and @zigzag_amount < short_limit
 
 pub const short_transfer_room = 13
 

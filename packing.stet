@@ -1,33 +1,97 @@
 // Integers that are stored in the same few bytes each, in two's complement, lowest byte first.
 
+part proofs/packing
+
 pub type Width = Int where 1 <= it <= 8
 
 // `pack` may spoil this many bytes after its values.
 pub const slack = 64
 
-pub inline fn width_of(value: Int) -> Width { magnitude(value).bit_width() / 8 + 1 }
+pub spec fn fits_width(value: Int, width: Width) -> Bool {
+  -(1 << (8 * width - 1)) <= value < 1 << (8 * width - 1)
+}
+
+// The value that's in the bytes at this offset.
+pub spec fn value_at(bytes: [u8], at: Int, width: Width) -> Int {
+  opaque
+
+  low_value(u64(half_at(bytes, at)) | (u64(half_at(bytes, at + 4)) <<% 32), width)
+}
+
+spec fn half_at(bytes: [u8], at: Int) -> u32 {
+  u32(bytes.get(at) else 0)
+    | (u32(bytes.get(at + 1) else 0) <<% 8)
+    | (u32(bytes.get(at + 2) else 0) <<% 16)
+    | (u32(bytes.get(at + 3) else 0) <<% 24)
+}
+
+// Whether the bytes start with the first `count` of the values.
+pub spec fn holds(bytes: [u8], width: Width, values: [Int], count: Int) -> Bool {
+  0 <= count <= values.size
+    and count * width <= bytes.size
+    and every at in 0..count { value_at(bytes, at * width, width) == values[at] }
+}
+
+pub inline fn width_of(value: Int) -> Width {
+  claim fits_width(value, result) and (result == 1 or not fits_width(value, result - 1))
+
+  magnitude(value).bit_width() / 8 + 1
+}
 
 inline fn magnitude(value: Int) -> Int { value ^ (value >> 63) }
 
 pub simd fn width_needed(values: [Int]) -> Width {
+  claim every value in values { fits_width(value, result) }
+  claim if values.size == 1 { result == width_of(values[0]) }
+
   var lanes = [0; 8], done: Size = 0
   while done + 32 <= values.size {
+    invariant done % 32 == 0 and has_magnitudes(all_of(lanes), values, done)
+    invariant done > 0 or all_of(lanes) == 0
+
     row = values[done..done + 32]
     for part in 0..4 {
-      for k in 0..8 { lanes[k] |= magnitude(row[8 * part + k]) }
+      invariant has_magnitudes(all_of(lanes), values, done + 8 * part)
+
+      for k in 0..8 {
+        invariant has_magnitudes(all_of(lanes), values, done + 8 * part + k)
+
+        spec before = all_of(lanes)
+        proof one_more_magnitude(before, values, done + 8 * part + k)
+        lanes[k] |= magnitude(row[8 * part + k])
+        prove all_of(lanes) == (before | magnitude(row[8 * part + k])) by { cases k }
+      }
     }
 
     done += 32
   }
 
-  var magnitudes = 0
-  for k in 0..8 { magnitudes |= lanes[k] }
-  for value in values[done..] { magnitudes |= magnitude(value) }
+  var magnitudes = all_of(lanes)
+  for at, value in values[done..] {
+    invariant has_magnitudes(magnitudes, values, done + at)
+    invariant if values.size == 1 {
+      magnitudes == if at == 0 { 0 } else { magnitude(values[0]) }
+    }
+
+    proof one_more_magnitude(magnitudes, values, done + at)
+    magnitudes |= magnitude(value)
+  }
+
+  prove every value in values { fits_width(value, width_of(magnitudes)) } by {
+    smaller_fits(value, magnitudes)
+  }
+
   width_of(magnitudes)
+}
+
+inline fn all_of(lanes: [Int; 8]) -> Int {
+  lanes[0] | lanes[1] | lanes[2] | lanes[3] | lanes[4] | lanes[5] | lanes[6] | lanes[7]
 }
 
 pub simd fn pack(values: [Int], width: Width, edit bytes: [u8]) {
   require bytes.size >= values.size * width + slack
+  proved require every value in values { fits_width(value, width) }
+  claim holds(bytes, width, values, values.size)
 
   done = match width {
     1 => pack_rows(values, 1, edit bytes)
@@ -38,17 +102,42 @@ pub simd fn pack(values: [Int], width: Width, edit bytes: [u8]) {
   }
 
   // Each value is stored as eight bytes, and the next one overwrites those that weren't needed.
-  for at in done..values.size { bytes.store_le64(at * width, u64.wrap(values[at])) }
+  for at in done..values.size {
+    invariant has_low_bytes(bytes, width, values, at)
+
+    bytes.store_le64(at * width, u64.wrap(values[at]))
+    prove every j in 0..8 { bytes[at * width + j] == low_byte(values[at], j) }
+  }
+
+  prove every at in 0..values.size { value_at(bytes, at * width, width) == values[at] } by {
+    low_bytes_have_value(bytes, at * width, width, values[at])
+  }
 }
 
 inline fn pack_rows(values: [Int], width: Width, edit bytes: [u8]) -> Size {
+  proved require width <= 4
+  claim has_low_bytes(bytes, width, values, result)
+
   var done: Size = 0
   while done + 16 <= values.size {
+    invariant has_low_bytes(bytes, width, values, done)
+
     row = values[done..done + 16]
     edit out = bytes[done * width..done * width + 64]
     var words = [u8(0); 64]
-    for k in 0..16 { words.store_le32(4 * k, u32.wrap(row[k])) }
+    for k in 0..16 {
+      invariant every j in 0..4 * k { words[j] == low_byte(row[j / 4], j % 4) }
+
+      words.store_le32(4 * k, u32.wrap(row[k]))
+    }
+
     for k in 0..64 { out[k] = words[(k / width * 4 + k % width) % 64] }
+    prove every k in 0..16 {
+      every j in 0..width { out[k * width + j] == low_byte(row[k], j) }
+    } by {
+      cases width
+    }
+
     done += 16
   }
 
@@ -57,11 +146,15 @@ inline fn pack_rows(values: [Int], width: Width, edit bytes: [u8]) -> Size {
 
 pub inline fn unpack(bytes: [u8], width: Width, edit values: [Int]) {
   require bytes.size == values.size * width
+  claim holds(bytes, width, values, values.size)
 
   done = if values.size < 32 { 0 } else { unpack_most(bytes, width, edit values) }
   for at in done..values.size {
+    invariant holds(bytes, width, values, at)
+
     offset = at * width
     word = bytes.le64(offset) else bytes[offset..].load_le64_padded()
+    proof word_has_value(word, bytes, offset, width)
     values[at] = low_value(word, width)
   }
 }
@@ -73,6 +166,8 @@ pub inline fn low_value(word: u64, width: Width) -> Int {
 }
 
 simd fn unpack_most(bytes: [u8], width: Width, edit values: [Int]) -> Size {
+  proved require bytes.size == values.size * width
+
   match width {
     1 => unpack_rows(bytes, 1, edit values)
     2 => unpack_rows(bytes, 2, edit values)
@@ -83,8 +178,13 @@ simd fn unpack_most(bytes: [u8], width: Width, edit values: [Int]) -> Size {
 }
 
 inline fn unpack_rows(bytes: [u8], width: Width, edit values: [Int]) -> Size {
+  proved require width <= 4 and bytes.size == values.size * width
+  claim holds(bytes, width, values, result)
+
   var done: Size = 0
   while done * width + 64 <= bytes.size {
+    invariant holds(bytes, width, values, done)
+
     input = bytes[done * width..done * width + 64]
     edit row = values[done..done + 16]
     var packed = [u8(0); 64], words = [u8(0); 64]
@@ -93,6 +193,15 @@ inline fn unpack_rows(bytes: [u8], width: Width, edit values: [Int]) -> Size {
     // Each value goes to the top of a word, so that shifting it down extends its sign.
     for k in 0..64 { words[k] = packed[k / 4 * width + max(k % 4 + width - 4, 0)] }
     for k in 0..16 {
+      invariant holds(bytes, width, values, done + k)
+
+      prove every j in 0..width {
+        words[4 * k + 4 - width + j] == bytes[(done + k) * width + j]
+      } by {
+        cases width
+      }
+
+      proof top_has_value(words, 4 * k, bytes, (done + k) * width, width)
       row[k] = Int(i32.wrap(words.load_le32(4 * k)) >> (32 - 8 * width))
     }
 
@@ -103,17 +212,23 @@ inline fn unpack_rows(bytes: [u8], width: Width, edit values: [Int]) -> Size {
 }
 
 // A list of integers that takes little memory.
-pub type Packed { width: Width, bytes: List<u8> }
+pub type Packed { width: Width, bytes: List<u8>, pub readonly values: ProofOnly<List<Int>> }
+  claim @bytes.size == @values.size * @width and holds(@bytes, @width, @values, @values.size)
 
 pub fn Packed.new(values: [Int]) -> Packed {
+  claim result.values == values
+
   width = width_needed(values)
   var bytes = List.filled(values.size * width + slack, u8(0))
   pack(values, width, edit bytes)
+  proof holds_elsewhere(bytes, bytes[..values.size * width], width, values)
   bytes.truncate(values.size * width)
-  Packed { width, bytes }
+  Packed { width, bytes, values: proof_only(values) }
 }
 
 pub fn Packed.unpack_into(self, edit values: List<Int>) {
+  claim values == @values
+
   count = @bytes.size / @width
   values.truncate(count)
   values.grow_to(count, 0)
