@@ -16,6 +16,7 @@ import leb128 { from_zigzag, zigzag }
 import ./arithmetic { Denominator }
 import ./buffers { Buffer }
 import ./commands { Command }
+import ./formats { adds_command, command_at, encodings, entry_of, is_command_at }
 import ./packing { Width }
 import ./spans { Span }
 import ./varints { load_varint, short_limit, short_size, store_short, store_varint, varint_size }
@@ -30,16 +31,32 @@ pub data Run { span: Span, width: Width, values: [u8] } where values.size == spa
 pub data Malformed {}
 
 pub fn put_command(edit out: Buffer, command: Command) {
-  with_varints(command, numbers => put_varints(edit out, numbers))
+  claim out.bytes() == (old out).bytes() + entry_of(command)
+  claim adds_command(out.bytes(), (old out).bytes(), command)
+
+  with_varints(command, numbers => {
+    prove encodings(numbers) == entry_of(command) by { unfold encodings 6 }
+    put_varints(edit out, numbers)
+  })
+
+  proof formats.command_reads_back(out.bytes(), old out.size, command)
 }
 
 fn put_varints(edit out: Buffer, numbers: [u64]) {
-  for number in numbers {
+  claim out.bytes() == (old out).bytes() + encodings(numbers)
+
+  for at, number in numbers {
+    invariant out.bytes() + encodings(numbers[at..]) == (old out).bytes() + encodings(numbers)
+
+    spec before = out.bytes()
     out.append_by(leb128.max_size, (edit room) => store_varint(edit room, 0, number))
+    prove out.bytes() == before + leb128.encoding(Int(number))
   }
 }
 
 pub fn command_size(command: Command) -> Size {
+  claim result == entry_of(command).size
+
   var size = 0
   with_varints(command, numbers => { size = numbers.sum(varint_size) })
 
@@ -48,12 +65,18 @@ pub fn command_size(command: Command) -> Size {
 
 // Like `put_command`, for a transfer.
 pub inline fn put_transfer(edit out: Buffer, from: Size, to: Size, amount: Int) {
+  claim out.bytes() == (old out).bytes() + entry_of(:transfer(from, to, amount))
+  claim adds_command(out.bytes(), (old out).bytes(), :transfer(from, to, amount))
+
   out.append_by(1 + 3 * leb128.max_size, (edit room) => {
     room[0] = transfer_tag
     var end = store_varint(edit room, 1, u64(from))
     end = store_varint(edit room, end, u64(to))
     store_varint(edit room, end, zigzag(amount))
   })
+
+  prove out.bytes() == (old out).bytes() + entry_of(:transfer(from, to, amount))
+  proof formats.command_reads_back(out.bytes(), old out.size, :transfer(from, to, amount))
 }
 
 // The usual kind of transfer: it moves something, its numbers are short varints, and its records
@@ -63,7 +86,13 @@ pub type ShortTransfer { from: u32, to: u32, zigzag_amount: u32 }
 
 pub const short_transfer_room = 13
 
+pub spec fn ShortTransfer.command(self) -> Command {
+  :transfer(@from, @to, from_zigzag(@zigzag_amount))
+}
+
 pub inline fn short_transfer(from: Size, to: Size, amount: Int) -> ShortTransfer? {
+  claim if result is some(short) { short.command() == :transfer(from, to, amount) }
+
   if (u64(from) | u64(to) | zigzag(amount)) >= short_limit { return none }
   if amount == 0 or -64 <= to - from - 1 < 64 { return none }
   ShortTransfer { from: u32(from), to: u32(to), zigzag_amount: u32(zigzag(amount)) }
@@ -76,11 +105,21 @@ pub inline fn ShortTransfer.least_saving(self) -> Int {
 
 // Like `put_transfer`, for a buffer that has `short_transfer_room`. It returns the entry's size.
 pub inline fn ShortTransfer.put(self, edit out: Buffer) -> Size {
+  claim out.bytes() == (old out).bytes() + entry_of(@command())
+  claim adds_command(out.bytes(), (old out).bytes(), @command()) by {
+    formats.command_reads_back(out.bytes(), old out.size, @command())
+  }
+
+  claim result == out.size - old out.size
+
   out.append_in_room(short_transfer_room, (edit room) => {
     room[0] = transfer_tag
     var end = store_short(edit room, 1, @from)
     end = store_short(edit room, end, @to)
-    store_short(edit room, end, @zigzag_amount)
+    end = store_short(edit room, end, @zigzag_amount)
+    prove zigzag(from_zigzag(@zigzag_amount)) == @zigzag_amount
+    prove room[..end] == entry_of(@command())
+    end
   })
 }
 
@@ -219,6 +258,13 @@ pub fn reread(log: [u8], start: Size, record_count: Size, visit: fn(Run)) -> Com
 
 // Returns the command whose arguments are at `start`, and where they end.
 fn read_command(log: [u8], start: Size, tag: u8) -> (Command, Size) {
+  proved require log.get(start - 1) == tag
+  claim if succeeds {
+    is_command_at(log, start - 1, result.1, result.0)
+  } else {
+    command_at(log, start - 1) is none
+  }
+
   var at = start
   if tag == transfer_tag {
     transfer =

@@ -1,0 +1,88 @@
+// What the bytes of a log mean, for claims to use. entries.stet describes the format in words.
+//
+// Every reader is proved to find what these functions do, and every writer to leave bytes in which
+// they find what it was given. So an entry reads back as written, by any shortcut on either side.
+
+import leb128 { encoding, from_zigzag, zigzag }
+
+import ./arithmetic { Denominator }
+import ./commands { Command }
+import ./spans { Span }
+import ./varints { has_varint, varint_at, varint_end }
+
+part proofs/formats
+
+spec fn number_at(log: [u8], at: Int) -> u64? {
+  if has_varint(log, at) { varint_at(log, at) } else { none }
+}
+
+spec fn size_at(log: [u8], at: Int) -> Size? { Size.of(try number_at(log, at)) }
+
+spec fn int_at(log: [u8], at: Int) -> Int? { from_zigzag(try number_at(log, at)) }
+
+pub spec data LoggedCommand { command: Command, end: Int }
+
+// The command whose entry starts at this offset, if there is one.
+pub spec fn command_at(log: [u8], at: Int) -> LoggedCommand? {
+  opaque
+
+  claim if result is some(found) { 0 <= at < found.end <= log.size and log[at] != 0 }
+
+  tag = try log.get(at)
+  second = varint_end(log, at + 1)
+  third = varint_end(log, second)
+  fourth = varint_end(log, third)
+  start = try size_at(log, at + 1)
+  size = try size_at(log, second)
+  if tag == 6 {
+    return LoggedCommand { command: :transfer(start, size, try int_at(log, third)), end: fourth }
+  }
+
+  span = Span { start, end: try Size.of(start + size) }
+  match tag {
+    1 => LoggedCommand { command: :fill(span, try int_at(log, third)), end: fourth }
+    2 => LoggedCommand { command: :add(span, try int_at(log, third)), end: fourth }
+    3 => LoggedCommand {
+      command: :scale(span, try int_at(log, third), try Denominator.of(try number_at(log, fourth))),
+      end: varint_end(log, fourth),
+    }
+    4 => LoggedCommand { command: :duplicate(span, try size_at(log, third)), end: fourth }
+    5 => LoggedCommand { command: :sort(span), end: third }
+    7 => LoggedCommand { command: :sum(span, try size_at(log, third)), end: fourth }
+    8 => LoggedCommand {
+      command: :digest(span, try size_at(log, third), try size_at(log, fourth)),
+      end: varint_end(log, fourth),
+    }
+    else => none
+  }
+}
+
+pub spec fn is_command_at(log: [u8], at: Int, end: Int, command: Command) -> Bool {
+  command_at(log, at) is some(found) and found.command == command and found.end == end
+}
+
+// Whether the log is an earlier one followed by this command's entry.
+pub spec fn adds_command(log: [u8], earlier: [u8], command: Command) -> Bool {
+  earlier.is_prefix_of(log) and is_command_at(log, earlier.size, log.size, command)
+}
+
+// The shortest entry for a command, which is the one that a store writes.
+pub spec fn entry_of(command: Command) -> [u8] {
+  match command {
+    :fill(span, value) => with_span(1, span) + signed(value)
+    :add(span, amount) => with_span(2, span) + signed(amount)
+    :scale(span, numerator, denominator) =>
+      with_span(3, span) + signed(numerator) + encoding(denominator)
+    :duplicate(span, to) => with_span(4, span) + encoding(to)
+    :sort(span) => with_span(5, span)
+    :transfer(from, to, amount) => encoding(6) + encoding(from) + encoding(to) + signed(amount)
+    :sum(span, to) => with_span(7, span) + encoding(to)
+    :digest(span, rounds, to) => with_span(8, span) + encoding(rounds) + encoding(to)
+  }
+}
+
+spec fn with_span(tag: Size, span: Span) -> [u8] {
+  encoding(tag) + encoding(span.start) + encoding(span.end - span.start)
+}
+
+pub spec fn signed(number: Int) -> [u8] { encoding(Int(zigzag(number))) }
