@@ -16,17 +16,24 @@ import leb128 { from_zigzag, zigzag }
 import ./arithmetic { Denominator }
 import ./buffers { Buffer }
 import ./commands { Command }
-import ./formats { adds_command, command_at, encodings, entry_of, is_command_at }
+import ./formats {
+  LoggedRun, adds_command, command_at, encodings, entry_end, entry_of, is_command_at, max_run_size,
+  run_at, runs_from,
+}
 import ./packing { Width }
 import ./spans { Span }
 import ./varints { load_varint, short_limit, short_size, store_short, store_varint, varint_size }
 
 pub const transfer_tag: u8 = 6
 
-// Runs are short, so that one large value widens only its neighbors.
-internal const max_run_size = 256
-
 pub data Run { span: Span, width: Width, values: [u8] } where values.size == span.size() * width
+
+pub spec fn Run.is_at(self, log: [u8], logged: LoggedRun) -> Bool {
+  @span.start == logged.start
+    and @span.end == logged.end
+    and @width == logged.width
+    and appears_at(log, @values, logged.offset)
+}
 
 pub data Malformed {}
 
@@ -237,6 +244,15 @@ fn put_run(edit out: Buffer, gap: Int, values: [Int]) {
 // without decoding their values.
 pub inline fn read_entry(log: [u8], edit at: Size, record_count: Size, visit: fn(Run)) -> Command?
     fails Malformed {
+  // Whatever the bytes, it accepts just the entries that are well formed.
+  claim if succeeds {
+    entry_end(log, old at, record_count) == at
+  } else {
+    entry_end(log, old at, record_count) is none
+  }
+
+  claim if succeeds { result == command_at(log, old at)?.command }
+
   tag = log.get(at) else fail Malformed {}
   at += 1
   if tag == 0 {
@@ -252,6 +268,9 @@ pub inline fn read_entry(log: [u8], edit at: Size, record_count: Size, visit: fn
 
 // Like `read_entry`, for an entry that's known to be good.
 pub fn reread(log: [u8], start: Size, record_count: Size, visit: fn(Run)) -> Command? {
+  claim result == command_at(log, start)?.command
+  claim if result is some(command) { command.fits(record_count) }
+
   var at = start
   read_entry(log, edit at, record_count, visit) catch _ { panic("this entry is known to be good") }
 }
@@ -303,8 +322,23 @@ inline fn read_denominator(log: [u8], edit at: Size) -> Denominator {
 }
 
 inline fn read_runs(log: [u8], edit at: Size, record_count: Size, visit: fn(Run)) {
+  spec whole = runs_from(log, old at, 0, record_count)
+  claim if succeeds { whole is some(found) and found.end == at } else { whole is none }
+
   var previous_end: Size = 0
+  spec var visits = 0
   loop {
+    spec rest = runs_from(log, at, previous_end, record_count)
+
+    invariant (rest is none) == (whole is none) and visits >= 0
+    invariant if whole is some(all) and rest is some(left) {
+      visits <= all.runs.size and left.runs == all.runs[visits..] and left.end == all.end
+    }
+
+    decreases max(log.size - at, 0)
+
+    spec logged = run_at(log, at, previous_end, record_count)
+    proof varints.byte_is_varint(log, at)
     var shape: Size = log.get(at) else fail Malformed {}
     if shape < 0x80 { at += 1 } else { shape = read_size(log, edit at) }
     if shape == 0 { return }
@@ -321,6 +355,10 @@ inline fn read_runs(log: [u8], edit at: Size, record_count: Size, visit: fn(Run)
     at += values.size
     start = previous_end + gap
     previous_end = start + size
-    visit(Run { span: Span(start, previous_end), width, values })
+    run = Run { span: Span(start, previous_end), width, values }
+    prove logged is some(found) and run.is_at(log, found) and at == found.offset_of(found.end)
+    prove if whole is some(all) { visits < all.runs.size and run.is_at(log, all.runs[visits]) }
+    visit(run)
+    spec visits += 1
   }
 }

@@ -7,10 +7,14 @@ import leb128 { encoding, from_zigzag, zigzag }
 
 import ./arithmetic { Denominator }
 import ./commands { Command }
+import ./packing { Width }
 import ./spans { Span }
 import ./varints { has_varint, varint_at, varint_end }
 
 part proofs/formats
+
+// Runs are short, so that one large value widens only its neighbors.
+pub const max_run_size = 256
 
 spec fn number_at(log: [u8], at: Int) -> u64? {
   if has_varint(log, at) { varint_at(log, at) } else { none }
@@ -86,3 +90,66 @@ spec fn with_span(tag: Size, span: Span) -> [u8] {
 }
 
 pub spec fn signed(number: Int) -> [u8] { encoding(Int(zigzag(number))) }
+
+// The records from `start` up to `end` have their values at `offset` in the log.
+pub spec data LoggedRun { start: Int, end: Int, width: Width, offset: Int }
+
+pub spec fn LoggedRun.has(self, record: Int) -> Bool { @start <= record < @end }
+
+pub spec fn LoggedRun.offset_of(self, record: Int) -> Int { @offset + (record - @start) * @width }
+
+pub spec fn LoggedRun.value(self, log: [u8], record: Int) -> Int {
+  packing.value_at(log, @offset_of(record), @width)
+}
+
+pub spec fn run_at(log: [u8], at: Int, previous_end: Int, record_count: Int) -> LoggedRun? {
+  opaque
+
+  claim if result is some(run) {
+    0 <= run.start < run.end <= record_count
+      and 0 <= at < run.offset < run.offset_of(run.end) <= log.size
+      and has_varint(log, at)
+      and varint_at(log, at) != 0
+  }
+
+  shape = try size_at(log, at)
+  start = previous_end + try int_at(log, varint_end(log, at))
+  run = LoggedRun {
+    start,
+    end: start + shape / 8,
+    width: shape % 8 + 1,
+    offset: varint_end(log, varint_end(log, at)),
+  }
+
+  if not 1 <= shape / 8 <= max_run_size or start < 0 or run.end > record_count { return none }
+  if run.offset_of(run.end) <= log.size { run } else { none }
+}
+
+pub spec data LoggedResults { runs: List<LoggedRun>, end: Int }
+
+// The runs from this offset to the end of their entry.
+pub spec fn runs_from(log: [u8], at: Int, previous_end: Int, record_count: Int) -> LoggedResults? {
+  decreases max(log.size - at, 0)
+  claim if result is some(found) {
+    0 <= at < found.end <= log.size
+      and every run in found.runs { 0 <= run.start < run.end <= record_count }
+  }
+
+  if number_at(log, at) == 0 { return LoggedResults { runs: [], end: varint_end(log, at) } }
+  run = try run_at(log, at, previous_end, record_count)
+  rest = try runs_from(log, run.offset_of(run.end), run.end, record_count)
+  LoggedResults { runs: [run] + rest.runs, end: rest.end }
+}
+
+// The results whose entry starts at this offset, if there are any.
+pub spec fn results_at(log: [u8], at: Int, record_count: Int) -> LoggedResults? {
+  if log.get(at) == 0 { runs_from(log, at + 1, 0, record_count) } else { none }
+}
+
+// Where the entry at this offset ends, unless it's malformed.
+pub spec fn entry_end(log: [u8], at: Int, record_count: Size) -> Int? {
+  claim if result is some(end) { 0 <= at < end <= log.size }
+
+  if command_at(log, at) is some(found) and found.command.fits(record_count) { return found.end }
+  (try results_at(log, at, record_count)).end
+}

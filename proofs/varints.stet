@@ -70,3 +70,11 @@ pub proof fn reads_back(bytes: [u8], at: Int, number: u64) {
 
   leb128.reads_back(bytes[at..], number)
 }
+
+pub proof fn byte_is_varint(bytes: [u8], at: Int) {
+  claim if bytes.get(at) is some(byte) and byte < 0x80 {
+    has_varint(bytes, at) and varint_at(bytes, at) == byte and varint_end(bytes, at) == at + 1
+  }
+
+  if bytes.get(at) is some(byte) and byte < 0x80 { reads_back(bytes, at, u64(byte)) }
+}
