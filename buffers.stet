@@ -25,6 +25,8 @@ pub inline fn Buffer.append_in_room(edit self, room: Size, write: fn(edit [u8]) 
 fn Buffer.grow(edit self, room: Size) { @space.grow_to(@size + room + min(@size, 4096), 0) }
 
 pub fn Buffer.extend(edit self, bytes: [u8]) {
+  claim @bytes() == (old self).bytes() + bytes
+
   @append_by(bytes.size, (edit room) => {
     room.copy_from(bytes)
     bytes.size

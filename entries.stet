@@ -17,8 +17,8 @@ import ./arithmetic { Denominator }
 import ./buffers { Buffer }
 import ./commands { Command }
 import ./formats {
-  LoggedRun, adds_command, command_at, encodings, entry_end, entry_of, is_command_at, max_run_size,
-  run_at, runs_from,
+  LoggedRun, adds_command, adds_results, adds_run, is_in, is_logged, is_open, last_run, command_at,
+  encodings, entry_end, entry_of, is_command_at, max_run_size, run_at, runs_from,
 }
 import ./packing { Width }
 import ./spans { Span }
@@ -132,13 +132,46 @@ pub inline fn ShortTransfer.put(self, edit out: Buffer) -> Size {
 
 // Like `put_results`, for a transfer whose records are both logged.
 pub inline fn put_transfer_results(edit out: Buffer, from: Size, to: Size, records: [Int]) {
+  claim adds_results(out.bytes(), (old out).bytes(), records)
+  claim every record in 0..records.size {
+    is_logged(out.bytes(), old out.size, records.size, record) == (record == from or record == to)
+  }
+
+  claim out.size == old out.size + transfer_results_size(from, to, records[from], records[to])
+
+  spec var open: List<u8> = []
+  spec var runs: List<LoggedRun> = []
+  spec earlier = out.bytes()
   out.append_by(2 + 2 * (1 + leb128.max_size + 8), (edit room) => {
     room[0] = 0
+    spec begun = room[..1]
     var end = store_single_run(edit room, 1, from, records[from])
+    spec half = room[..end]
+    spec first = last_run(earlier + half, from, 1, packing.width_of(records[from]))
+    proof formats.one_more_single(earlier, half, begun, [], first, records)
+
     end = store_single_run(edit room, end, to - from - 1, records[to])
+    spec open = earlier + room[..end]
+    spec second = last_run(open, to, 1, packing.width_of(records[to]))
+    proof formats.one_more_single(earlier, room[..end], half, [first], second, records)
+    spec runs = [first, second]
+
     room[end] = 0
+    prove earlier + room[..end + 1] == open + [0]
     end + 1
   })
+
+  prove out.bytes() == open + [0]
+  proof formats.results_read_back(open, earlier.size, runs, records)
+}
+
+// The size of a transfer's results, if they have these two values.
+pub spec fn transfer_results_size(from: Size, to: Size, debited: Int, credited: Int) -> Int {
+  2 + single_run_size(from, debited) + single_run_size(to - from - 1, credited)
+}
+
+spec fn single_run_size(gap: Int, value: Int) -> Int {
+  1 + formats.signed(gap).size + packing.width_of(value)
 }
 
 // If a transfer changes its records, its command is at least this much shorter than its results.
@@ -148,10 +181,15 @@ pub inline fn least_transfer_saving(from: Size, to: Size, amount: Int) -> Int {
 }
 
 inline fn store_single_run(edit room: [u8], at: Size, gap: Int, value: Int) -> Size {
+  claim result == at + single_run_size(gap, value) and result <= room.size
+  claim adds_run(room[..result], (old room)[..at], gap, [value], packing.width_of(value))
+
   width = packing.width_of(value)
   room[at] = u8(8 + width - 1)
   end = store_varint(edit room, at + 1, zigzag(gap))
   room.store_le64(end, u64.wrap(value))
+  prove room[..end] == (old room)[..at] + formats.head_of(gap, 1, width)
+  proof packing.low_bytes_have_value(room[..end + width][end..], 0, width, value)
   end + width
 }
 
@@ -171,6 +209,17 @@ inline fn with_varints(command: Command, use: fn([u64])) {
   }
 }
 
+pub spec fn total_size(written: [Span]) -> Int { written.sum(span => span.end - span.start) }
+
+// Whether a record is among the `written` ones, and differs from its value in `before`.
+pub spec fn has_changed(written: [Span], before: [Int], records: [Int], record: Int) -> Bool {
+  last = written.last() else return false
+  others = written[..written.size - 1]
+  has_changed(others, before, records, record)
+    or (last.has(record)
+      and before.get(total_size(others) + record - last.start) != records.get(record))
+}
+
 // Appends an entry with each of the `written` records that has changed. `before` has their earlier
 // values, one span after another. If the entry would take more than `max_size` bytes, this stops
 // early, appends nothing and returns false.
@@ -181,22 +230,65 @@ pub fn put_results(
   records: [Int],
   max_size: Int = Int.max_value(),
 ) -> Bool {
+  claim if result {
+    adds_results(out.bytes(), (old out).bytes(), records)
+  } else {
+    out.bytes() == (old out).bytes()
+  }
+
+  claim if result {
+    every record in 0..records.size {
+      is_logged(out.bytes(), old out.size, records.size, record)
+        == has_changed(written, before, records, record)
+    }
+  }
+
+  claim result or max_size < Int.max_value()
+
   entry_start = out.size
   out.extend([0])
   var previous_end = 0, compared = 0
-  for span in written {
+  spec var runs: List<LoggedRun> = []
+  for index, span in written {
+    invariant (old out).bytes().is_prefix_of(out.bytes())
+      and is_open(out.bytes(), entry_start, runs, records)
+    invariant previous_end == formats.record_after(runs, runs.size)
+      and compared == total_size(written[..index])
+    invariant out.size - entry_start >= max_size or every record in 0..records.size {
+      is_in(runs, record) == has_changed(written[..index], before, records, record)
+    }
+
     old_values = before[compared..compared + span.size()]
     new_values = records[span.start..span.end]
     compared += span.size()
 
     var at = 0
     while out.size - entry_start < max_size and next_run(old_values, new_values, at) is some(run) {
-      put_run(edit out, span.start + run.start - previous_end, new_values[run.start..run.end])
+      invariant (old out).bytes().is_prefix_of(out.bytes())
+        and is_open(out.bytes(), entry_start, runs, records)
+      invariant previous_end == formats.record_after(runs, runs.size) and 0 <= at <= span.size()
+      invariant out.size - entry_start >= max_size or every record in 0..records.size {
+        is_in(runs, record)
+          == (has_changed(written[..index], before, records, record)
+            or (span.start <= record < span.start + at
+              and old_values[record - span.start] != new_values[record - span.start]))
+      }
+
+      decreases span.size() - at
+
+      values = new_values[run.start..run.end]
+      spec earlier = out.bytes()
+      put_run(edit out, span.start + run.start - previous_end, values)
+      spec logged =
+        last_run(out.bytes(), span.start + run.start, values.size, packing.width_needed(values))
+      proof formats.one_more_run(out.bytes(), earlier, entry_start, runs, logged, records)
+      spec runs = runs + [logged]
       previous_end = span.start + run.end
       at = run.end
     }
   }
 
+  proof formats.results_read_back(out.bytes(), entry_start, runs, records)
   out.extend([0])
   if out.size - entry_start <= max_size { return true }
   out.truncate(entry_start)
@@ -205,18 +297,44 @@ pub fn put_results(
 
 // Appends an entry with every record of a span.
 pub fn put_whole_span(edit out: Buffer, span: Span, records: [Int]) {
-  out.extend([0])
-  var gap = span.start
-  for values in records[span.start..span.end].chunks(max_run_size) {
-    put_run(edit out, replace(edit gap, 0), values)
+  claim adds_results(out.bytes(), (old out).bytes(), records)
+  claim every record in 0..records.size {
+    is_logged(out.bytes(), old out.size, records.size, record) == span.has(record)
   }
 
+  out.extend([0])
+  var gap = span.start, start = span.start
+  spec var runs: List<LoggedRun> = []
+  while start < span.end {
+    invariant (old out).bytes().is_prefix_of(out.bytes())
+      and is_open(out.bytes(), old out.size, runs, records)
+    invariant gap == start - formats.record_after(runs, runs.size)
+      and span.start <= start <= span.end
+    invariant every record in 0..records.size {
+      is_in(runs, record) == (span.start <= record < start)
+    }
+
+    values = records[start..min(start + max_run_size, span.end)]
+    spec earlier = out.bytes()
+    put_run(edit out, replace(edit gap, 0), values)
+    spec run = last_run(out.bytes(), start, values.size, packing.width_needed(values))
+    proof formats.one_more_run(out.bytes(), earlier, old out.size, runs, run, records)
+    spec runs = runs + [run]
+    start += values.size
+  }
+
+  proof formats.results_read_back(out.bytes(), old out.size, runs, records)
   out.extend([0])
 }
 
 // Finds the first stretch of values that have changed, at `from` or later.
 fn next_run(old_values: [Int], new_values: [Int], from: Size) -> Span? {
   require old_values.size == new_values.size
+  claim every at in from..(result?.start else new_values.size) { old_values[at] == new_values[at] }
+  claim if result is some(run) {
+    from <= run.start < run.end <= min(run.start + max_run_size, new_values.size)
+      and every at in run.start..run.end { old_values[at] != new_values[at] }
+  }
 
   var start = from
   while start < new_values.size and old_values[start] == new_values[start] { start += 1 }
@@ -229,14 +347,24 @@ fn next_run(old_values: [Int], new_values: [Int], from: Size) -> Span? {
 }
 
 fn put_run(edit out: Buffer, gap: Int, values: [Int]) {
+  claim adds_run(out.bytes(), (old out).bytes(), gap, values, packing.width_needed(values))
+
   width = packing.width_needed(values)
   size = values.size * width
+  spec head = formats.head_of(gap, values.size, width)
+  spec var added: List<u8> = []
   out.append_by(2 * leb128.max_size + size + packing.slack, (edit room) => {
     var start = store_varint(edit room, 0, u64(8 * values.size + width - 1))
     start = store_varint(edit room, start, zigzag(gap))
     packing.pack(values, width, edit room[start..])
+    proof packing.holds_elsewhere(room[start..], room[start..start + size], width, values)
+    spec added = room[start..start + size]
+    prove room[..start + size] == head + added
     start + size
   })
+
+  prove out.bytes() == (old out).bytes() + head + added
+  prove out.bytes()[old out.size + head.size..] == added
 }
 
 // Reads the entry at `at` in the log of a store that has `record_count` records, and moves `at`

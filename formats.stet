@@ -153,3 +153,37 @@ pub spec fn entry_end(log: [u8], at: Int, record_count: Size) -> Int? {
   if command_at(log, at) is some(found) and found.command.fits(record_count) { return found.end }
   (try results_at(log, at, record_count)).end
 }
+
+pub spec fn LoggedRun.agrees_with(self, log: [u8], records: [Int]) -> Bool {
+  every record in @start..@end { records.get(record) == @value(log, record) }
+}
+
+// Whether the log is an earlier one followed by an entry with some of these records' values.
+pub spec fn adds_results(log: [u8], earlier: [u8], records: [Int]) -> Bool {
+  earlier.is_prefix_of(log)
+    and results_at(log, earlier.size, records.size) is some(found)
+    and found.end == log.size
+    and every run in found.runs { run.agrees_with(log, records) }
+}
+
+// Whether the entry at this offset has a value for the record.
+pub spec fn is_logged(log: [u8], at: Int, record_count: Int, record: Int) -> Bool {
+  results_at(log, at, record_count) is some(found) and is_in(found.runs, record)
+}
+
+pub spec fn is_in(runs: [LoggedRun], record: Int) -> Bool {
+  any run in runs { run.has(record) }
+}
+
+// The bytes that a store writes before a run's values.
+pub spec fn head_of(gap: Int, size: Size, width: Width) -> [u8] {
+  encoding(8 * size + width - 1) + signed(gap)
+}
+
+// Whether the log is an earlier one followed by this run.
+pub spec fn adds_run(log: [u8], earlier: [u8], gap: Int, values: [Int], width: Width) -> Bool {
+  offset = earlier.size + head_of(gap, values.size, width).size
+  log.size == offset + values.size * width
+    and log[..offset] == earlier + head_of(gap, values.size, width)
+    and packing.holds(log[offset..], width, values, values.size)
+}

@@ -33,7 +33,7 @@ proof fn word_has_value(word: u64, bytes: [u8], at: Int, width: Width) {
   claim value_at(bytes, at, width) == low_value(word, width) by { cases width }
 }
 
-proof fn low_bytes_have_value(bytes: [u8], at: Int, width: Width, value: Int) {
+pub proof fn low_bytes_have_value(bytes: [u8], at: Int, width: Width, value: Int) {
   require fits_width(value, width), every j in 0..width { bytes.get(at + j) == low_byte(value, j) }
   claim value_at(bytes, at, width) == value by { cases width }
 
