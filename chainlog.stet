@@ -15,6 +15,7 @@ import ./chains { Chains }
 import ./commands { transfer_cost }
 import ./disks
 import ./entries
+import ./formats
 import ./journal { Journal }
 import ./plans { Plan }
 import ./policy
@@ -58,6 +59,7 @@ pub unique type Store {
   overwritten: List<Int> = [],
 }
   claim @chains.limit == @journal.settings().chain_limit
+  claim @least_saving == @journal.settings().least_saving(transfer_cost)
   claim every pub method { @settings() == (old self).settings() }
 
 // Makes a store on a new disk, with every record at 0.
@@ -131,6 +133,15 @@ spec fn Store.has_run(self, command: Command, before: Store) -> Bool {
   command.gives(before.records, @records) and @transactions == before.transactions + 1
 }
 
+spec fn Store.has_logged(self, command: Command, receipt: Receipt, before: Store) -> Bool {
+  log = @journal.unsynced.bytes()
+  earlier = before.journal.unsynced.bytes()
+  receipt.size == log.size - earlier.size and match receipt.form {
+    :command => formats.adds_command(log, earlier, command)
+    :results => formats.adds_changes(log, earlier, before.records, @records)
+  }
+}
+
 // Runs a command as one transaction, and logs it. It survives a crash only after the next `sync`.
 //
 // `prefer` overrides the store's choice of form, though never the chain limit.
@@ -140,8 +151,20 @@ pub fn Store.execute(edit self, command: Command, prefer: Form? = none) -> Recei
   claim (fails :overflow) == command.overflows(old @records)
   claim if fails { @is_unchanged_from(old self) }
 
-  // Whatever path and form it takes, the records are what the command makes of them.
-  claim if succeeds { @has_run(command, old self) }
+  // Whatever path and form it takes, the records are what the command makes of them, and its entry
+  // leads from the old records to the new.
+  claim if succeeds {
+    @has_run(command, old self) and @has_logged(command, result, old self)
+  }
+
+  // Only the chain limit overrules a caller's choice of form.
+  claim if succeeds and prefer is some(form) {
+    if result.hit_limit {
+      form == :command and result.form == :results
+    } else {
+      result.form == form
+    }
+  }
 
   :transfer(from, to, amount) = command else return @execute_any(command, prefer)
   if prefer is not none { return @execute_odd_transfer(from, to, amount, prefer) }
@@ -156,6 +179,7 @@ simd fn Store.execute_transfer(edit self, from: Size, to: Size, amount: Int) -> 
     entries.short_transfer(from, to, amount) else return @execute_odd_transfer(from, to, amount)
   if short.least_saving() < @least_saving { return @execute_odd_transfer(from, to, amount) }
 
+  @skip_measuring(from, to, amount)
   @run_transfer(from, to, amount)
   edit log = @journal.unsynced
   if log.has_room(entries.short_transfer_room)
@@ -179,6 +203,7 @@ simd fn Store.execute_odd_transfer(
     return @execute_any(:transfer(from, to, amount), prefer)
   }
 
+  if prefer is none { @skip_measuring(from, to, amount) }
   @run_transfer(from, to, amount)
   @log_transfer(from, to, amount, prefer else :command)
 }
@@ -187,6 +212,19 @@ inline fn Store.run_transfer(edit self, from: Size, to: Size, amount: Int) fails
   if from >= @records.size or to >= @records.size { fail :no_such_record }
   commands.transfer(edit @records, from, to, amount)
   @transactions += 1
+}
+
+// A shortcut may choose a transfer's command without measuring its results, but only if measuring
+// would choose that too. Each one calls this, and so has to prove it.
+inline fn Store.skip_measuring(self, from: Size, to: Size, amount: Int) {
+  spec max_results_size =
+    @settings().max_results_size(entries.command_size(:transfer(from, to, amount)), transfer_cost)
+  proved require from != to and amount != 0
+  proved require every debited: Int {
+    every credited: Int {
+      entries.transfer_results_size(from, to, debited, credited) > max_results_size
+    }
+  }
 }
 
 // Logs a transfer that has just changed both its records, in this form if the limit allows.
@@ -239,9 +277,18 @@ fn Store.execute_any(edit self, command: Command, prefer: Form?) -> Receipt fail
 // Runs a command, and logs it according to the records that turn out to have changed.
 fn Store.run_and_compare(edit self, command: Command, max_results_size: Int) -> Receipt
     fails Refusal {
+  claim if succeeds { @has_logged(command, result, old self) }
+  claim if succeeds and max_results_size == 0 { result.hit_limit == (result.form == :results) }
+  claim if succeeds and max_results_size == Int.max_value() {
+    result.form == :results and not result.hit_limit
+  }
+
   @overwritten.clear()
   for span in command.writes() { @overwritten.extend(@records[span.start..span.end]) }
+  spec (first, second) = (command.writes()[0], command.writes()[1])
+  prove @overwritten == @records[first.start..first.end] + @records[second.start..second.end]
   command.run(edit @records)
+  proof entries.changes_in_two_spans(command.writes(), @overwritten, @records)
   if @try_log_results(command, max_results_size) is some(size) {
     return Receipt { form: :results, size, hit_limit: false }
   }
@@ -252,13 +299,25 @@ fn Store.run_and_compare(edit self, command: Command, max_results_size: Int) -> 
   }
 
   @mark_owned_as_changed(command)
+  proof entries.changes_in_two_spans(command.writes(), @overwritten, @records)
   size = @try_log_results(command, Int.max_value()) else panic("no entry is that large")
   Receipt { form: :results, size, hit_limit: true }
+}
+
+// The record whose old value is at this place in `overwritten`.
+spec fn written_record(command: Command, at: Int) -> Int {
+  [first, second] = command.writes()
+  if at < first.size() { first.start + at } else { second.start + at - first.size() }
 }
 
 // A cut has to log even the unchanged records that a chain owns. Otherwise one of them, such as a 0
 // among scaled values, would tie every later command on that span to the same full chain.
 fn Store.mark_owned_as_changed(edit self, command: Command) {
+  claim @overwritten.size == old @overwritten.size
+  claim every at, value in @overwritten {
+    value == (old @overwritten)[at] or value != @records.get(written_record(command, at))
+  }
+
   var passed = 0
   for span in command.writes() {
     edit before = @overwritten[passed..passed + span.size()]
@@ -272,6 +331,19 @@ fn Store.mark_owned_as_changed(edit self, command: Command) {
 
 // Returns the entry's size. If that would be over `max_size`, this logs nothing and returns none.
 fn Store.try_log_results(edit self, command: Command, max_size: Int) -> Size? {
+  spec earlier = (old @journal.unsynced).bytes()
+  claim if result is some(size) {
+    size == @journal.unsynced.size - earlier.size
+      and size <= max_size
+      and formats.adds_results(@journal.unsynced.bytes(), earlier, @records)
+      and every record in 0..@records.size {
+        formats.is_logged(@journal.unsynced.bytes(), earlier.size, @records.size, record)
+          == entries.has_changed(command.writes(), @overwritten, @records, record)
+      }
+  } else {
+    @journal.unsynced.bytes() == earlier and max_size < Int.max_value()
+  }
+
   edit log = @journal.unsynced
   start = log.size
   if not entries.put_results(edit log, command.writes(), @overwritten, @records, max_size) {

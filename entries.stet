@@ -90,6 +90,7 @@ pub inline fn put_transfer(edit out: Buffer, from: Size, to: Size, amount: Int) 
 // are far enough apart that the gap between them would take two bytes or more.
 pub type ShortTransfer { from: u32, to: u32, zigzag_amount: u32 }
   claim @from < short_limit and @to < short_limit and @zigzag_amount < short_limit
+  claim not -64 <= @to - @from - 1 < 64
 
 pub const short_transfer_room = 13
 
@@ -98,7 +99,9 @@ pub spec fn ShortTransfer.command(self) -> Command {
 }
 
 pub inline fn short_transfer(from: Size, to: Size, amount: Int) -> ShortTransfer? {
-  claim if result is some(short) { short.command() == :transfer(from, to, amount) }
+  claim if result is some(short) {
+    short.command() == :transfer(from, to, amount) and from != to and amount != 0
+  }
 
   if (u64(from) | u64(to) | zigzag(amount)) >= short_limit { return none }
   if amount == 0 or -64 <= to - from - 1 < 64 { return none }
@@ -107,6 +110,11 @@ pub inline fn short_transfer(from: Size, to: Size, amount: Int) -> ShortTransfer
 
 // Like `least_transfer_saving`, but quicker and perhaps lower.
 pub inline fn ShortTransfer.least_saving(self) -> Int {
+  claim saves_at_least(result, @from, @to, from_zigzag(@zigzag_amount))
+
+  prove zigzag(from_zigzag(@zigzag_amount)) == @zigzag_amount
+  prove formats.signed(@to - @from - 1).size >= 2
+  proof zigzag_is_no_shorter(@from)
   6 + 2 - (1 + short_size(@to) + short_size(@zigzag_amount))
 }
 
@@ -174,9 +182,28 @@ spec fn single_run_size(gap: Int, value: Int) -> Int {
   1 + formats.signed(gap).size + packing.width_of(value)
 }
 
+// Whether a transfer's command is this much shorter than its results, whatever values those have.
+pub spec fn saves_at_least(saving: Int, from: Size, to: Size, amount: Int) -> Bool {
+  every debited: Int {
+    every credited: Int {
+      transfer_results_size(from, to, debited, credited)
+          - entry_of(:transfer(from, to, amount)).size
+        >= saving
+    }
+  }
+}
+
+proof fn zigzag_is_no_shorter(record: Size) {
+  claim formats.signed(record).size >= leb128.encoding(record).size
+
+  prove varint_size(zigzag(record)) >= varint_size(u64(record))
+}
+
 // If a transfer changes its records, its command is at least this much shorter than its results.
 // They take six bytes or more besides their gaps, and the first gap is no shorter than `from`.
 pub inline fn least_transfer_saving(from: Size, to: Size, amount: Int) -> Int {
+  claim saves_at_least(result, from, to, amount) by { zigzag_is_no_shorter(from) }
+
   6 + varint_size(zigzag(to - from - 1)) - (1 + varint_size(u64(to)) + varint_size(zigzag(amount)))
 }
 
@@ -220,6 +247,19 @@ pub spec fn has_changed(written: [Span], before: [Int], records: [Int], record: 
       and before.get(total_size(others) + record - last.start) != records.get(record))
 }
 
+pub proof fn changes_in_two_spans(written: [Span; 2], before: [Int], records: [Int]) {
+  spec first = written[0]
+  spec second = written[1]
+  claim every record in 0..records.size {
+    has_changed(written, before, records, record)
+      == ((first.has(record) and before.get(record - first.start) != records[record])
+        or (second.has(record)
+          and before.get(first.size() + record - second.start) != records[record]))
+  } by {
+    unfold has_changed 3
+  }
+}
+
 // Appends an entry with each of the `written` records that has changed. `before` has their earlier
 // values, one span after another. If the entry would take more than `max_size` bytes, this stops
 // early, appends nothing and returns false.
@@ -243,7 +283,7 @@ pub fn put_results(
     }
   }
 
-  claim result or max_size < Int.max_value()
+  claim if result { out.size - old out.size <= max_size } else { max_size < Int.max_value() }
 
   entry_start = out.size
   out.extend([0])

@@ -166,6 +166,13 @@ pub spec fn adds_results(log: [u8], earlier: [u8], records: [Int]) -> Bool {
     and every run in found.runs { run.agrees_with(log, records) }
 }
 
+// The same, with a value for each record that has changed.
+pub spec fn adds_changes(log: [u8], earlier: [u8], before: [Int], after: [Int]) -> Bool {
+  adds_results(log, earlier, after) and every record in 0..after.size {
+    before.get(record) == after[record] or is_logged(log, earlier.size, after.size, record)
+  }
+}
+
 // Whether the entry at this offset has a value for the record.
 pub spec fn is_logged(log: [u8], at: Int, record_count: Int, record: Int) -> Bool {
   results_at(log, at, record_count) is some(found) and is_in(found.runs, record)
