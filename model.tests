@@ -186,3 +186,107 @@ pub fn PlainChains.cut(edit self, record: Int) { _ = @writers.swap_remove(record
 pub fn PlainChains.needed_costs(self) -> List<Int> {
   @labels_of(@writers.keys()).keys().map(label => @chain_cost(label)).sorted()
 }
+
+pub data Unreadable {}
+
+data Reader { log: [u8], record_count: Size, at: Int = 0 }
+
+fn Reader.number(edit self) -> u64 { leb128.read(@log, edit @at) else fail Unreadable {} }
+
+fn Reader.signed(edit self) -> Int { leb128.from_zigzag(@number()) }
+
+fn Reader.within(edit self, least: Int, most: Int) -> Int {
+  number = @number()
+  if least <= number <= most { Int(number) } else { fail Unreadable {} }
+}
+
+fn Reader.record(edit self) -> Int { @within(0, @record_count - 1) }
+
+fn Reader.command(edit self, tag: u8) -> Command {
+  if tag == 6 { return :transfer(@record(), @record(), @signed()) }
+  start = @within(0, @record_count)
+  size = @within(0, @record_count - start)
+  span = Span { start, end: start + size }
+  match tag {
+    1 => :fill(span, @signed())
+    2 => :add(span, @signed())
+    3 => :scale(span, @signed(), @within(1, Int.max_value()))
+    4 => :duplicate(span, @within(0, @record_count - size))
+    5 => :sort(span)
+    7 => :sum(span, @record())
+    8 => :digest(span, @within(0, 1 << 56), @record())
+    else => fail Unreadable {}
+  }
+}
+
+// Each record of an entry of results, with its value.
+fn Reader.results(edit self) -> List<(Int, Int)> {
+  var found = List<(Int, Int)>(), record = i128(0)
+  loop {
+    shape = @within(0, 8 * 256 + 7)
+    if shape == 0 { return found }
+    if shape < 8 { fail Unreadable {} }
+    record += @signed()
+    for _ in 0..shape / 8 {
+      if not 0 <= record < @record_count { fail Unreadable {} }
+      bytes = @log.slice(@at, @at + shape % 8 + 1) else fail Unreadable {}
+      var value = if bytes[bytes.size - 1] >= 0x80 { -1 } else { 0 }
+      for byte in reverse bytes { value = 256 * value + byte }
+      found.push((Int(record), value))
+      @at += bytes.size
+      record += 1
+    }
+  }
+}
+
+// What comes of running every entry of a log in turn.
+pub data Replayed {
+  records: List<Int>,
+  transactions: Int = 0,
+  chains: PlainChains = PlainChains {},
+  // The offset of an entry that can't be read or is over the limit. If there's none, the offset of
+  // the first command that overflows in each chain that's needed.
+  bad_offsets: List<Int> = [],
+}
+
+pub fn replayed(log: [u8], record_count: Size, chain_limit: Int) -> Replayed {
+  var reader = Reader { log, record_count }, overflows = List<(Int, Int)>()
+  var state = Replayed { records: List.filled(record_count, 0) }
+  while log.get(reader.at) is some(tag) {
+    offset = reader.at
+    reader.at += 1
+    fits = state.run_entry(edit reader, tag, chain_limit) catch Unreadable(_) {
+      return Replayed { ..state, bad_offsets: [offset] }
+    }
+
+    if not fits { overflows.push((state.chains.labels.size - 1, offset)) }
+    state.transactions += 1
+  }
+
+  var needed = state.chains.labels_of(state.chains.writers.keys())
+  for (command, offset) in overflows {
+    if needed.swap_remove(state.chains.labels[command]) { state.bad_offsets.push(offset) }
+  }
+
+  state
+}
+
+// Returns false if the entry is a command that overflows.
+fn Replayed.run_entry(edit self, edit reader: Reader, tag: u8, chain_limit: Int) -> Bool {
+  if tag == 0 {
+    for (record, value) in reader.results() {
+      @records[record] = value
+      @chains.cut(record)
+    }
+
+    return true
+  }
+
+  command = reader.command(tag)
+  if command is :digest(_, rounds, _) and rounds > chain_limit { fail Unreadable {} }
+  effect = effect_of(command, @records)
+  if @chains.cost_with(command, effect) > chain_limit { fail Unreadable {} }
+  @chains.add(command, effect)
+  for record, value in effect.writes { @records[record] = Int.wrap(value) }
+  effect.writes.all((record, value) => @records[record] == value)
+}

@@ -193,33 +193,3 @@ test "crash after crash, a sync is kept if it succeeded, and otherwise whole or 
     expect_same(store, saved)
   }
 }
-
-// A checksum stops accidents, but anyone can give bad entries a good one.
-fn forged(entries: [u8], threads: chainlog.ThreadCount) -> Store {
-  var forgery = Journal(Settings { record_count: 30, chain_limit: 1000 })
-  forgery.unsynced.extend(entries)
-  forgery.sync() catch _ { panic("the power is on") }
-  Store.recover(forgery.disk, threads)
-}
-
-test "a forged command that overflows is reported" {
-  // This doubles a record that holds the largest Int.
-  entries = concat([[0, 15, 0], u64(Int.max_value()).le_bytes(), [0], [3, 0, 1, 4, 1]])
-  expect forged(entries, each(1, 2)) fails :bad_entry(60)
-}
-
-test "a forged log is refused, or else recovers the same on any number of threads" (seed: u64) {
-  var rng = random.new(seed), store = forged([], 1)
-  var expected = Expected(store.settings())
-  _ = store.execute(:transfer(0, 0, 0))
-  execute_some(edit store, edit expected, edit rng, 10)
-  store.sync()
-  for _ in 0..20 {
-    var entries = copy store.disk().bytes[journal.header_size..]
-    at = rng.below(entries.size)
-    entries[at] ^= u8(1) << rng.below(8)
-    alone = some(forged(entries, 1).records) catch :bad_entry(_) { none }
-    together = some(forged(entries, 4).records) catch :bad_entry(_) { none }
-    expect alone == together
-  }
-}

@@ -1,0 +1,216 @@
+// Recovers logs that no store wrote. Each has to be refused, or else give what running its entries
+// one by one gives.
+
+import leb128 { zigzag }
+import random { Rng }
+
+import ./chainlog { Command, Form, Settings, Span, Store, ThreadCount }
+import ./journal { Journal, header_size }
+import ./model
+import ./plans { Plan }
+import ./replay
+import ./surveys { Survey }
+import ./workloads { random_command, random_span }
+
+// A checksum stops accidents, but anyone can give bad entries a good one.
+fn forged(
+  entries: [u8],
+  threads: ThreadCount,
+  settings: Settings = Settings { record_count: 30, chain_limit: 1000 },
+) -> Store {
+  var forgery = Journal(settings)
+  forgery.unsynced.extend(entries)
+  forgery.sync() catch _ { panic("the power is on") }
+  Store.recover(forgery.disk, threads)
+}
+
+test "a forged command that overflows is reported" {
+  // This doubles a record that holds the largest Int.
+  entries = concat([[0, 15, 0], u64(Int.max_value()).le_bytes(), [0], [3, 0, 1, 4, 1]])
+  expect forged(entries, each(1, 2)) fails :bad_entry(60)
+}
+
+test "a forged log is refused, or else recovers the same on any number of threads" (seed: u64) {
+  var rng = random.new(seed), store = forged([], 1)
+  _ = store.execute(:transfer(0, 0, 0))
+  for _ in 0..10 {
+    prefer = [none, some(Form.command), some(Form.results)][rng.below(3)]
+    _ = store.execute(random_command(edit rng, 30), prefer) catch :overflow { continue }
+  }
+
+  store.sync()
+  for _ in 0..20 {
+    var entries = copy store.disk().bytes[journal.header_size..]
+    at = rng.below(entries.size)
+    entries[at] ^= u8(1) << rng.below(8)
+    alone = some(forged(entries, 1).records) catch :bad_entry(_) { none }
+    together = some(forged(entries, 4).records) catch :bad_entry(_) { none }
+    expect alone == together
+  }
+}
+
+// Writes well-formed entries, with every liberty that the format allows.
+data Forger { rng: Rng, record_count: Size, may_overflow: Bool, log: List<u8> = [] }
+
+// Now and then a varint is padded, which takes it off the shortcuts.
+fn Forger.put(edit self, number: u64) {
+  start = @log.size
+  leb128.put(edit @log, number)
+  size = if @rng.below(100) == 0 { 1 + @rng.below(leb128.max_size) } else { 1 }
+  while @log.size - start < size {
+    @log[@log.size - 1] |= 0x80
+    @log.push(0)
+  }
+}
+
+fn Forger.put_command(edit self, command: Command) {
+  entry = model.command_entry(command)
+  @log.push(entry[0])
+  var at = 1
+  while leb128.read(entry, edit at) is some(number) { @put(number) }
+}
+
+// The spans may overlap or go backward, and their values may be wider than they need.
+fn Forger.put_results(edit self, spans: [Span]) {
+  @log.push(0)
+  var previous_end = 0
+  for span in spans {
+    for start in span.start..span.end by 256 {
+      (size, width) = (min(256, span.end - start), 1 + @rng.below(8))
+      @put(u64(8 * size + width - 1))
+      @put(zigzag(start - previous_end))
+      for _ in 0..size {
+        @log.extend(u64.wrap(@rng.below(2000) - 1000).le_bytes()[..width])
+      }
+
+      previous_end = start + size
+    }
+  }
+
+  @put(0)
+}
+
+// Like entries come in bursts, so that there are batches to decode and sections to skip.
+fn Forger.put_burst(edit self) {
+  start = @rng.below(@record_count)
+  size = min([2, 10, 200][@rng.below(3)], @record_count - start)
+  kind = @rng.below(6)
+  for _ in 0..1 + @rng.below(if kind <= 2 { 40 } else { 4 }) {
+    (from, to) = (start + @rng.below(size), start + @rng.below(size))
+    match kind {
+      0 | 1 => @put_command(:transfer(from, to, Int.wrap(@rng.next()) >> (30 + @rng.below(34))))
+      2 => @put_results([Span.single(from), Span.single(to)])
+      3 if @rng.below(10) == 0 => @put_results([Span(0, @record_count)])
+      3 => @put_results(List.filled_by(@rng.below(4), _ => random_span(edit @rng, @record_count)))
+      else => {
+        command = random_command(edit @rng, @record_count)
+        if @may_overflow or is_tame(command) { @put_command(command) }
+      }
+    }
+  }
+}
+
+fn is_tame(command: Command) -> Bool {
+  match command {
+    :fill(_, number) | :add(_, number) | :scale(_, number, _) | :transfer(_, _, number) =>
+      -5 < number < 5
+    :duplicate(_, _) | :sort(_) | :sum(_, _) => true
+    :digest(_, _, _) => false
+  }
+}
+
+fn long_forgery(edit rng: Rng) -> (List<u8>, Settings) {
+  settings = Settings {
+    record_count: [1, 30, 64, 130, 512, 1100][rng.below(6)],
+    chain_limit: if rng.below(8) == 0 { rng.below(2000) } else { 100_000 },
+  }
+
+  var forger = Forger {
+    rng: random.new(rng.next()),
+    record_count: settings.record_count,
+    may_overflow: rng.below(4) == 0,
+  }
+
+  for _ in 0..40 { forger.put_burst() }
+
+  var log = take forger.log
+  at = rng.below(log.size)
+  match rng.below(8) {
+    0 | 1 => log[at] ^= u8(1) << rng.below(8)
+    2 => log.remove_range(at, at + rng.below(min(20, log.size - at)))
+    3 => log.truncate(at)
+    else => {}
+  }
+
+  (log, settings)
+}
+
+type Outcome = recovered(records: List<Int>, transactions: Int, costs: List<Int>) | refused(Int)
+
+fn recovered_whole(log: [u8], settings: Settings, threads: ThreadCount) -> Outcome {
+  store = forged(log, threads, settings) catch :bad_entry(at) { return :refused(at - header_size) }
+  :recovered(store.records, store.transactions, store.chain_costs().map(cost => Int(cost)).sorted())
+}
+
+// Short sections give this log as many eras as one of millions of entries would have.
+fn recovered_in_sections(
+  log: [u8],
+  settings: Settings,
+  threads: ThreadCount,
+  section_size: Size,
+) -> Outcome {
+  survey = Survey(
+    log,
+    settings,
+    uses_two_threads: threads > 2,
+    section_size: section_size,
+  ) catch :bad_entry(at) {
+    return :refused(at - header_size)
+  }
+
+  records = replay.recover_records(
+    log,
+    Plan(log, survey.chains, survey.history, threads),
+  ) catch :bad_entry(at) {
+    return :refused(at - header_size)
+  }
+
+  :recovered(
+    records,
+    survey.transactions,
+    survey.chains.needed().map(chain => Int(chain.cost)).sorted(),
+  )
+}
+
+// Returns how many transactions the forgery has, unless it's refused.
+fn expect_plain_outcome(seed: u64) -> Int? {
+  var rng = random.new(seed)
+  (log, settings) = long_forgery(edit rng)
+  plain = model.replayed(log, settings.record_count, settings.chain_limit)
+  for threads in [1, 2, 5] {
+    for outcome in [
+      recovered_whole(log, settings, threads),
+      recovered_in_sections(log, settings, threads, 1 + rng.below(40)),
+    ] {
+      if plain.bad_offsets.is_empty() {
+        expect outcome == :recovered(plain.records, plain.transactions, plain.chains.needed_costs())
+      } else if threads == 1 {
+        expect outcome == :refused(plain.bad_offsets[0])
+      } else {
+        expect outcome is :refused(offset) and plain.bad_offsets.has(offset)
+      }
+    }
+  }
+
+  if plain.bad_offsets.is_empty() { plain.transactions } else { none }
+}
+
+test "a long forgery is refused or recovered just as a plain replay says" (seed: u64) {
+  _ = expect_plain_outcome(seed)
+}
+
+test "some of those forgeries are refused, and many are recovered with hundreds of entries" {
+  outcomes = List.filled_by(12, seed => expect_plain_outcome(u64(seed)))
+  expect outcomes.count(outcome => outcome is none) >= 2
+  expect outcomes.count(outcome => (outcome else 0) >= 300) >= 4
+}
