@@ -5,8 +5,12 @@ import leb128
 import masks { clear_first_set_bit, first_set_bit }
 
 import ./entries { transfer_tag }
+import ./commands { Command }
+import ./formats { LoggedRun, command_at, results_at }
 import ./packing
 import ./varints { after_first, first_size, first_value, shifted, starts_short }
+
+part proofs/skimming
 
 const lanes = 16
 
@@ -20,6 +24,42 @@ pub inline fn ends_of(from: u32, to: u32) -> Ends { u64(from) | (u64(to) << 32) 
 
 pub inline fn split(ends: Ends) -> (Size, Size) { (Size(u32.wrap(ends)), Size(ends >> 32)) }
 
+// Whether there's a transfer between these two records from `at` up to `end`.
+pub spec fn is_transfer(log: [u8], at: Int, end: Int, ends: Ends) -> Bool {
+  command_at(log, at) is some(found)
+    and found.end == end
+    and found.command is :transfer(from, to, _)
+    and (from, to) == split(ends)
+}
+
+// The two numbers that a word starts with, if they're both short.
+pub spec fn ends_in(word: u64) -> Ends? {
+  opaque
+
+  first = u32.wrap(word)
+  second = after_first(first, u32.wrap(word >> 32))
+  if starts_short(first) and starts_short(second) {
+    ends_of(first_value(first), first_value(second))
+  } else {
+    none
+  }
+}
+
+pub spec fn is_skimmed(log: [u8], at: Int, size: Int, word: u64) -> Bool {
+  opaque
+
+  claim if result { size > 0 }
+
+  size > 0 and if ends_in(word) is some(ends) { is_transfer(log, at, at + size, ends) }
+}
+
+// Whether these are the entries from `start` up to `end`, as long as their words can be decoded.
+pub spec fn are_skimmed(log: [u8], start: Int, end: Int, words: [u64], sizes: [Int]) -> Bool {
+  words.size == sizes.size and end == start + sizes.sum() and every k in 0..sizes.size {
+    is_skimmed(log, start + sizes[..k].sum(), sizes[k], words[k])
+  }
+}
+
 // Passes over transfers from `start` until there are about `most` sizes, and returns where it
 // stopped. For each, it lists the entry's size and the word after its tag, which `try_decode_ends`
 // has to check.
@@ -30,8 +70,15 @@ pub inline fn skim(
   edit words: List<u64>,
   edit sizes: List<Int>,
 ) -> Size {
+  claim (old words).is_prefix_of(words) and (old sizes).is_prefix_of(sizes)
+  claim are_skimmed(log, start, result, words[old words.size..], sizes[old sizes.size..])
+  claim start <= result <= max(start, log.size)
+
   var at = start
   while sizes.size < most and at + 80 <= log.size and log[at] == transfer_tag {
+    invariant (old words).is_prefix_of(words) and (old sizes).is_prefix_of(sizes)
+    invariant are_skimmed(log, start, at, words[old words.size..], sizes[old sizes.size..])
+
     log.prefetch(at + 2048)
     window = log[at..at + 80]
 
@@ -41,6 +88,11 @@ pub inline fn skim(
 
     // Six nearly always fit, and a fixed number is predicted well.
     for _ in 0..6 {
+      invariant (old words).is_prefix_of(words) and (old sizes).is_prefix_of(sizes)
+      invariant are_skimmed(log, start, at + used, words[old words.size..], sizes[old sizes.size..])
+      invariant 0 <= used <= 64 and has_stops(stops, window, used)
+
+      spec all_stops = stops
       if window[used] != transfer_tag { return at + used }
       stops = clear_first_set_bit(clear_first_set_bit(stops))
       before_amount = first_set_bit(stops)
@@ -51,8 +103,21 @@ pub inline fn skim(
 
       // Only a varint of the greatest size can have too many bits.
       if last - before_amount >= leb128.max_size { return at + used }
+      proof four_stops_end_a_transfer(log, at, used, all_stops)
+      proof one_more_skimmed(
+        log,
+        start,
+        at + used,
+        words[old words.size..],
+        sizes[old sizes.size..],
+        window.load_le64(used + 1),
+        last + 1 - used,
+      )
+      spec next_words = words[old words.size..] + [window.load_le64(used + 1)]
+      spec next_sizes = sizes[old sizes.size..] + [last + 1 - used]
       words.push(window.load_le64(used + 1))
       sizes.push(last + 1 - used)
+      prove words[old words.size..] == next_words and sizes[old sizes.size..] == next_sizes
       used = last + 1
     }
 
@@ -63,27 +128,54 @@ pub inline fn skim(
   at
 }
 
+pub spec fn are_within(ends: Ends, record_count: Int) -> Bool {
+  split(ends).0 < record_count and split(ends).1 < record_count
+}
+
 // Turns the words that `skim` listed into Ends. It returns false if any has a record that's out of
 // range, or isn't short.
 pub simd fn try_decode_ends(edit words: List<u64>, record_count: Size) -> Bool {
+  claim words.size == old words.size
+  claim if result {
+    every at, ends in words {
+      ends_in((old words)[at]) == ends and are_within(ends, record_count)
+    }
+  }
+
   count = words.size
   words.grow_to(count.round_up(lanes), 0)
+  spec padded = words
   var highest = [u32(0); lanes]
   for number in 0..words.size / lanes {
+    invariant every at in number * lanes..words.size { words[at] == padded[at] }
+    invariant every at in 0..number * lanes {
+      is_decoded(words[at], padded[at], highest[at % lanes])
+    }
+
     edit row = words.chunk(number, lanes)
     var from = [u32(0); lanes], to = [u32(0); lanes]
     for k in 0..lanes {
       (from[k], to[k]) = (u32.wrap(row[k]), u32.wrap(row[k] >> 32))
     }
 
+    spec earlier = highest
     for k in 0..lanes {
+      invariant every j in 0..k { is_decoded(ends_of(from[j], to[j]), row[j], highest[j]) }
+      invariant every j in k..lanes {
+        from[j] == u32.wrap(row[j]) and to[j] == u32.wrap(row[j] >> 32)
+      }
+
+      invariant every j in 0..lanes { highest[j] >= earlier[j] }
+
       second = after_first(from[k], to[k])
+      proof ends_split(first_value(from[k]), first_value(second))
       are_short = starts_short(from[k]) & starts_short(second)
       (from[k], to[k]) = (first_value(from[k]), first_value(second))
       highest[k] = max(highest[k], if are_short { max(from[k], to[k]) } else { not_decoded })
     }
 
     for k in 0..lanes { row[k] = ends_of(from[k], to[k]) }
+    prove every k in 0..lanes { is_decoded(row[k], padded[number * lanes + k], highest[k]) }
   }
 
   words.truncate(count)
@@ -101,9 +193,16 @@ pub data Batch {
 
 pub simd fn Batch.decode(edit self, log: [u8], offsets: [Int]) {
   require offsets.size <= batch_size
+  claim every at, offset in offsets {
+    if @transfer(at) is some((from, to, amount)) {
+      command_at(log, offset)?.command == Command.transfer(from, to, amount)
+    }
+  }
 
   // The three arrays start out with the 12 bytes after each entry's tag.
   for at, offset in offsets {
+    invariant every k in 0..at { is_loaded(log, offsets[k], @from[k], @to[k], @amount[k]) }
+
     log.prefetch(offset + 4096)
     if log.slice(offset, offset + 13) is some(bytes) and bytes[0] == transfer_tag {
       @from[at] = bytes.load_le32(1)
@@ -115,10 +214,30 @@ pub simd fn Batch.decode(edit self, log: [u8], offsets: [Int]) {
   }
 
   for start in 0..offsets.size by lanes {
+    invariant every k in 0..min(start, offsets.size) {
+      is_transfer_or_none(log, offsets[k], @from[k], @to[k], @amount[k])
+    }
+
+    invariant every k in start..offsets.size {
+      is_loaded(log, offsets[k], @from[k], @to[k], @amount[k])
+    }
+
     edit from = @from[start..start + lanes]
     edit to = @to[start..start + lanes]
     edit amount = @amount[start..start + lanes]
     for k in 0..lanes {
+      invariant every j in 0..min(k, offsets.size - start) {
+        is_transfer_or_none(log, offsets[start + j], from[j], to[j], amount[j])
+      }
+
+      invariant every j in k..min(lanes, offsets.size - start) {
+        is_loaded(log, offsets[start + j], from[j], to[j], amount[j])
+      }
+
+      proof if start + k < offsets.size {
+        words_decode(log, offsets[start + k], from[k], to[k], amount[k])
+      }
+
       second = after_first(from[k], to[k])
       third = after_first(second, shifted(from[k], to[k], amount[k]))
       are_short = starts_short(from[k]) & starts_short(second) & starts_short(third)
@@ -138,15 +257,32 @@ pub inline fn Batch.transfer(self, at: Size) -> (Size, Size, Int)? {
 // A run of one record, and where it ends in its entry.
 pub data Single { record: Int, value: Int, end: Int where 0 <= it <= 32 }
 
+pub spec fn Single.is_run(self, log: [u8], run: LoggedRun) -> Bool {
+  run.start == @record and run.end == @record + 1 and run.value(log, @record) == @value
+}
+
 // Reads an entry of results if it has two runs of one record each, as a transfer's has. Its last
 // byte is at the second one's `end`.
 pub inline fn read_pair(log: [u8], start: Size, record_count: Size) -> (Single, Single)? {
+  claim if result is some((first, second)) {
+    results_at(log, start, record_count) is some(found)
+      and found.end == start + second.end + 1
+      and found.runs.size == 2
+      and first.is_run(log, found.runs[0])
+      and second.is_run(log, found.runs[1])
+  }
+
   entry = try log.slice(start, start + 32)
   if entry[0] != 0 { return none }
   first = try read_single(entry, 1, 0)
   second = try read_single(entry, first.end, first.record + 1)
   fits = 0 <= first.record < record_count and 0 <= second.record < record_count
-  if fits and entry[second.end] == 0 { (first, second) } else { none }
+  if not fits or entry[second.end] != 0 { return none }
+  proof single_is_run(log, start, 1, 0, record_count, first)
+  proof single_is_run(log, start, first.end, first.record + 1, record_count, second)
+  proof varints.byte_is_varint(log, start + second.end)
+  proof unfold formats.runs_from 3
+  (first, second)
 }
 
 inline fn read_single(entry: [u8], at: Size, previous_end: Int) -> Single? {

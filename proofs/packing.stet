@@ -28,7 +28,7 @@ spec fn has_low_bytes(bytes: [u8], width: Width, values: [Int], count: Int) -> B
   }
 }
 
-proof fn word_has_value(word: u64, bytes: [u8], at: Int, width: Width) {
+pub proof fn word_has_value(word: u64, bytes: [u8], at: Int, width: Width) {
   require every j in 0..width { bytes.get(at + j) == u8.wrap(word >> (8 * j)) }
   claim value_at(bytes, at, width) == low_value(word, width) by { cases width }
 }

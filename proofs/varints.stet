@@ -78,3 +78,18 @@ pub proof fn byte_is_varint(bytes: [u8], at: Int) {
 
   if bytes.get(at) is some(byte) and byte < 0x80 { reads_back(bytes, at, u64(byte)) }
 }
+
+pub proof fn ends_at_first_stop(bytes: [u8], at: Int, size: Int) {
+  require 0 <= at, 1 <= size <= bytes.size - at, bytes[at + size - 1] < 0x80
+  require every k in at..at + size - 1 { bytes[k] >= 0x80 }
+  claim if size < leb128.max_size { has_varint(bytes, at) }
+  claim if has_varint(bytes, at) { varint_end(bytes, at) == at + size }
+
+  prove every k in 0..size { leb128.end(bytes[at..], k) == leb128.end(bytes[at..], 0) }
+}
+
+pub proof fn spare_bits_are_counted(word: u32) {
+  require starts_short(word)
+  claim ((((~first_mask(word) & 0x0808_0808) *% 0x0101_0101) >> 24) & 31)
+    == 32 - 8 * first_size(word)
+}
