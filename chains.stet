@@ -233,7 +233,7 @@ pub simd fn Chains.compact(edit self) -> OldIds {
     )
   })
 
-  @owners.renumber(id => old_ids.renumbering.new_id(id) else nobody)
+  @owners.renumber(old_ids.renumbering)
   @crowded_size = @nodes.size + visits + @all_records.end / records_per_node
   old_ids
 }

@@ -4,6 +4,12 @@
 // A page starts as a short list, with the latest assignment last, so that scattered records touch
 // little memory. If that fills up, it becomes a table with a place for each of its records.
 
+import masks { clear_first_set_bit, first_set_bit }
+
+import ./renumberings { Renumbering }
+
+part proofs/exceptions
+
 pub const page_size = 512
 const max_list_size = page_size / 8
 
@@ -11,15 +17,46 @@ pub type PageMask = [u64; page_size / 64]
 
 // An item of a list is its owner times `page_size`, plus its record's place in the page.
 pub type Exceptions { pages: List<List<Int>> }
+  claim every page in @pages { page.size <= max_list_size or page.size == page_size }
+
+pub spec fn Exceptions.page_count(self) -> Int { @pages.size }
+
+// The owner that's listed for a record.
+pub spec fn Exceptions.owner(self, record: Int) -> Size? {
+  if record < 0 {
+    none
+  } else {
+    listed(try @pages.get(record / page_size), record % page_size)
+  }
+}
+
+spec fn listed(page: [Int], place: Int) -> Size? {
+  if page.size == page_size { Size.of(try page.get(place)) } else { latest(page, place) }
+}
+
+spec fn latest(items: [Int], place: Int) -> Size? {
+  first = try items.first()
+  if latest(items[1..], place) is some(owner) { return owner }
+  if place_of(first) == place { owner_of(first) } else { none }
+}
 
 pub fn Exceptions.new(record_count: Size) -> Exceptions {
+  claim result.page_count() == record_count.ceil_div(page_size)
+
   Exceptions { pages: List.filled(record_count.ceil_div(page_size), []) }
 }
 
 pub inline fn Exceptions.put(edit self, record: Size, owner: Size) {
+  claim @owner(record) == owner and @page_count() == (old self).page_count()
+  claim every other: Size {
+    if other != record and (old self).owner(other) is some(kept) { @owner(other) == kept }
+  }
+
   edit page = @pages[record / page_size]
   if page.size < max_list_size {
-    page.push(owner * page_size + record % page_size)
+    item = owner * page_size + record % page_size
+    proof new_item_wins(page, item)
+    page.push(item)
   } else {
     if page.size == max_list_size { make_table(edit page) }
     page[record % page_size] = owner
@@ -28,36 +65,92 @@ pub inline fn Exceptions.put(edit self, record: Size, owner: Size) {
 
 // The owner that was last put for this record, which has to have had one.
 pub inline fn Exceptions.get(self, record: Size) -> Size {
+  claim @owner(record) == result
+
   page = @pages[record / page_size]
   if page.size == page_size { return page[record % page_size] }
   item = page.last_where(item => place_of(item) == record % page_size)
     else panic("the record has been put")
+  proof last_item_wins(page, record % page_size)
   owner_of(item)
 }
 
 // Appends the owners of some of a page's records to a list. `wanted` has a bit for each of those.
 pub inline fn Exceptions.list_owners(self, number: Size, wanted: PageMask, edit found: List<Size>) {
-  page = @pages[number]
-  var left = copy wanted
-  if page.size == page_size {
-    for word, edit bits in left {
-      while bits != 0 {
-        found.push(page[64 * word + bits.trailing_zeros()])
-        bits &= bits - 1
-      }
-    }
-
-    return
+  claim every id: Size {
+    found.has(id)
+      == ((old found).has(id) or any record in number * page_size..(number + 1) * page_size {
+        is_wanted(wanted, record % page_size) and @owner(record) == id
+      })
   }
 
-  // Every item is stored, but it's counted only if it's the latest for a wanted record.
-  var count = found.size
+  page = @pages[number]
+  if page.size == page_size {
+    pick_from_table(page, wanted, edit found)
+  } else {
+    pick_from_list(page, wanted, edit found)
+  }
+
+  prove every place in 0..page_size { @owner(number * page_size + place) == listed(page, place) }
+}
+
+pub spec fn is_wanted(wanted: [u64], place: Int) -> Bool {
+  0 <= place and wanted.get(place / 64) is some(bits) and has_bit(bits, place % 64)
+}
+
+inline fn pick_from_table(page: [Int], wanted: PageMask, edit found: List<Size>) {
+  proved require page.size == page_size
+  claim has_picked(found, old found, page, wanted, [])
+
+  var left = copy wanted
+  for word in 0..left.size {
+    invariant has_picked(found, old found, page, wanted, left)
+      and every k in 0..word { left[k] == 0 }
+
+    while left[word] != 0 {
+      invariant has_picked(found, old found, page, wanted, left)
+        and every k in 0..word { left[k] == 0 }
+      decreases left[word]
+
+      place = 64 * word + first_set_bit(left[word])
+      owner: Size = page[place]
+      proof one_more_picked(
+        found,
+        old found,
+        page,
+        wanted,
+        left,
+        place,
+        clear_first_set_bit(left[word]),
+        owner,
+      )
+      found.push(owner)
+      left[word] = clear_first_set_bit(left[word])
+    }
+  }
+}
+
+// Every item is stored, but it's counted only if it's the latest for a wanted record.
+inline fn pick_from_list(page: [Int], wanted: PageMask, edit found: List<Size>) {
+  proved require page.size != page_size
+  claim has_picked(found, old found, page, wanted, [])
+
+  var left = copy wanted, count = found.size
   found.grow_by(page.size, 0)
-  for item in reverse page {
+  for at, item in reverse page {
+    invariant count + at <= found.size and has_picked(found[..count], old found, page, wanted, left)
+    invariant are_left(left, wanted, page[at..])
+
+    spec picked = found[..count]
+    spec is_latest = is_wanted(left, place_of(item))
+    proof one_more_item(picked, old found, page, wanted, left, at)
+    proof bit_is_cleared(left[place_of(item) / 64], item)
+
     edit bits = left[place_of(item) / 64]
     found[count] = owner_of(item)
     count += Int((bits >> (item & 63)) & 1)
     bits &= ~(u64(1) << (item & 63))
+    prove found[..count] == if is_latest { picked + [owner_of(item)] } else { picked }
   }
 
   found.truncate(count)
@@ -71,27 +164,62 @@ pub fn Exceptions.prefetch(self, number: Size) {
 
 pub fn Exceptions.has_any(self, number: Size) -> Bool { not @pages[number].is_empty() }
 
-pub inline fn Exceptions.renumber(edit self, new_id: fn(Size) -> Size) {
-  for edit page in @pages {
-    is_table = page.size == page_size
-    for edit item in page {
-      item = if is_table {
-        new_id(item)
-      } else {
-        new_id(owner_of(item)) * page_size + place_of(item)
-      }
-    }
+pub inline fn Exceptions.renumber(edit self, renumbering: Renumbering) {
+  claim @page_count() == (old self).page_count()
+  claim every record: Size {
+    if (old self).owner(record) is some(id) { @owner(record) == renumbering.new_id_or_zero(id) }
   }
+
+  for edit page in @pages { renumber_page(edit page, renumbering) }
+}
+
+inline fn renumber_page(edit page: [Int], renumbering: Renumbering) {
+  claim every place in 0..page_size {
+    if listed(old page, place) is some(id) { listed(page, place) == renumbering.new_id_or_zero(id) }
+  }
+
+  if page.size == page_size {
+    for edit item in page { item = renumbering.new_id_or_zero(item) }
+    return
+  }
+
+  for at, edit item in page {
+    invariant are_renumbered(page[..at], (old page)[..at], renumbering)
+      and page[at..] == (old page)[at..]
+
+    item = renumbering.new_id_or_zero(owner_of(item)) * page_size + place_of(item)
+  }
+
+  proof latest_is_renumbered(page, old page, renumbering)
 }
 
 // Forgets a page's records. A list keeps its memory, and a table gives it back.
 pub fn Exceptions.clear(edit self, number: Size) {
+  claim @page_count() == (old self).page_count()
+  claim every record: Size {
+    record / page_size == number or @owner(record) == (old self).owner(record)
+  }
+
   if @pages[number].size == page_size { @pages[number] = [] } else { @pages[number].clear() }
 }
 
 fn make_table(edit page: List<Int>) {
+  claim page.size == page_size
+  claim every place in 0..page_size {
+    if latest(old page, place) is some(id) { page[place] == id }
+  }
+
   var table = List.filled(page_size, 0)
-  for item in page { table[place_of(item)] = owner_of(item) }
+  for at, item in page {
+    invariant every place in 0..page_size {
+      if latest(page[..at], place) is some(id) { table[place] == id }
+    }
+
+    prove page[..at + 1] == page[..at] + [item]
+    proof new_item_wins(page[..at], item)
+    table[place_of(item)] = owner_of(item)
+  }
+
   page = table
 }
 

@@ -5,6 +5,7 @@
 // than running the command. It therefore handles a block of 64 records at a time, by bit masks.
 
 import ./exceptions { Exceptions, PageMask, page_size }
+import ./renumberings { Renumbering }
 import ./spans { Span }
 
 pub const nobody = 0
@@ -95,10 +96,9 @@ pub simd fn Owners.release(edit self, span: Span) {
   @forget_exceptions(span)
 }
 
-// `new_id` may also be asked about owners that no longer have any record.
-pub simd fn Owners.renumber(edit self, new_id: fn(Size) -> Size) {
-  for edit block in @blocks { block.owner = new_id(block.owner) }
-  @exceptions.renumber(new_id)
+pub simd fn Owners.renumber(edit self, renumbering: Renumbering) {
+  for edit block in @blocks { block.owner = renumbering.new_id_or_zero(block.owner) }
+  @exceptions.renumber(renumbering)
 }
 
 // Clears each page that the span touches, if it has no exceptions left.
