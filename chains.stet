@@ -6,9 +6,12 @@
 // Overwriting a record joins nothing, since each thread of a recovery has records of its own.
 
 import ./commands { Command, transfer_cost }
+import ./ledgers { Ledger, is_forest }
 import ./owners { Owners, nobody }
-import ./renumberings { Renumbering }
+import ./renumberings { Renumbering, has_id }
 import ./spans { Span }
+
+part proofs/chains
 
 pub type Steps = Int where it >= 0
 
@@ -24,12 +27,81 @@ pub type Chains {
   owners: Owners,
   // The number of nodes at which it's worth a look at the whole store to drop the dead ones.
   crowded_size: Int,
+  ledger: ProofOnly<Ledger> = proof_only(Ledger {}),
 }
   claim every node in @nodes { node <= @limit }
+  // Each chain costs the sum of its commands.
+  claim @ledger.describes(@nodes)
+  claim every record: Size { @owners.owner(record) < @nodes.size }
+  claim @all_records.start == 0 and @all_records.end <= @owners.capacity()
+  claim every method { @limit == old @limit and @all_records == old @all_records }
+
+pub spec fn Chains.root_of(self, id: Int) -> Int { @ledger.roots.get(id) else nobody }
+
+// The chain that owns a record, or nobody.
+pub spec fn Chains.chain_at(self, record: Int) -> Int { @root_of(@owners.owner(record)) }
+
+// What the chain's commands cost in all.
+pub spec fn Chains.cost_of(self, chain: Int) -> Int { @ledger.cost_of(chain) }
+
+// Whether the command reads a record that this chain owns.
+pub spec fn Chains.is_source(self, command: Command, chain: Int) -> Bool {
+  chain != nobody
+    and any record: Size { command.reads_record(record) and @chain_at(record) == chain }
+}
+
+// The cost of a command, and of every command in a chain that it reads from.
+pub spec fn Chains.cost_with(self, command: Command) -> Int {
+  command.cost()
+    + @ledger.members.sum(member => if @is_source(command, member.chain) { member.cost } else { 0 })
+}
+
+// Whether the command and its sources are now one chain, which owns what the command writes, and
+// all else is as it was.
+pub spec fn Chains.has_added(self, before: Chains, command: Command, chain: Int) -> Bool {
+  opaque
+
+  claim if result { 0 < chain < @nodes.size and @nodes.size >= before.nodes.size }
+
+  members = before.ledger.members
+  0 < chain < @nodes.size
+    and @nodes.size >= before.nodes.size
+    and (before.is_source(command, chain) or chain == before.nodes.size)
+    and @ledger.members.size == members.size + 1
+    and @ledger.members.last() == ledgers.Member { cost: command.cost(), chain }
+    and (every at, member in members {
+      @ledger.members[at]
+        == ledgers.Member { ..member, chain: before.joined(command, member.chain, chain) }
+    })
+    and every record: Size {
+      @chain_at(record)
+        == if command.writes_record(record) {
+          chain
+        } else {
+          before.joined(command, before.chain_at(record), chain)
+        }
+    }
+}
+
+spec fn Chains.joined(self, command: Command, id: Int, chain: Int) -> Int {
+  if @is_source(command, id) { chain } else { id }
+}
+
+// What `try_add` does, as must any shortcut for it.
+pub spec fn Chains.has_tried(self, before: Chains, command: Command, outcome: Size?) -> Bool {
+  (outcome is none) == (before.cost_with(command) > before.limit)
+    and if outcome is some(chain) {
+      @has_added(before, command, chain)
+    } else {
+      identical(self, before)
+    }
+}
 
 pub data Chain { id: Size, cost: Steps }
 
 pub fn Chains.new(record_count: Size, limit: Steps) -> Chains {
+  claim every record: Size { result.chain_at(record) == nobody }
+
   Chains {
     limit,
     all_records: Span(0, record_count),
@@ -41,23 +113,38 @@ pub fn Chains.new(record_count: Size, limit: Steps) -> Chains {
 // Adds a command that's to be logged as one, and returns its chain. If that chain would cost more
 // than the limit, this adds nothing and returns none.
 pub fn Chains.try_add(edit self, command: Command) -> Size? {
+  claim @has_tried(old self, command, result)
+
   @try_add_after(command, () => {})
 }
 
 // Like `try_add`, but once it knows that there's room, it calls `run`, and adds nothing if that
 // fails.
 pub fn Chains.try_add_after<E>(edit self, command: Command, run: fn() fails E) -> Size? fails E {
-  claim if fails or result is none { identical(self, old self) }
+  claim if succeeds { @has_tried(old self, command, result) } else { identical(self, old self) }
 
   var sources = List<Chain>()
   merger = @find_sources(command, edit sources)
+  spec ids = ids_of(sources)
+  proof sources_have_the_cost(self, command, ids)
   if merger.cost > @limit { return none }
 
   run()
   chain = @root_for(command, merger)
-  for source in sources { @nodes[source.id] = -chain }
+  if chain == @nodes.size { @nodes.push(0) }
+  for at, source in sources {
+    invariant every id, node in old @nodes {
+      @nodes[id] == if ids[..at].has(id) { -chain } else { node }
+    }
+
+    @nodes[source.id] = -chain
+  }
+
   @nodes[chain] = Int(merger.cost)
-  @hand_over(command, chain)
+  proof ledgers.merging_keeps_costs(@ledger, old @nodes, @nodes, ids, chain, command.cost())
+  @ledger = proof_only(@ledger.merged(ids, chain, command.cost()))
+  hand_over(edit @owners, command, chain)
+  proof merger_adds(self, old self, command, ids, chain)
   chain
 }
 
@@ -66,17 +153,48 @@ data Merger { cost: i128, costliest: Chain = Chain { id: nobody, cost: 0 }, is_t
 
 // Lists each chain that the command reads from, once.
 fn Chains.find_sources(edit self, command: Command, edit sources: List<Chain>) -> Merger {
-  claim identical(self, old self)
+  proved require sources.is_empty()
+  claim identical(self, old self) and @are_sources(command, ids_of(sources))
+  claim result.cost == command.cost() + ids_of(sources).sum(id => @nodes.get(id) else 0)
+  claim if result.costliest.id == nobody {
+    sources.is_empty()
+  } else {
+    sources.has(result.costliest)
+  }
 
   var found = List<Size>()
   found.reserve(64)
   for span in command.reads() { @owners.list_owners(span, edit found) }
+  prove every id: Size {
+    id == nobody
+      or found.has(id)
+        == any record: Size { command.reads_record(record) and @owners.owner(record) == id }
+  }
+
   sources.grow_to(found.size, Chain { id: nobody, cost: 0 })
-  sources.truncate(take_chains(edit @nodes, @limit, found, edit sources))
+  sources.truncate(take_chains(edit @nodes, found, edit sources, proof_only(@ledger.roots)))
+  prove every chain in sources { ids_of(sources).has(chain.id) }
+  prove every record: Size {
+    if command.reads_record(record) and @owners.owner(record) != nobody {
+      found.has(@owners.owner(record))
+    }
+  }
+
+  prove every owner in found {
+    owner == nobody or ids_of(sources).has((old self).root_of(owner))
+  }
+
+  prove every id: Int { ids_of(sources).has(id) == (old self).is_source(command, id) }
 
   var merger = Merger { cost: command.cost() }
   for at, source in sources {
     invariant are_taken(@nodes, old @nodes, sources[at..])
+    invariant merger.cost == command.cost() + sources[..at].sum(each => each.cost)
+    invariant if merger.costliest.id == nobody {
+      at == 0 and merger.costliest.cost == 0
+    } else {
+      sources.has(merger.costliest)
+    }
 
     @nodes[source.id] = source.cost
     merger.cost += source.cost
@@ -89,41 +207,29 @@ fn Chains.find_sources(edit self, command: Command, edit sources: List<Chain>) -
   merger
 }
 
-// The nodes are as they were, except that each of these different chains costs 0 for now.
-spec fn are_taken(nodes: [Int], before: [Int], taken: [Chain]) -> Bool {
-  nodes.size == before.size
-    and (every chain in taken {
-      chain.id < nodes.size
-        and nodes[chain.id] == 0
-        and before[chain.id] == chain.cost
-        and chain.cost > 0
-    })
-    and (every j in 0..taken.size {
-      every i in 0..j { taken[i].id != taken[j].id }
-    })
-    and every id in 0..nodes.size {
-      nodes[id] == before[id] or any chain in taken { chain.id == id }
-    }
-}
-
 // Puts each of the owners' chains in `taken` once, leaves it costing 0, and returns how many there
 // are.
-fn take_chains(edit nodes: [Int], limit: Steps, found: [Size], edit taken: [Chain]) -> Size {
-  proved require every node in nodes { node <= limit }
-
-  claim every node in nodes { node <= limit }
+fn take_chains(
+  edit nodes: [Int],
+  found: [Size],
+  edit taken: [Chain],
+  roots: ProofOnly<List<Int>>,
+) -> Size {
+  proved require is_forest(nodes, roots) and every id in 1..nodes.size { nodes[id] != 0 }
   claim result <= taken.size
-  claim every at in 0..result { taken[at].cost <= limit }
-  claim are_taken(nodes, old nodes, taken[..result])
+  claim are_taken(nodes, old nodes, taken[..result]) and are_roots_of(taken[..result], found, roots)
 
   var count = 0
-  for owner in found {
-    invariant 0 <= count <= taken.size and are_taken(nodes, old nodes, taken[..count])
+  for at, owner in found {
+    invariant 0 <= count <= min(at, taken.size) and are_taken(nodes, old nodes, taken[..count])
+    invariant is_forest(nodes, roots) and are_roots_of(taken[..count], found[..at], roots)
 
-    chain = chain_of(nodes, owner)
+    chain = chain_of(nodes, owner, roots)
+    spec earlier = taken[..count]
     nodes[chain.id] = 0
     taken[count] = chain
     count += Int(chain.cost > 0)
+    prove taken[..count] == if chain.cost > 0 { earlier + [chain] } else { earlier }
   }
 
   count
@@ -131,65 +237,99 @@ fn take_chains(edit nodes: [Int], limit: Steps, found: [Size], edit taken: [Chai
 
 // With the costliest as the root, a node gets deeper only when its chain's cost at least doubles.
 // So paths stay short without being compressed.
-fn Chains.root_for(edit self, command: Command, merger: Merger) -> Size {
-  if merger.costliest.id == nobody {
-    @nodes.push(0)
-    return @nodes.size - 1
+fn Chains.root_for(self, command: Command, merger: Merger) -> Size {
+  claim if merger.costliest.id == nobody {
+    result == @nodes.size
+  } else {
+    result == merger.costliest.id or @is_source(command, result)
   }
 
+  if merger.costliest.id == nobody { return @nodes.size }
   if not merger.is_tied { return merger.costliest.id }
 
   // Ids decide the order of `needed`, which callers see, so a tie goes to the first that's read.
   for span in command.reads() {
-    owner =
-      @owners.first_owner_where(span, each => chain_of(@nodes, each).cost == merger.costliest.cost)
+    owner = @owners.first_owner_where(span, each => @chain(each).cost == merger.costliest.cost)
     if owner is some(id) { return @current_id(id) }
   }
 
   panic("the command reads from that chain")
 }
 
-fn Chains.hand_over(edit self, command: Command, chain: Size) {
+fn hand_over(edit owners: Owners, command: Command, chain: Size) {
+  proved require chain != nobody
+  claim is_handed_over(owners, old owners, command, chain)
+    and owners.capacity() == (old owners).capacity()
+
   // Reassigning changes no record's chain, but it saves the next reader from visiting each of the
   // owners that have just been merged.
   writes = command.writes()
   for span in command.reads() {
-    if not writes.has(span) { @owners.reassign(span, chain) }
+    if not writes.has(span) { owners.reassign(span, chain) }
   }
 
-  for span in writes { @owners.assign(span, chain) }
+  for span in writes { owners.assign(span, chain) }
 }
 
 // Like `try_add` for a transfer, in the usual case that one chain plainly owns both its records.
 // In any other case, this returns none.
 pub inline fn Chains.try_add_inner_transfer(edit self, from: Size, to: Size) -> Size? {
+  claim if result is none {
+    identical(self, old self)
+  } else {
+    @has_tried(old self, :transfer(from, to, 0), result)
+  }
+
   chain = @owners.common_owner(from, to)
   edit cost = @nodes[chain]
   if not 0 < cost <= @limit - transfer_cost { return none }
   cost += transfer_cost
+  proof transfer_keeps_costs(old self, from, to, @nodes, chain)
+  @ledger = proof_only((old self).ledger_after_transfer(from, to, chain))
+  proof transfer_adds(self, old self, from, to, chain)
   chain
 }
 
 // Like `try_add_inner_transfer`, for the case that neither record has an owner.
 pub inline fn Chains.try_add_lone_transfer(edit self, from: Size, to: Size) -> Size? {
+  claim if result is none {
+    identical(self, old self)
+  } else {
+    @has_tried(old self, :transfer(from, to, 0), result)
+  }
+
+  claim result is not none
+    or @limit < transfer_cost
+    or @chain_at(from) != nobody
+    or @chain_at(to) != nobody
+
   if @owners.is_owned(from) or @owners.is_owned(to) or @limit < transfer_cost { return none }
   chain = @nodes.size
   @nodes.push(transfer_cost)
   @owners.assign_one(from, chain)
   @owners.assign_one(to, chain)
+  proof transfer_keeps_costs(old self, from, to, @nodes, chain)
+  @ledger = proof_only((old self).ledger_after_transfer(from, to, chain))
+  proof transfer_adds(self, old self, from, to, chain)
   chain
 }
 
 // Like `try_add`, for any transfer.
 pub inline fn Chains.try_add_transfer(edit self, from: Size, to: Size) -> Size? {
+  claim @has_tried(old self, :transfer(from, to, 0), result)
+
   @try_add_lone_transfer(from, to) else @try_merge_by_transfer(from, to)
 }
 
 // At least one of the records has an owner, unless the limit is too low for any transfer.
 simd fn Chains.try_merge_by_transfer(edit self, from: Size, to: Size) -> Size? {
-  first = chain_of(@nodes, @owners.owner_of(from))
-  second = chain_of(@nodes, @owners.owner_of(to))
+  proved require @limit < transfer_cost or @chain_at(from) != nobody or @chain_at(to) != nobody
+  claim @has_tried(old self, :transfer(from, to, 0), result)
+
+  first = @chain(@owners.owner_of(from))
+  second = @chain(@owners.owner_of(to))
   second_cost = if second.id == first.id { 0 } else { second.cost }
+  proof transfer_has_sources(self, from, to)
   if second_cost > @limit - first.cost - transfer_cost { return none }
 
   chain = if second.cost > first.cost { second.id } else { first.id }
@@ -199,11 +339,20 @@ simd fn Chains.try_merge_by_transfer(edit self, from: Size, to: Size) -> Size? {
   @nodes[chain] = first.cost + second_cost + transfer_cost
   @owners.assign_one(from, chain)
   @owners.assign_one(to, chain)
+  proof transfer_keeps_costs(old self, from, to, @nodes, chain)
+  @ledger = proof_only((old self).ledger_after_transfer(from, to, chain))
+  proof transfer_adds(self, old self, from, to, chain)
   chain
 }
 
 // Notes that these records' values are now in the log, so that reading them joins no chain.
 pub inline fn Chains.cut(edit self, span: Span) {
+  claim every record: Size {
+    @chain_at(record) == if span.has(record) { nobody } else { (old self).chain_at(record) }
+  }
+
+  claim @ledger == old @ledger
+
   if span.size() == 1 { @owners.release_one(span.start) } else { @owners.release(span) }
 }
 
@@ -214,39 +363,115 @@ pub fn Chains.is_crowded(self, other_words: Size = 0) -> Bool {
 
 // Drops the nodes that no record leads to. The others get new ids, in the same order.
 pub simd fn Chains.compact(edit self) -> OldIds {
-  var kept = List.filled(@nodes.size.ceil_div(64), u64(0)), found: List<Size> = [nobody], visits = 0
-  for start in 0..=@all_records.end by records_per_visit {
-    @owners.list_owners(Span(start, min(start + records_per_visit, @all_records.end)), edit found)
-    for owner in found {
-      for id in [owner, @current_id(owner)] { kept[id / 64] |= u64(1) << (id % 64) }
-    }
-
-    visits += found.size
-    found.clear()
+  // No chain that owns a record is dropped, and each keeps its commands.
+  claim every record: Size { result.now((old self).chain_at(record)) == @chain_at(record) }
+  claim every record: Size {
+    (@chain_at(record) == nobody) == ((old self).chain_at(record) == nobody)
   }
 
-  old_ids = OldIds { nodes: @nodes.take(), renumbering: Renumbering(kept) }
-  old_ids.renumbering.each_kept(id => {
+  claim @ledger.members.size == (old @ledger).members.size
+  claim every at, member in (old @ledger).members {
+    @ledger.members[at] == ledgers.Member { ..member, chain: result.now(member.chain) else nobody }
+  }
+
+  claim result.count() == (old self).id_count() and result.leads_below(@id_count())
+
+  (in_use, visits) = @nodes_in_use()
+  renumbering = Renumbering(in_use)
+  kept = renumbering.kept_ids()
+  old_ids = OldIds { nodes: @nodes.take(), renumbering, roots: proof_only(@ledger.roots) }
+  for at, id in kept {
+    invariant @nodes.size == at and every k in 0..at {
+      @nodes[k]
+        == if (old @nodes)[kept[k]] >= 0 {
+          (old @nodes)[kept[k]]
+        } else {
+          -old_ids.renumbering.id_for(@ledger.roots[kept[k]])
+        }
+    }
+
     node = old_ids.nodes[id]
     @nodes.push(
       if node >= 0 { node } else { -(old_ids.chain_now(id) else panic("its root is kept")) }
     )
-  })
+  }
+
+  prove old_ids.renumbering.new_id(nobody) == nobody and kept[0] == nobody
+  prove every record: Size {
+    old_ids.renumbering.is_kept(@owners.owner(record))
+      and old_ids.renumbering.is_kept((old self).chain_at(record))
+  }
 
   @owners.renumber(old_ids.renumbering)
+  proof ledgers.renumbering_keeps_costs(@ledger, old @nodes, @nodes, old_ids.renumbering, kept)
+  @ledger = proof_only(@ledger.renumbered(old_ids.renumbering, kept))
   @crowded_size = @nodes.size + visits + @all_records.end / records_per_node
   old_ids
+}
+
+// Returns a bit for nobody, for each record's owner and for that one's root, and how many owners it
+// had to visit.
+simd fn Chains.nodes_in_use(self) -> (List<u64>, Int) {
+  claim result.0.size == @nodes.size.ceil_div(64) and @are_in_use(result.0, @owners.capacity())
+
+  var in_use = List.filled(@nodes.size.ceil_div(64), u64(0)), found = List<Size>(), visits = 0
+  mark(edit in_use, nobody)
+  var start: Size = 0
+  while start < @owners.everything().end {
+    invariant start <= @owners.capacity() and @are_in_use(in_use, start)
+
+    end = min(start + records_per_visit, @owners.everything().end)
+    found.clear()
+    @owners.list_owners(Span(start, end), edit found)
+    spec before = in_use
+    for at, owner in found {
+      invariant every id: Size {
+        has_id(in_use, id) == (has_id(before, id) or any k in 0..at { @leads_to(found[k], id) })
+      }
+
+      mark(edit in_use, owner)
+      mark(edit in_use, @current_id(owner))
+    }
+
+    proof more_are_in_use(self, in_use, before, found, start, end)
+    visits += found.size
+    start = end
+  }
+
+  (in_use, visits)
+}
+
+inline fn mark(edit words: [u64], id: Size) {
+  claim every other: Size {
+    has_id(words, other) == (has_id(old words, other) or other == id)
+  }
+
+  words[id / 64] |= u64(1) << (id % 64)
 }
 
 const records_per_visit = 1 << 14
 
 // What the ids meant before a compaction.
-pub type OldIds { nodes: List<Int>, renumbering: Renumbering }
+pub type OldIds { nodes: List<Int>, renumbering: Renumbering, roots: ProofOnly<List<Int>> }
+  claim is_forest(@nodes, @roots)
+
+pub spec fn OldIds.now(self, id: Int) -> Size? { @renumbering.new_id(try @roots.get(id)) }
+
+// Whether nobody has stayed nobody, and every chain that was kept has an id from 1 up to this.
+pub spec fn OldIds.leads_below(self, count: Int) -> Bool {
+  @now(nobody) == nobody and every id in 1..@count() {
+    if @now(id) is some(new) { 0 < new < count }
+  }
+}
 
 pub fn OldIds.count(self) -> Size { @nodes.size }
 
 // The id that the compaction gave this chain, unless it was dropped.
-pub fn OldIds.chain_now(self, id: Size) -> Size? { @renumbering.new_id(chain_of(@nodes, id).id) }
+pub fn OldIds.chain_now(self, id: Size) -> Size? {
+  claim result == @now(id)
+
+  @renumbering.new_id(chain_of(@nodes, id, @roots).id)
+}
 
 pub fn Chains.is_owned(self, record: Size) -> Bool { @owners.is_owned(record) }
 
@@ -254,7 +479,11 @@ pub fn Chains.is_owned(self, record: Size) -> Bool { @owners.is_owned(record) }
 pub fn Chains.id_count(self) -> Size { @nodes.size }
 
 // The id that a chain has now, after any merges.
-pub fn Chains.current_id(self, chain: Size) -> Size { chain_of(@nodes, chain).id }
+pub fn Chains.current_id(self, chain: Size) -> Size { @chain(chain).id }
+
+inline fn Chains.chain(self, node: Size) -> Chain {
+  chain_of(@nodes, node, proof_only(@ledger.roots))
+}
 
 // Visits each piece of the span that a chain owns, with that chain's current id.
 pub fn Chains.each_owned_span(self, span: Span, visit: fn(Span, Size)) {
@@ -263,21 +492,51 @@ pub fn Chains.each_owned_span(self, span: Span, visit: fn(Span, Size)) {
 
 // The chains that still own a record. Nothing needs the others, so they're never rerun.
 pub fn Chains.needed(self) -> List<Chain> {
-  claim every chain in result { chain.cost <= @limit }
+  claim every chain in result { chain.cost == @cost_of(chain.id) and chain.cost <= @limit }
+  claim every id: Size {
+    (any chain in result { chain.id == id }) == @is_needed(id)
+  }
 
-  var is_needed = List.filled(@nodes.size, false)
-  @each_owned_span(@all_records, (_, chain) => { is_needed[chain] = true })
+  claim every at in 1..result.size { result[at - 1].id < result[at].id }
 
+  (in_use, _) = @nodes_in_use()
   var needed = List<Chain>()
   for id, node in @nodes {
-    if is_needed[id] { needed.push(Chain { id, cost: node }) }
+    invariant every chain in needed {
+      chain.id < id and @is_needed(chain.id) and chain.cost == @nodes[chain.id]
+    }
+
+    invariant every other in 0..id {
+      if @is_needed(other) {
+        any chain in needed { chain.id == other }
+      }
+    }
+
+    invariant every at in 1..needed.size { needed[at - 1].id < needed[at].id }
+
+    prove @is_needed(id) == (node > 0 and has_id(in_use, id))
+    if node > 0 and ((in_use[id / 64] >> (id % 64)) & 1) == 1 {
+      needed.push(Chain { id, cost: node })
+    }
   }
 
   needed
 }
 
-inline fn chain_of(nodes: [Int], node: Size) -> Chain {
+pub spec fn Chains.is_needed(self, chain: Int) -> Bool {
+  chain != nobody and any record: Size { @chain_at(record) == chain }
+}
+
+inline fn chain_of(nodes: [Int], node: Size, roots: ProofOnly<List<Int>>) -> Chain {
+  proved require is_forest(nodes, roots)
+  claim roots.get(node) == result.id and nodes[result.id] == result.cost
+
   var id = node
-  while nodes[id] < 0 { id = -nodes[id] }
+  while nodes[id] < 0 {
+    invariant roots.get(id) == roots.get(node)
+
+    id = -nodes[id]
+  }
+
   Chain { id, cost: nodes[id] }
 }

@@ -83,6 +83,8 @@ pub spec fn Command.overflows(self, records: [Int]) -> Bool {
 
 // The records that the command's results depend on.
 internal fn Command.reads(self) -> [Span; 2] {
+  claim every record: Size { covers(result, record) == @reads_record(record) }
+
   match self {
     :fill(_, _) => [spans.empty, spans.empty]
     :add(span, _) | :scale(span, _, _) | :duplicate(span, _) | :sort(span) => [span, spans.empty]
@@ -93,6 +95,8 @@ internal fn Command.reads(self) -> [Span; 2] {
 
 // The records that the command sets, whether or not that changes them.
 internal fn Command.writes(self) -> [Span; 2] {
+  claim every record: Size { covers(result, record) == @writes_record(record) }
+
   match self {
     :fill(span, _) | :add(span, _) | :scale(span, _, _) | :sort(span) => [span, spans.empty]
     :duplicate(span, to) => [Span(to, to + span.size()), spans.empty]
@@ -101,19 +105,39 @@ internal fn Command.writes(self) -> [Span; 2] {
   }
 }
 
-pub spec fn covers(footprint: [Span; 2], record: Int) -> Bool {
+spec fn covers(footprint: [Span; 2], record: Int) -> Bool {
   footprint[0].start <= record < footprint[0].end or footprint[1].start <= record < footprint[1].end
+}
+
+pub spec fn Command.reads_record(self, record: Int) -> Bool {
+  match self {
+    :fill(_, _) => false
+    :add(span, _) | :scale(span, _, _) | :duplicate(span, _) | :sort(span) =>
+      span.start <= record < span.end
+    :sum(span, _) | :digest(span, _, _) => span.start <= record < span.end
+    :transfer(from, to, _) => record == from or record == to
+  }
+}
+
+pub spec fn Command.writes_record(self, record: Int) -> Bool {
+  match self {
+    :fill(span, _) | :add(span, _) | :scale(span, _, _) | :sort(span) =>
+      span.start <= record < span.end
+    :duplicate(span, to) => to <= record < to + span.end - span.start
+    :sum(_, to) | :digest(_, _, to) => record == to
+    :transfer(from, to, _) => record == from or record == to
+  }
 }
 
 // A command writes the same values, or overflows alike, on any records that agree in its `reads`.
 pub proof fn depends_only_on_reads(command: Command, first: [Int], second: [Int]) {
   require first.size == second.size, command.fits(first.size)
   require every record in 0..first.size {
-    if covers(command.reads(), record) { first[record] == second[record] }
+    if command.reads_record(record) { first[record] == second[record] }
   }
 
   claim every record in 0..first.size {
-    if covers(command.writes(), record) {
+    if command.writes_record(record) {
       command.value_after(first, record) == command.value_after(second, record)
     }
   }
@@ -172,7 +196,7 @@ internal fn Command.run(self, edit records: [Int]) fails Refusal {
   // A change outside `writes` would be missing from the log.
   claim records.size == old records.size
   claim every record in 0..records.size {
-    @writes()[0].has(record) or @writes()[1].has(record) or records[record] == (old records)[record]
+    @writes_record(record) or records[record] == (old records)[record]
   }
 
   proof overflow_by_kind(self, records)

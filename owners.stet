@@ -4,9 +4,13 @@
 // Recovery consults this for each command before any thread starts, so it has to be much quicker
 // than running the command. It therefore handles a block of 64 records at a time, by bit masks.
 
-import ./exceptions { Exceptions, PageMask, page_size }
+import masks { clear_first_set_bit, first_set_bit }
+
+import ./exceptions { Exceptions, PageMask, is_wanted, page_size }
 import ./renumberings { Renumbering }
 import ./spans { Span }
+
+part proofs/owners
 
 pub const nobody = 0
 
@@ -23,8 +27,52 @@ pub type Owners {
   owned: List<u64>,
   exceptions: Exceptions,
 } where owned.size == blocks.size
+  claim @exceptions.page_count() == @blocks.size.ceil_div(blocks_per_page)
+  claim every record in 0..@blocks.size * block_size {
+    is_consistent(@blocks, @owned, @exceptions, record)
+  }
+  claim every method { @capacity() == (old self).capacity() }
+
+// The number of records, rounded up to whole blocks.
+pub spec fn Owners.capacity(self) -> Int { @blocks.size * block_size }
+
+// What all of this stands for: a plain list of each record's owner.
+pub spec fn Owners.owner(self, record: Int) -> Size {
+  owner_in(@blocks, @owned, @exceptions, record)
+}
+
+pub spec fn Owners.has_owner_in(self, start: Int, end: Int, id: Int) -> Bool {
+  any record in start..end { @owner(record) == id }
+}
+
+// Whether the records from `start` up to `end` have this owner, and the others are as they were.
+pub spec fn Owners.is_assigned(self, before: Owners, start: Int, end: Int, owner: Int) -> Bool {
+  every record: Size {
+    @owner(record) == if start <= record < end { owner } else { before.owner(record) }
+  }
+}
+
+spec fn Owners.is_reassigned(self, before: Owners, start: Int, end: Int, owner: Int) -> Bool {
+  every record: Size {
+    @owner(record)
+      == if start <= record < end and before.owner(record) != nobody {
+        owner
+      } else {
+        before.owner(record)
+      }
+  }
+}
+
+// Whether the list has gained just the owners of these records, apart from nobody.
+pub spec fn Owners.are_listed(self, found: [Size], before: [Size], start: Int, end: Int) -> Bool {
+  every id: Size {
+    id == nobody or found.has(id) == (before.has(id) or @has_owner_in(start, end, id))
+  }
+}
 
 pub fn Owners.new(record_count: Size) -> Owners {
+  claim result.capacity() >= record_count and every record: Size { result.owner(record) == nobody }
+
   block_count = record_count.ceil_div(block_size)
   Owners {
     blocks: List.filled(block_count, Block {}),
@@ -33,8 +81,13 @@ pub fn Owners.new(record_count: Size) -> Owners {
   }
 }
 
+// Every record, and the rest of the last block.
+pub fn Owners.everything(self) -> Span { Span(0, @blocks.size * block_size) }
+
 // Returns an owner that has both records, if their blocks show that at a glance, or else nobody.
 pub inline fn Owners.common_owner(self, first: Size, second: Size) -> Size {
+  claim result == nobody or (@owner(first) == result and @owner(second) == result)
+
   a = @blocks[first / block_size]
   b = @blocks[second / block_size]
   both = (a.common >> (first % block_size)) & (b.common >> (second % block_size))
@@ -42,10 +95,14 @@ pub inline fn Owners.common_owner(self, first: Size, second: Size) -> Size {
 }
 
 pub inline fn Owners.is_owned(self, record: Size) -> Bool {
+  claim result == (@owner(record) != nobody)
+
   (@owned[record / block_size] & bit_of(record)) != 0
 }
 
 pub inline fn Owners.owner_of(self, record: Size) -> Size {
+  claim result == @owner(record)
+
   block = @blocks[record / block_size]
   if (block.common & bit_of(record)) != 0 { return block.owner }
   if @is_owned(record) { @exceptions.get(record) } else { nobody }
@@ -53,6 +110,9 @@ pub inline fn Owners.owner_of(self, record: Size) -> Size {
 
 // Like `assign`, for one record.
 pub inline fn Owners.assign_one(edit self, record: Size, owner: Size) {
+  proved require owner != nobody
+  claim @is_assigned(old self, record, record + 1, owner)
+
   bit = bit_of(record)
   @owned[record / block_size] |= bit
 
@@ -65,25 +125,45 @@ pub inline fn Owners.assign_one(edit self, record: Size, owner: Size) {
 }
 
 pub inline fn Owners.release_one(edit self, record: Size) {
+  claim @is_assigned(old self, record, record + 1, nobody)
+
   @release_in_block(record / block_size, bit_of(record))
 }
 
 pub simd fn Owners.assign(edit self, span: Span, owner: Size) {
-  if @sole_inner_owner(span) == owner {
-    for edge in edges(span) {
-      each_block(edge, (index, mask) => @assign_in_block(index, mask, owner))
-    }
+  proved require owner != nobody
+  claim @is_assigned(old self, span.start, span.end, owner)
 
+  if @sole_inner_owner(span) == owner {
+    [head, tail] = edges(span)
+    @assign_by_blocks(head, owner)
+    @assign_by_blocks(tail, owner)
     return
   }
 
-  each_block(span, (index, mask) => @assign_in_block(index, mask, owner))
+  @assign_by_blocks(span, owner)
   @forget_exceptions(span)
+}
+
+inline fn Owners.assign_by_blocks(edit self, span: Span, owner: Size) {
+  proved require owner != nobody
+  claim @is_assigned(old self, span.start, span.end, owner)
+
+  each_block(span, (index, mask) => {
+    invariant @is_assigned(old self, span.start, min(index * block_size, span.end), owner)
+
+    @assign_in_block(index, mask, owner)
+  })
 }
 
 // Like `assign`, but leaves out the records that have no owner.
 pub simd fn Owners.reassign(edit self, span: Span, owner: Size) {
+  proved require owner != nobody
+  claim @is_reassigned(old self, span.start, span.end, owner)
+
   each_block(span, (index, mask) => {
+    invariant @is_reassigned(old self, span.start, min(index * block_size, span.end), owner)
+
     owned = mask & @owned[index]
     if owned != 0 { @assign_in_block(index, owned, owner) }
   })
@@ -92,17 +172,39 @@ pub simd fn Owners.reassign(edit self, span: Span, owner: Size) {
 }
 
 pub simd fn Owners.release(edit self, span: Span) {
-  each_block(span, (index, mask) => @release_in_block(index, mask))
+  claim @is_assigned(old self, span.start, span.end, nobody)
+
+  each_block(span, (index, mask) => {
+    invariant @is_assigned(old self, span.start, min(index * block_size, span.end), nobody)
+
+    @release_in_block(index, mask)
+  })
+
   @forget_exceptions(span)
 }
 
 pub simd fn Owners.renumber(edit self, renumbering: Renumbering) {
+  proved require every record: Size {
+    @owner(record) == nobody or renumbering.new_id_or_zero(@owner(record)) != nobody
+  }
+
+  claim every record: Size {
+    @owner(record)
+      == if (old self).owner(record) == nobody {
+        nobody
+      } else {
+        renumbering.new_id_or_zero((old self).owner(record))
+      }
+  }
+
   for edit block in @blocks { block.owner = renumbering.new_id_or_zero(block.owner) }
   @exceptions.renumber(renumbering)
 }
 
 // Clears each page that the span touches, if it has no exceptions left.
 inline fn Owners.forget_exceptions(edit self, span: Span) {
+  claim every record: Size { @owner(record) == (old self).owner(record) }
+
   for page in span.start / page_size..span.end.ceil_div(page_size) {
     if not @exceptions.has_any(page) { continue }
     blocks = @blocks.chunk_up_to(page, blocks_per_page)
@@ -113,6 +215,8 @@ inline fn Owners.forget_exceptions(edit self, span: Span) {
 
 // Appends the owners of the span's records to a list. It may repeat them, and add nobody.
 pub simd fn Owners.list_owners(self, span: Span, edit found: List<Size>) {
+  claim @are_listed(found, old found, span.start, span.end)
+
   if @sole_inner_owner(span) is some(owner) {
     found.push(owner)
     for edge in edges(span) { @list_by_pages(edge, edit found) }
@@ -123,11 +227,25 @@ pub simd fn Owners.list_owners(self, span: Span, edit found: List<Size>) {
 
 // The owner of all the blocks that lie wholly in a span, if there are some and they have just one.
 inline fn Owners.sole_inner_owner(self, span: Span) -> Size? {
+  spec start = span.start.round_up(block_size)
+  spec end = span.end.round_down(block_size)
+  claim if result is some(owner) {
+    start < end
+      and @owner(start) == owner
+      and every record in start..end { @owner(record) == owner }
+  }
+
   blocks = try @blocks.slice(span.start.ceil_div(block_size), span.end / block_size)
   first = try blocks.first()
   if first.common != whole_block { return none }
   var differences = u64(0)
-  for block in blocks {
+  for at, block in blocks {
+    invariant if differences == 0 {
+      every k in 0..at {
+        blocks[k].common == whole_block and blocks[k].owner == first.owner
+      }
+    }
+
     differences |= ~block.common | u64(block.owner ^ first.owner)
   }
 
@@ -143,44 +261,99 @@ fn edges(span: Span) -> [Span; 2] {
 }
 
 simd fn Owners.list_by_pages(self, span: Span, edit found: List<Size>) {
+  claim @are_listed(found, old found, span.start, span.end)
+
   if span.size() == 0 { return }
   for page in span.start / page_size..span.end.ceil_div(page_size) { @exceptions.prefetch(page) }
   for page in span.start / page_size..span.end.ceil_div(page_size) {
-    piece = Span(max(span.start, page * page_size), min(span.end, (page + 1) * page_size))
-    var exceptional: PageMask = [0; blocks_per_page]
-    if piece.size() == page_size {
-      blocks = @blocks.chunk(page, blocks_per_page)
-      owned = @owned.chunk(page, blocks_per_page)
-      var owners: [Size; blocks_per_page] = [nobody; blocks_per_page], differences = 0
-      for k in 0..blocks_per_page {
-        owners[k] = if blocks[k].common != 0 { blocks[k].owner } else { nobody }
-        exceptional[k] = owned[k] & ~blocks[k].common
-      }
+    invariant @are_listed(found, old found, span.start, min(page * page_size, span.end))
 
-      for k in 0..blocks_per_page { differences |= owners[k] ^ owners[0] }
-      if differences == 0 { found.push(owners[0]) } else { found.extend(owners) }
+    piece = Span(max(span.start, page * page_size), min(span.end, (page + 1) * page_size))
+    spec before = found
+    exceptional = if piece.size() == page_size {
+      @list_common_in_page(page, edit found)
     } else {
-      each_block(piece, (index, mask) => {
-        block = @blocks[index]
-        if (block.common & mask) != 0 { found.push(block.owner) }
-        exceptional[index % blocks_per_page] = @exceptional(index) & mask
-      })
+      @list_common(piece, page, edit found)
     }
 
+    spec middle = found
     if exceptional.any(bits => bits != 0) { @exceptions.list_owners(page, exceptional, edit found) }
+    proof both_kinds_are_listed(self, found, middle, before, piece, page, exceptional)
   }
+}
+
+// Lists the blocks' own owners in a piece of a page, and returns a mask of the piece's exceptions.
+inline fn Owners.list_common(self, piece: Span, page: Size, edit found: List<Size>) -> PageMask {
+  proved require page * page_size <= piece.start and piece.end <= (page + 1) * page_size
+  claim @are_common_listed(found, old found, piece.start, piece.end)
+  claim @are_exceptional(result, page, piece.start, piece.end)
+
+  var exceptional: PageMask = [0; blocks_per_page]
+  each_block(piece, (index, mask) => {
+    invariant @are_common_listed(found, old found, piece.start, min(index * block_size, piece.end))
+    invariant @are_exceptional(exceptional, page, piece.start, min(index * block_size, piece.end))
+
+    block = @blocks[index]
+    proof common_owner_is_real(self, piece, index, mask)
+    if (block.common & mask) != 0 { found.push(block.owner) }
+    exceptional[index - page * blocks_per_page] = @exceptional(index) & mask
+  })
+
+  exceptional
+}
+
+// Like `list_common`, for a whole page.
+inline fn Owners.list_common_in_page(self, page: Size, edit found: List<Size>) -> PageMask {
+  claim @are_common_listed(found, old found, page * page_size, (page + 1) * page_size)
+  claim @are_exceptional(result, page, page * page_size, (page + 1) * page_size)
+
+  blocks = @blocks.chunk(page, blocks_per_page)
+  owned = @owned.chunk(page, blocks_per_page)
+  var exceptional: PageMask = [0; blocks_per_page]
+  var owners: [Size; blocks_per_page] = [nobody; blocks_per_page], differences = 0
+  for k in 0..blocks_per_page {
+    owners[k] = if blocks[k].common != 0 { blocks[k].owner } else { nobody }
+    exceptional[k] = owned[k] & ~blocks[k].common
+  }
+
+  proof page_has_owners(self, page, owners, exceptional)
+  for k in 0..blocks_per_page {
+    invariant if differences == 0 {
+      every j in 0..k { owners[j] == owners[0] }
+    }
+
+    differences |= owners[k] ^ owners[0]
+  }
+
+  if differences == 0 { found.push(owners[0]) } else { found.extend(owners) }
+  prove every id: Size { found.has(id) == ((old found).has(id) or owners.has(id)) }
+  exceptional
 }
 
 // The first of the span's owners that passes a test, taking each block's before its exceptions.
 pub fn Owners.first_owner_where(self, span: Span, test: fn(Size) -> Bool) -> Size? {
+  claim if result is some(id) { id != nobody and @has_owner_in(span.start, span.end, id) }
+
   var first: Size? = none
   each_block(span, (index, mask) => {
+    invariant if first is some(id) { id != nobody and @has_owner_in(span.start, span.end, id) }
+
     if first is not none { return }
     block = @blocks[index]
+    proof common_owner_is_real(self, span, index, mask)
     if (block.common & mask) != 0 and test(block.owner) { first = block.owner }
-    each_record(index, @exceptional(index) & mask, record => {
-      if first is none and test(@exceptions.get(record)) { first = @exceptions.get(record) }
-    })
+    var left = @exceptional(index) & mask
+    while first is none and left != 0 {
+      invariant if first is some(id) { id != nobody and @has_owner_in(span.start, span.end, id) }
+      invariant every k in 0..block_size {
+        if has_bit(left, k) { has_bit(@exceptional(index) & mask, k) }
+      }
+
+      record = index * block_size + first_set_bit(left)
+      prove span.has(record) and @owner(record) != nobody
+      if test(@owner_of(record)) { first = @owner_of(record) }
+      left = clear_first_set_bit(left)
+    }
   })
 
   first
@@ -206,6 +379,11 @@ pub fn Owners.each_owned_span(self, span: Span, visit: fn(Span, Size)) {
 }
 
 inline fn Owners.assign_in_block(edit self, index: Size, mask: u64, owner: Size) {
+  proved require owner != nobody
+  claim every record: Size {
+    @owner(record) == if is_masked(record, index, mask) { owner } else { (old self).owner(record) }
+  }
+
   @owned[index] |= mask
   edit block = @blocks[index]
   if mask == whole_block {
@@ -226,45 +404,62 @@ inline fn Owners.assign_in_block(edit self, index: Size, mask: u64, owner: Size)
     swap(edit block.owner, edit minority_owner)
   }
 
-  each_record(index, minority, record => @exceptions.put(record, minority_owner))
+  put_each(edit @exceptions, index, minority, minority_owner)
 }
 
 inline fn Owners.release_in_block(edit self, index: Size, mask: u64) {
+  claim every record: Size {
+    @owner(record) == if is_masked(record, index, mask) { nobody } else { (old self).owner(record) }
+  }
+
   @blocks[index].common &= ~mask
   @owned[index] &= ~mask
 }
 
 fn Owners.exceptional(self, index: Size) -> u64 { @owned[index] & ~@blocks[index].common }
 
-fn bit_of(record: Size) -> u64 { u64(1) << (record % block_size) }
+fn bit_of(record: Size) -> u64 {
+  claim every k in 0..block_size { has_bit(result, k) == (k == record % block_size) }
 
-// Visits each block that the span touches, with a mask of the span's records in it.
-pub inline fn each_block(span: Span, visit: fn(Size, u64)) {
-  var at = span.start
-  while at < span.end {
-    first_bit = at % block_size
-    size = min(block_size - first_bit, span.end - at)
-    if size == block_size {
-      // With a constant mask, most of what `visit` does is compiled away.
-      for index in at / block_size..span.end / block_size { visit(index, whole_block) }
-      at = span.end - span.end % block_size
-    } else {
-      visit(at / block_size, mask_of(first_bit, size))
-      at += size
-    }
-  }
+  u64(1) << (record % block_size)
 }
 
-inline fn each_record(index: Size, mask: u64, visit: fn(Size)) {
+// Visits each block that the span touches, with a mask of the span's records in it.
+pub inline fn each_block(span: Span, visit: fn(Int, u64)) {
+  if span.size() == 0 { return }
+  (first, end) = (span.start.ceil_div(block_size), span.end / block_size)
+  if span.start % block_size != 0 { visit(first - 1, mask_in(span, first - 1)) }
+  if end < first { return }
+
+  // With a constant mask, most of what `visit` does is compiled away.
+  for index in first..end { visit(index, whole_block) }
+  if span.end % block_size != 0 { visit(end, mask_in(span, end)) }
+}
+
+inline fn mask_in(span: Span, index: Size) -> u64 {
+  claim is_mask_in(result, span, index)
+
+  first_bit = max(span.start - index * block_size, 0)
+  mask_of(first_bit, min(span.end - index * block_size, block_size) - first_bit)
+}
+
+inline fn put_each(edit listed: Exceptions, index: Size, mask: u64, owner: Size) {
+  claim listed.page_count() == (old listed).page_count()
+  claim are_put(listed, old listed, index, mask, 0, owner)
+
   var left = mask
   while left != 0 {
-    visit(index * block_size + left.trailing_zeros())
-    left &= left - 1
+    invariant listed.page_count() == (old listed).page_count()
+    invariant are_put(listed, old listed, index, mask, left, owner)
+
+    listed.put(index * block_size + first_set_bit(left), owner)
+    left = clear_first_set_bit(left)
   }
 }
 
 fn mask_of(first_bit: Size, size: Size) -> u64 {
   require size >= 1, first_bit + size <= block_size
+  claim every k in 0..block_size { has_bit(result, k) == (first_bit <= k < first_bit + size) }
 
   (whole_block >> (block_size - size)) << first_bit
 }

@@ -25,6 +25,8 @@ pub fn Survey.new(
   uses_two_threads: Bool = false,
   section_size: Size = usual_section_size,
 ) -> Survey fails Damage {
+  claim if succeeds { result.chains.limit == settings.chain_limit }
+
   var survey = Survey { chains: Chains(settings.record_count, settings.chain_limit) }
   var outliner = Outliner(settings.record_count, section_size), joined = List<Int>()
   if uses_two_threads {
