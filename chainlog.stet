@@ -17,6 +17,7 @@ import ./disks
 import ./entries
 import ./formats
 import ./journal { Journal }
+import ./owners
 import ./plans { Plan }
 import ./policy
 import ./replay
@@ -129,16 +130,61 @@ spec fn Store.is_unchanged_from(self, before: Store) -> Bool {
     and identical(@chains, before.chains)
 }
 
+spec fn Store.has_refused(self, command: Command, refusal: Refusal, before: Store) -> Bool {
+  @is_unchanged_from(before) and match refusal {
+    :no_such_record => not command.fits(before.records.size)
+    :overflow => command.overflows(before.records)
+  }
+}
+
+spec fn Store.has_executed(self, command: Command, receipt: Receipt, before: Store) -> Bool {
+  @has_run(command, before)
+    and @has_logged(command, receipt, before)
+    and @has_tracked(command, receipt, before)
+}
+
 spec fn Store.has_run(self, command: Command, before: Store) -> Bool {
   command.gives(before.records, @records) and @transactions == before.transactions + 1
 }
 
+// Whether the log has one more entry, which leads from the old records to the new.
 spec fn Store.has_logged(self, command: Command, receipt: Receipt, before: Store) -> Bool {
   log = @journal.unsynced.bytes()
   earlier = before.journal.unsynced.bytes()
   receipt.size == log.size - earlier.size and match receipt.form {
     :command => formats.adds_command(log, earlier, command)
     :results => formats.adds_changes(log, earlier, before.records, @records)
+  }
+}
+
+spec fn Store.has_tracked(self, command: Command, receipt: Receipt, before: Store) -> Bool {
+  match receipt.form {
+    :command => any chain: Size { @chains.has_added(before.chains, command, chain) }
+    :results => @has_cut_logged(before)
+      and (not receipt.hit_limit or before.chains.cost_with(command) > @chains.limit)
+  }
+}
+
+// Whether the records that have left their chains are just those in the newest entry.
+spec fn Store.has_cut_logged(self, before: Store) -> Bool {
+  @chains.has_same_commands(before.chains) and every record in 0..@records.size {
+    is_logged = formats.is_logged(
+      @journal.unsynced.bytes(),
+      before.journal.unsynced.size,
+      @records.size,
+      record,
+    )
+    @chains.chain_at(record)
+      == if is_logged { owners.nobody } else { before.chains.chain_at(record) }
+  }
+}
+
+// Only the chain limit overrules a caller's choice of form.
+spec fn Receipt.respects(self, prefer: Form?) -> Bool {
+  if @hit_limit {
+    @form == :results and prefer != :results
+  } else {
+    prefer is none or prefer == @form
   }
 }
 
@@ -151,19 +197,9 @@ pub fn Store.execute(edit self, command: Command, prefer: Form? = none) -> Recei
   claim (fails :overflow) == command.overflows(old @records)
   claim if fails { @is_unchanged_from(old self) }
 
-  // Whatever path and form it takes, the records are what the command makes of them, and its entry
-  // leads from the old records to the new.
+  // Whatever path and form it takes, the records, the log and the chains all follow the command.
   claim if succeeds {
-    @has_run(command, old self) and @has_logged(command, result, old self)
-  }
-
-  // Only the chain limit overrules a caller's choice of form.
-  claim if succeeds and prefer is some(form) {
-    if result.hit_limit {
-      form == :command and result.form == :results
-    } else {
-      result.form == form
-    }
+    @has_executed(command, result, old self) and result.respects(prefer)
   }
 
   :transfer(from, to, amount) = command else return @execute_any(command, prefer)
@@ -175,6 +211,12 @@ pub fn Store.execute(edit self, command: Command, prefer: Form? = none) -> Recei
 // transactions' records the processor fetches at once, so all but the usual case is out of line.
 simd fn Store.execute_transfer(edit self, from: Size, to: Size, amount: Int) -> Receipt
     fails Refusal {
+  claim if fails refusal { @has_refused(:transfer(from, to, amount), refusal, old self) }
+  claim if succeeds {
+    @has_executed(:transfer(from, to, amount), result, old self) and result.respects(none)
+  }
+
+  proof chains.amount_is_ignored(@chains, from, to, amount)
   short =
     entries.short_transfer(from, to, amount) else return @execute_odd_transfer(from, to, amount)
   if short.least_saving() < @least_saving { return @execute_odd_transfer(from, to, amount) }
@@ -197,6 +239,11 @@ simd fn Store.execute_odd_transfer(
   amount: Int,
   prefer: Form? = none,
 ) -> Receipt fails Refusal {
+  claim if fails refusal { @has_refused(:transfer(from, to, amount), refusal, old self) }
+  claim if succeeds {
+    @has_executed(:transfer(from, to, amount), result, old self) and result.respects(prefer)
+  }
+
   is_form_plain =
     prefer is not none or entries.least_transfer_saving(from, to, amount) >= @least_saving
   if from == to or amount == 0 or not is_form_plain {
@@ -229,6 +276,9 @@ inline fn Store.skip_measuring(self, from: Size, to: Size, amount: Int) {
 
 // Logs a transfer that has just changed both its records, in this form if the limit allows.
 simd fn Store.log_transfer(edit self, from: Size, to: Size, amount: Int, form: Form) -> Receipt {
+  claim @has_tracked(:transfer(from, to, amount), result, old self)
+
+  proof chains.amount_is_ignored(@chains, from, to, amount)
   edit log = @journal.unsynced
   start = log.size
   if form == :command and @chains.try_add_transfer(from, to) is not none {
@@ -243,6 +293,11 @@ simd fn Store.log_transfer(edit self, from: Size, to: Size, amount: Int, form: F
 }
 
 fn Store.execute_any(edit self, command: Command, prefer: Form?) -> Receipt fails Refusal {
+  claim if fails refusal { @has_refused(command, refusal, old self) }
+  claim if succeeds {
+    @has_executed(command, result, old self) and result.respects(prefer)
+  }
+
   if not command.fits(@records.size) { fail :no_such_record }
   max_results_size = match prefer {
     none => @settings().max_results_size(entries.command_size(command), command.cost())
@@ -257,7 +312,8 @@ fn Store.execute_any(edit self, command: Command, prefer: Form?) -> Receipt fail
     and command.surely_changes_first(max_results_size + 1, @records)
   start = @journal.unsynced.size
   receipt = if wants_command
-      and @chains.try_add_after(command, () => command.run(edit @records)) is not none {
+      and @chains.try_add_after(command, () => command.run(edit @records)) is some(_chain) {
+    prove @chains.has_added(old @chains, command, _chain)
     entries.put_command(edit @journal.unsynced, command)
     Receipt { form: :command, size: @journal.unsynced.size - start, hit_limit: false }
   } else if (wants_command or prefer == :results)
@@ -277,7 +333,13 @@ fn Store.execute_any(edit self, command: Command, prefer: Form?) -> Receipt fail
 // Runs a command, and logs it according to the records that turn out to have changed.
 fn Store.run_and_compare(edit self, command: Command, max_results_size: Int) -> Receipt
     fails Refusal {
+  claim if fails refusal { @has_refused(command, refusal, old self) }
+  claim if succeeds {
+    command.gives(old @records, @records) and result.respects(none)
+  }
+
   claim if succeeds { @has_logged(command, result, old self) }
+  claim if succeeds { @has_tracked(command, result, old self) }
   claim if succeeds and max_results_size == 0 { result.hit_limit == (result.form == :results) }
   claim if succeeds and max_results_size == Int.max_value() {
     result.form == :results and not result.hit_limit
@@ -332,6 +394,7 @@ fn Store.mark_owned_as_changed(edit self, command: Command) {
 // Returns the entry's size. If that would be over `max_size`, this logs nothing and returns none.
 fn Store.try_log_results(edit self, command: Command, max_size: Int) -> Size? {
   spec earlier = (old @journal.unsynced).bytes()
+  claim if result is none { identical(@chains, old @chains) } else { @has_cut_logged(old self) }
   claim if result is some(size) {
     size == @journal.unsynced.size - earlier.size
       and size <= max_size
@@ -351,8 +414,43 @@ fn Store.try_log_results(edit self, command: Command, max_size: Int) -> Size? {
   }
 
   // The entry is read back, so that the store cuts exactly the records that recovery will.
-  _ = entries.reread(log.bytes(), start, @records.size, run => @chains.cut(run.span))
+  cut_logged(edit @chains, log.bytes(), start, @records.size)
   log.size - start
+}
+
+fn cut_logged(edit chains: Chains, log: [u8], start: Size, record_count: Size) {
+  proved require formats.results_at(log, start, record_count) is not none
+  claim chains.has_same_commands(old chains) and every record: Size {
+    chains.chain_at(record)
+      == if formats.is_logged(log, start, record_count, record) {
+        owners.nobody
+      } else {
+        (old chains).chain_at(record)
+      }
+  }
+
+  spec runs = formats.results_at(log, start, record_count)?.runs else []
+  spec var count = 0
+  var at: Size = start + 1, previous_end: Size = 0
+  loop {
+    invariant 0 <= count <= runs.size
+      and formats.runs_from(log, at, previous_end, record_count)?.runs == runs[count..]
+    invariant chains.has_same_commands(old chains) and every record: Size {
+      chains.chain_at(record)
+        == if formats.is_in(runs[..count], record) {
+          owners.nobody
+        } else {
+          (old chains).chain_at(record)
+        }
+    }
+
+    next = entries.read_run(log, edit at, edit previous_end, record_count) catch _ {
+      panic("the store has just written it")
+    }
+
+    chains.cut((next else return).span)
+    spec count += 1
+  }
 }
 
 // Makes every transaction so far survive a crash. If this fails, those since the last sync will all
@@ -384,6 +482,9 @@ pub fn Store.log_size(self) -> Size { @journal.synced().size + @journal.unsynced
 // The cost of each chain that recovery would rerun, after a sync. This looks at the whole store.
 pub fn Store.chain_costs(self) -> List<Steps> {
   claim every cost in result { cost <= @settings().chain_limit }
+  spec needed = @chains.needed()
+  claim result.size == needed.size
+    and every at, chain in needed { result[at] == @chains.cost_of(chain.id) }
 
   @chains.needed().map(chain => chain.cost)
 }

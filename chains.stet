@@ -44,6 +44,8 @@ pub spec fn Chains.chain_at(self, record: Int) -> Int { @root_of(@owners.owner(r
 // What the chain's commands cost in all.
 pub spec fn Chains.cost_of(self, chain: Int) -> Int { @ledger.cost_of(chain) }
 
+pub spec fn Chains.has_same_commands(self, other: Chains) -> Bool { @ledger == other.ledger }
+
 // Whether the command reads a record that this chain owns.
 pub spec fn Chains.is_source(self, command: Command, chain: Int) -> Bool {
   chain != nobody
@@ -351,7 +353,7 @@ pub inline fn Chains.cut(edit self, span: Span) {
     @chain_at(record) == if span.has(record) { nobody } else { (old self).chain_at(record) }
   }
 
-  claim @ledger == old @ledger
+  claim @has_same_commands(old self)
 
   if span.size() == 1 { @owners.release_one(span.start) } else { @owners.release(span) }
 }

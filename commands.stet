@@ -168,6 +168,14 @@ pub fn Command.cost(self) -> Int {
 // Whether it's plain, without running the command, that it writes a single span and changes each of
 // the first records of it, unless it's refused.
 internal fn Command.surely_changes_first(self, count: Size, records: [Int]) -> Bool {
+  proved require @fits(records.size) and count <= @writes()[0].size()
+  claim if result { @writes()[1] == spans.empty }
+  claim if result {
+    every record in @writes()[0].start..@writes()[0].start + count {
+      @value_after(records, record) != records[record]
+    }
+  }
+
   match self {
     :fill(span, value) => not records[span.start..span.start + count].has(value)
     :add(_, amount) => amount != 0

@@ -491,42 +491,58 @@ inline fn read_denominator(log: [u8], edit at: Size) -> Denominator {
 
 inline fn read_runs(log: [u8], edit at: Size, record_count: Size, visit: fn(Run)) {
   spec whole = runs_from(log, old at, 0, record_count)
-  claim if succeeds { whole is some(found) and found.end == at } else { whole is none }
+  claim if succeeds { whole?.end == at } else { whole is none }
 
   var previous_end: Size = 0
-  spec var visits = 0
-  loop {
-    spec rest = runs_from(log, at, previous_end, record_count)
-
-    invariant (rest is none) == (whole is none) and visits >= 0
-    invariant if whole is some(all) and rest is some(left) {
-      visits <= all.runs.size and left.runs == all.runs[visits..] and left.end == all.end
-    }
-
+  while read_run(log, edit at, edit previous_end, record_count) is some(run) {
+    invariant runs_from(log, at, previous_end, record_count)?.end == whole?.end
     decreases max(log.size - at, 0)
 
-    spec logged = run_at(log, at, previous_end, record_count)
-    proof varints.byte_is_varint(log, at)
-    var shape: Size = log.get(at) else fail Malformed {}
-    if shape < 0x80 { at += 1 } else { shape = read_size(log, edit at) }
-    if shape == 0 { return }
-    size = shape / 8
-    width = shape % 8 + 1
-    gap = read_int(log, edit at)
-    if not 1 <= size <= max_run_size { fail Malformed {} }
-    if not -previous_end <= gap <= record_count - size - previous_end { fail Malformed {} }
-
-    // A full run is likely to be followed by more of its size, each with a header of three bytes.
-    if size == max_run_size { log.prefetch(at + 32 * (size * width + 3)) }
-
-    values = log.slice(at, at + size * width) else fail Malformed {}
-    at += values.size
-    start = previous_end + gap
-    previous_end = start + size
-    run = Run { span: Span(start, previous_end), width, values }
-    prove logged is some(found) and run.is_at(log, found) and at == found.offset_of(found.end)
-    prove if whole is some(all) { visits < all.runs.size and run.is_at(log, all.runs[visits]) }
     visit(run)
-    spec visits += 1
   }
+}
+
+// Reads the next of an entry's runs, or else the 0 that follows them.
+pub inline fn read_run(
+  log: [u8],
+  edit at: Size,
+  edit previous_end: Size,
+  record_count: Size,
+) -> Run? fails Malformed {
+  spec all = runs_from(log, old at, old previous_end, record_count)
+  claim if succeeds { old at < at <= log.size } else { all is none }
+  claim if succeeds and result is none {
+    all is some(found) and found.runs.is_empty() and found.end == at
+  }
+
+  claim if succeeds and result is some(run) {
+    rest = runs_from(log, at, previous_end, record_count)
+    run.span.end <= record_count
+      and rest?.end == all?.end
+      and if all is some(found) {
+        found.runs.size > 0 and run.is_at(log, found.runs[0]) and rest?.runs == found.runs[1..]
+      }
+  }
+
+  spec logged = run_at(log, at, previous_end, record_count)
+  proof varints.byte_is_varint(log, at)
+  var shape: Size = log.get(at) else fail Malformed {}
+  if shape < 0x80 { at += 1 } else { shape = read_size(log, edit at) }
+  if shape == 0 { return none }
+  size = shape / 8
+  width = shape % 8 + 1
+  gap = read_int(log, edit at)
+  if not 1 <= size <= max_run_size { fail Malformed {} }
+  if not -previous_end <= gap <= record_count - size - previous_end { fail Malformed {} }
+
+  // A full run is likely to be followed by more of its size, each with a header of three bytes.
+  if size == max_run_size { log.prefetch(at + 32 * (size * width + 3)) }
+
+  values = log.slice(at, at + size * width) else fail Malformed {}
+  at += values.size
+  start = previous_end + gap
+  previous_end = start + size
+  run = Run { span: Span(start, previous_end), width, values }
+  prove logged is some(found) and run.is_at(log, found) and at == found.offset_of(found.end)
+  run
 }

@@ -168,3 +168,14 @@ proof fn more_are_in_use(
     chains.owners.owner(record) == nobody or found.has(chains.owners.owner(record))
   }
 }
+
+// A transfer's shortcuts aren't told its amount.
+pub proof fn amount_is_ignored(before: Chains, from: Size, to: Size, amount: Int) {
+  claim before.cost_with(:transfer(from, to, amount)) == before.cost_with(:transfer(from, to, 0))
+  claim every after: Chains {
+    every chain: Size {
+      after.has_added(before, :transfer(from, to, amount), chain)
+        == after.has_added(before, :transfer(from, to, 0), chain)
+    }
+  }
+}
