@@ -265,6 +265,10 @@ pub spec fn Single.is_run(self, log: [u8], run: LoggedRun) -> Bool {
 // byte is at the second one's `end`.
 pub inline fn read_pair(log: [u8], start: Size, record_count: Size) -> (Single, Single)? {
   claim if result is some((first, second)) {
+    0 <= first.record < 1 << 30 and 0 <= second.record < 1 << 30
+  }
+
+  claim if result is some((first, second)) {
     results_at(log, start, record_count) is some(found)
       and found.end == start + second.end + 1
       and found.runs.size == 2

@@ -2,7 +2,7 @@
 
 part of skimming
 
-proof fn ends_split(from: u32, to: u32) {
+pub proof fn ends_split(from: u32, to: u32) {
   claim split(ends_of(from, to)).0 == from and split(ends_of(from, to)).1 == to
 }
 
