@@ -60,6 +60,7 @@ pub unique type Store {
   overwritten: List<Int> = [],
 }
   claim @chains.limit == @journal.settings().chain_limit
+  claim @chains.all_records.end == @records.size
   claim @least_saving == @journal.settings().least_saving(transfer_cost)
   claim every pub method { @settings() == (old self).settings() }
 
@@ -80,7 +81,7 @@ pub fn Store.new(settings: Settings) -> Store {
 // `threads` threads, and each one that's running may need as much memory as the records do.
 pub fn Store.recover(take disk: SimulatedDisk, threads: ThreadCount) -> Store fails Damage {
   opened = Journal.open(disk)
-  Survey { chains, transactions, history } = verified_survey(opened, threads)
+  (chains, transactions, history) = verified_survey(opened, threads).into_parts()
   plan = Plan(opened.synced(), chains, history, threads)
   records = replay.recover_records(opened.synced(), plan)
   Store {
@@ -276,6 +277,7 @@ inline fn Store.skip_measuring(self, from: Size, to: Size, amount: Int) {
 
 // Logs a transfer that has just changed both its records, in this form if the limit allows.
 simd fn Store.log_transfer(edit self, from: Size, to: Size, amount: Int, form: Form) -> Receipt {
+  proved require from < @records.size and to < @records.size
   claim @has_tracked(:transfer(from, to, amount), result, old self)
 
   proof chains.amount_is_ignored(@chains, from, to, amount)
@@ -333,6 +335,7 @@ fn Store.execute_any(edit self, command: Command, prefer: Form?) -> Receipt fail
 // Runs a command, and logs it according to the records that turn out to have changed.
 fn Store.run_and_compare(edit self, command: Command, max_results_size: Int) -> Receipt
     fails Refusal {
+  proved require command.fits(@records.size)
   claim if fails refusal { @has_refused(command, refusal, old self) }
   claim if succeeds {
     command.gives(old @records, @records) and result.respects(none)
@@ -368,6 +371,8 @@ fn Store.run_and_compare(edit self, command: Command, max_results_size: Int) -> 
 
 // The record whose old value is at this place in `overwritten`.
 spec fn written_record(command: Command, at: Int) -> Int {
+  require command.fits(1 << 56)
+
   [first, second] = command.writes()
   if at < first.size() { first.start + at } else { second.start + at - first.size() }
 }
@@ -375,6 +380,7 @@ spec fn written_record(command: Command, at: Int) -> Int {
 // A cut has to log even the unchanged records that a chain owns. Otherwise one of them, such as a 0
 // among scaled values, would tie every later command on that span to the same full chain.
 fn Store.mark_owned_as_changed(edit self, command: Command) {
+  proved require command.fits(@records.size)
   claim @overwritten.size == old @overwritten.size
   claim every at, value in @overwritten {
     value == (old @overwritten)[at] or value != @records.get(written_record(command, at))
@@ -393,6 +399,7 @@ fn Store.mark_owned_as_changed(edit self, command: Command) {
 
 // Returns the entry's size. If that would be over `max_size`, this logs nothing and returns none.
 fn Store.try_log_results(edit self, command: Command, max_size: Int) -> Size? {
+  proved require command.fits(@records.size)
   spec earlier = (old @journal.unsynced).bytes()
   claim if result is none { identical(@chains, old @chains) } else { @has_cut_logged(old self) }
   claim if result is some(size) {
@@ -419,6 +426,7 @@ fn Store.try_log_results(edit self, command: Command, max_size: Int) -> Size? {
 }
 
 fn cut_logged(edit chains: Chains, log: [u8], start: Size, record_count: Size) {
+  proved require record_count == chains.all_records.end
   proved require formats.results_at(log, start, record_count) is not none
   claim chains.has_same_commands(old chains) and every record: Size {
     chains.chain_at(record)

@@ -6,8 +6,9 @@
 // Overwriting a record joins nothing, since each thread of a recovery has records of its own.
 
 import ./commands { Command, transfer_cost }
+import ./exceptions { max_owner }
 import ./ledgers { Ledger, is_forest }
-import ./owners { Owners, nobody }
+import ./owners { Owners, block_size, nobody }
 import ./renumberings { Renumbering, has_id }
 import ./spans { Span }
 
@@ -102,6 +103,7 @@ pub spec fn Chains.has_tried(self, before: Chains, command: Command, outcome: Si
 pub data Chain { id: Size, cost: Steps }
 
 pub fn Chains.new(record_count: Size, limit: Steps) -> Chains {
+  claim result.limit == limit and result.all_records.end == record_count
   claim every record: Size { result.chain_at(record) == nobody }
 
   Chains {
@@ -115,7 +117,9 @@ pub fn Chains.new(record_count: Size, limit: Steps) -> Chains {
 // Adds a command that's to be logged as one, and returns its chain. If that chain would cost more
 // than the limit, this adds nothing and returns none.
 pub fn Chains.try_add(edit self, command: Command) -> Size? {
+  proved require command.fits(@all_records.end)
   claim @has_tried(old self, command, result)
+  claim never panics
 
   @try_add_after(command, () => {})
 }
@@ -123,6 +127,7 @@ pub fn Chains.try_add(edit self, command: Command) -> Size? {
 // Like `try_add`, but once it knows that there's room, it calls `run`, and adds nothing if that
 // fails.
 pub fn Chains.try_add_after<E>(edit self, command: Command, run: fn() fails E) -> Size? fails E {
+  proved require command.fits(@all_records.end)
   claim if succeeds { @has_tried(old self, command, result) } else { identical(self, old self) }
 
   var sources = List<Chain>()
@@ -155,14 +160,18 @@ data Merger { cost: i128, costliest: Chain = Chain { id: nobody, cost: 0 }, is_t
 
 // Lists each chain that the command reads from, once.
 fn Chains.find_sources(edit self, command: Command, edit sources: List<Chain>) -> Merger {
+  proved require command.fits(@all_records.end)
   proved require sources.is_empty()
   claim identical(self, old self) and @are_sources(command, ids_of(sources))
+  claim every source in sources { @nodes.get(source.id) == source.cost }
   claim result.cost == command.cost() + ids_of(sources).sum(id => @nodes.get(id) else 0)
   claim if result.costliest.id == nobody {
     sources.is_empty()
   } else {
     sources.has(result.costliest)
   }
+
+  claim never panics
 
   var found = List<Size>()
   found.reserve(64)
@@ -240,28 +249,60 @@ fn take_chains(
 // With the costliest as the root, a node gets deeper only when its chain's cost at least doubles.
 // So paths stay short without being compressed.
 fn Chains.root_for(self, command: Command, merger: Merger) -> Size {
+  proved require command.fits(@all_records.end)
+  proved require merger.costliest.id == nobody
+    or (@is_source(command, merger.costliest.id)
+      and @nodes.get(merger.costliest.id) == merger.costliest.cost)
   claim if merger.costliest.id == nobody {
     result == @nodes.size
   } else {
-    result == merger.costliest.id or @is_source(command, result)
+    @is_source(command, result)
   }
+
+  claim never panics
 
   if merger.costliest.id == nobody { return @nodes.size }
   if not merger.is_tied { return merger.costliest.id }
 
   // Ids decide the order of `needed`, which callers see, so a tie goes to the first that's read.
-  for span in command.reads() {
-    owner = @owners.first_owner_where(span, each => @chain(each).cost == merger.costliest.cost)
-    if owner is some(id) { return @current_id(id) }
+  [first, second] = command.reads()
+  @first_costing(merger.costliest.cost, first)
+    else @first_costing(merger.costliest.cost, second)
+    else panic("the command reads from that chain")
+}
+
+fn Chains.first_costing(self, cost: Steps, span: Span) -> Size? {
+  proved require span.end <= @all_records.end
+  claim if result is some(id) {
+    id != nobody and any record in span.start..span.end { @chain_at(record) == id }
   }
 
-  panic("the command reads from that chain")
+  claim result is not none or @has_none_costing(cost, span.start, span.end)
+  claim never panics
+
+  if span.size() == 0 { return none }
+  var found = List<Size>()
+  for index in span.start / block_size..span.end.ceil_div(block_size) {
+    invariant @has_none_costing(cost, span.start, min(index * block_size, span.end))
+
+    @owners.list_in_order(span, index, edit found)
+    for at, owner in found {
+      invariant every k in 0..at { @nodes.get(@root_of(found[k])) != cost }
+
+      chain = @chain(owner)
+      if chain.cost == cost { return chain.id }
+    }
+  }
+
+  none
 }
 
 fn hand_over(edit owners: Owners, command: Command, chain: Size) {
-  proved require chain != nobody
+  proved require command.fits(owners.capacity())
+  proved require nobody < chain <= max_owner
   claim is_handed_over(owners, old owners, command, chain)
     and owners.capacity() == (old owners).capacity()
+  claim never panics
 
   // Reassigning changes no record's chain, but it saves the next reader from visiting each of the
   // owners that have just been merged.
@@ -276,11 +317,14 @@ fn hand_over(edit owners: Owners, command: Command, chain: Size) {
 // Like `try_add` for a transfer, in the usual case that one chain plainly owns both its records.
 // In any other case, this returns none.
 pub inline fn Chains.try_add_inner_transfer(edit self, from: Size, to: Size) -> Size? {
+  proved require from < @all_records.end and to < @all_records.end
   claim if result is none {
     identical(self, old self)
   } else {
     @has_tried(old self, :transfer(from, to, 0), result)
   }
+
+  claim never panics
 
   chain = @owners.common_owner(from, to)
   edit cost = @nodes[chain]
@@ -294,11 +338,14 @@ pub inline fn Chains.try_add_inner_transfer(edit self, from: Size, to: Size) -> 
 
 // Like `try_add_inner_transfer`, for the case that neither record has an owner.
 pub inline fn Chains.try_add_lone_transfer(edit self, from: Size, to: Size) -> Size? {
+  proved require from < @all_records.end and to < @all_records.end
   claim if result is none {
     identical(self, old self)
   } else {
     @has_tried(old self, :transfer(from, to, 0), result)
   }
+
+  claim never panics
 
   claim result is not none
     or @limit < transfer_cost
@@ -318,15 +365,19 @@ pub inline fn Chains.try_add_lone_transfer(edit self, from: Size, to: Size) -> S
 
 // Like `try_add`, for any transfer.
 pub inline fn Chains.try_add_transfer(edit self, from: Size, to: Size) -> Size? {
+  proved require from < @all_records.end and to < @all_records.end
   claim @has_tried(old self, :transfer(from, to, 0), result)
+  claim never panics
 
   @try_add_lone_transfer(from, to) else @try_merge_by_transfer(from, to)
 }
 
 // At least one of the records has an owner, unless the limit is too low for any transfer.
 simd fn Chains.try_merge_by_transfer(edit self, from: Size, to: Size) -> Size? {
+  proved require from < @all_records.end and to < @all_records.end
   proved require @limit < transfer_cost or @chain_at(from) != nobody or @chain_at(to) != nobody
   claim @has_tried(old self, :transfer(from, to, 0), result)
+  claim never panics
 
   first = @chain(@owners.owner_of(from))
   second = @chain(@owners.owner_of(to))
@@ -349,9 +400,12 @@ simd fn Chains.try_merge_by_transfer(edit self, from: Size, to: Size) -> Size? {
 
 // Notes that these records' values are now in the log, so that reading them joins no chain.
 pub inline fn Chains.cut(edit self, span: Span) {
+  proved require span.end <= @all_records.end
   claim every record: Size {
     @chain_at(record) == if span.has(record) { nobody } else { (old self).chain_at(record) }
   }
+
+  claim never panics
 
   claim @has_same_commands(old self)
 
@@ -370,6 +424,8 @@ pub simd fn Chains.compact(edit self) -> OldIds {
   claim every record: Size {
     (@chain_at(record) == nobody) == ((old self).chain_at(record) == nobody)
   }
+
+  claim never panics
 
   claim @ledger.members.size == (old @ledger).members.size
   claim every at, member in (old @ledger).members {
@@ -415,12 +471,14 @@ pub simd fn Chains.compact(edit self) -> OldIds {
 // had to visit.
 simd fn Chains.nodes_in_use(self) -> (List<u64>, Int) {
   claim result.0.size == @nodes.size.ceil_div(64) and @are_in_use(result.0, @owners.capacity())
+  claim 0 <= result.1 <= @owners.capacity()
+  claim never panics
 
   var in_use = List.filled(@nodes.size.ceil_div(64), u64(0)), found = List<Size>(), visits = 0
   mark(edit in_use, nobody)
   var start: Size = 0
   while start < @owners.everything().end {
-    invariant start <= @owners.capacity() and @are_in_use(in_use, start)
+    invariant 0 <= visits <= start <= @owners.capacity() and @are_in_use(in_use, start)
 
     end = min(start + records_per_visit, @owners.everything().end)
     found.clear()
@@ -436,7 +494,7 @@ simd fn Chains.nodes_in_use(self) -> (List<u64>, Int) {
     }
 
     proof more_are_in_use(self, in_use, before, found, start, end)
-    visits += found.size
+    visits += min(found.size, end - start)
     start = end
   }
 
@@ -535,7 +593,7 @@ inline fn chain_of(nodes: [Int], node: Size, roots: ProofOnly<List<Int>>) -> Cha
 
   var id = node
   while nodes[id] < 0 {
-    invariant roots.get(id) == roots.get(node)
+    invariant roots.get(id) == roots.get(node) and (node >= nodes.size or id < nodes.size)
 
     id = -nodes[id]
   }

@@ -83,7 +83,12 @@ pub spec fn Command.overflows(self, records: [Int]) -> Bool {
 
 // The records that the command's results depend on.
 internal fn Command.reads(self) -> [Span; 2] {
+  proved require @fits(1 << 56)
+  claim never panics
   claim every record: Size { covers(result, record) == @reads_record(record) }
+  claim every count: Size {
+    if @fits(count) { result[0].end <= count and result[1].end <= count }
+  }
 
   match self {
     :fill(_, _) => [spans.empty, spans.empty]
@@ -95,6 +100,8 @@ internal fn Command.reads(self) -> [Span; 2] {
 
 // The records that the command sets, whether or not that changes them.
 internal fn Command.writes(self) -> [Span; 2] {
+  proved require @fits(1 << 56)
+  claim never panics
   claim every record: Size { covers(result, record) == @writes_record(record) }
 
   match self {

@@ -17,7 +17,10 @@ pub type PageMask = [u64; page_size / 64]
 
 // An item of a list is its owner times `page_size`, plus its record's place in the page.
 pub type Exceptions { pages: List<List<Int>> }
-  claim every page in @pages { page.size <= max_list_size or page.size == page_size }
+  claim every page in @pages { is_list(page) or is_table(page) }
+
+// No list is long enough for an id to pass this, so an item has room for any.
+pub const max_owner = 1 << 48
 
 pub spec fn Exceptions.page_count(self) -> Int { @pages.size }
 
@@ -28,6 +31,14 @@ pub spec fn Exceptions.owner(self, record: Int) -> Size? {
   } else {
     listed(try @pages.get(record / page_size), record % page_size)
   }
+}
+
+spec fn is_list(page: [Int]) -> Bool {
+  page.size <= max_list_size and every item in page { owner_of(item) <= max_owner }
+}
+
+spec fn is_table(page: [Int]) -> Bool {
+  page.size == page_size and every owner in page { 0 <= owner <= max_owner }
 }
 
 spec fn listed(page: [Int], place: Int) -> Size? {
@@ -47,10 +58,13 @@ pub fn Exceptions.new(record_count: Size) -> Exceptions {
 }
 
 pub inline fn Exceptions.put(edit self, record: Size, owner: Size) {
+  proved require record / page_size < @page_count() and owner <= max_owner
   claim @owner(record) == owner and @page_count() == (old self).page_count()
   claim every other: Size {
     if other != record and (old self).owner(other) is some(kept) { @owner(other) == kept }
   }
+
+  claim never panics
 
   edit page = @pages[record / page_size]
   if page.size < max_list_size {
@@ -65,24 +79,29 @@ pub inline fn Exceptions.put(edit self, record: Size, owner: Size) {
 
 // The owner that was last put for this record, which has to have had one.
 pub inline fn Exceptions.get(self, record: Size) -> Size {
+  proved require @owner(record) is not none
   claim @owner(record) == result
+  claim never panics
 
   page = @pages[record / page_size]
   if page.size == page_size { return page[record % page_size] }
+  proof last_item_wins(page, record % page_size)
   item = page.last_where(item => place_of(item) == record % page_size)
     else panic("the record has been put")
-  proof last_item_wins(page, record % page_size)
   owner_of(item)
 }
 
 // Appends the owners of some of a page's records to a list. `wanted` has a bit for each of those.
 pub inline fn Exceptions.list_owners(self, number: Size, wanted: PageMask, edit found: List<Size>) {
+  proved require number < @page_count()
   claim every id: Size {
     found.has(id)
       == ((old found).has(id) or any record in number * page_size..(number + 1) * page_size {
         is_wanted(wanted, record % page_size) and @owner(record) == id
       })
   }
+
+  claim never panics
 
   page = @pages[number]
   if page.size == page_size {
@@ -99,8 +118,9 @@ pub spec fn is_wanted(wanted: [u64], place: Int) -> Bool {
 }
 
 inline fn pick_from_table(page: [Int], wanted: PageMask, edit found: List<Size>) {
-  proved require page.size == page_size
+  proved require is_table(page)
   claim has_picked(found, old found, page, wanted, [])
+  claim never panics
 
   var left = copy wanted
   for word in 0..left.size {
@@ -174,9 +194,13 @@ pub inline fn Exceptions.renumber(edit self, renumbering: Renumbering) {
 }
 
 inline fn renumber_page(edit page: [Int], renumbering: Renumbering) {
+  proved require is_list(page) or is_table(page)
   claim every place in 0..page_size {
     if listed(old page, place) is some(id) { listed(page, place) == renumbering.new_id_or_zero(id) }
   }
+
+  claim never panics
+  claim is_list(page) or is_table(page)
 
   if page.size == page_size {
     for edit item in page { item = renumbering.new_id_or_zero(item) }
@@ -204,7 +228,8 @@ pub fn Exceptions.clear(edit self, number: Size) {
 }
 
 fn make_table(edit page: List<Int>) {
-  claim page.size == page_size
+  proved require is_list(page)
+  claim is_table(page)
   claim every place in 0..page_size {
     if latest(old page, place) is some(id) { page[place] == id }
   }

@@ -97,9 +97,16 @@ spec fn Outline.is_sound_but_for_transfers(self, record_count: Size) -> Bool {
     and every span in @spans { span.end <= record_count }
 }
 
-pub fn Outline.logged_values(self) -> Size { 2 * @pairs.size + @spans.sum(span => span.size()) }
+pub fn Outline.logged_values(self) -> Size {
+  var count: Size = 2 * @pairs.size
+  for span in @spans { count += span.size() }
+  count
+}
 
 pub simd fn Outline.add_logged_to(self, edit records: RecordSet) {
+  proved require @is_sound(records.capacity())
+  claim never panics
+
   records.add_all(@spans)
   for ends in @pairs {
     (first, second) = skimming.split(ends)
@@ -108,16 +115,47 @@ pub simd fn Outline.add_logged_to(self, edit records: RecordSet) {
   }
 }
 
+// An outline whose type carries what's known about it, even to another thread.
+pub type SoundOutline {
+  pub readonly outline: Outline = Outline {},
+  pub readonly record_count: Size = 0,
+}
+  claim @outline.is_sound(@record_count) and @outline.start <= @outline.end <= 1 << 48
+
+pub fn SoundOutline.new() -> SoundOutline { SoundOutline {} }
+
+pub fn SoundOutline.offset_of(self, entry: Size) -> Size {
+  proved require entry <= @outline.entry_sizes.size
+  claim result <= @outline.end
+  claim never panics
+
+  sizes = @outline.entry_sizes
+  var offset = @outline.start
+  for at in 0..entry {
+    invariant offset <= @outline.end and offset + sizes[at..].sum() == @outline.end
+
+    prove sizes[at + 1..].sum() >= 0
+    offset += sizes[at]
+  }
+
+  offset
+}
+
 // Goes through a log from its start.
 pub type Outliner { record_count: Size, section_size: Size, at: Size = 0, logged: RecordSet }
+  claim @record_count <= @logged.capacity()
 
 pub fn Outliner.new(record_count: Size, section_size: Size) -> Outliner {
   Outliner { record_count, section_size, logged: RecordSet(record_count) }
 }
 
 // Returns false if there's nothing left that can be read.
-pub fn Outliner.next(edit self, log: [u8], edit outline: Outline) -> Bool {
+pub fn Outliner.next(edit self, log: [u8], edit next: SoundOutline) -> Bool {
+  claim never panics
+
   if @at >= log.size { return false }
+  next.record_count = @record_count
+  edit outline = next.outline
   outline.read(log, @record_count, @at, @section_size)
   outline.add_logged_to(edit @logged)
   outline.records_logged = @logged.size

@@ -6,7 +6,7 @@
 
 import masks { clear_first_set_bit, first_set_bit }
 
-import ./exceptions { Exceptions, PageMask, is_wanted, page_size }
+import ./exceptions { Exceptions, PageMask, is_wanted, max_owner, page_size }
 import ./renumberings { Renumbering }
 import ./spans { Span }
 
@@ -28,6 +28,7 @@ pub type Owners {
   exceptions: Exceptions,
 } where owned.size == blocks.size
   claim @exceptions.page_count() == @blocks.size.ceil_div(blocks_per_page)
+  claim every block in @blocks { block.owner <= max_owner }
   claim every record in 0..@blocks.size * block_size {
     is_consistent(@blocks, @owned, @exceptions, record)
   }
@@ -101,7 +102,9 @@ pub inline fn Owners.is_owned(self, record: Size) -> Bool {
 }
 
 pub inline fn Owners.owner_of(self, record: Size) -> Size {
+  proved require record < @capacity()
   claim result == @owner(record)
+  claim never panics
 
   block = @blocks[record / block_size]
   if (block.common & bit_of(record)) != 0 { return block.owner }
@@ -110,8 +113,10 @@ pub inline fn Owners.owner_of(self, record: Size) -> Size {
 
 // Like `assign`, for one record.
 pub inline fn Owners.assign_one(edit self, record: Size, owner: Size) {
-  proved require owner != nobody
+  proved require record < @capacity()
+  proved require nobody < owner <= max_owner
   claim @is_assigned(old self, record, record + 1, owner)
+  claim never panics
 
   bit = bit_of(record)
   @owned[record / block_size] |= bit
@@ -131,8 +136,10 @@ pub inline fn Owners.release_one(edit self, record: Size) {
 }
 
 pub simd fn Owners.assign(edit self, span: Span, owner: Size) {
-  proved require owner != nobody
+  proved require span.end <= @capacity()
+  proved require nobody < owner <= max_owner
   claim @is_assigned(old self, span.start, span.end, owner)
+  claim never panics
 
   if @sole_inner_owner(span) == owner {
     [head, tail] = edges(span)
@@ -146,8 +153,10 @@ pub simd fn Owners.assign(edit self, span: Span, owner: Size) {
 }
 
 inline fn Owners.assign_by_blocks(edit self, span: Span, owner: Size) {
-  proved require owner != nobody
+  proved require span.end <= @capacity()
+  proved require nobody < owner <= max_owner
   claim @is_assigned(old self, span.start, span.end, owner)
+  claim never panics
 
   each_block(span, (index, mask) => {
     invariant @is_assigned(old self, span.start, min(index * block_size, span.end), owner)
@@ -158,8 +167,10 @@ inline fn Owners.assign_by_blocks(edit self, span: Span, owner: Size) {
 
 // Like `assign`, but leaves out the records that have no owner.
 pub simd fn Owners.reassign(edit self, span: Span, owner: Size) {
-  proved require owner != nobody
+  proved require span.end <= @capacity()
+  proved require nobody < owner <= max_owner
   claim @is_reassigned(old self, span.start, span.end, owner)
+  claim never panics
 
   each_block(span, (index, mask) => {
     invariant @is_reassigned(old self, span.start, min(index * block_size, span.end), owner)
@@ -172,7 +183,9 @@ pub simd fn Owners.reassign(edit self, span: Span, owner: Size) {
 }
 
 pub simd fn Owners.release(edit self, span: Span) {
+  proved require span.end <= @capacity()
   claim @is_assigned(old self, span.start, span.end, nobody)
+  claim never panics
 
   each_block(span, (index, mask) => {
     invariant @is_assigned(old self, span.start, min(index * block_size, span.end), nobody)
@@ -203,7 +216,9 @@ pub simd fn Owners.renumber(edit self, renumbering: Renumbering) {
 
 // Clears each page that the span touches, if it has no exceptions left.
 inline fn Owners.forget_exceptions(edit self, span: Span) {
+  proved require span.end <= @capacity()
   claim every record: Size { @owner(record) == (old self).owner(record) }
+  claim never panics
 
   for page in span.start / page_size..span.end.ceil_div(page_size) {
     if not @exceptions.has_any(page) { continue }
@@ -215,7 +230,9 @@ inline fn Owners.forget_exceptions(edit self, span: Span) {
 
 // Appends the owners of the span's records to a list. It may repeat them, and add nobody.
 pub simd fn Owners.list_owners(self, span: Span, edit found: List<Size>) {
+  proved require span.end <= @capacity()
   claim @are_listed(found, old found, span.start, span.end)
+  claim never panics
 
   if @sole_inner_owner(span) is some(owner) {
     found.push(owner)
@@ -261,7 +278,9 @@ fn edges(span: Span) -> [Span; 2] {
 }
 
 simd fn Owners.list_by_pages(self, span: Span, edit found: List<Size>) {
+  proved require span.end <= @capacity()
   claim @are_listed(found, old found, span.start, span.end)
+  claim never panics
 
   if span.size() == 0 { return }
   for page in span.start / page_size..span.end.ceil_div(page_size) { @exceptions.prefetch(page) }
@@ -284,9 +303,11 @@ simd fn Owners.list_by_pages(self, span: Span, edit found: List<Size>) {
 
 // Lists the blocks' own owners in a piece of a page, and returns a mask of the piece's exceptions.
 inline fn Owners.list_common(self, piece: Span, page: Size, edit found: List<Size>) -> PageMask {
+  proved require piece.end <= @capacity()
   proved require page * page_size <= piece.start and piece.end <= (page + 1) * page_size
   claim @are_common_listed(found, old found, piece.start, piece.end)
   claim @are_exceptional(result, page, piece.start, piece.end)
+  claim never panics
 
   var exceptional: PageMask = [0; blocks_per_page]
   each_block(piece, (index, mask) => {
@@ -330,33 +351,40 @@ inline fn Owners.list_common_in_page(self, page: Size, edit found: List<Size>) -
   exceptional
 }
 
-// The first of the span's owners that passes a test, taking each block's before its exceptions.
-pub fn Owners.first_owner_where(self, span: Span, test: fn(Size) -> Bool) -> Size? {
-  claim if result is some(id) { id != nobody and @has_owner_in(span.start, span.end, id) }
+// Lists the span's owners in one of its blocks, with the block's own before its exceptions.
+pub inline fn Owners.list_in_order(self, span: Span, index: Size, edit found: List<Size>) {
+  proved require span.start < span.end <= @capacity()
+    and span.start / block_size <= index <= (span.end - 1) / block_size
+  claim every id in found { id != nobody and @has_owner_in(span.start, span.end, id) }
+  claim every record in span.start..span.end {
+    if record / block_size == index and @owner(record) != nobody { found.has(@owner(record)) }
+  }
 
-  var first: Size? = none
-  each_block(span, (index, mask) => {
-    invariant if first is some(id) { id != nobody and @has_owner_in(span.start, span.end, id) }
+  claim never panics
 
-    if first is not none { return }
-    block = @blocks[index]
-    proof common_owner_is_real(self, span, index, mask)
-    if (block.common & mask) != 0 and test(block.owner) { first = block.owner }
-    var left = @exceptional(index) & mask
-    while first is none and left != 0 {
-      invariant if first is some(id) { id != nobody and @has_owner_in(span.start, span.end, id) }
-      invariant every k in 0..block_size {
-        if has_bit(left, k) { has_bit(@exceptional(index) & mask, k) }
-      }
+  found.clear()
+  (block, mask) = (@blocks[index], mask_in(span, index))
+  proof common_owner_is_real(self, span, index, mask)
+  if (block.common & mask) != 0 { found.push(block.owner) }
 
-      record = index * block_size + first_set_bit(left)
-      prove span.has(record) and @owner(record) != nobody
-      if test(@owner_of(record)) { first = @owner_of(record) }
-      left = clear_first_set_bit(left)
+  var left = @exceptional(index) & mask
+  while left != 0 {
+    invariant every k in 0..block_size {
+      if has_bit(left, k) { has_bit(@owned[index], k) and has_bit(mask, k) }
     }
-  })
 
-  first
+    invariant every id in found { id != nobody and @has_owner_in(span.start, span.end, id) }
+    invariant every record in span.start..span.end {
+      if record / block_size == index and @owner(record) != nobody {
+        found.has(@owner(record)) or is_masked(record, index, left)
+      }
+    }
+
+    record = index * block_size + first_set_bit(left)
+    prove span.has(record) and @owner(record) != nobody
+    found.push(@owner_of(record))
+    left = clear_first_set_bit(left)
+  }
 }
 
 // Visits the span's owned records in ascending order, in pieces whose records have the same owner.
@@ -379,10 +407,13 @@ pub fn Owners.each_owned_span(self, span: Span, visit: fn(Span, Size)) {
 }
 
 inline fn Owners.assign_in_block(edit self, index: Size, mask: u64, owner: Size) {
-  proved require owner != nobody
+  proved require index < @blocks.size
+  proved require nobody < owner <= max_owner
   claim every record: Size {
     @owner(record) == if is_masked(record, index, mask) { owner } else { (old self).owner(record) }
   }
+
+  claim never panics
 
   @owned[index] |= mask
   edit block = @blocks[index]
@@ -437,6 +468,9 @@ pub inline fn each_block(span: Span, visit: fn(Int, u64)) {
 }
 
 inline fn mask_in(span: Span, index: Size) -> u64 {
+  proved require span.start < span.end
+    and span.start / block_size <= index <= (span.end - 1) / block_size
+  claim never panics
   claim is_mask_in(result, span, index)
 
   first_bit = max(span.start - index * block_size, 0)
@@ -444,8 +478,11 @@ inline fn mask_in(span: Span, index: Size) -> u64 {
 }
 
 inline fn put_each(edit listed: Exceptions, index: Size, mask: u64, owner: Size) {
+  proved require index < (1 << 56) / block_size
+  proved require index / blocks_per_page < listed.page_count() and owner <= max_owner
   claim listed.page_count() == (old listed).page_count()
   claim are_put(listed, old listed, index, mask, 0, owner)
+  claim never panics
 
   var left = mask
   while left != 0 {

@@ -41,7 +41,7 @@ pub fn Plan.new(log: [u8], chains: Chains, take history: History, threads: Threa
 
   needed = chains.needed()
   alone = share_tables(chains, history.eras, [needed.map(chain => chain.id)])
-  sections = live_sections(log, chains.all_records.end, take history.sections, alone)
+  sections = live_sections(log, chains.all_records.end, history.take_sections(), alone)
   head_start = sections.sum(section => section.logged_values)
 
   // A thread for a lone chain would mostly repeat the first one's results, in records of its own.

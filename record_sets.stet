@@ -9,16 +9,27 @@ pub type RecordSet {
   // The blocks whose masks aren't 0.
   used: List<Size> = [],
 }
+  claim @size == @masks.sum(mask => mask.count_ones())
+  claim every index in @used { index < @masks.size }
+  claim every index, mask in @masks { mask == 0 or @used.has(index) }
+  claim every method { @capacity() == (old self).capacity() }
+
+pub spec fn RecordSet.capacity(self) -> Int { @masks.size * block_size }
 
 pub fn RecordSet.new(record_count: Size) -> RecordSet {
   RecordSet { masks: List.filled(record_count.ceil_div(block_size), 0) }
 }
 
 pub inline fn RecordSet.add(edit self, record: Size) {
+  proved require record < @capacity()
+
   @add_in_block(record / block_size, u64(1) << (record % block_size))
 }
 
 pub simd fn RecordSet.add_all(edit self, spans: [Span]) {
+  proved require every span in spans { span.end <= @capacity() }
+  claim never panics
+
   for span in spans {
     each_block(span, (index, mask) => if (mask & ~@masks[index]) != 0 {
       @add_in_block(index, mask)
@@ -27,13 +38,29 @@ pub simd fn RecordSet.add_all(edit self, spans: [Span]) {
 }
 
 inline fn RecordSet.add_in_block(edit self, index: Size, mask: u64) {
+  proved require index < @masks.size
+  claim never panics
+
   if @masks[index] == 0 { @used.push(index) }
+  prove (@masks[index] | mask).count_ones()
+    == @masks[index].count_ones() + (mask & ~@masks[index]).count_ones()
+  proof sum_bounds(
+    @masks.with_item_at(index, @masks[index] | mask),
+    each => each.count_ones(),
+    0,
+    64,
+  )
   @size += (mask & ~@masks[index]).count_ones()
   @masks[index] |= mask
 }
 
 pub fn RecordSet.clear(edit self) {
-  for index in @used { @masks[index] = 0 }
+  for at, index in @used {
+    invariant every k, mask in @masks { mask == 0 or @used[at..].has(k) }
+
+    @masks[index] = 0
+  }
+
   @used.clear()
   @size = 0
 }

@@ -15,6 +15,8 @@ import ./spans { Span }
 import ./workspaces { Workspace, page_size }
 
 pub fn recover_records(log: [u8], plan: Plan) -> List<Int> fails Damage {
+  claim if succeeds { result.size == plan.record_count }
+
   // The other threads hand over only what they own, so that their records are freed as they finish.
   var outcomes = parallel.filled_by(plan.shares.size, index => {
     workspace = replay_share(log, plan, index, (_, _) => {})
@@ -22,6 +24,7 @@ pub fn recover_records(log: [u8], plan: Plan) -> List<Int> fails Damage {
   })
 
   var records = replace(edit outcomes[0], [])
+  if records.size != plan.record_count { panic("the first share has every page") }
   for index in 1..outcomes.size {
     scatter(outcomes[index], plan.shares[index].owned, edit records)
   }

@@ -4,7 +4,7 @@
 import ./chains { Chains }
 import ./histories { History, Section }
 import ./journal { Damage }
-import ./outlines { Outline, Outliner }
+import ./outlines { Counts, Outline, Outliner, SoundOutline, counts_of }
 import ./owners { nobody }
 import ./packing { Packed }
 import ./policy { Settings }
@@ -17,7 +17,14 @@ pub const usual_section_size = 4000
 // The two threads wait for each other after half this many sections.
 const pipeline_size = 16
 
-pub data Survey { chains: Chains, transactions: Size = 0, history: History = History() }
+pub type Survey {
+  pub readonly chains: Chains,
+  pub readonly transactions: Size = 0,
+  pub readonly history: History = History(),
+  // How far through the log it has come.
+  end: Size = 0,
+}
+  claim @history.entries_in_era <= @transactions <= @end and @history.leads_to(@chains)
 
 pub fn Survey.new(
   log: [u8],
@@ -25,32 +32,56 @@ pub fn Survey.new(
   uses_two_threads: Bool = false,
   section_size: Size = usual_section_size,
 ) -> Survey fails Damage {
-  claim if succeeds { result.chains.limit == settings.chain_limit }
+  claim if succeeds {
+    result.chains.limit == settings.chain_limit
+      and result.chains.all_records.end == settings.record_count
+  }
 
   var survey = Survey { chains: Chains(settings.record_count, settings.chain_limit) }
   var outliner = Outliner(settings.record_count, section_size), joined = List<Int>()
   if uses_two_threads {
-    var outlines = List.filled(pipeline_size, Outline {})
-    _ = outlines.pipeline(
+    var ring = List.filled(pipeline_size, SoundOutline())
+    _ = ring.pipeline(
       Int.max_value(),
       (_, edit outline) => outliner.next(log, edit outline),
       (_, edit outline) => survey.add(outline, edit joined),
     )
   } else {
-    var outline = Outline {}
+    var outline = SoundOutline()
     while outliner.next(log, edit outline) { survey.add(outline, edit joined) }
   }
 
   survey
 }
 
+pub fn Survey.into_parts(take self) -> (Chains, Size, History) {
+  Survey { chains, transactions, history, end: _ } = take self
+  (chains, transactions, history)
+}
+
+fn section_is_astray() -> never { panic("sections come in order, from the same log") }
+
 // `scratch` is a parameter only so that its memory is reused.
-simd fn Survey.add(edit self, outline: Outline, edit scratch: List<Int>) fails Damage {
+simd fn Survey.add(edit self, next: SoundOutline, edit scratch: List<Int>) fails Damage {
+  claim @chains.limit == old @chains.limit and @chains.all_records == old @chains.all_records
+
+  // The count of logged values would have to pass 2^56.
+  claim never panics except [section_is_astray, Outline.logged_values]
+
+  outline = next.outline
+  if outline.start != @end or next.record_count != @chains.all_records.end { section_is_astray() }
+  proof sum_bounds(outline.entry_sizes, size => size, 1, Int.max_value())
+
   scratch.grow_to(outline.entry_sizes.size, nobody)
   edit joined = scratch[..outline.entry_sizes.size]
   var done: Size = 0, transfers: Size = 0, pairs: Size = 0, commands: Size = 0, cuts: Size = 0
   var reach_start = joined.size, reach_end = 0
-  for item in outline.items {
+  for at, item in outline.items {
+    invariant counts_of(outline.items[..at])
+      == Counts { entries: done, transfers, pairs, commands, spans: cuts }
+
+    prove outline.items[..at + 1][..at] == outline.items[..at]
+    proof outlines.first_items_take_less(outline.items, at + 1)
     match item {
       :transfers(count) => {
         ends = outline.transfers[transfers..transfers + count]
@@ -90,10 +121,11 @@ simd fn Survey.add(edit self, outline: Outline, edit scratch: List<Int>) fails D
   }
 
   if done < joined.size or outline.is_cut_short {
-    fail :bad_entry(journal.header_size + outline.start + outline.entry_sizes[..done].sum())
+    fail :bad_entry(journal.header_size + next.offset_of(done))
   }
 
   @transactions += done
+  @end = outline.end
   @history.add(edit @chains, done, Section {
     era: @history.eras.size,
     start: outline.start,
@@ -114,7 +146,10 @@ inline fn add_transfers(
   transfers: [Ends],
   edit joined: [Int],
 ) -> (Size, Bool) {
+  claim result.0 <= transfers.size
+  proved require every ends in transfers { skimming.are_within(ends, chains.all_records.end) }
   require joined.size == transfers.size
+  claim never panics
 
   var done: Size = 0, reaches = false
   while done < transfers.size {
@@ -138,7 +173,9 @@ inline fn add_transfers(
 }
 
 simd fn add_inner_transfers(edit chains: Chains, transfers: [Ends], edit joined: [Int]) -> Size {
+  proved require every ends in transfers { skimming.are_within(ends, chains.all_records.end) }
   require joined.size == transfers.size
+  claim never panics
 
   for at, ends in transfers {
     (from, to) = split(ends)
@@ -149,7 +186,9 @@ simd fn add_inner_transfers(edit chains: Chains, transfers: [Ends], edit joined:
 }
 
 simd fn add_lone_transfers(edit chains: Chains, transfers: [Ends], edit joined: [Int]) -> Size {
+  proved require every ends in transfers { skimming.are_within(ends, chains.all_records.end) }
   require joined.size == transfers.size
+  claim never panics
 
   for at, ends in transfers {
     (from, to) = split(ends)

@@ -47,6 +47,8 @@ pub inline fn Workspace.transfer(edit self, from: Size, to: Size, amount: Int) f
 }
 
 pub fn Workspace.run(edit self, command: Command) fails Refusal {
+  proved require command.fits(1 << 56)
+
   moved: Command = match command {
     :fill(span, value) => :fill(@places(span), value)
     :add(span, amount) => :add(@places(span), amount)

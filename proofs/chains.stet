@@ -28,6 +28,12 @@ spec fn are_roots_of(taken: [Chain], found: [Size], roots: [Int]) -> Bool {
     }
 }
 
+spec fn Chains.has_none_costing(self, cost: Int, start: Int, end: Int) -> Bool {
+  every record in start..end {
+    @chain_at(record) == nobody or @nodes.get(@chain_at(record)) != cost
+  }
+}
+
 spec fn ids_of(sources: [Chain]) -> List<Int> { sources.map(source => Int(source.id)) }
 
 spec fn Chains.are_sources(self, command: Command, ids: [Int]) -> Bool {

@@ -100,3 +100,17 @@ proof fn skimmed_are_entries(
   claim (every size in sizes { size > 0 }) and end >= start + sizes.size
   claim if can_decode(words, record_count) { are_entries(log, record_count, start, end, sizes) }
 }
+
+pub proof fn first_items_take_less(items: [Item], count: Int) {
+  require 0 <= count <= items.size
+
+  spec first = counts_of(items[..count])
+  spec all = counts_of(items)
+  claim first.entries <= all.entries
+    and first.transfers <= all.transfers
+    and first.pairs <= all.pairs
+    and first.commands <= all.commands
+    and first.spans <= all.spans
+
+  if count < items.size { first_items_take_less(items[..items.size - 1], count) }
+}
