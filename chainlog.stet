@@ -61,6 +61,7 @@ pub unique type Store {
 }
   claim @chains.limit == @journal.settings().chain_limit
   claim @chains.all_records.end == @records.size
+  claim @journal.is_sound()
   claim @least_saving == @journal.settings().least_saving(transfer_cost)
   claim every pub method { @settings() == (old self).settings() }
 
@@ -97,6 +98,8 @@ pub fn Store.recover(take disk: SimulatedDisk, threads: ThreadCount) -> Store fa
 const least_shared_log = 256 * 1024
 
 fn verified_survey(opened: Journal, threads: ThreadCount) -> Survey fails Damage {
+  claim if succeeds and opened.is_open() { opened.is_sound() }
+
   log = opened.synced()
   settings = opened.settings()
 
@@ -464,6 +467,9 @@ fn cut_logged(edit chains: Chains, log: [u8], start: Size, record_count: Size) {
 // Makes every transaction so far survive a crash. If this fails, those since the last sync will all
 // be recovered or all be lost, and nothing more can be saved until the store has been recovered.
 pub fn Store.sync(edit self) fails PowerLost {
+  claim @records == old @records and @journal.log() == (old @journal).log()
+  claim if succeeds { @journal.is_open() }
+
   if @chains.is_crowded() { _ = @chains.compact() }
   @journal.sync()
 }

@@ -18,6 +18,13 @@ pub type SimulatedDisk {
   operations_left: Size? = none,
 } where synced_size <= bytes.size
 
+// Whether everything that has been written has been synced.
+internal spec fn SimulatedDisk.is_settled(self) -> Bool {
+  @synced_size == @bytes.size and @overwritten.is_empty()
+}
+
+internal spec fn SimulatedDisk.is_off(self) -> Bool { @operations_left == 0 }
+
 pub data PowerLost {}
 
 pub PowerLost is Shown {
@@ -26,6 +33,8 @@ pub PowerLost is Shown {
 
 // Makes a disk that holds these bytes, as if they had been synced.
 pub fn SimulatedDisk.new(take bytes: List<u8>) -> SimulatedDisk {
+  claim result.bytes == bytes and result.is_settled()
+
   SimulatedDisk { synced_size: bytes.size, bytes }
 }
 
@@ -74,6 +83,8 @@ internal fn SimulatedDisk.cut_to(take self, size: Size) -> SimulatedDisk {
 // Returns the disk as it's found after a power cut. The seed decides what becomes of each write
 // that wasn't synced.
 internal fn SimulatedDisk.after_power_cut(take self, seed: u64) -> SimulatedDisk {
+  claim if @is_settled() { result.bytes == @bytes }
+
   var rng = random.new(seed), bytes = take @bytes
   for sector, synced in @overwritten {
     if rng.chance(0.5) { bytes[sector..sector + synced.size].copy_from(synced) }

@@ -9,7 +9,7 @@
 // Numbers are little-endian. Entries count only once the header does, and it's rewritten only after
 // they're safe. So whatever follows them is the debris of a crash, and a flaw in them is damage.
 
-import crc { crc32c }
+import crc { Crc, crc32c, crc32c_of }
 
 import ./buffers { Buffer }
 import ./chains { Steps }
@@ -35,7 +35,20 @@ pub Damage is Shown {
 
 data Header { settings: Settings, entries_size: Size = 0, entries_checksum: u32 = 0 }
 
+spec fn has_header(file: [u8], header: Header) -> Bool {
+  file.size >= header_size
+    and file[..8] == magic.bytes
+    and file.load_le64(8) == header.settings.record_count
+    and file.load_le64(16) == header.settings.chain_limit
+    and file.load_le64(24) == header.settings.steps_per_byte
+    and file.load_le64(32) == header.entries_size
+    and file.load_le32(40) == header.entries_checksum
+    and file.load_le32(44) == crc32c_of(0, file[..44])
+}
+
 fn Header.encoded(self) -> List<u8> {
+  claim result.size == header_size and has_header(result, self)
+
   var out = copy magic.bytes
   out.put_le64(u64(@settings.record_count))
   out.put_le64(u64(@settings.chain_limit))
@@ -47,6 +60,13 @@ fn Header.encoded(self) -> List<u8> {
 }
 
 fn read_header(file: [u8]) -> Header fails Damage {
+  claim if succeeds { has_header(file, result) }
+  claim every header: Header {
+    if has_header(file, header) { succeeds and result == header }
+  }
+
+  claim never panics
+
   if not file.starts_with(magic) { fail :not_a_log }
   if file.size < header_size { fail :truncated }
   if crc32c(0, file[..44]) != file.load_le32(44) { fail :bad_header }
@@ -60,6 +80,8 @@ fn read_header(file: [u8]) -> Header fails Damage {
 }
 
 pub fn settings_on(disk: SimulatedDisk) -> Settings fails Damage {
+  claim never panics
+
   read_header(disk.bytes).settings
 }
 
@@ -70,20 +92,54 @@ pub type Journal {
   header: Header,
 }
 
+// Every entry, whether or not it has been synced.
+pub spec fn Journal.log(self) -> [u8] { @saved() + @unsynced.bytes() }
+
+spec fn Journal.saved(self) -> [u8] {
+  @disk.bytes.slice(header_size, header_size + @header.entries_size) else []
+}
+
+// Whether the disk safely holds just this header and its entries, and nothing waits to be synced.
+pub spec fn Journal.is_open(self) -> Bool { @is_on_disk() and @unsynced.size == 0 }
+
+spec fn Journal.is_on_disk(self) -> Bool {
+  @disk.is_settled()
+    and has_header(@disk.bytes, @header)
+    and @disk.bytes.size == header_size + @header.entries_size
+}
+
+// Whether the checksum is right, and the disk is too, unless it lost its power during a sync.
+pub spec fn Journal.is_sound(self) -> Bool {
+  @disk.bytes.size >= header_size + @header.entries_size
+    and crc32c_of(0, @saved()) == @header.entries_checksum
+    and (@is_on_disk() or (@disk.is_off() and @unsynced.size > 0))
+}
+
 pub fn Journal.new(settings: Settings) -> Journal {
+  claim result.settings() == settings and result.is_sound() and result.log() == []
+
   header = Header { settings }
   Journal { disk: SimulatedDisk(header.encoded()), header }
 }
 
 // Its entries can't be trusted until `verify` has succeeded.
 pub fn Journal.open(take disk: SimulatedDisk) -> Journal fails Damage {
+  claim if succeeds {
+    result.is_open() and result.disk.bytes.is_prefix_of(disk.bytes)
+  }
+
+  claim never panics
+
   header = read_header(disk.bytes)
   end = header_size + header.entries_size
   if disk.bytes.size < end { fail :truncated }
+  proof header_is_kept(disk.bytes, disk.bytes[..end], header)
   Journal { disk: disk.cut_to(end), header }
 }
 
 pub fn Journal.verify(self) fails Damage {
+  claim if @is_open() { succeeds == @is_sound() }
+
   if crc32c(0, @synced()) != @header.entries_checksum { fail :bad_checksum }
 }
 
@@ -94,6 +150,8 @@ pub fn Journal.synced(self) -> [u8] { @disk.bytes[header_size..header_size + @he
 // A failure leaves the disk without power, so no later sync can append the same entries again.
 pub fn Journal.sync(edit self) fails PowerLost {
   claim @settings() == (old self).settings()
+  claim if (old self).is_sound() { @is_sound() and @log() == (old self).log() }
+  claim if (old self).is_sound() and succeeds { @is_open() }
 
   if @unsynced.size == 0 { return }
   header = Header {
@@ -102,10 +160,38 @@ pub fn Journal.sync(edit self) fails PowerLost {
     entries_checksum: crc32c(@header.entries_checksum, @unsynced.bytes()),
   }
 
+  proof checksums_join(@saved(), @unsynced.bytes())
   @disk.append(@unsynced.bytes())
   @disk.sync()
-  @disk.overwrite(0, header.encoded())
+  encoded = header.encoded()
+  @disk.overwrite(0, encoded)
+  proof header_is_kept(encoded, @disk.bytes, header)
   @disk.sync()
   @header = header
   @unsynced.truncate(0)
+}
+
+proof fn header_is_kept(file: [u8], other: [u8], header: Header) {
+  require has_header(file, header), file[..header_size].is_prefix_of(other)
+  claim has_header(other, header)
+
+  prove other[..44] == file[..44]
+}
+
+const polynomial: u32 = 0x82f6_3b78
+
+proof fn checksums_join(first: [u8], second: [u8]) {
+  claim crc32c_of(crc32c_of(0, first), second) == crc32c_of(0, first + second)
+
+  start = u32.max_value()
+  middle = Crc.register_after(start, polynomial, first, first.size)
+  prove every count in 0..=first.size {
+    Crc.register_after(start, polynomial, first + second, count)
+      == Crc.register_after(start, polynomial, first, count)
+  }
+
+  prove every count in 0..=second.size {
+    Crc.register_after(start, polynomial, first + second, first.size + count)
+      == Crc.register_after(middle, polynomial, second, count)
+  }
 }
