@@ -23,6 +23,16 @@ internal spec fn SimulatedDisk.is_settled(self) -> Bool {
   @synced_size == @bytes.size and @overwritten.is_empty()
 }
 
+// The two ways in which a power cut can leave the synced bytes, if no sector but the first has been
+// overwritten.
+internal spec fn SimulatedDisk.outcomes(self) -> List<List<u8>>? {
+  newer = @bytes[..@synced_size]
+  if @overwritten.is_empty() { return [newer, newer] }
+  sector = try @overwritten.get(0)
+  if @overwritten.size > 1 or sector.size > newer.size { return none }
+  [newer, sector + newer[sector.size..]]
+}
+
 internal spec fn SimulatedDisk.is_off(self) -> Bool { @operations_left == 0 }
 
 pub data PowerLost {}
@@ -84,6 +94,9 @@ internal fn SimulatedDisk.cut_to(take self, size: Size) -> SimulatedDisk {
 // that wasn't synced.
 internal fn SimulatedDisk.after_power_cut(take self, seed: u64) -> SimulatedDisk {
   claim if @is_settled() { result.bytes == @bytes }
+  claim if @outcomes() is some(both) {
+    both[0].is_prefix_of(result.bytes) or both[1].is_prefix_of(result.bytes)
+  }
 
   var rng = random.new(seed), bytes = take @bytes
   for sector, synced in @overwritten {

@@ -46,6 +46,13 @@ spec fn has_header(file: [u8], header: Header) -> Bool {
     and file.load_le32(44) == crc32c_of(0, file[..44])
 }
 
+// Whether the file opens as a log of these entries, whatever debris follows them.
+pub spec fn holds(file: [u8], settings: Settings, entries: [u8]) -> Bool {
+  entries_size = Size.of(entries.size) else return false
+  has_header(file, Header { settings, entries_size, entries_checksum: crc32c_of(0, entries) })
+    and file.slice(header_size, header_size + entries.size) == entries
+}
+
 fn Header.encoded(self) -> List<u8> {
   claim result.size == header_size and has_header(result, self)
 
@@ -95,14 +102,14 @@ pub type Journal {
 // Every entry, whether or not it has been synced.
 pub spec fn Journal.log(self) -> [u8] { @saved() + @unsynced.bytes() }
 
-spec fn Journal.saved(self) -> [u8] {
+pub spec fn Journal.saved(self) -> [u8] {
   @disk.bytes.slice(header_size, header_size + @header.entries_size) else []
 }
 
 // Whether the disk safely holds just this header and its entries, and nothing waits to be synced.
 pub spec fn Journal.is_open(self) -> Bool { @is_on_disk() and @unsynced.size == 0 }
 
-spec fn Journal.is_on_disk(self) -> Bool {
+pub spec fn Journal.is_on_disk(self) -> Bool {
   @disk.is_settled()
     and has_header(@disk.bytes, @header)
     and @disk.bytes.size == header_size + @header.entries_size
@@ -153,6 +160,13 @@ pub fn Journal.sync(edit self) fails PowerLost {
   claim if (old self).is_sound() { @is_sound() and @log() == (old self).log() }
   claim if (old self).is_sound() and succeeds { @is_open() }
 
+  // Wherever the power fails, a crash leaves all of the new entries or none.
+  claim if (old self).is_sound() and (old self).is_on_disk() {
+    @disk.outcomes() is some(both) and every file in both {
+      holds(file, @settings(), @log()) or holds(file, @settings(), (old self).saved())
+    }
+  }
+
   if @unsynced.size == 0 { return }
   header = Header {
     settings: @header.settings,
@@ -162,10 +176,14 @@ pub fn Journal.sync(edit self) fails PowerLost {
 
   proof checksums_join(@saved(), @unsynced.bytes())
   @disk.append(@unsynced.bytes())
+  proof if (old self).is_on_disk() { header_is_kept((old @disk).bytes, @disk.bytes, @header) }
+  prove @disk.bytes[..(old @disk).bytes.size] == (old @disk).bytes
   @disk.sync()
+  spec appended = @disk.bytes
   encoded = header.encoded()
   @disk.overwrite(0, encoded)
   proof header_is_kept(encoded, @disk.bytes, header)
+  prove @disk.outcomes() == [@disk.bytes, appended]
   @disk.sync()
   @header = header
   @unsynced.truncate(0)
