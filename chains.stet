@@ -528,6 +528,8 @@ pub fn OldIds.count(self) -> Size { @nodes.size }
 
 // The id that the compaction gave this chain, unless it was dropped.
 pub fn OldIds.chain_now(self, id: Size) -> Size? {
+  proved require id < @count()
+  claim never panics
   claim result == @now(id)
 
   @renumbering.new_id(chain_of(@nodes, id, @roots).id)

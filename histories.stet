@@ -151,3 +151,10 @@ proof fn one_more_era(eras: [OldIds], next: OldIds, era: Int, id: Int) {
     one_more_era(eras, next, era + 1, eras[era].now(id) else nobody)
   }
 }
+
+pub proof fn nobody_stays(history: History, era: Int) {
+  decreases max(history.all_eras.size - era, 0)
+  claim fate(history.all_eras, era, nobody) == nobody
+
+  if era < history.all_eras.size { nobody_stays(history, era + 1) }
+}

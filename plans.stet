@@ -2,7 +2,7 @@
 // left out to threads.
 
 import ./chains { Chain, Chains, OldIds }
-import ./histories { History, Section }
+import ./histories { History, Section, fate }
 import ./outlines { Outline }
 import ./owners { nobody }
 import ./packing { Packed }
@@ -38,47 +38,155 @@ const every_share: u16 = max_shares + 1
 // The chains and the history come from a survey of this log.
 pub fn Plan.new(log: [u8], chains: Chains, take history: History, threads: ThreadCount) -> Plan {
   require history.sections.all(section => section.end <= log.size)
+  proved require history.leads_to(chains)
+
+  // Each chain that's needed goes whole to one share, and no other chain goes to any.
+  claim result.share_of.size == history.eras.size + 1
+  claim every id in 1..chains.id_count() {
+    share = result.share_of[history.eras.size].get(id) else every_share
+    result.share_of[history.eras.size].get(chains.root_of(id)) == share
+      and if chains.is_needed(chains.root_of(id)) {
+        share < result.shares.size
+      } else {
+        share == no_share
+      }
+  }
+
+  // An id from an earlier era goes wherever the chain that it became does.
+  claim every era in 0..history.eras.size {
+    follows_fates(result.share_of[era], history, era, result.share_of[history.eras.size])
+  }
 
   needed = chains.needed()
-  alone = share_tables(chains, history.eras, [needed.map(chain => chain.id)])
+  alone = share_tables(chains, history, [needed.map(chain => chain.id)])
   sections = live_sections(log, chains.all_records.end, history.take_sections(), alone)
   head_start = sections.sum(section => section.logged_values)
 
   // A thread for a lone chain would mostly repeat the first one's results, in records of its own.
   hands = deal(needed, if needed.size == 1 { 1 } else { min(threads, max_shares) }, head_start)
-  share_of = share_tables(chains, history.eras, hands)
+  share_of = share_tables(chains, history, hands)
 
-  var shares = List.filled(hands.size, Share {})
-  chains.each_owned_span(chains.all_records, (span, chain) => {
-    spans.push_joined(edit shares[share_of[history.eras.size][chain]].owned, span)
-  })
-
+  shares = shares_of(chains, share_of[history.eras.size], hands.size)
   Plan { record_count: chains.all_records.end, sections, share_of, shares }
 }
 
-fn share_tables(chains: Chains, eras: [OldIds?], hands: [List<Size>]) -> List<List<u16>> {
-  var share_of = List.filled(chains.id_count(), no_share)
-  share_of[nobody] = every_share
-  for index, hand in hands {
-    for chain in hand { share_of[chain] = u16(index) }
+fn shares_of(chains: Chains, share_of: [u16], count: Size) -> List<Share> {
+  claim result.size == count
+
+  var shares = List.filled(count, Share {})
+  chains.each_owned_span(chains.all_records, (span, chain) => {
+    spans.push_joined(edit shares[share_of[chain]].owned, span)
+  })
+
+  shares
+}
+
+// Whether each of the current ids has the share whose hand has its chain.
+spec fn follows_hands(share_of: [u16], chains: Chains, hands: [List<Size>]) -> Bool {
+  share_of.size == chains.id_count()
+    and share_of[nobody] == every_share
+    and every id in 1..share_of.size {
+      share_of.get(chains.root_of(id)) == share_of[id]
+        and if is_dealt(hands, chains.root_of(id)) {
+          share_of[id] < hands.size
+        } else {
+          share_of[id] == no_share
+        }
+    }
+}
+
+fn current_table(chains: Chains, hands: [List<Size>]) -> List<u16> {
+  proved require hands.size <= max_shares and every hand in hands {
+    every id in hand { id < chains.id_count() }
   }
 
-  for id in 0..share_of.size { share_of[id] = share_of[chains.current_id(id)] }
+  claim follows_hands(result, chains, hands)
+  claim never panics
 
-  var tables: List<List<u16>> = [share_of]
-  for era in reverse eras {
-    later = tables[tables.size - 1]
-    table: List<u16> = if era is some(ids) {
-      List.filled_by(ids.count(), id => ids.chain_now(id).map(now => later[now]) else no_share)
-    } else {
-      [every_share, no_share]
+  var by_root = List.filled(chains.id_count(), no_share)
+  for index, hand in hands {
+    invariant every id, share in by_root {
+      if is_dealt(hands[..index], id) { share < index } else { share == no_share }
     }
 
-    tables.push(table)
+    for at, chain in hand {
+      invariant every id, share in by_root {
+        if is_dealt(hands[..index], id) or hand[..at].has(id) {
+          share <= index
+        } else {
+          share == no_share
+        }
+      }
+
+      by_root[chain] = u16(index)
+    }
   }
 
-  tables.reverse()
+  by_root[nobody] = every_share
+  List.filled_by(by_root.size, id => by_root[chains.current_id(id)])
+}
+
+spec fn follows_fates(share_of: [u16], history: History, era: Int, current: [u16]) -> Bool {
+  if history.eras.get(era) is some(none) { return share_of == [every_share, no_share] }
+  share_of.size == (history.all_eras.get(era)?.count() else current.size)
+    and share_of.first() == every_share
+    and every id in 1..share_of.size {
+      now = fate(history.all_eras, era, id)
+      if now == nobody { share_of[id] == no_share } else { current.get(now) == share_of[id] }
+    }
+}
+
+fn share_tables(chains: Chains, history: History, hands: [List<Size>]) -> List<List<u16>> {
+  proved require hands.size <= max_shares and every hand in hands {
+    every id in hand { id < chains.id_count() }
+  }
+
+  proved require history.leads_to(chains)
+  claim result.size == history.eras.size + 1
+    and follows_hands(result[history.eras.size], chains, hands)
+  claim every era, share_of in result {
+    follows_fates(share_of, history, era, result[history.eras.size])
+  }
+
+  claim never panics
+
+  var tables = List<List<u16>>.filled(history.eras.size, [every_share, no_share])
+  tables.push(current_table(chains, hands))
+  spec current = tables[history.eras.size]
+  for era in reverse 0..history.eras.size {
+    invariant tables.size == history.eras.size + 1 and tables[history.eras.size] == current
+    invariant every k in 0..era { tables[k] == [every_share, no_share] }
+    invariant every k in era..tables.size { follows_fates(tables[k], history, k, current) }
+
+    ids = history.eras[era] else continue
+    tables[era] = earlier_table(ids, tables[era + 1])
+    prove follows_fates(tables[era + 1], history, era + 1, current)
+      and history.eras.get(era + 1) is not some(none)
+    proof histories.nobody_stays(history, era + 1)
+    prove every id in 0..ids.count() {
+      fate(history.all_eras, era, id) == fate(history.all_eras, era + 1, ids.now(id) else nobody)
+    }
+
+    prove follows_fates(tables[era], history, era, current)
+  }
+
   tables
+}
+
+fn earlier_table(ids: OldIds, later: [u16]) -> List<u16> {
+  proved require later.size > nobody and ids.leads_below(later.size)
+  claim result.size == ids.count() and every id, share in result {
+    if ids.now(id) is some(now) { later.get(now) == share } else { share == no_share }
+  }
+
+  claim never panics
+
+  var share_of = List.filled(ids.count(), no_share)
+  for id, edit share in share_of {
+    if ids.chain_now(id) is some(now) { share = later[now] }
+  }
+
+  share_of
 }
 
 // In an era that has been forgotten, this id stands for every chain.
@@ -98,6 +206,12 @@ fn restored(section: Section, outline: Outline) -> Section {
   Section { ..section, entry_sizes: Packed(outline.entry_sizes), chains: Packed(chains) }
 }
 
+spec fn reruns_any(section: Section, share_of: [List<u16>]) -> Bool {
+  any chain in section.chains.values {
+    share_of.get(section.era)?.get(chain) is some(share) and share < no_share
+  }
+}
+
 // Leaves out each section that has no command to rerun, if all its results are overwritten by
 // others before the next such command.
 fn live_sections(
@@ -106,12 +220,21 @@ fn live_sections(
   take sections: List<Section>,
   share_of: [List<u16>],
 ) -> List<Section> {
+  claim every section in sections {
+    if reruns_any(section, share_of) { result.has(section) }
+  }
+
   var live = List<Section>(), outline = Outline {}, chains = List<Int>()
 
   // These are the records that are logged from here up to that command, and how many there could
   // be.
   var overwritten = RecordSet(record_count), most = 0
   while sections.pop() is some(section) {
+    invariant sections.is_prefix_of(old sections)
+    invariant every at in sections.size..(old sections).size {
+      if reruns_any((old sections)[at], share_of) { live.has((old sections)[at]) }
+    }
+
     section.chains.unpack_into(edit chains)
     if chains.any(chain => share_of[section.era][chain] < no_share) {
       overwritten.clear()
@@ -156,6 +279,21 @@ pub inline fn Plan.each_section<E>(self, share: Size, extent: Extent, visit: fn(
   }
 }
 
+// The offsets of the results and of the share's commands, among a section's first `count` entries.
+spec fn picked(
+  start: Int,
+  sizes: [Int],
+  chains: [Int],
+  share_of: [u16],
+  share: Int,
+  count: Int,
+) -> List<Int> {
+  if not 1 <= count <= min(sizes.size, chains.size) { return [] }
+  earlier = picked(start, sizes, chains, share_of, share, count - 1)
+  is_picked = share_of.get(chains[count - 1]) is some(its) and (its == share or its == every_share)
+  if is_picked { earlier + [start + sizes[..count - 1].sum()] } else { earlier }
+}
+
 // Overwrites the first of the entries' sizes with the offsets of the share's entries, and returns
 // how many it has.
 fn pick_entries(
@@ -166,9 +304,16 @@ fn pick_entries(
   share: Size,
 ) -> Size {
   require sizes.size == chains.size
+  claim result <= sizes.size
+    and sizes[..result] == picked(start, old sizes, chains, share_of, share, chains.size)
 
   var offset: Int = start, count = 0
   for at, chain in chains {
+    invariant 0 <= count <= at
+      and offset == start + (old sizes)[..at].sum()
+      and sizes[at..] == (old sizes)[at..]
+    invariant sizes[..count] == picked(start, old sizes, chains, share_of, share, at)
+
     size = sizes[at]
     sizes[count] = offset
     count += Int((share_of[chain] == share) | (share_of[chain] == every_share))
@@ -183,20 +328,45 @@ data Load { steps: i128, hand: Size }
 // Gives each chain, costliest first, to the hand that has the least to do, and returns each hand's
 // ids. The first hand already has `head_start` steps of work, and only it may get no chain.
 fn deal(take needed: List<Chain>, max_hands: ThreadCount, head_start: Int) -> List<List<Size>> {
+  claim 1 <= result.size <= max_hands
+  claim every id: Size {
+    is_dealt(result, id) == any chain in needed { chain.id == id }
+  }
+
   var loads = Heap<Load>()
   loads.push(Load { steps: head_start, hand: 0 }, is_lighter)
   for hand in 1..max_hands { loads.push(Load { steps: 0, hand }, is_lighter) }
 
   var hands: List<List<Size>> = [[]]
   needed.sort_by_int(chain => chain.cost)
-  for chain in reverse needed {
+  for at, chain in reverse needed {
+    invariant 1 <= hands.size <= max_hands and every load in loads.items() { load.hand < max_hands }
+    invariant every id: Size {
+      is_dealt(hands, id) == any k in at..needed.size { needed[k].id == id }
+    }
+
     Load { steps, hand } = loads.peek() else panic("there's at least one hand")
-    hands.grow_to(hand + 1, [])
-    hands[hand].push(chain.id)
+    add_to_hand(edit hands, hand, chain.id)
     _ = loads.replace_first(Load { steps: steps + chain.cost, hand }, is_lighter)
   }
 
   hands
+}
+
+fn add_to_hand(edit hands: List<List<Size>>, hand: Size, chain: Size) {
+  claim hands.size == max(old hands.size, hand + 1)
+  claim every id: Size {
+    is_dealt(hands, id) == (is_dealt(old hands, id) or id == chain)
+  }
+
+  hands.grow_to(hand + 1, [])
+  hands[hand].push(chain)
+}
+
+spec fn is_dealt(hands: [List<Size>], id: Int) -> Bool {
+  any hand in hands {
+    any each in hand { each == id }
+  }
 }
 
 fn is_lighter(a: Load, b: Load) -> Bool { (a.steps, a.hand) < (b.steps, b.hand) }
