@@ -28,6 +28,10 @@ pub const transfer_tag: u8 = 6
 
 pub data Run { span: Span, width: Width, values: [u8] } where values.size == span.size() * width
 
+pub spec fn Run.value(self, record: Int) -> Int {
+  packing.value_at(@values, (record - @span.start) * @width, @width)
+}
+
 pub spec fn Run.is_at(self, log: [u8], logged: LoggedRun) -> Bool {
   @span.start == logged.start
     and @span.end == logged.end

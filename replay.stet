@@ -20,7 +20,7 @@ pub fn recover_records(log: [u8], plan: Plan) -> List<Int> fails Damage {
   // The other threads hand over only what they own, so that their records are freed as they finish.
   var outcomes = parallel.filled_by(plan.shares.size, index => {
     workspace = replay_share(log, plan, index, (_, _) => {})
-    if index == 0 { take workspace.values } else { workspace.keep_only(plan.shares[index].owned) }
+    if index == 0 { workspace.into_values() } else { workspace.keep_only(plan.shares[index].owned) }
   })
 
   var records = replace(edit outcomes[0], [])
