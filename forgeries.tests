@@ -24,6 +24,11 @@ fn forged(
   Store.recover(forgery.disk, threads)
 }
 
+test "a header with more records than any store could have is reported" {
+  settings = Settings { record_count: each((1 << 48) + 1, 1 << 56), chain_limit: 10 }
+  expect forged([], each(1, 4), settings) fails :bad_header
+}
+
 test "a forged command that overflows is reported" {
   // This doubles a record that holds the largest Int.
   entries = concat([[0, 15, 0], u64(Int.max_value()).le_bytes(), [0], [3, 0, 1, 4, 1]])
