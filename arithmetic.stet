@@ -3,6 +3,8 @@
 // A large span comes from far down the caches, so each of these reads it once if it can. One that
 // meets an overflow on the way undoes what it has done, and returns false.
 
+must only panic explicitly
+
 import splitmix
 
 part proofs/arithmetic

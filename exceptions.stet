@@ -4,6 +4,8 @@
 // A page starts as a short list, with the latest assignment last, so that scattered records touch
 // little memory. If that fills up, it becomes a table with a place for each of its records.
 
+must only panic explicitly
+
 import masks { clear_first_set_bit, first_set_bit }
 
 import ./renumberings { Renumbering }
@@ -177,12 +179,18 @@ inline fn pick_from_list(page: [Int], wanted: PageMask, edit found: List<Size>) 
 }
 
 pub fn Exceptions.prefetch(self, number: Size) {
+  proved require number < @page_count()
+
   if @has_any(number) {
     for at in 0..24 by 8 { @pages[number].prefetch(at) }
   }
 }
 
-pub fn Exceptions.has_any(self, number: Size) -> Bool { not @pages[number].is_empty() }
+pub fn Exceptions.has_any(self, number: Size) -> Bool {
+  proved require number < @page_count()
+
+  not @pages[number].is_empty()
+}
 
 pub inline fn Exceptions.renumber(edit self, renumbering: Renumbering) {
   claim @page_count() == (old self).page_count()
@@ -219,6 +227,7 @@ inline fn renumber_page(edit page: [Int], renumbering: Renumbering) {
 
 // Forgets a page's records. A list keeps its memory, and a table gives it back.
 pub fn Exceptions.clear(edit self, number: Size) {
+  proved require number < @page_count()
   claim @page_count() == (old self).page_count()
   claim every record: Size {
     record / page_size == number or @owner(record) == (old self).owner(record)

@@ -3,6 +3,8 @@
 // Chains get new ids each time that they're compacted, which ends an era. Once every chain of an
 // era is dead, its commands will never be rerun, so most of what's known about them is forgotten.
 
+must only panic explicitly
+
 import ./chains { Chains, OldIds }
 import ./owners { nobody }
 import ./packing { Packed }

@@ -1,6 +1,8 @@
 // The first stage of recovery. It checks that a section of the log is well formed, and lists the
 // records that its entries touch, without decoding any values.
 
+must only panic explicitly
+
 import ./commands { Command }
 import ./entries
 import ./formats { entry_end }
@@ -99,7 +101,10 @@ spec fn Outline.is_sound_but_for_transfers(self, record_count: Size) -> Bool {
 
 pub fn Outline.logged_values(self) -> Size {
   var count: Size = 2 * @pairs.size
-  for span in @spans { count += span.size() }
+  for span in @spans {
+    count = Size.of(count + span.size()) else panic("each value takes a byte of the log")
+  }
+
   count
 }
 

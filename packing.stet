@@ -1,5 +1,7 @@
 // Integers that are stored in the same few bytes each, in two's complement, lowest byte first.
 
+must only panic explicitly
+
 part proofs/packing
 
 pub type Width = Int where 1 <= it <= 8

@@ -1,5 +1,7 @@
 // A set of records that's quick to count, and to empty.
 
+must only panic explicitly
+
 import ./owners { block_size, each_block }
 import ./spans { Span }
 
@@ -30,11 +32,13 @@ pub simd fn RecordSet.add_all(edit self, spans: [Span]) {
   proved require every span in spans { span.end <= @capacity() }
   claim never panics
 
-  for span in spans {
-    each_block(span, (index, mask) => if (mask & ~@masks[index]) != 0 {
-      @add_in_block(index, mask)
-    })
-  }
+  for span in spans { each_block(span, (index, mask) => @add_if_new(index, mask)) }
+}
+
+inline fn RecordSet.add_if_new(edit self, index: Size, mask: u64) {
+  proved require index < @masks.size
+
+  if (mask & ~@masks[index]) != 0 { @add_in_block(index, mask) }
 }
 
 inline fn RecordSet.add_in_block(edit self, index: Size, mask: u64) {

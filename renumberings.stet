@@ -1,5 +1,7 @@
 // Gives some of a range of ids new ones, in the same order but with no gaps.
 
+must only panic explicitly
+
 import masks { clear_first_set_bit, first_set_bit }
 
 pub type Renumbering {

@@ -1,6 +1,8 @@
 // Reads a log's transfers quickly, in either form. It takes only those whose numbers are short
 // varints, and leaves any other entry for `entries.read_entry`.
 
+must only panic explicitly
+
 import leb128
 import masks { clear_first_set_bit, first_set_bit }
 
@@ -203,8 +205,9 @@ pub simd fn Batch.decode(edit self, log: [u8], offsets: [Int]) {
   for at, offset in offsets {
     invariant every k in 0..at { is_loaded(log, offsets[k], @from[k], @to[k], @amount[k]) }
 
-    log.prefetch(offset + 4096)
-    if log.slice(offset, offset + 13) is some(bytes) and bytes[0] == transfer_tag {
+    log.prefetch(offset +% 4096)
+    if 0 <= offset <= log.size - 13 and log[offset] == transfer_tag {
+      bytes = log[offset..offset + 13]
       @from[at] = bytes.load_le32(1)
       @to[at] = bytes.load_le32(5)
       @amount[at] = bytes.load_le32(9)
@@ -250,6 +253,8 @@ pub simd fn Batch.decode(edit self, log: [u8], offsets: [Int]) {
 
 // The records and the amount of one of the entries, if it was decoded.
 pub inline fn Batch.transfer(self, at: Size) -> (Size, Size, Int)? {
+  require at < batch_size
+
   if @from[at] == not_decoded { return none }
   (@from[at], @to[at], i32.wrap(@amount[at]))
 }

@@ -1,6 +1,8 @@
 // The second stage of recovery. It goes through the log a section at a time, without running
 // anything, and finds its chains just as the store did.
 
+must only panic explicitly
+
 import ./chains { Chains }
 import ./histories { History, Section }
 import ./journal { Damage }
