@@ -181,12 +181,12 @@ simd fn scale_small<n>(edit values: [Int], numerator: Int, denominator: Denomina
   limit = 1 << float_bits
   if not -limit < numerator < limit or denominator >= limit { return 0 }
   bound = limit >> numerator.abs().bit_width()
-  guess_bound = (2 * limit) >> denominator.bit_width()
+  guess_bound = (4 * limit) >> denominator.bit_width()
   ratio = F64(numerator) / F64(denominator)
   fine_grid = integer_grid / F64(2 << denominator.bit_width())
   to_integer_grid = integer_grid - fine_grid + F64(guess_bound)
   proof shifted_product_is_small(limit, numerator.abs())
-  proof shifted_product_is_small(2 * limit, denominator)
+  proof shifted_product_is_small(4 * limit, denominator)
 
   var done: Size = 0
   while done + n <= values.size {

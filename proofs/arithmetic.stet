@@ -54,7 +54,7 @@ proof fn inverse_undoes(value: Int, numerator: Int, denominator: Int) {
 }
 
 proof fn shifted_product_is_small(limit: Int, factor: Int) {
-  require 0 <= limit <= 1 << 50, 0 <= factor <= 1 << 50
+  require 0 <= limit <= 1 << 51, 0 <= factor <= 1 << 51
   claim (limit >> factor.bit_width()) * factor <= limit
 
   mul_monotonic(factor, 1 << factor.bit_width(), limit >> factor.bit_width())
@@ -74,9 +74,9 @@ proof fn margin_confirms(
   bound: Int,
   guess_bound: Int,
 ) {
-  require fits_int(value), -(1 << 50) <= numerator <= 1 << 50, 1 <= denominator <= 1 << 50
-  require 0 <= bound <= 1 << 50, bound * numerator.abs() <= 1 << 50
-  require -guess_bound <= guess <= guess_bound <= 1 << 50, guess_bound * denominator <= 1 << 50
+  require fits_int(value), -(1 << 51) <= numerator <= 1 << 51, 1 <= denominator <= 1 << 51
+  require 0 <= bound <= 1 << 51, bound * numerator.abs() <= 1 << 51
+  require -guess_bound <= guess <= guess_bound <= 1 << 51, guess_bound * denominator <= 1 << 51
   claim if margin(value, guess, numerator, denominator, bound) >= 0 {
     guess == nearest(value * numerator, denominator)
   }
