@@ -25,10 +25,7 @@ pub simd fn try_add(edit values: [Int], amount: Int) -> Bool {
   claim result or values == old values
 
   var overflows = 0
-  for at, edit value in values {
-    invariant every k in 0..at { values[k] == (old values)[k] +% amount }
-    invariant (overflows >= 0) == every k in 0..at { fits_int((old values)[k] + amount) }
-
+  for edit value in values {
     sum = value +% amount
 
     // A sum has wrapped exactly if its sign differs from those of both its terms.
@@ -83,7 +80,6 @@ pub fn try_scale(edit values: [Int], numerator: Int, denominator: Denominator) -
 
   var done = scale_small<row_size>(edit values, numerator, denominator)
   done += scale_small<1>(edit values[done..], numerator, denominator)
-  prove is_scaled_up_to(done, values, old values, numerator, denominator)
   if done == values.size { return true }
 
   [least, greatest] = extremes(values[done..])
@@ -91,7 +87,6 @@ pub fn try_scale(edit values: [Int], numerator: Int, denominator: Denominator) -
       or scaled(greatest, numerator, denominator) is none {
     proof small_fractions_fit(least, numerator, denominator)
     proof small_fractions_fit(greatest, numerator, denominator)
-    proof only_one_is_nearest(0, 0, denominator)
     unscale(edit values[..done], numerator, denominator, proof_only((old values)[..done]))
     return false
   }
@@ -135,7 +130,6 @@ fn unscale(
   claim never panics
 
   for at, edit value in values {
-    invariant every k in 0..at { values[k] == first[k] }
     invariant every k in at..values.size { values[k] == (old values)[k] }
 
     proof inverse_undoes(first[at], numerator, denominator)
@@ -185,13 +179,12 @@ simd fn scale_small<n>(edit values: [Int], numerator: Int, denominator: Denomina
   ratio = F64(numerator) / F64(denominator)
   fine_grid = integer_grid / F64(2 << denominator.bit_width())
   to_integer_grid = integer_grid - fine_grid + F64(guess_bound)
-  proof shifted_product_is_small(limit, numerator.abs())
-  proof shifted_product_is_small(4 * limit, denominator)
+
+  // So neither of the products in `margin` wraps.
+  prove bound * numerator.abs() <= limit and guess_bound * denominator <= 4 * limit
 
   var done: Size = 0
   while done + n <= values.size {
-    invariant is_scaled_up_to(done, values, old values, numerator, denominator)
-
     edit row = values[done..done + n]
     var guesses = [0; n], margins = 0
     for k in 0..n {
@@ -256,7 +249,6 @@ pub simd fn scale_surely_changes(values: [Int], numerator: Int, denominator: Den
   var least = u64.max_value()
   for k in 0..row_size { least = min(least, lanes[k]) }
   for value in values[done..] { least = min(least, u64.wrap(value) +% still) }
-  prove every at in 0..values.size { least <= u64.wrap(values[at]) +% still }
   prove every value in values {
     if u64.wrap(value) +% still > 2 * still { nearest(value * numerator, denominator) != value }
   } by {
@@ -290,8 +282,6 @@ pub simd fn total(values: [Int]) -> Int? {
 
   var sums = [0; 8], shifted = [u64(0); 8], done: Size = 0
   while done + row_size <= values.size {
-    invariant done <= values.size and lanes_hold(sums, shifted, values[..done], bound)
-
     row = values[done..done + row_size]
     for part in 0..row_size / 8 {
       invariant lanes_hold(sums, shifted, values[..done + 8 * part], bound)

@@ -357,10 +357,7 @@ fn Store.run_and_compare(edit self, command: Command, max_results_size: Int) -> 
 
   @overwritten.clear()
   for span in command.writes() { @overwritten.extend(@records[span.start..span.end]) }
-  spec (first, second) = (command.writes()[0], command.writes()[1])
-  prove @overwritten == @records[first.start..first.end] + @records[second.start..second.end]
   command.run(edit @records)
-  proof entries.changes_in_two_spans(command.writes(), @overwritten, @records)
   if @try_log_results(command, max_results_size) is some(size) {
     return Receipt { form: :results, size, hit_limit: false }
   }

@@ -574,9 +574,6 @@ pub fn Chains.needed(self) -> List<Chain> {
       }
     }
 
-    invariant every at in 1..needed.size { needed[at - 1].id < needed[at].id }
-
-    prove @is_needed(id) == (node > 0 and has_id(in_use, id))
     if node > 0 and ((in_use[id / 64] >> (id % 64)) & 1) == 1 {
       needed.push(Chain { id, cost: node })
     }

@@ -150,9 +150,6 @@ pub proof fn depends_only_on_reads(command: Command, first: [Int], second: [Int]
   }
 
   claim command.overflows(first) == command.overflows(second)
-
-  span = command.reads()[0]
-  prove first[span.start..span.end] == second[span.start..span.end]
 }
 
 internal const transfer_cost = Command.transfer(0, 0, 0).cost()

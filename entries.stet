@@ -46,7 +46,7 @@ pub fn put_command(edit out: Buffer, command: Command) {
   claim adds_command(out.bytes(), (old out).bytes(), command)
 
   with_varints(command, numbers => {
-    prove encodings(numbers) == entry_of(command) by { unfold encodings 6 }
+    prove encodings(numbers) == entry_of(command)
     put_varints(edit out, numbers)
   })
 
@@ -59,9 +59,7 @@ fn put_varints(edit out: Buffer, numbers: [u64]) {
   for at, number in numbers {
     invariant out.bytes() + encodings(numbers[at..]) == (old out).bytes() + encodings(numbers)
 
-    spec before = out.bytes()
     out.append_by(leb128.max_size, (edit room) => store_varint(edit room, 0, number))
-    prove out.bytes() == before + leb128.encoding(Int(number))
   }
 }
 
@@ -86,7 +84,6 @@ pub inline fn put_transfer(edit out: Buffer, from: Size, to: Size, amount: Int) 
     store_varint(edit room, end, zigzag(amount))
   })
 
-  prove out.bytes() == (old out).bytes() + entry_of(:transfer(from, to, amount))
   proof formats.command_reads_back(out.bytes(), old out.size, :transfer(from, to, amount))
 }
 
@@ -137,7 +134,6 @@ pub inline fn ShortTransfer.put(self, edit out: Buffer) -> Size {
     end = store_short(edit room, end, @to)
     end = store_short(edit room, end, @zigzag_amount)
     prove zigzag(from_zigzag(@zigzag_amount)) == @zigzag_amount
-    prove room[..end] == entry_of(@command())
     end
   })
 }
@@ -169,11 +165,9 @@ pub inline fn put_transfer_results(edit out: Buffer, from: Size, to: Size, recor
     spec runs = [first, second]
 
     room[end] = 0
-    prove earlier + room[..end + 1] == open + [0]
     end + 1
   })
 
-  prove out.bytes() == open + [0]
   proof formats.results_read_back(open, earlier.size, runs, records)
 }
 
@@ -219,7 +213,6 @@ inline fn store_single_run(edit room: [u8], at: Size, gap: Int, value: Int) -> S
   room[at] = u8(8 + width - 1)
   end = store_varint(edit room, at + 1, zigzag(gap))
   room.store_le64(end, u64.wrap(value))
-  prove room[..end] == (old room)[..at] + formats.head_of(gap, 1, width)
   proof packing.low_bytes_have_value(room[..end + width][end..], 0, width, value)
   end + width
 }
@@ -259,8 +252,6 @@ pub proof fn changes_in_two_spans(written: [Span; 2], before: [Int], records: [I
       == ((first.has(record) and before.get(record - first.start) != records[record])
         or (second.has(record)
           and before.get(first.size() + record - second.start) != records[record]))
-  } by {
-    unfold has_changed 3
   }
 }
 
@@ -294,8 +285,6 @@ pub fn put_results(
   var previous_end = 0, compared = 0
   spec var runs: List<LoggedRun> = []
   for index, span in written {
-    invariant (old out).bytes().is_prefix_of(out.bytes())
-      and is_open(out.bytes(), entry_start, runs, records)
     invariant previous_end == formats.record_after(runs, runs.size)
       and compared == total_size(written[..index])
     invariant out.size - entry_start >= max_size or every record in 0..records.size {
@@ -352,8 +341,6 @@ pub fn put_whole_span(edit out: Buffer, span: Span, records: [Int]) {
   while start < span.end {
     invariant (old out).bytes().is_prefix_of(out.bytes())
       and is_open(out.bytes(), old out.size, runs, records)
-    invariant gap == start - formats.record_after(runs, runs.size)
-      and span.start <= start <= span.end
     invariant every record in 0..records.size {
       is_in(runs, record) == (span.start <= record < start)
     }
@@ -395,7 +382,6 @@ fn put_run(edit out: Buffer, gap: Int, values: [Int]) {
 
   width = packing.width_needed(values)
   size = values.size * width
-  spec head = formats.head_of(gap, values.size, width)
   spec var added: List<u8> = []
   out.append_by(2 * leb128.max_size + size + packing.slack, (edit room) => {
     var start = store_varint(edit room, 0, u64(8 * values.size + width - 1))
@@ -403,12 +389,8 @@ fn put_run(edit out: Buffer, gap: Int, values: [Int]) {
     packing.pack(values, width, edit room[start..])
     proof packing.holds_elsewhere(room[start..], room[start..start + size], width, values)
     spec added = room[start..start + size]
-    prove room[..start + size] == head + added
     start + size
   })
-
-  prove out.bytes() == (old out).bytes() + head + added
-  prove out.bytes()[old out.size + head.size..] == added
 }
 
 // Reads the entry at `at` in the log of a store that has `record_count` records, and moves `at`

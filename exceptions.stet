@@ -130,8 +130,6 @@ inline fn pick_from_table(page: [Int], wanted: PageMask, edit found: List<Size>)
       and every k in 0..word { left[k] == 0 }
 
     while left[word] != 0 {
-      invariant has_picked(found, old found, page, wanted, left)
-        and every k in 0..word { left[k] == 0 }
       decreases left[word]
 
       place = 64 * word + first_set_bit(left[word])
@@ -161,18 +159,14 @@ inline fn pick_from_list(page: [Int], wanted: PageMask, edit found: List<Size>) 
   found.grow_by(page.size, 0)
   for at, item in reverse page {
     invariant count + at <= found.size and has_picked(found[..count], old found, page, wanted, left)
-    invariant are_left(left, wanted, page[at..])
 
     spec picked = found[..count]
-    spec is_latest = is_wanted(left, place_of(item))
     proof one_more_item(picked, old found, page, wanted, left, at)
-    proof bit_is_cleared(left[place_of(item) / 64], item)
 
     edit bits = left[place_of(item) / 64]
     found[count] = owner_of(item)
     count += Int((bits >> (item & 63)) & 1)
     bits &= ~(u64(1) << (item & 63))
-    prove found[..count] == if is_latest { picked + [owner_of(item)] } else { picked }
   }
 
   found.truncate(count)
@@ -215,10 +209,7 @@ inline fn renumber_page(edit page: [Int], renumbering: Renumbering) {
     return
   }
 
-  for at, edit item in page {
-    invariant are_renumbered(page[..at], (old page)[..at], renumbering)
-      and page[at..] == (old page)[at..]
-
+  for edit item in page {
     item = renumbering.new_id_or_zero(owner_of(item)) * page_size + place_of(item)
   }
 
@@ -245,11 +236,6 @@ fn make_table(edit page: List<Int>) {
 
   var table = List.filled(page_size, 0)
   for at, item in page {
-    invariant every place in 0..page_size {
-      if latest(page[..at], place) is some(id) { table[place] == id }
-    }
-
-    prove page[..at + 1] == page[..at] + [item]
     proof new_item_wins(page[..at], item)
     table[place_of(item)] = owner_of(item)
   }

@@ -60,19 +60,7 @@ pub proof fn costs_add_up(ledger: Ledger, nodes: [Int], sources: [Int]) {
   require ledger.describes(nodes), are_distinct_roots(sources, nodes)
   claim ledger.cost_of_all(sources) == sources.sum(id => nodes.get(id) else 0)
 
-  if sources.size > 0 {
-    costs_add_up(ledger, nodes, sources[1..])
-    one_more_chain(ledger.members, sources)
-  }
-}
-
-proof fn one_more_chain(members: [Member], chains: [Int]) {
-  require chains.size > 0, not chains[1..].has(chains[0])
-
-  spec ledger = Ledger { members }
-  claim ledger.cost_of_all(chains) == ledger.cost_of(chains[0]) + ledger.cost_of_all(chains[1..])
-
-  if members.size > 0 { one_more_chain(members[1..], chains) }
+  if sources.size > 0 { costs_add_up(ledger, nodes, sources[1..]) }
 }
 
 pub proof fn merging_keeps_costs(
@@ -97,10 +85,6 @@ pub proof fn merging_keeps_costs(
 
   spec after = ledger.merged(sources, chain, cost)
   claim after.describes(nodes)
-
-  prove is_forest(nodes, after.roots)
-  prove after.cost_of(chain) == cost + ledger.cost_of_all(sources)
-  prove every id in 1..before.size { sources.has(id) or after.cost_of(id) == ledger.cost_of(id) }
 }
 
 // The ledger after a compaction, given the ids that it kept.

@@ -139,7 +139,6 @@ pub fn SoundOutline.offset_of(self, entry: Size) -> Size {
   for at in 0..entry {
     invariant offset <= @outline.end and offset + sizes[at..].sum() == @outline.end
 
-    prove sizes[at + 1..].sum() >= 0
     offset += sizes[at]
   }
 
@@ -219,8 +218,6 @@ simd fn Outline.read_entries(
 
   var at = start
   while at < log.size and @entry_sizes.size + @spans.size + (at - start) / 256 < size {
-    invariant @has_read(log, record_count, start, at, may_skim) and not @is_cut_short
-    invariant at > start or (@entry_sizes.is_empty() and @spans.is_empty())
     decreases max(log.size - at, 0)
 
     spec before = self
@@ -258,14 +255,6 @@ inline fn Outline.read_transfers(
 
   before = @transfers.size
   end = skimming.skim(log, start, most, edit @transfers, edit @entry_sizes)
-  proof skimmed_are_entries(
-    log,
-    _record_count,
-    start,
-    end,
-    @transfers[before..],
-    @entry_sizes[old @entry_sizes.size..],
-  )
   if @transfers.size > before { @items.push(:transfers(@transfers.size - before)) }
   end
 }
@@ -292,12 +281,8 @@ inline fn Outline.read_pairs(
       and are_entries(log, record_count, start, at, sizes)
     invariant @pairs.size == before + sizes.size
       and every ends in @pairs { are_within(ends, record_count) }
-    invariant (every size in sizes { size > 0 }) and start <= at <= log.size
-    invariant if at == start { sizes.is_empty() and @pairs == old @pairs } else { sizes.size > 0 }
     decreases log.size - at
 
-    proof entries_join(log, record_count, start, at, at + b.end + 1, sizes, [b.end + 1])
-    proof skimming.ends_split(u32(a.record), u32(b.record))
     spec sizes = sizes + [b.end + 1]
     @pairs.push(skimming.ends_of(u32(a.record), u32(b.record)))
     @entry_sizes.push(b.end + 1)
@@ -344,6 +329,5 @@ inline fn Outline.read_entry(edit self, log: [u8], record_count: Size, start: Si
   }
 
   @entry_sizes.push(at - start)
-  prove @entry_sizes[old @entry_sizes.size..] == [at - start]
   at
 }

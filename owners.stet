@@ -347,7 +347,6 @@ inline fn Owners.list_common_in_page(self, page: Size, edit found: List<Size>) -
   }
 
   if differences == 0 { found.push(owners[0]) } else { found.extend(owners) }
-  prove every id: Size { found.has(id) == ((old found).has(id) or owners.has(id)) }
   exceptional
 }
 
@@ -373,7 +372,6 @@ pub inline fn Owners.list_in_order(self, span: Span, index: Size, edit found: Li
       if has_bit(left, k) { has_bit(@owned[index], k) and has_bit(mask, k) }
     }
 
-    invariant every id in found { id != nobody and @has_owner_in(span.start, span.end, id) }
     invariant every record in span.start..span.end {
       if record / block_size == index and @owner(record) != nobody {
         found.has(@owner(record)) or is_masked(record, index, left)
@@ -486,9 +484,6 @@ inline fn put_each(edit listed: Exceptions, index: Size, mask: u64, owner: Size)
 
   var left = mask
   while left != 0 {
-    invariant listed.page_count() == (old listed).page_count()
-    invariant are_put(listed, old listed, index, mask, left, owner)
-
     listed.put(index * block_size + first_set_bit(left), owner)
     left = clear_first_set_bit(left)
   }

@@ -48,7 +48,6 @@ pub simd fn width_needed(values: [Int]) -> Width {
 
   var lanes = [0; 8], done: Size = 0
   while done + 32 <= values.size {
-    invariant done % 32 == 0 and has_magnitudes(all_of(lanes), values, done)
     invariant done > 0 or all_of(lanes) == 0
 
     row = values[done..done + 32]
@@ -108,7 +107,6 @@ pub simd fn pack(values: [Int], width: Width, edit bytes: [u8]) {
     invariant has_low_bytes(bytes, width, values, at)
 
     bytes.store_le64(at * width, u64.wrap(values[at]))
-    prove every j in 0..8 { bytes[at * width + j] == low_byte(values[at], j) }
   }
 
   prove every at in 0..values.size { value_at(bytes, at * width, width) == values[at] } by {
@@ -122,8 +120,6 @@ inline fn pack_rows(values: [Int], width: Width, edit bytes: [u8]) -> Size {
 
   var done: Size = 0
   while done + 16 <= values.size {
-    invariant has_low_bytes(bytes, width, values, done)
-
     row = values[done..done + 16]
     edit out = bytes[done * width..done * width + 64]
     var words = [u8(0); 64]
@@ -134,11 +130,6 @@ inline fn pack_rows(values: [Int], width: Width, edit bytes: [u8]) -> Size {
     }
 
     for k in 0..64 { out[k] = words[(k / width * 4 + k % width) % 64] }
-    prove every k in 0..16 {
-      every j in 0..width { out[k * width + j] == low_byte(row[k], j) }
-    } by {
-      cases width
-    }
 
     done += 16
   }
@@ -152,8 +143,6 @@ pub inline fn unpack(bytes: [u8], width: Width, edit values: [Int]) {
 
   done = if values.size < 32 { 0 } else { unpack_most(bytes, width, edit values) }
   for at in done..values.size {
-    invariant holds(bytes, width, values, at)
-
     offset = at * width
     word = bytes.le64(offset) else bytes[offset..].load_le64_padded()
     proof word_has_value(word, bytes, offset, width)
@@ -185,8 +174,6 @@ inline fn unpack_rows(bytes: [u8], width: Width, edit values: [Int]) -> Size {
 
   var done: Size = 0
   while done * width + 64 <= bytes.size {
-    invariant holds(bytes, width, values, done)
-
     input = bytes[done * width..done * width + 64]
     edit row = values[done..done + 16]
     var packed = [u8(0); 64], words = [u8(0); 64]
@@ -195,14 +182,6 @@ inline fn unpack_rows(bytes: [u8], width: Width, edit values: [Int]) -> Size {
     // Each value goes to the top of a word, so that shifting it down extends its sign.
     for k in 0..64 { words[k] = packed[k / 4 * width + max(k % 4 + width - 4, 0)] }
     for k in 0..16 {
-      invariant holds(bytes, width, values, done + k)
-
-      prove every j in 0..width {
-        words[4 * k + 4 - width + j] == bytes[(done + k) * width + j]
-      } by {
-        cases width
-      }
-
       proof top_has_value(words, 4 * k, bytes, (done + k) * width, width)
       row[k] = Int(i32.wrap(words.load_le32(4 * k)) >> (32 - 8 * width))
     }

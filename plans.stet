@@ -163,11 +163,6 @@ fn share_tables(chains: Chains, history: History, hands: [List<Size>]) -> List<L
     prove follows_fates(tables[era + 1], history, era + 1, current)
       and history.eras.get(era + 1) is not some(none)
     proof histories.nobody_stays(history, era + 1)
-    prove every id in 0..ids.count() {
-      fate(history.all_eras, era, id) == fate(history.all_eras, era + 1, ids.now(id) else nobody)
-    }
-
-    prove follows_fates(tables[era], history, era, current)
   }
 
   tables
@@ -231,9 +226,6 @@ fn live_sections(
   var overwritten = RecordSet(record_count), most = 0
   while sections.pop() is some(section) {
     invariant sections.is_prefix_of(old sections)
-    invariant every at in sections.size..(old sections).size {
-      if reruns_any((old sections)[at], share_of) { live.has((old sections)[at]) }
-    }
 
     section.chains.unpack_into(edit chains)
     if chains.any(chain => share_of[section.era][chain] < no_share) {
@@ -312,7 +304,6 @@ fn pick_entries(
     invariant 0 <= count <= at
       and offset == start + (old sizes)[..at].sum()
       and sizes[at..] == (old sizes)[at..]
-    invariant sizes[..count] == picked(start, old sizes, chains, share_of, share, at)
 
     size = sizes[at]
     sizes[count] = offset

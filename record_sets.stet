@@ -46,14 +46,6 @@ inline fn RecordSet.add_in_block(edit self, index: Size, mask: u64) {
   claim never panics
 
   if @masks[index] == 0 { @used.push(index) }
-  prove (@masks[index] | mask).count_ones()
-    == @masks[index].count_ones() + (mask & ~@masks[index]).count_ones()
-  proof sum_bounds(
-    @masks.with_item_at(index, @masks[index] | mask),
-    each => each.count_ones(),
-    0,
-    64,
-  )
   @size += (mask & ~@masks[index]).count_ones()
   @masks[index] |= mask
 }

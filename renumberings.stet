@@ -70,7 +70,6 @@ pub fn Renumbering.kept_ids(self) -> List<Size> {
     var left = word
     while left != 0 {
       invariant is_top_of(left, word) and ids.size == @ranks[index] + (word ^ left).count_ones()
-      invariant every at, id in ids { @new_id(id) == at }
       invariant every id in 0..64 * index + 64 {
         if @is_kept(id) { ids.has(id) or has_bit(left, id - 64 * index) }
       }

@@ -78,9 +78,6 @@ pub inline fn skim(
 
   var at = start
   while sizes.size < most and at + 80 <= log.size and log[at] == transfer_tag {
-    invariant (old words).is_prefix_of(words) and (old sizes).is_prefix_of(sizes)
-    invariant are_skimmed(log, start, at, words[old words.size..], sizes[old sizes.size..])
-
     log.prefetch(at + 2048)
     window = log[at..at + 80]
 
@@ -90,9 +87,7 @@ pub inline fn skim(
 
     // Six nearly always fit, and a fixed number is predicted well.
     for _ in 0..6 {
-      invariant (old words).is_prefix_of(words) and (old sizes).is_prefix_of(sizes)
       invariant are_skimmed(log, start, at + used, words[old words.size..], sizes[old sizes.size..])
-      invariant 0 <= used <= 64 and has_stops(stops, window, used)
 
       spec all_stops = stops
       if window[used] != transfer_tag { return at + used }
@@ -115,11 +110,8 @@ pub inline fn skim(
         window.load_le64(used + 1),
         last + 1 - used,
       )
-      spec next_words = words[old words.size..] + [window.load_le64(used + 1)]
-      spec next_sizes = sizes[old sizes.size..] + [last + 1 - used]
       words.push(window.load_le64(used + 1))
       sizes.push(last + 1 - used)
-      prove words[old words.size..] == next_words and sizes[old sizes.size..] == next_sizes
       used = last + 1
     }
 
@@ -160,14 +152,11 @@ pub simd fn try_decode_ends(edit words: List<u64>, record_count: Size) -> Bool {
       (from[k], to[k]) = (u32.wrap(row[k]), u32.wrap(row[k] >> 32))
     }
 
-    spec earlier = highest
     for k in 0..lanes {
       invariant every j in 0..k { is_decoded(ends_of(from[j], to[j]), row[j], highest[j]) }
       invariant every j in k..lanes {
         from[j] == u32.wrap(row[j]) and to[j] == u32.wrap(row[j] >> 32)
       }
-
-      invariant every j in 0..lanes { highest[j] >= earlier[j] }
 
       second = after_first(from[k], to[k])
       proof ends_split(first_value(from[k]), first_value(second))
@@ -177,7 +166,6 @@ pub simd fn try_decode_ends(edit words: List<u64>, record_count: Size) -> Bool {
     }
 
     for k in 0..lanes { row[k] = ends_of(from[k], to[k]) }
-    prove every k in 0..lanes { is_decoded(row[k], padded[number * lanes + k], highest[k]) }
   }
 
   words.truncate(count)
@@ -203,8 +191,6 @@ pub simd fn Batch.decode(edit self, log: [u8], offsets: [Int]) {
 
   // The three arrays start out with the 12 bytes after each entry's tag.
   for at, offset in offsets {
-    invariant every k in 0..at { is_loaded(log, offsets[k], @from[k], @to[k], @amount[k]) }
-
     log.prefetch(offset +% 4096)
     if 0 <= offset <= log.size - 13 and log[offset] == transfer_tag {
       bytes = log[offset..offset + 13]
@@ -231,10 +217,6 @@ pub simd fn Batch.decode(edit self, log: [u8], offsets: [Int]) {
     for k in 0..lanes {
       invariant every j in 0..min(k, offsets.size - start) {
         is_transfer_or_none(log, offsets[start + j], from[j], to[j], amount[j])
-      }
-
-      invariant every j in k..min(lanes, offsets.size - start) {
-        is_loaded(log, offsets[start + j], from[j], to[j], amount[j])
       }
 
       proof if start + k < offsets.size {

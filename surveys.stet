@@ -82,7 +82,6 @@ simd fn Survey.add(edit self, next: SoundOutline, edit scratch: List<Int>) fails
     invariant counts_of(outline.items[..at])
       == Counts { entries: done, transfers, pairs, commands, spans: cuts }
 
-    prove outline.items[..at + 1][..at] == outline.items[..at]
     proof outlines.first_items_take_less(outline.items, at + 1)
     match item {
       :transfers(count) => {

@@ -39,7 +39,7 @@ pub spec fn is_stored(bytes: [u8], before: [u8], at: Int, end: Int, part: [u8]) 
 }
 
 pub inline fn varint_size(number: u64) -> VarintSize {
-  claim result == encoding(Int(number)).size by { encoding_size(number) }
+  claim result == encoding(Int(number)).size
 
   // For every width up to 64, this is a seventh of it rounded up, and at least 1.
   (9 * number.bit_width() + 64) / 64

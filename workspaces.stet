@@ -115,7 +115,6 @@ pub inline fn Workspace.transfer(edit self, from: Size, to: Size, amount: Int) f
     }
   }
 
-  proof places_differ(self)
   (source, target) = (@place(from), @place(to))
   commands.transfer(edit @values, source, target, amount)
 }
@@ -157,7 +156,6 @@ pub inline fn Workspace.set(edit self, record: Size, value: Int) {
     }
   }
 
-  proof places_differ(self)
   place = record + @shifts[record / page_size]
   if place >= 0 { @values[place] = value }
 }
@@ -176,12 +174,8 @@ spec fn Workspace.has_applied(self, before: Workspace, run: Run, end: Int) -> Bo
 pub inline fn Workspace.apply(edit self, run: Run) {
   claim if run.span.end <= @record_count { @has_applied(old self, run, run.span.end) }
 
-  proof places_differ(self)
   var start = run.span.start
   while start < run.span.end {
-    invariant run.span.start <= start <= run.span.end
-    invariant if run.span.end <= @record_count { @has_applied(old self, run, start) }
-
     size = min(page_size - start % page_size, run.span.end - start)
     place = start + @shifts[start / page_size]
     if place >= 0 {

@@ -7,11 +7,6 @@ proof fn only_one_is_nearest(whole: Int, numerator: Int, denominator: Int) {
   claim whole == nearest(numerator, denominator)
 }
 
-proof fn rounding_keeps_order(low: Int, high: Int, denominator: Int) {
-  require denominator >= 1, low <= high
-  claim nearest(low, denominator) <= nearest(high, denominator)
-}
-
 proof fn scaling_keeps_between(
   least: Int,
   value: Int,
@@ -23,14 +18,6 @@ proof fn scaling_keeps_between(
   require fits_int(nearest(least * numerator, denominator))
   require fits_int(nearest(greatest * numerator, denominator))
   claim fits_int(nearest(value * numerator, denominator))
-
-  if numerator >= 0 {
-    rounding_keeps_order(least * numerator, value * numerator, denominator)
-    rounding_keeps_order(value * numerator, greatest * numerator, denominator)
-  } else {
-    rounding_keeps_order(greatest * numerator, value * numerator, denominator)
-    rounding_keeps_order(value * numerator, least * numerator, denominator)
-  }
 }
 
 proof fn small_fractions_fit(value: Int, numerator: Int, denominator: Int) {
@@ -46,23 +33,6 @@ proof fn inverse_undoes(value: Int, numerator: Int, denominator: Int) {
   spec rounded = nearest(value * numerator, denominator)
   claim if numerator >= denominator { nearest(rounded * denominator, numerator) == value }
   claim if -numerator >= denominator { nearest(rounded * -denominator, -numerator) == value }
-
-  if numerator >= denominator { only_one_is_nearest(value, rounded * denominator, numerator) }
-  if -numerator >= denominator {
-    only_one_is_nearest(value, rounded * -denominator, -numerator)
-  }
-}
-
-proof fn shifted_product_is_small(limit: Int, factor: Int) {
-  require 0 <= limit <= 1 << 51, 0 <= factor <= 1 << 51
-  claim (limit >> factor.bit_width()) * factor <= limit
-
-  mul_monotonic(factor, 1 << factor.bit_width(), limit >> factor.bit_width())
-}
-
-proof fn product_is_within(value: Int, bound: Int, factor: Int) {
-  require -bound <= value <= bound
-  claim -bound * factor.abs() <= value * factor <= bound * factor.abs()
 }
 
 // The bounds keep the margin's arithmetic from wrapping.
@@ -88,20 +58,8 @@ proof fn margin_confirms(
       denominator -% (wrapping_abs(wrapped) | (guess & 1)),
     )
     prove -bound <= value <= bound
-    product_is_within(value, bound, numerator)
-    product_is_within(guess, guess_bound, denominator)
-    error = 2 * (value * numerator - guess * denominator)
-    prove value *% (2 *% numerator) == 2 * value * numerator
-    prove guess *% (2 *% denominator) == 2 * guess * denominator
-    prove wrapped == error
-    last_bit_adds(wrapping_abs(error), guess)
     only_one_is_nearest(guess, value * numerator, denominator)
   }
-}
-
-proof fn last_bit_adds(even: Int, other: Int) {
-  require 0 <= even <= 1 << 60, even % 2 == 0, fits_int(other)
-  claim (even | (other & 1)) == even + Int(other % 2 != 0)
 }
 
 proof fn either_sign_is_kept(a: Int, b: Int) {
@@ -134,22 +92,10 @@ proof fn lanes_take_one_more(
   spec next_sums = sums.with_item_at(lane, sums[lane] +% values[at])
   spec next_shifted = shifted.with_item_at(lane, shifted[lane] | (u64.wrap(values[at]) +% bound))
   claim lanes_hold(next_sums, next_shifted, values[..at + 1], bound)
-
-  if every bits in next_shifted { bits < 2 * bound } {
-    mul_monotonic(at + 1, values.size, Int(bound))
-    prove next_shifted[lane] < 2 * bound
-    prove shifted[lane] < 2 * bound and u64.wrap(values[at]) +% bound < 2 * bound
-    prove every k in 0..shifted.size { shifted[k] <= next_shifted[k] }
-    prove -Int(bound) <= values[at] < bound
-    prove -at * bound <= sums[lane] <= at * bound
-    prove sums[lane] +% values[at] == sums[lane] + values[at]
-  }
 }
 
 proof fn far_values_move(value: Int, numerator: Int, denominator: Int, distance: Int, still: Int) {
   require denominator >= 1, distance == (numerator - denominator).abs(), distance >= 1
   require still == denominator / 2 / distance
   claim if value.abs() > still { nearest(value * numerator, denominator) != value }
-
-  if value.abs() > still { mul_monotonic(still + 1, value.abs(), distance) }
 }

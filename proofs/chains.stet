@@ -68,11 +68,6 @@ proof fn merger_adds(after: Chains, before: Chains, command: Command, ids: [Int]
   require after.ledger == before.ledger.merged(ids, chain, command.cost())
   require is_handed_over(after.owners, before.owners, command, chain)
   claim after.has_added(before, command, chain)
-
-  prove after.root_of(chain) == chain
-  prove every id in 0..before.nodes.size {
-    after.root_of(id) == before.joined(command, before.root_of(id), chain)
-  }
 }
 
 spec fn Chains.transfer_sources(self, from: Size, to: Size) -> List<Int> {
@@ -101,8 +96,6 @@ proof fn transfer_has_sources(chains: Chains, from: Size, to: Size) {
   claim chains.cost_with(:transfer(from, to, 0)) == chains.cost_after_transfer(from, to)
   claim chains.cost_after_transfer(from, to) == transfer_cost + chains.ledger.cost_of_all(ids)
 
-  prove Command.transfer(from, to, 0).reads_record(from)
-    and Command.transfer(from, to, 0).reads_record(to)
   sources_have_the_cost(chains, :transfer(from, to, 0), ids)
 }
 

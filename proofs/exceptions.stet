@@ -10,8 +10,6 @@ proof fn new_item_wins(items: [Int], item: Int) {
   claim every place in 0..page_size {
     latest(items + [item], place)
       == if place == place_of(item) { some(owner_of(item)) } else { latest(items, place) }
-  } by {
-    later_items_win(items, [item], place)
   }
 }
 
@@ -65,10 +63,6 @@ proof fn one_more_picked(
 
   spec fewer = left.with_item_at(place / 64, bits)
   claim has_picked(found + [owner], before, page, wanted, fewer)
-
-  prove every other in 0..page_size {
-    is_wanted(fewer, other) == (is_wanted(left, other) and other != place)
-  }
 }
 
 // The places that are left are the wanted ones that none of these items has.
@@ -98,15 +92,8 @@ proof fn one_more_item(
   claim has_picked(more, before, page, wanted, fewer) and are_left(fewer, wanted, page[at..])
 
   bit_is_cleared(left[place / 64], page[at])
-  prove page[at..][1..] == page[at + 1..] and page[..at] + page[at..] == page
-  prove every other in 0..page_size {
-    is_wanted(fewer, other) == (is_wanted(left, other) and other != place)
-  }
 
-  if is_wanted(left, place) {
-    later_items_win(page[..at], page[at..], place)
-    one_more_picked(found, before, page, wanted, left, place, bits, owner_of(page[at]))
-  }
+  if is_wanted(left, place) { later_items_win(page[..at], page[at..], place) }
 }
 
 spec fn are_renumbered(items: [Int], before: [Int], renumbering: Renumbering) -> Bool {

@@ -69,16 +69,7 @@ proof fn numbers_read_back(log: [u8], at: Int, numbers: [u64]) {
   require appears_at(log, encodings(numbers), at)
   claim has_numbers(log, at, at + encodings(numbers).size, numbers)
 
-  if numbers.size > 0 {
-    both_appear(log, at, encoding(Int(numbers[0])), encodings(numbers[1..]))
-    varints.reads_back(log, at, numbers[0])
-    numbers_read_back(log, varint_end(log, at), numbers[1..])
-  }
-}
-
-proof fn both_appear(log: [u8], at: Int, first: [u8], second: [u8]) {
-  require appears_at(log, first + second, at)
-  claim appears_at(log, first, at) and appears_at(log, second, at + first.size)
+  if numbers.size > 0 { numbers_read_back(log, varint_end(log, at), numbers[1..]) }
 }
 
 spec fn is_written(log: [u8], at: Int, previous_end: Int, run: LoggedRun, records: [Int]) -> Bool {
@@ -142,7 +133,6 @@ proof fn run_stays_written(
   prove every record in run.start..run.end {
     run.value(log, record) == run.value(earlier, record)
   } by {
-    prove 0 <= run.offset_of(record) <= earlier.size - run.width
     packing.same_bytes_same_value(
       log,
       run.offset_of(record),
@@ -200,16 +190,7 @@ pub proof fn one_more_run(
   prove every record in run.start..run.end { run.value(log, record) == records[record] } by {
     prove packing.value_at(log[run.offset..], (record - run.start) * run.width, run.width)
       == records[run.start..run.end][record - run.start]
-    packing.same_bytes_same_value(
-      log,
-      run.offset_of(record),
-      log[run.offset..],
-      (record - run.start) * run.width,
-      run.width,
-    )
   }
-
-  prove is_written(log, earlier.size, previous_end, run, records)
 }
 
 // Like `one_more_run`, for a run of one record, and with the entry apart from the log before it.
@@ -230,10 +211,6 @@ pub proof fn one_more_single(
 
   claim is_open(log + entry, log.size, runs + [run], records)
 
-  offset = earlier.size + head_of(gap, 1, run.width).size
-  prove records[run.start..run.end] == [records[run.start]]
-  prove (log + entry)[log.size + offset..] == entry[offset..]
-  prove (log + entry)[..log.size + offset] == log + entry[..offset]
   one_more_run(log + entry, log + earlier, log.size, runs, run, records)
 }
 
@@ -244,7 +221,6 @@ pub proof fn results_read_back(earlier: [u8], entry: Int, runs: [LoggedRun], rec
   claim results_at(log, entry, records.size) == LoggedResults { runs, end: log.size }
   claim every run in runs { run.agrees_with(log, records) }
 
-  runs_stay_written(log, earlier, entry, runs, records)
   later_runs_read_back(log, entry, runs, 0, records)
 }
 
@@ -275,8 +251,5 @@ proof fn run_reads_back(log: [u8], at: Int, previous_end: Int, run: LoggedRun, r
   require is_written(log, at, previous_end, run, records)
   claim run_at(log, at, previous_end, records.size) == run
 
-  shape = 8 * (run.end - run.start) + run.width - 1
-  both_appear(log, at, encoding(shape), signed(run.start - previous_end))
-  varints.reads_back(log, at, u64(shape))
   varints.reads_back(log, varint_end(log, at), zigzag(run.start - previous_end))
 }

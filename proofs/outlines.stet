@@ -59,11 +59,6 @@ pub proof fn entries_join(
   require are_entries(log, record_count, start, middle, first),
     are_entries(log, record_count, middle, end, second)
   claim are_entries(log, record_count, start, end, first + second)
-
-  prove every k in 0..first.size { (first + second)[..k] == first[..k] }
-  prove every k in first.size..first.size + second.size {
-    (first + second)[..k].sum() == first.sum() + second[..k - first.size].sum()
-  }
 }
 
 proof fn reading_goes_on(
@@ -81,24 +76,9 @@ proof fn reading_goes_on(
   claim outline.has_read(log, record_count, start, end, may_skim)
 
   sizes = outline.entry_sizes[before.entry_sizes.size..]
-  prove outline.entry_sizes == before.entry_sizes + sizes
   if can_decode(outline.transfers, record_count) {
-    prove every k, word in before.transfers { outline.transfers[k] == word }
     entries_join(log, record_count, start, at, end, before.entry_sizes, sizes)
   }
-}
-
-proof fn skimmed_are_entries(
-  log: [u8],
-  record_count: Size,
-  start: Int,
-  end: Int,
-  words: [u64],
-  sizes: [Int],
-) {
-  require skimming.are_skimmed(log, start, end, words, sizes)
-  claim (every size in sizes { size > 0 }) and end >= start + sizes.size
-  claim if can_decode(words, record_count) { are_entries(log, record_count, start, end, sizes) }
 }
 
 pub proof fn first_items_take_less(items: [Item], count: Int) {

@@ -82,10 +82,6 @@ proof fn common_owner_is_real(owners: Owners, span: Span, index: Int, mask: u64)
   } else {
     every k in 0..block_size { not (has_bit(block.common, k) and has_bit(mask, k)) }
   }
-
-  prove every k in 0..block_size {
-    has_bit(block.common & mask, k) == (has_bit(block.common, k) and has_bit(mask, k))
-  }
 }
 
 proof fn page_has_owners(owners: Owners, page: Size, listed: [Size], exceptional: [u64]) {
@@ -108,12 +104,6 @@ proof fn page_has_owners(owners: Owners, page: Size, listed: [Size], exceptional
     id == nobody or owners.is_common_in(span.start, span.end, id)
   } by {
     common_owner_is_real(owners, span, first + k, whole_block)
-  }
-
-  prove every record in span.start..span.end {
-    if is_common(owners.blocks, record) {
-      listed[record / block_size - first] == owners.owner(record)
-    }
   }
 }
 

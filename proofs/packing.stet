@@ -30,12 +30,12 @@ spec fn has_low_bytes(bytes: [u8], width: Width, values: [Int], count: Int) -> B
 
 pub proof fn word_has_value(word: u64, bytes: [u8], at: Int, width: Width) {
   require every j in 0..width { bytes.get(at + j) == u8.wrap(word >> (8 * j)) }
-  claim value_at(bytes, at, width) == low_value(word, width) by { cases width }
+  claim value_at(bytes, at, width) == low_value(word, width)
 }
 
 pub proof fn low_bytes_have_value(bytes: [u8], at: Int, width: Width, value: Int) {
   require fits_width(value, width), every j in 0..width { bytes.get(at + j) == low_byte(value, j) }
-  claim value_at(bytes, at, width) == value by { cases width }
+  claim value_at(bytes, at, width) == value
 
   word_has_value(u64.wrap(value), bytes, at, width)
 }
@@ -56,7 +56,7 @@ pub proof fn same_bytes_same_value(
   width: Width,
 ) {
   require every j in 0..width { first.get(at + j) == second.get(second_at + j) }
-  claim value_at(first, at, width) == value_at(second, second_at, width) by { cases width }
+  claim value_at(first, at, width) == value_at(second, second_at, width)
 }
 
 pub proof fn holds_elsewhere(first: [u8], second: [u8], width: Width, values: [Int]) {

@@ -23,11 +23,7 @@ proof fn shifting_drops_bytes(log: [u8], at: Int, leader: u32) {
 
 proof fn shifting_drops_bits(leader: u32, low: u32, high: u32) {
   require starts_short(leader)
-  claim shifted(leader, low, high) == u32.wrap(ends_of(low, high) >> (8 * first_size(leader))) by {
-    cases first_size(leader)
-  }
-
-  prove 1 <= first_size(leader) <= 4
+  claim shifted(leader, low, high) == u32.wrap(ends_of(low, high) >> (8 * first_size(leader)))
 
   varints.spare_bits_are_counted(leader)
   prove if first_size(leader) == 1 { shifted(leader, low, high) == ((low >> 8) | (high <<% 24)) }
@@ -97,7 +93,6 @@ proof fn stop_ends_varint(log: [u8], at: Int, start: Int, stops: u64) {
   claim if end - start < leb128.max_size { varints.has_varint(log, at + start) }
   claim if varints.has_varint(log, at + start) { varints.varint_end(log, at + start) == at + end }
 
-  prove every k in start..end - 1 { not has_bit(stops, k) and log[at..at + 80][k] >= 0x80 }
   varints.ends_at_first_stop(log, at + start, end - start)
 }
 
@@ -135,8 +130,6 @@ proof fn word_has_ends(log: [u8], at: Int) {
   }
 
   low = log.load_le32(at)
-  prove u32.wrap(log.load_le64(at)) == low
-    and u32.wrap(log.load_le64(at) >> 32) == log.load_le32(at + 4)
   if ends_in(log.load_le64(at)) is not none {
     shifting_drops_bytes(log, at, low)
     varints.word_has_varint(log, at)
@@ -156,8 +149,6 @@ proof fn one_more_skimmed(
 ) {
   require are_skimmed(log, start, end, words, sizes), is_skimmed(log, end, size, word)
   claim are_skimmed(log, start, end + size, words + [word], sizes + [size])
-
-  prove every k in 0..=sizes.size { (sizes + [size])[..k] == sizes[..k] }
 }
 
 proof fn single_is_run(
@@ -177,7 +168,6 @@ proof fn single_is_run(
 
   entry = log[start..start + 32]
   gap = log.load_le32(start + at + 1)
-  prove entry.load_le32(at + 1) == gap
   varints.byte_is_varint(log, start + at)
   varints.word_has_varint(log, start + at + 1)
   offset = at + 1 + first_size(gap)

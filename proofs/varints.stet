@@ -3,7 +3,7 @@
 part of varints
 
 proof fn encoding_size(number: u64) {
-  claim encoding(Int(number)).size == (9 * number.bit_width() + 64) / 64 by { unfold encoding 10 }
+  claim encoding(Int(number)).size == (9 * number.bit_width() + 64) / 64
 }
 
 spec fn encoded_byte(number: u64, at: Int, size: Int) -> u8 {
@@ -35,9 +35,6 @@ pub proof fn word_has_varint(bytes: [u8], at: Int) {
   rest = bytes[at..]
   word_by_bytes(word, rest[0], rest[1], rest[2], rest[3])
   prove leb128.end(rest, 0) == first_size(word) by { unfold leb128.end 4 }
-  prove leb128.value(rest, 1) == u64(rest[0] & 127)
-  prove leb128.value(rest, 2) == (leb128.value(rest, 1) | (u64(rest[1] & 127) <<% 7))
-  prove leb128.value(rest, 3) == (leb128.value(rest, 2) | (u64(rest[2] & 127) <<% 14))
   prove leb128.value(rest, 4) == (leb128.value(rest, 3) | (u64(rest[3] & 127) <<% 21))
 }
 
@@ -75,8 +72,6 @@ pub proof fn byte_is_varint(bytes: [u8], at: Int) {
   claim if bytes.get(at) is some(byte) and byte < 0x80 {
     has_varint(bytes, at) and varint_at(bytes, at) == byte and varint_end(bytes, at) == at + 1
   }
-
-  if bytes.get(at) is some(byte) and byte < 0x80 { reads_back(bytes, at, u64(byte)) }
 }
 
 pub proof fn ends_at_first_stop(bytes: [u8], at: Int, size: Int) {
@@ -84,8 +79,6 @@ pub proof fn ends_at_first_stop(bytes: [u8], at: Int, size: Int) {
   require every k in at..at + size - 1 { bytes[k] >= 0x80 }
   claim if size < leb128.max_size { has_varint(bytes, at) }
   claim if has_varint(bytes, at) { varint_end(bytes, at) == at + size }
-
-  prove every k in 0..size { leb128.end(bytes[at..], k) == leb128.end(bytes[at..], 0) }
 }
 
 pub proof fn spare_bits_are_counted(word: u32) {

@@ -18,10 +18,7 @@ proof fn span_is_in_one_piece(workspace: Workspace, start: Int, end: Int) {
     workspace.place_of(record) == workspace.place_of(start) + record - start
   }
 
-  if start + 1 < end {
-    span_is_in_one_piece(workspace, start, end - 1)
-    prove workspace.has(end - 2) and workspace.place_of(end - 1) == workspace.place_of(end - 2) + 1
-  }
+  if start + 1 < end { span_is_in_one_piece(workspace, start, end - 1) }
 }
 
 spec fn Workspace.is_placed(self, places: Span, span: Span) -> Bool {
@@ -70,10 +67,7 @@ proof fn moving_mirrors(workspace: Workspace, moved: Command, command: Command, 
 
   places_differ(workspace)
   values = workspace.values
-  if command is :transfer(from, to, _) {
-    prove workspace.value(from) == first[from] and workspace.value(to) == first[to]
-    return
-  }
+  if command is :transfer(from, to, _) { return }
 
   (source, target) = (command.reads()[0], command.writes()[0])
   span_is_in_one_piece(workspace, source.start, source.end)
@@ -81,9 +75,6 @@ proof fn moving_mirrors(workspace: Workspace, moved: Command, command: Command, 
   prove moved.fits(values.size)
   (source_places, target_places) = (moved.reads()[0], moved.writes()[0])
   prove source_places.size() == source.size() and target_places.size() == target.size()
-  prove every k in 0..source.size() {
-    workspace.value(source.start + k) == values[source_places.start + k]
-  }
 
   prove values[source_places.start..source_places.end] == first[source.start..source.end]
   prove every k in 0..target.size() {
@@ -94,8 +85,6 @@ proof fn moving_mirrors(workspace: Workspace, moved: Command, command: Command, 
   prove every place in target_places.start..target_places.end {
     moved.value_after(values, place)
       == command.value_after(first, target.start + place - target_places.start)
-  } by {
-    cases command
   }
 
   prove every record in 0..first.size {
