@@ -4,6 +4,7 @@
 - **What is a chain?** The spec doesn't say. Here it's all the commands that are linked, directly or through others, by one reading what another wrote, and its cost is their sum. That's stricter than the longest path through them, and so logs results sooner. In return no two chains ever wait for each other, and the limit holds under either reading.
 - **What are the records and the operations?** Records are a fixed number of signed 64-bit integers, and a transaction is one command.
 - **Does the limit bound all of recovery?** No, just each chain. Recovery also reads the whole log, and there are no checkpoints, since the spec asks for none.
+- **Should recovery refuse a store that's too large for this machine?** It doesn't. A header with a good checksum is believed up to 2^48 records, which is the most that any store could have, so a forged one can still run the program out of memory. A caller can look first, with `settings_on`.
 
 ## Rules that must always hold
 1. I get the same records back whichever form each transaction was logged in.
@@ -23,3 +24,4 @@
 - A sum is refused only if its final total overflows.
 - After a failed sync, transactions still run in memory, but none can be saved until the store is recovered.
 - Recovery uses at most 256 threads, however many are asked for.
+- A forged command that overflows is reported only if recovery has to rerun it. If several chains have one, which is reported may depend on the number of threads.

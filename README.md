@@ -48,7 +48,7 @@ A logged command that reads what another logged command wrote joins that one's *
 | `store.crash(seed)` | Ends the store, and returns its disk with any unfinished writes torn |
 | `Store.recover(disk, threads)` | Returns the store as of its last sync, or fails with a `Damage` |
 | `store.disk().bytes`, `SimulatedDisk(bytes)` | Turn a disk into bytes and back |
-| `settings_on(disk)` | Reads a disk's settings. Check them before you recover a stranger's |
+| `settings_on(disk)` | Reads a disk's settings. Check them before you recover a stranger's, since they may ask for more memory or time than you have |
 
 Recovery goes through the log to find its chains, drops those whose records have all been overwritten, and deals the rest to threads. It skips stretches of results that later ones overwrite. Each thread works on its own copy of the pages of records that it uses, so chains never wait for each other, but a thread may take up to 8 bytes a record. The disk is in memory, and the log only grows.
 
@@ -63,6 +63,8 @@ bench/bank.stet runs a bank of a million accounts for 360 days, which is 7.3 mil
 | one in 20 to any account | 604 MB | 1.85 s | 1.06 s | 0.72 s | 630 and 634 MB |
 
 The digests take 0.6 s of the running time, since each round waits for the one before. Transfers between branches merge everything into one chain, so that recovery is mostly finding chains, which one thread has to do.
+
+Scales have since begun to confirm their floats with integers. On a faster machine, that added about 0.05 s to the running time, and as much to the first row's recoveries on one thread.
 
 bench/main.stet compares the ways of logging, on a million records.
 
@@ -79,15 +81,50 @@ bench/main.stet compares the ways of logging, on a million records.
 With no limit, the mixed commands merge into one chain that threads can't share. Tiny scattered commands are the weak case: finding their chains takes longer than rerunning them. Pass `prefer: :results` for those if recovery matters more than the log's size.
 
 ## What's proved
-- No cost that `chain_costs()` reports is over the store's limit, and no method changes that limit. That those costs are added up rightly, and are what recovery reruns, is only tested. Recovery also checks the limit on every log that it reads.
-- A refused transaction leaves the log and the count of transactions as they were. That it leaves the records and the chains alone is only tested, as is which ones are refused.
-- A command changes no record outside those that it's tracked as writing, and costs at least one step.
-- The size at which a command becomes the better form follows the `steps_per_byte` rule above. Measuring the two forms against it is only tested.
+Except under "Damaged logs", a proof is about the calls that end, and doesn't rule out a panic.
+
+**Transactions**
+- A transaction is refused just if it doesn't fit the store or a result overflows. It then leaves the records, the chains, the log and the count of transactions as they were.
+- Otherwise it leaves exactly the records that its command means, in either form and by any shortcut. `Command.value_after` in commands.stet gives that meaning.
+- What a command writes, and whether it overflows, depend only on the records that it's tracked as reading. It changes none but those that it's tracked as writing.
+- Only the chain limit overrules `prefer`. The size at which a command becomes the better form follows the `steps_per_byte` rule, and a transfer skips the measuring only if its results would be past that size. That other transactions get the better form is only tested.
+
+**The log**
+- Each transaction adds one entry. It reads back as the same command, or as results that have the new value of every record that changed. formats.stet says what the bytes mean.
+- Whatever the shortcuts for transfers write or decode, singly or in batches, is what the plain format says.
+- After a crash, the disk opens with every entry that was synced. If the power failed during a sync, it has all of that sync's entries or none. That further syncs after a failed one do no harm is only tested.
+
+**Chains**
+- A logged command joins just the chains that own a record that it reads, and results free just the records that they hold. A transfer's shortcuts do the same.
+- `chain_costs()` lists each chain that owns a record, once. Its cost is the sum of its commands' costs, and isn't over the limit, which no method changes. A command hits the limit only if that sum would pass it.
+- Each command costs at least one step. That it costs what the table above says is only tested.
+
+**Each stage of recovery**
+- The plan gives each chain that owns a record to one thread, whole, and gives no other chain to any. It keeps every section that has one of their commands on record.
+- An era of chains is forgotten only once all of them are dead.
+- If a thread has a command's records, and those that it reads have their first values, then rerunning it writes what it first wrote. Applying a run of results sets just that run's records.
+
+**Damaged logs**
+- Whatever the bytes, reading the header and splitting a section into entries never panic. The splitting always ends, takes only well-formed entries, and gives up only at a malformed one.
+- Finding a section's chains never panics either, apart from two checks that are listed below.
+
+## What's checked as it runs
+- A scale's floats only guess. Integers confirm each guess before it's stored, or else the slow path takes over, and it's that check that's proved.
+- Recovery checks the checksums, and that no chain in the log passes its limit.
+- Finding the chains checks that sections arrive in order, and that a count of values stays under 2^56.
+- Indexes and sums in planning, in replay and in `execute` have guards that mostly aren't proved. Nor is it proved that the later stages of recovery end.
 
 ## What's only tested
-Random histories are compared with a plain model (rules.tests), down to each receipt and each byte of the log. On real threads, test/threads.stet recovers a million records, and test/compatible.stet checks that long histories leave the same disk as the first version did.
-- Each command's arithmetic is exact, including a scale's, which uses floats for small enough values.
+The stages of recovery aren't proved to fit together. That a survey finds the chains that the store had, which results are skipped as overwritten, which pages a thread gets, the order of replay and the merging of the threads' records are all left to tests. So these promises are too:
 - The same records come back for any mixture of forms and any number of threads.
 - A command that's rerun sees exactly the values that it first read.
-- A power cut at any stage keeps every sync that succeeded, and all or none of one that didn't.
-- A log with a flipped bit or a missing end is refused.
+- The steps that recovery really reruns are those of `chain_costs()`.
+- A log with a flipped bit or a missing end is refused, and forged entries with a good checksum never stop the program.
+
+| Test | What it compares |
+|-|-|
+| rules.tests | Random histories with a plain model, down to each receipt and each byte of the log |
+| forgeries.tests | Forged logs of hundreds of entries, in many sections and eras, with running each entry in turn |
+| test/threads.stet | A million records with their recovery on real threads |
+| test/forged.stet | Different numbers of real threads, on tampered copies of a log of 100,000 entries |
+| test/compatible.stet | Long histories' disks with those that the first version left |
