@@ -136,6 +136,37 @@ pub spec fn Command.writes_record(self, record: Int) -> Bool {
   }
 }
 
+// A command fits just if the store has each record that it touches. Only an empty span can be out
+// of range without touching one.
+pub proof fn fits_what_it_touches(command: Command, record_count: Size) {
+  spec has_all = every record: Int {
+    if command.reads_record(record) or command.writes_record(record) { record < record_count }
+  }
+
+  spec span = span_of(command)
+  claim if span.size() > 0 or command is :transfer(_, _, _) {
+    command.fits(record_count) == has_all
+  }
+
+  prove span.size() == 0
+    or command.reads_record(span.end - 1)
+    or command.writes_record(span.end - 1)
+  prove match command {
+    :duplicate(_, to) => span.size() == 0 or command.writes_record(to + span.size() - 1)
+    :transfer(from, to, _) => command.writes_record(from) and command.writes_record(to)
+    :sum(_, to) | :digest(_, _, to) => command.writes_record(to)
+    else => true
+  }
+}
+
+spec fn span_of(command: Command) -> Span {
+  match command {
+    :fill(span, _) | :add(span, _) | :scale(span, _, _) | :duplicate(span, _) | :sort(span) => span
+    :sum(span, _) | :digest(span, _, _) => span
+    :transfer(_, _, _) => spans.empty
+  }
+}
+
 // A command writes the same values, or overflows alike, on any records that agree in its `reads`.
 pub proof fn depends_only_on_reads(command: Command, first: [Int], second: [Int]) {
   require first.size == second.size, command.fits(first.size)

@@ -52,6 +52,11 @@ pub fn Plan.new(log: [u8], chains: Chains, take history: History, threads: Threa
       }
   }
 
+  // No section with a command to rerun is left out.
+  claim every section in history.sections {
+    if reruns_any(section, result.share_of) { result.sections.has(section) }
+  }
+
   // An id from an earlier era goes wherever the chain that it became does.
   claim every era in 0..history.eras.size {
     follows_fates(result.share_of[era], history, era, result.share_of[history.eras.size])
@@ -65,6 +70,12 @@ pub fn Plan.new(log: [u8], chains: Chains, take history: History, threads: Threa
   // A thread for a lone chain would mostly repeat the first one's results, in records of its own.
   hands = deal(needed, if needed.size == 1 { 1 } else { min(threads, max_shares) }, head_start)
   share_of = share_tables(chains, history, hands)
+
+  prove every era, row in share_of {
+    every id, share in row {
+      if share < no_share { alone[era].get(id) == 0 }
+    }
+  }
 
   shares = shares_of(chains, share_of[history.eras.size], hands.size)
   Plan { record_count: chains.all_records.end, sections, share_of, shares }
