@@ -7,9 +7,7 @@ import random { Rng }
 import ./chainlog { Command, Form, Settings, Span, Store, ThreadCount }
 import ./journal { Journal, header_size }
 import ./model
-import ./plans { Plan }
-import ./replay
-import ./surveys { Survey }
+import ./stages
 import ./workloads { random_command, random_span }
 
 // A checksum stops accidents, but anyone can give bad entries a good one.
@@ -164,19 +162,7 @@ fn recovered_in_sections(
   threads: ThreadCount,
   section_size: Size,
 ) -> Outcome {
-  survey = Survey(
-    log,
-    settings,
-    uses_two_threads: threads > 2,
-    section_size: section_size,
-  ) catch :bad_entry(at) {
-    return :refused(at - header_size)
-  }
-
-  records = replay.recover_records(
-    log,
-    Plan(log, survey.chains, survey.history, threads),
-  ) catch :bad_entry(at) {
+  (survey, records) = stages.recover(log, settings, threads, section_size) catch :bad_entry(at) {
     return :refused(at - header_size)
   }
 
