@@ -33,6 +33,13 @@ test "a forged command that overflows is reported" {
   expect forged(entries, each(1, 2)) fails :bad_entry(60)
 }
 
+test "of two chains that overflow, the earlier is reported on any number of threads" {
+  // Two records hold the largest Int, and a chain of its own adds 1 to each.
+  most = u64(Int.max_value()).le_bytes()
+  entries = concat([[0, 23, 0], most, most, [0], [2, 1, 2, 2], [2, 0, 1, 2]])
+  expect forged(entries, each(1, 2, 3)) fails :bad_entry(68)
+}
+
 test "a forged log is refused, or else recovers the same on any number of threads" (seed: u64) {
   var rng = random.new(seed), store = forged([], 1)
   _ = store.execute(:transfer(0, 0, 0))
