@@ -181,34 +181,51 @@ fn recovered_in_sections(
 }
 
 // Returns how many transactions the forgery has, unless it's refused.
-fn expect_plain_outcome(seed: u64) -> Int? {
-  var rng = random.new(seed)
-  (log, settings) = long_forgery(edit rng)
+fn expect_plain_outcome(log: [u8], settings: Settings, edit rng: Rng) -> Int? {
   plain = model.replayed(log, settings.record_count, settings.chain_limit)
   for threads in [1, 2, 5] {
     for outcome in [
       recovered_whole(log, settings, threads),
       recovered_in_sections(log, settings, threads, 1 + rng.below(40)),
     ] {
-      if plain.bad_offsets.is_empty() {
-        expect outcome == :recovered(plain.records, plain.transactions, plain.chains.needed_costs())
-      } else if threads == 1 {
-        expect outcome == :refused(plain.bad_offsets[0])
+      if plain.bad_offset is some(offset) {
+        expect outcome == :refused(offset)
       } else {
-        expect outcome is :refused(offset) and plain.bad_offsets.has(offset)
+        expect outcome == :recovered(plain.records, plain.transactions, plain.chains.needed_costs())
       }
     }
   }
 
-  if plain.bad_offsets.is_empty() { plain.transactions } else { none }
+  if plain.bad_offset is none { plain.transactions } else { none }
+}
+
+fn check_long_forgery(seed: u64) -> Int? {
+  var rng = random.new(seed)
+  (log, settings) = long_forgery(edit rng)
+  expect_plain_outcome(log, settings, edit rng)
 }
 
 test "a long forgery is refused or recovered just as a plain replay says" (seed: u64) {
-  _ = expect_plain_outcome(seed)
+  _ = check_long_forgery(seed)
 }
 
 test "some of those forgeries are refused, and many are recovered with hundreds of entries" {
-  outcomes = List.filled_by(12, seed => expect_plain_outcome(u64(seed)))
+  outcomes = List.filled_by(12, seed => check_long_forgery(u64(seed)))
   expect outcomes.count(outcome => outcome is none) >= 2
   expect outcomes.count(outcome => (outcome else 0) >= 300) >= 4
+}
+
+// Those forgeries seldom have more than one chain that overflows.
+test "however many chains overflow, the first needed one is reported" (seed: u64) {
+  var rng = random.new(seed)
+  settings = Settings { record_count: 1100, chain_limit: 100_000 }
+  var log = List<u8>()
+  for _ in 0..30 {
+    start = rng.below(settings.record_count - 20)
+    span = Span(start, start + 1 + rng.below(20))
+    log.extend(model.command_entry(:fill(span, Int.max_value() - rng.below(4))))
+    log.extend(model.command_entry(:add(span, 1)))
+  }
+
+  _ = expect_plain_outcome(log, settings, edit rng)
 }

@@ -245,8 +245,8 @@ pub data Replayed {
   transactions: Int = 0,
   chains: PlainChains = PlainChains {},
   // The offset of an entry that can't be read or is over the limit. If there's none, the offset of
-  // the first command that overflows in each chain that's needed.
-  bad_offsets: List<Int> = [],
+  // the first command that overflows in a chain that's needed.
+  bad_offset: Int? = none,
 }
 
 pub fn replayed(log: [u8], record_count: Size, chain_limit: Int) -> Replayed {
@@ -256,16 +256,16 @@ pub fn replayed(log: [u8], record_count: Size, chain_limit: Int) -> Replayed {
     offset = reader.at
     reader.at += 1
     fits = state.run_entry(edit reader, tag, chain_limit) catch Unreadable(_) {
-      return Replayed { ..state, bad_offsets: [offset] }
+      return Replayed { ..state, bad_offset: offset }
     }
 
     if not fits { overflows.push((state.chains.labels.size - 1, offset)) }
     state.transactions += 1
   }
 
-  var needed = state.chains.labels_of(state.chains.writers.keys())
+  needed = state.chains.labels_of(state.chains.writers.keys())
   for (command, offset) in overflows {
-    if needed.swap_remove(state.chains.labels[command]) { state.bad_offsets.push(offset) }
+    if needed.has(state.chains.labels[command]) { return Replayed { ..state, bad_offset: offset } }
   }
 
   state

@@ -1,5 +1,5 @@
 // Tampers with a log that's long enough for several threads to read, gives it good checksums, and
-// recovers it on real threads. It has to be refused by any number of them, or else recovered alike.
+// recovers it on real threads. Any number of them has to refuse it alike, or recover it alike.
 
 import crc { crc32c }
 import random { Rng }
@@ -57,9 +57,11 @@ fn tampered(file: [u8], starts: [Int], edit rng: Rng) -> SimulatedDisk {
   SimulatedDisk(bytes)
 }
 
-fn outcome(disk: SimulatedDisk, threads: Int) -> (List<Int>, Int, List<Int>)? {
-  store = Store.recover(disk, threads) catch :bad_entry(_) { return none }
-  (store.records, store.transactions, store.chain_costs().map(cost => Int(cost)))
+type Outcome = recovered(records: List<Int>, transactions: Int, costs: List<Int>) | refused(Int)
+
+fn outcome(disk: SimulatedDisk, threads: Int) -> Outcome {
+  store = Store.recover(disk, threads) catch :bad_entry(at) { return :refused(at) }
+  :recovered(store.records, store.transactions, store.chain_costs().map(cost => Int(cost)))
 }
 
 data ThreadsDisagree { forgery: Int, threads: Int }
@@ -75,7 +77,7 @@ fn main() {
       if outcome(disk, threads) != alone { fail ThreadsDisagree { forgery, threads } }
     }
 
-    recovered += Int(alone is not none)
+    recovered += Int(alone is not :refused(_))
   }
 
   if not 15 <= recovered <= 55 { fail Lopsided { recovered } }
