@@ -24,4 +24,4 @@
 - A sum is refused only if its final total overflows.
 - After a failed sync, transactions still run in memory, but none can be saved until the store is recovered.
 - Recovery uses at most 256 threads, however many are asked for.
-- A forged command that overflows is reported only if recovery has to rerun it. If several chains have one, which is reported may depend on the number of threads.
+- A forged command that overflows is reported only if recovery has to rerun it. If there are several, the earliest is reported, on any number of threads.

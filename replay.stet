@@ -14,28 +14,45 @@ import ./skimming { Batch }
 import ./spans { Span }
 import ./workspaces { Workspace, page_size }
 
+// A forged command, since the store logs one only once it has succeeded.
+pub data Overflow { offset: Size }
+
+// What a thread hands over.
+data Outcome { values: List<Int> = [], overflow_offset: Size? = none }
+
 pub fn recover_records(log: [u8], plan: Plan) -> List<Int> fails Damage {
   claim if succeeds { result.size == plan.record_count }
 
-  // The other threads hand over only what they own, so that their records are freed as they finish.
-  var outcomes = parallel.filled_by(plan.shares.size, index => {
-    workspace = replay_share(log, plan, index, (_, _) => {})
-    if index == 0 { workspace.into_values() } else { workspace.keep_only(plan.shares[index].owned) }
-  })
+  var outcomes = parallel.filled_by(plan.shares.size, index => outcome_of(log, plan, index))
 
-  var records = replace(edit outcomes[0], [])
+  // The earliest is reported, whichever share met it, since that's where one thread would stop.
+  if outcomes.filter_map(outcome => outcome.overflow_offset).min() is some(offset) {
+    fail :bad_entry(journal.header_size + offset)
+  }
+
+  var records = outcomes[0].values.take()
   if records.size != plan.record_count { panic("the first share has every page") }
   for index in 1..outcomes.size {
-    scatter(outcomes[index], plan.shares[index].owned, edit records)
+    scatter(outcomes[index].values, plan.shares[index].owned, edit records)
   }
 
   records
 }
 
+fn outcome_of(log: [u8], plan: Plan, index: Size) -> Outcome {
+  workspace = replay_share(log, plan, index, (_, _) => {}) catch overflow {
+    return Outcome { overflow_offset: overflow.offset }
+  }
+
+  // The other threads hand over only what they own, so that their records are freed as they finish.
+  if index == 0 { return Outcome { values: workspace.into_values() } }
+  Outcome { values: workspace.keep_only(plan.shares[index].owned) }
+}
+
 // Returns records that are right wherever the share owns them, and for the first share also
 // wherever no chain does. `watch` gets each command's offset, and the records that it's to run on.
 pub fn replay_share(log: [u8], plan: Plan, index: Size, watch: fn(Size, Workspace)) -> Workspace
-    fails Damage {
+    fails Overflow {
   var workspace = Workspace(plan.record_count, pages_used(log, plan, index)), batch = Batch {}
   plan.each_section(index, :all, all_offsets => {
     for offsets in all_offsets.chunks(skimming.batch_size) {
@@ -63,11 +80,11 @@ inline fn replay_transfers(
   start: Size,
   edit workspace: Workspace,
   watch: fn(Size, Workspace),
-) -> Size fails Damage {
+) -> Size fails Overflow {
   for at in start..offsets.size {
     (from, to, amount) = batch.transfer(at) else return at
     watch(offsets[at], workspace)
-    workspace.transfer(from, to, amount) catch _ { fail refused(offsets[at]) }
+    workspace.transfer(from, to, amount) catch _ { fail Overflow { offset: offsets[at] } }
   }
 
   offsets.size
@@ -95,14 +112,11 @@ fn replay_entry(
   record_count: Size,
   edit workspace: Workspace,
   watch: fn(Size, Workspace),
-) fails Damage {
+) fails Overflow {
   command = entries.reread(log, offset, record_count, run => workspace.apply(run)) else return
   watch(offset, workspace)
-  workspace.run(command) catch _ { fail refused(offset) }
+  workspace.run(command) catch _ { fail Overflow { offset } }
 }
-
-// The store logs a command only once it has succeeded.
-fn refused(offset: Size) -> Damage { :bad_entry(journal.header_size + offset) }
 
 fn pages_used(log: [u8], plan: Plan, index: Size) -> List<Bool> {
   var is_used = List.filled(plan.record_count.ceil_div(page_size), index == 0)
