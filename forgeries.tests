@@ -1,10 +1,11 @@
 // Recovers logs that no store wrote. Each has to be refused, or else give what running its entries
 // one by one gives.
 
+import crc { crc32c }
 import leb128 { zigzag }
 import random { Rng }
 
-import ./chainlog { Command, Form, Settings, Span, Store, ThreadCount }
+import ./chainlog { Command, Form, Settings, SimulatedDisk, Span, Store, ThreadCount }
 import ./journal { Journal, header_size }
 import ./model
 import ./stages
@@ -22,9 +23,17 @@ fn forged(
   Store.recover(forgery.disk, threads)
 }
 
+fn disk_that_claims(record_count: Size) -> SimulatedDisk {
+  var file = copy forged([], 1).disk().bytes
+  file.store_le64(8, u64(record_count))
+  file.store_le32(44, crc32c(0, file[..44]))
+  SimulatedDisk(file)
+}
+
 test "a header with more records than any store could have is reported" {
-  settings = Settings { record_count: each((1 << 48) + 1, 1 << 56), chain_limit: 10 }
-  expect forged([], each(1, 4), settings) fails :bad_header
+  disk = disk_that_claims(each((1 << 48) + 1, 1 << 56))
+  expect Store.recover(disk, each(1, 4)) fails :bad_header
+  expect chainlog.settings_on(disk) fails :bad_header
 }
 
 test "a forged command that overflows is reported" {
