@@ -29,6 +29,7 @@ pub type Denominator = arithmetic.Denominator
 pub type Refusal = commands.Refusal
 pub type Span = spans.Span
 pub type Settings = policy.Settings
+pub type RecordCount = policy.RecordCount
 pub type Steps = chains.Steps
 pub type StepsPerByte = policy.StepsPerByte
 pub type SimulatedDisk = disks.SimulatedDisk

@@ -2,10 +2,13 @@
 
 import ./chains { Steps }
 
+// A List has no room for more.
+pub type RecordCount = Int where 0 <= it <= 1 << 48
+
 pub type StepsPerByte = Int where it >= 1
 
 pub data Settings {
-  record_count: Size,
+  record_count: RecordCount,
   // The most that any one chain may cost to rerun. With 0, everything is logged as results.
   chain_limit: Steps,
   // How many steps of replay it's worth to keep one byte out of the log.
