@@ -79,14 +79,10 @@ pub fn Store.new(settings: Settings) -> Store {
   }
 }
 
-// A List has no room for more, so no store can have saved a larger count.
-const max_record_count = 1 << 48
-
 // Rebuilds the store as it was at its last sync, ready for more transactions. It uses at most
 // `threads` threads, and each one that's running may need as much memory as the records do.
 pub fn Store.recover(take disk: SimulatedDisk, threads: ThreadCount) -> Store fails Damage {
   opened = Journal.open(disk)
-  if opened.settings().record_count > max_record_count { fail :bad_header }
   (chains, transactions, history) = verified_survey(opened, threads).into_parts()
   plan = Plan(opened.synced(), chains, history, threads)
   records = replay.recover_records(opened.synced(), plan)

@@ -14,7 +14,7 @@ import crc { Crc, crc32c, crc32c_of }
 import ./buffers { Buffer }
 import ./chains { Steps }
 import ./disks { PowerLost, SimulatedDisk }
-import ./policy { Settings, StepsPerByte }
+import ./policy { RecordCount, Settings, StepsPerByte }
 
 const magic = "chainlg1"
 internal const header_size = 48
@@ -78,7 +78,7 @@ fn read_header(file: [u8]) -> Header fails Damage {
   if file.size < header_size { fail :truncated }
   if crc32c(0, file[..44]) != file.load_le32(44) { fail :bad_header }
 
-  record_count = Size.of(file.load_le64(8)) else fail :bad_header
+  record_count = RecordCount.of(file.load_le64(8)) else fail :bad_header
   chain_limit = Steps.of(file.load_le64(16)) else fail :bad_header
   steps_per_byte = StepsPerByte.of(file.load_le64(24)) else fail :bad_header
   entries_size = Size.of(file.load_le64(32)) else fail :bad_header
