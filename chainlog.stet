@@ -462,11 +462,19 @@ fn cut_logged(edit chains: Chains, log: [u8], start: Size, record_count: Size) {
   }
 }
 
+spec fn Store.has_same_contents(self, before: Store) -> Bool {
+  @records == before.records
+    and @transactions == before.transactions
+    and @journal.log() == before.journal.log()
+    and @chains.has_same_chains(before.chains)
+}
+
 // Makes every transaction so far survive a crash. If this fails, those since the last sync will all
 // be recovered or all be lost, and nothing more can be saved until the store has been recovered.
 pub fn Store.sync(edit self) fails PowerLost {
-  claim @records == old @records and @journal.log() == (old @journal).log()
+  claim succeeds == (old @journal).can_sync()
   claim if succeeds { @journal.is_open() }
+  claim @has_same_contents(old self)
 
   if @chains.is_crowded() { _ = @chains.compact() }
   @journal.sync()

@@ -47,6 +47,16 @@ pub spec fn Chains.cost_of(self, chain: Int) -> Int { @ledger.cost_of(chain) }
 
 pub spec fn Chains.has_same_commands(self, other: Chains) -> Bool { @ledger == other.ledger }
 
+// Whether the same records share a chain in both, at the same cost, whatever its id is in each.
+pub spec fn Chains.has_same_chains(self, other: Chains) -> Bool {
+  every record: Size {
+    (here, there) = (@chain_at(record), other.chain_at(record))
+    (here == nobody) == (there == nobody)
+      and (here == nobody or @cost_of(here) == other.cost_of(there))
+      and every peer: Size { (@chain_at(peer) == here) == (other.chain_at(peer) == there) }
+  }
+}
+
 // Whether the command reads a record that this chain owns.
 pub spec fn Chains.is_source(self, command: Command, chain: Int) -> Bool {
   chain != nobody
@@ -421,10 +431,7 @@ pub fn Chains.is_crowded(self, other_words: Size = 0) -> Bool {
 pub simd fn Chains.compact(edit self) -> OldIds {
   // No chain that owns a record is dropped, and each keeps its commands.
   claim every record: Size { result.now((old self).chain_at(record)) == @chain_at(record) }
-  claim every record: Size {
-    (@chain_at(record) == nobody) == ((old self).chain_at(record) == nobody)
-  }
-
+  claim @has_same_chains(old self)
   claim never panics
 
   claim @ledger.members.size == (old @ledger).members.size

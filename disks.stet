@@ -35,6 +35,10 @@ internal spec fn SimulatedDisk.outcomes(self) -> List<List<u8>>? {
 
 internal spec fn SimulatedDisk.is_off(self) -> Bool { @operations_left == 0 }
 
+internal spec fn SimulatedDisk.has_power_for(self, operations: Int) -> Bool {
+  if @operations_left is some(left) { left >= operations } else { true }
+}
+
 pub data PowerLost {}
 
 pub PowerLost is Shown {

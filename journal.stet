@@ -153,8 +153,12 @@ pub fn Journal.settings(self) -> Settings { @header.settings }
 
 pub fn Journal.synced(self) -> [u8] { @disk.bytes[header_size..header_size + @header.entries_size] }
 
+// Whether there's nothing to save, or the power will last for the four operations that save it.
+pub spec fn Journal.can_sync(self) -> Bool { @unsynced.size == 0 or @disk.has_power_for(4) }
+
 // A failure leaves the disk without power, so no later sync can append the same entries again.
 pub fn Journal.sync(edit self) fails PowerLost {
+  claim succeeds == (old self).can_sync()
   claim @settings() == (old self).settings()
   claim if (old self).is_sound() { @is_sound() and @log() == (old self).log() }
   claim if (old self).is_sound() and succeeds { @is_open() }
