@@ -68,7 +68,10 @@ pub unique type Store {
 
 // Makes a store on a new disk, with every record at 0.
 pub fn Store.new(settings: Settings) -> Store {
-  claim result.settings() == settings
+  claim result.settings() == settings and result.transactions == 0 and result.journal.log() == []
+  claim result.records.size == settings.record_count and every record, value in result.records {
+    value == 0 and result.chains.chain_at(record) == owners.nobody
+  }
 
   Store {
     records: List.filled(settings.record_count, 0),
@@ -82,6 +85,11 @@ pub fn Store.new(settings: Settings) -> Store {
 // Rebuilds the store as it was at its last sync, ready for more transactions. It uses at most
 // `threads` threads, and each one that's running may need as much memory as the records do.
 pub fn Store.recover(take disk: SimulatedDisk, threads: ThreadCount) -> Store fails Damage {
+  // It has the disk's own header and entries. That its records follow from them is only tested.
+  claim if succeeds {
+    result.journal.is_open() and result.journal.disk.bytes.is_prefix_of(disk.bytes)
+  }
+
   opened = Journal.open(disk)
   (chains, transactions, history) = verified_survey(opened, threads).into_parts()
   plan = Plan(opened.synced(), chains, history, threads)
@@ -201,6 +209,9 @@ pub fn Store.execute(edit self, command: Command, prefer: Form? = none) -> Recei
   claim (fails :no_such_record) == not command.fits(old @records.size)
   claim (fails :overflow) == command.overflows(old @records)
   claim if fails { @is_unchanged_from(old self) }
+
+  // Only a sync uses the disk.
+  claim identical(@journal.disk, old @journal.disk) and @journal.saved() == (old @journal).saved()
 
   // Whatever path and form it takes, the records, the log and the chains all follow the command.
   claim if succeeds {
@@ -483,12 +494,16 @@ pub fn Store.sync(edit self) fails PowerLost {
 // Makes the disk lose its power after this many more operations. A sync with anything to save takes
 // four, so this can stop one at each of its stages.
 pub fn Store.cut_power_after(edit self, operations: Size) {
+  claim @has_same_contents(old self) and @journal.disk.bytes == old @journal.disk.bytes
+
   @journal.disk.cut_power_after(operations)
 }
 
 // Ends the store with a power cut, and returns the disk as it's found afterward. The seed decides
 // what becomes of the writes of a sync that didn't finish.
 pub fn Store.crash(take self, seed: u64) -> SimulatedDisk {
+  claim result.is_left_of(@journal.disk)
+
   (take @journal.disk).after_power_cut(seed)
 }
 

@@ -33,6 +33,14 @@ internal spec fn SimulatedDisk.outcomes(self) -> List<List<u8>>? {
   [newer, sector + newer[sector.size..]]
 }
 
+// Whether a power cut could leave this of the other disk.
+internal spec fn SimulatedDisk.is_left_of(self, before: SimulatedDisk) -> Bool {
+  (if before.is_settled() { @bytes == before.bytes })
+    and if before.outcomes() is some(both) {
+      both[0].is_prefix_of(@bytes) or both[1].is_prefix_of(@bytes)
+    }
+}
+
 internal spec fn SimulatedDisk.is_off(self) -> Bool { @operations_left == 0 }
 
 internal spec fn SimulatedDisk.has_power_for(self, operations: Int) -> Bool {
@@ -97,10 +105,7 @@ internal fn SimulatedDisk.cut_to(take self, size: Size) -> SimulatedDisk {
 // Returns the disk as it's found after a power cut. The seed decides what becomes of each write
 // that wasn't synced.
 internal fn SimulatedDisk.after_power_cut(take self, seed: u64) -> SimulatedDisk {
-  claim if @is_settled() { result.bytes == @bytes }
-  claim if @outcomes() is some(both) {
-    both[0].is_prefix_of(result.bytes) or both[1].is_prefix_of(result.bytes)
-  }
+  claim result.is_left_of(self)
 
   var rng = random.new(seed), bytes = take @bytes
   for sector, synced in @overwritten {
