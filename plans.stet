@@ -40,6 +40,8 @@ pub fn Plan.new(log: [u8], chains: Chains, take history: History, threads: Threa
   require history.sections.all(section => section.end <= log.size)
   proved require history.leads_to(chains)
 
+  claim 1 <= result.shares.size <= threads
+
   // Each chain that's needed goes whole to one share, and no other chain goes to any.
   claim result.share_of.size == history.eras.size + 1
   claim every id in 1..chains.id_count() {
