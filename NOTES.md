@@ -4,7 +4,9 @@
 - **What is a chain?** The spec doesn't say. Here it's all the commands that are linked, directly or through others, by one reading what another wrote, and its cost is their sum. That's stricter than the longest path through them, and so logs results sooner. In return no two chains ever wait for each other, and the limit holds under either reading.
 - **What are the records and the operations?** Records are a fixed number of signed 64-bit integers, and a transaction is one command.
 - **Does the limit bound all of recovery?** No, just each chain. Recovery also reads the whole log, and there are no checkpoints, since the spec asks for none.
-- **Should recovery refuse a store that's too large for this machine?** It doesn't. A header with a good checksum is believed up to 2^48 records, which is the most that any store could have, so a forged one can still run the program out of memory. A caller can look first, with `settings_on`.
+- **Should recovery refuse a store that's too large for this machine?** It doesn't. A header with a good checksum is believed up to 2^48 records, which is the most that any store could have, so a forged one of 48 bytes can still end the whole program, out of memory. A package can't find out how much there is. A caller can look first, with `settings_on`. The alternative is a limit on the records that every caller of `recover` has to pass.
+- **Should recovery use fewer threads than it's offered, where more would be slower?** It doesn't, if it has a chain for each, since the spec has chains run on separate threads. A package can't count the cores, so offering far too many is slow. The alternative is to add a thread only for chains that cost more than its pass over the log.
+- **Should a command's cost include finding its chain?** It doesn't, so scattered transfers are logged as commands, for a log that's a quarter smaller and a recovery that's three times as slow. Charging each command for that would log more of them as results.
 
 ## Rules that must always hold
 1. I get the same records back whichever form each transaction was logged in.

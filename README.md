@@ -50,7 +50,7 @@ A logged command that reads what another logged command wrote joins that one's *
 | `store.disk().bytes`, `SimulatedDisk(bytes)` | Turn a disk into bytes and back |
 | `settings_on(disk)` | Reads a disk's settings. Check them before you recover a stranger's, since they may ask for more memory or time than you have |
 
-Recovery goes through the log to find its chains, drops those whose records have all been overwritten, and deals the rest to threads. It skips stretches of results that later ones overwrite. Each thread works on its own copy of the pages of records that it uses, so chains never wait for each other, but a thread may take up to 8 bytes a record. The disk is in memory, and the log only grows.
+Recovery goes through the log to find its chains, drops those whose records have all been overwritten, and deals the rest to threads. It skips stretches of results that later ones overwrite. Each thread works on its own copy of the pages of records that it uses, so chains never wait for each other, but a thread may take up to 8 bytes a record. Each also goes through all the results that aren't skipped, so ask for no more threads than you have cores: on four, 256 threads took 20 times as long as one for 2 million scattered transfers. The disk is in memory, and the log only grows.
 
 ## Speed
 These are from a shared machine with four cores and AVX-512, where times vary by a fifth or more.
@@ -81,18 +81,21 @@ bench/main.stet compares the ways of logging, on a million records.
 With no limit, the mixed commands merge into one chain that threads can't share. Tiny scattered commands are the weak case: finding their chains takes longer than rerunning them. Pass `prefer: :results` for those if recovery matters more than the log's size.
 
 ## What's proved
-Except under "Damaged logs", a proof is about the calls that end, and doesn't rule out a panic.
+Except under "Damaged logs", a proof is about the calls that end, and doesn't rule out a panic. None rules out running out of memory.
 
 **Transactions**
+- A new store has every record at 0, an empty log and no chains.
 - A transaction is refused just if it doesn't fit the store or a result overflows. It then leaves the records, the chains, the log and the count of transactions as they were.
 - Otherwise it leaves exactly the records that its command means, in either form and by any shortcut. `Command.value_after` in commands.stet gives that meaning.
 - What a command writes, and whether it overflows, depend only on the records that it's tracked as reading. It changes none but those that it's tracked as writing.
 - Only the chain limit overrules `prefer`. The size at which a command becomes the better form follows the `steps_per_byte` rule, and a transfer skips the measuring only if its results would be past that size. That other transactions get the better form is only tested.
 
 **The log**
-- Each transaction adds one entry. It reads back as the same command, or as results that have the new value of every record that changed. formats.stet says what the bytes mean.
+- Each transaction adds one entry, and leaves the disk alone. The entry reads back as the same command, or as results that have the new value of every record that changed. formats.stet says what the bytes mean.
 - Whatever the shortcuts for transfers write or decode, singly or in batches, is what the plain format says.
+- A sync fails just if it has something to save and the power doesn't last. Either way it keeps the records, the count of transactions, the log, which records share a chain and what each chain costs.
 - After a crash, the disk opens with every entry that was synced. If the power failed during a sync, it has all of that sync's entries or none. That further syncs after a failed one do no harm is only tested.
+- A recovered store has its disk's own settings and entries.
 
 **Chains**
 - A logged command joins just the chains that own a record that it reads, and results free just the records that they hold. A transfer's shortcuts do the same.
@@ -100,7 +103,7 @@ Except under "Damaged logs", a proof is about the calls that end, and doesn't ru
 - Each command costs at least one step. That it costs what the table above says is only tested.
 
 **Each stage of recovery**
-- The plan gives each chain that owns a record to one thread, whole, and gives no other chain to any. It keeps every section that has one of their commands on record.
+- The plan uses no more threads than you ask for. It gives each chain that owns a record to one of them, whole, and gives no other chain to any. It keeps every section that has one of their commands on record.
 - An era of chains is forgotten only once all of them are dead.
 - If a thread has a command's records, and those that it reads have their first values, then rerunning it writes what it first wrote. Applying a run of results sets just that run's records.
 
@@ -119,12 +122,14 @@ The stages of recovery aren't proved to fit together. That a survey finds the ch
 - The same records come back for any mixture of forms and any number of threads.
 - A command that's rerun sees exactly the values that it first read.
 - The steps that recovery really reruns are those of `chain_costs()`.
-- A log with a flipped bit or a missing end is refused, and forged entries with a good checksum never stop the program.
+- Independent chains run on separate threads.
+- A log with a flipped bit or a missing end is refused. Forged entries with a good checksum never stop the program, and get the same answer on any number of threads. A forged header can stop it, by asking for too much memory.
 
 | Test | What it compares |
 |-|-|
 | rules.tests | Random histories with a plain model, down to each receipt and each byte of the log |
 | forgeries.tests | Forged logs of hundreds of entries, in many sections and eras, with running each entry in turn |
 | test/threads.stet | A million records with their recovery on real threads |
+| test/spread.stet | The calling thread's CPU time in a recovery, with three other threads and with none. It needs four cores |
 | test/forged.stet | Different numbers of real threads, on tampered copies of a log of 100,000 entries |
 | test/compatible.stet | Long histories' disks with those that the first version left |
