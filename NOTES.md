@@ -1,12 +1,7 @@
 # Notes
 
 ## Open questions
-- **What is a chain?** The spec doesn't say. Here it's all the commands that are linked, directly or through others, by one reading what another wrote, and its cost is their sum. That's stricter than the longest path through them, and so logs results sooner. In return no two chains ever wait for each other, and the limit holds under either reading.
-- **What are the records and the operations?** Records are a fixed number of signed 64-bit integers, and a transaction is one command.
-- **Does the limit bound all of recovery?** No, just each chain. Recovery also reads the whole log, and there are no checkpoints, since the spec asks for none.
-- **Should recovery refuse a store that's too large for this machine?** It doesn't. A header with a good checksum is believed up to 2^48 records, which is the most that any store could have, so a forged one of 48 bytes can still end the whole program, out of memory. A package can't find out how much there is. A caller can look first, with `settings_on`. The alternative is a limit on the records that every caller of `recover` has to pass.
-- **Should recovery use fewer threads than it's offered, where more would be slower?** It doesn't, if it has a chain for each, since the spec has chains run on separate threads. A package can't count the cores, so offering far too many is slow. The alternative is to add a thread only for chains that cost more than its pass over the log.
-- **Should a command's cost include finding its chain?** It doesn't, so scattered transfers are logged as commands, for a log that's a quarter smaller and a recovery that's three times as slow. Charging each command for that would log more of them as results.
+None.
 
 ## Rules that must always hold
 1. I get the same records back whichever form each transaction was logged in.
@@ -15,15 +10,33 @@
 4. A command that's rerun sees exactly the values that it first read.
 5. A crash never loses a transaction that I've synced, and never leaves part of one.
 6. A transaction that's refused changes nothing.
-7. A damaged log is reported, and never passed off as my records.
+7. A damaged log or checkpoint is reported, and never passed off as my records.
+8. A power cut at any moment of a checkpoint never loses a transaction that I've saved, and never leaves part of one.
+9. I get the same records and the same count of transactions back, whenever checkpoints were taken, and on any number of threads.
+10. After a successful sync, the log is never larger than my limit on it.
 
 ## Other rules
+- Records are a fixed number of signed 64-bit integers, and a transaction is one command.
+- A chain is all the commands that are linked, directly or through others, by one reading what another wrote. Its cost is their sum, and not the longest path through them.
+- A command's cost doesn't include finding its chain, so scattered transfers are logged as commands, for a smaller log and a slower recovery.
+- The chain limit bounds each chain, and not all of recovery, which also reads the latest checkpoint and the whole log after it.
 - A store's settings are saved on its disk, and can't be changed afterward.
-- A command that costs more than the limit by itself still runs, and is logged as results.
+- A command that costs more than the chain limit by itself still runs, and is logged as results.
 - A transaction that changes nothing is still logged and counted.
 - A cut also logs the records that its command wrote but didn't change, if recovering them would need a chain. Records that it only read stay in their chains.
 - A transfer may take a record below zero, and one from a record to itself does nothing.
 - A sum is refused only if its final total overflows.
-- After a failed sync, transactions still run in memory, but none can be saved until the store is recovered.
-- Recovery uses at most 256 threads, however many are asked for.
+- After a failed sync or checkpoint, the store in memory is as it was, and transactions still run, but none can be saved until the store is recovered. A sync that has nothing to save still succeeds.
+- Recovery uses every thread that it's offered, up to 256, if it has a chain for each, even where fewer would be quicker.
+- Recovery doesn't refuse a store that's too large for the machine. A header with a good checksum is believed up to 2^48 records, so a forged one can end the program, out of memory. A caller can look first, with `settings_on`.
 - A forged command that overflows is reported only if recovery has to rerun it. If there are several, the earliest is reported, on any number of threads.
+
+### Checkpoints
+- A checkpoint saves every transaction so far, synced or not, and replaces the log and any earlier checkpoint. It isn't a transaction. It leaves a log of 0 bytes, and no chain.
+- Recovery restores how many transactions the latest checkpoint covers, the log's size and the chains' costs.
+- After a successful checkpoint, the disk is at most 4,096 bytes, plus the smaller of 9 for each record and 20 for each record that isn't 0.
+- On a new store, or with no transaction since this store's last successful checkpoint, a checkpoint succeeds and uses no disk operation.
+- After a checkpoint that lost its power, recovery gives the store as last saved, or with all that the checkpoint was saving, and never reports damage.
+- Such a checkpoint may be recovered before it has given its space back. The next one gives it back, and so uses the disk even if there has been no transaction since. Damage to that unused space isn't reported.
+- A sync that would leave more log than the optional limit on it takes a checkpoint instead. Without that limit, the store never takes one unasked. The limit affects a transaction's form only by the chains that a checkpoint ends.
+- A store with no limit on its log and no checkpoint keeps the first version's format. Once it has either, the first version can't open its disk.
