@@ -2,7 +2,8 @@
 //
 // What has been synced is safe. Of the bytes that were appended since, a power cut may lose any
 // number from the end, and may garble those in any sector. Each sector that was overwritten since
-// is either all old or all new, whatever became of the others.
+// is either all old or all new, whatever became of the others. If the disk was shrunk since, any
+// number of the bytes that it dropped may come back.
 
 import random
 
@@ -14,13 +15,15 @@ pub type SimulatedDisk {
   synced_size: Size,
   // The synced bytes of each sector that has been overwritten since, by the offset of the sector.
   overwritten: Map<Size, List<u8>> = Map(),
+  // All the bytes that it had before it was shrunk, if that hasn't been synced.
+  unshrunk: List<u8> = [],
   // How many more operations work before the power fails, if it's going to.
   operations_left: Size? = none,
 } where synced_size <= bytes.size
 
 // Whether everything that has been written has been synced.
 internal spec fn SimulatedDisk.is_settled(self) -> Bool {
-  @synced_size == @bytes.size and @overwritten.is_empty()
+  @synced_size == @bytes.size and @overwritten.is_empty() and @unshrunk.is_empty()
 }
 
 // The two ways in which a power cut can leave the synced bytes, if no sector but the first has been
@@ -60,7 +63,7 @@ pub fn SimulatedDisk.new(take bytes: List<u8>) -> SimulatedDisk {
   SimulatedDisk { synced_size: bytes.size, bytes }
 }
 
-// Lets this many more writes and syncs work, and fails every one after them.
+// Lets this many more operations work, and fails every one after them.
 internal fn SimulatedDisk.cut_power_after(edit self, operations: Size) {
   if @operations_left != 0 { @operations_left = operations }
 }
@@ -83,10 +86,23 @@ internal fn SimulatedDisk.overwrite(edit self, at: Size, bytes: [u8]) fails Powe
   @bytes[at..at + bytes.size].copy_from(bytes)
 }
 
+// Drops all but the first bytes. Any earlier overwrite or shrinking must have been synced.
+internal fn SimulatedDisk.shrink(edit self, size: Size) fails PowerLost {
+  require size <= @synced_size, @overwritten.is_empty(), @unshrunk.is_empty()
+
+  @use_power()
+
+  // The bytes that stay are copied, so that the next sync frees the memory of the rest.
+  @unshrunk = @bytes.take()
+  @bytes = copy @unshrunk[..size]
+  @synced_size = size
+}
+
 internal fn SimulatedDisk.sync(edit self) fails PowerLost {
   @use_power()
   @synced_size = @bytes.size
   @overwritten.clear()
+  @unshrunk = []
 }
 
 fn SimulatedDisk.use_power(edit self) fails PowerLost {
@@ -121,6 +137,11 @@ internal fn SimulatedDisk.after_power_cut(take self, seed: u64) -> SimulatedDisk
     end = min((at + 1).round_up(sector_size), bytes.size)
     if rng.chance(0.25) { bytes[at..end].copy_from(rng.bytes(end - at)) }
     at = end
+  }
+
+  if bytes.size < @unshrunk.size and rng.chance(0.5) {
+    dropped = @unshrunk[bytes.size..]
+    bytes.extend(if rng.chance(0.5) { dropped } else { dropped[..rng.below(dropped.size)] })
   }
 
   SimulatedDisk(bytes)

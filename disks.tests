@@ -33,6 +33,17 @@ test "an overwrite is kept whole or lost whole, and may outlive an earlier appen
   expect found.keys().sorted() == [([1, 2], 2), ([1, 2], 3), ([5, 6], 2), ([5, 6], 3)]
 }
 
+test "a shrinking may be undone in whole or in part, until it's synced" {
+  var disk = SimulatedDisk([1, 2, 3]), found = Set<List<u8>>()
+  disk.shrink(1)
+  expect disk.bytes == [1]
+  for seed in 0..100 { found.add(disk.after_power_cut(u64(seed)).bytes) }
+  expect found.keys().sorted() == [[1], [1, 2], [1, 2, 3]]
+
+  disk.sync()
+  for seed in 0..100 { expect disk.after_power_cut(u64(seed)).bytes == [1] }
+}
+
 test "once the power is off, nothing works until the disk is restarted" {
   var disk = SimulatedDisk([1])
   disk.cut_power_after(1)
@@ -41,6 +52,7 @@ test "once the power is off, nothing works until the disk is restarted" {
   disk.cut_power_after(5)
   expect disk.append([3]) fails PowerLost {}
   expect disk.overwrite(0, [4]) fails PowerLost {}
+  expect disk.shrink(0) fails PowerLost {}
   expect disk.bytes == [1, 2]
 
   var restarted = disk.after_power_cut(0).cut_to(1)
