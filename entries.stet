@@ -10,6 +10,8 @@
 //   the rest  each record's new value, in two's complement, lowest byte first
 //
 // A run has whole values and never differences, so that applying it needs no earlier command.
+//
+// A checkpoint is an entry of results too, which has every record that isn't 0.
 
 import leb128 { from_zigzag, zigzag }
 
@@ -356,6 +358,30 @@ pub fn put_whole_span(edit out: Buffer, span: Span, records: [Int]) {
 
   proof formats.results_read_back(out.bytes(), old out.size, runs, records)
   out.extend([0])
+}
+
+// Appends an entry with every record that isn't 0.
+pub fn put_checkpoint(edit out: Buffer, records: [Int]) {
+  out.extend([0])
+  var previous_end = 0
+  while next_nonzero_run(records, previous_end) is some(run) {
+    put_run(edit out, run.start - previous_end, records[run.start..run.end])
+    previous_end = run.end
+  }
+
+  out.extend([0])
+}
+
+// Like `next_run`, if the old values were all 0.
+fn next_nonzero_run(values: [Int], from: Size) -> Span? {
+  var start = from
+  while start < values.size and values[start] == 0 { start += 1 }
+  if start >= values.size { return none }
+
+  limit = min(start + max_run_size, values.size)
+  var end = start + 1
+  while end < limit and values[end] != 0 { end += 1 }
+  Span(start, end)
 }
 
 // Finds the first stretch of values that have changed, at `from` or later.

@@ -14,6 +14,12 @@ fn results_entry(before: [Int], after: [Int]) -> List<u8> {
   out.bytes()
 }
 
+fn checkpoint_entry(records: [Int]) -> List<u8> {
+  var out = Buffer()
+  put_checkpoint(edit out, records)
+  out.bytes()
+}
+
 fn applied(entry: [u8], take records: List<Int>) -> List<Int> {
   var at: Size = 0
   _ = read_entry(entry, edit at, records.size, run => {
@@ -37,6 +43,31 @@ test command_entry {
 test results_entry {
   [4, 5], [4, 5]                          => [0, 0]
   [0, 0, 0, 0, 0], [0, 127, -128, 0, 128] => [0, 16, 2, 0x7f, 0x80, 9, 2, 0x80, 0, 0]
+}
+
+test checkpoint_entry {
+  []                     => [0, 0]
+  [0, 0]                 => [0, 0]
+  [0, 127, -128, 0, 128] => [0, 16, 2, 0x7f, 0x80, 9, 2, 0x80, 0, 0]
+}
+
+test "a checkpoint gives its records back, and is small however its zeros are spread" (seed: u64) {
+  var rng = random.new(seed)
+  zero_odds = [0.0, 0.01, 0.5, 0.99][rng.below(4)]
+  is_wide = rng.chance(0.5)
+  records = List.filled_by(rng.below(1500), _ => {
+    if rng.chance(zero_odds) {
+      0
+    } else if is_wide {
+      Int.min_value()
+    } else {
+      random_value(edit rng)
+    }
+  })
+
+  entry = checkpoint_entry(records)
+  expect applied(entry, List.filled(records.size, 0)) == records
+  expect entry.size <= 3 + min(9 * records.size, 20 * records.count(value => value != 0))
 }
 
 test "a command is read back as it was written" (command: Command) {
