@@ -93,7 +93,7 @@ pub fn Store.recover(take disk: SimulatedDisk, threads: ThreadCount) -> Store fa
   opened = Journal.open(disk)
   (chains, transactions, history) = verified_survey(opened, threads).into_parts()
   plan = Plan(opened.synced(), chains, history, threads)
-  records = replay.recover_records(opened.synced(), plan)
+  records = replay.recover_records(opened.synced(), plan) catch bad { fail opened.damage_at(bad) }
   Store {
     least_saving: opened.settings().least_saving(transfer_cost),
     records,
@@ -115,15 +115,15 @@ fn verified_survey(opened: Journal, threads: ThreadCount) -> Survey fails Damage
   // A survey takes memory for each record, so it starts early only if the log is at least as large.
   if threads == 1 or log.size < max(least_shared_log, settings.record_count) {
     opened.verify()
-    return Survey(log, settings)
+    return Survey(log, settings) catch bad { fail opened.damage_at(bad) }
   }
 
   // The survey stays on this thread, so that later work can reuse the memory that it frees. Its
   // failure is held back, since a bad checksum is what explains a bad entry.
   var damage = Damage.bad_checksum
   (survey, _) = parallel.both_complete(
-    () => some(Survey(log, settings, uses_two_threads: threads > 2)) catch found {
-      damage = found
+    () => some(Survey(log, settings, uses_two_threads: threads > 2)) catch bad {
+      damage = opened.damage_at(bad)
       none
     },
     () => opened.verify(),

@@ -178,8 +178,8 @@ fn recovered_in_sections(
   threads: ThreadCount,
   section_size: Size,
 ) -> Outcome {
-  (survey, records) = stages.recover(log, settings, threads, section_size) catch :bad_entry(at) {
-    return :refused(at - header_size)
+  (survey, records) = stages.recover(log, settings, threads, section_size) catch bad {
+    return :refused(bad.offset)
   }
 
   :recovered(

@@ -33,6 +33,10 @@ pub Damage is Shown {
   }
 }
 
+// What the stages of recovery report. They count from the first entry, wherever that is on the
+// disk.
+pub data BadEntry { offset: Size }
+
 data Header { settings: Settings, entries_size: Size = 0, entries_checksum: u32 = 0 }
 
 spec fn has_header(file: [u8], header: Header) -> Bool {
@@ -148,6 +152,8 @@ pub fn Journal.verify(self) fails Damage {
 
   if crc32c(0, @synced()) != @header.entries_checksum { fail :bad_checksum }
 }
+
+pub fn Journal.damage_at(self, entry: BadEntry) -> Damage { :bad_entry(header_size + entry.offset) }
 
 pub fn Journal.settings(self) -> Settings { @header.settings }
 

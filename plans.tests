@@ -1,6 +1,7 @@
 import ./buffers { Buffer }
 import ./commands { Command }
 import ./entries
+import ./journal { BadEntry }
 import ./model
 import ./policy { Settings }
 import ./surveys { Survey }
@@ -57,8 +58,8 @@ test "an empty log still has a share, to recover the records that no chain owns"
 
 test "a log whose chain is over its own limit is refused, as is one that can't be read" {
   log = log_of([:add(Span(0, 5), 1), :add(Span(0, 6), 1)])
-  expect plan_of(log, 1) fails :bad_entry(52)
-  expect plan_of(log[..3], 1) fails :bad_entry(48)
+  expect plan_of(log, 1) fails BadEntry { offset: 4 }
+  expect plan_of(log[..3], 1) fails BadEntry { offset: 0 }
 }
 
 test "every chain is dealt once, and no hand is more than one chain ahead" (

@@ -8,7 +8,7 @@
 import parallel
 
 import ./entries
-import ./journal { Damage }
+import ./journal { BadEntry }
 import ./plans { Plan }
 import ./skimming { Batch }
 import ./spans { Span }
@@ -20,14 +20,14 @@ pub data Overflow { offset: Size }
 // What a thread hands over.
 data Outcome { values: List<Int> = [], overflow_offset: Size? = none }
 
-pub fn recover_records(log: [u8], plan: Plan) -> List<Int> fails Damage {
+pub fn recover_records(log: [u8], plan: Plan) -> List<Int> fails BadEntry {
   claim if succeeds { result.size == plan.record_count }
 
   var outcomes = parallel.filled_by(plan.shares.size, index => outcome_of(log, plan, index))
 
   // The earliest is reported, whichever share met it, since that's where one thread would stop.
   if outcomes.filter_map(outcome => outcome.overflow_offset).min() is some(offset) {
-    fail :bad_entry(journal.header_size + offset)
+    fail BadEntry { offset }
   }
 
   var records = outcomes[0].values.take()

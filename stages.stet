@@ -3,7 +3,7 @@
 // It isn't in a .tests file, because `stet test` damages the bytes that a test passes to other
 // code. They have to be damaged before the first stage, since the later ones rely on its checks.
 
-import ./journal { Damage }
+import ./journal { BadEntry }
 import ./plans { Plan, ThreadCount }
 import ./policy { Settings }
 import ./replay
@@ -15,7 +15,7 @@ pub fn recover(
   settings: Settings,
   threads: ThreadCount,
   section_size: Size,
-) -> (Survey, List<Int>) fails Damage {
+) -> (Survey, List<Int>) fails BadEntry {
   survey = Survey(log, settings, uses_two_threads: threads > 2, section_size: section_size)
   records = replay.recover_records(log, Plan(log, survey.chains, survey.history, threads))
   (survey, records)

@@ -5,7 +5,7 @@ must only panic explicitly
 
 import ./chains { Chains }
 import ./histories { History, Section }
-import ./journal { Damage }
+import ./journal { BadEntry }
 import ./outlines { Counts, Outline, Outliner, SoundOutline, counts_of }
 import ./owners { nobody }
 import ./packing { Packed }
@@ -33,7 +33,7 @@ pub fn Survey.new(
   settings: Settings,
   uses_two_threads: Bool = false,
   section_size: Size = usual_section_size,
-) -> Survey fails Damage {
+) -> Survey fails BadEntry {
   claim if succeeds {
     result.chains.limit == settings.chain_limit
       and result.chains.all_records.end == settings.record_count
@@ -64,7 +64,7 @@ pub fn Survey.into_parts(take self) -> (Chains, Size, History) {
 fn section_is_astray() -> never { panic("sections come in order, from the same log") }
 
 // `scratch` is a parameter only so that its memory is reused.
-simd fn Survey.add(edit self, next: SoundOutline, edit scratch: List<Int>) fails Damage {
+simd fn Survey.add(edit self, next: SoundOutline, edit scratch: List<Int>) fails BadEntry {
   claim @chains.limit == old @chains.limit and @chains.all_records == old @chains.all_records
 
   // The count of logged values would have to pass 2^56.
@@ -121,9 +121,7 @@ simd fn Survey.add(edit self, next: SoundOutline, edit scratch: List<Int>) fails
     }
   }
 
-  if done < joined.size or outline.is_cut_short {
-    fail :bad_entry(journal.header_size + next.offset_of(done))
-  }
+  if done < joined.size or outline.is_cut_short { fail BadEntry { offset: next.offset_of(done) } }
 
   @transactions += done
   @end = outline.end
