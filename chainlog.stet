@@ -512,7 +512,7 @@ pub fn Store.disk(self) -> read SimulatedDisk { @journal.disk }
 pub fn Store.settings(self) -> Settings { @journal.settings() }
 
 // The bytes that all the transactions take in the log, whether or not they've been synced.
-pub fn Store.log_size(self) -> Size { @journal.synced().size + @journal.unsynced.size }
+pub fn Store.log_size(self) -> Size { @journal.log_size() }
 
 // The cost of each chain that recovery would rerun, after a sync. This looks at the whole store.
 pub fn Store.chain_costs(self) -> List<Steps> {

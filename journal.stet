@@ -1,10 +1,17 @@
-// Keeps the log on the disk. The file is a header and then the entries, with nothing between them.
+// Keeps the log on the disk. The file is a header and then the entries.
 //
 //   8 bytes   "chainlg1"
 //   24 bytes  the settings: record_count, chain_limit and steps_per_byte
 //   8 bytes   the size of the entries
 //   4 bytes   the CRC-32C of the entries
 //   4 bytes   the CRC-32C of the header up to here
+//
+// A store with a checkpoint has a long header. It starts with "chainlg2", and has these before its
+// last checksum:
+//
+//   8 bytes   where the entries start, which is straight after it unless a checkpoint was cut short
+//   8 bytes   how many transactions the checkpoint covers
+//   8 bytes   the size of the checkpoint, which is the first of the entries
 //
 // Numbers are little-endian. Entries count only once the header does, and it's rewritten only after
 // they're safe. So whatever follows them is the debris of a crash, and a flaw in them is damage.
@@ -13,11 +20,15 @@ import crc { Crc, crc32c, crc32c_of }
 
 import ./buffers { Buffer }
 import ./chains { Steps }
-import ./disks { PowerLost, SimulatedDisk }
+import ./disks { PowerLost, SimulatedDisk, sector_size }
 import ./policy { RecordCount, Settings, StepsPerByte }
 
 const magic = "chainlg1"
 internal const header_size = 48
+
+// It's two bits away from the other, so that no flipped bit turns one into the other.
+const long_magic = "chainlg2"
+internal const long_header_size = 72
 
 pub type Damage = not_a_log | bad_header | truncated | bad_checksum | bad_entry(offset: Size)
 
@@ -37,17 +48,41 @@ pub Damage is Shown {
 // disk.
 pub data BadEntry { offset: Size }
 
-data Header { settings: Settings, entries_size: Size = 0, entries_checksum: u32 = 0 }
+// How many transactions a checkpoint covers, and the size of its entry. Both are 0 if there's none.
+pub data Checkpoint { transactions: Size = 0, size: Size = 0 }
+
+data Header {
+  settings: Settings,
+  start: Size = header_size,
+  checkpoint: Checkpoint = Checkpoint {},
+  entries_size: Size = 0,
+  entries_checksum: u32 = 0,
+}
+  where checkpoint.size <= entries_size
+    and (start >= long_header_size or (start == header_size and checkpoint == Checkpoint {}))
+
+fn Header.is_long(self) -> Bool { @start >= long_header_size }
+
+fn Header.size(self) -> Size {
+  if @is_long() { long_header_size } else { header_size }
+}
+
+fn Header.end(self) -> Int { @start + @entries_size }
 
 spec fn has_header(file: [u8], header: Header) -> Bool {
-  file.size >= header_size
-    and file[..8] == magic.bytes
+  file.size >= header.size()
+    and file[..8] == (if header.is_long() { long_magic } else { magic }).bytes
     and file.load_le64(8) == header.settings.record_count
     and file.load_le64(16) == header.settings.chain_limit
     and file.load_le64(24) == header.settings.steps_per_byte
     and file.load_le64(32) == header.entries_size
     and file.load_le32(40) == header.entries_checksum
-    and file.load_le32(44) == crc32c_of(0, file[..44])
+    and (if header.is_long() {
+      file.load_le64(44) == header.start
+        and file.load_le64(52) == header.checkpoint.transactions
+        and file.load_le64(60) == header.checkpoint.size
+    })
+    and file.load_le32(header.size() - 4) == crc32c_of(0, file[..header.size() - 4])
 }
 
 // Whether the file opens as a log of these entries, whatever debris follows them.
@@ -58,14 +93,20 @@ pub spec fn holds(file: [u8], settings: Settings, entries: [u8]) -> Bool {
 }
 
 fn Header.encoded(self) -> List<u8> {
-  claim result.size == header_size and has_header(result, self)
+  claim result.size == @size() and has_header(result, self)
 
-  var out = copy magic.bytes
+  var out = copy (if @is_long() { long_magic } else { magic }).bytes
   out.put_le64(u64(@settings.record_count))
   out.put_le64(u64(@settings.chain_limit))
   out.put_le64(u64(@settings.steps_per_byte))
   out.put_le64(u64(@entries_size))
   out.put_le32(@entries_checksum)
+  if @is_long() {
+    out.put_le64(u64(@start))
+    out.put_le64(u64(@checkpoint.transactions))
+    out.put_le64(u64(@checkpoint.size))
+  }
+
   out.put_le32(crc32c(0, out))
   out
 }
@@ -78,16 +119,28 @@ fn read_header(file: [u8]) -> Header fails Damage {
 
   claim never panics
 
-  if not file.starts_with(magic) { fail :not_a_log }
-  if file.size < header_size { fail :truncated }
-  if crc32c(0, file[..44]) != file.load_le32(44) { fail :bad_header }
+  is_long = file.starts_with(long_magic)
+  if not is_long and not file.starts_with(magic) { fail :not_a_log }
+  size = if is_long { long_header_size } else { header_size }
+  if file.size < size { fail :truncated }
+  if crc32c(0, file[..size - 4]) != file.load_le32(size - 4) { fail :bad_header }
 
   record_count = RecordCount.of(file.load_le64(8)) else fail :bad_header
   chain_limit = Steps.of(file.load_le64(16)) else fail :bad_header
   steps_per_byte = StepsPerByte.of(file.load_le64(24)) else fail :bad_header
   entries_size = Size.of(file.load_le64(32)) else fail :bad_header
   settings = Settings { record_count, chain_limit, steps_per_byte }
-  Header { settings, entries_size, entries_checksum: file.load_le32(40) }
+  entries_checksum = file.load_le32(40)
+  if not is_long { return Header { settings, entries_size, entries_checksum } }
+
+  start = Size.of(file.load_le64(44)) else fail :bad_header
+  checkpoint = Checkpoint {
+    transactions: Size.of(file.load_le64(52)) else fail :bad_header,
+    size: Size.of(file.load_le64(60)) else fail :bad_header,
+  }
+
+  if start < long_header_size or checkpoint.size > entries_size { fail :bad_header }
+  Header { settings, start, checkpoint, entries_size, entries_checksum }
 }
 
 pub fn settings_on(disk: SimulatedDisk) -> Settings fails Damage {
@@ -106,22 +159,18 @@ pub type Journal {
 // Every entry, whether or not it has been synced.
 pub spec fn Journal.log(self) -> [u8] { @saved() + @unsynced.bytes() }
 
-pub spec fn Journal.saved(self) -> [u8] {
-  @disk.bytes.slice(header_size, header_size + @header.entries_size) else []
-}
+pub spec fn Journal.saved(self) -> [u8] { @disk.bytes.slice(@header.start, @header.end()) else [] }
 
 // Whether the disk safely holds just this header and its entries, and nothing waits to be synced.
 pub spec fn Journal.is_open(self) -> Bool { @is_on_disk() and @unsynced.size == 0 }
 
 pub spec fn Journal.is_on_disk(self) -> Bool {
-  @disk.is_settled()
-    and has_header(@disk.bytes, @header)
-    and @disk.bytes.size == header_size + @header.entries_size
+  @disk.is_settled() and has_header(@disk.bytes, @header) and @disk.bytes.size == @header.end()
 }
 
 // Whether the checksum is right, and the disk is too, unless it lost its power during a sync.
 pub spec fn Journal.is_sound(self) -> Bool {
-  @disk.bytes.size >= header_size + @header.entries_size
+  @disk.bytes.size >= @header.end()
     and crc32c_of(0, @saved()) == @header.entries_checksum
     and (@is_on_disk() or (@disk.is_off() and @unsynced.size > 0))
 }
@@ -142,9 +191,8 @@ pub fn Journal.open(take disk: SimulatedDisk) -> Journal fails Damage {
   claim never panics
 
   header = read_header(disk.bytes)
-  end = header_size + header.entries_size
-  if disk.bytes.size < end { fail :truncated }
-  Journal { disk: disk.cut_to(end), header }
+  if disk.bytes.size < header.end() { fail :truncated }
+  Journal { disk: disk.cut_to(header.end()), header }
 }
 
 pub fn Journal.verify(self) fails Damage {
@@ -153,11 +201,21 @@ pub fn Journal.verify(self) fails Damage {
   if crc32c(0, @synced()) != @header.entries_checksum { fail :bad_checksum }
 }
 
-pub fn Journal.damage_at(self, entry: BadEntry) -> Damage { :bad_entry(header_size + entry.offset) }
+pub fn Journal.damage_at(self, entry: BadEntry) -> Damage {
+  :bad_entry(@header.start + entry.offset)
+}
 
 pub fn Journal.settings(self) -> Settings { @header.settings }
 
-pub fn Journal.synced(self) -> [u8] { @disk.bytes[header_size..header_size + @header.entries_size] }
+pub fn Journal.checkpoint(self) -> Checkpoint { @header.checkpoint }
+
+// The entries on the disk, starting with any checkpoint. One that failed may have overwritten them.
+pub fn Journal.synced(self) -> [u8] { @disk.bytes[@header.start..@header.end()] }
+
+// The size of the entries after any checkpoint, whether or not they've been synced.
+pub fn Journal.log_size(self) -> Size {
+  @header.entries_size - @header.checkpoint.size + @unsynced.size
+}
 
 // Whether there's nothing to save, or the power will last for the four operations that save it.
 pub spec fn Journal.can_sync(self) -> Bool { @unsynced.size == 0 or @disk.has_power_for(4) }
@@ -178,7 +236,7 @@ pub fn Journal.sync(edit self) fails PowerLost {
 
   if @unsynced.size == 0 { return }
   header = Header {
-    settings: @header.settings,
+    ..@header,
     entries_size: @header.entries_size + @unsynced.size,
     entries_checksum: crc32c(@header.entries_checksum, @unsynced.bytes()),
   }
@@ -187,19 +245,60 @@ pub fn Journal.sync(edit self) fails PowerLost {
   @disk.append(@unsynced.bytes())
   proof if (old self).is_on_disk() { header_is_kept((old @disk).bytes, @disk.bytes, @header) }
   prove @disk.bytes[..(old @disk).bytes.size] == (old @disk).bytes
-  @disk.sync()
-  spec appended = @disk.bytes
-  encoded = header.encoded()
-  @disk.overwrite(0, encoded)
-  proof header_is_kept(encoded, @disk.bytes, header)
-  prove @disk.outcomes() == [@disk.bytes, appended]
+  commit(edit @disk, header)
+  @header = header
+  @unsynced.truncate(0)
+}
+
+// Whether a checkpoint would have nothing to save, and no space to give back.
+pub fn Journal.is_compact(self) -> Bool { @log_size() == 0 and @header.start == @header.size() }
+
+// Replaces every entry, synced or not, with the entry of a checkpoint. Nothing is overwritten or
+// dropped until a synced header points somewhere else.
+pub fn Journal.save_checkpoint(edit self, entry: [u8], transactions: Size) fails PowerLost {
+  header = Header {
+    settings: @header.settings,
+    start: long_header_size,
+    checkpoint: Checkpoint { transactions, size: entry.size },
+    entries_size: entry.size,
+    entries_checksum: crc32c(0, entry),
+  }
+
+  // The entries are in the way, unless a checkpoint that was cut short has left room before them.
+  // Using that room stops one power cut after another from growing the disk without end.
+  if @header.start < header.end() {
+    start = max(@disk.bytes.size, header.end())
+    @disk.append(concat([List.filled(start - @disk.bytes.size, u8(0)), entry]))
+    commit(edit @disk, Header { ..header, start })
+  }
+
+  overwrite_sectors(edit @disk, header.start, entry)
+  commit(edit @disk, header)
+  @disk.shrink(header.end())
   @disk.sync()
   @header = header
   @unsynced.truncate(0)
 }
 
+// Makes the entries that have just been written safe, and only then switches to their header.
+fn commit(edit disk: SimulatedDisk, header: Header) fails PowerLost {
+  disk.sync()
+  disk.overwrite(0, header.encoded())
+  disk.sync()
+}
+
+// This takes an operation for each sector.
+fn overwrite_sectors(edit disk: SimulatedDisk, start: Size, bytes: [u8]) fails PowerLost {
+  var done: Size = 0
+  while done < bytes.size {
+    size = min(sector_size - (start + done) % sector_size, bytes.size - done)
+    disk.overwrite(start + done, bytes[done..done + size])
+    done += size
+  }
+}
+
 proof fn header_is_kept(file: [u8], other: [u8], header: Header) {
-  require has_header(file, header), file[..header_size].is_prefix_of(other)
+  require has_header(file, header), file[..header.size()].is_prefix_of(other)
   claim has_header(other, header)
 }
 

@@ -1,3 +1,5 @@
+import random
+
 const settings = Settings { record_count: 10, chain_limit: 20, steps_per_byte: 30 }
 
 fn Journal.save(edit self, entries: [u8]) {
@@ -66,4 +68,77 @@ test "a number that's out of range is refused, even with a good checksum" {
 fn damage_in(take file: List<u8>) -> Damage? {
   (Journal.open(SimulatedDisk(file)).verify()) catch damage { return damage }
   none
+}
+
+test "a file with a checkpoint, worked by hand" {
+  var journal = Journal(settings)
+  journal.save("the old log")
+  journal.unsynced.extend("and its end")
+  journal.save_checkpoint("12345", transactions: 7)
+  expect journal.is_compact()
+  journal.save("6789")
+  expect journal.log_size() == 4
+
+  file = journal.disk.bytes
+  expect file.starts_with("chainlg2") and file[long_header_size..] == "123456789".bytes
+  expect [8, 16, 24, 32, 44, 52, 60].map(at => file.load_le64(at)) == [10, 20, 30, 9, 72, 7, 5]
+  expect file.load_le32(40) == 0xe306_9283
+  expect settings_on(SimulatedDisk(file)) == settings
+}
+
+fn Journal.after_crash(take self, seed: u64) -> Journal {
+  reopened = Journal.open((take @disk).after_power_cut(seed))
+  reopened.verify()
+  reopened
+}
+
+// Returns whether the checkpoint succeeded.
+fn Journal.try_checkpoint(edit self, entry: [u8], transactions: Size, operations: Size) -> Bool {
+  @disk.cut_power_after(operations)
+  @save_checkpoint(entry, transactions) catch PowerLost(_) { return false }
+  true
+}
+
+test "a power cut at any point of a checkpoint leaves the old entries or the new" (seed: u64) {
+  var rng = random.new(seed)
+  (log, entry) = (rng.bytes(rng.below(2000)), rng.bytes(2 + rng.below(2000)))
+  needed = 9 + (long_header_size + entry.size).ceil_div(sector_size)
+  for operations in 0..=needed {
+    var journal = Journal(settings)
+    journal.save(log)
+    journal.unsynced.extend("unsynced")
+    is_confirmed = journal.try_checkpoint(entry, 7, operations)
+    expect is_confirmed == (operations == needed)
+    expect journal.log_size() == if is_confirmed { 0 } else { log.size + 8 }
+
+    reopened = journal.after_crash(rng.next())
+    found = (reopened.checkpoint(), copy reopened.synced())
+    expect found == (Checkpoint { transactions: 7, size: entry.size }, entry)
+      or (not is_confirmed and found == (Checkpoint {}, log))
+  }
+}
+
+test "checkpoints that keep losing their power don't keep growing the disk" (seed: u64) {
+  var rng = random.new(seed), journal = Journal(settings)
+  for transactions in 1..40 {
+    journal.save("more")
+    before = copy journal.synced()
+    entry = rng.bytes(1000 + 10 * transactions)
+
+    // This is always too few to move the checkpoint to the front.
+    expect not journal.try_checkpoint(entry, transactions, rng.below(5))
+    journal = journal.after_crash(rng.next())
+    expect journal.synced() == entry or journal.synced() == before
+    expect journal.disk.bytes.size <= long_header_size + 3 * entry.size + 4 * transactions
+  }
+}
+
+test "a long header that contradicts itself is refused, even with a good checksum" {
+  var journal = Journal(settings)
+  journal.save_checkpoint("12345", transactions: 7)
+  var file = copy journal.disk.bytes
+  (at, number) = each((44, header_size), (44, long_header_size - 1), (60, 6), (44, -1), (52, -1))
+  file.store_le64(at, u64.wrap(number))
+  file.store_le32(long_header_size - 4, crc32c(0, file[..long_header_size - 4]))
+  expect damage_in(file) == :bad_header
 }
