@@ -11,12 +11,13 @@ pub module
 import parallel
 
 import ./arithmetic
+import ./buffers { Buffer }
 import ./chains { Chains }
 import ./commands { transfer_cost }
 import ./disks
 import ./entries
 import ./formats
-import ./journal { Journal }
+import ./journal { BadEntry, Journal }
 import ./owners
 import ./plans { Plan }
 import ./policy
@@ -82,7 +83,7 @@ pub fn Store.new(settings: Settings) -> Store {
   }
 }
 
-// Rebuilds the store as it was at its last sync, ready for more transactions. It uses at most
+// Rebuilds the store as it was last saved, ready for more transactions. It uses at most
 // `threads` threads, and each one that's running may need as much memory as the records do.
 pub fn Store.recover(take disk: SimulatedDisk, threads: ThreadCount) -> Store fails Damage {
   // It has the disk's own header and entries. That its records follow from them is only tested.
@@ -91,7 +92,8 @@ pub fn Store.recover(take disk: SimulatedDisk, threads: ThreadCount) -> Store fa
   }
 
   opened = Journal.open(disk)
-  (chains, transactions, history) = verified_survey(opened, threads).into_parts()
+  (chains, entry_count, history) = verified_survey(opened, threads).into_parts()
+  transactions = transactions_in(opened, entry_count)
   plan = Plan(opened.synced(), chains, history, threads)
   records = replay.recover_records(opened.synced(), plan) catch bad { fail opened.damage_at(bad) }
   Store {
@@ -130,6 +132,21 @@ fn verified_survey(opened: Journal, threads: ThreadCount) -> Survey fails Damage
   )
 
   survey else fail damage
+}
+
+// Recovery replays a checkpoint like any other results, but it stands for all that it covers.
+fn transactions_in(opened: Journal, entry_count: Size) -> Size fails Damage {
+  checkpoint = opened.checkpoint()
+  has_checkpoint = checkpoint.size > 0
+  if has_checkpoint
+      and not entries.is_results(
+        opened.synced()[..checkpoint.size],
+        opened.settings().record_count,
+      ) {
+    fail opened.damage_at(BadEntry { offset: 0 })
+  }
+
+  Size.of(checkpoint.transactions + entry_count - Int(has_checkpoint)) else fail :bad_header
 }
 
 // The settings of the store on this disk. They decide how much memory recovery takes, and how long
@@ -210,7 +227,7 @@ pub fn Store.execute(edit self, command: Command, prefer: Form? = none) -> Recei
   claim (fails :overflow) == command.overflows(old @records)
   claim if fails { @is_unchanged_from(old self) }
 
-  // Only a sync uses the disk.
+  // Only a sync or a checkpoint uses the disk.
   claim identical(@journal.disk, old @journal.disk) and @journal.saved() == (old @journal).saved()
 
   // Whatever path and form it takes, the records, the log and the chains all follow the command.
@@ -491,6 +508,17 @@ pub fn Store.sync(edit self) fails PowerLost {
   @journal.sync()
 }
 
+// Saves every transaction so far, by replacing the log with the records as they stand. That ends
+// every chain, and gives the log's space back. It fails as a sync does.
+pub fn Store.checkpoint(edit self) fails PowerLost {
+  if @journal.is_compact() { return }
+
+  var entry = Buffer()
+  entries.put_checkpoint(edit entry, @records)
+  @journal.save_checkpoint(entry.bytes(), @transactions)
+  @chains = Chains(@records.size, @chains.limit)
+}
+
 // Makes the disk lose its power after this many more operations. A sync with anything to save takes
 // four, so this can stop one at each of its stages.
 pub fn Store.cut_power_after(edit self, operations: Size) {
@@ -500,7 +528,7 @@ pub fn Store.cut_power_after(edit self, operations: Size) {
 }
 
 // Ends the store with a power cut, and returns the disk as it's found afterward. The seed decides
-// what becomes of the writes of a sync that didn't finish.
+// what becomes of the writes of a sync or a checkpoint that didn't finish.
 pub fn Store.crash(take self, seed: u64) -> SimulatedDisk {
   claim result.is_left_of(@journal.disk)
 
@@ -511,7 +539,10 @@ pub fn Store.disk(self) -> read SimulatedDisk { @journal.disk }
 
 pub fn Store.settings(self) -> Settings { @journal.settings() }
 
-// The bytes that all the transactions take in the log, whether or not they've been synced.
+// How many transactions the latest checkpoint covers, or 0 if there's none.
+pub fn Store.checkpointed_transactions(self) -> Size { @journal.checkpoint().transactions }
+
+// The bytes that the transactions since then take in the log, whether or not they've been synced.
 pub fn Store.log_size(self) -> Size { @journal.log_size() }
 
 // The cost of each chain that recovery would rerun, after a sync. This looks at the whole store.

@@ -455,6 +455,13 @@ pub fn reread(log: [u8], start: Size, record_count: Size, visit: fn(Run)) -> Com
   read_entry(log, edit at, record_count, visit) catch _ { panic("this entry is known to be good") }
 }
 
+// Whether the bytes are just one entry, of results.
+pub fn is_results(bytes: [u8], record_count: Size) -> Bool {
+  var at: Size = 0
+  command = read_entry(bytes, edit at, record_count, _ => {}) catch _ { return false }
+  command is none and at == bytes.size
+}
+
 // Returns the command whose arguments are at `start`, and where they end.
 fn read_command(log: [u8], start: Size, tag: u8) -> (Command, Size) {
   proved require log.get(start - 1) == tag

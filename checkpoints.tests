@@ -1,0 +1,178 @@
+// Worked examples of checkpoints. rules.tests has them in random histories.
+
+import codec
+
+import ./chainlog { Form, PowerLost, Settings, SimulatedDisk, Span, Steps, Store }
+
+const everything = Span(0, 1000)
+
+fn new_store(chain_limit: Steps = 1_000_000) -> Store {
+  Store(Settings { record_count: 1000, chain_limit })
+}
+
+fn Store.add(edit self, amount: Int, prefer: Form? = none) {
+  _ = @execute(:add(everything, amount), prefer)
+}
+
+// All that a caller can see of a store in memory, apart from its records.
+data Counts { transactions: Int, covered: Int, log_size: Int, chains: List<Int> }
+
+fn Store.counts(self) -> Counts {
+  Counts {
+    transactions: @transactions,
+    covered: @checkpointed_transactions(),
+    log_size: @log_size(),
+    chains: @chain_costs().map(cost => Int(cost)),
+  }
+}
+
+fn store_with_checkpoint_and_log() -> Store {
+  var store = new_store(chain_limit: 2500)
+  for _ in 0..2 { store.add(5) }
+  expect store.counts() == Counts { transactions: 2, covered: 0, log_size: 10, chains: [2002] }
+  store.checkpoint()
+  expect store.counts() == Counts { transactions: 2, covered: 2, log_size: 0, chains: [] }
+  receipt = store.execute(:add(everything, 5))
+  expect receipt.form == :command and not receipt.hit_limit
+  store.sync()
+  store
+}
+
+test "a checkpoint empties the log and ends its chains, and recovery carries on from it" {
+  store = Store.recover(store_with_checkpoint_and_log().crash(seed: 0), threads: each(1, 4))
+  expect store.records == List.filled(1000, 15)
+  expect store.counts() == Counts { transactions: 3, covered: 2, log_size: 5, chains: [1001] }
+}
+
+fn is_damaged(take bytes: List<u8>) -> Bool {
+  _ = Store.recover(SimulatedDisk(bytes), threads: 1) catch _ { return true }
+  false
+}
+
+test "any flipped bit or missing end is reported, in a checkpoint or in the log after it" {
+  var store = store_with_checkpoint_and_log()
+  if each(false, true) { store.checkpoint() }
+  file = store.crash(seed: 0).bytes
+  expect not is_damaged(file)
+  for size in 0..file.size { expect is_damaged(file[..size]) }
+  for bit in 0..8 * file.size {
+    var flipped = copy file
+    flipped[bit / 8] ^= u8(1) << (bit % 8)
+    expect is_damaged(flipped)
+  }
+}
+
+// Returns whether the checkpoint succeeded.
+fn check_power_cut(prefer: Form?, operations: Size, seed: u64) -> Bool {
+  var store = new_store(), is_confirmed = true
+  _ = store.execute(:fill(everything, 7))
+  store.checkpoint()
+  store.add(1, prefer)
+  store.sync()
+  store.add(1, prefer)
+  _ = store.execute(:transfer(0, 1, 3))
+  var latest = List.filled(1000, 9)
+  latest[..2].copy_from([6, 12])
+
+  before = store.counts()
+  store.cut_power_after(operations)
+  store.checkpoint() catch PowerLost(_) { is_confirmed = false }
+  expect store.records == latest and (is_confirmed or store.counts() == before)
+
+  store = Store.recover(store.crash(seed), threads: 2)
+  found = (store.transactions, store.records)
+  expect found == (4, latest) or (not is_confirmed and found == (2, List.filled(1000, 8)))
+
+  store.checkpoint()
+  expect store.disk().bytes.size <= 13_096
+  store = Store.recover(store.crash(seed), threads: 1)
+  expect (store.transactions, store.records) == found
+  is_confirmed
+}
+
+test "a checkpoint that loses its power leaves the store as last saved, or saves it all" {
+  prefer = each(none, some(Form.results))
+
+  // It takes 9 operations, and one for each of the three sectors that the disk ends with.
+  for operations in 0..=12 {
+    for seed in 0..20 {
+      expect check_power_cut(prefer, operations, u64(seed)) == (operations == 12)
+    }
+  }
+}
+
+test "a checkpoint with nothing to save uses no disk operation" {
+  var store = new_store()
+  if each(false, true) {
+    store.add(1)
+    store.checkpoint()
+  }
+
+  if each(false, true) { store = Store.recover(store.crash(seed: 0), threads: 1) }
+  before = (store.counts(), store.disk().bytes)
+  store.cut_power_after(0)
+  store.checkpoint()
+  expect (store.counts(), store.disk().bytes) == before
+}
+
+test "after a checkpoint of synced transactions fails, they're safe and no more can be saved" {
+  var store = new_store()
+  store.add(1)
+  store.sync()
+  store.cut_power_after(each(0..12))
+  expect store.checkpoint() fails PowerLost {}
+  store.cut_power_after(100)
+  expect store.checkpoint() fails PowerLost {}
+  store.sync()
+  store.add(1)
+  expect store.sync() fails PowerLost {}
+  expect store.counts() == Counts { transactions: 2, covered: 0, log_size: 10, chains: [2002] }
+
+  store = Store.recover(store.crash(seed: u64(each(0..4))), threads: 1)
+  expect store.records == List.filled(1000, 1) and store.transactions == 1
+}
+
+test "a checkpoint gives back the space that an unfinished one left, with no more transactions" {
+  var store = new_store()
+  while store.log_size() < 20_000 { store.add(1, prefer: :results) }
+  store.sync()
+  store.cut_power_after(4)
+  expect store.checkpoint() fails PowerLost {}
+  store = Store.recover(store.crash(seed: 0), threads: 1)
+  expect store.log_size() == 0 and store.disk().bytes.size > 20_000
+  store.checkpoint()
+  expect store.crash(seed: 0).bytes.size <= 13_096
+}
+
+test "records that are 0 take no space" {
+  var store = Store(Settings { record_count: 1_000_000, chain_limit: 1_000_000 })
+  for _ in 0..100_000 { _ = store.execute(:transfer(0, 999_999, 1)) }
+  store.sync()
+  store.checkpoint()
+  expect store.disk().bytes.size <= 4136
+
+  store = Store.recover(store.crash(seed: 0), threads: 4)
+  expect store.transactions == 100_000 and store.records.count(value => value != 0) == 2
+  expect store.records[0] == -100_000 and store.records[999_999] == 100_000
+}
+
+test "a checkpoint may have no records in it" {
+  var store = Store(Settings { record_count: each(0, 5), chain_limit: 10 })
+  for _ in 0..3 { _ = store.execute(:sort(Span(0, 0))) }
+  store.checkpoint()
+  store = Store.recover(store.crash(seed: 0), threads: 2)
+  expect store.counts() == Counts { transactions: 3, covered: 3, log_size: 0, chains: [] }
+}
+
+test "a disk from before there were checkpoints opens, and can take one" {
+  hex = "636861696e6c6731e80300000000000040420f00000000002000000000000000"
+    + "0a00000000000000fe493243df59e4e20200e8070a0200e8070a"
+  var store = Store.recover(SimulatedDisk(codec.from_hex(hex) else panic("it's hex")), threads: 1)
+  expect store.settings() == new_store().settings()
+  expect store.counts() == Counts { transactions: 2, covered: 0, log_size: 10, chains: [2002] }
+
+  store.checkpoint()
+  store = Store.recover(store.crash(seed: 0), threads: 1)
+  expect store.records == List.filled(1000, 10)
+  expect store.counts() == Counts { transactions: 2, covered: 2, log_size: 0, chains: [] }
+}
