@@ -33,6 +33,7 @@ pub type Settings = policy.Settings
 pub type RecordCount = policy.RecordCount
 pub type Steps = chains.Steps
 pub type StepsPerByte = policy.StepsPerByte
+pub type LogLimit = policy.LogLimit
 pub type SimulatedDisk = disks.SimulatedDisk
 pub type PowerLost = disks.PowerLost
 pub type Damage = journal.Damage
@@ -499,11 +500,14 @@ spec fn Store.has_same_contents(self, before: Store) -> Bool {
 
 // Makes every transaction so far survive a crash. If this fails, those since the last sync will all
 // be recovered or all be lost, and nothing more can be saved until the store has been recovered.
+//
+// If it would leave more log than `log_limit`, it takes a checkpoint instead.
 pub fn Store.sync(edit self) fails PowerLost {
   claim succeeds == (old @journal).can_sync()
   claim if succeeds { @journal.is_open() }
   claim @has_same_contents(old self)
 
+  if not @settings().allows_log_of(@log_size()) { return @checkpoint() }
   if @chains.is_crowded() { _ = @chains.compact() }
   @journal.sync()
 }
@@ -519,8 +523,8 @@ pub fn Store.checkpoint(edit self) fails PowerLost {
   @chains = Chains(@records.size, @chains.limit)
 }
 
-// Makes the disk lose its power after this many more operations. A sync with anything to save takes
-// four, so this can stop one at each of its stages.
+// Makes the disk lose its power after this many more operations. A plain sync with anything to save
+// takes four, so this can stop one at each of its stages.
 pub fn Store.cut_power_after(edit self, operations: Size) {
   claim @has_same_contents(old self) and @journal.disk.bytes == old @journal.disk.bytes
 

@@ -1,13 +1,16 @@
 // Worked examples of checkpoints. rules.tests has them in random histories.
 
 import codec
+import random
 
-import ./chainlog { Form, PowerLost, Settings, SimulatedDisk, Span, Steps, Store }
+import ./chainlog {
+  Command, Form, LogLimit, PowerLost, Settings, SimulatedDisk, Span, Steps, Store,
+}
 
 const everything = Span(0, 1000)
 
-fn new_store(chain_limit: Steps = 1_000_000) -> Store {
-  Store(Settings { record_count: 1000, chain_limit })
+fn new_store(chain_limit: Steps = 1_000_000, log_limit: LogLimit? = none) -> Store {
+  Store(Settings { record_count: 1000, chain_limit, log_limit })
 }
 
 fn Store.add(edit self, amount: Int, prefer: Form? = none) {
@@ -175,4 +178,54 @@ test "a disk from before there were checkpoints opens, and can take one" {
   store = Store.recover(store.crash(seed: 0), threads: 1)
   expect store.records == List.filled(1000, 10)
   expect store.counts() == Counts { transactions: 2, covered: 2, log_size: 0, chains: [] }
+}
+
+test "a sync that would pass the limit on the log takes a checkpoint, before a crash and after" {
+  var store = new_store(log_limit: 10)
+  for expected in [[(5, 0), (10, 0), (0, 3)], [(5, 3), (10, 3), (0, 6)]] {
+    for (log_size, covered) in expected {
+      store.add(1)
+      store.sync()
+      expect store.log_size() == log_size and store.checkpointed_transactions() == covered
+    }
+
+    disk = store.crash(seed: 0)
+    expect chainlog.settings_on(disk).log_limit == 10
+    store = Store.recover(disk, threads: 1)
+  }
+
+  expect store.records == List.filled(1000, 6)
+}
+
+test "with a limit of 0 and no power, only a sync or a checkpoint with nothing to save succeeds" {
+  var store = new_store(log_limit: 0)
+  store.cut_power_after(0)
+  store.checkpoint()
+  expect store.execute(:transfer(0, 1000, 1)) fails :no_such_record
+  store.sync()
+  store.add(1)
+  expect store.sync() fails PowerLost {}
+  expect store.checkpoint() fails PowerLost {}
+  expect store.records == List.filled(1000, 1)
+  expect store.counts() == Counts { transactions: 1, covered: 0, log_size: 5, chains: [1001] }
+
+  store = Store.recover(store.crash(seed: 0), threads: 1)
+  expect store.records == List.filled(1000, 0) and store.transactions == 0
+}
+
+test "with a limit on the log, the disk stays small through a million transfers" {
+  var limited = new_store(log_limit: 10_000), unlimited = new_store(), rng = random.new(1)
+  for _ in 0..10_000 {
+    for _ in 0..100 {
+      transfer = Command.transfer(rng.below(1000), rng.below(1000), 1 + rng.below(100))
+      _ = limited.execute(transfer)
+      _ = unlimited.execute(transfer)
+    }
+
+    limited.sync()
+    expect limited.log_size() <= 10_000 and limited.disk().bytes.size <= 23_096
+  }
+
+  recovered = Store.recover(limited.crash(seed: 0), threads: 4)
+  expect recovered.records == unlimited.records and recovered.transactions == 1_000_000
 }

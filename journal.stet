@@ -6,12 +6,13 @@
 //   4 bytes   the CRC-32C of the entries
 //   4 bytes   the CRC-32C of the header up to here
 //
-// A store with a checkpoint has a long header. It starts with "chainlg2", and has these before its
-// last checksum:
+// A store with a checkpoint or a limit on its log has a long header. It starts with "chainlg2", and
+// has these before its last checksum:
 //
 //   8 bytes   where the entries start, which is straight after it unless a checkpoint was cut short
 //   8 bytes   how many transactions the checkpoint covers
 //   8 bytes   the size of the checkpoint, which is the first of the entries
+//   8 bytes   the setting log_limit, or all ones if there's none
 //
 // Numbers are little-endian. Entries count only once the header does, and it's rewritten only after
 // they're safe. So whatever follows them is the debris of a crash, and a flaw in them is damage.
@@ -21,14 +22,16 @@ import crc { Crc, crc32c, crc32c_of }
 import ./buffers { Buffer }
 import ./chains { Steps }
 import ./disks { PowerLost, SimulatedDisk, sector_size }
-import ./policy { RecordCount, Settings, StepsPerByte }
+import ./policy { LogLimit, RecordCount, Settings, StepsPerByte }
 
 const magic = "chainlg1"
 internal const header_size = 48
 
 // It's two bits away from the other, so that no flipped bit turns one into the other.
 const long_magic = "chainlg2"
-internal const long_header_size = 72
+internal const long_header_size = 80
+
+const no_log_limit = u64.max_value()
 
 pub type Damage = not_a_log | bad_header | truncated | bad_checksum | bad_entry(offset: Size)
 
@@ -59,7 +62,8 @@ data Header {
   entries_checksum: u32 = 0,
 }
   where checkpoint.size <= entries_size
-    and (start >= long_header_size or (start == header_size and checkpoint == Checkpoint {}))
+    and (start >= long_header_size
+      or (start == header_size and checkpoint == Checkpoint {} and settings.log_limit is none))
 
 fn Header.is_long(self) -> Bool { @start >= long_header_size }
 
@@ -81,6 +85,8 @@ spec fn has_header(file: [u8], header: Header) -> Bool {
       file.load_le64(44) == header.start
         and file.load_le64(52) == header.checkpoint.transactions
         and file.load_le64(60) == header.checkpoint.size
+        and file.load_le64(68)
+          == (header.settings.log_limit.map(limit => u64(limit)) else no_log_limit)
     })
     and file.load_le32(header.size() - 4) == crc32c_of(0, file[..header.size() - 4])
 }
@@ -105,6 +111,7 @@ fn Header.encoded(self) -> List<u8> {
     out.put_le64(u64(@start))
     out.put_le64(u64(@checkpoint.transactions))
     out.put_le64(u64(@checkpoint.size))
+    out.put_le64(if @settings.log_limit is some(limit) { u64(limit) } else { no_log_limit })
   }
 
   out.put_le32(crc32c(0, out))
@@ -129,7 +136,7 @@ fn read_header(file: [u8]) -> Header fails Damage {
   chain_limit = Steps.of(file.load_le64(16)) else fail :bad_header
   steps_per_byte = StepsPerByte.of(file.load_le64(24)) else fail :bad_header
   entries_size = Size.of(file.load_le64(32)) else fail :bad_header
-  settings = Settings { record_count, chain_limit, steps_per_byte }
+  var settings = Settings { record_count, chain_limit, steps_per_byte }
   entries_checksum = file.load_le32(40)
   if not is_long { return Header { settings, entries_size, entries_checksum } }
 
@@ -137,6 +144,10 @@ fn read_header(file: [u8]) -> Header fails Damage {
   checkpoint = Checkpoint {
     transactions: Size.of(file.load_le64(52)) else fail :bad_header,
     size: Size.of(file.load_le64(60)) else fail :bad_header,
+  }
+
+  if file.load_le64(68) != no_log_limit {
+    settings.log_limit = LogLimit.of(file.load_le64(68)) else fail :bad_header
   }
 
   if start < long_header_size or checkpoint.size > entries_size { fail :bad_header }
@@ -178,7 +189,11 @@ pub spec fn Journal.is_sound(self) -> Bool {
 pub fn Journal.new(settings: Settings) -> Journal {
   claim result.settings() == settings and result.is_sound() and result.log() == []
 
-  header = Header { settings }
+  header = Header {
+    settings,
+    start: if settings.log_limit is none { header_size } else { long_header_size },
+  }
+
   Journal { disk: SimulatedDisk(header.encoded()), header }
 }
 

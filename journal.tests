@@ -81,7 +81,8 @@ test "a file with a checkpoint, worked by hand" {
 
   file = journal.disk.bytes
   expect file.starts_with("chainlg2") and file[long_header_size..] == "123456789".bytes
-  expect [8, 16, 24, 32, 44, 52, 60].map(at => file.load_le64(at)) == [10, 20, 30, 9, 72, 7, 5]
+  expect [8, 16, 24, 32, 44, 52, 60].map(at => file.load_le64(at)) == [10, 20, 30, 9, 80, 7, 5]
+  expect file.load_le64(68) == u64.max_value()
   expect file.load_le32(40) == 0xe306_9283
   expect settings_on(SimulatedDisk(file)) == settings
 }
@@ -137,8 +138,17 @@ test "a long header that contradicts itself is refused, even with a good checksu
   var journal = Journal(settings)
   journal.save_checkpoint("12345", transactions: 7)
   var file = copy journal.disk.bytes
-  (at, number) = each((44, header_size), (44, long_header_size - 1), (60, 6), (44, -1), (52, -1))
+  (at, number) =
+    each((44, header_size), (44, long_header_size - 1), (60, 6), (44, -1), (52, -1), (68, -2))
   file.store_le64(at, u64.wrap(number))
   file.store_le32(long_header_size - 4, crc32c(0, file[..long_header_size - 4]))
   expect damage_in(file) == :bad_header
+}
+
+test "a limit on the log is saved from the start, and kept by a checkpoint" {
+  limited = Settings { ..settings, log_limit: each(0, 1, Int.max_value()) }
+  var journal = Journal(limited)
+  expect journal.is_compact() and settings_on(journal.disk) == limited
+  journal.save_checkpoint("12345", transactions: 7)
+  expect settings_on(journal.disk) == limited
 }

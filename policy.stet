@@ -7,12 +7,20 @@ pub type RecordCount = Int where 0 <= it <= 1 << 48
 
 pub type StepsPerByte = Int where it >= 1
 
+pub type LogLimit = Int where it >= 0
+
 pub data Settings {
   record_count: RecordCount,
   // The most that any one chain may cost to rerun. With 0, everything is logged as results.
   chain_limit: Steps,
   // How many steps of replay it's worth to keep one byte out of the log.
   steps_per_byte: StepsPerByte = 32,
+  // The most bytes of log to keep. A sync that would leave more takes a checkpoint instead.
+  log_limit: LogLimit? = none,
+}
+
+internal fn Settings.allows_log_of(self, size: Size) -> Bool {
+  size <= (@log_limit else return true)
 }
 
 // The size in bytes up to which a transaction's results are better to log than its command.
