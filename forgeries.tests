@@ -6,7 +6,7 @@ import leb128 { zigzag }
 import random { Rng }
 
 import ./chainlog { Command, Form, Settings, SimulatedDisk, Span, Store, ThreadCount }
-import ./journal { Journal, header_size }
+import ./journal { Journal, header_size, long_header_size }
 import ./model
 import ./stages
 import ./workloads { random_command, random_span }
@@ -66,6 +66,44 @@ test "a forged log is refused, or else recovers the same on any number of thread
     together = some(forged(entries, 4).records) catch :bad_entry(_) { none }
     expect alone == together
   }
+}
+
+fn forged_with_checkpoint(
+  checkpoint: [u8],
+  covered: Size,
+  log: [u8],
+  threads: ThreadCount,
+  settings: Settings = Settings { record_count: 30, chain_limit: 1000 },
+) -> Store {
+  var forgery = Journal(settings)
+  forgery.save_checkpoint(checkpoint, covered) catch _ { panic("the power is on") }
+  forgery.unsynced.extend(log)
+  forgery.sync() catch _ { panic("the power is on") }
+  Store.recover(forgery.disk, threads)
+}
+
+test "a checkpoint that isn't just one entry of results is reported" {
+  // These are a command, two entries, an entry that runs into the log, and a record out of range.
+  cases: List<(List<u8>, List<u8>)> = [
+    ([5, 0, 1], []),
+    ([0, 0, 0, 0], []),
+    ([0, 8, 0], [7, 0]),
+    ([0, 8, 60, 7, 0], []),
+  ]
+  for (checkpoint, log) in cases {
+    expect forged_with_checkpoint(checkpoint, 1, log, each(1, 4)) fails :bad_entry(long_header_size)
+  }
+}
+
+test "a count of transactions that no store could reach is reported" {
+  expect forged_with_checkpoint([0, 0], 1 << 56, [0, 0], 1) fails :bad_header
+}
+
+test "a forged log that's over its limit is gone after the next sync" {
+  settings = Settings { record_count: 30, chain_limit: 1000, log_limit: 1 }
+  var store = forged([0, 0], 1, settings)
+  store.sync()
+  expect store.log_size() == 0 and store.checkpointed_transactions() == 1
 }
 
 // Writes well-formed entries, with every liberty that the format allows.
@@ -216,6 +254,26 @@ fn check_long_forgery(seed: u64) -> Int? {
 
 test "a long forgery is refused or recovered just as a plain replay says" (seed: u64) {
   _ = check_long_forgery(seed)
+}
+
+test "a long forgery after a checkpoint is also treated as a plain replay says" (seed: u64) {
+  var rng = random.new(seed)
+  (log, settings) = long_forgery(edit rng)
+  var forger = Forger { rng, record_count: settings.record_count, may_overflow: false }
+  forger.put_results([Span(0, settings.record_count)])
+  checkpoint = take forger.log
+
+  plain = model.replayed(concat([checkpoint, log]), settings.record_count, settings.chain_limit)
+  for threads in [1, 5] {
+    store = forged_with_checkpoint(checkpoint, 1000, log, threads, settings) catch :bad_entry(at) {
+      expect plain.bad_offset == at - long_header_size
+      continue
+    }
+
+    expect plain.bad_offset is none and store.records == plain.records
+    expect store.transactions == 1000 + plain.transactions - 1 and store.log_size() == log.size
+    expect store.chain_costs().map(cost => Int(cost)).sorted() == plain.chains.needed_costs()
+  }
 }
 
 test "some of those forgeries are refused, and many are recovered with hundreds of entries" {

@@ -2,7 +2,7 @@
 
 import random { Rng }
 
-import ./chainlog { Command, Form, PowerLost, Receipt, Settings, Span, Store }
+import ./chainlog { Command, Form, LogLimit, PowerLost, Receipt, Settings, Span, Store }
 import ./journal { Journal }
 import ./model { PlainChains }
 import ./plans { Plan }
@@ -14,6 +14,7 @@ import ./workloads { random_command }
 data Expected {
   records: List<Int>,
   transactions: Int = 0,
+  covered: Int = 0,
   log: List<u8> = [],
   chains: PlainChains = PlainChains {},
   // The values that each logged command read, by its offset in the log.
@@ -22,6 +23,10 @@ data Expected {
 
 fn Expected.new(settings: Settings) -> Expected {
   Expected { records: List.filled(settings.record_count, 0) }
+}
+
+fn Expected.checkpoint(edit self) {
+  self = Expected { records: @records, transactions: @transactions, covered: @transactions }
 }
 
 fn random_settings(edit rng: Rng) -> Settings {
@@ -83,12 +88,19 @@ fn execute_some(edit store: Store, edit expected: Expected, edit rng: Rng, count
   }
 }
 
-fn expect_same(store: Store, expected: Expected) {
+fn expect_same_in_memory(store: Store, expected: Expected) {
   expect store.records == expected.records
   expect store.transactions == expected.transactions
   expect store.chain_costs().map(cost => Int(cost)).sorted() == expected.chains.needed_costs()
   expect store.log_size() == expected.log.size
-  expect expected.log.starts_with(store.disk().bytes[journal.header_size..])
+  expect store.checkpointed_transactions() == expected.covered
+}
+
+fn expect_same(store: Store, expected: Expected) {
+  expect_same_in_memory(store, expected)
+  if expected.covered == 0 and store.settings().log_limit is none {
+    expect expected.log.starts_with(store.disk().bytes[journal.header_size..])
+  }
 }
 
 test "the same records come back, whatever the forms and the number of threads" (seed: u64) {
@@ -190,6 +202,60 @@ test "crash after crash, a sync is kept if it succeeded, and otherwise whole or 
 
     store = Store.recover(store.crash(rng.next()), threads: 1 + rng.below(4))
     if is_confirmed or store.transactions != saved.transactions { saved = latest }
+    expect_same(store, saved)
+  }
+}
+
+// Asks for a sync or a checkpoint, and returns whether it succeeded. Either way, `expected` becomes
+// what the store was saving.
+fn try_save(edit store: Store, edit expected: Expected, wants_checkpoint: Bool) -> Bool {
+  before = copy expected
+  is_over_limit = store.settings().log_limit is some(limit) and expected.log.size > limit
+  if wants_checkpoint or is_over_limit { expected.checkpoint() }
+
+  (if wants_checkpoint { store.checkpoint() } else { store.sync() }) catch PowerLost(_) {
+    expect_same_in_memory(store, before)
+    return false
+  }
+
+  expect_same(store, expected)
+  expect store.disk().bytes.ends_with(expected.log)
+  if store.settings().log_limit is some(limit) { expect store.log_size() <= limit }
+  if wants_checkpoint or is_over_limit {
+    nonzero = expected.records.count(value => value != 0)
+    expect store.disk().bytes.size <= 4096 + min(9 * expected.records.size, 20 * nonzero)
+  }
+
+  true
+}
+
+test "whenever checkpoints are taken or cut short, the store comes back as saved" (seed: u64) {
+  var rng = random.new(seed)
+  log_limit: LogLimit? = [none, none, some(0), some(30), some(3000)][rng.below(5)]
+  settings = Settings { ..random_settings(edit rng), log_limit }
+  var store = Store(settings), saved = Expected(settings)
+  for _ in 0..8 {
+    var latest = saved
+    if rng.below(4) > 0 { store.cut_power_after(rng.below(30)) }
+    for _ in 0..1 + rng.below(3) {
+      execute_some(edit store, edit latest, edit rng, rng.below(6))
+      if not try_save(edit store, edit latest, wants_checkpoint: rng.chance(0.5)) { break }
+      saved = latest
+    }
+
+    // A caller who carries on regardless mustn't harm the disk.
+    store.cut_power_after(0)
+    _ = store.execute(:transfer(0, 0, 0))
+    expect store.checkpoint() fails PowerLost {}
+    expect store.sync() fails PowerLost {}
+
+    store = Store.recover(store.crash(rng.next()), threads: [1, 2, 3, 64][rng.below(4)])
+    expect store.settings() == settings
+    if (store.transactions, store.checkpointed_transactions())
+        != (saved.transactions, saved.covered) {
+      saved = latest
+    }
+
     expect_same(store, saved)
   }
 }
