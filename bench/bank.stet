@@ -4,7 +4,7 @@ import crc { crc32c }
 import random { Rng }
 import unicode
 
-import chainlog { Command, Settings, Span, Store, ThreadCount }
+import chainlog { Command, LogLimit, Settings, Span, Store, ThreadCount }
 
 const branches = 100
 const branch_size = 10_000
@@ -63,8 +63,8 @@ fn fingerprint(store: Store) -> Int {
   hash
 }
 
-fn run_year(transfers: Transfers, threads: ThreadCount) -> List<Text> {
-  var store = Store(Settings { record_count: ranking.end, chain_limit: 2_000_000 })
+fn run_year(transfers: Transfers, threads: ThreadCount, log_limit: LogLimit?) -> List<Text> {
+  var store = Store(Settings { record_count: ranking.end, chain_limit: 2_000_000, log_limit })
   var rng = random.new(1), running = 0s, recovering = 0s
   for quarter in 0..quarters {
     for day in 0..days_per_quarter {
@@ -87,11 +87,12 @@ fn run_year(transfers: Transfers, threads: ThreadCount) -> List<Text> {
   }
 
   [
-    transfers.name,
+    if log_limit is none { transfers.name } else { "{transfers.name}, limited" },
     "{threads}",
     "{running.ms()} ms",
     "{recovering.ms()} ms",
     store.log_size().with_commas(),
+    store.disk().bytes.size.with_commas(),
     crc32c(0, store.disk().bytes).hex(8),
     store.chain_costs().size.with_commas(),
   ]
@@ -99,18 +100,32 @@ fn run_year(transfers: Transfers, threads: ThreadCount) -> List<Text> {
 
 fn main() {
   var rows: List<List<Text>> = [
-    ["transfers", "threads", "running", "recovering", "log bytes", "checksum", "chains"],
+    [
+      "transfers", "threads", "running", "recovering", "log bytes", "disk bytes", "checksum",
+      "chains",
+    ],
   ]
 
-  // An argument such as local-4 picks one row.
+  // An argument such as local-4 or local-4-limited picks one row.
   picked = Env.args()
   for transfers in Transfers.all {
     for threads in [1, 4] {
-      if picked.is_empty() or picked.any(name => name == "{transfers.name}-{threads}") {
-        rows.push(run_year(transfers, threads))
+      for (suffix, log_limit) in [("", none), ("-limited", some(LogLimit(16_000_000)))] {
+        if picked.is_empty() or picked.any(name => name == "{transfers.name}-{threads}{suffix}") {
+          rows.push(run_year(transfers, threads, log_limit))
+        }
       }
     }
   }
 
-  Console.print(unicode.format_table(rows, [:left, :right, :right, :right, :right, :right, :right]))
+  Console.print(unicode.format_table(rows, [
+    :left,
+    :right,
+    :right,
+    :right,
+    :right,
+    :right,
+    :right,
+    :right,
+  ]))
 }
