@@ -360,20 +360,62 @@ pub fn put_whole_span(edit out: Buffer, span: Span, records: [Int]) {
   out.extend([0])
 }
 
-// Appends an entry with every record that isn't 0.
+// The most bytes that a checkpoint of these records takes.
+pub spec fn checkpoint_room(records: [Int]) -> Int {
+  3 + min(9 * records.size, 20 * records.count(value => value != 0))
+}
+
+// Writes an entry with every record that isn't 0.
 pub fn put_checkpoint(edit out: Buffer, records: [Int]) {
+  proved require out.size == 0
+  claim formats.is_checkpoint_of(out.bytes(), records) and out.size <= checkpoint_room(records)
+
   out.extend([0])
-  var previous_end = 0
+  var previous_end: Size = 0
+  spec var runs: List<LoggedRun> = []
   while next_nonzero_run(records, previous_end) is some(run) {
-    put_run(edit out, run.start - previous_end, records[run.start..run.end])
+    invariant is_open(out.bytes(), 0, runs, records)
+      and previous_end == formats.record_after(runs, runs.size)
+    invariant every record in 0..previous_end { records[record] == 0 or is_in(runs, record) }
+    invariant out.size <= 1 + 20 * records[..previous_end].count(value => value != 0)
+
+    // A run takes 9 bytes a record, or one more if it has no gap. A full run leaves a byte for
+    // that.
+    invariant out.size + Int(previous_end == 0 or (records.get(previous_end) else 0) != 0)
+      <= 2 + 9 * previous_end
+
+    values = records[run.start..run.end]
+    spec earlier = out.bytes()
+    put_run(edit out, run.start - previous_end, values)
+    spec logged = last_run(out.bytes(), run.start, values.size, packing.width_needed(values))
+    proof formats.one_more_run(out.bytes(), earlier, 0, runs, logged, records)
+    proof head_is_short(run.start - previous_end, values.size, packing.width_needed(values))
+    spec runs = runs + [logged]
     previous_end = run.end
   }
 
+  proof formats.results_read_back(out.bytes(), 0, runs, records)
   out.extend([0])
+}
+
+proof fn head_is_short(gap: Size, size: Size, width: Width) {
+  require 1 <= size <= max_run_size
+  claim formats.head_of(gap, size, width).size + size * width
+    <= min(size, 2) + gap.clamp(1, 9) + 8 * size
+
+  prove varint_size(u64(8 * size + width - 1)) <= min(size, 2)
+  prove varint_size(zigzag(gap)) <= gap.clamp(1, 9)
 }
 
 // Like `next_run`, if the old values were all 0.
 fn next_nonzero_run(values: [Int], from: Size) -> Span? {
+  claim every at in from..(result?.start else values.size) { values[at] == 0 }
+  claim if result is some(run) {
+    from <= run.start < run.end <= min(run.start + max_run_size, values.size)
+      and (every at in run.start..run.end { values[at] != 0 })
+      and (run.size() == max_run_size or (values.get(run.end) else 0) == 0)
+  }
+
   var start = from
   while start < values.size and values[start] == 0 { start += 1 }
   if start >= values.size { return none }

@@ -173,6 +173,12 @@ pub spec fn adds_changes(log: [u8], earlier: [u8], before: [Int], after: [Int]) 
   }
 }
 
+// Whether the bytes are just one entry, which gives these records if it's applied to zeros.
+pub spec fn is_checkpoint_of(entry: [u8], records: [Int]) -> Bool {
+  adds_results(entry, [], records)
+    and every record, value in records { value == 0 or is_logged(entry, 0, records.size, record) }
+}
+
 // Whether the entry at this offset has a value for the record.
 pub spec fn is_logged(log: [u8], at: Int, record_count: Int, record: Int) -> Bool {
   results_at(log, at, record_count) is some(found) and is_in(found.runs, record)
