@@ -64,13 +64,18 @@ pub unique type Store {
 }
   claim @chains.limit == @journal.settings().chain_limit
   claim @chains.all_records.end == @records.size
-  claim @journal.is_sound()
+  // A checkpoint that has lost its power may have overwritten the entries that the journal knows
+  // of.
+  claim @journal.is_sound() or @journal.disk.is_off()
   claim @least_saving == @journal.settings().least_saving(transfer_cost)
   claim every pub method { @settings() == (old self).settings() }
 
 // Makes a store on a new disk, with every record at 0.
 pub fn Store.new(settings: Settings) -> Store {
   claim result.settings() == settings and result.transactions == 0 and result.journal.log() == []
+  claim result.journal.is_sound()
+    and result.journal.is_compact()
+    and result.checkpointed_transactions() == 0
   claim result.records.size == settings.record_count and every record, value in result.records {
     value == 0 and result.chains.chain_at(record) == owners.nobody
   }
@@ -89,7 +94,9 @@ pub fn Store.new(settings: Settings) -> Store {
 pub fn Store.recover(take disk: SimulatedDisk, threads: ThreadCount) -> Store fails Damage {
   // It has the disk's own header and entries. That its records follow from them is only tested.
   claim if succeeds {
-    result.journal.is_open() and result.journal.disk.bytes.is_prefix_of(disk.bytes)
+    result.journal.is_open()
+      and result.journal.is_sound()
+      and result.journal.disk.bytes.is_prefix_of(disk.bytes)
   }
 
   opened = Journal.open(disk)
@@ -230,6 +237,7 @@ pub fn Store.execute(edit self, command: Command, prefer: Form? = none) -> Recei
 
   // Only a sync or a checkpoint uses the disk.
   claim identical(@journal.disk, old @journal.disk) and @journal.saved() == (old @journal).saved()
+  claim if (old @journal).is_sound() { @journal.is_sound() }
 
   // Whatever path and form it takes, the records, the log and the chains all follow the command.
   claim if succeeds {
@@ -495,6 +503,8 @@ spec fn Store.has_same_contents(self, before: Store) -> Bool {
   @records == before.records
     and @transactions == before.transactions
     and @journal.log() == before.journal.log()
+    and @journal.checkpoint() == before.journal.checkpoint()
+    and @log_size() == before.log_size()
     and @chains.has_same_chains(before.chains)
 }
 
@@ -503,18 +513,73 @@ spec fn Store.has_same_contents(self, before: Store) -> Bool {
 //
 // If it would leave more log than `log_limit`, it takes a checkpoint instead.
 pub fn Store.sync(edit self) fails PowerLost {
-  claim succeeds == (old @journal).can_sync()
-  claim if succeeds { @journal.is_open() }
-  claim @has_same_contents(old self)
+  spec is_over_limit =
+    (old self).settings().log_limit is some(limit) and (old self).log_size() > limit
+  claim if is_over_limit {
+    @has_tried_checkpoint(old self, succeeds)
+  } else {
+    succeeds == (old @journal).can_sync()
+      and @has_same_contents(old self)
+      and if (old @journal).is_sound() { @journal.is_sound() and (fails or @journal.is_open()) }
+  }
+
+  claim if succeeds and @settings().log_limit is some(limit) { @log_size() <= limit }
+  claim if fails { @journal.disk.is_off() }
+  claim if (old @journal.disk).is_off() { identical(@journal, old @journal) }
 
   if not @settings().allows_log_of(@log_size()) { return @checkpoint() }
   if @chains.is_crowded() { _ = @chains.compact() }
   @journal.sync()
 }
 
+spec fn Store.has_tried_checkpoint(self, before: Store, is_saved: Bool) -> Bool {
+  room = entries.checkpoint_room(@records)
+  @records == before.records
+    and @transactions == before.transactions
+    and (is_saved or not before.journal.disk.has_power_for(journal.checkpoint_operations(room)))
+    and if is_saved {
+      @journal.is_open()
+        and @journal.is_sound()
+        and @journal.is_compact()
+        and formats.is_checkpoint_of(@journal.saved(), @records)
+        and @checkpointed_transactions() == @transactions
+        and @log_size() == 0
+        and (every record: Size { @chains.chain_at(record) == owners.nobody })
+        and @journal.disk.bytes.size <= journal.long_header_size + room
+    } else {
+      @journal.disk.is_off()
+        and identical(@chains, before.chains)
+        and @log_size() == before.log_size()
+        and @checkpointed_transactions() == before.checkpointed_transactions()
+    }
+    and @is_safe_from_checkpoint(before)
+}
+
+// Whether a crash now would leave what was last saved, or a checkpoint of every transaction.
+spec fn Store.is_safe_from_checkpoint(self, before: Store) -> Bool {
+  if before.journal.is_sound() and before.journal.is_on_disk() {
+    any entry: List<u8> {
+      formats.is_checkpoint_of(entry, @records)
+        and journal.leaves_either(
+          @journal.disk,
+          before.journal.contents_with(before.journal.saved()),
+          before.journal.replaced_by(entry, @transactions),
+        )
+    }
+  }
+}
+
 // Saves every transaction so far, by replacing the log with the records as they stand. That ends
 // every chain, and gives the log's space back. It fails as a sync does.
 pub fn Store.checkpoint(edit self) fails PowerLost {
+  claim if (old @journal).is_compact() {
+    succeeds and @is_unchanged_from(old self)
+  } else {
+    @has_tried_checkpoint(old self, succeeds)
+  }
+
+  claim if (old @journal.disk).is_off() { @is_unchanged_from(old self) }
+
   if @journal.is_compact() { return }
 
   var entry = Buffer()
@@ -527,6 +592,8 @@ pub fn Store.checkpoint(edit self) fails PowerLost {
 // takes four, so this can stop one at each of its stages.
 pub fn Store.cut_power_after(edit self, operations: Size) {
   claim @has_same_contents(old self) and @journal.disk.bytes == old @journal.disk.bytes
+  claim if (old @journal).is_sound() { @journal.is_sound() }
+  claim if (old @journal.disk).is_off() { @is_unchanged_from(old self) }
 
   @journal.disk.cut_power_after(operations)
 }

@@ -5,7 +5,7 @@
 // is either all old or all new, whatever became of the others. If the disk was shrunk since, any
 // number of the bytes that it dropped may come back.
 
-import random
+import random { Rng }
 
 internal const sector_size = 512
 
@@ -36,9 +36,19 @@ internal spec fn SimulatedDisk.outcomes(self) -> List<List<u8>>? {
   [newer, sector + newer[sector.size..]]
 }
 
+// Whether this byte has been synced, and has the same value as it did then.
+internal spec fn SimulatedDisk.is_safe(self, at: Int) -> Bool {
+  0 <= at < @synced_size and every sector, synced in @overwritten {
+    if synced.get(at - sector) is some(byte) { byte == @bytes[at] }
+  }
+}
+
 // Whether a power cut could leave this of the other disk.
 internal spec fn SimulatedDisk.is_left_of(self, before: SimulatedDisk) -> Bool {
   (if before.is_settled() { @bytes == before.bytes })
+    and (every at, byte in before.bytes {
+      if before.is_safe(at) { @bytes.get(at) == byte }
+    })
     and if before.outcomes() is some(both) {
       both[0].is_prefix_of(@bytes) or both[1].is_prefix_of(@bytes)
     }
@@ -48,6 +58,15 @@ internal spec fn SimulatedDisk.is_off(self) -> Bool { @operations_left == 0 }
 
 internal spec fn SimulatedDisk.has_power_for(self, operations: Int) -> Bool {
   if @operations_left is some(left) { left >= operations } else { true }
+}
+
+// Whether just this many operations have been used since.
+internal spec fn SimulatedDisk.has_used(self, operations: Int, since: SimulatedDisk) -> Bool {
+  if since.operations_left is some(left) {
+    @operations_left is some(now) and now == left - operations
+  } else {
+    @operations_left is none
+  }
 }
 
 pub data PowerLost {}
@@ -76,6 +95,9 @@ internal fn SimulatedDisk.append(edit self, bytes: [u8]) fails PowerLost {
 // Replaces synced bytes, which must all be in one sector.
 internal fn SimulatedDisk.overwrite(edit self, at: Size, bytes: [u8]) fails PowerLost {
   require at + bytes.size <= @synced_size, at % sector_size + bytes.size <= sector_size
+  claim every other in 0..@bytes.size {
+    if (old self).is_safe(other) and not at <= other < at + bytes.size { @is_safe(other) }
+  }
 
   @use_power()
   sector = at - at % sector_size
@@ -123,26 +145,37 @@ internal fn SimulatedDisk.cut_to(take self, size: Size) -> SimulatedDisk {
 internal fn SimulatedDisk.after_power_cut(take self, seed: u64) -> SimulatedDisk {
   claim result.is_left_of(self)
 
+  spec before = self
   var rng = random.new(seed), bytes = take @bytes
   for sector, synced in @overwritten {
+    invariant bytes.size == before.bytes.size and every at, byte in before.bytes {
+      if before.is_safe(at) { bytes[at] == byte }
+    }
+
     if rng.chance(0.5) { bytes[sector..sector + synced.size].copy_from(synced) }
   }
 
-  if rng.chance(0.5) {
-    bytes.truncate(@synced_size + rng.below(bytes.size - @synced_size + 1))
-  }
-
-  var at = @synced_size
-  while at < bytes.size {
-    end = min((at + 1).round_up(sector_size), bytes.size)
-    if rng.chance(0.25) { bytes[at..end].copy_from(rng.bytes(end - at)) }
-    at = end
-  }
-
+  spec kept = bytes[..before.synced_size]
+  prove if before.outcomes() is some(both) { kept == both[0] or kept == both[1] }
+  tear_from(edit bytes, @synced_size, edit rng)
   if bytes.size < @unshrunk.size and rng.chance(0.5) {
     dropped = @unshrunk[bytes.size..]
     bytes.extend(if rng.chance(0.5) { dropped } else { dropped[..rng.below(dropped.size)] })
   }
 
   SimulatedDisk(bytes)
+}
+
+fn tear_from(edit bytes: List<u8>, start: Size, edit rng: Rng) {
+  proved require start <= bytes.size
+  claim start <= bytes.size <= old bytes.size and bytes[..start] == (old bytes)[..start]
+
+  if rng.chance(0.5) { bytes.truncate(start + rng.below(bytes.size - start + 1)) }
+
+  var at = start
+  while at < bytes.size {
+    end = min((at + 1).round_up(sector_size), bytes.size)
+    if rng.chance(0.25) { bytes[at..end].copy_from(rng.bytes(end - at)) }
+    at = end
+  }
 }

@@ -24,6 +24,8 @@ import ./chains { Steps }
 import ./disks { PowerLost, SimulatedDisk, sector_size }
 import ./policy { LogLimit, RecordCount, Settings, StepsPerByte }
 
+part proofs/journal
+
 const magic = "chainlg1"
 internal const header_size = 48
 
@@ -60,10 +62,17 @@ data Header {
   checkpoint: Checkpoint = Checkpoint {},
   entries_size: Size = 0,
   entries_checksum: u32 = 0,
+} where checkpoint.size <= entries_size and is_possible(settings, start, checkpoint)
+
+// Only a checkpoint moves the entries from where a new store puts them.
+fn is_possible(settings: Settings, start: Size, checkpoint: Checkpoint) -> Bool {
+  if checkpoint.size > 0 { return start >= long_header_size }
+  start == first_start(settings) and checkpoint.transactions == 0
 }
-  where checkpoint.size <= entries_size
-    and (start >= long_header_size
-      or (start == header_size and checkpoint == Checkpoint {} and settings.log_limit is none))
+
+fn first_start(settings: Settings) -> Size {
+  if settings.log_limit is none { header_size } else { long_header_size }
+}
 
 fn Header.is_long(self) -> Bool { @start >= long_header_size }
 
@@ -91,11 +100,29 @@ spec fn has_header(file: [u8], header: Header) -> Bool {
     and file.load_le32(header.size() - 4) == crc32c_of(0, file[..header.size() - 4])
 }
 
-// Whether the file opens as a log of these entries, whatever debris follows them.
-pub spec fn holds(file: [u8], settings: Settings, entries: [u8]) -> Bool {
-  entries_size = Size.of(entries.size) else return false
-  has_header(file, Header { settings, entries_size, entries_checksum: crc32c_of(0, entries) })
-    and file.slice(header_size, header_size + entries.size) == entries
+// All that a disk has to give back. The entries start with any checkpoint.
+pub spec data Contents { settings: Settings, checkpoint: Checkpoint, entries: List<u8> }
+
+// Whether the header leads to these contents, if it's put at the front of the file.
+spec fn Header.leads_to(self, file: [u8], contents: Contents) -> Bool {
+  @settings == contents.settings
+    and @checkpoint == contents.checkpoint
+    and @entries_checksum == crc32c_of(0, contents.entries)
+    and file.slice(@start, @end()) == contents.entries
+}
+
+// Whether the file opens with these contents, whatever debris is around them.
+pub spec fn holds(file: [u8], contents: Contents) -> Bool {
+  any header: Header { has_header(file, header) and header.leads_to(file, contents) }
+}
+
+// Whether a power cut now would leave one of these, whatever became of the unfinished writes.
+pub spec fn leaves_either(disk: SimulatedDisk, first: Contents, second: Contents) -> Bool {
+  opaque
+
+  every found: SimulatedDisk {
+    if found.is_left_of(disk) { holds(found.bytes, first) or holds(found.bytes, second) }
+  }
 }
 
 fn Header.encoded(self) -> List<u8> {
@@ -151,6 +178,7 @@ fn read_header(file: [u8]) -> Header fails Damage {
   }
 
   if start < long_header_size or checkpoint.size > entries_size { fail :bad_header }
+  if not is_possible(settings, start, checkpoint) { fail :bad_header }
   Header { settings, start, checkpoint, entries_size, entries_checksum }
 }
 
@@ -172,6 +200,20 @@ pub spec fn Journal.log(self) -> [u8] { @saved() + @unsynced.bytes() }
 
 pub spec fn Journal.saved(self) -> [u8] { @disk.bytes.slice(@header.start, @header.end()) else [] }
 
+// What a crash has to leave, if these are the entries.
+pub spec fn Journal.contents_with(self, entries: [u8]) -> Contents {
+  Contents { settings: @settings(), checkpoint: @checkpoint(), entries }
+}
+
+// What it has to leave once this checkpoint has been saved.
+pub spec fn Journal.replaced_by(self, entry: [u8], transactions: Size) -> Contents {
+  Contents {
+    settings: @settings(),
+    checkpoint: Checkpoint { transactions, size: Size.of(entry.size) else 0 },
+    entries: entry,
+  }
+}
+
 // Whether the disk safely holds just this header and its entries, and nothing waits to be synced.
 pub spec fn Journal.is_open(self) -> Bool { @is_on_disk() and @unsynced.size == 0 }
 
@@ -188,12 +230,9 @@ pub spec fn Journal.is_sound(self) -> Bool {
 
 pub fn Journal.new(settings: Settings) -> Journal {
   claim result.settings() == settings and result.is_sound() and result.log() == []
+  claim result.is_compact() and result.checkpoint() == Checkpoint {}
 
-  header = Header {
-    settings,
-    start: if settings.log_limit is none { header_size } else { long_header_size },
-  }
-
+  header = Header { settings, start: first_start(settings) }
   Journal { disk: SimulatedDisk(header.encoded()), header }
 }
 
@@ -201,6 +240,12 @@ pub fn Journal.new(settings: Settings) -> Journal {
 pub fn Journal.open(take disk: SimulatedDisk) -> Journal fails Damage {
   claim if succeeds {
     result.is_open() and result.disk.bytes.is_prefix_of(disk.bytes)
+  }
+
+  claim every contents: Contents {
+    if holds(disk.bytes, contents) {
+      succeeds and result.is_sound() and result.contents_with(result.saved()) == contents
+    }
   }
 
   claim never panics
@@ -238,15 +283,16 @@ pub spec fn Journal.can_sync(self) -> Bool { @unsynced.size == 0 or @disk.has_po
 // A failure leaves the disk without power, so no later sync can append the same entries again.
 pub fn Journal.sync(edit self) fails PowerLost {
   claim succeeds == (old self).can_sync()
-  claim @settings() == (old self).settings()
+  claim @settings() == (old self).settings() and @checkpoint() == (old self).checkpoint()
+  claim @log_size() == (old self).log_size()
+  claim if fails { @disk.is_off() }
+  claim if (old @disk).is_off() or old @unsynced.size == 0 { identical(self, old self) }
   claim if (old self).is_sound() { @is_sound() and @log() == (old self).log() }
   claim if (old self).is_sound() and succeeds { @is_open() }
 
   // Wherever the power fails, a crash leaves all of the new entries or none.
   claim if (old self).is_sound() and (old self).is_on_disk() {
-    @disk.outcomes() is some(both) and every file in both {
-      holds(file, @settings(), @log()) or holds(file, @settings(), (old self).saved())
-    }
+    leaves_either(@disk, @contents_with((old self).saved()), @contents_with(@log()))
   }
 
   if @unsynced.size == 0 { return }
@@ -256,10 +302,15 @@ pub fn Journal.sync(edit self) fails PowerLost {
     entries_checksum: crc32c(@header.entries_checksum, @unsynced.bytes()),
   }
 
+  spec earlier = @contents_with(@saved())
+  spec later = @contents_with(@log())
+  spec was_safe = @is_sound() and @is_on_disk()
   proof checksums_join(@saved(), @unsynced.bytes())
+  proof if was_safe { safe_header_survives(@disk, @header, earlier, later) }
   @disk.append(@unsynced.bytes())
-  proof if (old self).is_on_disk() { header_is_kept((old @disk).bytes, @disk.bytes, @header) }
   prove @disk.bytes[..(old @disk).bytes.size] == (old @disk).bytes
+  proof if was_safe { header_stays_safe(@disk, old @disk, @header, earlier, 0, 0) }
+  prove if was_safe { can_switch(@disk, header, earlier, later) }
   commit(edit @disk, header)
   @header = header
   @unsynced.truncate(0)
@@ -268,9 +319,37 @@ pub fn Journal.sync(edit self) fails PowerLost {
 // Whether a checkpoint would have nothing to save, and no space to give back.
 pub fn Journal.is_compact(self) -> Bool { @log_size() == 0 and @header.start == @header.size() }
 
+// The most disk operations that it takes to save a checkpoint of this size.
+pub spec fn checkpoint_operations(size: Int) -> Int {
+  9 + (long_header_size + size).ceil_div(sector_size)
+}
+
 // Replaces every entry, synced or not, with the entry of a checkpoint. Nothing is overwritten or
 // dropped until a synced header points somewhere else.
 pub fn Journal.save_checkpoint(edit self, entry: [u8], transactions: Size) fails PowerLost {
+  require entry.size > 0
+
+  spec earlier = (old self).contents_with((old self).saved())
+  spec later = (old self).replaced_by(entry, transactions)
+  spec was_safe = (old self).is_sound() and (old self).is_on_disk()
+
+  claim if (old @disk).has_power_for(checkpoint_operations(entry.size)) { succeeds }
+  claim if (old @disk).is_off() { fails and identical(self, old self) }
+  claim if fails {
+    @disk.is_off() and identical(self, Journal { ..old self, disk: @disk })
+  }
+
+  claim if succeeds {
+    @is_open()
+      and @is_sound()
+      and @is_compact()
+      and @contents_with(@saved()) == later
+      and @disk.bytes.size == long_header_size + entry.size
+  }
+
+  // Wherever the power fails, a crash leaves the entries that were saved or else the checkpoint.
+  claim if was_safe { leaves_either(@disk, earlier, later) }
+
   header = Header {
     settings: @header.settings,
     start: long_header_size,
@@ -279,52 +358,116 @@ pub fn Journal.save_checkpoint(edit self, entry: [u8], transactions: Size) fails
     entries_checksum: crc32c(0, entry),
   }
 
+  proof if was_safe { safe_header_survives(@disk, @header, earlier, later) }
+  spec var current = @header
+  spec var kept = earlier
+
   // The entries are in the way, unless a checkpoint that was cut short has left room before them.
   // Using that room stops one power cut after another from growing the disk without end.
   if @header.start < header.end() {
-    start = max(@disk.bytes.size, header.end())
-    @disk.append(concat([List.filled(start - @disk.bytes.size, u8(0)), entry]))
-    commit(edit @disk, Header { ..header, start })
+    parked = Header { ..header, start: max(@disk.bytes.size, header.end()) }
+    @disk.append(concat([List.filled(parked.start - @disk.bytes.size, u8(0)), entry]))
+    proof if was_safe { header_stays_safe(@disk, old @disk, @header, earlier, 0, 0) }
+    prove parked.leads_to(@disk.bytes, later)
+    prove if was_safe { can_switch(@disk, parked, earlier, later) }
+    commit(edit @disk, parked)
+    spec current = parked
+    spec kept = later
+  }
+
+  prove if was_safe {
+    current.is_safe_on(@disk, kept) and current.start >= header.end()
+  }
+
+  spec cleared = @disk
+  prove every next: SimulatedDisk {
+    if was_safe and keeps_outside(next, cleared, header.start, header.end()) {
+      current.is_safe_on(next, kept) and leaves_either(next, earlier, later)
+    }
+  } by {
+    header_stays_safe(next, cleared, current, kept, header.start, header.end())
+    safe_header_survives(next, current, kept, if kept == earlier { later } else { earlier })
   }
 
   overwrite_sectors(edit @disk, header.start, entry)
+  prove header.leads_to(@disk.bytes, later)
+  prove if was_safe { can_switch(@disk, header, earlier, later) }
   commit(edit @disk, header)
+
+  spec moved = @disk
+  prove header.is_safe_on(@disk, later)
   @disk.shrink(header.end())
+  proof header_stays_safe(@disk, moved, header, later, header.end(), moved.bytes.size)
+  proof safe_header_survives(@disk, header, later, earlier)
   @disk.sync()
+  proof safe_header_survives(@disk, header, later, earlier)
   @header = header
   @unsynced.truncate(0)
 }
 
 // Makes the entries that have just been written safe, and only then switches to their header.
 fn commit(edit disk: SimulatedDisk, header: Header) fails PowerLost {
+  claim succeeds == (old disk).has_power_for(3)
+  claim if succeeds {
+    disk.has_used(3, since: old disk) and disk.is_settled() and has_header(disk.bytes, header)
+  } else {
+    disk.is_off()
+  }
+
+  claim disk.bytes.size == old disk.bytes.size
+    and every at in header.size()..disk.bytes.size { disk.bytes[at] == (old disk).bytes[at] }
+
+  claim every earlier: Contents {
+    every later: Contents {
+      if can_switch(old disk, header, earlier, later) { leaves_either(disk, earlier, later) }
+    }
+  } by {
+    switch_survives(disk, old disk, header, earlier, later)
+  }
+
   disk.sync()
-  disk.overwrite(0, header.encoded())
+  encoded = header.encoded()
+  disk.overwrite(0, encoded)
+  proof header_is_kept(encoded, disk.bytes, header)
+  prove disk.outcomes() == [disk.bytes, (old disk).bytes]
   disk.sync()
 }
 
 // This takes an operation for each sector.
 fn overwrite_sectors(edit disk: SimulatedDisk, start: Size, bytes: [u8]) fails PowerLost {
+  spec sectors = (start + bytes.size).ceil_div(sector_size) - start / sector_size
+  claim if (old disk).has_power_for(sectors) { succeeds }
+  claim every left: Size {
+    if (old disk).has_power_for(sectors + left) { disk.has_power_for(left) }
+  }
+
+  claim if (old disk).is_off() { identical(disk, old disk) }
+  claim if succeeds {
+    every at, byte in bytes { disk.bytes.get(start + at) == byte }
+  } else {
+    disk.is_off()
+  }
+
+  claim disk.bytes.size == old disk.bytes.size
+  claim keeps_outside(disk, old disk, start, start + bytes.size)
+
   var done: Size = 0
   while done < bytes.size {
+    invariant keeps_outside(disk, old disk, start, start + bytes.size)
+    invariant done <= bytes.size and every at in 0..done { disk.bytes.get(start + at) == bytes[at] }
+    invariant done == 0 or done == bytes.size or (start + done) % sector_size == 0
+    invariant if done == 0 {
+      identical(disk, old disk)
+    } else {
+      not (old disk).is_off()
+        and disk.has_used(
+          (start + done).ceil_div(sector_size) - start / sector_size,
+          since: old disk,
+        )
+    }
+
     size = min(sector_size - (start + done) % sector_size, bytes.size - done)
     disk.overwrite(start + done, bytes[done..done + size])
     done += size
-  }
-}
-
-proof fn header_is_kept(file: [u8], other: [u8], header: Header) {
-  require has_header(file, header), file[..header.size()].is_prefix_of(other)
-  claim has_header(other, header)
-}
-
-const polynomial: u32 = 0x82f6_3b78
-
-proof fn checksums_join(first: [u8], second: [u8]) {
-  claim crc32c_of(crc32c_of(0, first), second) == crc32c_of(0, first + second)
-
-  start = u32.max_value()
-  prove every count in 0..=first.size {
-    Crc.register_after(start, polynomial, first + second, count)
-      == Crc.register_after(start, polynomial, first, count)
   }
 }

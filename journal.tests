@@ -138,8 +138,15 @@ test "a long header that contradicts itself is refused, even with a good checksu
   var journal = Journal(settings)
   journal.save_checkpoint("12345", transactions: 7)
   var file = copy journal.disk.bytes
-  (at, number) =
-    each((44, header_size), (44, long_header_size - 1), (60, 6), (44, -1), (52, -1), (68, -2))
+  (at, number) = each(
+    (44, header_size),
+    (44, long_header_size - 1),
+    (60, 6),
+    (60, 0),
+    (44, -1),
+    (52, -1),
+    (68, -2),
+  )
   file.store_le64(at, u64.wrap(number))
   file.store_le32(long_header_size - 4, crc32c(0, file[..long_header_size - 4]))
   expect damage_in(file) == :bad_header

@@ -1,7 +1,7 @@
 // Rules that take several calls to state. Each function makes the real calls, and is proved to
 // return true.
 
-import ./journal { Journal, holds }
+import ./journal { Checkpoint, Journal }
 
 // Once a sync has succeeded, the disk gives back the whole log after any crash.
 pub fn synced_log_survives(take written: Journal, seed: u64) -> Bool {
@@ -21,18 +21,31 @@ pub fn sync_is_all_or_nothing(take written: Journal, seed: u64) -> Bool {
   var after = copy before
   after.extend(written.unsynced.bytes())
   written.sync() catch _ {}
-  spec settings = written.settings()
-  spec outcomes = written.disk.outcomes() else []
   found = written.disk.after_power_cut(seed)
-  prove every entries in [before, after] {
-    every file in outcomes {
-      if file.is_prefix_of(found.bytes) and holds(file, settings, entries) {
-        holds(found.bytes, settings, entries)
-      }
-    }
-  }
-
   reopened = Journal.open(found)
   reopened.verify()
   reopened.synced() == before or reopened.synced() == after
+}
+
+// If the power fails during a checkpoint, the disk gives back what was saved before it or else the
+// checkpoint. Once one has succeeded, it's the checkpoint.
+pub fn checkpoint_is_all_or_nothing(
+  take written: Journal,
+  entry: [u8],
+  transactions: Size,
+  seed: u64,
+) -> Bool {
+  require entry.size > 0
+  claim if written.is_sound() and written.is_on_disk() { succeeds and result }
+
+  settings = written.settings()
+  before = (written.checkpoint(), copy written.synced())
+  after = (Checkpoint { transactions, size: entry.size }, copy entry)
+  var is_confirmed = true
+  written.save_checkpoint(entry, transactions) catch _ { is_confirmed = false }
+
+  reopened = Journal.open(written.disk.after_power_cut(seed))
+  reopened.verify()
+  found = (reopened.checkpoint(), copy reopened.synced())
+  reopened.settings() == settings and (found == after or (found == before and not is_confirmed))
 }
