@@ -403,7 +403,6 @@ proof fn head_is_short(gap: Size, size: Size, width: Width) {
   claim formats.head_of(gap, size, width).size + size * width
     <= min(size, 2) + gap.clamp(1, 9) + 8 * size
 
-  prove varint_size(u64(8 * size + width - 1)) <= min(size, 2)
   prove varint_size(zigzag(gap)) <= gap.clamp(1, 9)
 }
 

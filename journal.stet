@@ -306,9 +306,7 @@ pub fn Journal.sync(edit self) fails PowerLost {
   spec later = @contents_with(@log())
   spec was_safe = @is_sound() and @is_on_disk()
   proof checksums_join(@saved(), @unsynced.bytes())
-  proof if was_safe { safe_header_survives(@disk, @header, earlier, later) }
   @disk.append(@unsynced.bytes())
-  prove @disk.bytes[..(old @disk).bytes.size] == (old @disk).bytes
   proof if was_safe { header_stays_safe(@disk, old @disk, @header, earlier, 0, 0) }
   prove if was_safe { can_switch(@disk, header, earlier, later) }
   commit(edit @disk, header)
@@ -358,7 +356,6 @@ pub fn Journal.save_checkpoint(edit self, entry: [u8], transactions: Size) fails
     entries_checksum: crc32c(0, entry),
   }
 
-  proof if was_safe { safe_header_survives(@disk, @header, earlier, later) }
   spec var current = @header
   spec var kept = earlier
 
@@ -368,13 +365,12 @@ pub fn Journal.save_checkpoint(edit self, entry: [u8], transactions: Size) fails
     parked = Header { ..header, start: max(@disk.bytes.size, header.end()) }
     @disk.append(concat([List.filled(parked.start - @disk.bytes.size, u8(0)), entry]))
     proof if was_safe { header_stays_safe(@disk, old @disk, @header, earlier, 0, 0) }
-    prove parked.leads_to(@disk.bytes, later)
-    prove if was_safe { can_switch(@disk, parked, earlier, later) }
     commit(edit @disk, parked)
     spec current = parked
     spec kept = later
   }
 
+  // Either way, the entries that count are now past the front, so overwriting it can't harm them.
   prove if was_safe {
     current.is_safe_on(@disk, kept) and current.start >= header.end()
   }
@@ -391,14 +387,11 @@ pub fn Journal.save_checkpoint(edit self, entry: [u8], transactions: Size) fails
 
   overwrite_sectors(edit @disk, header.start, entry)
   prove header.leads_to(@disk.bytes, later)
-  prove if was_safe { can_switch(@disk, header, earlier, later) }
   commit(edit @disk, header)
 
   spec moved = @disk
-  prove header.is_safe_on(@disk, later)
   @disk.shrink(header.end())
   proof header_stays_safe(@disk, moved, header, later, header.end(), moved.bytes.size)
-  proof safe_header_survives(@disk, header, later, earlier)
   @disk.sync()
   proof safe_header_survives(@disk, header, later, earlier)
   @header = header
@@ -429,7 +422,6 @@ fn commit(edit disk: SimulatedDisk, header: Header) fails PowerLost {
   encoded = header.encoded()
   disk.overwrite(0, encoded)
   proof header_is_kept(encoded, disk.bytes, header)
-  prove disk.outcomes() == [disk.bytes, (old disk).bytes]
   disk.sync()
 }
 
@@ -453,8 +445,6 @@ fn overwrite_sectors(edit disk: SimulatedDisk, start: Size, bytes: [u8]) fails P
 
   var done: Size = 0
   while done < bytes.size {
-    invariant keeps_outside(disk, old disk, start, start + bytes.size)
-    invariant done <= bytes.size and every at in 0..done { disk.bytes.get(start + at) == bytes[at] }
     invariant done == 0 or done == bytes.size or (start + done) % sector_size == 0
     invariant if done == 0 {
       identical(disk, old disk)

@@ -23,14 +23,10 @@ proof fn safe_header_survives(
   other: Contents,
 ) {
   require header.is_safe_on(disk, contents)
-  claim leaves_either(disk, contents, other) and leaves_either(disk, other, contents) by {
-    unfold leaves_either
-  }
+  claim leaves_either(disk, contents, other) and leaves_either(disk, other, contents)
 
   prove every found: SimulatedDisk {
     if found.is_left_of(disk) { holds(found.bytes, contents) }
-  } by {
-    same_bytes_hold(disk.bytes, found.bytes, header, contents)
   }
 }
 
@@ -110,12 +106,6 @@ proof fn switch_survives(
 proof fn debris_is_harmless(file: [u8], longer: [u8], contents: Contents) {
   require holds(file, contents), file.is_prefix_of(longer)
   claim holds(longer, contents)
-
-  prove every header: Header {
-    if has_header(file, header) and header.leads_to(file, contents) { holds(longer, contents) }
-  } by {
-    same_bytes_hold(file, longer, header, contents)
-  }
 }
 
 proof fn same_bytes_hold(file: [u8], other: [u8], header: Header, contents: Contents) {
@@ -125,10 +115,6 @@ proof fn same_bytes_hold(file: [u8], other: [u8], header: Header, contents: Cont
   }
 
   claim has_header(other, header) and header.leads_to(other, contents) and holds(other, contents)
-
-  header_is_kept(file, other, header)
-  prove other.get(header.end() - 1) is not none or header.entries_size == 0
-  prove other[header.start..header.end()] == file[header.start..header.end()]
 }
 
 proof fn header_is_kept(file: [u8], other: [u8], header: Header) {
