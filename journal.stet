@@ -128,7 +128,9 @@ pub spec fn leaves_either(disk: SimulatedDisk, first: Contents, second: Contents
 fn Header.encoded(self) -> List<u8> {
   claim result.size == @size() and has_header(result, self)
 
-  var out = copy (if @is_long() { long_magic } else { magic }).bytes
+  var out = List<u8>()
+  out.reserve(@size())
+  out.extend(if @is_long() { long_magic } else { magic })
   out.put_le64(u64(@settings.record_count))
   out.put_le64(u64(@settings.chain_limit))
   out.put_le64(u64(@settings.steps_per_byte))
