@@ -108,7 +108,9 @@ test "a power cut at any point of a checkpoint leaves the old entries or the new
     var journal = Journal(settings)
     journal.save(log)
     journal.unsynced.extend("unsynced")
+    room = max(journal.disk.bytes.size, long_header_size + entry.size) + entry.size
     is_confirmed = journal.try_checkpoint(entry, 7, operations)
+    expect journal.disk.bytes.size <= room
     expect is_confirmed == (operations == needed)
     expect journal.log_size() == if is_confirmed { 0 } else { log.size + 8 }
 
