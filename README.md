@@ -1,5 +1,5 @@
 # chainlog
-A store of 64-bit integer records that logs each transaction either as its command or as its results. Adding 1 to a million records takes six bytes of log, and a long calculation that changes one record is never run twice. After a crash of its simulated disk, it reruns independent chains of commands on separate threads, and no chain costs more than your limit.
+A store of 64-bit integer records that logs each transaction either as its command or as its results. Adding 1 to a million records takes six bytes of log, and a long calculation that changes one record is never run twice. After a crash of its simulated disk, it reruns independent chains of commands on separate threads, and no chain costs more than your limit. Checkpoints stop the disk and recovery from growing with the store's age.
 
 Add it with `stet add DIR my/chainlog`, where DIR is this folder.
 
@@ -44,13 +44,34 @@ A logged command that reads what another logged command wrote joins that one's *
 | Call | What it does |
 |-|-|
 | `store.sync()` | Saves every transaction so far. A crash keeps all of a sync or none of it |
-| `store.cut_power_after(n)` | Fails the disk after n more operations. A sync takes four |
+| `store.checkpoint()` | Saves them too, by replacing the log with the records as they stand |
+| `store.cut_power_after(n)` | Fails the disk after n more operations. A plain sync takes four |
 | `store.crash(seed)` | Ends the store, and returns its disk with any unfinished writes torn |
-| `Store.recover(disk, threads)` | Returns the store as of its last sync, or fails with a `Damage` |
+| `Store.recover(disk, threads)` | Returns the store as it was last saved, or fails with a `Damage` |
 | `store.disk().bytes`, `SimulatedDisk(bytes)` | Turn a disk into bytes and back |
 | `settings_on(disk)` | Reads a disk's settings. Check them before you recover a stranger's, since they may ask for more memory or time than you have |
 
-Recovery goes through the log to find its chains, drops those whose records have all been overwritten, and deals the rest to threads. It skips stretches of results that later ones overwrite. Each thread works on its own copy of the pages of records that it uses, so chains never wait for each other, but a thread may take up to 8 bytes a record. Each also goes through all the results that aren't skipped, so ask for no more threads than you have cores: on four, 256 threads took 20 times as long as one for 2 million scattered transfers. The disk is in memory, and the log only grows.
+Recovery goes through the log to find its chains, drops those whose records have all been overwritten, and deals the rest to threads. It skips stretches of results that later ones overwrite. Each thread works on its own copy of the pages of records that it uses, so chains never wait for each other, but a thread may take up to 8 bytes a record. Each also goes through all the results that aren't skipped, so ask for no more threads than you have cores: on four, 256 threads took 20 times as long as one for 2 million scattered transfers. The disk is in memory.
+
+## Checkpoints
+A checkpoint leaves a log of 0 bytes and no chains, and `checkpointed_transactions()` says how many transactions the latest one covers. Take one when you like, or set `log_limit` to the most bytes of log to keep. A sync that would leave more then takes a checkpoint instead. Without that setting, the log grows until you ask.
+
+```stet
+var store = Store(Settings { record_count: 1_000_000, chain_limit: 2_000_000, log_limit: 16_000_000 })
+```
+
+Each checkpoint reads every record, and writes all those that aren't 0, so a limit far below their size makes for slow syncs.
+
+| For a checkpoint of c bytes | At most |
+|-|-|
+| c itself | 3, plus the smaller of 9 for each record and 20 for each that isn't 0 |
+| The disk afterward | 80 + c bytes |
+| The disk meanwhile | c bytes more than the larger of its size before and its size afterward |
+| Disk operations | 9, plus one for each sector of 512 bytes in the disk afterward |
+
+It's first appended to the disk, and the header is switched to that copy. Then it's written at the front, a sector at a time, the header is switched again, and the disk shrinks. Since the disk is simulated, that briefly takes several times c in memory.
+
+A checkpoint that loses its power fails as a sync does, and recovery gives the store as last saved, or with all that the checkpoint was saving. The disk may then stay at its larger size until the next checkpoint. Disks from before there were checkpoints still open, and a store with no checkpoint and no `log_limit` still writes that format.
 
 ## Speed
 These are from a shared machine with four cores and AVX-512, where times vary by a fifth or more.
@@ -65,6 +86,8 @@ bench/bank.stet runs a bank of a million accounts for 360 days, which is 7.3 mil
 The digests take 0.6 s of the running time, since each round waits for the one before. Transfers between branches merge everything into one chain, so that recovery is mostly finding chains, which one thread has to do.
 
 Scales have since begun to confirm their floats with integers. On a faster machine, that added about 0.05 s to the running time, and as much to the first row's recoveries on one thread.
+
+With a `log_limit` of 16 MB, both banks run about as fast, and end with a disk of under 8 MB. Recoveries on one thread take an eighth and a twentieth as long, and the peak memory is 62 and 106 MB.
 
 bench/main.stet compares the ways of logging, on a million records.
 
@@ -93,9 +116,17 @@ Except under "Damaged logs", a proof is about the calls that end, and doesn't ru
 **The log**
 - Each transaction adds one entry, and leaves the disk alone. The entry reads back as the same command, or as results that have the new value of every record that changed. formats.stet says what the bytes mean.
 - Whatever the shortcuts for transfers write or decode, singly or in batches, is what the plain format says.
-- A sync fails just if it has something to save and the power doesn't last. Either way it keeps the records, the count of transactions, the log, which records share a chain and what each chain costs.
-- After a crash, the disk opens with every entry that was synced. If the power failed during a sync, it has all of that sync's entries or none. That further syncs after a failed one do no harm is only tested.
-- A recovered store has its disk's own settings and entries.
+- A plain sync fails just if it has something to save and the power doesn't last. Either way it keeps the records, the count of transactions, the log, which records share a chain and what each chain costs.
+- After a crash, the disk opens with every entry that was synced. If the power failed during a sync, it has all of that sync's entries or none. Once the power has failed, no sync or checkpoint changes the disk.
+- A recovered store has its disk's own settings, checkpoint and entries.
+
+**Checkpoints**
+- After a successful sync, the log is no larger than `log_limit`. A sync takes a checkpoint just if the log is over that limit.
+- A checkpoint keeps the records, the settings and the count of transactions. On a new store, or straight after another, it succeeds and leaves the disk alone.
+- Any other succeeds if the power lasts for the operations in the table above, with c at its most. It then covers every transaction, and leaves no log, no chain, and a disk within the table's size, whose one entry reads back as the records.
+- If it fails, the chains, the log's size and the count that the latest checkpoint covers are as they were.
+- Wherever the power fails, and however the writes tear, the disk opens with good checksums. It has just what was last saved, or else the whole checkpoint, which it always has after a success. That goes for a disk that was recovered from an unfinished checkpoint too.
+- The room that a checkpoint needs meanwhile is only tested, and so is that repeated power cuts don't keep growing the disk.
 
 **Chains**
 - A logged command joins just the chains that own a record that it reads, and results free just the records that they hold. A transfer's shortcuts do the same.
@@ -113,23 +144,26 @@ Except under "Damaged logs", a proof is about the calls that end, and doesn't ru
 
 ## What's checked as it runs
 - A scale's floats only guess. Integers confirm each guess before it's stored, or else the slow path takes over, and it's that check that's proved.
-- Recovery checks the checksums, and that no chain in the log passes its limit.
+- Recovery checks the checksums, that a checkpoint is one entry of results, and that no chain in the log passes its limit.
 - Finding the chains checks that sections arrive in order, and that a count of values stays under 2^56.
-- Indexes and sums in planning, in replay and in `execute` have guards that mostly aren't proved. Nor is it proved that the later stages of recovery end.
+- Indexes and sums in planning, in replay, in `execute` and in a checkpoint have guards that mostly aren't proved. Nor is it proved that the later stages of recovery end.
 
 ## What's only tested
 The stages of recovery aren't proved to fit together. That a survey finds the chains that the store had, which results are skipped as overwritten, which pages a thread gets, the order of replay and the merging of the threads' records are all left to tests. So these promises are too:
 - The same records come back for any mixture of forms and any number of threads.
+- The same records and count of transactions come back, whenever checkpoints were taken.
 - A command that's rerun sees exactly the values that it first read.
 - The steps that recovery really reruns are those of `chain_costs()`.
 - Independent chains run on separate threads.
-- A log with a flipped bit or a missing end is refused. Forged entries with a good checksum never stop the program, and get the same answer on any number of threads. A forged header can stop it, by asking for too much memory.
+- A log or a checkpoint with a flipped bit or a missing end is refused. Forged entries with a good checksum never stop the program, and get the same answer on any number of threads. A forged header can stop it, by asking for too much memory, or by claiming nearly 2^56 transactions, so that a later one overflows the count.
 
 | Test | What it compares |
 |-|-|
-| rules.tests | Random histories with a plain model, down to each receipt and each byte of the log |
+| rules.tests | Random histories with a plain model, down to each receipt and each byte of the log, and with checkpoints and power cuts |
+| checkpoints.tests | Worked examples of checkpoints with their answers, for a cut at each operation and a flip of each bit |
 | forgeries.tests | Forged logs of hundreds of entries, in many sections and eras, with running each entry in turn |
 | test/threads.stet | A million records with their recovery on real threads |
+| test/checkpoints.stet | A million records, through checkpoints and power cuts, with a store that takes none |
 | test/spread.stet | The calling thread's CPU time in a recovery, with three other threads and with none. It needs four cores |
 | test/forged.stet | Different numbers of real threads, on tampered copies of a log of 100,000 entries |
 | test/compatible.stet | Long histories' disks with those that the first version left |

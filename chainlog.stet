@@ -589,7 +589,7 @@ pub fn Store.checkpoint(edit self) fails PowerLost {
 }
 
 // Makes the disk lose its power after this many more operations. A plain sync with anything to save
-// takes four, so this can stop one at each of its stages.
+// takes four, so this can stop one at each of its stages. README.md says what a checkpoint takes.
 pub fn Store.cut_power_after(edit self, operations: Size) {
   claim @has_same_contents(old self) and @journal.disk.bytes == old @journal.disk.bytes
   claim if (old @journal).is_sound() { @journal.is_sound() }
