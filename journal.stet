@@ -276,6 +276,8 @@ pub fn Journal.synced(self) -> [u8] { @disk.bytes[@header.start..@header.end()] 
 
 // The size of the entries after any checkpoint, whether or not they've been synced.
 pub fn Journal.log_size(self) -> Size {
+  claim if @is_sound() { result == @log().size - @checkpoint().size }
+
   @header.entries_size - @header.checkpoint.size + @unsynced.size
 }
 
