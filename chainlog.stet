@@ -562,7 +562,7 @@ spec fn Store.is_safe_from_checkpoint(self, before: Store) -> Bool {
       formats.is_checkpoint_of(entry, @records)
         and journal.leaves_either(
           @journal.disk,
-          before.journal.contents_with(before.journal.saved()),
+          before.journal.saved_contents(),
           before.journal.replaced_by(entry, @transactions),
         )
     }

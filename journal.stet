@@ -14,6 +14,10 @@
 //   8 bytes   the size of the checkpoint, which is the first of the entries
 //   8 bytes   the setting log_limit, or all ones if there's none
 //
+// If the chain limit has been lowered since the log's first entry, the header starts with
+// "lowered1" or "lowered2" instead. Such a log may have chains that cost more than the limit, so
+// long as they own no record by its end.
+//
 // Numbers are little-endian. Entries count only once the header does, and it's rewritten only after
 // they're safe. So whatever follows them is the debris of a crash, and a flaw in them is damage.
 
@@ -32,6 +36,16 @@ internal const header_size = 48
 // It's two bits away from the other, so that no flipped bit turns one into the other.
 const long_magic = "chainlg2"
 internal const long_header_size = 80
+
+const lowered_magic = "lowered1"
+const long_lowered_magic = "lowered2"
+
+table magic_for(is_long: Bool, was_lowered: Bool) -> Str {
+  false | false => magic
+  true  | false => long_magic
+  false | true  => lowered_magic
+  true  | true  => long_lowered_magic
+}
 
 const no_log_limit = u64.max_value()
 
@@ -58,6 +72,7 @@ pub data Checkpoint { transactions: Size = 0, size: Size = 0 }
 
 data Header {
   settings: Settings,
+  was_lowered: Bool = false,
   start: Size = header_size,
   checkpoint: Checkpoint = Checkpoint {},
   entries_size: Size = 0,
@@ -84,7 +99,7 @@ fn Header.end(self) -> Int { @start + @entries_size }
 
 spec fn has_header(file: [u8], header: Header) -> Bool {
   file.size >= header.size()
-    and file[..8] == (if header.is_long() { long_magic } else { magic }).bytes
+    and file[..8] == magic_for(header.is_long(), header.was_lowered).bytes
     and file.load_le64(8) == header.settings.record_count
     and file.load_le64(16) == header.settings.chain_limit
     and file.load_le64(24) == header.settings.steps_per_byte
@@ -101,11 +116,17 @@ spec fn has_header(file: [u8], header: Header) -> Bool {
 }
 
 // All that a disk has to give back. The entries start with any checkpoint.
-pub spec data Contents { settings: Settings, checkpoint: Checkpoint, entries: List<u8> }
+pub spec data Contents {
+  settings: Settings,
+  was_lowered: Bool,
+  checkpoint: Checkpoint,
+  entries: List<u8>,
+}
 
 // Whether the header leads to these contents, if it's put at the front of the file.
 spec fn Header.leads_to(self, file: [u8], contents: Contents) -> Bool {
   @settings == contents.settings
+    and @was_lowered == contents.was_lowered
     and @checkpoint == contents.checkpoint
     and @entries_checksum == crc32c_of(0, contents.entries)
     and file.slice(@start, @end()) == contents.entries
@@ -130,7 +151,7 @@ fn Header.encoded(self) -> List<u8> {
 
   var out = List<u8>()
   out.reserve(@size())
-  out.extend(if @is_long() { long_magic } else { magic })
+  out.extend(magic_for(@is_long(), @was_lowered))
   out.put_le64(u64(@settings.record_count))
   out.put_le64(u64(@settings.chain_limit))
   out.put_le64(u64(@settings.steps_per_byte))
@@ -155,8 +176,9 @@ fn read_header(file: [u8]) -> Header fails Damage {
 
   claim never panics
 
-  is_long = file.starts_with(long_magic)
-  if not is_long and not file.starts_with(magic) { fail :not_a_log }
+  is_long = file.starts_with(long_magic) or file.starts_with(long_lowered_magic)
+  was_lowered = file.starts_with(lowered_magic) or file.starts_with(long_lowered_magic)
+  if not file.starts_with(magic_for(is_long, was_lowered)) { fail :not_a_log }
   size = if is_long { long_header_size } else { header_size }
   if file.size < size { fail :truncated }
   if crc32c(0, file[..size - 4]) != file.load_le32(size - 4) { fail :bad_header }
@@ -167,7 +189,9 @@ fn read_header(file: [u8]) -> Header fails Damage {
   entries_size = Size.of(file.load_le64(32)) else fail :bad_header
   var settings = Settings { record_count, chain_limit, steps_per_byte }
   entries_checksum = file.load_le32(40)
-  if not is_long { return Header { settings, entries_size, entries_checksum } }
+  if not is_long {
+    return Header { settings, was_lowered, entries_size, entries_checksum }
+  }
 
   start = Size.of(file.load_le64(44)) else fail :bad_header
   checkpoint = Checkpoint {
@@ -181,7 +205,7 @@ fn read_header(file: [u8]) -> Header fails Damage {
 
   if start < long_header_size or checkpoint.size > entries_size { fail :bad_header }
   if not is_possible(settings, start, checkpoint) { fail :bad_header }
-  Header { settings, start, checkpoint, entries_size, entries_checksum }
+  Header { settings, was_lowered, start, checkpoint, entries_size, entries_checksum }
 }
 
 pub fn settings_on(disk: SimulatedDisk) -> Settings fails Damage {
@@ -190,10 +214,15 @@ pub fn settings_on(disk: SimulatedDisk) -> Settings fails Damage {
   read_header(disk.bytes).settings
 }
 
+// What a change of the chain limit has to put in the header.
+data LimitChange { chain_limit: Steps, was_lowered: Bool }
+
 pub type Journal {
   pub disk: SimulatedDisk,
   // The entries that the next sync will write.
   pub unsynced: Buffer = Buffer(),
+  // It stays even if the limit is changed back, since a sync that failed may have saved the other.
+  change: LimitChange? = none,
   header: Header,
 }
 
@@ -202,22 +231,38 @@ pub spec fn Journal.log(self) -> [u8] { @saved() + @unsynced.bytes() }
 
 pub spec fn Journal.saved(self) -> [u8] { @disk.bytes.slice(@header.start, @header.end()) else [] }
 
-// What a crash has to leave, if these are the entries.
-pub spec fn Journal.contents_with(self, entries: [u8]) -> Contents {
-  Contents { settings: @settings(), checkpoint: @checkpoint(), entries }
+// What a crash has to leave now.
+pub spec fn Journal.saved_contents(self) -> Contents {
+  Contents {
+    settings: @header.settings,
+    was_lowered: @header.was_lowered,
+    checkpoint: @checkpoint(),
+    entries: @saved(),
+  }
+}
+
+// What it has to leave after a sync.
+pub spec fn Journal.contents(self) -> Contents {
+  Contents {
+    settings: @settings(),
+    was_lowered: @was_lowered(),
+    checkpoint: @checkpoint(),
+    entries: @log(),
+  }
 }
 
 // What it has to leave once this checkpoint has been saved.
 pub spec fn Journal.replaced_by(self, entry: [u8], transactions: Size) -> Contents {
   Contents {
     settings: @settings(),
+    was_lowered: false,
     checkpoint: Checkpoint { transactions, size: Size.of(entry.size) else 0 },
     entries: entry,
   }
 }
 
 // Whether the disk safely holds just this header and its entries, and nothing waits to be synced.
-pub spec fn Journal.is_open(self) -> Bool { @is_on_disk() and @unsynced.size == 0 }
+pub spec fn Journal.is_open(self) -> Bool { @is_on_disk() and @is_synced() }
 
 pub spec fn Journal.is_on_disk(self) -> Bool {
   @disk.is_settled() and has_header(@disk.bytes, @header) and @disk.bytes.size == @header.end()
@@ -227,7 +272,7 @@ pub spec fn Journal.is_on_disk(self) -> Bool {
 pub spec fn Journal.is_sound(self) -> Bool {
   @disk.bytes.size >= @header.end()
     and crc32c_of(0, @saved()) == @header.entries_checksum
-    and (@is_on_disk() or (@disk.is_off() and @unsynced.size > 0))
+    and (@is_on_disk() or (@disk.is_off() and not @is_synced()))
 }
 
 pub fn Journal.new(settings: Settings) -> Journal {
@@ -246,7 +291,7 @@ pub fn Journal.open(take disk: SimulatedDisk) -> Journal fails Damage {
 
   claim every contents: Contents {
     if holds(disk.bytes, contents) {
-      succeeds and result.is_sound() and result.contents_with(result.saved()) == contents
+      succeeds and result.is_sound() and result.contents() == contents
     }
   }
 
@@ -267,7 +312,22 @@ pub fn Journal.damage_at(self, entry: BadEntry) -> Damage {
   :bad_entry(@header.start + entry.offset)
 }
 
-pub fn Journal.settings(self) -> Settings { @header.settings }
+// The settings with the latest chain limit, whether or not it has been synced.
+pub fn Journal.settings(self) -> Settings {
+  change = @change else return @header.settings
+  Settings { ..@header.settings, chain_limit: change.chain_limit }
+}
+
+// Whether any of the log may have been written under a higher chain limit than that.
+pub fn Journal.was_lowered(self) -> Bool { @change?.was_lowered else @header.was_lowered }
+
+// The next sync or checkpoint saves it, in the same write that makes its entries count.
+pub fn Journal.set_chain_limit(edit self, limit: Steps) {
+  lowers = limit < @settings().chain_limit and @log_size() > 0
+  @change = LimitChange { chain_limit: limit, was_lowered: lowers or @was_lowered() }
+}
+
+fn Journal.is_synced(self) -> Bool { @unsynced.size == 0 and @change is none }
 
 pub fn Journal.checkpoint(self) -> Checkpoint { @header.checkpoint }
 
@@ -282,7 +342,7 @@ pub fn Journal.log_size(self) -> Size {
 }
 
 // Whether there's nothing to save, or the power will last for the four operations that save it.
-pub spec fn Journal.can_sync(self) -> Bool { @unsynced.size == 0 or @disk.has_power_for(4) }
+pub spec fn Journal.can_sync(self) -> Bool { @is_synced() or @disk.has_power_for(4) }
 
 // A failure leaves the disk without power, so no later sync can append the same entries again.
 pub fn Journal.sync(edit self) fails PowerLost {
@@ -290,24 +350,26 @@ pub fn Journal.sync(edit self) fails PowerLost {
   claim @settings() == (old self).settings() and @checkpoint() == (old self).checkpoint()
   claim @log_size() == (old self).log_size()
   claim if fails { @disk.is_off() }
-  claim if (old @disk).is_off() or old @unsynced.size == 0 { identical(self, old self) }
+  claim if (old @disk).is_off() or (old self).is_synced() { identical(self, old self) }
   claim if (old self).is_sound() { @is_sound() and @log() == (old self).log() }
   claim if (old self).is_sound() and succeeds { @is_open() }
 
-  // Wherever the power fails, a crash leaves all of the new entries or none.
+  // Wherever the power fails, a crash leaves any new limit and all of the new entries, or neither.
   claim if (old self).is_sound() and (old self).is_on_disk() {
-    leaves_either(@disk, @contents_with((old self).saved()), @contents_with(@log()))
+    leaves_either(@disk, (old self).saved_contents(), (old self).contents())
   }
 
-  if @unsynced.size == 0 { return }
+  if @is_synced() { return }
   header = Header {
     ..@header,
+    settings: @settings(),
+    was_lowered: @was_lowered(),
     entries_size: @header.entries_size + @unsynced.size,
     entries_checksum: crc32c(@header.entries_checksum, @unsynced.bytes()),
   }
 
-  spec earlier = @contents_with(@saved())
-  spec later = @contents_with(@log())
+  spec earlier = @saved_contents()
+  spec later = @contents()
   spec was_safe = @is_sound() and @is_on_disk()
   proof checksums_join(@saved(), @unsynced.bytes())
   @disk.append(@unsynced.bytes())
@@ -315,10 +377,11 @@ pub fn Journal.sync(edit self) fails PowerLost {
   prove if was_safe { can_switch(@disk, header, earlier, later) }
   commit(edit @disk, header)
   @header = header
+  @change = none
   @unsynced.truncate(0)
 }
 
-// Whether a checkpoint would have nothing to save, and no space to give back.
+// Whether a checkpoint would have no entries to replace, and no space to give back.
 pub fn Journal.is_compact(self) -> Bool { @log_size() == 0 and @header.start == @header.size() }
 
 // The most disk operations that it takes to save a checkpoint of this size.
@@ -331,7 +394,7 @@ pub spec fn checkpoint_operations(size: Int) -> Int {
 pub fn Journal.save_checkpoint(edit self, entry: [u8], transactions: Size) fails PowerLost {
   require entry.size > 0
 
-  spec earlier = (old self).contents_with((old self).saved())
+  spec earlier = (old self).saved_contents()
   spec later = (old self).replaced_by(entry, transactions)
   spec was_safe = (old self).is_sound() and (old self).is_on_disk()
 
@@ -345,7 +408,7 @@ pub fn Journal.save_checkpoint(edit self, entry: [u8], transactions: Size) fails
     @is_open()
       and @is_sound()
       and @is_compact()
-      and @contents_with(@saved()) == later
+      and @contents() == later
       and @disk.bytes.size == long_header_size + entry.size
   }
 
@@ -353,7 +416,7 @@ pub fn Journal.save_checkpoint(edit self, entry: [u8], transactions: Size) fails
   claim if was_safe { leaves_either(@disk, earlier, later) }
 
   header = Header {
-    settings: @header.settings,
+    settings: @settings(),
     start: long_header_size,
     checkpoint: Checkpoint { transactions, size: entry.size },
     entries_size: entry.size,
@@ -399,6 +462,7 @@ pub fn Journal.save_checkpoint(edit self, entry: [u8], transactions: Size) fails
   @disk.sync()
   proof safe_header_survives(@disk, header, later, earlier)
   @header = header
+  @change = none
   @unsynced.truncate(0)
 }
 

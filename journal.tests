@@ -161,3 +161,40 @@ test "a limit on the log is saved from the start, and kept by a checkpoint" {
   journal.save_checkpoint("12345", transactions: 7)
   expect settings_on(journal.disk) == limited
 }
+
+test "a new chain limit is saved with the entries, or neither is" (seed: u64) {
+  for (limit, entries) in [(5, ""), (5, "more"), (50, ""), (50, "more")] {
+    for operations in 0..=4 {
+      var journal = Journal(settings), is_confirmed = true
+      journal.save("first")
+      journal.set_chain_limit(limit)
+      expect journal.settings() == Settings { ..settings, chain_limit: limit }
+      expect settings_on(journal.disk) == settings
+
+      journal.disk.cut_power_after(operations)
+      journal.save(entries) catch PowerLost(_) { is_confirmed = false }
+      expect is_confirmed == (operations == 4)
+
+      reopened = journal.after_crash(seed)
+      found = (Int(reopened.settings().chain_limit), reopened.was_lowered(), copy reopened.synced())
+      expect found == (limit, limit == 5, concat(["first", entries]))
+        or (not is_confirmed and found == (20, false, copy "first".bytes))
+    }
+  }
+}
+
+test "the header says that the limit was lowered, for as long as older entries are in the log" {
+  var journal = Journal(settings), magics = List<Text>()
+  for is_after_checkpoint in [false, true] {
+    if is_after_checkpoint { journal.save_checkpoint("12345", transactions: 7) }
+    for limit in [10, 30, 15, 40] {
+      journal.set_chain_limit(limit)
+      journal.save("entry")
+      journal = journal.after_crash(seed: 0)
+      magics.push(journal.disk.bytes[..8].utf8_lossy())
+    }
+  }
+
+  expect magics[..4] == ["chainlg1", "chainlg1", "lowered1", "lowered1"]
+  expect magics[4..] == ["chainlg2", "chainlg2", "lowered2", "lowered2"]
+}
