@@ -100,10 +100,14 @@ pub fn Store.recover(take disk: SimulatedDisk, threads: ThreadCount) -> Store fa
   }
 
   opened = Journal.open(disk)
-  (chains, entry_count, history) = verified_survey(opened, threads).into_parts()
+  var (chains, entry_count, history) = verified_survey(opened, threads).into_parts()
   transactions = transactions_in(opened, entry_count)
+  limit = opened.settings().chain_limit
+  if not chains.are_within(limit) { fail :bad_header }
+
   plan = Plan(opened.synced(), chains, history, threads)
   records = replay.recover_records(opened.synced(), plan) catch bad { fail opened.damage_at(bad) }
+  chains.set_limit(limit)
   Store {
     least_saving: opened.settings().least_saving(transfer_cost),
     records,
@@ -121,18 +125,21 @@ fn verified_survey(opened: Journal, threads: ThreadCount) -> Survey fails Damage
 
   log = opened.synced()
   settings = opened.settings()
+  was_lowered = opened.was_lowered()
 
   // A survey takes memory for each record, so it starts early only if the log is at least as large.
   if threads == 1 or log.size < max(least_shared_log, settings.record_count) {
     opened.verify()
-    return Survey(log, settings) catch bad { fail opened.damage_at(bad) }
+    return Survey(log, settings, was_lowered: was_lowered) catch bad { fail opened.damage_at(bad) }
   }
 
   // The survey stays on this thread, so that later work can reuse the memory that it frees. Its
   // failure is held back, since a bad checksum is what explains a bad entry.
   var damage = Damage.bad_checksum
   (survey, _) = parallel.both_complete(
-    () => some(Survey(log, settings, uses_two_threads: threads > 2)) catch bad {
+    () => some(
+      Survey(log, settings, uses_two_threads: threads > 2, was_lowered: was_lowered)
+    ) catch bad {
       damage = opened.damage_at(bad)
       none
     },

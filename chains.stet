@@ -35,7 +35,8 @@ pub type Chains {
   claim @ledger.describes(@nodes)
   claim every record: Size { @owners.owner(record) < @nodes.size }
   claim @all_records.start == 0 and @all_records.end <= @owners.capacity()
-  claim every method { @limit == old @limit and @all_records == old @all_records }
+  claim every method { @all_records == old @all_records }
+  claim every method except [set_limit] { @limit == old @limit }
 
 pub spec fn Chains.root_of(self, id: Int) -> Int { @ledger.roots.get(id) else nobody }
 
@@ -420,6 +421,18 @@ pub inline fn Chains.cut(edit self, span: Span) {
   claim @has_same_commands(old self)
 
   if span.size() == 1 { @owners.release_one(span.start) } else { @owners.release(span) }
+}
+
+// Whether every chain that owns a record costs at most this much.
+pub fn Chains.are_within(self, limit: Steps) -> Bool {
+  limit >= @limit or @needed().all(chain => chain.cost <= limit)
+}
+
+// Each chain that owns a record must be within the new limit. Ids may change, as in a compaction.
+pub fn Chains.set_limit(edit self, limit: Steps) {
+  // A chain that owns no record may cost more, so those have to go.
+  if limit < @limit { _ = @compact() }
+  @limit = limit
 }
 
 // Whether it's time to compact, if the caller has this many words that it could then drop too.

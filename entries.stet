@@ -1,4 +1,4 @@
-// The log has one entry for each transaction. Its first byte is a tag, and its numbers are LEB128
+// The log has an entry for each transaction. Its first byte is a tag, and its numbers are LEB128
 // varints, in zigzag form where they may be negative.
 //
 // A command has a tag from 1 to 8, and then its arguments in order. A span is its start and size.
@@ -12,6 +12,9 @@
 // A run has whole values and never differences, so that applying it needs no earlier command.
 //
 // A checkpoint is an entry of results too, which has every record that isn't 0.
+//
+// A bare cut has the tag 9, and then an entry of results. It isn't a transaction, and only ends the
+// chains that cost more than a new limit.
 
 import leb128 { from_zigzag, zigzag }
 
@@ -19,8 +22,9 @@ import ./arithmetic { Denominator }
 import ./buffers { Buffer }
 import ./commands { Command }
 import ./formats {
-  LoggedRun, adds_command, adds_results, adds_run, is_in, is_logged, is_open, last_run, command_at,
-  encodings, entry_end, entry_of, is_command_at, max_run_size, run_at, runs_from,
+  LoggedRun, bare_cut_tag, adds_command, adds_results, adds_run, is_in, is_logged, is_open,
+  last_run, command_at, encodings, entry_end, entry_of, is_command_at, max_run_size, run_at,
+  runs_from,
 }
 import ./packing { Width }
 import ./spans { Span }
@@ -476,7 +480,12 @@ pub inline fn read_entry(log: [u8], edit at: Size, record_count: Size, visit: fn
 
   tag = log.get(at) else fail Malformed {}
   at += 1
-  if tag == 0 {
+  if tag == 0 or tag == bare_cut_tag {
+    if tag == bare_cut_tag {
+      if log.get(at) != 0 { fail Malformed {} }
+      at += 1
+    }
+
     read_runs(log, edit at, record_count, visit)
     return none
   }
@@ -500,7 +509,7 @@ pub fn reread(log: [u8], start: Size, record_count: Size, visit: fn(Run)) -> Com
 pub fn is_results(bytes: [u8], record_count: Size) -> Bool {
   var at: Size = 0
   command = read_entry(bytes, edit at, record_count, _ => {}) catch _ { return false }
-  command is none and at == bytes.size
+  command is none and at == bytes.size and bytes[0] != bare_cut_tag
 }
 
 // Returns the command whose arguments are at `start`, and where they end.

@@ -16,9 +16,12 @@ fn forged(
   entries: [u8],
   threads: ThreadCount,
   settings: Settings = Settings { record_count: 30, chain_limit: 1000 },
+  was_lowered: Bool = false,
 ) -> Store {
-  var forgery = Journal(settings)
+  var forgery =
+    Journal(if was_lowered { Settings { ..settings, chain_limit: 1 << 60 } } else { settings })
   forgery.unsynced.extend(entries)
+  forgery.set_chain_limit(settings.chain_limit)
   forgery.sync() catch _ { panic("the power is on") }
   Store.recover(forgery.disk, threads)
 }
@@ -106,8 +109,42 @@ test "a forged log that's over its limit is gone after the next sync" {
   expect store.log_size() == 0 and store.checkpointed_transactions() == 1
 }
 
+const lowered = Settings { record_count: 30, chain_limit: 10 }
+
+test "a chain may be over a lowered limit only if it's never rerun" {
+  // This would take years, and it writes the first record.
+  digest = model.command_entry(:digest(Span(0, 0), 1 << 56, 0))
+  threads = each(1, 4)
+  expect forged(digest, threads, lowered, was_lowered: true) fails :bad_header
+
+  store = forged(concat([digest, [9, 0, 8, 0, 7, 0]]), threads, lowered, was_lowered: true)
+  expect store.records[0] == 7 and store.transactions == 1 and store.chain_costs() == []
+}
+
+test "a bare cut is reported, unless it has results and is in a log whose limit was lowered" {
+  expect forged([9, 0, 0], 1, lowered, was_lowered: true).transactions == 0
+  expect forged([9, 0, 0], 1, lowered) fails :bad_entry(header_size)
+  malformed: List<List<u8>> = [[9], [9, 0], [9, 9, 0, 0], [9, 5, 0, 1]]
+  for entry in malformed {
+    expect forged(entry, 1, lowered, was_lowered: true) fails :bad_entry(header_size)
+  }
+
+  var forgery = Journal(lowered)
+  forgery.save_checkpoint([9, 0, 0], transactions: 1)
+  forgery.unsynced.extend([0, 0])
+  forgery.set_chain_limit(5)
+  forgery.sync()
+  expect Store.recover(forgery.disk, 1) fails :bad_entry(long_header_size)
+}
+
 // Writes well-formed entries, with every liberty that the format allows.
-data Forger { rng: Rng, record_count: Size, may_overflow: Bool, log: List<u8> = [] }
+data Forger {
+  rng: Rng,
+  record_count: Size,
+  may_overflow: Bool,
+  has_bare_cuts: Bool = false,
+  log: List<u8> = [],
+}
 
 // Now and then a varint is padded, which takes it off the shortcuts.
 fn Forger.put(edit self, number: u64) {
@@ -129,6 +166,7 @@ fn Forger.put_command(edit self, command: Command) {
 
 // The spans may overlap or go backward, and their values may be wider than they need.
 fn Forger.put_results(edit self, spans: [Span]) {
+  if @has_bare_cuts and @rng.chance(0.3) { @log.push(9) }
   @log.push(0)
   var previous_end = 0
   for span in spans {
@@ -176,7 +214,7 @@ fn is_tame(command: Command) -> Bool {
   }
 }
 
-fn long_forgery(edit rng: Rng) -> (List<u8>, Settings) {
+fn long_forgery(edit rng: Rng, has_bare_cuts: Bool = false) -> (List<u8>, Settings) {
   settings = Settings {
     record_count: [1, 30, 64, 130, 512, 1100][rng.below(6)],
     chain_limit: if rng.below(8) == 0 { rng.below(2000) } else { 100_000 },
@@ -186,6 +224,7 @@ fn long_forgery(edit rng: Rng) -> (List<u8>, Settings) {
     rng: random.new(rng.next()),
     record_count: settings.record_count,
     may_overflow: rng.below(4) == 0,
+    has_bare_cuts,
   }
 
   for _ in 0..40 { forger.put_burst() }
@@ -204,8 +243,16 @@ fn long_forgery(edit rng: Rng) -> (List<u8>, Settings) {
 
 type Outcome = recovered(records: List<Int>, transactions: Int, costs: List<Int>) | refused(Int)
 
-fn recovered_whole(log: [u8], settings: Settings, threads: ThreadCount) -> Outcome {
-  store = forged(log, threads, settings) catch :bad_entry(at) { return :refused(at - header_size) }
+fn recovered_whole(
+  log: [u8],
+  settings: Settings,
+  threads: ThreadCount,
+  was_lowered: Bool,
+) -> Outcome {
+  store = forged(log, threads, settings, was_lowered) catch :bad_entry(at) {
+    return :refused(at - header_size)
+  }
+
   :recovered(store.records, store.transactions, store.chain_costs().map(cost => Int(cost)).sorted())
 }
 
@@ -215,8 +262,9 @@ fn recovered_in_sections(
   settings: Settings,
   threads: ThreadCount,
   section_size: Size,
+  was_lowered: Bool,
 ) -> Outcome {
-  (survey, records) = stages.recover(log, settings, threads, section_size) catch bad {
+  (survey, records) = stages.recover(log, settings, threads, section_size, was_lowered) catch bad {
     return :refused(bad.offset)
   }
 
@@ -228,12 +276,25 @@ fn recovered_in_sections(
 }
 
 // Returns how many transactions the forgery has, unless it's refused.
-fn expect_plain_outcome(log: [u8], settings: Settings, edit rng: Rng) -> Int? {
-  plain = model.replayed(log, settings.record_count, settings.chain_limit)
+fn expect_plain_outcome(
+  log: [u8],
+  settings: Settings,
+  edit rng: Rng,
+  was_lowered: Bool = false,
+) -> Int? {
+  plain = model.replayed(log, settings.record_count, settings.chain_limit, was_lowered)
+  if plain.is_over_limit {
+    for threads in [1, 2, 5] {
+      expect forged(log, threads, settings, was_lowered) fails :bad_header
+    }
+
+    return none
+  }
+
   for threads in [1, 2, 5] {
     for outcome in [
-      recovered_whole(log, settings, threads),
-      recovered_in_sections(log, settings, threads, 1 + rng.below(40)),
+      recovered_whole(log, settings, threads, was_lowered),
+      recovered_in_sections(log, settings, threads, 1 + rng.below(40), was_lowered),
     ] {
       if plain.bad_offset is some(offset) {
         expect outcome == :refused(offset)
@@ -254,6 +315,16 @@ fn check_long_forgery(seed: u64) -> Int? {
 
 test "a long forgery is refused or recovered just as a plain replay says" (seed: u64) {
   _ = check_long_forgery(seed)
+}
+
+test "a long forgery with a lowered limit is also treated as a plain replay says" (seed: u64) {
+  var rng = random.new(seed)
+  (log, settings) = long_forgery(edit rng, has_bare_cuts: true)
+
+  // The limit is just what the costliest needed chain takes, or else a step too low.
+  costs = model.replayed(log, settings.record_count, 5000, was_lowered: true).chains.needed_costs()
+  chain_limit = max((costs.max() else 0) - Int(rng.chance(0.2)), 0)
+  _ = expect_plain_outcome(log, Settings { ..settings, chain_limit }, edit rng, was_lowered: true)
 }
 
 test "a long forgery after a checkpoint is also treated as a plain replay says" (seed: u64) {

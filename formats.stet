@@ -16,6 +16,8 @@ part proofs/formats
 // Runs are short, so that one large value widens only its neighbors.
 pub const max_run_size = 256
 
+pub const bare_cut_tag: u8 = 9
+
 spec fn number_at(log: [u8], at: Int) -> u64? {
   if has_varint(log, at) { varint_at(log, at) } else { none }
 }
@@ -151,7 +153,8 @@ pub spec fn entry_end(log: [u8], at: Int, record_count: Size) -> Int? {
   claim if result is some(end) { 0 <= at < end <= log.size }
 
   if command_at(log, at) is some(found) and found.command.fits(record_count) { return found.end }
-  (try results_at(log, at, record_count)).end
+  start = if log.get(at) == bare_cut_tag { at + 1 } else { at }
+  (try results_at(log, start, record_count)).end
 }
 
 pub spec fn LoggedRun.agrees_with(self, log: [u8], records: [Int]) -> Bool {

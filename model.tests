@@ -247,20 +247,39 @@ pub data Replayed {
   // The offset of an entry that can't be read or is over the limit. If there's none, the offset of
   // the first command that overflows in a chain that's needed.
   bad_offset: Int? = none,
+  // Whether a chain that's needed costs more than a lowered limit. That comes before an overflow.
+  is_over_limit: Bool = false,
 }
 
-pub fn replayed(log: [u8], record_count: Size, chain_limit: Int) -> Replayed {
+// If the limit `was_lowered`, the log may have bare cuts, and chains of any cost.
+pub fn replayed(
+  log: [u8],
+  record_count: Size,
+  chain_limit: Int,
+  was_lowered: Bool = false,
+) -> Replayed {
   var reader = Reader { log, record_count }, overflows = List<(Int, Int)>()
   var state = Replayed { records: List.filled(record_count, 0) }
   while log.get(reader.at) is some(tag) {
     offset = reader.at
     reader.at += 1
-    fits = state.run_entry(edit reader, tag, chain_limit) catch Unreadable(_) {
+    is_bare_cut = was_lowered and tag == 9 and log.get(reader.at) == 0
+    if is_bare_cut { reader.at += 1 }
+    fits = state.run_entry(
+      edit reader,
+      if is_bare_cut { 0 } else { tag },
+      chain_limit,
+      was_lowered,
+    ) catch Unreadable(_) {
       return Replayed { ..state, bad_offset: offset }
     }
 
     if not fits { overflows.push((state.chains.labels.size - 1, offset)) }
-    state.transactions += 1
+    if not is_bare_cut { state.transactions += 1 }
+  }
+
+  if state.chains.needed_costs().any(cost => cost > chain_limit) {
+    return Replayed { ..state, is_over_limit: true }
   }
 
   needed = state.chains.labels_of(state.chains.writers.keys())
@@ -272,7 +291,13 @@ pub fn replayed(log: [u8], record_count: Size, chain_limit: Int) -> Replayed {
 }
 
 // Returns false if the entry is a command that overflows.
-fn Replayed.run_entry(edit self, edit reader: Reader, tag: u8, chain_limit: Int) -> Bool {
+fn Replayed.run_entry(
+  edit self,
+  edit reader: Reader,
+  tag: u8,
+  chain_limit: Int,
+  was_lowered: Bool,
+) -> Bool {
   if tag == 0 {
     for (record, value) in reader.results() {
       @records[record] = value
@@ -282,10 +307,14 @@ fn Replayed.run_entry(edit self, edit reader: Reader, tag: u8, chain_limit: Int)
     return true
   }
 
-  command = reader.command(tag)
-  if command is :digest(_, rounds, _) and rounds > chain_limit { fail Unreadable {} }
+  // A digest that's over the limit is never rerun, so it only has to stay over it.
+  var command = reader.command(tag)
+  if command is :digest(span, rounds, to) and rounds > chain_limit {
+    command = :digest(span, chain_limit, to)
+  }
+
   effect = effect_of(command, @records)
-  if @chains.cost_with(command, effect) > chain_limit { fail Unreadable {} }
+  if not was_lowered and @chains.cost_with(command, effect) > chain_limit { fail Unreadable {} }
   @chains.add(command, effect)
   for record, value in effect.writes { @records[record] = Int.wrap(value) }
   effect.writes.all((record, value) => @records[record] == value)

@@ -5,7 +5,7 @@ must only panic explicitly
 
 import ./commands { Command }
 import ./entries
-import ./formats { entry_end }
+import ./formats { bare_cut_tag, entry_end }
 import ./record_sets { RecordSet }
 import ./skimming { Ends, are_within, ends_in }
 import ./spans { Span }
@@ -20,6 +20,7 @@ pub type Item =
   // One entry of any other kind.
   | command
   | results(spans: Size)
+  | bare_cut(spans: Size)
 
 // Each item takes what it holds from the front of what's left of one of the other lists.
 pub data Outline {
@@ -74,7 +75,11 @@ pub spec fn counts_of(items: [Item]) -> Counts {
       pairs: counts.pairs + count,
     }
     :command => Counts { ..counts, entries: counts.entries + 1, commands: counts.commands + 1 }
-    :results(count) => Counts { ..counts, entries: counts.entries + 1, spans: counts.spans + count }
+    :results(count) | :bare_cut(count) => Counts {
+      ..counts,
+      entries: counts.entries + 1,
+      spans: counts.spans + count,
+    }
   }
 }
 
@@ -324,6 +329,8 @@ inline fn Outline.read_entry(edit self, log: [u8], record_count: Size, start: Si
   if entry is some(command) {
     @commands.push(command)
     @items.push(:command)
+  } else if log[start] == bare_cut_tag {
+    @items.push(:bare_cut(@spans.size - first_span))
   } else {
     @items.push(:results(@spans.size - first_span))
   }

@@ -32,7 +32,7 @@ fn Outline.transfer_ends(self) -> List<(Size, Size)> {
         if @commands[commands] is :transfer(from, to, _) { ends.push((from, to)) }
         commands += 1
       }
-      :pairs(_) | :results(_) => {}
+      :pairs(_) | :results(_) | :bare_cut(_) => {}
     }
   }
 

@@ -207,7 +207,7 @@ fn restored(section: Section, outline: Outline) -> Section {
       :transfers(count) => chains.grow_by(count, dead_chain)
       :pairs(count) => chains.grow_by(count, nobody)
       :command => chains.push(dead_chain)
-      :results(_) => chains.push(nobody)
+      :results(_) | :bare_cut(_) => chains.push(nobody)
     }
   }
 

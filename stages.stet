@@ -15,8 +15,9 @@ pub fn recover(
   settings: Settings,
   threads: ThreadCount,
   section_size: Size,
+  was_lowered: Bool,
 ) -> (Survey, List<Int>) fails BadEntry {
-  survey = Survey(log, settings, uses_two_threads: threads > 2, section_size: section_size)
+  survey = Survey(log, settings, uses_two_threads: threads > 2, section_size, was_lowered)
   records = replay.recover_records(log, Plan(log, survey.chains, survey.history, threads))
   (survey, records)
 }

@@ -23,23 +23,28 @@ pub type Survey {
   pub readonly chains: Chains,
   pub readonly transactions: Size = 0,
   pub readonly history: History = History(),
+  was_lowered: Bool,
   // How far through the log it has come.
   end: Size = 0,
 }
-  claim @history.entries_in_era <= @transactions <= @end and @history.leads_to(@chains)
+  claim @history.entries_in_era <= @end and @transactions <= @end and @history.leads_to(@chains)
 
+// If the chain limit `was_lowered`, the log doesn't say what it was before. So this then allows any
+// chain, and the caller has to check those that are left.
 pub fn Survey.new(
   log: [u8],
   settings: Settings,
   uses_two_threads: Bool = false,
   section_size: Size = usual_section_size,
+  was_lowered: Bool = false,
 ) -> Survey fails BadEntry {
   claim if succeeds {
-    result.chains.limit == settings.chain_limit
+    result.chains.limit == (if was_lowered { Int.max_value() } else { settings.chain_limit })
       and result.chains.all_records.end == settings.record_count
   }
 
-  var survey = Survey { chains: Chains(settings.record_count, settings.chain_limit) }
+  limit = if was_lowered { Int.max_value() } else { settings.chain_limit }
+  var survey = Survey { chains: Chains(settings.record_count, limit), was_lowered }
   var outliner = Outliner(settings.record_count, section_size), joined = List<Int>()
   if uses_two_threads {
     var ring = List.filled(pipeline_size, SoundOutline())
@@ -57,7 +62,7 @@ pub fn Survey.new(
 }
 
 pub fn Survey.into_parts(take self) -> (Chains, Size, History) {
-  Survey { chains, transactions, history, end: _ } = take self
+  Survey { chains, transactions, history, was_lowered: _, end: _ } = take self
   (chains, transactions, history)
 }
 
@@ -77,7 +82,7 @@ simd fn Survey.add(edit self, next: SoundOutline, edit scratch: List<Int>) fails
   scratch.grow_to(outline.entry_sizes.size, nobody)
   edit joined = scratch[..outline.entry_sizes.size]
   var done: Size = 0, transfers: Size = 0, pairs: Size = 0, commands: Size = 0, cuts: Size = 0
-  var reach_start = joined.size, reach_end = 0
+  var reach_start = joined.size, reach_end = 0, bare_cuts: Size = 0
   for at, item in outline.items {
     invariant counts_of(outline.items[..at])
       == Counts { entries: done, transfers, pairs, commands, spans: cuts }
@@ -112,7 +117,12 @@ simd fn Survey.add(edit self, next: SoundOutline, edit scratch: List<Int>) fails
         commands += 1
         done += 1
       }
-      :results(count) => {
+      :results(count) | :bare_cut(count) => {
+        if item is :bare_cut(_) {
+          if not @was_lowered { break }
+          bare_cuts += 1
+        }
+
         for span in outline.spans[cuts..cuts + count] { @chains.cut(span) }
         joined[done] = nobody
         cuts += count
@@ -123,7 +133,7 @@ simd fn Survey.add(edit self, next: SoundOutline, edit scratch: List<Int>) fails
 
   if done < joined.size or outline.is_cut_short { fail BadEntry { offset: next.offset_of(done) } }
 
-  @transactions += done
+  @transactions += done - bare_cuts
   @end = outline.end
   @history.add(edit @chains, done, Section {
     era: @history.eras.size,
