@@ -68,7 +68,7 @@ pub unique type Store {
   // of.
   claim @journal.is_sound() or @journal.disk.is_off()
   claim @least_saving == @journal.settings().least_saving(transfer_cost)
-  claim every pub method { @settings() == (old self).settings() }
+  claim every pub method except [set_chain_limit] { @settings() == (old self).settings() }
 
 // Makes a store on a new disk, with every record at 0.
 pub fn Store.new(settings: Settings) -> Store {
@@ -370,7 +370,7 @@ fn Store.execute_any(edit self, command: Command, prefer: Form?) -> Receipt fail
       and command.surely_changes_first(written.size(), @records) {
     command.run(edit @records)
     @chains.cut(written)
-    entries.put_whole_span(edit @journal.unsynced, written, @records)
+    entries.put_whole_spans(edit @journal.unsynced, [written], @records)
     Receipt { form: :results, size: @journal.unsynced.size - start, hit_limit: wants_command }
   } else {
     @run_and_compare(command, max_results_size)
@@ -506,6 +506,24 @@ fn cut_logged(edit chains: Chains, log: [u8], start: Size, record_count: Size) {
   }
 }
 
+// Changes the chain limit, from the next transaction on. It survives a crash only after the next
+// `sync` or `checkpoint`.
+//
+// Each chain that already costs more is cut, by logging the records that it owns. So lowering the
+// limit looks at the whole store, and may add to the log.
+pub fn Store.set_chain_limit(edit self, limit: Steps) {
+  if limit == @chains.limit { return }
+
+  if not @chains.are_within(limit) {
+    over = @chains.spans_over(limit)
+    entries.put_bare_cut(edit @journal.unsynced, over, @records)
+    for span in over { @chains.cut(span) }
+  }
+
+  @chains.set_limit(limit)
+  @journal.set_chain_limit(limit)
+}
+
 spec fn Store.has_same_contents(self, before: Store) -> Bool {
   @records == before.records
     and @transactions == before.transactions
@@ -515,8 +533,9 @@ spec fn Store.has_same_contents(self, before: Store) -> Bool {
     and @chains.has_same_chains(before.chains)
 }
 
-// Makes every transaction so far survive a crash. If this fails, those since the last sync will all
-// be recovered or all be lost, and nothing more can be saved until the store has been recovered.
+// Makes every transaction so far survive a crash, along with any new chain limit. If this fails,
+// what it was saving will all be recovered or all be lost, and nothing more can be saved until the
+// store has been recovered.
 //
 // If it would leave more log than `log_limit`, it takes a checkpoint instead.
 pub fn Store.sync(edit self) fails PowerLost {
@@ -587,7 +606,8 @@ pub fn Store.checkpoint(edit self) fails PowerLost {
 
   claim if (old @journal.disk).is_off() { @is_unchanged_from(old self) }
 
-  if @journal.is_compact() { return }
+  // With no log to replace, there's at most a new chain limit to save.
+  if @journal.is_compact() { return @journal.sync() }
 
   var entry = Buffer()
   entries.put_checkpoint(edit entry, @records)

@@ -428,6 +428,18 @@ pub fn Chains.are_within(self, limit: Steps) -> Bool {
   limit >= @limit or @needed().all(chain => chain.cost <= limit)
 }
 
+// The records of the chains that cost more than this, in ascending order.
+pub fn Chains.spans_over(self, limit: Steps) -> List<Span> {
+  var over = List<Span>()
+  for record in 0..@all_records.end {
+    if @chain(@owners.owner_of(record)).cost > limit {
+      spans.push_joined(edit over, Span.single(record))
+    }
+  }
+
+  over
+}
+
 // Each chain that owns a record must be within the new limit. Ids may change, as in a compaction.
 pub fn Chains.set_limit(edit self, limit: Steps) {
   // A chain that owns no record may cost more, so those have to go.

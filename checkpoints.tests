@@ -47,7 +47,7 @@ test "a checkpoint empties the log and ends its chains, and recovery carries on 
   expect store.counts() == Counts { transactions: 3, covered: 2, log_size: 5, chains: [1001] }
 }
 
-fn is_damaged(take bytes: List<u8>) -> Bool {
+pub fn is_damaged(take bytes: List<u8>) -> Bool {
   _ = Store.recover(SimulatedDisk(bytes), threads: 1) catch _ { return true }
   false
 }

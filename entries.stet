@@ -334,34 +334,51 @@ pub fn put_results(
   false
 }
 
-// Appends an entry with every record of a span.
-pub fn put_whole_span(edit out: Buffer, span: Span, records: [Int]) {
+// Appends an entry with every record of these spans.
+pub fn put_whole_spans(edit out: Buffer, whole: [Span], records: [Int]) {
   claim adds_results(out.bytes(), (old out).bytes(), records)
   claim every record in 0..records.size {
-    is_logged(out.bytes(), old out.size, records.size, record) == span.has(record)
+    is_logged(out.bytes(), old out.size, records.size, record) == spans.cover(whole, record)
   }
 
   out.extend([0])
-  var gap = span.start, start = span.start
+  var previous_end = 0
   spec var runs: List<LoggedRun> = []
-  while start < span.end {
+  for index, span in whole {
     invariant (old out).bytes().is_prefix_of(out.bytes())
       and is_open(out.bytes(), old out.size, runs, records)
+      and previous_end == formats.record_after(runs, runs.size)
     invariant every record in 0..records.size {
-      is_in(runs, record) == (span.start <= record < start)
+      is_in(runs, record) == spans.cover(whole[..index], record)
     }
 
-    values = records[start..min(start + max_run_size, span.end)]
-    spec earlier = out.bytes()
-    put_run(edit out, replace(edit gap, 0), values)
-    spec run = last_run(out.bytes(), start, values.size, packing.width_needed(values))
-    proof formats.one_more_run(out.bytes(), earlier, old out.size, runs, run, records)
-    spec runs = runs + [run]
-    start += values.size
+    var start = span.start
+    while start < span.end {
+      invariant (old out).bytes().is_prefix_of(out.bytes())
+        and is_open(out.bytes(), old out.size, runs, records)
+        and previous_end == formats.record_after(runs, runs.size)
+      invariant every record in 0..records.size {
+        is_in(runs, record) == (spans.cover(whole[..index], record) or span.start <= record < start)
+      }
+
+      values = records[start..min(start + max_run_size, span.end)]
+      spec earlier = out.bytes()
+      put_run(edit out, start - previous_end, values)
+      spec run = last_run(out.bytes(), start, values.size, packing.width_needed(values))
+      proof formats.one_more_run(out.bytes(), earlier, old out.size, runs, run, records)
+      spec runs = runs + [run]
+      start += values.size
+      previous_end = start
+    }
   }
 
   proof formats.results_read_back(out.bytes(), old out.size, runs, records)
   out.extend([0])
+}
+
+pub fn put_bare_cut(edit out: Buffer, whole: [Span], records: [Int]) {
+  out.extend([bare_cut_tag])
+  put_whole_spans(edit out, whole, records)
 }
 
 // The most bytes that a checkpoint of these records takes.

@@ -51,6 +51,13 @@ test checkpoint_entry {
   [0, 127, -128, 0, 128] => [0, 16, 2, 0x7f, 0x80, 9, 2, 0x80, 0, 0]
 }
 
+test "a bare cut has whole spans, each placed from the end of the one before" {
+  var out = Buffer()
+  put_bare_cut(edit out, [Span(1, 3), Span(4, 5)], [5, 0, -128, 5, 128])
+  expect out.bytes() == [9, 0, 16, 2, 0, 0x80, 9, 2, 0x80, 0, 0]
+  expect applied(out.bytes(), [7, 7, 7, 7, 7]) == [7, 0, -128, 7, 128]
+}
+
 test "a checkpoint gives its records back, and is small however its zeros are spread" (seed: u64) {
   var rng = random.new(seed)
   zero_odds = [0.0, 0.01, 0.5, 0.99][rng.below(4)]

@@ -15,6 +15,10 @@ pub fn Span.size(self) -> Size { @end - @start }
 
 pub fn Span.has(self, record: Int) -> Bool { @start <= record < @end }
 
+pub spec fn cover(list: [Span], record: Int) -> Bool {
+  any span in list { span.has(record) }
+}
+
 // Appends a span to a list, or lengthens the last one if it ends where this one starts.
 pub fn push_joined(edit list: List<Span>, span: Span) {
   if edit list.last() is some(last) and last.end == span.start {

@@ -1,0 +1,234 @@
+// Worked examples of changing the chain limit.
+
+import codec
+
+import ./chainlog {
+  Form, LogLimit, PowerLost, Receipt, Settings, SimulatedDisk, Span, Steps, Store,
+}
+import ./checkpoints { is_damaged }
+
+const everything = Span(0, 1000)
+
+fn new_store(chain_limit: Steps = 2500, log_limit: LogLimit? = none) -> Store {
+  Store(Settings { record_count: 1000, chain_limit, log_limit })
+}
+
+type Logged = as_command | as_results | at_limit
+
+// Adds 5 to every record, which costs 1,001 steps.
+fn Store.add(edit self, prefer: Form? = none) -> Logged {
+  Receipt { form, size: _, hit_limit } = @execute(:add(everything, 5), prefer)
+  match (form, hit_limit) {
+    (:command, false) => :as_command
+    (:results, false) => :as_results
+    (:results, true) => :at_limit
+    (:command, true) => panic("a command can't hit the limit")
+  }
+}
+
+fn Store.add_commands(edit self, count: Int) {
+  for _ in 0..count { expect @add() == :as_command }
+}
+
+fn Store.save(edit self, wants_checkpoint: Bool) {
+  if wants_checkpoint { @checkpoint() } else { @sync() }
+}
+
+fn Store.recovered(take self, threads: Int = 1, seed: Int = 0) -> Store {
+  Store.recover(@crash(u64(seed)), threads)
+}
+
+// The chain limit, the count of transactions, and the value that every record has.
+fn Store.state(self) -> (Int, Int, Int) {
+  expect @records.all(value => value == @records[0])
+  (@settings().chain_limit, @transactions, @records[0])
+}
+
+fn Store.limit_on_disk(self) -> Int { chainlog.settings_on(@disk()).chain_limit }
+
+test "a higher limit lets a chain grow from the next transaction" {
+  var store = new_store()
+  store.add_commands(2)
+  store.set_chain_limit(5000)
+  expect store.settings() == Settings { record_count: 1000, chain_limit: 5000 }
+  expect store.state() == (5000, 2, 10)
+  store.add_commands(2)
+  expect store.chain_costs() == [4004]
+  expect store.add() == :at_limit
+}
+
+test "a higher limit is recovered, with the chain that it allowed" {
+  var store = new_store()
+  store.add_commands(2)
+  store.set_chain_limit(5000)
+  store.add_commands(2)
+  store.sync()
+  disk = store.crash(seed: 0)
+  expect chainlog.settings_on(disk).chain_limit == 5000
+  store = Store.recover(disk, threads: each(1, 4))
+  expect store.state() == (5000, 4, 20) and store.chain_costs() == [4004]
+}
+
+test "a chain that's within a lower limit carries on up to it" {
+  var store = new_store(chain_limit: 10_000)
+  store.add_commands(1)
+  store.set_chain_limit(2500)
+  store.add_commands(1)
+  expect store.chain_costs() == [2002]
+  expect store.add() == :at_limit
+  store.sync()
+  store = store.recovered()
+  expect store.state() == (2500, 3, 15) and store.chain_costs() == []
+}
+
+test "a limit is saved only by a sync or a checkpoint, even one with nothing else to save" {
+  var store = new_store()
+  store.add_commands(1)
+  store.sync()
+  store.set_chain_limit(5000)
+  expect store.limit_on_disk() == 2500
+  store = store.recovered()
+  expect store.state() == (2500, 1, 5)
+
+  store.set_chain_limit(5000)
+  store.sync()
+  store = store.recovered()
+  expect store.state() == (5000, 1, 5)
+
+  store.checkpoint()
+  store.set_chain_limit(7000)
+  store.checkpoint()
+  store = store.recovered()
+  expect store.state() == (7000, 1, 5)
+}
+
+test "a power cut keeps both the new limit and the transactions, or neither" {
+  // The chain is over the lower of these.
+  limit = each(5000, 1000)
+  wants_checkpoint = each(false, true)
+  needed = if wants_checkpoint { 12 } else { 4 }
+  for operations in 0..=needed {
+    for seed in 0..20 {
+      var store = new_store(), is_confirmed = true
+      store.add_commands(1)
+      store.sync()
+      store.set_chain_limit(limit)
+      _ = store.add()
+      store.cut_power_after(operations)
+      store.save(wants_checkpoint) catch PowerLost(_) { is_confirmed = false }
+      expect is_confirmed == (operations == needed)
+
+      found = store.recovered(seed: seed).state()
+      expect found == (limit, 2, 10) or (not is_confirmed and found == (2500, 1, 5))
+    }
+  }
+}
+
+test "a limit of 0 allows no command, until it's raised" {
+  var store = new_store()
+  store.set_chain_limit(0)
+  expect store.add(prefer: :command) == :at_limit
+  store.set_chain_limit(2500)
+  store.add_commands(1)
+  expect store.chain_costs() == [1001]
+}
+
+test "setting the same limit leaves nothing to save, but a new one needs power" {
+  var store = new_store()
+  wants_checkpoint = each(false, true)
+  store.cut_power_after(0)
+  store.set_chain_limit(2500)
+  store.save(wants_checkpoint)
+  store.set_chain_limit(5000)
+  expect store.save(wants_checkpoint) fails PowerLost {}
+  expect store.state() == (5000, 0, 0)
+  expect store.recovered().state() == (2500, 0, 0)
+}
+
+test "going back to the saved limit can't be confirmed, once a sync may have saved another" {
+  var store = new_store()
+  store.set_chain_limit(5000)
+  store.cut_power_after(3)
+  expect store.sync() fails PowerLost {}
+  expect store.limit_on_disk() == 5000
+  store.set_chain_limit(2500)
+  expect store.save(wants_checkpoint: each(false, true)) fails PowerLost {}
+}
+
+test "a lower limit cuts just the chains that cost more, with no transaction or checkpoint" {
+  var store = new_store(chain_limit: 10_000)
+  for _ in 0..3 { _ = store.execute(:add(Span(0, 500), 5)) }
+  for _ in 0..2 { _ = store.execute(:add(Span(500, 1000), 5)) }
+  if each(false, true) { store.sync() }
+  if each(false, true) {
+    store.sync()
+    store = store.recovered()
+  }
+
+  records = copy store.records
+  before = store.log_size()
+  store.set_chain_limit(1503)
+  expect store.chain_costs() == [1503, 1002] and store.log_size() == before
+
+  // The cut has two runs, each with a head of three bytes.
+  store.set_chain_limit(1502)
+  expect store.chain_costs() == [1002] and store.log_size() == before + 3 + 2 * 3 + 500
+  expect store.records == records and store.transactions == 5
+
+  store.cut_power_after(4)
+  store.sync()
+  store = store.recovered(threads: each(1, 4))
+  expect store.settings().chain_limit == 1502 and store.chain_costs() == [1002]
+  expect store.records == records and store.transactions == 5
+  expect store.checkpointed_transactions() == 0
+}
+
+test "a log still opens if a chain that has ended was over the new limit" {
+  // The higher limit either was saved, or came and went between two syncs.
+  var store = new_store(chain_limit: each(10_000, 2500))
+  store.set_chain_limit(10_000)
+  store.add_commands(4)
+  expect store.add(prefer: :results) == :as_results
+  store.set_chain_limit(2500)
+  store.add_commands(2)
+  store.sync()
+  store = store.recovered(threads: each(1, 4))
+  expect store.state() == (2500, 7, 35) and store.chain_costs() == [2002]
+  expect store.add() == :at_limit
+}
+
+test "the records of a cut count toward the limit on the log" {
+  var store = new_store(log_limit: 100)
+  store.add_commands(2)
+  store.set_chain_limit(2000)
+  store.sync()
+  expect store.log_size() == 0 and store.checkpointed_transactions() == 2
+  expect store.recovered().state() == (2000, 2, 10)
+}
+
+test "any flipped bit or missing end is reported, after the limit was lowered" {
+  var store = Store(Settings { record_count: 4, chain_limit: 10, log_limit: each(none, some(99)) })
+  _ = store.execute(:add(Span(0, 4), 5), prefer: :command)
+  store.set_chain_limit(4)
+  store.sync()
+  file = store.crash(seed: 0).bytes
+  expect not is_damaged(file)
+  for size in 0..file.size { expect is_damaged(file[..size]) }
+  for bit in 0..8 * file.size {
+    var flipped = copy file
+    flipped[bit / 8] ^= u8(1) << (bit % 8)
+    expect is_damaged(flipped)
+  }
+}
+
+test "a disk from before the limit could be changed can have it changed" {
+  hex = "636861696e6c6731e80300000000000040420f00000000002000000000000000"
+    + "0a00000000000000fe493243df59e4e20200e8070a0200e8070a"
+  var store = Store.recover(SimulatedDisk(codec.from_hex(hex) else panic("it's hex")), threads: 1)
+  limit = each(0, 2001, 2002, Int.max_value())
+  store.set_chain_limit(limit)
+  store.sync()
+  store = store.recovered()
+  expect store.state() == (limit, 2, 10)
+  expect store.chain_costs() == if limit < 2002 { [] } else { [2002] }
+}
