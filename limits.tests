@@ -1,4 +1,4 @@
-// Worked examples of changing the chain limit.
+// Worked examples of changing the chain limit. rules.tests has it in random histories.
 
 import codec
 

@@ -142,6 +142,12 @@ pub fn results_entry(command: Command, effect: Effect, is_logged: fn(Int) -> Boo
   entry
 }
 
+// The entry that has these records' values, and isn't a transaction.
+pub fn bare_cut_entry(logged: [Int], records: [Int]) -> List<u8> {
+  effect = Effect { writes: Map.of(logged, record => (record, i128(records[record]))) }
+  concat([[9], results_entry(:fill(Span { start: 0, end: 0 }, 0), effect, _ => true)])
+}
+
 // Every logged command has a label, which it shares with the rest of its chain.
 pub data PlainChains {
   labels: List<Int> = [],
@@ -181,6 +187,12 @@ pub fn PlainChains.add(edit self, command: Command, effect: Effect) {
 }
 
 pub fn PlainChains.cut(edit self, record: Int) { _ = @writers.swap_remove(record) }
+
+// The records whose values depend on a chain that costs more than this, in ascending order.
+pub fn PlainChains.records_over(self, limit: Int) -> List<Int> {
+  over = @labels_of(@writers.keys()).keys().filter(label => @chain_cost(label) > limit)
+  @writers.keys().filter(record => over.any(label => @labels_of([record]).has(label))).sorted()
+}
 
 // The costs of the chains that some record's value depends on, in ascending order.
 pub fn PlainChains.needed_costs(self) -> List<Int> {

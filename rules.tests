@@ -2,7 +2,7 @@
 
 import random { Rng }
 
-import ./chainlog { Command, Form, LogLimit, PowerLost, Receipt, Settings, Span, Store }
+import ./chainlog { Command, Form, LogLimit, PowerLost, Receipt, Settings, Span, Steps, Store }
 import ./journal { Journal }
 import ./model { PlainChains }
 import ./plans { Plan }
@@ -12,6 +12,7 @@ import ./workloads { random_command }
 
 // What a store should hold.
 data Expected {
+  settings: Settings,
   records: List<Int>,
   transactions: Int = 0,
   covered: Int = 0,
@@ -22,11 +23,16 @@ data Expected {
 }
 
 fn Expected.new(settings: Settings) -> Expected {
-  Expected { records: List.filled(settings.record_count, 0) }
+  Expected { settings, records: List.filled(settings.record_count, 0) }
 }
 
 fn Expected.checkpoint(edit self) {
-  self = Expected { records: @records, transactions: @transactions, covered: @transactions }
+  self = Expected {
+    settings: @settings,
+    records: @records,
+    transactions: @transactions,
+    covered: @transactions,
+  }
 }
 
 fn random_settings(edit rng: Rng) -> Settings {
@@ -49,7 +55,7 @@ fn execute(edit store: Store, edit expected: Expected, command: Command, prefer:
     return
   }
 
-  settings = store.settings()
+  settings = expected.settings
   var entry = model.command_entry(command)
   changes =
     model.results_entry(command, effect, record => after[record] != expected.records[record])
@@ -89,6 +95,7 @@ fn execute_some(edit store: Store, edit expected: Expected, edit rng: Rng, count
 }
 
 fn expect_same_in_memory(store: Store, expected: Expected) {
+  expect store.settings() == expected.settings
   expect store.records == expected.records
   expect store.transactions == expected.transactions
   expect store.chain_costs().map(cost => Int(cost)).sorted() == expected.chains.needed_costs()
@@ -257,5 +264,56 @@ test "whenever checkpoints are taken or cut short, the store comes back as saved
     }
 
     expect_same(store, saved)
+  }
+}
+
+// Sets the limit in both the store and the model, often to just about what a chain costs.
+fn set_random_limit(edit store: Store, edit expected: Expected, edit rng: Rng) {
+  limit: Steps = if rng.choice(expected.chains.needed_costs()) is some(cost) and rng.chance(0.5) {
+    cost - rng.below(2)
+  } else {
+    [0, 8, 60, 2000, 1_000_000, Int.max_value()][rng.below(6)]
+  }
+
+  over = expected.chains.records_over(limit)
+  if not over.is_empty() {
+    expected.log.extend(model.bare_cut_entry(over, expected.records))
+  }
+
+  for record in over { expected.chains.cut(record) }
+  expected.settings.chain_limit = limit
+
+  store.set_chain_limit(limit)
+  expect_same_in_memory(store, expected)
+}
+
+test "however the chain limit changes, the store comes back as saved, and within it" (seed: u64) {
+  var rng = random.new(seed)
+  log_limit: LogLimit? = [none, none, none, some(0), some(300)][rng.below(5)]
+  settings = Settings { ..random_settings(edit rng), log_limit }
+  var store = Store(settings), saved = Expected(settings)
+  for _ in 0..8 {
+    var latest = saved
+    if rng.chance(0.5) { store.cut_power_after(rng.below(16)) }
+    for _ in 0..1 + rng.below(3) {
+      for _ in 0..rng.below(4) {
+        execute_some(edit store, edit latest, edit rng, rng.below(3) * rng.below(5))
+        set_random_limit(edit store, edit latest, edit rng)
+      }
+
+      if not try_save(edit store, edit latest, wants_checkpoint: rng.chance(0.2)) { break }
+      saved = latest
+    }
+
+    // A limit that's never saved mustn't be recovered.
+    store.set_chain_limit(rng.below(100))
+    store = Store.recover(store.crash(rng.next()), threads: [1, 2, 3, 64][rng.below(4)])
+    if (store.settings(), store.transactions, store.checkpointed_transactions(), store.log_size())
+        != (saved.settings, saved.transactions, saved.covered, saved.log.size) {
+      saved = latest
+    }
+
+    expect_same(store, saved)
+    expect store.chain_costs().all(cost => cost <= saved.settings.chain_limit)
   }
 }
