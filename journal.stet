@@ -360,12 +360,15 @@ pub fn Journal.sync(edit self) fails PowerLost {
   }
 
   if @is_synced() { return }
-  header = Header {
+  var header = Header {
     ..@header,
-    settings: @settings(),
-    was_lowered: @was_lowered(),
     entries_size: @header.entries_size + @unsynced.size,
     entries_checksum: crc32c(@header.entries_checksum, @unsynced.bytes()),
+  }
+
+  if @change is some(change) {
+    header.settings.chain_limit = change.chain_limit
+    header.was_lowered = change.was_lowered
   }
 
   spec earlier = @saved_contents()
