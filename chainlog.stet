@@ -75,6 +75,7 @@ pub fn Store.new(settings: Settings) -> Store {
   claim result.settings() == settings and result.transactions == 0 and result.journal.log() == []
   claim result.journal.is_sound()
     and result.journal.is_compact()
+    and result.journal.is_synced()
     and result.checkpointed_transactions() == 0
   claim result.records.size == settings.record_count and every record, value in result.records {
     value == 0 and result.chains.chain_at(record) == owners.nobody
@@ -506,18 +507,76 @@ fn cut_logged(edit chains: Chains, log: [u8], start: Size, record_count: Size) {
   }
 }
 
+// Whether the chains over the limit have ended, and the others have the same records and costs.
+spec fn Store.has_cut_chains_over(self, limit: Steps, before: Store) -> Bool {
+  every record in 0..@records.size {
+    (now, was) = (@chains.chain_at(record), before.chains.chain_at(record))
+    if was == owners.nobody or before.chains.is_over(record, limit) {
+      now == owners.nobody
+    } else {
+      now != owners.nobody
+        and @chains.cost_of(now) == before.chains.cost_of(was)
+        and every peer in 0..@records.size {
+          (@chains.chain_at(peer) == now) == (before.chains.chain_at(peer) == was)
+        }
+    }
+  }
+}
+
+// Whether the log has gained the values of just those chains' records, if there were any.
+spec fn Store.has_logged_chains_over(self, limit: Steps, before: Store) -> Bool {
+  log = @journal.unsynced.bytes()
+  earlier = before.journal.unsynced.bytes()
+  if before.chains.has_none_over(limit) { return log == earlier }
+  formats.adds_bare_cut(log, earlier, @records) and every record in 0..@records.size {
+    formats.is_logged(log, earlier.size + 1, @records.size, record)
+      == before.chains.is_over(record, limit)
+  }
+}
+
 // Changes the chain limit, from the next transaction on. It survives a crash only after the next
 // `sync` or `checkpoint`.
 //
 // Each chain that already costs more is cut, by logging the records that it owns. So lowering the
 // limit looks at the whole store, and may add to the log.
 pub fn Store.set_chain_limit(edit self, limit: Steps) {
+  claim @records == old @records and @transactions == old @transactions
+  claim @settings() == Settings { ..(old self).settings(), chain_limit: limit }
+  claim if limit == (old self).settings().chain_limit {
+    @is_unchanged_from(old self)
+  } else {
+    not @journal.is_synced()
+  }
+
+  // Only a sync or a checkpoint uses the disk.
+  claim identical(@journal.disk, old @journal.disk)
+    and @journal.saved_contents() == (old @journal).saved_contents()
+  claim if (old @journal).is_sound() { @journal.is_sound() }
+
+  claim @has_cut_chains_over(limit, old self) and @has_logged_chains_over(limit, old self)
+
+  // Recovery is told not to hold the log's earlier commands to this limit.
+  claim @journal.was_lowered()
+    == ((old @journal).was_lowered()
+      or (limit < (old self).settings().chain_limit and @log_size() > 0))
+
   if limit == @chains.limit { return }
 
   if not @chains.are_within(limit) {
     over = @chains.spans_over(limit)
     entries.put_bare_cut(edit @journal.unsynced, over, @records)
-    for span in over { @chains.cut(span) }
+    for at, span in over {
+      invariant @chains.has_same_commands(old @chains) and every record: Size {
+        @chains.chain_at(record)
+          == if spans.cover(over[..at], record) {
+            owners.nobody
+          } else {
+            (old @chains).chain_at(record)
+          }
+      }
+
+      @chains.cut(span)
+    }
   }
 
   @chains.set_limit(limit)
@@ -529,6 +588,7 @@ spec fn Store.has_same_contents(self, before: Store) -> Bool {
     and @transactions == before.transactions
     and @journal.log() == before.journal.log()
     and @journal.checkpoint() == before.journal.checkpoint()
+    and @journal.was_lowered() == before.journal.was_lowered()
     and @log_size() == before.log_size()
     and @chains.has_same_chains(before.chains)
 }
@@ -544,9 +604,7 @@ pub fn Store.sync(edit self) fails PowerLost {
   claim if is_over_limit {
     @has_tried_checkpoint(old self, succeeds)
   } else {
-    succeeds == (old @journal).can_sync()
-      and @has_same_contents(old self)
-      and if (old @journal).is_sound() { @journal.is_sound() and (fails or @journal.is_open()) }
+    @has_tried_sync(old self, succeeds)
   }
 
   claim if succeeds and @settings().log_limit is some(limit) { @log_size() <= limit }
@@ -556,6 +614,21 @@ pub fn Store.sync(edit self) fails PowerLost {
   if not @settings().allows_log_of(@log_size()) { return @checkpoint() }
   if @chains.is_crowded() { _ = @chains.compact() }
   @journal.sync()
+}
+
+spec fn Store.has_tried_sync(self, before: Store, is_saved: Bool) -> Bool {
+  is_saved == before.journal.can_sync()
+    and @has_same_contents(before)
+    and (if before.journal.is_sound() {
+      @journal.is_sound() and (not is_saved or @journal.is_open())
+    })
+    and if before.journal.is_sound() and before.journal.is_on_disk() {
+      journal.leaves_either(
+        @journal.disk,
+        before.journal.saved_contents(),
+        before.journal.contents(),
+      )
+    }
 }
 
 spec fn Store.has_tried_checkpoint(self, before: Store, is_saved: Bool) -> Bool {
@@ -599,7 +672,8 @@ spec fn Store.is_safe_from_checkpoint(self, before: Store) -> Bool {
 // every chain, and gives the log's space back. It fails as a sync does.
 pub fn Store.checkpoint(edit self) fails PowerLost {
   claim if (old @journal).is_compact() {
-    succeeds and @is_unchanged_from(old self)
+    @has_tried_sync(old self, succeeds)
+      and if (old @journal).is_synced() { succeeds and @is_unchanged_from(old self) }
   } else {
     @has_tried_checkpoint(old self, succeeds)
   }

@@ -35,6 +35,7 @@ pub type Chains {
   claim @ledger.describes(@nodes)
   claim every record: Size { @owners.owner(record) < @nodes.size }
   claim @all_records.start == 0 and @all_records.end <= @owners.capacity()
+  claim every record: Size { record < @all_records.end or @owners.owner(record) == nobody }
   claim every method { @all_records == old @all_records }
   claim every method except [set_limit] { @limit == old @limit }
 
@@ -423,15 +424,34 @@ pub inline fn Chains.cut(edit self, span: Span) {
   if span.size() == 1 { @owners.release_one(span.start) } else { @owners.release(span) }
 }
 
+// Whether the record belongs to a chain that costs more than this.
+pub spec fn Chains.is_over(self, record: Int, limit: Steps) -> Bool {
+  @chain_at(record) != nobody and @cost_of(@chain_at(record)) > limit
+}
+
+pub spec fn Chains.has_none_over(self, limit: Steps) -> Bool {
+  every record: Size { not @is_over(record, limit) }
+}
+
 // Whether every chain that owns a record costs at most this much.
 pub fn Chains.are_within(self, limit: Steps) -> Bool {
+  claim result == @has_none_over(limit)
+
   limit >= @limit or @needed().all(chain => chain.cost <= limit)
 }
 
 // The records of the chains that cost more than this, in ascending order.
 pub fn Chains.spans_over(self, limit: Steps) -> List<Span> {
+  claim every record: Size { spans.cover(result, record) == @is_over(record, limit) }
+  claim every span in result { span.end <= @all_records.end }
+
   var over = List<Span>()
   for record in 0..@all_records.end {
+    invariant every span in over { span.end <= record }
+    invariant every other: Size {
+      spans.cover(over, other) == (other < record and @is_over(other, limit))
+    }
+
     if @chain(@owners.owner_of(record)).cost > limit {
       spans.push_joined(edit over, Span.single(record))
     }
@@ -440,8 +460,11 @@ pub fn Chains.spans_over(self, limit: Steps) -> List<Span> {
   over
 }
 
-// Each chain that owns a record must be within the new limit. Ids may change, as in a compaction.
+// Ids may change, as in a compaction.
 pub fn Chains.set_limit(edit self, limit: Steps) {
+  proved require @has_none_over(limit)
+  claim @limit == limit and @has_same_chains(old self)
+
   // A chain that owns no record may cost more, so those have to go.
   if limit < @limit { _ = @compact() }
   @limit = limit
@@ -457,6 +480,7 @@ pub simd fn Chains.compact(edit self) -> OldIds {
   // No chain that owns a record is dropped, and each keeps its commands.
   claim every record: Size { result.now((old self).chain_at(record)) == @chain_at(record) }
   claim @has_same_chains(old self)
+  claim every id in 1..@nodes.size { @nodes[id] < 0 or @is_needed(id) }
   claim never panics
 
   claim @ledger.members.size == (old @ledger).members.size

@@ -377,6 +377,11 @@ pub fn put_whole_spans(edit out: Buffer, whole: [Span], records: [Int]) {
 }
 
 pub fn put_bare_cut(edit out: Buffer, whole: [Span], records: [Int]) {
+  claim formats.adds_bare_cut(out.bytes(), (old out).bytes(), records)
+  claim every record in 0..records.size {
+    is_logged(out.bytes(), old out.size + 1, records.size, record) == spans.cover(whole, record)
+  }
+
   out.extend([bare_cut_tag])
   put_whole_spans(edit out, whole, records)
 }

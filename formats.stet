@@ -176,6 +176,11 @@ pub spec fn adds_changes(log: [u8], earlier: [u8], before: [Int], after: [Int]) 
   }
 }
 
+// Whether the log is an earlier one followed by a bare cut with some of these records' values.
+pub spec fn adds_bare_cut(log: [u8], earlier: [u8], records: [Int]) -> Bool {
+  adds_results(log, earlier + [bare_cut_tag], records)
+}
+
 // Whether the bytes are just one entry, which gives these records if it's applied to zeros.
 pub spec fn is_checkpoint_of(entry: [u8], records: [Int]) -> Bool {
   adds_results(entry, [], records)

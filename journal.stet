@@ -323,11 +323,14 @@ pub fn Journal.was_lowered(self) -> Bool { @change?.was_lowered else @header.was
 
 // The next sync or checkpoint saves it, in the same write that makes its entries count.
 pub fn Journal.set_chain_limit(edit self, limit: Steps) {
+  claim @settings() == Settings { ..(old self).settings(), chain_limit: limit } and not @is_synced()
+  claim @saved_contents() == (old self).saved_contents() and @log() == (old self).log()
+
   lowers = limit < @settings().chain_limit and @log_size() > 0
   @change = LimitChange { chain_limit: limit, was_lowered: lowers or @was_lowered() }
 }
 
-fn Journal.is_synced(self) -> Bool { @unsynced.size == 0 and @change is none }
+pub fn Journal.is_synced(self) -> Bool { @unsynced.size == 0 and @change is none }
 
 pub fn Journal.checkpoint(self) -> Checkpoint { @header.checkpoint }
 
@@ -348,7 +351,7 @@ pub spec fn Journal.can_sync(self) -> Bool { @is_synced() or @disk.has_power_for
 pub fn Journal.sync(edit self) fails PowerLost {
   claim succeeds == (old self).can_sync()
   claim @settings() == (old self).settings() and @checkpoint() == (old self).checkpoint()
-  claim @log_size() == (old self).log_size()
+  claim @log_size() == (old self).log_size() and @was_lowered() == (old self).was_lowered()
   claim if fails { @disk.is_off() }
   claim if (old @disk).is_off() or (old self).is_synced() { identical(self, old self) }
   claim if (old self).is_sound() { @is_sound() and @log() == (old self).log() }

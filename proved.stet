@@ -1,9 +1,10 @@
 // Rules that take several calls to state. Each function makes the real calls, and is proved to
 // return true.
 
-import ./journal { Checkpoint, Journal }
+import ./journal { Checkpoint, Journal, settings_on }
 
-// Once a sync has succeeded, the disk gives back the whole log after any crash.
+// Once a sync has succeeded, the disk gives back the whole log and the latest settings after any
+// crash.
 pub fn synced_log_survives(take written: Journal, seed: u64) -> Bool {
   claim if written.is_sound() { succeeds and result }
 
@@ -13,18 +14,19 @@ pub fn synced_log_survives(take written: Journal, seed: u64) -> Bool {
   reopened.synced() == written.synced() and reopened.settings() == written.settings()
 }
 
-// If the power fails during a sync, the disk gives back the log from before it or the one after.
+// If the power fails during a sync, the disk gives back the settings and the log from before it, or
+// else those after.
 pub fn sync_is_all_or_nothing(take written: Journal, seed: u64) -> Bool {
   claim if written.is_sound() and written.is_on_disk() { succeeds and result }
 
-  before = copy written.synced()
-  var after = copy before
-  after.extend(written.unsynced.bytes())
+  before = (settings_on(written.disk), copy written.synced())
+  var after = (written.settings(), copy written.synced())
+  after.1.extend(written.unsynced.bytes())
   written.sync() catch _ {}
-  found = written.disk.after_power_cut(seed)
-  reopened = Journal.open(found)
+  reopened = Journal.open(written.disk.after_power_cut(seed))
   reopened.verify()
-  reopened.synced() == before or reopened.synced() == after
+  found = (reopened.settings(), copy reopened.synced())
+  found == before or found == after
 }
 
 // If the power fails during a checkpoint, the disk gives back what was saved before it or else the
@@ -38,14 +40,13 @@ pub fn checkpoint_is_all_or_nothing(
   require entry.size > 0
   claim if written.is_sound() and written.is_on_disk() { succeeds and result }
 
-  settings = written.settings()
-  before = (written.checkpoint(), copy written.synced())
-  after = (Checkpoint { transactions, size: entry.size }, copy entry)
+  before = (settings_on(written.disk), written.checkpoint(), copy written.synced())
+  after = (written.settings(), Checkpoint { transactions, size: entry.size }, copy entry)
   var is_confirmed = true
   written.save_checkpoint(entry, transactions) catch _ { is_confirmed = false }
 
   reopened = Journal.open(written.disk.after_power_cut(seed))
   reopened.verify()
-  found = (reopened.checkpoint(), copy reopened.synced())
-  reopened.settings() == settings and (found == after or (found == before and not is_confirmed))
+  found = (reopened.settings(), reopened.checkpoint(), copy reopened.synced())
+  found == after or (found == before and not is_confirmed)
 }

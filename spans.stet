@@ -21,6 +21,10 @@ pub spec fn cover(list: [Span], record: Int) -> Bool {
 
 // Appends a span to a list, or lengthens the last one if it ends where this one starts.
 pub fn push_joined(edit list: List<Span>, span: Span) {
+  claim every record: Int {
+    cover(list, record) == (cover(old list, record) or span.has(record))
+  }
+
   if edit list.last() is some(last) and last.end == span.start {
     last = Span(last.start, span.end)
   } else {

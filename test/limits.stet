@@ -45,7 +45,7 @@ fn main() {
     store.sync()
     disk = store.crash(seed: 1)
     for threads in [1, 2, 7] {
-      recovered = Store.recover(disk, threads)
+      recovered = Store.recover(copy disk, threads)
       check(recovered.records == plain.records, "the same records come back")
       check(recovered.transactions == plain.transactions, "the same count comes back")
       check(recovered.settings().chain_limit == limit, "the latest limit comes back")
