@@ -163,6 +163,8 @@ inline fn add_transfers(
 
   var done: Size = 0, reaches = false
   while done < transfers.size {
+    invariant done <= transfers.size
+
     (from, to) = split(transfers[done])
     if chains.try_add_inner_transfer(from, to) is some(chain) {
       joined[done] = chain
@@ -183,6 +185,7 @@ inline fn add_transfers(
 }
 
 simd fn add_inner_transfers(edit chains: Chains, transfers: [Ends], edit joined: [Int]) -> Size {
+  claim result <= transfers.size
   proved require every ends in transfers { skimming.are_within(ends, chains.all_records.end) }
   require joined.size == transfers.size
   claim never panics
@@ -196,6 +199,7 @@ simd fn add_inner_transfers(edit chains: Chains, transfers: [Ends], edit joined:
 }
 
 simd fn add_lone_transfers(edit chains: Chains, transfers: [Ends], edit joined: [Int]) -> Size {
+  claim result <= transfers.size
   proved require every ends in transfers { skimming.are_within(ends, chains.all_records.end) }
   require joined.size == transfers.size
   claim never panics
