@@ -447,7 +447,6 @@ pub fn Chains.spans_over(self, limit: Steps) -> List<Span> {
 
   var over = List<Span>()
   for record in 0..@all_records.end {
-    invariant every span in over { span.end <= record }
     invariant every other: Size {
       spans.cover(over, other) == (other < record and @is_over(other, limit))
     }

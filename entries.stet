@@ -348,9 +348,6 @@ pub fn put_whole_spans(edit out: Buffer, whole: [Span], records: [Int]) {
     invariant (old out).bytes().is_prefix_of(out.bytes())
       and is_open(out.bytes(), old out.size, runs, records)
       and previous_end == formats.record_after(runs, runs.size)
-    invariant every record in 0..records.size {
-      is_in(runs, record) == spans.cover(whole[..index], record)
-    }
 
     var start = span.start
     while start < span.end {

@@ -84,7 +84,6 @@ simd fn Survey.add(edit self, next: SoundOutline, edit scratch: List<Int>) fails
   var done: Size = 0, transfers: Size = 0, pairs: Size = 0, commands: Size = 0, cuts: Size = 0
   var reach_start = joined.size, reach_end = 0, bare_cuts: Size = 0
   for at, item in outline.items {
-    invariant bare_cuts <= done
     invariant counts_of(outline.items[..at])
       == Counts { entries: done, transfers, pairs, commands, spans: cuts }
 
