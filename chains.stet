@@ -515,6 +515,11 @@ pub simd fn Chains.compact(edit self) -> OldIds {
       and old_ids.renumbering.is_kept((old self).chain_at(record))
   }
 
+  // A root is kept only for a record's sake, so every chain that's left is needed.
+  prove every id in kept {
+    id == nobody or (old @nodes)[id] < 0 or (old self).is_needed(id)
+  }
+
   @owners.renumber(old_ids.renumbering)
   proof ledgers.renumbering_keeps_costs(@ledger, old @nodes, @nodes, old_ids.renumbering, kept)
   @ledger = proof_only(@ledger.renumbered(old_ids.renumbering, kept))
