@@ -41,7 +41,7 @@
 - After a checkpoint that lost its power, recovery gives the store as last saved, or with all that the checkpoint was saving, and never reports damage.
 - Such a checkpoint may be recovered before it has given its space back. The next one gives it back, and so uses the disk even if there has been no transaction since. Damage to that unused space isn't reported.
 - A sync that would leave more log than the optional limit on it takes a checkpoint instead. Without that limit, the store never takes one unasked. The limit affects a transaction's form only by the chains that a checkpoint ends.
-- A store with no limit on its log and no checkpoint keeps the first version's format, unless its chain limit is lowered. Once it has either, the first version can't open its disk.
+- A store with no limit on its log and no checkpoint keeps the first version's format, unless its chain limit is lowered. Once it has a limit on its log or a checkpoint, the first version can't open its disk.
 
 ### Changing the chain limit
 - The limit can be raised or lowered any number of times, and the latest one counts. It applies from the next transaction, and the store's settings show it at once. Setting the limit that the store already has does nothing.

@@ -40,10 +40,22 @@ A logged command that reads what another logged command wrote joins that one's *
 
 `execute` returns a `Receipt` that says what it chose. `prefer: :command` or `prefer: :results` overrides the first test, but never the second. `log_size()` and `chain_costs()` show where the balance stands.
 
+## Changing the chain limit
+It's the one setting that can be changed, on a new store or a recovered one.
+
+```stet
+store.set_chain_limit(5_000_000)  // It applies from the next transaction.
+store.sync()                      // Only now does it survive a crash.
+```
+
+`settings()` shows the new limit at once. The next sync or checkpoint saves it, even with nothing else to save, and a power cut keeps both it and the transactions that were being saved, or neither. A change isn't a transaction, and setting the limit that the store already has does nothing.
+
+Lowering the limit cuts each chain that already costs more, by adding the records that it owns to the log. Other chains carry on. That looks at the whole store, which takes a few milliseconds for a million records. Earlier versions of this package can't open a log that was begun under a higher limit, until a checkpoint has replaced it.
+
 ## Crashes and recovery
 | Call | What it does |
 |-|-|
-| `store.sync()` | Saves every transaction so far. A crash keeps all of a sync or none of it |
+| `store.sync()` | Saves every transaction so far, and any new chain limit. A crash keeps all of a sync or none of it |
 | `store.checkpoint()` | Saves them too, by replacing the log with the records as they stand |
 | `store.cut_power_after(n)` | Fails the disk after n more operations. A plain sync takes four |
 | `store.crash(seed)` | Ends the store, and returns its disk with any unfinished writes torn |
@@ -71,7 +83,7 @@ Each checkpoint reads every record, and writes all those that aren't 0, so a lim
 
 It's first appended to the disk, and the header is switched to that copy. Then it's written at the front, a sector at a time, the header is switched again, and the disk shrinks. Since the disk is simulated, that briefly takes several times c in memory.
 
-A checkpoint that loses its power fails as a sync does, and recovery gives the store as last saved, or with all that the checkpoint was saving. The disk may then stay at its larger size until the next checkpoint. Disks from before there were checkpoints still open, and a store with no checkpoint and no `log_limit` still writes that format.
+A checkpoint that loses its power fails as a sync does, and recovery gives the store as last saved, or with all that the checkpoint was saving. The disk may then stay at its larger size until the next checkpoint. Disks from before there were checkpoints still open, and a store with no checkpoint and no `log_limit` still writes that format, unless its chain limit is lowered.
 
 ## Speed
 These are from a shared machine with four cores and AVX-512, where times vary by a fifth or more.
@@ -117,21 +129,26 @@ Except under "Damaged logs", a proof is about the calls that end, and doesn't ru
 - Each transaction adds one entry, and leaves the disk alone. The entry reads back as the same command, or as results that have the new value of every record that changed. formats.stet says what the bytes mean.
 - Whatever the shortcuts for transfers write or decode, singly or in batches, is what the plain format says.
 - A plain sync fails just if it has something to save and the power doesn't last. Either way it keeps the records, the count of transactions, the log, which records share a chain and what each chain costs.
-- After a crash, the disk opens with every entry that was synced. If the power failed during a sync, it has all of that sync's entries or none. Once the power has failed, no sync or checkpoint changes the disk.
+- After a crash, the disk opens with every entry that was synced. If the power failed during a sync, it has all of that sync's entries and any new chain limit, or neither. Once the power has failed, no sync or checkpoint changes the disk.
 - A recovered store has its disk's own settings, checkpoint and entries.
 
 **Checkpoints**
 - After a successful sync, the log is no larger than `log_limit`. A sync takes a checkpoint just if the log is over that limit.
-- A checkpoint keeps the records, the settings and the count of transactions. On a new store, or straight after another, it succeeds and leaves the disk alone.
+- A checkpoint keeps the records, the settings and the count of transactions. On a new store, or straight after another, it succeeds and leaves the disk alone. If only the chain limit has changed since, it does what a plain sync does.
 - Any other succeeds if the power lasts for the operations in the table above, with c at its most. It then covers every transaction, and leaves no log, no chain, and a disk within the table's size, whose one entry reads back as the records.
 - If it fails, the chains, the log's size and the count that the latest checkpoint covers are as they were.
-- Wherever the power fails, and however the writes tear, the disk opens with good checksums. It has just what was last saved, or else the whole checkpoint, which it always has after a success. That goes for a disk that was recovered from an unfinished checkpoint too.
+- Wherever the power fails, and however the writes tear, the disk opens with good checksums. It has just what was last saved, or else the whole checkpoint with the latest chain limit, which it always has after a success. That goes for a disk that was recovered from an unfinished checkpoint too.
 - The room that a checkpoint needs meanwhile is only tested, and so is that repeated power cuts don't keep growing the disk.
 
 **Chains**
 - A logged command joins just the chains that own a record that it reads, and results free just the records that they hold. A transfer's shortcuts do the same.
-- `chain_costs()` lists each chain that owns a record, once. Its cost is the sum of its commands' costs, and isn't over the limit, which no method changes. A command hits the limit only if that sum would pass it.
+- `chain_costs()` lists each chain that owns a record, once. Its cost is the sum of its commands' costs, and isn't over the limit, which only `set_chain_limit` changes. A command hits the limit only if that sum would pass it.
 - Each command costs at least one step. That it costs what the table above says is only tested.
+
+**Changing the chain limit**
+- A change keeps the records, the count of transactions, the other settings and the disk. Setting the same limit changes nothing, and any other leaves something to save.
+- It ends just the chains that cost more than the new limit, and the others keep their records and costs. The log gains the values of just those chains' records, and nothing if there are none.
+- After a successful sync, the disk opens with the latest limit. That recovery then replays its log to the same records, count and chains is only tested.
 
 **Each stage of recovery**
 - The plan uses no more threads than you ask for. It gives each chain that owns a record to one of them, whole, and gives no other chain to any. It keeps every section that has one of their commands on record.
@@ -144,14 +161,14 @@ Except under "Damaged logs", a proof is about the calls that end, and doesn't ru
 
 ## What's checked as it runs
 - A scale's floats only guess. Integers confirm each guess before it's stored, or else the slow path takes over, and it's that check that's proved.
-- Recovery checks the checksums, that a checkpoint is one entry of results, and that no chain in the log passes its limit.
+- Recovery checks the checksums, that a checkpoint is one entry of results, and that no chain in the log passes its limit. If the limit was lowered, it checks only the chains that it would rerun, before it reruns any.
 - Finding the chains checks that sections arrive in order, and that a count of values stays under 2^56.
-- Indexes and sums in planning, in replay, in `execute` and in a checkpoint have guards that mostly aren't proved. Nor is it proved that the later stages of recovery end.
+- Indexes and sums in planning, in replay, in `execute`, in a checkpoint and in a change of the limit have guards that mostly aren't proved. Nor is it proved that the later stages of recovery end.
 
 ## What's only tested
 The stages of recovery aren't proved to fit together. That a survey finds the chains that the store had, which results are skipped as overwritten, which pages a thread gets, the order of replay and the merging of the threads' records are all left to tests. So these promises are too:
 - The same records come back for any mixture of forms and any number of threads.
-- The same records and count of transactions come back, whenever checkpoints were taken.
+- The same records and count of transactions come back, whenever checkpoints were taken or the chain limit was changed.
 - A command that's rerun sees exactly the values that it first read.
 - The steps that recovery really reruns are those of `chain_costs()`.
 - Independent chains run on separate threads.
@@ -159,11 +176,13 @@ The stages of recovery aren't proved to fit together. That a survey finds the ch
 
 | Test | What it compares |
 |-|-|
-| rules.tests | Random histories with a plain model, down to each receipt and each byte of the log, and with checkpoints and power cuts |
+| rules.tests | Random histories with a plain model, down to each receipt and each byte of the log, and with checkpoints, changes of the limit and power cuts |
 | checkpoints.tests | Worked examples of checkpoints with their answers, for a cut at each operation and a flip of each bit |
+| limits.tests | Worked examples of changing the chain limit, in the same way |
 | forgeries.tests | Forged logs of hundreds of entries, in many sections and eras, with running each entry in turn |
 | test/threads.stet | A million records with their recovery on real threads |
 | test/checkpoints.stet | A million records, through checkpoints and power cuts, with a store that takes none |
+| test/limits.stet | A million records, through higher and lower limits, with a store that keeps its limit |
 | test/spread.stet | The calling thread's CPU time in a recovery, with three other threads and with none. It needs four cores |
 | test/forged.stet | Different numbers of real threads, on tampered copies of a log of 100,000 entries |
 | test/compatible.stet | Long histories' disks with those that the first version left |
