@@ -118,42 +118,49 @@ With no limit, the mixed commands merge into one chain that threads can't share.
 ## What's proved
 Except under "Damaged logs", a proof is about the calls that end, and doesn't rule out a panic. None rules out running out of memory.
 
+The proofs cover what the store writes, what a crash leaves on the disk, and parts of recovery. **That `Store.recover` accepts the disk, and gives back the right records, is only tested.** Below, a disk is *intact* if its header and checksums are good, and an entry *holds* what formats.stet says that its bytes mean. The disk is the simulated one, on which a power cut leaves an overwritten sector all old or all new.
+
 **Transactions**
 - A new store has every record at 0, an empty log and no chains.
 - A transaction is refused just if it doesn't fit the store or a result overflows. It then leaves the records, the chains, the log and the count of transactions as they were.
 - Otherwise it leaves exactly the records that its command means, in either form and by any shortcut. `Command.value_after` in commands.stet gives that meaning.
 - What a command writes, and whether it overflows, depend only on the records that it's tracked as reading. It changes none but those that it's tracked as writing.
-- Only the chain limit overrules `prefer`. The size at which a command becomes the better form follows the `steps_per_byte` rule, and a transfer skips the measuring only if its results would be past that size. That other transactions get the better form is only tested.
+- Only the chain limit overrules `prefer`.
+- Without `prefer`, the store chooses the form by the `steps_per_byte` rule. What's proved of that is the rule's arithmetic, and that a transfer's shortcut picks the command only where the rule would. The rest is only tested.
 
 **The log**
-- Each transaction adds one entry, and leaves the disk alone. The entry reads back as the same command, or as results that have the new value of every record that changed. formats.stet says what the bytes mean.
-- Whatever the shortcuts for transfers write or decode, singly or in batches, is what the plain format says.
-- A plain sync fails just if it has something to save and the power doesn't last. Either way it keeps the records, the count of transactions, the log, which records share a chain and what each chain costs.
-- After a crash, the disk opens with every entry that was synced. If the power failed during a sync, it has all of that sync's entries and any new chain limit, or neither. Once the power has failed, no sync or checkpoint changes the disk.
-- A recovered store has its disk's own settings, checkpoint and entries.
+- Each transaction adds one entry, and leaves the disk alone. The entry holds the same command, or else the new value of every record that changed.
+- The shortcuts for transfers write and read the same format as the general code.
+- A plain sync, which is one that takes no checkpoint, fails just if it has something to save and the power doesn't last. Either way it keeps the records, the count of transactions, the log, which records share a chain and what each chain costs.
+- After a crash, the disk is intact, with every entry that was synced. If the power failed during a sync, it has all of that sync's entries and any new chain limit, or neither. Once the power has failed, no sync or checkpoint changes the disk.
+- If recovery succeeds, the store has its disk's own settings, checkpoint and entries.
 
 **Checkpoints**
 - After a successful sync, the log is no larger than `log_limit`. A sync takes a checkpoint just if the log is over that limit.
-- A checkpoint keeps the records, the settings and the count of transactions. On a new store, or straight after another, it succeeds and leaves the disk alone. If only the chain limit has changed since, it does what a plain sync does.
-- Any other succeeds if the power lasts for the operations in the table above, with c at its most. It then covers every transaction, and leaves no log, no chain, and a disk within the table's size, whose one entry reads back as the records.
+- A checkpoint keeps the records, the settings and the count of transactions. On a new store, or straight after one that succeeded, it succeeds and leaves the disk alone. If only the chain limit has changed since, it does what a plain sync does.
+- Any other succeeds if the power lasts for as many operations as the table above allows. It then covers every transaction, and leaves no log, no chain, and a disk within the table's size, whose one entry holds the records. Both bounds take c to be the most that the table allows.
 - If it fails, the chains, the log's size and the count that the latest checkpoint covers are as they were.
-- Wherever the power fails, and however the writes tear, the disk opens with good checksums. It has just what was last saved, or else the whole checkpoint with the latest chain limit, which it always has after a success. That goes for a disk that was recovered from an unfinished checkpoint too.
+- Wherever the power fails, and however the writes tear, the disk is intact. It has just what was last saved, or else the whole checkpoint with the latest chain limit, which it always has after a success. That goes for a disk that was recovered from an unfinished checkpoint too.
 - The room that a checkpoint needs meanwhile is only tested, and so is that repeated power cuts don't keep growing the disk.
 
 **Chains**
-- A logged command joins just the chains that own a record that it reads, and results free just the records that they hold. A transfer's shortcuts do the same.
+
+A chain *owns* each record that it wrote, until another chain writes that record or its value is logged.
+- A logged command joins just the chains that own a record that it reads, and results free just the records that they hold. A transfer's shortcuts do the same. That a cut frees even the records that its command wrote but didn't change is only tested.
 - `chain_costs()` lists each chain that owns a record, once. Its cost is the sum of its commands' costs, and isn't over the limit, which only `set_chain_limit` changes. A command hits the limit only if that sum would pass it.
 - Each command costs at least one step. That it costs what the table above says is only tested.
 
 **Changing the chain limit**
 - A change keeps the records, the count of transactions, the other settings and the disk. Setting the same limit changes nothing, and any other leaves something to save.
 - It ends just the chains that cost more than the new limit, and the others keep their records and costs. The log gains the values of just those chains' records, and nothing if there are none.
-- After a successful sync, the disk opens with the latest limit. That recovery then replays its log to the same records, count and chains is only tested.
+- After a successful sync, the disk is intact, with the latest limit.
 
 **Each stage of recovery**
-- The plan uses no more threads than you ask for. It gives each chain that owns a record to one of them, whole, and gives no other chain to any. It keeps every section that has one of their commands on record.
-- An era of chains is forgotten only once all of them are dead.
-- If a thread has a command's records, and those that it reads have their first values, then rerunning it writes what it first wrote. Applying a run of results sets just that run's records.
+
+Recovery splits the log into sections, finds their chains, deals those to threads and replays them.
+- The chains are dealt to no more threads than you ask for. Each chain that owns a record goes whole to one thread, and no other chain goes to any.
+- No section is skipped if a command in it was found to belong to such a chain. What was found about a section's chains is forgotten only once none of them owns a record.
+- If a thread has a command's records, and those that it reads are as they were when it first ran, then rerunning it writes what it first wrote. Applying one run of logged values sets just that run's records.
 
 **Damaged logs**
 - Whatever the bytes, reading the header and splitting a section into entries never panic. The splitting always ends, takes only well-formed entries, and gives up only at a malformed one.
@@ -166,9 +173,10 @@ Except under "Damaged logs", a proof is about the calls that end, and doesn't ru
 - Indexes and sums in planning, in replay, in `execute`, in a checkpoint and in a change of the limit have guards that mostly aren't proved. Nor is it proved that the later stages of recovery end.
 
 ## What's only tested
-The stages of recovery aren't proved to fit together. That a survey finds the chains that the store had, which results are skipped as overwritten, which pages a thread gets, the order of replay and the merging of the threads' records are all left to tests. So these promises are too:
+The stages of recovery aren't proved to fit together. That recovery finds the chains that the store had, which results are skipped as overwritten, which records a thread gets, the order of replay and the merging of the threads' records are all left to tests. So these promises are too:
+- `Store.recover` accepts every disk that a store leaves, wherever it crashed.
 - The same records come back for any mixture of forms and any number of threads.
-- The same records and count of transactions come back, whenever checkpoints were taken or the chain limit was changed.
+- The records, the count of transactions and the chains come back as they were saved, whenever checkpoints were taken or the chain limit was changed.
 - A command that's rerun sees exactly the values that it first read.
 - The steps that recovery really reruns are those of `chain_costs()`.
 - Independent chains run on separate threads.
