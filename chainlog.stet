@@ -599,6 +599,9 @@ spec fn Store.has_same_contents(self, before: Store) -> Bool {
 //
 // If it would leave more log than `log_limit`, it takes a checkpoint instead.
 pub fn Store.sync(edit self) fails PowerLost {
+  // However often and wherever the power has failed, this never stops the program.
+  claim never panics
+
   spec is_over_limit =
     (old self).settings().log_limit is some(limit) and (old self).log_size() > limit
   claim if is_over_limit {
@@ -671,6 +674,9 @@ spec fn Store.is_safe_from_checkpoint(self, before: Store) -> Bool {
 // Saves every transaction so far, by replacing the log with the records as they stand. That ends
 // every chain, and gives the log's space back. It fails as a sync does.
 pub fn Store.checkpoint(edit self) fails PowerLost {
+  // However often and wherever the power has failed, this never stops the program.
+  claim never panics
+
   claim if (old @journal).is_compact() {
     @has_tried_sync(old self, succeeds)
       and if (old @journal).is_synced() { succeeds and @is_unchanged_from(old self) }

@@ -225,6 +225,8 @@ pub type Journal {
   change: LimitChange? = none,
   header: Header,
 }
+  // The entries were once on the disk, which is a List, even if a failed checkpoint dropped them.
+  claim @header.entries_size <= 1 << 48
 
 // Every entry, whether or not it has been synced.
 pub spec fn Journal.log(self) -> [u8] { @saved() + @unsynced.bytes() }

@@ -1,6 +1,8 @@
 // One power cut after another, with a caller who carries on after each failure.
 
-import ./chainlog { LogLimit, PowerLost, Settings, Store }
+import random { Rng }
+
+import ./chainlog { LogLimit, PowerLost, Settings, Span, Store }
 
 fn new_store(log_limit: LogLimit? = none) -> Store {
   Store(Settings { record_count: 1000, chain_limit: 1_000_000, log_limit })
@@ -50,4 +52,84 @@ test "so does a sync that takes a checkpoint" {
 
   store = store.recovered()
   expect store.transactions == 22 and store.records[..4] == [-110, 110, 0, 0]
+}
+
+// All that recovery has to give back.
+data State { settings: Settings, transactions: Int, records: List<Int> }
+
+fn Store.state(self) -> State {
+  State { settings: @settings(), transactions: @transactions, records: @records }
+}
+
+// A caller who remembers what was last saved, and what the first call to fail was saving.
+type Caller { store: Store, saved: State, in_doubt: State? = none }
+
+fn Caller.new(log_limit: LogLimit?) -> Caller {
+  store = new_store(log_limit)
+  Caller { saved: store.state(), store }
+}
+
+fn Caller.save(edit self, wants_checkpoint: Bool) {
+  (if wants_checkpoint { @store.checkpoint() } else { @store.sync() }) catch PowerLost(_) {
+    if @in_doubt is none { @in_doubt = @store.state() }
+    return
+  }
+
+  // Once the power has failed, only a call with nothing to save succeeds.
+  expect @in_doubt is none or @store.state() == @saved
+  @saved = @store.state()
+}
+
+fn Caller.recovered(take self, seed: u64) -> Caller {
+  store = (take @store).recovered(seed)
+  expect store.state() == @saved or store.state() == @in_doubt
+  Caller { saved: store.state(), store }
+}
+
+// The fills make the next checkpoint larger or smaller, by anything up to 16 sectors.
+fn Caller.take_any_step(edit self, edit rng: Rng) {
+  span = Span(0, 1 + rng.below([4, 1000][rng.below(2)]))
+  match rng.below(7) {
+    0 => _ = @store.execute(:fill(span, 0))
+    1 => _ = @store.execute(:fill(span, 1 << rng.below(61)))
+    2 => @store.transfer(from: rng.below(1000), to: rng.below(1000))
+    3 => @store.set_chain_limit([0, 10, 1_000_000][rng.below(3)])
+    4 => @save(wants_checkpoint: false)
+    else => @save(wants_checkpoint: true)
+  }
+}
+
+test "wherever two power cuts fall, and whatever follows, the store comes back as saved" (
+  seed: u64,
+) {
+  var rng = random.new(seed)
+  for log_limit in [none, some(LogLimit(40))] {
+    for first in 0..=12 {
+      for second in 0..=12 {
+        var caller = Caller(log_limit)
+        caller.store.transfer(times: 10)
+        caller.save(wants_checkpoint: false)
+        if log_limit is not none { caller.store.transfer() }
+        caller.store.cut_power_after(first)
+        caller.save(wants_checkpoint: log_limit is none)
+        caller = caller.recovered(rng.next())
+
+        if log_limit is not none { caller.store.transfer(times: 11) }
+        caller.store.cut_power_after(second)
+        caller.save(wants_checkpoint: log_limit is none)
+        for _ in 0..6 { caller.take_any_step(edit rng) }
+        _ = caller.recovered(rng.next())
+      }
+    }
+  }
+}
+
+test "however many power cuts there are, the store comes back as saved" (seed: u64) {
+  var rng = random.new(seed)
+  var caller = Caller([none, some(LogLimit(40)), some(LogLimit(20_000))][rng.below(3)])
+  for _ in 0..40 {
+    caller.store.cut_power_after(rng.below([8, 40][rng.below(2)]))
+    for _ in 0..rng.below(12) { caller.take_any_step(edit rng) }
+    caller = caller.recovered(rng.next())
+  }
 }
