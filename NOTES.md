@@ -16,6 +16,7 @@
 10. After a successful sync, the log is never larger than my limit on it.
 11. Changing the chain limit never changes my records or my count of transactions.
 12. After a successful sync, my store recovers with the chain limit that I last set.
+13. However often and wherever the power fails, a sync or a checkpoint either succeeds or fails for lack of power. It never stops my program.
 
 ## Other rules
 - Records are a fixed number of signed 64-bit integers, and a transaction is one command.

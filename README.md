@@ -116,7 +116,7 @@ bench/main.stet compares the ways of logging, on a million records.
 With no limit, the mixed commands merge into one chain that threads can't share. Tiny scattered commands are the weak case: finding their chains takes longer than rerunning them. Pass `prefer: :results` for those if recovery matters more than the log's size.
 
 ## What's proved
-Except under "Damaged logs", a proof is about the calls that end, and doesn't rule out a panic. None rules out running out of memory.
+Unless it says otherwise, a proof is about the calls that end, and doesn't rule out a panic. None rules out running out of memory.
 
 The proofs cover what the store writes, what a crash leaves on the disk, and parts of recovery. **That `Store.recover` accepts the disk, and gives back the right records, is only tested.** Below, a disk is *intact* if its header and checksums are good, and an entry *holds* what formats.stet says that its bytes mean. The disk is the simulated one, on which a power cut leaves an overwritten sector all old or all new.
 
@@ -136,6 +136,7 @@ The proofs cover what the store writes, what a crash leaves on the disk, and par
 - If recovery succeeds, the store has its disk's own settings, checkpoint and entries.
 
 **Checkpoints**
+- However often and wherever the power has failed, a sync or a checkpoint never panics, and fails only for lack of power.
 - After a successful sync, the log is no larger than `log_limit`. A sync takes a checkpoint just if the log is over that limit.
 - A checkpoint keeps the records, the settings and the count of transactions. On a new store, or straight after one that succeeded, it succeeds and leaves the disk alone. If only the chain limit has changed since, it does what a plain sync does.
 - Any other succeeds if the power lasts for as many operations as the table above allows. It then covers every transaction, and leaves no log, no chain, and a disk within the table's size, whose one entry holds the records. Both bounds take c to be the most that the table allows.
@@ -170,7 +171,7 @@ Recovery splits the log into sections, finds their chains, deals those to thread
 - A scale's floats only guess. Integers confirm each guess before it's stored, or else the slow path takes over, and it's that check that's proved.
 - Recovery checks the checksums, that a checkpoint is one entry of results, and that no chain in the log passes its limit. If the limit was lowered, it checks only the chains that it would rerun, before it reruns any.
 - Finding the chains checks that sections arrive in order, and that a count of values stays under 2^56.
-- Indexes and sums in planning, in replay, in `execute`, in a checkpoint and in a change of the limit have guards that mostly aren't proved. Nor is it proved that the later stages of recovery end.
+- Indexes and sums in planning, in replay, in `execute` and in a change of the limit have guards that mostly aren't proved. Nor is it proved that the later stages of recovery end.
 
 ## What's only tested
 The stages of recovery aren't proved to fit together. That recovery finds the chains that the store had, which results are skipped as overwritten, which records a thread gets, the order of replay and the merging of the threads' records are all left to tests. So these promises are too:
@@ -187,6 +188,7 @@ The stages of recovery aren't proved to fit together. That recovery finds the ch
 | rules.tests | Random histories with a plain model, down to each receipt and each byte of the log, and with checkpoints, changes of the limit and power cuts |
 | checkpoints.tests | Worked examples of checkpoints with their answers, for a cut at each operation and a flip of each bit |
 | limits.tests | Worked examples of changing the chain limit, in the same way |
+| outages.tests | One power cut after another, and a caller who carries on regardless, with what that caller had saved |
 | forgeries.tests | Forged logs of hundreds of entries, in many sections and eras, with running each entry in turn |
 | test/threads.stet | A million records with their recovery on real threads |
 | test/checkpoints.stet | A million records, through checkpoints and power cuts, with a store that takes none |

@@ -127,6 +127,11 @@ internal fn SimulatedDisk.sync(edit self) fails PowerLost {
   @unshrunk = []
 }
 
+// Fails if the power is off. It doesn't count as an operation.
+internal fn SimulatedDisk.check_power(self) fails PowerLost {
+  if @operations_left == 0 { fail PowerLost {} }
+}
+
 fn SimulatedDisk.use_power(edit self) fails PowerLost {
   left = @operations_left else return
   if left == 0 { fail PowerLost {} }

@@ -423,6 +423,10 @@ pub fn Journal.save_checkpoint(edit self, entry: [u8], transactions: Size) fails
   // Wherever the power fails, a crash leaves the entries that were saved or else the checkpoint.
   claim if was_safe { leaves_either(@disk, earlier, later) }
 
+  // What follows relies on `@header`, and a checkpoint that lost its power may have left the disk
+  // shorter than that says.
+  @disk.check_power()
+
   header = Header {
     settings: @settings(),
     start: long_header_size,
