@@ -154,3 +154,26 @@ test "a transfer is refused by every path" {
 
   expect (store.records, store.transactions, store.log_size(), store.chain_costs()) == before
 }
+
+test "a disk whose first 8 bytes are damaged has a bad header, and doesn't look blank" {
+  log_limit = each(none, some(LogLimit(100_000)))
+  var store = Store(Settings { record_count: 1000, chain_limit: 1_000_000, log_limit })
+  _ = store.execute(:add(everything, 5))
+  store.set_chain_limit(each(1_000_000, 500))
+  if each(false, true) { store.checkpoint() } else { store.sync() }
+
+  for bit in 0..=64 {
+    var bytes = copy store.disk().bytes
+    if bit < 64 { bytes[bit / 8] ^= u8(1) << (bit % 8) } else { bytes.store_le64(0, 0) }
+    disk = SimulatedDisk(bytes)
+    expect settings_on(disk) fails :bad_header
+    expect Store.recover(disk, threads: 1) fails :bad_header
+  }
+}
+
+test "a blank disk or a page of English doesn't hold a log" {
+  english = "It was a bright morning, and the accounts had been balanced at last. ".repeat(40)
+  disk = SimulatedDisk(each(List<u8>(), List.filled(512, u8(0)), copy english.bytes))
+  expect settings_on(disk) fails :not_a_log
+  expect Store.recover(disk, threads: 1) fails :not_a_log
+}
