@@ -174,6 +174,15 @@ fn read_header(file: [u8]) -> Header fails Damage {
     if has_header(file, header) { succeeds and result == header }
   }
 
+  // A header that's sound after its first 8 bytes is a store's, whatever became of those.
+  claim every intact: List<u8> {
+    every header: Header {
+      if has_header(intact, header) and file.slice(8, header.size()) == intact[8..header.size()] {
+        succeeds or fails :bad_header
+      }
+    }
+  }
+
   claim never panics
 
   is_long = file.starts_with(long_magic) or file.starts_with(long_lowered_magic)

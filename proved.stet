@@ -1,7 +1,8 @@
 // Rules that take several calls to state. Each function makes the real calls, and is proved to
 // return true.
 
-import ./journal { Checkpoint, Journal, settings_on }
+import ./chainlog { SimulatedDisk, Store, ThreadCount }
+import ./journal { Checkpoint, Contents, Journal, holds, settings_on }
 
 // Once a sync has succeeded, the disk gives back the whole log and the latest settings after any
 // crash.
@@ -49,4 +50,27 @@ pub fn checkpoint_is_all_or_nothing(
   reopened.verify()
   found = (reopened.settings(), reopened.checkpoint(), copy reopened.synced())
   found == after or (found == before and not is_confirmed)
+}
+
+// Whichever byte of an intact disk is damaged, and however, nobody is told that it holds no log.
+pub fn damaged_byte_leaves_a_log(
+  intact: SimulatedDisk,
+  at: Size,
+  byte: u8,
+  threads: ThreadCount,
+) -> Bool {
+  require at < intact.bytes.size
+  claim every contents: Contents {
+    if holds(intact.bytes, contents) { result }
+  }
+
+  var bytes = copy intact.bytes
+  bytes[at] = byte
+  damaged = SimulatedDisk(bytes)
+  _ = chainlog.settings_on(damaged) catch damage {
+    if damage == :not_a_log { return false }
+  }
+
+  _ = Store.recover(damaged, threads) catch damage { return damage != :not_a_log }
+  true
 }
