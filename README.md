@@ -63,6 +63,8 @@ Lowering the limit cuts each chain that already costs more, by adding the record
 | `store.disk().bytes`, `SimulatedDisk(bytes)` | Turn a disk into bytes and back |
 | `settings_on(disk)` | Reads a disk's settings. Check them before you recover a stranger's, since they may ask for more memory or time than you have |
 
+**"The disk doesn't hold a log" (`:not_a_log`) doesn't prove that a disk is blank,** so don't start a new store over it for that alone. A later version of this package may have written it, or its header may be damaged in several places. If only a header's first 8 bytes are damaged, `Store.recover` and `settings_on` both fail with `:bad_header`.
+
 Recovery goes through the log to find its chains, drops those whose records have all been overwritten, and deals the rest to threads. It skips stretches of results that later ones overwrite. Each thread works on its own copy of the pages of records that it uses, so chains never wait for each other, but a thread may take up to 8 bytes a record. Each also goes through all the results that aren't skipped, so ask for no more threads than you have cores: on four, 256 threads took 20 times as long as one for 2 million scattered transfers. The disk is in memory.
 
 ## Checkpoints
@@ -164,6 +166,7 @@ Recovery splits the log into sections, finds their chains, deals those to thread
 - If a thread has a command's records, and those that it reads are as they were when it first ran, then rerunning it writes what it first wrote. Applying one run of logged values sets just that run's records.
 
 **Damaged logs**
+- Whichever one byte of an intact disk is damaged, neither `Store.recover` nor `settings_on` says that it doesn't hold a log. That they report a bad header for the first 8 is only tested.
 - Whatever the bytes, reading the header and splitting a section into entries never panic. The splitting always ends, takes only well-formed entries, and gives up only at a malformed one.
 - Finding a section's chains never panics either, apart from two checks that are listed below.
 

@@ -185,6 +185,28 @@ fn read_header(file: [u8]) -> Header fails Damage {
 
   claim never panics
 
+  decode_header(file) catch damage {
+    fail if is_sound_but_for_magic(file) { :bad_header } else { damage }
+  }
+}
+
+// The checksum covers the magic, so another version's header doesn't pass for a damaged one.
+fn is_sound_but_for_magic(file: [u8]) -> Bool {
+  rest = file.slice(8, min(file.size, long_header_size)) else return false
+  for known in [magic, long_magic, lowered_magic, long_lowered_magic] {
+    _ = decode_header(concat([known, rest])) catch _ { continue }
+    return true
+  }
+
+  false
+}
+
+fn decode_header(file: [u8]) -> Header fails Damage {
+  claim if succeeds { has_header(file, result) }
+  claim every header: Header {
+    if has_header(file, header) { succeeds and result == header }
+  }
+
   is_long = file.starts_with(long_magic) or file.starts_with(long_lowered_magic)
   was_lowered = file.starts_with(lowered_magic) or file.starts_with(long_lowered_magic)
   if not file.starts_with(magic_for(is_long, was_lowered)) { fail :not_a_log }
