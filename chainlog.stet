@@ -611,6 +611,12 @@ pub fn Store.sync(edit self) fails PowerLost {
   }
 
   claim if succeeds and @settings().log_limit is some(limit) { @log_size() <= limit }
+
+  // With that limit, saving anything leaves just the header, the checkpoint and the log.
+  claim if succeeds and @settings().log_limit is not none and not (old @journal).is_synced() {
+    @journal.disk.bytes.size == journal.long_header_size + @journal.checkpoint().size + @log_size()
+  }
+
   claim if fails { @journal.disk.is_off() }
   claim if (old @journal.disk).is_off() { identical(@journal, old @journal) }
 

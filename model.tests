@@ -142,10 +142,19 @@ pub fn results_entry(command: Command, effect: Effect, is_logged: fn(Int) -> Boo
   entry
 }
 
+fn values_entry(logged: [Int], records: [Int]) -> List<u8> {
+  effect = Effect { writes: Map.of(logged, record => (record, i128(records[record]))) }
+  results_entry(:fill(Span { start: 0, end: 0 }, 0), effect, _ => true)
+}
+
 // The entry that has these records' values, and isn't a transaction.
 pub fn bare_cut_entry(logged: [Int], records: [Int]) -> List<u8> {
-  effect = Effect { writes: Map.of(logged, record => (record, i128(records[record]))) }
-  concat([[9], results_entry(:fill(Span { start: 0, end: 0 }, 0), effect, _ => true)])
+  concat([[9], values_entry(logged, records)])
+}
+
+pub fn checkpoint_entry(records: [Int]) -> List<u8> {
+  all = List.filled_by(records.size, record => record)
+  values_entry(all.filter(record => records[record] != 0), records)
 }
 
 // Every logged command has a label, which it shares with the rest of its chain.

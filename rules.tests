@@ -16,7 +16,9 @@ data Expected {
   records: List<Int>,
   transactions: Int = 0,
   covered: Int = 0,
+  checkpoint_entry: List<u8> = [],
   log: List<u8> = [],
+  has_anything_to_save: Bool = false,
   chains: PlainChains = PlainChains {},
   // The values that each logged command read, by its offset in the log.
   reads: Map<Int, Map<Int, Int>> = Map(),
@@ -32,6 +34,7 @@ fn Expected.checkpoint(edit self) {
     records: @records,
     transactions: @transactions,
     covered: @transactions,
+    checkpoint_entry: if @transactions == 0 { [] } else { model.checkpoint_entry(@records) },
   }
 }
 
@@ -85,6 +88,7 @@ fn execute(edit store: Store, edit expected: Expected, command: Command, prefer:
   expected.log.extend(entry)
   expected.records = after
   expected.transactions += 1
+  expected.has_anything_to_save = true
 }
 
 fn execute_some(edit store: Store, edit expected: Expected, edit rng: Rng, count: Int) {
@@ -213,12 +217,21 @@ test "crash after crash, a sync is kept if it succeeded, and otherwise whole or 
   }
 }
 
+// Whether there's more than a long header and the entries that it counts.
+fn has_unused_space(file: [u8]) -> Bool {
+  file.size > journal.long_header_size + Int(file.load_le64(32))
+}
+
 // Asks for a sync or a checkpoint, and returns whether it succeeded. Either way, `expected` becomes
 // what the store was saving.
 fn try_save(edit store: Store, edit expected: Expected, wants_checkpoint: Bool) -> Bool {
   before = copy expected
   is_over_limit = store.settings().log_limit is some(limit) and expected.log.size > limit
-  if wants_checkpoint or is_over_limit { expected.checkpoint() }
+  must_be_tight = store.settings().log_limit is not none and expected.has_anything_to_save
+  takes_checkpoint =
+    wants_checkpoint or is_over_limit or (must_be_tight and has_unused_space(store.disk().bytes))
+  if takes_checkpoint { expected.checkpoint() }
+  expected.has_anything_to_save = false
 
   (if wants_checkpoint { store.checkpoint() } else { store.sync() }) catch PowerLost(_) {
     expect_same_in_memory(store, before)
@@ -228,7 +241,12 @@ fn try_save(edit store: Store, edit expected: Expected, wants_checkpoint: Bool) 
   expect_same(store, expected)
   expect store.disk().bytes.ends_with(expected.log)
   if store.settings().log_limit is some(limit) { expect store.log_size() <= limit }
-  if wants_checkpoint or is_over_limit {
+  if must_be_tight {
+    expect store.disk().bytes[journal.long_header_size..]
+      == expected.checkpoint_entry + expected.log
+  }
+
+  if takes_checkpoint {
     nonzero = expected.records.count(value => value != 0)
     expect store.disk().bytes.size <= 4096 + min(9 * expected.records.size, 20 * nonzero)
   }
@@ -281,6 +299,7 @@ fn set_random_limit(edit store: Store, edit expected: Expected, edit rng: Rng) {
   }
 
   for record in over { expected.chains.cut(record) }
+  if limit != expected.settings.chain_limit { expected.has_anything_to_save = true }
   expected.settings.chain_limit = limit
 
   store.set_chain_limit(limit)
