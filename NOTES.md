@@ -18,6 +18,7 @@
 12. After a successful sync, my store recovers with the chain limit that I last set.
 13. However often and wherever the power fails, a sync or a checkpoint either succeeds or fails for lack of power. It never stops my program.
 14. One flipped bit never makes my store's disk look as if it holds no log.
+15. If I limit my log, then after any successful sync that saves something, my disk holds only its header, its latest checkpoint and its log.
 
 ## Other rules
 - Records are a fixed number of signed 64-bit integers, and a transaction is one command.
@@ -43,7 +44,7 @@
 - On a new store, or with no transaction since this store's last successful checkpoint, a checkpoint succeeds and uses no disk operation, unless there's a new chain limit to save. It then saves that as a sync would.
 - After a checkpoint that lost its power, recovery gives the store as last saved, or with all that the checkpoint was saving, and never reports damage.
 - Such a checkpoint may be recovered before it has given its space back. The next one gives it back, and so uses the disk even if there has been no transaction since. Damage to that unused space isn't reported.
-- A sync that would leave more log than the optional limit on it takes a checkpoint instead. Without that limit, the store never takes one unasked. The limit affects a transaction's form only by the chains that a checkpoint ends.
+- A sync that would leave more log than the optional limit on it takes a checkpoint instead. With that limit, so does a sync that finds such unused space and has anything to save, even just a new chain limit. Without that limit, the store never takes one unasked. The limit affects a transaction's form only by the chains that a checkpoint ends.
 - A store with no limit on its log and no checkpoint keeps the first version's format, unless its chain limit is lowered. Once it has a limit on its log or a checkpoint, the first version can't open its disk.
 
 ### Changing the chain limit

@@ -85,7 +85,7 @@ Each checkpoint reads every record, and writes all those that aren't 0, so a lim
 
 It's first appended to the disk, and the header is switched to that copy. Then it's written at the front, a sector at a time, the header is switched again, and the disk shrinks. Since the disk is simulated, that briefly takes several times c in memory.
 
-A checkpoint that loses its power fails as a sync does, and recovery gives the store as last saved, or with all that the checkpoint was saving. The disk may then stay at its larger size until the next checkpoint. Disks from before there were checkpoints still open, and a store with no checkpoint and no `log_limit` still writes that format, unless its chain limit is lowered.
+A checkpoint that loses its power fails as a sync does, and recovery gives the store as last saved, or with all that the checkpoint was saving. The disk may then stay at its larger size until the next checkpoint. With a `log_limit`, the recovered store's first sync with anything to save takes that checkpoint. Without one, call `checkpoint()` to get the space back. Disks from before there were checkpoints still open, and a store with no checkpoint and no `log_limit` still writes that format, unless its chain limit is lowered.
 
 ## Speed
 These are from a shared machine with four cores and AVX-512, where times vary by a fifth or more.
@@ -139,7 +139,8 @@ The proofs cover what the store writes, what a crash leaves on the disk, and par
 
 **Checkpoints**
 - However often and wherever the power has failed, a sync or a checkpoint never panics, and fails only for lack of power.
-- After a successful sync, the log is no larger than `log_limit`. A sync takes a checkpoint just if the log is over that limit.
+- With a `log_limit`, a successful sync leaves no more log than that. If it saved anything, the disk is then just the size of its header, its latest checkpoint and its log.
+- Without a `log_limit`, a sync never takes a checkpoint. With one, it does just if the log is over that limit, or if it has anything to save and the disk has unused space.
 - A checkpoint keeps the records, the settings and the count of transactions. On a new store, or straight after one that succeeded, it succeeds and leaves the disk alone. If only the chain limit has changed since, it does what a plain sync does.
 - Any other succeeds if the power lasts for as many operations as the table above allows. It then covers every transaction, and leaves no log, no chain, and a disk within the table's size, whose one entry holds the records. Both bounds take c to be the most that the table allows.
 - If it fails, the chains, the log's size and the count that the latest checkpoint covers are as they were.

@@ -597,14 +597,16 @@ spec fn Store.has_same_contents(self, before: Store) -> Bool {
 // what it was saving will all be recovered or all be lost, and nothing more can be saved until the
 // store has been recovered.
 //
-// If it would leave more log than `log_limit`, it takes a checkpoint instead.
+// With a `log_limit`, it takes a checkpoint instead if it would leave more log than that, or if it
+// has anything to save and an unfinished checkpoint has left unused space on the disk.
 pub fn Store.sync(edit self) fails PowerLost {
   // However often and wherever the power has failed, this never stops the program.
   claim never panics
 
-  spec is_over_limit =
-    (old self).settings().log_limit is some(limit) and (old self).log_size() > limit
-  claim if is_over_limit {
+  spec takes_checkpoint = (old self).settings().log_limit is some(limit)
+    and ((old self).log_size() > limit
+      or ((old @journal).has_unused_space() and not (old @journal).is_synced()))
+  claim if takes_checkpoint {
     @has_tried_checkpoint(old self, succeeds)
   } else {
     @has_tried_sync(old self, succeeds)
@@ -621,6 +623,12 @@ pub fn Store.sync(edit self) fails PowerLost {
   claim if (old @journal.disk).is_off() { identical(@journal, old @journal) }
 
   if not @settings().allows_log_of(@log_size()) { return @checkpoint() }
+  if @journal.has_unused_space()
+      and @settings().log_limit is not none
+      and not @journal.is_synced() {
+    return @checkpoint()
+  }
+
   if @chains.is_crowded() { _ = @chains.compact() }
   @journal.sync()
 }

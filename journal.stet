@@ -420,8 +420,17 @@ pub fn Journal.sync(edit self) fails PowerLost {
   @unsynced.truncate(0)
 }
 
+// Whether a checkpoint that was cut short has left a gap between the header and the entries.
+pub fn Journal.has_unused_space(self) -> Bool {
+  claim if @is_on_disk() {
+    result == (@disk.bytes.size > @header.size() + @saved().size)
+  }
+
+  @header.start != @header.size()
+}
+
 // Whether a checkpoint would have no entries to replace, and no space to give back.
-pub fn Journal.is_compact(self) -> Bool { @log_size() == 0 and @header.start == @header.size() }
+pub fn Journal.is_compact(self) -> Bool { @log_size() == 0 and not @has_unused_space() }
 
 // The most disk operations that it takes to save a checkpoint of this size.
 pub spec fn checkpoint_operations(size: Int) -> Int {
