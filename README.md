@@ -67,6 +67,13 @@ Lowering the limit cuts each chain that already costs more, by adding the record
 
 Recovery goes through the log to find its chains, drops those whose records have all been overwritten, and deals the rest to threads. It skips stretches of results that later ones overwrite. Each thread works on its own copy of the pages of records that it uses, so chains never wait for each other, but a thread may take up to 8 bytes a record. Each also goes through all the results that aren't skipped, so ask for no more threads than you have cores: on four, 256 threads took 20 times as long as one for 2 million scattered transfers. The disk is in memory.
 
+### Where recovery gets only one thread
+Whatever you offer, it gets one thread in `tasks.isolated`, in a server's request or background work, in `cores.compute`, in an item of `tasks.workers`, under `stet test`, in JavaScript or Wasm, and when no CPU is idle. The records are the same. Stet runs parallel loops in order there, and a package can get other threads only if every program that imports it trusts it with all of its rights.
+- For threads, recover in `main` or an ordinary task, such as before a server starts. To isolate a stranger's disk as well, recover it in the `main` of a separate process.
+- Otherwise pass `threads: 1`, since more only adds work. In an isolated task, 2 million scattered transfers took 0.8 s with 1, and 1.1 s with 4.
+- Several disks can still be recovered at once there, one to a thread, by your own `cores.map`.
+- In a request, put a long recovery inside `cores.compute`, or the request's CPU limit may stop it.
+
 ## Checkpoints
 A checkpoint leaves a log of 0 bytes and no chains, and `checkpointed_transactions()` says how many transactions the latest one covers. Take one when you like, or set `log_limit` to the most bytes of log to keep. A sync that would leave more then takes a checkpoint instead. Without that setting, the log grows until you ask.
 
@@ -184,7 +191,7 @@ The stages of recovery aren't proved to fit together. That recovery finds the ch
 - The records, the count of transactions and the chains come back as they were saved, whenever checkpoints were taken or the chain limit was changed.
 - A command that's rerun sees exactly the values that it first read.
 - The steps that recovery really reruns are those of `chain_costs()`.
-- Independent chains run on separate threads.
+- Independent chains run on separate threads, where recovery can have them.
 - A log or a checkpoint with a flipped bit or a missing end is refused. Forged entries with a good checksum never stop the program, and get the same answer on any number of threads. A forged header can stop it, by asking for too much memory, or by claiming nearly 2^56 transactions, so that a later one overflows the count.
 
 | Test | What it compares |
@@ -197,6 +204,6 @@ The stages of recovery aren't proved to fit together. That recovery finds the ch
 | test/threads.stet | A million records with their recovery on real threads |
 | test/checkpoints.stet | A million records, through checkpoints and power cuts, with a store that takes none |
 | test/limits.stet | A million records, through higher and lower limits, with a store that keeps its limit |
-| test/spread.stet | The calling thread's CPU time in a recovery, with three other threads and with none. It needs four cores |
+| test/spread.stet | The calling thread's CPU time in a recovery, with three other threads and with none, and the records from an isolated task with the store's. It needs four cores |
 | test/forged.stet | Different numbers of real threads, on tampered copies of a log of 100,000 entries |
 | test/compatible.stet | Long histories' disks with those that the first version left |

@@ -3,14 +3,15 @@
 
 import cores
 import io
+import tasks
 import unix { Process }
 
 import chainlog { Settings, SimulatedDisk, Span, Store, ThreadCount }
 
 const chain_count = 4
 
-// Each of these takes about a fifth of a second.
-const rounds = 40_000_000
+// Each of these takes about half a second.
+const rounds = 100_000_000
 
 fn own_nanos_to_recover(disk: SimulatedDisk, threads: ThreadCount) -> Int {
   start = Process.read_clock(:thread)
@@ -19,6 +20,7 @@ fn own_nanos_to_recover(disk: SimulatedDisk, threads: ThreadCount) -> Int {
 }
 
 data NotSpread { nanos_alone: Int, nanos_with_help: Int }
+data WrongRecords {}
 
 fn main() {
   if cores.count() < chain_count {
@@ -38,4 +40,9 @@ fn main() {
 
   // It should be a quarter, but this thread takes a second chain if another is slow to start.
   if nanos_with_help > nanos_alone * 2 / 3 { fail NotSpread { nanos_alone, nanos_with_help } }
+
+  // An isolated task gets no other threads, as README.md says, so this one replays every share.
+  disk = store.disk()
+  records = tasks.isolated(() => Store.recover(disk, chain_count).records)
+  if records != store.records { fail WrongRecords {} }
 }
