@@ -74,6 +74,17 @@ Whatever you offer, it gets one thread in `tasks.isolated`, in a server's reques
 - Several disks can still be recovered at once there, one to a thread, by your own `cores.map`.
 - In a request, put a long recovery inside `cores.compute`, or the request's CPU limit may stop it.
 
+### Copying a disk
+**A copy with an older header than its log loses the later transactions, and recovery doesn't report it.** A power cut during a sync can leave the very same bytes, so it can't tell. That can happen if you copy a disk in pieces while the store goes on saving. For a safe copy, take all the bytes at once, after a sync or a checkpoint has succeeded:
+
+```stet
+store.sync()
+backup = copy store.disk().bytes  // Later syncs don't change it, so it can be sent in pieces.
+count = store.transactions
+```
+
+Don't mix pieces of different copies. To check one later, keep that count somewhere else, and compare it with the `transactions` of `Store.recover(SimulatedDisk(backup), threads: 1)`.
+
 ## Checkpoints
 A checkpoint leaves a log of 0 bytes and no chains, and `checkpointed_transactions()` says how many transactions the latest one covers. Take one when you like, or set `log_limit` to the most bytes of log to keep. A sync that would leave more then takes a checkpoint instead. Without that setting, the log grows until you ask.
 

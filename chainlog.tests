@@ -177,3 +177,19 @@ test "a blank disk or a page of English doesn't hold a log" {
   expect settings_on(disk) fails :not_a_log
   expect Store.recover(disk, threads: 1) fails :not_a_log
 }
+
+test "a copy that's taken at once has every synced transaction, but an older header hides some" {
+  var store = new_store(), copies = List<List<u8>>()
+  for _ in 0..2 {
+    _ = store.execute(:add(everything, 5))
+    store.sync()
+    copies.push(copy store.disk().bytes)
+  }
+
+  whole = Store.recover(SimulatedDisk(copies[1]), threads: 1)
+  expect whole.transactions == 2 and whole.records == List.filled(1000, 10)
+
+  // A power cut during the second sync can leave these same bytes.
+  mixed = Store.recover(SimulatedDisk(concat([copies[0][..48], copies[1][48..]])), threads: 1)
+  expect mixed.transactions == 1 and mixed.records == List.filled(1000, 5)
+}
