@@ -1,7 +1,7 @@
 # Notes
 
 ## Open questions
-- What should become of a chain that already costs more than a new, lower limit? The ticket applies a limit from the next transaction, but rule 3 covers the chains before it too. For now the change cuts that chain at once, which adds its records to the log. It could instead be refused, or force a checkpoint.
+None.
 
 ## Rules that must always hold
 1. I get the same records back whichever form each transaction was logged in.
@@ -52,5 +52,5 @@
 - The limit can be raised or lowered any number of times, and the latest one counts. It applies from the next transaction, and the store's settings show it at once. Setting the limit that the store already has does nothing.
 - The next sync or checkpoint saves it, even if there's nothing else to save, and even if it has been changed back to the limit that was last saved. A crash before then brings back the limit that was last saved.
 - If that sync or checkpoint loses its power, recovery gives both the new limit and the transactions that were being saved, or neither.
-- Lowering the limit at once cuts each chain that costs more, by logging the values of the records that it owns. Those bytes count in the log's size and toward its limit, but they aren't a transaction. Other chains carry on, and raising the limit again brings no chain back.
+- Lowering the limit at once cuts each chain that costs more, by logging the values of the records that it owns. It's never refused, and takes no checkpoint. Those bytes count in the log's size and toward its limit, but they aren't a transaction. Other chains carry on, and raising the limit again brings no chain back.
 - If the limit is lowered while the log has anything in it, earlier versions can't open the disk from the next sync until the next checkpoint. Recovery holds such a log's chains to the limit only if it would rerun them, and reports one that's over as a bad header.
