@@ -66,7 +66,7 @@ pub unique type Store {
   claim @chains.all_records.end == @records.size
   // A checkpoint that has lost its power may have overwritten the entries that the journal knows
   // of.
-  claim @journal.is_sound() or @journal.disk.is_off()
+  claim @journal.is_sound() or @journal.is_stranded()
   claim @least_saving == @journal.settings().least_saving(transfer_cost)
   claim every pub method except [set_chain_limit] { @settings() == (old self).settings() }
 

@@ -256,8 +256,6 @@ pub type Journal {
   change: LimitChange? = none,
   header: Header,
 }
-  // The entries were once on the disk, which is a List, even if a failed checkpoint dropped them.
-  claim @header.entries_size <= 1 << 48
 
 // Every entry, whether or not it has been synced.
 pub spec fn Journal.log(self) -> [u8] { @saved() + @unsynced.bytes() }
@@ -307,6 +305,10 @@ pub spec fn Journal.is_sound(self) -> Bool {
     and crc32c_of(0, @saved()) == @header.entries_checksum
     and (@is_on_disk() or (@disk.is_off() and not @is_synced()))
 }
+
+// What's still known after a checkpoint has lost its power, though the entries may be gone. They
+// were once in a List, which has no room for more.
+pub spec fn Journal.is_stranded(self) -> Bool { @disk.is_off() and @header.entries_size <= 1 << 48 }
 
 pub fn Journal.new(settings: Settings) -> Journal {
   claim result.settings() == settings and result.is_sound() and result.log() == []
