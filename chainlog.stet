@@ -100,6 +100,9 @@ pub fn Store.recover(take disk: SimulatedDisk, threads: ThreadCount) -> Store fa
       and result.journal.disk.bytes.is_prefix_of(disk.bytes)
   }
 
+  // Only the header decides whether the disk holds a log.
+  claim (fails :not_a_log) == (settings_on(disk) fails :not_a_log)
+
   opened = Journal.open(disk)
   var (chains, entry_count, history) = verified_survey(opened, threads).into_parts()
   transactions = transactions_in(opened, entry_count)
