@@ -35,7 +35,7 @@ None.
 - Recovery uses every thread that it's offered, up to 256, if it has a chain for each, even where fewer would be quicker. README.md lists the places where it gets only one.
 - Recovery doesn't refuse a store that's too large for the machine. A header with a good checksum is believed up to 2^48 records, so a forged one can end the program, out of memory. A caller can look first, with `settings_on`.
 - A header is sound after its first 8 bytes if it would be accepted with one of this version's own in their place. It's then reported as damaged, even if they've become those of another kind of header.
-- An older header in front of a newer log isn't damage under rule 7, since a power cut can leave the same bytes. It recovers as the store was when that header was saved.
+- An older header in front of a newer log isn't damage under rule 7, since a power cut can leave the same bytes. It recovers as the store was when that header was saved, so long as no checkpoint came in between.
 - A forged command that overflows is reported only if recovery has to rerun it. If there are several, the earliest is reported, on any number of threads.
 
 ### Checkpoints
