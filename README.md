@@ -20,7 +20,7 @@ fn main() {
 demo/main.stet is a longer example, in which a chain is cut. Build it with `stet build demo/main.stet -o tmp/demo`, and run `tmp/demo`.
 
 ## Commands
-Records start at 0. `Span(a, b)` is the records from a up to but not including b, and n below is its size. A command fails with `:no_such_record` or `:overflow` if it doesn't fit.
+A store has a fixed number of records, which are signed and start at 0, and each transaction is one command. `Span(a, b)` is the records from a up to but not including b, and n below is its size. A command fails with `:no_such_record` or `:overflow` if it doesn't fit.
 
 | Command | What it does | Cost in steps |
 |-|-|-|
@@ -40,6 +40,10 @@ A logged command that reads what another logged command wrote joins that one's *
 
 `execute` returns a `Receipt` that says what it chose. `prefer: :command` or `prefer: :results` overrides the first test, but never the second. `log_size()` and `chain_costs()` show where the balance stands.
 
+A cut frees only the records that its command wrote, and those that it only read stay in their chain. So if you keep copying from a nearly full chain, every copy hits the limit and is logged as results. A checkpoint before the copies avoids that.
+
+**The chain limit bounds each chain, and not the whole recovery,** which reads the latest checkpoint and all of the log, and may have any number of chains to rerun. For example, 10,000 fills of nearly a million records, each starting one record after the last, take only 82 KB of log. But each is a chain that still owns a record, so recovery reruns 10 billion steps. A `log_limit` above that size doesn't help, and `settings_on` gives no warning.
+
 ## Changing the chain limit
 It's the one setting that can be changed, on a new store or a recovered one.
 
@@ -50,7 +54,7 @@ store.sync()                      // Only now does it survive a crash.
 
 `settings()` shows the new limit at once. The next sync or checkpoint saves it, even with nothing else to save, and a power cut keeps both it and the transactions that were being saved, or neither. A change isn't a transaction, and setting the limit that the store already has does nothing.
 
-Lowering the limit cuts each chain that already costs more, by adding the records that it owns to the log. Other chains carry on. That looks at the whole store, which takes a few milliseconds for a million records. Earlier versions of this package can't open a log that was begun under a higher limit, until a checkpoint has replaced it.
+Lowering the limit cuts each chain that already costs more, by adding the records that it owns to the log. Other chains carry on. That looks at the whole store, which takes a few milliseconds for a million records. **It can make the log much larger, and raising the limit again doesn't undo that.** Cutting one addition of 2^60 to a million records turns 14 bytes of log into 8 MB.
 
 ## Crashes and recovery
 | Call | What it does |
@@ -75,7 +79,7 @@ Whatever you offer, it gets one thread in `tasks.isolated`, in a server's reques
 - In a request, put a long recovery inside `cores.compute`, or the request's CPU limit may stop it.
 
 ### Copying a disk
-**A copy with an older header than its log loses the later transactions, and recovery doesn't report it.** A power cut during a sync can leave the very same bytes, so it can't tell. That can happen if you copy a disk in pieces while the store goes on saving. For a safe copy, take all the bytes at once, after a sync or a checkpoint has succeeded:
+**A copy with an older header than its log loses the later transactions, and recovery doesn't report it.** A power cut during a sync can leave the very same bytes, so it can't tell. It recovers the store as it was when that header was saved, so long as no checkpoint came in between. That can happen if you copy a disk in pieces while the store goes on saving. For a safe copy, take all the bytes at once, after a sync or a checkpoint has succeeded:
 
 ```stet
 store.sync()
@@ -103,7 +107,12 @@ Each checkpoint reads every record, and writes all those that aren't 0, so a lim
 
 It's first appended to the disk, and the header is switched to that copy. Then it's written at the front, a sector at a time, the header is switched again, and the disk shrinks. Since the disk is simulated, that briefly takes several times c in memory.
 
-A checkpoint that loses its power fails as a sync does, and recovery gives the store as last saved, or with all that the checkpoint was saving. The disk may then stay at its larger size until the next checkpoint. With a `log_limit`, the recovered store's first sync with anything to save takes that checkpoint. Without one, call `checkpoint()` to get the space back. Disks from before there were checkpoints still open, and a store with no checkpoint and no `log_limit` still writes that format, unless its chain limit is lowered.
+A checkpoint that loses its power fails as a sync does, and recovery gives the store as last saved, or with all that the checkpoint was saving. The disk may then stay at its larger size until the next checkpoint. With a `log_limit`, the recovered store's first sync with anything to save takes that checkpoint. Without one, call `checkpoint()` to get the space back.
+
+## Earlier versions of this package
+Their disks all open in this version. **They can't open all of this one's, and then say that the disk doesn't hold a log,** which their callers mustn't take to mean that it's blank.
+- A version without checkpoints can't open a disk that has a checkpoint or a `log_limit`.
+- A version without `set_chain_limit` can't open a disk whose limit was lowered while its log had anything in it. That lasts from the next sync until the next checkpoint, even if nothing was cut or the limit was raised again.
 
 ## Speed
 These are from a shared machine with four cores and AVX-512, where times vary by a fifth or more.
