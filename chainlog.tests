@@ -1,8 +1,4 @@
-const everything = Span(0, 1000)
-
-fn new_store(chain_limit: Steps = 1_000_000) -> Store {
-  Store(Settings { record_count: 1000, chain_limit })
-}
+import ./samples { after_crash, counts_of, everything, new_store, state_of }
 
 test "a short command that changes many records is logged as a command" {
   var store = new_store()
@@ -51,10 +47,10 @@ test "a caller can choose the form, but can't pass the limit" {
 test "a refused transaction changes nothing" {
   var store = new_store()
   _ = store.execute(:fill(Span.single(999), Int.max_value()))
-  before = (store.records, store.transactions, store.log_size(), store.chain_costs())
+  before = (state_of(store), counts_of(store))
   expect store.execute(:add(everything, 1)) fails :overflow
   expect store.execute(:fill(Span(0, 1001), 1)) fails :no_such_record
-  expect (store.records, store.transactions, store.log_size(), store.chain_costs()) == before
+  expect (state_of(store), counts_of(store)) == before
 }
 
 test "recovery brings back what was synced, and nothing after it" {
@@ -63,7 +59,7 @@ test "recovery brings back what was synced, and nothing after it" {
   store.sync()
   _ = store.execute(:add(everything, 1))
   expect settings_on(store.disk()) == store.settings()
-  store = Store.recover(store.crash(seed: 0), threads: 4)
+  store = after_crash(store, threads: 4)
   expect store.records == List.filled(1000, 5) and store.transactions == 1
 }
 
@@ -83,7 +79,7 @@ test "a chain's cost carries on after recovery" {
   var store = new_store(chain_limit: 2000)
   _ = store.execute(:add(everything, 1))
   store.sync()
-  store = Store.recover(store.crash(seed: 0), threads: 1)
+  store = after_crash(store)
   expect store.execute(:add(everything, 1)).hit_limit
 }
 
@@ -91,7 +87,7 @@ test "a store may have no records" {
   var store = Store(Settings { record_count: 0, chain_limit: 10 })
   _ = store.execute(:sort(Span(0, 0)), prefer: each(Form.all))
   store.sync()
-  store = Store.recover(store.crash(seed: 0), threads: 2)
+  store = after_crash(store, threads: 2)
   expect store.records == [] and store.transactions == 1
 }
 
@@ -132,16 +128,16 @@ test "a wide command that's refused partway through changes nothing" {
   var store = new_store()
   _ = store.execute(:fill(everything, 12_345))
   _ = store.execute(:fill(Span.single(999), Int.max_value()), prefer: :command)
-  before = (store.records, store.transactions, store.log_size(), store.chain_costs())
+  before = (state_of(store), counts_of(store))
   command = each(Command.add(everything, 1), Command.scale(everything, 10_001, 10_000))
   expect store.execute(command, prefer: each(Form.all)) fails :overflow
-  expect (store.records, store.transactions, store.log_size(), store.chain_costs()) == before
+  expect (state_of(store), counts_of(store)) == before
 }
 
 test "a transfer is refused by every path" {
   var store = new_store()
   _ = store.execute(:fill(everything, Int.max_value()))
-  before = (store.records, store.transactions, store.log_size(), store.chain_costs())
+  before = (state_of(store), counts_of(store))
   for prefer in [none, some(Form.command), some(Form.results)] {
     for (from, to) in [(0, 1000), (1000, 0), (999, 1000), (1000, 1000), (0, 1 << 40)] {
       expect store.execute(:transfer(from, to, 1), prefer) fails :no_such_record
@@ -152,12 +148,11 @@ test "a transfer is refused by every path" {
     }
   }
 
-  expect (store.records, store.transactions, store.log_size(), store.chain_costs()) == before
+  expect (state_of(store), counts_of(store)) == before
 }
 
 test "a disk whose first 8 bytes are damaged has a bad header, and doesn't look blank" {
-  log_limit = each(none, some(LogLimit(100_000)))
-  var store = Store(Settings { record_count: 1000, chain_limit: 1_000_000, log_limit })
+  var store = new_store(log_limit: each(none, some(LogLimit(100_000))))
   _ = store.execute(:add(everything, 5))
   store.set_chain_limit(each(1_000_000, 500))
   if each(false, true) { store.checkpoint() } else { store.sync() }

@@ -3,38 +3,15 @@
 import codec
 import random
 
-import ./chainlog {
-  Command, Form, LogLimit, PowerLost, Settings, SimulatedDisk, Span, Steps, Store,
-}
-
-const everything = Span(0, 1000)
-
-fn new_store(chain_limit: Steps = 1_000_000, log_limit: LogLimit? = none) -> Store {
-  Store(Settings { record_count: 1000, chain_limit, log_limit })
-}
-
-fn Store.add(edit self, amount: Int, prefer: Form? = none) {
-  _ = @execute(:add(everything, amount), prefer)
-}
-
-// All that a caller can see of a store in memory, apart from its records.
-data Counts { transactions: Int, covered: Int, log_size: Int, chains: List<Int> }
-
-fn Store.counts(self) -> Counts {
-  Counts {
-    transactions: @transactions,
-    covered: @checkpointed_transactions(),
-    log_size: @log_size(),
-    chains: @chain_costs().map(cost => Int(cost)),
-  }
-}
+import ./chainlog { Command, Form, PowerLost, Settings, SimulatedDisk, Span, Store }
+import ./samples { Counts, add_to_all, after_crash, counts_of, everything, new_store }
 
 fn store_with_checkpoint_and_log() -> Store {
   var store = new_store(chain_limit: 2500)
-  for _ in 0..2 { store.add(5) }
-  expect store.counts() == Counts { transactions: 2, covered: 0, log_size: 10, chains: [2002] }
+  for _ in 0..2 { add_to_all(edit store, 5) }
+  expect counts_of(store) == Counts { transactions: 2, covered: 0, log_size: 10, chains: [2002] }
   store.checkpoint()
-  expect store.counts() == Counts { transactions: 2, covered: 2, log_size: 0, chains: [] }
+  expect counts_of(store) == Counts { transactions: 2, covered: 2, log_size: 0, chains: [] }
   receipt = store.execute(:add(everything, 5))
   expect receipt.form == :command and not receipt.hit_limit
   store.sync()
@@ -42,9 +19,9 @@ fn store_with_checkpoint_and_log() -> Store {
 }
 
 test "a checkpoint empties the log and ends its chains, and recovery carries on from it" {
-  store = Store.recover(store_with_checkpoint_and_log().crash(seed: 0), threads: each(1, 4))
+  store = after_crash(store_with_checkpoint_and_log(), threads: each(1, 4))
   expect store.records == List.filled(1000, 15)
-  expect store.counts() == Counts { transactions: 3, covered: 2, log_size: 5, chains: [1001] }
+  expect counts_of(store) == Counts { transactions: 3, covered: 2, log_size: 5, chains: [1001] }
 }
 
 pub fn is_damaged(take bytes: List<u8>) -> Bool {
@@ -70,25 +47,25 @@ fn check_power_cut(prefer: Form?, operations: Size, seed: u64) -> Bool {
   var store = new_store(), is_confirmed = true
   _ = store.execute(:fill(everything, 7))
   store.checkpoint()
-  store.add(1, prefer)
+  add_to_all(edit store, 1, prefer)
   store.sync()
-  store.add(1, prefer)
+  add_to_all(edit store, 1, prefer)
   _ = store.execute(:transfer(0, 1, 3))
   var latest = List.filled(1000, 9)
   latest[..2].copy_from([6, 12])
 
-  before = store.counts()
+  before = counts_of(store)
   store.cut_power_after(operations)
   store.checkpoint() catch PowerLost(_) { is_confirmed = false }
-  expect store.records == latest and (is_confirmed or store.counts() == before)
+  expect store.records == latest and (is_confirmed or counts_of(store) == before)
 
-  store = Store.recover(store.crash(seed), threads: 2)
+  store = after_crash(store, threads: 2, seed)
   found = (store.transactions, store.records)
   expect found == (4, latest) or (not is_confirmed and found == (2, List.filled(1000, 8)))
 
   store.checkpoint()
   expect store.disk().bytes.size <= 13_096
-  store = Store.recover(store.crash(seed), threads: 1)
+  store = after_crash(store, threads: 1, seed)
   expect (store.transactions, store.records) == found
   is_confirmed
 }
@@ -107,41 +84,41 @@ test "a checkpoint that loses its power leaves the store as last saved, or saves
 test "a checkpoint with nothing to save uses no disk operation" {
   var store = new_store()
   if each(false, true) {
-    store.add(1)
+    add_to_all(edit store, 1)
     store.checkpoint()
   }
 
-  if each(false, true) { store = Store.recover(store.crash(seed: 0), threads: 1) }
-  before = (store.counts(), store.disk().bytes)
+  if each(false, true) { store = after_crash(store) }
+  before = (counts_of(store), store.disk().bytes)
   store.cut_power_after(0)
   store.checkpoint()
-  expect (store.counts(), store.disk().bytes) == before
+  expect (counts_of(store), store.disk().bytes) == before
 }
 
 test "after a checkpoint of synced transactions fails, they're safe and no more can be saved" {
   var store = new_store()
-  store.add(1)
+  add_to_all(edit store, 1)
   store.sync()
   store.cut_power_after(each(0..12))
   expect store.checkpoint() fails PowerLost {}
   store.cut_power_after(100)
   expect store.checkpoint() fails PowerLost {}
   store.sync()
-  store.add(1)
+  add_to_all(edit store, 1)
   expect store.sync() fails PowerLost {}
-  expect store.counts() == Counts { transactions: 2, covered: 0, log_size: 10, chains: [2002] }
+  expect counts_of(store) == Counts { transactions: 2, covered: 0, log_size: 10, chains: [2002] }
 
-  store = Store.recover(store.crash(seed: u64(each(0..4))), threads: 1)
+  store = after_crash(store, seed: u64(each(0..4)))
   expect store.records == List.filled(1000, 1) and store.transactions == 1
 }
 
 test "a checkpoint gives back the space that an unfinished one left, with no more transactions" {
   var store = new_store()
-  while store.log_size() < 20_000 { store.add(1, prefer: :results) }
+  while store.log_size() < 20_000 { add_to_all(edit store, 1, prefer: :results) }
   store.sync()
   store.cut_power_after(4)
   expect store.checkpoint() fails PowerLost {}
-  store = Store.recover(store.crash(seed: 0), threads: 1)
+  store = after_crash(store)
   expect store.log_size() == 0 and store.disk().bytes.size > 20_000
   store.checkpoint()
   expect store.crash(seed: 0).bytes.size <= 13_096
@@ -154,7 +131,7 @@ test "records that are 0 take no space" {
   store.checkpoint()
   expect store.disk().bytes.size <= 4136
 
-  store = Store.recover(store.crash(seed: 0), threads: 4)
+  store = after_crash(store, threads: 4)
   expect store.transactions == 100_000 and store.records.count(value => value != 0) == 2
   expect store.records[0] == -100_000 and store.records[999_999] == 100_000
 }
@@ -163,8 +140,8 @@ test "a checkpoint may have no records in it" {
   var store = Store(Settings { record_count: each(0, 5), chain_limit: 10 })
   for _ in 0..3 { _ = store.execute(:sort(Span(0, 0))) }
   store.checkpoint()
-  store = Store.recover(store.crash(seed: 0), threads: 2)
-  expect store.counts() == Counts { transactions: 3, covered: 3, log_size: 0, chains: [] }
+  store = after_crash(store, threads: 2)
+  expect counts_of(store) == Counts { transactions: 3, covered: 3, log_size: 0, chains: [] }
 }
 
 test "a disk from before there were checkpoints opens, and can take one" {
@@ -172,19 +149,19 @@ test "a disk from before there were checkpoints opens, and can take one" {
     + "0a00000000000000fe493243df59e4e20200e8070a0200e8070a"
   var store = Store.recover(SimulatedDisk(codec.from_hex(hex) else panic("it's hex")), threads: 1)
   expect store.settings() == new_store().settings()
-  expect store.counts() == Counts { transactions: 2, covered: 0, log_size: 10, chains: [2002] }
+  expect counts_of(store) == Counts { transactions: 2, covered: 0, log_size: 10, chains: [2002] }
 
   store.checkpoint()
-  store = Store.recover(store.crash(seed: 0), threads: 1)
+  store = after_crash(store)
   expect store.records == List.filled(1000, 10)
-  expect store.counts() == Counts { transactions: 2, covered: 2, log_size: 0, chains: [] }
+  expect counts_of(store) == Counts { transactions: 2, covered: 2, log_size: 0, chains: [] }
 }
 
 test "a sync that would pass the limit on the log takes a checkpoint, before a crash and after" {
   var store = new_store(log_limit: 10)
   for expected in [[(5, 0), (10, 0), (0, 3)], [(5, 3), (10, 3), (0, 6)]] {
     for (log_size, covered) in expected {
-      store.add(1)
+      add_to_all(edit store, 1)
       store.sync()
       expect store.log_size() == log_size and store.checkpointed_transactions() == covered
     }
@@ -203,13 +180,13 @@ test "with a limit of 0 and no power, only a sync or a checkpoint with nothing t
   store.checkpoint()
   expect store.execute(:transfer(0, 1000, 1)) fails :no_such_record
   store.sync()
-  store.add(1)
+  add_to_all(edit store, 1)
   expect store.sync() fails PowerLost {}
   expect store.checkpoint() fails PowerLost {}
   expect store.records == List.filled(1000, 1)
-  expect store.counts() == Counts { transactions: 1, covered: 0, log_size: 5, chains: [1001] }
+  expect counts_of(store) == Counts { transactions: 1, covered: 0, log_size: 5, chains: [1001] }
 
-  store = Store.recover(store.crash(seed: 0), threads: 1)
+  store = after_crash(store)
   expect store.records == List.filled(1000, 0) and store.transactions == 0
 }
 
@@ -226,6 +203,6 @@ test "with a limit on the log, the disk stays small through a million transfers"
     expect limited.log_size() <= 10_000 and limited.disk().bytes.size <= 23_096
   }
 
-  recovered = Store.recover(limited.crash(seed: 0), threads: 4)
+  recovered = after_crash(limited, threads: 4)
   expect recovered.records == unlimited.records and recovered.transactions == 1_000_000
 }

@@ -2,44 +2,21 @@
 
 import codec
 
-import ./chainlog {
-  Form, LogLimit, PowerLost, Receipt, Settings, SimulatedDisk, Span, Steps, Store,
-}
+import ./chainlog { PowerLost, Receipt, Settings, SimulatedDisk, Span, Store }
 import ./checkpoints { is_damaged }
+import ./samples { add_five, after_crash, new_store, save }
 
-const everything = Span(0, 1000)
-
-fn new_store(chain_limit: Steps = 2500, log_limit: LogLimit? = none) -> Store {
-  Store(Settings { record_count: 1000, chain_limit, log_limit })
-}
-
-type Logged = as_command | as_results | at_limit
-
-// Adds 5 to every record, which costs 1,001 steps.
-fn Store.add(edit self, prefer: Form? = none) -> Logged {
-  Receipt { form, size: _, hit_limit } = @execute(:add(everything, 5), prefer)
-  match (form, hit_limit) {
-    (:command, false) => :as_command
-    (:results, false) => :as_results
-    (:results, true) => :at_limit
-    (:command, true) => panic("a command can't hit the limit")
-  }
-}
+// The ways in which `add_five` can be logged, while every record fits in a byte.
+const as_command = Receipt { form: :command, size: 5, hit_limit: false }
+const as_results = Receipt { form: :results, size: 1014, hit_limit: false }
+const at_limit = Receipt { ..as_results, hit_limit: true }
 
 fn Store.add_commands(edit self, count: Int) {
-  for _ in 0..count { expect @add() == :as_command }
-}
-
-fn Store.save(edit self, wants_checkpoint: Bool) {
-  if wants_checkpoint { @checkpoint() } else { @sync() }
-}
-
-fn Store.recovered(take self, threads: Int = 1, seed: Int = 0) -> Store {
-  Store.recover(@crash(u64(seed)), threads)
+  for _ in 0..count { expect @execute(add_five) == as_command }
 }
 
 // The chain limit, the count of transactions, and the value that every record has.
-fn Store.state(self) -> (Int, Int, Int) {
+fn Store.summary(self) -> (Int, Int, Int) {
   expect @records.all(value => value == @records[0])
   (@settings().chain_limit, @transactions, @records[0])
 }
@@ -47,18 +24,18 @@ fn Store.state(self) -> (Int, Int, Int) {
 fn Store.limit_on_disk(self) -> Int { chainlog.settings_on(@disk()).chain_limit }
 
 test "a higher limit lets a chain grow from the next transaction" {
-  var store = new_store()
+  var store = new_store(chain_limit: 2500)
   store.add_commands(2)
   store.set_chain_limit(5000)
   expect store.settings() == Settings { record_count: 1000, chain_limit: 5000 }
-  expect store.state() == (5000, 2, 10)
+  expect store.summary() == (5000, 2, 10)
   store.add_commands(2)
   expect store.chain_costs() == [4004]
-  expect store.add() == :at_limit
+  expect store.execute(add_five) == at_limit
 }
 
 test "a higher limit is recovered, with the chain that it allowed" {
-  var store = new_store()
+  var store = new_store(chain_limit: 2500)
   store.add_commands(2)
   store.set_chain_limit(5000)
   store.add_commands(2)
@@ -66,7 +43,7 @@ test "a higher limit is recovered, with the chain that it allowed" {
   disk = store.crash(seed: 0)
   expect chainlog.settings_on(disk).chain_limit == 5000
   store = Store.recover(disk, threads: each(1, 4))
-  expect store.state() == (5000, 4, 20) and store.chain_costs() == [4004]
+  expect store.summary() == (5000, 4, 20) and store.chain_costs() == [4004]
 }
 
 test "a chain that's within a lower limit carries on up to it" {
@@ -75,31 +52,31 @@ test "a chain that's within a lower limit carries on up to it" {
   store.set_chain_limit(2500)
   store.add_commands(1)
   expect store.chain_costs() == [2002]
-  expect store.add() == :at_limit
+  expect store.execute(add_five) == at_limit
   store.sync()
-  store = store.recovered()
-  expect store.state() == (2500, 3, 15) and store.chain_costs() == []
+  store = after_crash(store)
+  expect store.summary() == (2500, 3, 15) and store.chain_costs() == []
 }
 
 test "a limit is saved only by a sync or a checkpoint, even one with nothing else to save" {
-  var store = new_store()
+  var store = new_store(chain_limit: 2500)
   store.add_commands(1)
   store.sync()
   store.set_chain_limit(5000)
   expect store.limit_on_disk() == 2500
-  store = store.recovered()
-  expect store.state() == (2500, 1, 5)
+  store = after_crash(store)
+  expect store.summary() == (2500, 1, 5)
 
   store.set_chain_limit(5000)
   store.sync()
-  store = store.recovered()
-  expect store.state() == (5000, 1, 5)
+  store = after_crash(store)
+  expect store.summary() == (5000, 1, 5)
 
   store.checkpoint()
   store.set_chain_limit(7000)
   store.checkpoint()
-  store = store.recovered()
-  expect store.state() == (7000, 1, 5)
+  store = after_crash(store)
+  expect store.summary() == (7000, 1, 5)
 }
 
 test "a power cut keeps both the new limit and the transactions, or neither" {
@@ -109,50 +86,50 @@ test "a power cut keeps both the new limit and the transactions, or neither" {
   needed = if wants_checkpoint { 12 } else { 4 }
   for operations in 0..=needed {
     for seed in 0..20 {
-      var store = new_store(), is_confirmed = true
+      var store = new_store(chain_limit: 2500), is_confirmed = true
       store.add_commands(1)
       store.sync()
       store.set_chain_limit(limit)
-      _ = store.add()
+      _ = store.execute(add_five)
       store.cut_power_after(operations)
-      store.save(wants_checkpoint) catch PowerLost(_) { is_confirmed = false }
+      save(edit store, wants_checkpoint) catch PowerLost(_) { is_confirmed = false }
       expect is_confirmed == (operations == needed)
 
-      found = store.recovered(seed: seed).state()
+      found = after_crash(store, seed: u64(seed)).summary()
       expect found == (limit, 2, 10) or (not is_confirmed and found == (2500, 1, 5))
     }
   }
 }
 
 test "a limit of 0 allows no command, until it's raised" {
-  var store = new_store()
+  var store = new_store(chain_limit: 2500)
   store.set_chain_limit(0)
-  expect store.add(prefer: :command) == :at_limit
+  expect store.execute(add_five, prefer: :command) == at_limit
   store.set_chain_limit(2500)
   store.add_commands(1)
   expect store.chain_costs() == [1001]
 }
 
 test "setting the same limit leaves nothing to save, but a new one needs power" {
-  var store = new_store()
+  var store = new_store(chain_limit: 2500)
   wants_checkpoint = each(false, true)
   store.cut_power_after(0)
   store.set_chain_limit(2500)
-  store.save(wants_checkpoint)
+  save(edit store, wants_checkpoint)
   store.set_chain_limit(5000)
-  expect store.save(wants_checkpoint) fails PowerLost {}
-  expect store.state() == (5000, 0, 0)
-  expect store.recovered().state() == (2500, 0, 0)
+  expect save(edit store, wants_checkpoint) fails PowerLost {}
+  expect store.summary() == (5000, 0, 0)
+  expect after_crash(store).summary() == (2500, 0, 0)
 }
 
 test "going back to the saved limit can't be confirmed, once a sync may have saved another" {
-  var store = new_store()
+  var store = new_store(chain_limit: 2500)
   store.set_chain_limit(5000)
   store.cut_power_after(3)
   expect store.sync() fails PowerLost {}
   expect store.limit_on_disk() == 5000
   store.set_chain_limit(2500)
-  expect store.save(wants_checkpoint: each(false, true)) fails PowerLost {}
+  expect save(edit store, wants_checkpoint: each(false, true)) fails PowerLost {}
 }
 
 test "a lower limit cuts just the chains that cost more, with no transaction or checkpoint" {
@@ -162,7 +139,7 @@ test "a lower limit cuts just the chains that cost more, with no transaction or 
   if each(false, true) { store.sync() }
   if each(false, true) {
     store.sync()
-    store = store.recovered()
+    store = after_crash(store)
   }
 
   records = copy store.records
@@ -177,7 +154,7 @@ test "a lower limit cuts just the chains that cost more, with no transaction or 
 
   store.cut_power_after(4)
   store.sync()
-  store = store.recovered(threads: each(1, 4))
+  store = after_crash(store, threads: each(1, 4))
   expect store.settings().chain_limit == 1502 and store.chain_costs() == [1002]
   expect store.records == records and store.transactions == 5
   expect store.checkpointed_transactions() == 0
@@ -188,22 +165,22 @@ test "a log still opens if a chain that has ended was over the new limit" {
   var store = new_store(chain_limit: each(10_000, 2500))
   store.set_chain_limit(10_000)
   store.add_commands(4)
-  expect store.add(prefer: :results) == :as_results
+  expect store.execute(add_five, prefer: :results) == as_results
   store.set_chain_limit(2500)
   store.add_commands(2)
   store.sync()
-  store = store.recovered(threads: each(1, 4))
-  expect store.state() == (2500, 7, 35) and store.chain_costs() == [2002]
-  expect store.add() == :at_limit
+  store = after_crash(store, threads: each(1, 4))
+  expect store.summary() == (2500, 7, 35) and store.chain_costs() == [2002]
+  expect store.execute(add_five) == at_limit
 }
 
 test "the records of a cut count toward the limit on the log" {
-  var store = new_store(log_limit: 100)
+  var store = new_store(chain_limit: 2500, log_limit: 100)
   store.add_commands(2)
   store.set_chain_limit(2000)
   store.sync()
   expect store.log_size() == 0 and store.checkpointed_transactions() == 2
-  expect store.recovered().state() == (2000, 2, 10)
+  expect after_crash(store).summary() == (2000, 2, 10)
 }
 
 test "any flipped bit or missing end is reported, after the limit was lowered" {
@@ -228,7 +205,7 @@ test "a disk from before the limit could be changed can have it changed" {
   limit = each(0, 2001, 2002, Int.max_value())
   store.set_chain_limit(limit)
   store.sync()
-  store = store.recovered()
-  expect store.state() == (limit, 2, 10)
+  store = after_crash(store)
+  expect store.summary() == (limit, 2, 10)
   expect store.chain_costs() == if limit < 2002 { [] } else { [2002] }
 }

@@ -3,87 +3,71 @@
 import random { Rng }
 
 import ./chainlog { LogLimit, PowerLost, Settings, Span, Store }
-
-fn new_store(log_limit: LogLimit? = none) -> Store {
-  Store(Settings { record_count: 1000, chain_limit: 1_000_000, log_limit })
-}
-
-fn Store.transfer(edit self, times: Int = 1, from: Size = 0, to: Size = 1) {
-  for _ in 0..times { _ = @execute(:transfer(from, to, 5)) }
-}
-
-fn Store.recovered(take self, seed: u64 = 1) -> Store { Store.recover(@crash(seed), threads: 1) }
+import ./samples { State, after_crash, new_store, save, state_of, transfer_five }
 
 test "a checkpoint after two that lost their power fails for lack of it" {
   var store = new_store()
-  store.transfer(times: 10)
+  transfer_five(edit store, times: 10)
   store.sync()
   store.cut_power_after(4)
   expect store.checkpoint() fails PowerLost {}
-  store = store.recovered()
+  store = after_crash(store)
   expect store.transactions == 10
 
   store.cut_power_after(5)
   expect store.checkpoint() fails PowerLost {}
-  store.transfer(from: 2, to: 3)
+  transfer_five(edit store, from: 2, to: 3)
   expect store.checkpoint() fails PowerLost {}
   expect store.sync() fails PowerLost {}
   expect store.transactions == 11 and store.records[3] == 5
 
-  store = store.recovered()
+  store = after_crash(store)
   expect store.transactions == 10 and store.records[..4] == [-50, 50, 0, 0]
 }
 
 test "so does a sync that takes a checkpoint" {
   var store = new_store(log_limit: 40)
-  store.transfer(times: 10)
+  transfer_five(edit store, times: 10)
   store.sync()
-  store.transfer()
+  transfer_five(edit store)
   store.cut_power_after(4)
   expect store.sync() fails PowerLost {}
-  store = store.recovered()
+  store = after_crash(store)
   expect store.transactions == 11
 
-  store.transfer(times: 11)
+  transfer_five(edit store, times: 11)
   store.cut_power_after(5)
   expect store.sync() fails PowerLost {}
-  store.transfer(from: 2, to: 3)
+  transfer_five(edit store, from: 2, to: 3)
   expect store.sync() fails PowerLost {}
 
-  store = store.recovered()
+  store = after_crash(store)
   expect store.transactions == 22 and store.records[..4] == [-110, 110, 0, 0]
-}
-
-// All that recovery has to give back.
-data State { settings: Settings, transactions: Int, records: List<Int> }
-
-fn Store.state(self) -> State {
-  State { settings: @settings(), transactions: @transactions, records: @records }
 }
 
 // A caller who remembers what was last saved, and what the first call to fail was saving.
 type Caller { store: Store, saved: State, in_doubt: State? = none }
 
 fn Caller.new(log_limit: LogLimit?) -> Caller {
-  store = new_store(log_limit)
-  Caller { saved: store.state(), store }
+  store = new_store(log_limit: log_limit)
+  Caller { saved: state_of(store), store }
 }
 
-fn Caller.save(edit self, wants_checkpoint: Bool) {
-  (if wants_checkpoint { @store.checkpoint() } else { @store.sync() }) catch PowerLost(_) {
-    if @in_doubt is none { @in_doubt = @store.state() }
+fn Caller.try_save(edit self, wants_checkpoint: Bool) {
+  save(edit @store, wants_checkpoint) catch PowerLost(_) {
+    if @in_doubt is none { @in_doubt = state_of(@store) }
     return
   }
 
   // Once the power has failed, only a call with nothing to save succeeds.
-  expect @in_doubt is none or @store.state() == @saved
-  @saved = @store.state()
+  expect @in_doubt is none or state_of(@store) == @saved
+  @saved = state_of(@store)
 }
 
-fn Caller.recovered(take self, seed: u64) -> Caller {
-  store = (take @store).recovered(seed)
-  expect store.state() == @saved or store.state() == @in_doubt
-  Caller { saved: store.state(), store }
+fn Caller.restarted(take self, seed: u64) -> Caller {
+  store = after_crash(take @store, seed: seed)
+  expect state_of(store) == @saved or state_of(store) == @in_doubt
+  Caller { saved: state_of(store), store }
 }
 
 // The fills make the next checkpoint larger or smaller, by anything up to 16 sectors.
@@ -92,10 +76,10 @@ fn Caller.take_any_step(edit self, edit rng: Rng) {
   match rng.below(7) {
     0 => _ = @store.execute(:fill(span, 0))
     1 => _ = @store.execute(:fill(span, 1 << rng.below(61)))
-    2 => @store.transfer(from: rng.below(1000), to: rng.below(1000))
+    2 => transfer_five(edit @store, from: rng.below(1000), to: rng.below(1000))
     3 => @store.set_chain_limit([0, 10, 1_000_000][rng.below(3)])
-    4 => @save(wants_checkpoint: false)
-    else => @save(wants_checkpoint: true)
+    4 => @try_save(wants_checkpoint: false)
+    else => @try_save(wants_checkpoint: true)
   }
 }
 
@@ -107,18 +91,18 @@ test "wherever two power cuts fall, and whatever follows, the store comes back a
     for first in 0..=12 {
       for second in 0..=12 {
         var caller = Caller(log_limit)
-        caller.store.transfer(times: 10)
-        caller.save(wants_checkpoint: false)
-        if log_limit is not none { caller.store.transfer() }
+        transfer_five(edit caller.store, times: 10)
+        caller.try_save(wants_checkpoint: false)
+        if log_limit is not none { transfer_five(edit caller.store) }
         caller.store.cut_power_after(first)
-        caller.save(wants_checkpoint: log_limit is none)
-        caller = caller.recovered(rng.next())
+        caller.try_save(wants_checkpoint: log_limit is none)
+        caller = caller.restarted(rng.next())
 
-        if log_limit is not none { caller.store.transfer(times: 11) }
+        if log_limit is not none { transfer_five(edit caller.store, times: 11) }
         caller.store.cut_power_after(second)
-        caller.save(wants_checkpoint: log_limit is none)
+        caller.try_save(wants_checkpoint: log_limit is none)
         for _ in 0..6 { caller.take_any_step(edit rng) }
-        _ = caller.recovered(rng.next())
+        _ = caller.restarted(rng.next())
       }
     }
   }
@@ -130,7 +114,7 @@ test "however many power cuts there are, the store comes back as saved" (seed: u
   for _ in 0..40 {
     caller.store.cut_power_after(rng.below([8, 40][rng.below(2)]))
     for _ in 0..rng.below(12) { caller.take_any_step(edit rng) }
-    caller = caller.recovered(rng.next())
+    caller = caller.restarted(rng.next())
   }
 }
 
@@ -140,10 +124,10 @@ fn store_with_unused_space(log_limit: LogLimit?) -> Store {
   _ = store.execute(:fill(Span(0, 1_000_000), 1 << 60))
   store.checkpoint()
   expect store.disk().bytes.size == 8_011_803
-  store.transfer()
+  transfer_five(edit store)
   store.cut_power_after(4)
   expect store.checkpoint() fails PowerLost {}
-  store = store.recovered()
+  store = after_crash(store)
   expect store.transactions == 2 and store.disk().bytes.size == 16_023_526
 
   store.sync()
@@ -153,11 +137,11 @@ fn store_with_unused_space(log_limit: LogLimit?) -> Store {
 
 test "with a limit on the log, the first sync with anything to save gives unused space back" {
   var store = store_with_unused_space(log_limit: 16_000_000)
-  store.transfer(from: 2, to: 3)
+  transfer_five(edit store, from: 2, to: 3)
   store.sync()
   expect store.checkpointed_transactions() == 3 and store.log_size() == 0
   expect store.disk().bytes.size == 8_011_803
-  store.transfer()
+  transfer_five(edit store)
   store.sync()
   expect store.checkpointed_transactions() == 3
 }
@@ -171,25 +155,25 @@ test "a new chain limit is enough for that, but a sync with nothing to save need
   store.set_chain_limit(20)
   store.sync()
   expect store.disk().bytes.size == 8_011_803
-  expect store.recovered().settings().chain_limit == 20
+  expect after_crash(store).settings().chain_limit == 20
 }
 
 test "if that sync loses its power, its transaction is kept whole or not at all" {
   var store = store_with_unused_space(log_limit: 16_000_000)
-  before = store.state()
-  store.transfer(from: 2, to: 3)
-  after = store.state()
+  before = state_of(store)
+  transfer_five(edit store, from: 2, to: 3)
+  after = state_of(store)
 
   // It writes 15,649 sectors, and then takes five operations to switch to them and shrink the disk.
   store.cut_power_after(each(0, 4, 8000, 15_649, 15_650, 15_651, 15_652, 15_653))
   expect store.sync() fails PowerLost {}
-  found = store.recovered().state()
+  found = state_of(after_crash(store))
   expect found == before or found == after
 }
 
 test "with no limit on the log, unused space stays until a checkpoint is asked for" {
   var store = store_with_unused_space(log_limit: none)
-  store.transfer(from: 2, to: 3)
+  transfer_five(edit store, from: 2, to: 3)
   store.sync()
   expect store.checkpointed_transactions() == 2 and store.disk().bytes.size > 16_000_000
   store.checkpoint()
