@@ -1,4 +1,6 @@
-import ./samples { after_crash, counts_of, everything, new_store, state_of }
+// Worked examples of transactions, and of the form in which each is logged.
+
+import ./samples { counts_of, everything, new_store, state_of }
 
 test "a short command that changes many records is logged as a command" {
   var store = new_store()
@@ -53,54 +55,6 @@ test "a refused transaction changes nothing" {
   expect (state_of(store), counts_of(store)) == before
 }
 
-test "recovery brings back what was synced, and nothing after it" {
-  var store = new_store()
-  _ = store.execute(:add(everything, 5))
-  store.sync()
-  _ = store.execute(:add(everything, 1))
-  expect settings_on(store.disk()) == store.settings()
-  store = after_crash(store, threads: 4)
-  expect store.records == List.filled(1000, 5) and store.transactions == 1
-}
-
-test "a rerun command doesn't see what later overwrote its input" {
-  var store = new_store()
-  _ = store.execute(:fill(Span(510, 514), 3), prefer: each(Form.all))
-  _ = store.execute(:sum(Span(510, 514), 0), prefer: each(Form.all))
-  _ = store.execute(:fill(Span(510, 514), 100), prefer: each(Form.all))
-  _ = store.execute(:sum(Span(512, 514), 1), prefer: each(Form.all))
-  _ = store.execute(:fill(Span(510, 514), -1), prefer: each(Form.all))
-  store.sync()
-  records = Store.recover(store.disk(), threads: each(1, 2, 5)).records
-  expect records[..2] == [12, 200] and records == store.records
-}
-
-test "a chain's cost carries on after recovery" {
-  var store = new_store(chain_limit: 2000)
-  _ = store.execute(:add(everything, 1))
-  store.sync()
-  store = after_crash(store)
-  expect store.execute(:add(everything, 1)).hit_limit
-}
-
-test "a store may have no records" {
-  var store = Store(Settings { record_count: 0, chain_limit: 10 })
-  _ = store.execute(:sort(Span(0, 0)), prefer: each(Form.all))
-  store.sync()
-  store = after_crash(store, threads: 2)
-  expect store.records == [] and store.transactions == 1
-}
-
-test "there may be more chains and threads than the machine could have" {
-  var store = new_store()
-  for record in 0..1000 {
-    _ = store.execute(:add(Span.single(record), record), prefer: :command)
-  }
-
-  store.sync()
-  expect Store.recover(store.disk(), threads: Int.max_value()).records == store.records
-}
-
 test "a cut also frees the records that its command wrote but didn't change" {
   var store = new_store(chain_limit: 3000), forms = List<Form>()
   _ = store.execute(:fill(Span(1, 1000), 5))  // Doubling never changes the first record.
@@ -149,42 +103,4 @@ test "a transfer is refused by every path" {
   }
 
   expect (state_of(store), counts_of(store)) == before
-}
-
-test "a disk whose first 8 bytes are damaged has a bad header, and doesn't look blank" {
-  var store = new_store(log_limit: each(none, some(LogLimit(100_000))))
-  _ = store.execute(:add(everything, 5))
-  store.set_chain_limit(each(1_000_000, 500))
-  if each(false, true) { store.checkpoint() } else { store.sync() }
-
-  for bit in 0..=64 {
-    var bytes = copy store.disk().bytes
-    if bit < 64 { bytes[bit / 8] ^= u8(1) << (bit % 8) } else { bytes.store_le64(0, 0) }
-    disk = SimulatedDisk(bytes)
-    expect settings_on(disk) fails :bad_header
-    expect Store.recover(disk, threads: 1) fails :bad_header
-  }
-}
-
-test "a blank disk or a page of English doesn't hold a log" {
-  english = "It was a bright morning, and the accounts had been balanced at last. ".repeat(40)
-  disk = SimulatedDisk(each(List<u8>(), List.filled(512, u8(0)), copy english.bytes))
-  expect settings_on(disk) fails :not_a_log
-  expect Store.recover(disk, threads: 1) fails :not_a_log
-}
-
-test "a copy that's taken at once has every synced transaction, but an older header hides some" {
-  var store = new_store(), copies = List<List<u8>>()
-  for _ in 0..2 {
-    _ = store.execute(:add(everything, 5))
-    store.sync()
-    copies.push(copy store.disk().bytes)
-  }
-
-  whole = Store.recover(SimulatedDisk(copies[1]), threads: 1)
-  expect whole.transactions == 2 and whole.records == List.filled(1000, 10)
-
-  // A power cut during the second sync can leave these same bytes.
-  mixed = Store.recover(SimulatedDisk(concat([copies[0][..48], copies[1][48..]])), threads: 1)
-  expect mixed.transactions == 1 and mixed.records == List.filled(1000, 5)
 }

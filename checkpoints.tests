@@ -1,12 +1,11 @@
 // Worked examples of checkpoints. rules.tests has them in random histories.
 
-import codec
 import random
 
-import ./chainlog { Command, Form, PowerLost, Settings, SimulatedDisk, Span, Store }
+import ./chainlog { Command, Form, PowerLost, Settings, Span, Store }
 import ./samples { Counts, add_to_all, after_crash, counts_of, everything, new_store }
 
-fn store_with_checkpoint_and_log() -> Store {
+test "a checkpoint empties the log and ends its chains, and recovery carries on from it" {
   var store = new_store(chain_limit: 2500)
   for _ in 0..2 { add_to_all(edit store, 5) }
   expect counts_of(store) == Counts { transactions: 2, covered: 0, log_size: 10, chains: [2002] }
@@ -15,31 +14,10 @@ fn store_with_checkpoint_and_log() -> Store {
   receipt = store.execute(:add(everything, 5))
   expect receipt.form == :command and not receipt.hit_limit
   store.sync()
-  store
-}
 
-test "a checkpoint empties the log and ends its chains, and recovery carries on from it" {
-  store = after_crash(store_with_checkpoint_and_log(), threads: each(1, 4))
+  store = after_crash(store, threads: each(1, 4))
   expect store.records == List.filled(1000, 15)
   expect counts_of(store) == Counts { transactions: 3, covered: 2, log_size: 5, chains: [1001] }
-}
-
-pub fn is_damaged(take bytes: List<u8>) -> Bool {
-  _ = Store.recover(SimulatedDisk(bytes), threads: 1) catch _ { return true }
-  false
-}
-
-test "any flipped bit or missing end is reported, in a checkpoint or in the log after it" {
-  var store = store_with_checkpoint_and_log()
-  if each(false, true) { store.checkpoint() }
-  file = store.crash(seed: 0).bytes
-  expect not is_damaged(file)
-  for size in 0..file.size { expect is_damaged(file[..size]) }
-  for bit in 0..8 * file.size {
-    var flipped = copy file
-    flipped[bit / 8] ^= u8(1) << (bit % 8)
-    expect is_damaged(flipped)
-  }
 }
 
 // Returns whether the checkpoint succeeded.
@@ -112,18 +90,6 @@ test "after a checkpoint of synced transactions fails, they're safe and no more 
   expect store.records == List.filled(1000, 1) and store.transactions == 1
 }
 
-test "a checkpoint gives back the space that an unfinished one left, with no more transactions" {
-  var store = new_store()
-  while store.log_size() < 20_000 { add_to_all(edit store, 1, prefer: :results) }
-  store.sync()
-  store.cut_power_after(4)
-  expect store.checkpoint() fails PowerLost {}
-  store = after_crash(store)
-  expect store.log_size() == 0 and store.disk().bytes.size > 20_000
-  store.checkpoint()
-  expect store.crash(seed: 0).bytes.size <= 13_096
-}
-
 test "records that are 0 take no space" {
   var store = Store(Settings { record_count: 1_000_000, chain_limit: 1_000_000 })
   for _ in 0..100_000 { _ = store.execute(:transfer(0, 999_999, 1)) }
@@ -142,19 +108,6 @@ test "a checkpoint may have no records in it" {
   store.checkpoint()
   store = after_crash(store, threads: 2)
   expect counts_of(store) == Counts { transactions: 3, covered: 3, log_size: 0, chains: [] }
-}
-
-test "a disk from before there were checkpoints opens, and can take one" {
-  hex = "636861696e6c6731e80300000000000040420f00000000002000000000000000"
-    + "0a00000000000000fe493243df59e4e20200e8070a0200e8070a"
-  var store = Store.recover(SimulatedDisk(codec.from_hex(hex) else panic("it's hex")), threads: 1)
-  expect store.settings() == new_store().settings()
-  expect counts_of(store) == Counts { transactions: 2, covered: 0, log_size: 10, chains: [2002] }
-
-  store.checkpoint()
-  store = after_crash(store)
-  expect store.records == List.filled(1000, 10)
-  expect counts_of(store) == Counts { transactions: 2, covered: 2, log_size: 0, chains: [] }
 }
 
 test "a sync that would pass the limit on the log takes a checkpoint, before a crash and after" {

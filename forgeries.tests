@@ -317,7 +317,7 @@ test "a long forgery is refused or recovered just as a plain replay says" (seed:
   _ = check_long_forgery(seed)
 }
 
-test "a long forgery with a lowered limit is also treated as a plain replay says" (seed: u64) {
+test "a long forgery with a lowered limit is treated as a plain replay says" (seed: u64) {
   var rng = random.new(seed)
   (log, settings) = long_forgery(edit rng, has_bare_cuts: true)
 
@@ -327,7 +327,7 @@ test "a long forgery with a lowered limit is also treated as a plain replay says
   _ = expect_plain_outcome(log, Settings { ..settings, chain_limit }, edit rng, was_lowered: true)
 }
 
-test "a long forgery after a checkpoint is also treated as a plain replay says" (seed: u64) {
+test "a long forgery after a checkpoint is treated as a plain replay says" (seed: u64) {
   var rng = random.new(seed)
   (log, settings) = long_forgery(edit rng)
   var forger = Forger { rng, record_count: settings.record_count, may_overflow: false }
@@ -347,7 +347,7 @@ test "a long forgery after a checkpoint is also treated as a plain replay says" 
   }
 }
 
-test "some of those forgeries are refused, and many are recovered with hundreds of entries" {
+test "some long forgeries are refused, and many are recovered with hundreds of entries" {
   outcomes = List.filled_by(12, seed => check_long_forgery(u64(seed)))
   expect outcomes.count(outcome => outcome is none) >= 2
   expect outcomes.count(outcome => (outcome else 0) >= 300) >= 4

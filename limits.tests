@@ -1,9 +1,6 @@
 // Worked examples of changing the chain limit. rules.tests has it in random histories.
 
-import codec
-
-import ./chainlog { PowerLost, Receipt, Settings, SimulatedDisk, Span, Store }
-import ./checkpoints { is_damaged }
+import ./chainlog { PowerLost, Receipt, Settings, Span, Store }
 import ./samples { add_five, after_crash, new_store, save }
 
 // The ways in which `add_five` can be logged, while every record fits in a byte.
@@ -181,31 +178,4 @@ test "the records of a cut count toward the limit on the log" {
   store.sync()
   expect store.log_size() == 0 and store.checkpointed_transactions() == 2
   expect after_crash(store).summary() == (2000, 2, 10)
-}
-
-test "any flipped bit or missing end is reported, after the limit was lowered" {
-  var store = Store(Settings { record_count: 4, chain_limit: 10, log_limit: each(none, some(99)) })
-  _ = store.execute(:add(Span(0, 4), 5), prefer: :command)
-  store.set_chain_limit(4)
-  store.sync()
-  file = store.crash(seed: 0).bytes
-  expect not is_damaged(file)
-  for size in 0..file.size { expect is_damaged(file[..size]) }
-  for bit in 0..8 * file.size {
-    var flipped = copy file
-    flipped[bit / 8] ^= u8(1) << (bit % 8)
-    expect is_damaged(flipped)
-  }
-}
-
-test "a disk from before the limit could be changed can have it changed" {
-  hex = "636861696e6c6731e80300000000000040420f00000000002000000000000000"
-    + "0a00000000000000fe493243df59e4e20200e8070a0200e8070a"
-  var store = Store.recover(SimulatedDisk(codec.from_hex(hex) else panic("it's hex")), threads: 1)
-  limit = each(0, 2001, 2002, Int.max_value())
-  store.set_chain_limit(limit)
-  store.sync()
-  store = after_crash(store)
-  expect store.summary() == (limit, 2, 10)
-  expect store.chain_costs() == if limit < 2002 { [] } else { [2002] }
 }

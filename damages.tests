@@ -1,0 +1,76 @@
+// Worked examples of damaged disks. forgeries.tests has damage with a good checksum.
+
+import ./chainlog { LogLimit, Settings, SimulatedDisk, Span, Store }
+import ./samples { add_to_all, new_store, save }
+
+fn is_damaged(take bytes: List<u8>) -> Bool {
+  _ = Store.recover(SimulatedDisk(bytes), threads: 1) catch _ { return true }
+  false
+}
+
+fn flipped(take file: List<u8>, bit: Size) -> List<u8> {
+  file[bit / 8] ^= u8(1) << (bit % 8)
+  file
+}
+
+fn expect_any_damage_is_reported(file: [u8]) {
+  expect not is_damaged(file)
+  for size in 0..file.size { expect is_damaged(file[..size]) }
+  for bit in 0..8 * file.size { expect is_damaged(flipped(file, bit)) }
+}
+
+test "any flipped bit or missing end is reported, in a checkpoint or in the log after it" {
+  var store = new_store(chain_limit: 2500)
+  for _ in 0..2 { add_to_all(edit store, 5) }
+  store.checkpoint()
+  add_to_all(edit store, 5)
+  store.sync()
+  if each(false, true) { store.checkpoint() }
+  expect_any_damage_is_reported(store.crash(seed: 0).bytes)
+}
+
+test "any flipped bit or missing end is reported, after the chain limit was lowered" {
+  var store = Store(Settings { record_count: 4, chain_limit: 10, log_limit: each(none, some(99)) })
+  _ = store.execute(:add(Span(0, 4), 5), prefer: :command)
+  store.set_chain_limit(4)
+  store.sync()
+  expect_any_damage_is_reported(store.crash(seed: 0).bytes)
+}
+
+test "a disk whose first 8 bytes are damaged has a bad header, and doesn't look blank" {
+  var store = new_store(log_limit: each(none, some(LogLimit(100_000))))
+  add_to_all(edit store, 5)
+  store.set_chain_limit(each(1_000_000, 500))
+  save(edit store, wants_checkpoint: each(false, true))
+
+  for bit in 0..=64 {
+    var bytes = copy store.disk().bytes
+    if bit < 64 { bytes[bit / 8] ^= u8(1) << (bit % 8) } else { bytes.store_le64(0, 0) }
+    disk = SimulatedDisk(bytes)
+    expect chainlog.settings_on(disk) fails :bad_header
+    expect Store.recover(disk, threads: 1) fails :bad_header
+  }
+}
+
+test "a blank disk or a page of English doesn't hold a log" {
+  english = "It was a bright morning, and the accounts had been balanced at last. ".repeat(40)
+  disk = SimulatedDisk(each(List<u8>(), List.filled(512, u8(0)), copy english.bytes))
+  expect chainlog.settings_on(disk) fails :not_a_log
+  expect Store.recover(disk, threads: 1) fails :not_a_log
+}
+
+test "a copy that's taken at once has every synced transaction, but an older header hides some" {
+  var store = new_store(), copies = List<List<u8>>()
+  for _ in 0..2 {
+    add_to_all(edit store, 5)
+    store.sync()
+    copies.push(copy store.disk().bytes)
+  }
+
+  whole = Store.recover(SimulatedDisk(copies[1]), threads: 1)
+  expect whole.transactions == 2 and whole.records == List.filled(1000, 10)
+
+  // A power cut during the second sync can leave these same bytes.
+  mixed = Store.recover(SimulatedDisk(concat([copies[0][..48], copies[1][48..]])), threads: 1)
+  expect mixed.transactions == 1 and mixed.records == List.filled(1000, 5)
+}
