@@ -7,6 +7,7 @@ import ./journal { Journal }
 import ./model { PlainChains }
 import ./plans { Plan }
 import ./replay
+import ./samples { after_crash, save }
 import ./surveys { Survey }
 import ./workloads { random_command }
 
@@ -158,7 +159,7 @@ test "a small bank's business is logged and recovered as the model says" (seed: 
     commands.extend([:duplicate(audited, 300), :sort(Span(300, 450))])
     for command in commands { execute(edit store, edit expected, command, none) }
     store.sync()
-    store = Store.recover(store.crash(seed), threads: 1 + rng.below(4))
+    store = after_crash(store, threads: 1 + rng.below(4), seed)
     expect_same(store, expected)
   }
 }
@@ -194,29 +195,6 @@ test "just the needed chains are rerun, and each command sees what it first read
   }
 }
 
-test "crash after crash, a sync is kept if it succeeded, and otherwise whole or not at all" (
-  seed: u64,
-) {
-  var rng = random.new(seed)
-  settings = random_settings(edit rng)
-  var store = Store(settings), saved = Expected(settings)
-  for _ in 0..8 {
-    var latest = saved, is_confirmed = true
-    execute_some(edit store, edit latest, edit rng, rng.below(12))
-    store.cut_power_after(rng.below(6))
-    store.sync() catch PowerLost(_) { is_confirmed = false }
-
-    // A caller who carries on regardless mustn't harm the log.
-    store.cut_power_after(0)
-    _ = store.execute(:transfer(0, 0, 0))
-    expect store.sync() fails PowerLost {}
-
-    store = Store.recover(store.crash(rng.next()), threads: 1 + rng.below(4))
-    if is_confirmed or store.transactions != saved.transactions { saved = latest }
-    expect_same(store, saved)
-  }
-}
-
 // Whether there's more than a long header and the entries that it counts.
 fn has_unused_space(file: [u8]) -> Bool {
   file.size > journal.long_header_size + Int(file.load_le64(32))
@@ -233,7 +211,7 @@ fn try_save(edit store: Store, edit expected: Expected, wants_checkpoint: Bool) 
   if takes_checkpoint { expected.checkpoint() }
   expected.has_anything_to_save = false
 
-  (if wants_checkpoint { store.checkpoint() } else { store.sync() }) catch PowerLost(_) {
+  save(edit store, wants_checkpoint) catch PowerLost(_) {
     expect_same_in_memory(store, before)
     return false
   }
@@ -254,35 +232,71 @@ fn try_save(edit store: Store, edit expected: Expected, wants_checkpoint: Bool) 
   true
 }
 
-test "whenever checkpoints are taken or cut short, the store comes back as saved" (seed: u64) {
-  var rng = random.new(seed)
-  log_limit: LogLimit? = [none, none, some(0), some(30), some(3000)][rng.below(5)]
-  settings = Settings { ..random_settings(edit rng), log_limit }
+// What may happen between one crash and the next.
+data Odds {
+  most_saves: Size,
+  // The chance that a save is a checkpoint, and not a sync.
+  checkpoint: F64,
+  // The chance that the power fails, after fewer than `power_cut_within` disk operations.
+  power_cut: F64,
+  power_cut_within: Size,
+}
+
+// Crashes a store again and again, and checks that it comes back as last saved, or else with all
+// that a failed save was saving. `work` changes the store and the model before each save.
+fn check_crashes(
+  edit rng: Rng,
+  settings: Settings,
+  odds: Odds,
+  work: fn(edit Store, edit Expected, edit Rng),
+) {
   var store = Store(settings), saved = Expected(settings)
   for _ in 0..8 {
     var latest = saved
-    if rng.below(4) > 0 { store.cut_power_after(rng.below(30)) }
-    for _ in 0..1 + rng.below(3) {
-      execute_some(edit store, edit latest, edit rng, rng.below(6))
-      if not try_save(edit store, edit latest, wants_checkpoint: rng.chance(0.5)) { break }
+    if rng.chance(odds.power_cut) { store.cut_power_after(rng.below(odds.power_cut_within)) }
+    for _ in 0..1 + rng.below(odds.most_saves) {
+      work(edit store, edit latest, edit rng)
+      if not try_save(edit store, edit latest, rng.chance(odds.checkpoint)) { break }
       saved = latest
     }
 
-    // A caller who carries on regardless mustn't harm the disk.
+    // A caller who carries on regardless mustn't harm the disk, and none of this may be recovered.
+    store.set_chain_limit(rng.below(100))
     store.cut_power_after(0)
     _ = store.execute(:transfer(0, 0, 0))
     expect store.checkpoint() fails PowerLost {}
     expect store.sync() fails PowerLost {}
 
-    store = Store.recover(store.crash(rng.next()), threads: [1, 2, 3, 64][rng.below(4)])
-    expect store.settings() == settings
-    if (store.transactions, store.checkpointed_transactions())
-        != (saved.transactions, saved.covered) {
+    store = after_crash(store, threads: [1, 2, 3, 4, 64][rng.below(5)], seed: rng.next())
+    if (store.settings(), store.transactions, store.checkpointed_transactions(), store.log_size())
+        != (saved.settings, saved.transactions, saved.covered, saved.log.size) {
       saved = latest
     }
 
     expect_same(store, saved)
+    expect store.chain_costs().all(cost => cost <= saved.settings.chain_limit)
   }
+}
+
+test "crash after crash, a sync is kept if it succeeded, and otherwise whole or not at all" (
+  seed: u64,
+) {
+  var rng = random.new(seed)
+  settings = random_settings(edit rng)
+  odds = Odds { most_saves: 1, checkpoint: 0.0, power_cut: 1.0, power_cut_within: 6 }
+  check_crashes(edit rng, settings, odds, (edit store, edit expected, edit dice) => {
+    execute_some(edit store, edit expected, edit dice, dice.below(12))
+  })
+}
+
+test "whenever checkpoints are taken or cut short, the store comes back as saved" (seed: u64) {
+  var rng = random.new(seed)
+  log_limit: LogLimit? = [none, none, some(0), some(30), some(3000)][rng.below(5)]
+  settings = Settings { ..random_settings(edit rng), log_limit }
+  odds = Odds { most_saves: 3, checkpoint: 0.5, power_cut: 0.75, power_cut_within: 30 }
+  check_crashes(edit rng, settings, odds, (edit store, edit expected, edit dice) => {
+    execute_some(edit store, edit expected, edit dice, dice.below(6))
+  })
 }
 
 // Sets the limit in both the store and the model, often to just about what a chain costs.
@@ -310,29 +324,11 @@ test "however the chain limit changes, the store comes back as saved, and within
   var rng = random.new(seed)
   log_limit: LogLimit? = [none, none, none, some(0), some(300)][rng.below(5)]
   settings = Settings { ..random_settings(edit rng), log_limit }
-  var store = Store(settings), saved = Expected(settings)
-  for _ in 0..8 {
-    var latest = saved
-    if rng.chance(0.5) { store.cut_power_after(rng.below(16)) }
-    for _ in 0..1 + rng.below(3) {
-      for _ in 0..rng.below(4) {
-        execute_some(edit store, edit latest, edit rng, rng.below(3) * rng.below(5))
-        set_random_limit(edit store, edit latest, edit rng)
-      }
-
-      if not try_save(edit store, edit latest, wants_checkpoint: rng.chance(0.2)) { break }
-      saved = latest
+  odds = Odds { most_saves: 3, checkpoint: 0.2, power_cut: 0.5, power_cut_within: 16 }
+  check_crashes(edit rng, settings, odds, (edit store, edit expected, edit dice) => {
+    for _ in 0..dice.below(4) {
+      execute_some(edit store, edit expected, edit dice, dice.below(3) * dice.below(5))
+      set_random_limit(edit store, edit expected, edit dice)
     }
-
-    // A limit that's never saved mustn't be recovered.
-    store.set_chain_limit(rng.below(100))
-    store = Store.recover(store.crash(rng.next()), threads: [1, 2, 3, 64][rng.below(4)])
-    if (store.settings(), store.transactions, store.checkpointed_transactions(), store.log_size())
-        != (saved.settings, saved.transactions, saved.covered, saved.log.size) {
-      saved = latest
-    }
-
-    expect_same(store, saved)
-    expect store.chain_costs().all(cost => cost <= saved.settings.chain_limit)
-  }
+  })
 }
