@@ -5,14 +5,10 @@ import random { Rng }
 
 import chainlog { Command, PowerLost, Settings, Span, Store }
 
+import ./checks { check }
+
 const record_count = 1_000_000
 const log_limit = 200_000
-
-data Broken { rule: Text }
-
-fn check(is_true: Bool, rule: Str) {
-  if not is_true { fail Broken { rule } }
-}
 
 fn random_command(edit rng: Rng) -> Command {
   start = rng.below(record_count - 1000)

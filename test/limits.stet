@@ -5,15 +5,11 @@ import random { Rng }
 
 import chainlog { Command, Settings, Span, Store }
 
+import ./checks { check }
+
 const branches = 100
 const branch_size = 10_000
 const record_count = branches * branch_size
-
-data Broken { rule: Text }
-
-fn check(is_true: Bool, rule: Str) {
-  if not is_true { fail Broken { rule } }
-}
 
 fn random_command(edit rng: Rng) -> Command {
   start = rng.below(branches) * branch_size

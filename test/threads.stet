@@ -4,6 +4,8 @@ import random { Rng }
 
 import chainlog { Command, Settings, Span, Store }
 
+import ./checks { check }
+
 const record_count = 1_000_000
 const transactions = 30_000
 
@@ -23,12 +25,6 @@ fn random_command(edit rng: Rng) -> Command {
     else => :digest(span, rng.below(5000), elsewhere)
   }
 }
-
-fn check(is_true: Bool, rule: Str) {
-  if not is_true { fail Broken { rule } }
-}
-
-data Broken { rule: Text }
 
 fn main() {
   var first_records: List<Int>? = none
