@@ -3,7 +3,9 @@
 import random
 
 import ./chainlog { Command, Form, PowerLost, Settings, Span, Store }
-import ./samples { Counts, add_to_all, after_crash, counts_of, everything, new_store }
+import ./samples {
+  Counts, add_to_all, after_crash, checkpointed_disk_bound, counts_of, everything, new_store,
+}
 
 test "a checkpoint empties the log and ends its chains, and recovery carries on from it" {
   var store = new_store(chain_limit: 2500)
@@ -42,7 +44,7 @@ fn check_power_cut(prefer: Form?, operations: Size, seed: u64) -> Bool {
   expect found == (4, latest) or (not is_confirmed and found == (2, List.filled(1000, 8)))
 
   store.checkpoint()
-  expect store.disk().bytes.size <= 13_096
+  expect store.disk().bytes.size <= checkpointed_disk_bound(store.records)
   store = after_crash(store, threads: 1, seed)
   expect (store.transactions, store.records) == found
   is_confirmed
@@ -95,7 +97,7 @@ test "records that are 0 take no space" {
   for _ in 0..100_000 { _ = store.execute(:transfer(0, 999_999, 1)) }
   store.sync()
   store.checkpoint()
-  expect store.disk().bytes.size <= 4136
+  expect store.disk().bytes.size <= checkpointed_disk_bound(store.records)
 
   store = after_crash(store, threads: 4)
   expect store.transactions == 100_000 and store.records.count(value => value != 0) == 2
@@ -145,6 +147,7 @@ test "with a limit of 0 and no power, only a sync or a checkpoint with nothing t
 
 test "with a limit on the log, the disk stays small through a million transfers" {
   var limited = new_store(log_limit: 10_000), unlimited = new_store(), rng = random.new(1)
+  largest_disk = checkpointed_disk_bound(List.filled(1000, 1)) + 10_000
   for _ in 0..10_000 {
     for _ in 0..100 {
       transfer = Command.transfer(rng.below(1000), rng.below(1000), 1 + rng.below(100))
@@ -153,7 +156,7 @@ test "with a limit on the log, the disk stays small through a million transfers"
     }
 
     limited.sync()
-    expect limited.log_size() <= 10_000 and limited.disk().bytes.size <= 23_096
+    expect limited.log_size() <= 10_000 and limited.disk().bytes.size <= largest_disk
   }
 
   recovered = after_crash(limited, threads: 4)

@@ -7,7 +7,7 @@ import ./journal { Journal }
 import ./model { PlainChains }
 import ./plans { Plan }
 import ./replay
-import ./samples { after_crash, save }
+import ./samples { after_crash, checkpointed_disk_bound, save }
 import ./surveys { Survey }
 import ./workloads { random_command }
 
@@ -225,8 +225,7 @@ fn try_save(edit store: Store, edit expected: Expected, wants_checkpoint: Bool) 
   }
 
   if takes_checkpoint {
-    nonzero = expected.records.count(value => value != 0)
-    expect store.disk().bytes.size <= 4096 + min(9 * expected.records.size, 20 * nonzero)
+    expect store.disk().bytes.size <= checkpointed_disk_bound(expected.records)
   }
 
   true

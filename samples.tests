@@ -45,3 +45,8 @@ pub fn counts_of(store: Store) -> Counts {
     chains: store.chain_costs().map(cost => Int(cost)),
   }
 }
+
+// The largest disk that README.md allows just after a checkpoint of these records.
+pub fn checkpointed_disk_bound(records: [Int]) -> Int {
+  80 + 3 + min(9 * records.size, 20 * records.count(value => value != 0))
+}

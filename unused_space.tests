@@ -1,7 +1,9 @@
 // Worked examples of the space that a checkpoint leaves on the disk if it loses its power.
 
 import ./chainlog { LogLimit, PowerLost, Settings, Span, Store }
-import ./samples { add_to_all, after_crash, new_store, state_of, transfer_five }
+import ./samples {
+  add_to_all, after_crash, checkpointed_disk_bound, new_store, state_of, transfer_five,
+}
 
 test "a checkpoint gives back the space that an unfinished one left, with no more transactions" {
   var store = new_store()
@@ -12,7 +14,8 @@ test "a checkpoint gives back the space that an unfinished one left, with no mor
   store = after_crash(store)
   expect store.log_size() == 0 and store.disk().bytes.size > 20_000
   store.checkpoint()
-  expect store.crash(seed: 0).bytes.size <= 13_096
+  bound = checkpointed_disk_bound(store.records)
+  expect store.crash(seed: 0).bytes.size <= bound
 }
 
 // A million records, recovered from a checkpoint that lost its power before it gave its space back.

@@ -55,5 +55,5 @@ fn main() {
   }
 
   check(store.checkpointed_transactions() == plain.transactions, "the last checkpoint finished")
-  check(store.disk().bytes.size <= 4096 + 9 * record_count, "the space is given back")
+  check(store.disk().bytes.size <= 80 + 3 + 9 * record_count, "the space is given back")
 }
