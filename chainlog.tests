@@ -1,6 +1,6 @@
 // Worked examples of transactions, and of the form in which each is logged.
 
-import ./samples { counts_of, everything, new_store, state_of }
+import ./samples { add_to_all, after_crash, counts_of, everything, new_store, state_of }
 
 test "a short command that changes many records is logged as a command" {
   var store = new_store()
@@ -55,11 +55,58 @@ test "a refused transaction changes nothing" {
   expect (state_of(store), counts_of(store)) == before
 }
 
+test "a refusal, a loss of power and a blank disk each say what's wrong" {
+  var store = new_store(), messages = List<Text>()
+  add_to_all(edit store, 5)
+  _ = store.execute(:fill(Span(0, 1001), 1)) catch refusal { messages.push("{refusal}") }
+  _ = store.execute(:add(everything, Int.max_value())) catch refusal { messages.push("{refusal}") }
+  store.cut_power_after(0)
+  store.sync() catch lost { messages.push("{lost}") }
+  _ = Store.recover(SimulatedDisk([]), threads: 1) catch damage { messages.push("{damage}") }
+  expect messages == [
+    "the command names a record that the store doesn't have",
+    "a result of the command doesn't fit in 64 bits",
+    "the disk has lost its power",
+    "the disk doesn't hold a log",
+  ]
+}
+
+test "a transaction that changes nothing is logged as empty results, and counted" {
+  var store = new_store()
+  for command in [Command.add(everything, 0), Command.transfer(7, 7, 5)] {
+    expect store.execute(command) == Receipt { form: :results, size: 2, hit_limit: false }
+  }
+
+  store.sync()
+  expect store.disk().bytes.size == 52
+  store = after_crash(store)
+  expect store.transactions == 2 and store.chain_costs() == []
+}
+
 test "a cut also frees the records that its command wrote but didn't change" {
   var store = new_store(chain_limit: 3000), forms = List<Form>()
   _ = store.execute(:fill(Span(1, 1000), 5))  // Doubling never changes the first record.
   for _ in 0..4 { forms.push(store.execute(:scale(everything, 2, 1)).form) }
   expect forms == [:command, :results, :command, :command]
+}
+
+test "a cut doesn't free the records that its command only read, but a checkpoint does" {
+  var store = new_store(chain_limit: 1200)
+  (first, last) = (Span(0, 500), Span(500, 1000))
+  duplicate = Command.duplicate(first, 500)
+  at_limit = Receipt { form: :results, size: 509, hit_limit: true }
+  _ = store.execute(:fill(first, 7))
+  _ = store.execute(:add(first, 1))
+  expect store.chain_costs() == [1002]
+  expect store.execute(duplicate) == at_limit and store.chain_costs() == [1002]
+
+  _ = store.execute(:fill(last, 0), prefer: :results)
+  expect store.execute(duplicate) == at_limit and store.chain_costs() == [1002]
+
+  _ = store.execute(:fill(last, 0))
+  store.checkpoint()
+  expect store.execute(duplicate) == Receipt { form: :command, size: 6, hit_limit: false }
+  expect store.chain_costs() == [501]
 }
 
 test "damage to a log that several threads read is reported as a bad checksum" {

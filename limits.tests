@@ -1,7 +1,7 @@
 // Worked examples of changing the chain limit. rules.tests has it in random histories.
 
 import ./chainlog { PowerLost, Receipt, Settings, Span, Store }
-import ./samples { add_five, after_crash, new_store, save }
+import ./samples { Counts, add_five, after_crash, counts_of, new_store, save }
 
 // The ways in which `add_five` can be logged, while every record fits in a byte.
 const as_command = Receipt { form: :command, size: 5, hit_limit: false }
@@ -155,6 +155,23 @@ test "a lower limit cuts just the chains that cost more, with no transaction or 
   expect store.settings().chain_limit == 1502 and store.chain_costs() == [1002]
   expect store.records == records and store.transactions == 5
   expect store.checkpointed_transactions() == 0
+}
+
+test "raising the limit again undoes no cut, and the header says so until a checkpoint" {
+  var store = new_store(chain_limit: 10_000)
+  store.add_commands(1)
+  store.sync()
+  store.set_chain_limit(1000)
+  store.set_chain_limit(10_000)
+  expect counts_of(store) == Counts { transactions: 1, covered: 0, log_size: 1020, chains: [] }
+
+  store.sync()
+  expect store.disk().bytes.size == 1068 and store.disk().bytes.starts_with("lowered1")
+  store = after_crash(store)
+  expect store.summary() == (10_000, 1, 5) and store.chain_costs() == []
+
+  store.checkpoint()
+  expect store.disk().bytes.size == 1094 and store.disk().bytes.starts_with("chainlg2")
 }
 
 test "a log still opens if a chain that has ended was over the new limit" {
