@@ -8,8 +8,6 @@
 
 pub module
 
-import parallel
-
 import ./arithmetic
 import ./buffers { Buffer }
 import ./chains { Chains }
@@ -17,13 +15,12 @@ import ./commands { transfer_cost }
 import ./disks
 import ./entries
 import ./formats
-import ./journal { BadEntry, Journal }
+import ./journal { Journal }
 import ./owners
-import ./plans { Plan }
+import ./plans
 import ./policy
-import ./replay
+import ./recovery { Recovered }
 import ./spans
-import ./surveys { Survey }
 
 pub type Command = commands.Command
 pub type Denominator = arithmetic.Denominator
@@ -104,14 +101,7 @@ pub fn Store.recover(take disk: SimulatedDisk, threads: ThreadCount) -> Store fa
   claim (fails :not_a_log) == (settings_on(disk) fails :not_a_log)
 
   opened = Journal.open(disk)
-  var (chains, entry_count, history) = verified_survey(opened, threads).into_parts()
-  transactions = transactions_in(opened, entry_count)
-  limit = opened.settings().chain_limit
-  if not chains.are_within(limit) { fail :bad_header }
-
-  plan = Plan(opened.synced(), chains, history, threads)
-  records = replay.recover_records(opened.synced(), plan) catch bad { fail opened.damage_at(bad) }
-  chains.set_limit(limit)
+  Recovered { records, transactions, chains } = recovery.recover(opened, threads)
   Store {
     least_saving: opened.settings().least_saving(transfer_cost),
     records,
@@ -119,53 +109,6 @@ pub fn Store.recover(take disk: SimulatedDisk, threads: ThreadCount) -> Store fa
     journal: opened,
     chains,
   }
-}
-
-// A shorter log than this is read before other threads would get going.
-const least_shared_log = 256 * 1024
-
-fn verified_survey(opened: Journal, threads: ThreadCount) -> Survey fails Damage {
-  claim if succeeds and opened.is_open() { opened.is_sound() }
-
-  log = opened.synced()
-  settings = opened.settings()
-  was_lowered = opened.was_lowered()
-
-  // A survey takes memory for each record, so it starts early only if the log is at least as large.
-  if threads == 1 or log.size < max(least_shared_log, settings.record_count) {
-    opened.verify()
-    return Survey(log, settings, was_lowered: was_lowered) catch bad { fail opened.damage_at(bad) }
-  }
-
-  // The survey stays on this thread, so that later work can reuse the memory that it frees. Its
-  // failure is held back, since a bad checksum is what explains a bad entry.
-  var damage = Damage.bad_checksum
-  (survey, _) = parallel.both_complete(
-    () => some(
-      Survey(log, settings, uses_two_threads: threads > 2, was_lowered: was_lowered)
-    ) catch bad {
-      damage = opened.damage_at(bad)
-      none
-    },
-    () => opened.verify(),
-  )
-
-  survey else fail damage
-}
-
-// Recovery replays a checkpoint like any other results, but it stands for all that it covers.
-fn transactions_in(opened: Journal, entry_count: Size) -> Size fails Damage {
-  checkpoint = opened.checkpoint()
-  has_checkpoint = checkpoint.size > 0
-  if has_checkpoint
-      and not entries.is_results(
-        opened.synced()[..checkpoint.size],
-        opened.settings().record_count,
-      ) {
-    fail opened.damage_at(BadEntry { offset: 0 })
-  }
-
-  Size.of(checkpoint.transactions + entry_count - Int(has_checkpoint)) else fail :bad_header
 }
 
 // The settings of the store on this disk. They decide how much memory recovery takes, and how long

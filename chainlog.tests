@@ -109,22 +109,6 @@ test "a cut doesn't free the records that its command only read, but a checkpoin
   expect store.chain_costs() == [501]
 }
 
-test "damage to a log that several threads read is reported as a bad checksum" {
-  var store = new_store()
-  while store.log_size() < least_shared_log {
-    _ = store.execute(:fill(everything, Int.min_value() + store.transactions), prefer: :results)
-  }
-
-  store.sync()
-  threads = each(2, 3)
-  expect Store.recover(store.disk(), threads).records == store.records
-
-  // One of these is a tag, which a survey notices too, and the other is a value.
-  var bytes = copy store.disk().bytes
-  bytes[journal.header_size + each(0, 100)] ^= 0x40
-  expect Store.recover(SimulatedDisk(bytes), threads) fails :bad_checksum
-}
-
 test "a wide command that's refused partway through changes nothing" {
   var store = new_store()
   _ = store.execute(:fill(everything, 12_345))

@@ -1,7 +1,9 @@
 // Worked examples of damaged disks. forgeries.tests has damage with a good checksum.
 
 import ./chainlog { LogLimit, PowerLost, Settings, SimulatedDisk, Span, Store }
-import ./samples { add_to_all, new_store, save, transfer_five }
+import ./journal
+import ./recovery
+import ./samples { add_to_all, everything, new_store, save, transfer_five }
 
 fn is_damaged(take bytes: List<u8>) -> Bool {
   _ = Store.recover(SimulatedDisk(bytes), threads: 1) catch _ { return true }
@@ -91,6 +93,22 @@ test "after a checkpoint loses its power, damage is reported everywhere but in u
       else => expect Store.recover(disk, threads: 1) fails :bad_checksum
     }
   }
+}
+
+test "damage to a log that several threads read is reported as a bad checksum" {
+  var store = new_store()
+  while store.log_size() < recovery.least_shared_size {
+    _ = store.execute(:fill(everything, Int.min_value() + store.transactions), prefer: :results)
+  }
+
+  store.sync()
+  threads = each(2, 3)
+  expect Store.recover(store.disk(), threads).records == store.records
+
+  // One of these is a tag, which a survey notices too, and the other is a value.
+  var bytes = copy store.disk().bytes
+  bytes[journal.header_size + each(0, 100)] ^= 0x40
+  expect Store.recover(SimulatedDisk(bytes), threads) fails :bad_checksum
 }
 
 test "a disk whose first 8 bytes are damaged has a bad header, and doesn't look blank" {

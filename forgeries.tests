@@ -8,22 +8,26 @@ import random { Rng }
 import ./chainlog { Command, Form, Settings, SimulatedDisk, Span, Store, ThreadCount }
 import ./journal { Journal, header_size, long_header_size }
 import ./model
-import ./stages
+import ./recovery { Tuning }
 import ./workloads { random_command, random_span }
 
 // A checksum stops accidents, but anyone can give bad entries a good one.
+fn forged_journal(entries: [u8], settings: Settings, was_lowered: Bool) -> Journal {
+  var forgery =
+    Journal(if was_lowered { Settings { ..settings, chain_limit: 1 << 60 } } else { settings })
+  forgery.unsynced.extend(entries)
+  forgery.set_chain_limit(settings.chain_limit)
+  forgery.sync() catch _ { panic("the power is on") }
+  forgery
+}
+
 fn forged(
   entries: [u8],
   threads: ThreadCount,
   settings: Settings = Settings { record_count: 30, chain_limit: 1000 },
   was_lowered: Bool = false,
 ) -> Store {
-  var forgery =
-    Journal(if was_lowered { Settings { ..settings, chain_limit: 1 << 60 } } else { settings })
-  forgery.unsynced.extend(entries)
-  forgery.set_chain_limit(settings.chain_limit)
-  forgery.sync() catch _ { panic("the power is on") }
-  Store.recover(forgery.disk, threads)
+  Store.recover(forged_journal(entries, settings, was_lowered).disk, threads)
 }
 
 fn disk_that_claims(record_count: Size) -> SimulatedDisk {
@@ -264,14 +268,16 @@ fn recovered_in_sections(
   section_size: Size,
   was_lowered: Bool,
 ) -> Outcome {
-  (survey, records) = stages.recover(log, settings, threads, section_size, was_lowered) catch bad {
-    return :refused(bad.offset)
+  forgery = forged_journal(log, settings, was_lowered)
+  tuning = Tuning { section_size, shares_any_size: true }
+  found = recovery.recover(forgery, threads, tuning) catch :bad_entry(at) {
+    return :refused(at - header_size)
   }
 
   :recovered(
-    records,
-    survey.transactions,
-    survey.chains.needed().map(chain => Int(chain.cost)).sorted(),
+    found.records,
+    found.transactions,
+    found.chains.needed().map(chain => Int(chain.cost)).sorted(),
   )
 }
 
@@ -286,6 +292,13 @@ fn expect_plain_outcome(
   if plain.is_over_limit {
     for threads in [1, 2, 5] {
       expect forged(log, threads, settings, was_lowered) fails :bad_header
+      expect recovered_in_sections(
+        log,
+        settings,
+        threads,
+        1 + rng.below(40),
+        was_lowered,
+      ) fails :bad_header
     }
 
     return none

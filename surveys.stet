@@ -21,13 +21,16 @@ const pipeline_size = 16
 
 pub type Survey {
   pub readonly chains: Chains,
-  pub readonly transactions: Size = 0,
+  // How many entries it has been through, of any kind, and how many of them were bare cuts.
+  pub readonly entry_count: Size = 0,
+  pub readonly bare_cut_count: Size = 0,
   pub readonly history: History = History(),
   was_lowered: Bool,
   // How far through the log it has come.
   end: Size = 0,
 }
-  claim @history.entries_in_era <= @end and @transactions <= @end and @history.leads_to(@chains)
+  claim @history.entries_in_era <= @end and @history.leads_to(@chains)
+  claim @bare_cut_count <= @entry_count <= @end
 
 // If the chain limit `was_lowered`, the log doesn't say what it was before. So this then allows any
 // chain, and the caller has to check those that are left.
@@ -61,10 +64,7 @@ pub fn Survey.new(
   survey
 }
 
-pub fn Survey.into_parts(take self) -> (Chains, Size, History) {
-  Survey { chains, transactions, history, was_lowered: _, end: _ } = take self
-  (chains, transactions, history)
-}
+pub fn Survey.into_parts(take self) -> (Chains, History) { (take @chains, take @history) }
 
 fn section_is_astray() -> never { panic("sections come in order, from the same log") }
 
@@ -133,7 +133,8 @@ simd fn Survey.add(edit self, next: SoundOutline, edit scratch: List<Int>) fails
 
   if done < joined.size or outline.is_cut_short { fail BadEntry { offset: next.offset_of(done) } }
 
-  @transactions += done - bare_cuts
+  @entry_count += done
+  @bare_cut_count += bare_cuts
   @end = outline.end
   @history.add(edit @chains, done, Section {
     era: @history.eras.size,
