@@ -220,15 +220,15 @@ pub fn Store.sync(edit self) fails PowerLost {
   claim if fails { @journal.disk.is_off() }
   claim if (old @journal.disk).is_off() { identical(@journal, old @journal) }
 
-  if not @settings().allows_log_of(@log_size()) { return @checkpoint() }
-  if @journal.has_unused_space()
-      and @settings().log_limit is not none
-      and not @journal.is_synced() {
-    return @checkpoint()
-  }
-
+  if @is_checkpoint_due() { return @checkpoint() }
   if @chains.is_crowded() { _ = @chains.compact() }
   @journal.sync()
+}
+
+// Whether a sync has to take a checkpoint, to keep the disk as small as the limit on the log asks.
+fn Store.is_checkpoint_due(self) -> Bool {
+  limit = @settings().log_limit else return false
+  @log_size() > limit or (@journal.has_unused_space() and not @journal.is_synced())
 }
 
 // Saves every transaction so far, by replacing the log with the records as they stand. That ends

@@ -19,10 +19,6 @@ pub data Settings {
   log_limit: LogLimit? = none,
 }
 
-internal fn Settings.allows_log_of(self, size: Size) -> Bool {
-  size <= (@log_limit else return true)
-}
-
 // The size in bytes up to which a transaction's results are better to log than its command.
 internal fn Settings.max_results_size(self, command_size: Size, cost: Steps) -> Int {
   // Results are better exactly if the bytes that the command would save aren't worth its cost.
