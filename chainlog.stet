@@ -14,9 +14,11 @@ import ./arithmetic
 import ./buffers { Buffer }
 import ./chains { Chains }
 import ./commands { transfer_cost }
+import ./damages
 import ./disks
 import ./entries
 import ./formats
+import ./headers
 import ./journal { Journal }
 import ./owners
 import ./plans
@@ -37,7 +39,7 @@ pub type StepsPerByte = policy.StepsPerByte
 pub type LogLimit = policy.LogLimit
 pub type SimulatedDisk = disks.SimulatedDisk
 pub type PowerLost = disks.PowerLost
-pub type Damage = journal.Damage
+pub type Damage = damages.Damage
 pub type ThreadCount = plans.ThreadCount
 
 pub type Form = command | results
@@ -117,7 +119,11 @@ pub fn Store.recover(take disk: SimulatedDisk, threads: ThreadCount) -> Store fa
 
 // The settings of the store on this disk. They decide how much memory recovery takes, and how long
 // a chain may run, so look at them first if the disk came from someone else.
-pub fn settings_on(disk: SimulatedDisk) -> Settings fails Damage { journal.settings_on(disk) }
+pub fn settings_on(disk: SimulatedDisk) -> Settings fails Damage {
+  claim never panics
+
+  headers.read_header(disk.bytes).settings
+}
 
 // Runs a command as one transaction, and logs it. It survives a crash only after the next `sync`.
 //
@@ -214,7 +220,7 @@ pub fn Store.sync(edit self) fails PowerLost {
 
   // With that limit, saving anything leaves just the header, the checkpoint and the log.
   claim if succeeds and @settings().log_limit is not none and not (old @journal).is_synced() {
-    @journal.disk.bytes.size == journal.long_header_size + @journal.checkpoint().size + @log_size()
+    @journal.disk.bytes.size == headers.long_header_size + @journal.checkpoint().size + @log_size()
   }
 
   claim if fails { @journal.disk.is_off() }

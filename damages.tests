@@ -1,7 +1,7 @@
 // Worked examples of damaged disks. forgeries.tests has damage with a good checksum.
 
 import ./chainlog { LogLimit, PowerLost, Settings, SimulatedDisk, Span, Store }
-import ./journal
+import ./headers
 import ./recovery
 import ./samples { add_to_all, everything, new_store, save, transfer_five }
 
@@ -107,7 +107,7 @@ test "damage to a log that several threads read is reported as a bad checksum" {
 
   // One of these is a tag, which a survey notices too, and the other is a value.
   var bytes = copy store.disk().bytes
-  bytes[journal.header_size + each(0, 100)] ^= 0x40
+  bytes[headers.header_size + each(0, 100)] ^= 0x40
   expect Store.recover(SimulatedDisk(bytes), threads) fails :bad_checksum
 }
 

@@ -6,7 +6,8 @@ import leb128 { zigzag }
 import random { Rng }
 
 import ./chainlog { Command, Form, Settings, SimulatedDisk, Span, Store, ThreadCount }
-import ./journal { Journal, header_size, long_header_size }
+import ./headers { header_size, long_header_size }
+import ./journal { Journal }
 import ./model
 import ./recovery { Tuning }
 import ./workloads { random_command, random_span }
@@ -66,7 +67,7 @@ test "a forged log is refused, or else recovers the same on any number of thread
 
   store.sync()
   for _ in 0..20 {
-    var entries = copy store.disk().bytes[journal.header_size..]
+    var entries = copy store.disk().bytes[headers.header_size..]
     at = rng.below(entries.size)
     entries[at] ^= u8(1) << rng.below(8)
     alone = some(forged(entries, 1).records) catch :bad_entry(_) { none }

@@ -1,119 +1,18 @@
-// Keeps the log on the disk. The file is a header and then the entries.
+// Keeps a store's entries on its disk, in one file that has a header and then the entries.
 //
-//   8 bytes   "chainlg1"
-//   24 bytes  the settings: record_count, chain_limit and steps_per_byte
-//   8 bytes   the size of the entries
-//   4 bytes   the CRC-32C of the entries
-//   4 bytes   the CRC-32C of the header up to here
-//
-// A store with a checkpoint or a limit on its log has a long header. It starts with "chainlg2", and
-// has these before its last checksum:
-//
-//   8 bytes   where the entries start, which is straight after it unless a checkpoint was cut short
-//   8 bytes   how many transactions the checkpoint covers
-//   8 bytes   the size of the checkpoint, which is the first of the entries
-//   8 bytes   the setting log_limit, or all ones if there's none
-//
-// If the chain limit has been lowered since the log's first entry, the header starts with
-// "lowered1" or "lowered2" instead. Such a log may have chains that cost more than the limit, so
-// long as they own no record by its end.
-//
-// Numbers are little-endian. Entries count only once the header does, and it's rewritten only after
-// they're safe. So whatever follows them is the debris of a crash, and a flaw in them is damage.
+// Entries count only once the header does, and it's rewritten only after they're safe. So whatever
+// follows them is the debris of a crash, and a flaw in them is damage.
 
 import crc { Crc, crc32c, crc32c_of }
 
 import ./buffers { Buffer }
 import ./chains { Steps }
+import ./damages { BadEntry, Damage }
 import ./disks { PowerLost, SimulatedDisk, sector_size }
-import ./policy { LogLimit, RecordCount, Settings, StepsPerByte }
+import ./headers { Checkpoint, Header, has_header, long_header_size, read_header }
+import ./policy { Settings }
 
 part proofs/journal
-
-const magic = "chainlg1"
-internal const header_size = 48
-
-// It's two bits away from the other, so that no flipped bit turns one into the other.
-const long_magic = "chainlg2"
-internal const long_header_size = 80
-
-const lowered_magic = "lowered1"
-const long_lowered_magic = "lowered2"
-
-table magic_for(is_long: Bool, was_lowered: Bool) -> Str {
-  false | false => magic
-  true  | false => long_magic
-  false | true  => lowered_magic
-  true  | true  => long_lowered_magic
-}
-
-const no_log_limit = u64.max_value()
-
-pub type Damage = not_a_log | bad_header | truncated | bad_checksum | bad_entry(offset: Size)
-
-pub Damage is Shown {
-  fn text(self) -> Text {
-    match self {
-      :not_a_log => "the disk doesn't hold a log"
-      :bad_header => "the log's header is damaged"
-      :truncated => "the end of the log is missing"
-      :bad_checksum => "the log's entries don't match their checksum"
-      :bad_entry(offset) => "no store could have written the entry at byte {offset}"
-    }
-  }
-}
-
-// What the stages of recovery report. They count from the first entry, wherever that is on the
-// disk.
-pub data BadEntry { offset: Size }
-
-// How many transactions a checkpoint covers, and the size of its entry. Both are 0 if there's none.
-pub data Checkpoint { transactions: Size = 0, size: Size = 0 }
-
-data Header {
-  settings: Settings,
-  was_lowered: Bool = false,
-  start: Size = header_size,
-  checkpoint: Checkpoint = Checkpoint {},
-  entries_size: Size = 0,
-  entries_checksum: u32 = 0,
-} where checkpoint.size <= entries_size and is_possible(settings, start, checkpoint)
-
-// Only a checkpoint moves the entries from where a new store puts them.
-fn is_possible(settings: Settings, start: Size, checkpoint: Checkpoint) -> Bool {
-  if checkpoint.size > 0 { return start >= long_header_size }
-  start == first_start(settings) and checkpoint.transactions == 0
-}
-
-fn first_start(settings: Settings) -> Size {
-  if settings.log_limit is none { header_size } else { long_header_size }
-}
-
-fn Header.is_long(self) -> Bool { @start >= long_header_size }
-
-fn Header.size(self) -> Size {
-  if @is_long() { long_header_size } else { header_size }
-}
-
-fn Header.end(self) -> Int { @start + @entries_size }
-
-spec fn has_header(file: [u8], header: Header) -> Bool {
-  file.size >= header.size()
-    and file[..8] == magic_for(header.is_long(), header.was_lowered).bytes
-    and file.load_le64(8) == header.settings.record_count
-    and file.load_le64(16) == header.settings.chain_limit
-    and file.load_le64(24) == header.settings.steps_per_byte
-    and file.load_le64(32) == header.entries_size
-    and file.load_le32(40) == header.entries_checksum
-    and (if header.is_long() {
-      file.load_le64(44) == header.start
-        and file.load_le64(52) == header.checkpoint.transactions
-        and file.load_le64(60) == header.checkpoint.size
-        and file.load_le64(68)
-          == (header.settings.log_limit.map(limit => u64(limit)) else no_log_limit)
-    })
-    and file.load_le32(header.size() - 4) == crc32c_of(0, file[..header.size() - 4])
-}
 
 // All that a disk has to give back. The entries start with any checkpoint.
 pub spec data Contents {
@@ -124,17 +23,19 @@ pub spec data Contents {
 }
 
 // Whether the header leads to these contents, if it's put at the front of the file.
-spec fn Header.leads_to(self, file: [u8], contents: Contents) -> Bool {
-  @settings == contents.settings
-    and @was_lowered == contents.was_lowered
-    and @checkpoint == contents.checkpoint
-    and @entries_checksum == crc32c_of(0, contents.entries)
-    and file.slice(@start, @end()) == contents.entries
+spec fn leads_to(header: Header, file: [u8], contents: Contents) -> Bool {
+  header.settings == contents.settings
+    and header.was_lowered == contents.was_lowered
+    and header.checkpoint == contents.checkpoint
+    and header.entries_checksum == crc32c_of(0, contents.entries)
+    and file.slice(header.start, header.end()) == contents.entries
 }
 
 // Whether the file opens with these contents, whatever debris is around them.
 pub spec fn holds(file: [u8], contents: Contents) -> Bool {
-  any header: Header { has_header(file, header) and header.leads_to(file, contents) }
+  any header: Header {
+    has_header(file, header) and leads_to(header, file, contents)
+  }
 }
 
 // Whether a power cut now would leave one of these, whatever became of the unfinished writes.
@@ -144,105 +45,6 @@ pub spec fn leaves_either(disk: SimulatedDisk, first: Contents, second: Contents
   every found: SimulatedDisk {
     if found.is_left_of(disk) { holds(found.bytes, first) or holds(found.bytes, second) }
   }
-}
-
-fn Header.encoded(self) -> List<u8> {
-  claim result.size == @size() and has_header(result, self)
-
-  var out = List<u8>()
-  out.reserve(@size())
-  out.extend(magic_for(@is_long(), @was_lowered))
-  out.put_le64(u64(@settings.record_count))
-  out.put_le64(u64(@settings.chain_limit))
-  out.put_le64(u64(@settings.steps_per_byte))
-  out.put_le64(u64(@entries_size))
-  out.put_le32(@entries_checksum)
-  if @is_long() {
-    out.put_le64(u64(@start))
-    out.put_le64(u64(@checkpoint.transactions))
-    out.put_le64(u64(@checkpoint.size))
-    out.put_le64(if @settings.log_limit is some(limit) { u64(limit) } else { no_log_limit })
-  }
-
-  out.put_le32(crc32c(0, out))
-  out
-}
-
-fn read_header(file: [u8]) -> Header fails Damage {
-  claim if succeeds { has_header(file, result) }
-  claim every header: Header {
-    if has_header(file, header) { succeeds and result == header }
-  }
-
-  // A header that's sound after its first 8 bytes is a store's, whatever became of those.
-  claim every intact: List<u8> {
-    every header: Header {
-      if has_header(intact, header) and file.slice(8, header.size()) == intact[8..header.size()] {
-        succeeds or fails :bad_header
-      }
-    }
-  }
-
-  claim never panics
-
-  decode_header(file) catch damage {
-    fail if is_sound_but_for_magic(file) { :bad_header } else { damage }
-  }
-}
-
-// The checksum covers the magic, so another version's header doesn't pass for a damaged one.
-fn is_sound_but_for_magic(file: [u8]) -> Bool {
-  rest = file.slice(8, min(file.size, long_header_size)) else return false
-  for known in [magic, long_magic, lowered_magic, long_lowered_magic] {
-    _ = decode_header(concat([known, rest])) catch _ { continue }
-    return true
-  }
-
-  false
-}
-
-fn decode_header(file: [u8]) -> Header fails Damage {
-  claim if succeeds { has_header(file, result) }
-  claim every header: Header {
-    if has_header(file, header) { succeeds and result == header }
-  }
-
-  is_long = file.starts_with(long_magic) or file.starts_with(long_lowered_magic)
-  was_lowered = file.starts_with(lowered_magic) or file.starts_with(long_lowered_magic)
-  if not file.starts_with(magic_for(is_long, was_lowered)) { fail :not_a_log }
-  size = if is_long { long_header_size } else { header_size }
-  if file.size < size { fail :truncated }
-  if crc32c(0, file[..size - 4]) != file.load_le32(size - 4) { fail :bad_header }
-
-  record_count = RecordCount.of(file.load_le64(8)) else fail :bad_header
-  chain_limit = Steps.of(file.load_le64(16)) else fail :bad_header
-  steps_per_byte = StepsPerByte.of(file.load_le64(24)) else fail :bad_header
-  entries_size = Size.of(file.load_le64(32)) else fail :bad_header
-  var settings = Settings { record_count, chain_limit, steps_per_byte }
-  entries_checksum = file.load_le32(40)
-  if not is_long {
-    return Header { settings, was_lowered, entries_size, entries_checksum }
-  }
-
-  start = Size.of(file.load_le64(44)) else fail :bad_header
-  checkpoint = Checkpoint {
-    transactions: Size.of(file.load_le64(52)) else fail :bad_header,
-    size: Size.of(file.load_le64(60)) else fail :bad_header,
-  }
-
-  if file.load_le64(68) != no_log_limit {
-    settings.log_limit = LogLimit.of(file.load_le64(68)) else fail :bad_header
-  }
-
-  if start < long_header_size or checkpoint.size > entries_size { fail :bad_header }
-  if not is_possible(settings, start, checkpoint) { fail :bad_header }
-  Header { settings, was_lowered, start, checkpoint, entries_size, entries_checksum }
-}
-
-pub fn settings_on(disk: SimulatedDisk) -> Settings fails Damage {
-  claim never panics
-
-  read_header(disk.bytes).settings
 }
 
 // What a change of the chain limit has to put in the header.
@@ -314,7 +116,7 @@ pub fn Journal.new(settings: Settings) -> Journal {
   claim result.settings() == settings and result.is_sound() and result.log() == []
   claim result.is_compact() and result.checkpoint() == Checkpoint {}
 
-  header = Header { settings, start: first_start(settings) }
+  header = Header(settings)
   Journal { disk: SimulatedDisk(header.encoded()), header }
 }
 
@@ -493,13 +295,13 @@ pub fn Journal.save_checkpoint(edit self, entry: [u8], transactions: Size) fails
 
   // Either way, the entries that count are now past the front, so overwriting it can't harm them.
   prove if was_safe {
-    current.is_safe_on(@disk, kept) and current.start >= header.end()
+    is_safe_on(current, @disk, kept) and current.start >= header.end()
   }
 
   spec cleared = @disk
   prove every next: SimulatedDisk {
     if was_safe and keeps_outside(next, cleared, header.start, header.end()) {
-      current.is_safe_on(next, kept) and leaves_either(next, earlier, later)
+      is_safe_on(current, next, kept) and leaves_either(next, earlier, later)
     }
   } by {
     header_stays_safe(next, cleared, current, kept, header.start, header.end())
@@ -507,7 +309,7 @@ pub fn Journal.save_checkpoint(edit self, entry: [u8], transactions: Size) fails
   }
 
   overwrite_sectors(edit @disk, header.start, entry)
-  prove header.leads_to(@disk.bytes, later)
+  prove leads_to(header, @disk.bytes, later)
   commit(edit @disk, header)
 
   spec moved = @disk

@@ -1,13 +1,16 @@
 import random
 
-const settings = Settings { record_count: 10, chain_limit: 20, steps_per_byte: 30 }
+import ./chainlog { settings_on }
+import ./headers { header_size }
+
+pub const settings = Settings { record_count: 10, chain_limit: 20, steps_per_byte: 30 }
 
 fn Journal.save(edit self, entries: [u8]) {
   @unsynced.extend(entries)
   @sync()
 }
 
-fn sample_file() -> List<u8> {
+pub fn sample_file() -> List<u8> {
   var journal = Journal(settings)
   journal.save("123456789")
   journal.disk.bytes
@@ -58,14 +61,7 @@ test "a file that's cut short anywhere is noticed" {
   for size in 8..file.size { expect damage_in(file[..size]) == :truncated }
 }
 
-test "a number that's out of range is refused, even with a good checksum" {
-  var file = sample_file()
-  file.store_le64(each(8, 16, 24, 32), u64.max_value())
-  file.store_le32(44, crc32c(0, file[..44]))
-  expect damage_in(file) == :bad_header
-}
-
-fn damage_in(take file: List<u8>) -> Damage? {
+pub fn damage_in(take file: List<u8>) -> Damage? {
   (Journal.open(SimulatedDisk(file)).verify()) catch damage { return damage }
   none
 }
@@ -136,24 +132,6 @@ test "checkpoints that keep losing their power don't keep growing the disk" (see
   }
 }
 
-test "a long header that contradicts itself is refused, even with a good checksum" {
-  var journal = Journal(settings)
-  journal.save_checkpoint("12345", transactions: 7)
-  var file = copy journal.disk.bytes
-  (at, number) = each(
-    (44, header_size),
-    (44, long_header_size - 1),
-    (60, 6),
-    (60, 0),
-    (44, -1),
-    (52, -1),
-    (68, -2),
-  )
-  file.store_le64(at, u64.wrap(number))
-  file.store_le32(long_header_size - 4, crc32c(0, file[..long_header_size - 4]))
-  expect damage_in(file) == :bad_header
-}
-
 test "a limit on the log is saved from the start, and kept by a checkpoint" {
   limited = Settings { ..settings, log_limit: each(0, 1, Int.max_value()) }
   var journal = Journal(limited)
@@ -197,54 +175,4 @@ test "the header says that the limit was lowered, for as long as older entries a
 
   expect magics[..4] == ["chainlg1", "chainlg1", "lowered1", "lowered1"]
   expect magics[4..] == ["chainlg2", "chainlg2", "lowered2", "lowered2"]
-}
-
-const known_magics = ["chainlg1", "chainlg2", "lowered1", "lowered2"]
-
-// A file that starts with this magic, and has nothing after its header but one byte of log.
-fn file_with(magic: Str) -> List<u8> {
-  var journal =
-    Journal(Settings { ..settings, log_limit: if magic.ends_with("2") { 99 } else { none } })
-  journal.save("1")
-  if magic.starts_with("lowered") { journal.set_chain_limit(5) }
-  journal.sync()
-  expect journal.disk.bytes.starts_with(magic)
-  journal.disk.bytes
-}
-
-test "any other first 8 bytes make a bad header, even those of another kind of header" (
-  noise: u64,
-) {
-  for real in known_magics {
-    for first in known_magics.map(other => other.bytes.load_le64(0)) + [noise] {
-      var file = file_with(real)
-      file.store_le64(0, first)
-      expect damage_in(file) == if file.starts_with(real) { none } else { :bad_header }
-    }
-  }
-}
-
-test "an unknown magic doesn't make a log, unless the rest of the header is sound" {
-  var file = file_with(each(known_magics))
-  size = file.size - 1
-  file[7] = '3'
-  for end in 0..size { expect damage_in(file[..end]) == :not_a_log }
-  expect damage_in(file[..size]) == :bad_header
-  for bit in 64..8 * size {
-    var flipped = copy file
-    flipped[bit / 8] ^= u8(1) << (bit % 8)
-    expect damage_in(flipped) == :not_a_log
-  }
-
-  // A later version would have a checksum of its own magic.
-  file.store_le32(size - 4, crc32c(0, file[..size - 4]))
-  expect damage_in(file) == :not_a_log
-}
-
-test "a header with a number that's out of range isn't sound, whatever its checksum" {
-  var file = sample_file()
-  file.store_le64(8, u64.max_value())
-  file.store_le32(44, crc32c(0, file[..44]))
-  file[0] ^= 1
-  expect damage_in(file) == :not_a_log
 }

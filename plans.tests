@@ -1,7 +1,7 @@
 import ./buffers { Buffer }
 import ./commands { Command }
+import ./damages { BadEntry }
 import ./entries
-import ./journal { BadEntry }
 import ./model
 import ./policy { Settings }
 import ./surveys { Survey }

@@ -1,8 +1,9 @@
 // Rules that take several calls to state. Each function makes the real calls, and is proved to
 // return true.
 
-import ./chainlog { SimulatedDisk, Store, ThreadCount }
-import ./journal { Checkpoint, Contents, Journal, holds, settings_on }
+import ./chainlog { SimulatedDisk, Store, ThreadCount, settings_on }
+import ./headers { Checkpoint }
+import ./journal { Contents, Journal, holds }
 
 // Once a sync has succeeded, the disk gives back the whole log and the latest settings after any
 // crash.
@@ -67,7 +68,7 @@ pub fn damaged_byte_leaves_a_log(
   var bytes = copy intact.bytes
   bytes[at] = byte
   damaged = SimulatedDisk(bytes)
-  _ = chainlog.settings_on(damaged) catch damage {
+  _ = settings_on(damaged) catch damage {
     if damage == :not_a_log { return false }
   }
 

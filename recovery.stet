@@ -6,8 +6,9 @@
 import parallel
 
 import ./chains { Chains }
+import ./damages { BadEntry, Damage }
 import ./entries
-import ./journal { BadEntry, Damage, Journal }
+import ./journal { Journal }
 import ./plans { Plan, ThreadCount }
 import ./replay
 import ./surveys { Survey }

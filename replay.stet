@@ -7,8 +7,8 @@
 
 import parallel
 
+import ./damages { BadEntry }
 import ./entries
-import ./journal { BadEntry }
 import ./plans { Plan }
 import ./skimming { Batch }
 import ./spans { Span }

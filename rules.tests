@@ -3,7 +3,7 @@
 import random { Rng }
 
 import ./chainlog { Command, Form, LogLimit, PowerLost, Receipt, Settings, Span, Steps, Store }
-import ./journal { Journal }
+import ./headers
 import ./model { PlainChains }
 import ./plans { Plan }
 import ./replay
@@ -111,7 +111,7 @@ fn expect_same_in_memory(store: Store, expected: Expected) {
 fn expect_same(store: Store, expected: Expected) {
   expect_same_in_memory(store, expected)
   if expected.covered == 0 and store.settings().log_limit is none {
-    expect expected.log.starts_with(store.disk().bytes[journal.header_size..])
+    expect expected.log.starts_with(store.disk().bytes[headers.header_size..])
   }
 }
 
@@ -171,7 +171,7 @@ test "just the needed chains are rerun, and each command sees what it first read
   execute_some(edit store, edit expected, edit rng, 60)
   store.sync()
 
-  log = store.disk().bytes[journal.header_size..]
+  log = store.disk().bytes[headers.header_size..]
   offsets = expected.reads.keys()
   for threads in [1, 2, 3, 64] {
     survey = Survey(log, settings, uses_two_threads: threads > 2, section_size: 1 + rng.below(30))
@@ -197,7 +197,7 @@ test "just the needed chains are rerun, and each command sees what it first read
 
 // Whether there's more than a long header and the entries that it counts.
 fn has_unused_space(file: [u8]) -> Bool {
-  file.size > journal.long_header_size + Int(file.load_le64(32))
+  file.size > headers.long_header_size + Int(file.load_le64(32))
 }
 
 // Asks for a sync or a checkpoint, and returns whether it succeeded. Either way, `expected` becomes
@@ -220,7 +220,7 @@ fn try_save(edit store: Store, edit expected: Expected, wants_checkpoint: Bool) 
   expect store.disk().bytes.ends_with(expected.log)
   if store.settings().log_limit is some(limit) { expect store.log_size() <= limit }
   if must_be_tight {
-    expect store.disk().bytes[journal.long_header_size..]
+    expect store.disk().bytes[headers.long_header_size..]
       == expected.checkpoint_entry + expected.log
   }
 

@@ -4,8 +4,8 @@
 must only panic explicitly
 
 import ./chains { Chains }
+import ./damages { BadEntry }
 import ./histories { History, Section }
-import ./journal { BadEntry }
 import ./outlines { Counts, Outline, Outliner, SoundOutline, counts_of }
 import ./owners { nobody }
 import ./packing { Packed }

@@ -3,10 +3,12 @@
 part of journal
 
 // Whether the header and its entries are on the disk, and no unfinished write has changed them.
-spec fn Header.is_safe_on(self, disk: SimulatedDisk, contents: Contents) -> Bool {
-  has_header(disk.bytes, self) and @leads_to(disk.bytes, contents) and every at in 0..@end() {
-    if at < @size() or at >= @start { disk.is_safe(at) }
-  }
+spec fn is_safe_on(header: Header, disk: SimulatedDisk, contents: Contents) -> Bool {
+  has_header(disk.bytes, header)
+    and leads_to(header, disk.bytes, contents)
+    and every at in 0..header.end() {
+      if at < header.size() or at >= header.start { disk.is_safe(at) }
+    }
 }
 
 // Whether the later disk still has each safe byte that's outside this range.
@@ -22,7 +24,7 @@ proof fn safe_header_survives(
   contents: Contents,
   other: Contents,
 ) {
-  require header.is_safe_on(disk, contents)
+  require is_safe_on(header, disk, contents)
   claim leaves_either(disk, contents, other) and leaves_either(disk, other, contents)
 
   prove every found: SimulatedDisk {
@@ -38,10 +40,10 @@ proof fn header_stays_safe(
   start: Int,
   end: Int,
 ) {
-  require header.is_safe_on(disk, contents), keeps_outside(later, disk, start, end)
+  require is_safe_on(header, disk, contents), keeps_outside(later, disk, start, end)
   require start >= end
     or (header.size() <= start and (end <= header.start or header.end() <= start))
-  claim header.is_safe_on(later, contents)
+  claim is_safe_on(header, later, contents)
 
   same_bytes_hold(disk.bytes, later.bytes, header, contents)
 }
@@ -53,8 +55,8 @@ spec fn can_switch(
   earlier: Contents,
   later: Contents,
 ) -> Bool {
-  header.leads_to(disk.bytes, later) and any current: Header {
-    current.is_safe_on(disk, earlier) or current.is_safe_on(disk, later)
+  leads_to(header, disk.bytes, later) and any current: Header {
+    is_safe_on(current, disk, earlier) or is_safe_on(current, disk, later)
   }
 }
 
@@ -80,11 +82,11 @@ proof fn switch_survives(
   claim leaves_either(disk, earlier, later)
 
   prove every current: Header {
-    if current.is_safe_on(before, earlier) or current.is_safe_on(before, later) {
+    if is_safe_on(current, before, earlier) or is_safe_on(current, before, later) {
       leaves_either(before, earlier, later)
     }
   } by {
-    if current.is_safe_on(before, earlier) {
+    if is_safe_on(current, before, earlier) {
       safe_header_survives(before, current, earlier, later)
     } else {
       safe_header_survives(before, current, later, earlier)
@@ -109,12 +111,12 @@ proof fn debris_is_harmless(file: [u8], longer: [u8], contents: Contents) {
 }
 
 proof fn same_bytes_hold(file: [u8], other: [u8], header: Header, contents: Contents) {
-  require has_header(file, header), header.leads_to(file, contents)
+  require has_header(file, header), leads_to(header, file, contents)
   require every at in 0..header.end() {
     if at < header.size() or at >= header.start { other.get(at) == file[at] }
   }
 
-  claim has_header(other, header) and header.leads_to(other, contents) and holds(other, contents)
+  claim has_header(other, header) and leads_to(header, other, contents) and holds(other, contents)
 }
 
 proof fn header_is_kept(file: [u8], other: [u8], header: Header) {

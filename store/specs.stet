@@ -132,7 +132,7 @@ spec fn Store.has_tried_checkpoint(self, before: Store, is_saved: Bool) -> Bool 
         and @checkpointed_transactions() == @transactions
         and @log_size() == 0
         and (every record: Size { @chains.chain_at(record) == owners.nobody })
-        and @journal.disk.bytes.size <= journal.long_header_size + room
+        and @journal.disk.bytes.size <= headers.long_header_size + room
     } else {
       @journal.disk.is_off()
         and identical(@chains, before.chains)
