@@ -67,18 +67,17 @@ pub unique type Store {
 }
   claim @chains.limit == @journal.settings().chain_limit
   claim @chains.all_records.end == @records.size
-  // A checkpoint that has lost its power may have overwritten the entries that the journal knows
-  // of.
-  claim @journal.is_sound() or @journal.is_stranded()
+  claim @journal.is_usable()
   claim @least_saving == @journal.settings().least_saving(transfer_cost)
   claim every pub method except [set_chain_limit] { @settings() == (old self).settings() }
 
 // Makes a store on a new disk, with every record at 0.
 pub fn Store.new(settings: Settings) -> Store {
-  claim result.settings() == settings and result.transactions == 0 and result.journal.log() == []
-  claim result.journal.is_sound()
+  claim result.settings() == settings
+    and result.transactions == 0
+    and result.journal.entries() == []
+  claim result.journal.is_fully_saved()
     and result.journal.is_compact()
-    and result.journal.is_synced()
     and result.checkpointed_transactions() == 0
   claim result.records.size == settings.record_count and every record, value in result.records {
     value == 0 and result.chains.chain_at(record) == owners.nobody
@@ -98,9 +97,7 @@ pub fn Store.new(settings: Settings) -> Store {
 pub fn Store.recover(take disk: SimulatedDisk, threads: ThreadCount) -> Store fails Damage {
   // It has the disk's own header and entries. That its records follow from them is only tested.
   claim if succeeds {
-    result.journal.is_open()
-      and result.journal.is_sound()
-      and result.journal.disk.bytes.is_prefix_of(disk.bytes)
+    result.journal.is_fully_saved() and result.journal.disk.bytes.is_prefix_of(disk.bytes)
   }
 
   // Only the header decides whether the disk holds a log.
@@ -135,8 +132,9 @@ pub fn Store.execute(edit self, command: Command, prefer: Form? = none) -> Recei
   claim if fails { @is_unchanged_from(old self) }
 
   // Only a sync or a checkpoint uses the disk.
-  claim identical(@journal.disk, old @journal.disk) and @journal.saved() == (old @journal).saved()
-  claim if (old @journal).is_sound() { @journal.is_sound() }
+  claim identical(@journal.disk, old @journal.disk)
+    and @journal.saved_entries() == (old @journal).saved_entries()
+  claim if (old @journal).has_its_entries() { @journal.has_its_entries() }
 
   // Whatever path and form it takes, the records, the log and the chains all follow the command.
   claim if succeeds {
@@ -159,13 +157,13 @@ pub fn Store.set_chain_limit(edit self, limit: Steps) {
   claim if limit == (old self).settings().chain_limit {
     @is_unchanged_from(old self)
   } else {
-    not @journal.is_synced()
+    @journal.has_anything_to_save()
   }
 
   // Only a sync or a checkpoint uses the disk.
   claim identical(@journal.disk, old @journal.disk)
     and @journal.saved_contents() == (old @journal).saved_contents()
-  claim if (old @journal).is_sound() { @journal.is_sound() }
+  claim if (old @journal).has_its_entries() { @journal.has_its_entries() }
 
   claim @has_cut_chains_over(limit, old self) and @has_logged_chains_over(limit, old self)
 
@@ -209,7 +207,7 @@ pub fn Store.sync(edit self) fails PowerLost {
 
   spec takes_checkpoint = (old self).settings().log_limit is some(limit)
     and ((old self).log_size() > limit
-      or ((old @journal).has_unused_space() and not (old @journal).is_synced()))
+      or ((old @journal).has_unused_space() and (old @journal).has_anything_to_save()))
   claim if takes_checkpoint {
     @has_tried_checkpoint(old self, succeeds)
   } else {
@@ -219,7 +217,9 @@ pub fn Store.sync(edit self) fails PowerLost {
   claim if succeeds and @settings().log_limit is some(limit) { @log_size() <= limit }
 
   // With that limit, saving anything leaves just the header, the checkpoint and the log.
-  claim if succeeds and @settings().log_limit is not none and not (old @journal).is_synced() {
+  claim if succeeds
+      and @settings().log_limit is not none
+      and (old @journal).has_anything_to_save() {
     @journal.disk.bytes.size == headers.long_header_size + @journal.checkpoint().size + @log_size()
   }
 
@@ -234,7 +234,7 @@ pub fn Store.sync(edit self) fails PowerLost {
 // Whether a sync has to take a checkpoint, to keep the disk as small as the limit on the log asks.
 fn Store.is_checkpoint_due(self) -> Bool {
   limit = @settings().log_limit else return false
-  @log_size() > limit or (@journal.has_unused_space() and not @journal.is_synced())
+  @log_size() > limit or (@journal.has_unused_space() and @journal.has_anything_to_save())
 }
 
 // Saves every transaction so far, by replacing the log with the records as they stand. That ends
@@ -245,7 +245,7 @@ pub fn Store.checkpoint(edit self) fails PowerLost {
 
   claim if (old @journal).is_compact() {
     @has_tried_sync(old self, succeeds)
-      and if (old @journal).is_synced() { succeeds and @is_unchanged_from(old self) }
+      and if not (old @journal).has_anything_to_save() { succeeds and @is_unchanged_from(old self) }
   } else {
     @has_tried_checkpoint(old self, succeeds)
   }
@@ -265,7 +265,7 @@ pub fn Store.checkpoint(edit self) fails PowerLost {
 // takes four, so this can stop one at each of its stages. README.md says what a checkpoint takes.
 pub fn Store.cut_power_after(edit self, operations: Size) {
   claim @has_same_contents(old self) and @journal.disk.bytes == old @journal.disk.bytes
-  claim if (old @journal).is_sound() { @journal.is_sound() }
+  claim if (old @journal).has_its_entries() { @journal.has_its_entries() }
   claim if (old @journal.disk).is_off() { @is_unchanged_from(old self) }
 
   @journal.disk.cut_power_after(operations)

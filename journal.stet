@@ -1,5 +1,8 @@
 // Keeps a store's entries on its disk, in one file that has a header and then the entries.
 //
+// The *entries* are the latest checkpoint, if there is one, and then the *log*. So the log never
+// includes the checkpoint, here or in README.md.
+//
 // Entries count only once the header does, and it's rewritten only after they're safe. So whatever
 // follows them is the debris of a crash, and a flaw in them is damage.
 
@@ -59,10 +62,13 @@ pub type Journal {
   header: Header,
 }
 
-// Every entry, whether or not it has been synced.
-pub spec fn Journal.log(self) -> [u8] { @saved() + @unsynced.bytes() }
+// Every entry, starting with any checkpoint, and whether or not it has been synced.
+pub spec fn Journal.entries(self) -> [u8] { @saved_entries() + @unsynced.bytes() }
 
-pub spec fn Journal.saved(self) -> [u8] { @disk.bytes.slice(@header.start, @header.end()) else [] }
+// Those that the header counts, as the disk has them now.
+pub spec fn Journal.saved_entries(self) -> [u8] {
+  @disk.bytes.slice(@header.start, @header.end()) else []
+}
 
 // What a crash has to leave now.
 pub spec fn Journal.saved_contents(self) -> Contents {
@@ -70,7 +76,7 @@ pub spec fn Journal.saved_contents(self) -> Contents {
     settings: @header.settings,
     was_lowered: @header.was_lowered,
     checkpoint: @checkpoint(),
-    entries: @saved(),
+    entries: @saved_entries(),
   }
 }
 
@@ -80,7 +86,7 @@ pub spec fn Journal.contents(self) -> Contents {
     settings: @settings(),
     was_lowered: @was_lowered(),
     checkpoint: @checkpoint(),
-    entries: @log(),
+    entries: @entries(),
   }
 }
 
@@ -94,26 +100,40 @@ pub spec fn Journal.replaced_by(self, entry: [u8], transactions: Size) -> Conten
   }
 }
 
-// Whether the disk safely holds just this header and its entries, and nothing waits to be synced.
-pub spec fn Journal.is_open(self) -> Bool { @is_on_disk() and @is_synced() }
-
-pub spec fn Journal.is_on_disk(self) -> Bool {
+// Whether the disk safely holds just this header, and as many bytes of entries as it counts. That's
+// all that's known of a journal that has been opened but not verified.
+pub spec fn Journal.matches_disk(self) -> Bool {
   @disk.is_settled() and has_header(@disk.bytes, @header) and @disk.bytes.size == @header.end()
 }
 
-// Whether the checksum is right, and the disk is too, unless it lost its power during a sync.
-pub spec fn Journal.is_sound(self) -> Bool {
-  @disk.bytes.size >= @header.end()
-    and crc32c_of(0, @saved()) == @header.entries_checksum
-    and (@is_on_disk() or (@disk.is_off() and not @is_synced()))
+spec fn Journal.matches_checksum(self) -> Bool {
+  @disk.bytes.size >= @header.end() and crc32c_of(0, @saved_entries()) == @header.entries_checksum
 }
 
-// What's still known after a checkpoint has lost its power, though the entries may be gone. They
-// were once in a List, which has no room for more.
-pub spec fn Journal.is_stranded(self) -> Bool { @disk.is_off() and @header.entries_size <= 1 << 48 }
+// The next four say what state a store's journal is in. Each implies all those after it.
+//
+//   is_fully_saved   when it's new or verified, and after a sync or a checkpoint has succeeded
+//   is_intact        also once it has been given entries or a chain limit to save
+//   has_its_entries  also after a sync has lost its power
+//   is_usable        also after a checkpoint has lost its power, and so always
+
+pub spec fn Journal.is_fully_saved(self) -> Bool { @is_intact() and not @has_anything_to_save() }
+
+pub spec fn Journal.is_intact(self) -> Bool { @matches_disk() and @matches_checksum() }
+
+// A failed sync may have left debris or a newer header, but not harmed the saved entries.
+pub spec fn Journal.has_its_entries(self) -> Bool {
+  @is_intact() or (@matches_checksum() and @disk.is_off() and @has_anything_to_save())
+}
+
+// A failed checkpoint may have overwritten them, so only their size is still known. They were once
+// in a List, which has no room for more.
+pub spec fn Journal.is_usable(self) -> Bool {
+  @has_its_entries() or (@disk.is_off() and @header.entries_size <= 1 << 48)
+}
 
 pub fn Journal.new(settings: Settings) -> Journal {
-  claim result.settings() == settings and result.is_sound() and result.log() == []
+  claim result.settings() == settings and result.is_fully_saved() and result.entries() == []
   claim result.is_compact() and result.checkpoint() == Checkpoint {}
 
   header = Header(settings)
@@ -123,12 +143,14 @@ pub fn Journal.new(settings: Settings) -> Journal {
 // Its entries can't be trusted until `verify` has succeeded.
 pub fn Journal.open(take disk: SimulatedDisk) -> Journal fails Damage {
   claim if succeeds {
-    result.is_open() and result.disk.bytes.is_prefix_of(disk.bytes)
+    result.matches_disk()
+      and not result.has_anything_to_save()
+      and result.disk.bytes.is_prefix_of(disk.bytes)
   }
 
   claim every contents: Contents {
     if holds(disk.bytes, contents) {
-      succeeds and result.is_sound() and result.contents() == contents
+      succeeds and result.is_fully_saved() and result.contents() == contents
     }
   }
 
@@ -140,9 +162,9 @@ pub fn Journal.open(take disk: SimulatedDisk) -> Journal fails Damage {
 }
 
 pub fn Journal.verify(self) fails Damage {
-  claim if @is_open() { succeeds == @is_sound() }
+  claim if @matches_disk() { succeeds == @is_intact() }
 
-  if crc32c(0, @synced()) != @header.entries_checksum { fail :bad_checksum }
+  if crc32c(0, @entries_on_disk()) != @header.entries_checksum { fail :bad_checksum }
 }
 
 pub fn Journal.damage_at(self, entry: BadEntry) -> Damage {
@@ -160,29 +182,31 @@ pub fn Journal.was_lowered(self) -> Bool { @change?.was_lowered else @header.was
 
 // The next sync or checkpoint saves it, in the same write that makes its entries count.
 pub fn Journal.set_chain_limit(edit self, limit: Steps) {
-  claim @settings() == Settings { ..(old self).settings(), chain_limit: limit } and not @is_synced()
-  claim @saved_contents() == (old self).saved_contents() and @log() == (old self).log()
+  claim @settings() == Settings { ..(old self).settings(), chain_limit: limit }
+    and @has_anything_to_save()
+  claim @saved_contents() == (old self).saved_contents() and @entries() == (old self).entries()
 
   lowers = limit < @settings().chain_limit and @log_size() > 0
   @change = LimitChange { chain_limit: limit, was_lowered: lowers or @was_lowered() }
 }
 
-pub fn Journal.is_synced(self) -> Bool { @unsynced.size == 0 and @change is none }
+// Whether it has new entries or a new chain limit.
+pub fn Journal.has_anything_to_save(self) -> Bool { @unsynced.size > 0 or @change is not none }
 
 pub fn Journal.checkpoint(self) -> Checkpoint { @header.checkpoint }
 
-// The entries on the disk, starting with any checkpoint. One that failed may have overwritten them.
-pub fn Journal.synced(self) -> [u8] { @disk.bytes[@header.start..@header.end()] }
+// What `saved_entries` describes, for a journal that `has_its_entries` or has just been opened.
+pub fn Journal.entries_on_disk(self) -> [u8] { @disk.bytes[@header.start..@header.end()] }
 
-// The size of the entries after any checkpoint, whether or not they've been synced.
+// The size of the log, whether or not it has been synced.
 pub fn Journal.log_size(self) -> Size {
-  claim if @is_sound() { result == @log().size - @checkpoint().size }
+  claim if @has_its_entries() { result == @entries().size - @checkpoint().size }
 
   @header.entries_size - @header.checkpoint.size + @unsynced.size
 }
 
 // Whether there's nothing to save, or the power will last for the four operations that save it.
-pub spec fn Journal.can_sync(self) -> Bool { @is_synced() or @disk.has_power_for(4) }
+pub spec fn Journal.can_sync(self) -> Bool { not @has_anything_to_save() or @disk.has_power_for(4) }
 
 // A failure leaves the disk without power, so no later sync can append the same entries again.
 pub fn Journal.sync(edit self) fails PowerLost {
@@ -190,16 +214,22 @@ pub fn Journal.sync(edit self) fails PowerLost {
   claim @settings() == (old self).settings() and @checkpoint() == (old self).checkpoint()
   claim @log_size() == (old self).log_size() and @was_lowered() == (old self).was_lowered()
   claim if fails { @disk.is_off() }
-  claim if (old @disk).is_off() or (old self).is_synced() { identical(self, old self) }
-  claim if (old self).is_sound() { @is_sound() and @log() == (old self).log() }
-  claim if (old self).is_sound() and succeeds { @is_open() }
+  claim if (old @disk).is_off() or not (old self).has_anything_to_save() {
+    identical(self, old self)
+  }
+
+  claim if (old self).has_its_entries() {
+    @has_its_entries() and @entries() == (old self).entries()
+  }
+
+  claim if (old self).has_its_entries() and succeeds { @is_fully_saved() }
 
   // Wherever the power fails, a crash leaves any new limit and all of the new entries, or neither.
-  claim if (old self).is_sound() and (old self).is_on_disk() {
+  claim if (old self).is_intact() {
     leaves_either(@disk, (old self).saved_contents(), (old self).contents())
   }
 
-  if @is_synced() { return }
+  if not @has_anything_to_save() { return }
   var header = Header {
     ..@header,
     entries_size: @header.entries_size + @unsynced.size,
@@ -213,8 +243,8 @@ pub fn Journal.sync(edit self) fails PowerLost {
 
   spec earlier = @saved_contents()
   spec later = @contents()
-  spec was_safe = @is_sound() and @is_on_disk()
-  proof checksums_join(@saved(), @unsynced.bytes())
+  spec was_safe = @is_intact()
+  proof checksums_join(@saved_entries(), @unsynced.bytes())
   @disk.append(@unsynced.bytes())
   proof if was_safe { header_stays_safe(@disk, old @disk, @header, earlier, 0, 0) }
   prove if was_safe { can_switch(@disk, header, earlier, later) }
@@ -226,8 +256,8 @@ pub fn Journal.sync(edit self) fails PowerLost {
 
 // Whether a checkpoint that was cut short has left a gap between the header and the entries.
 pub fn Journal.has_unused_space(self) -> Bool {
-  claim if @is_on_disk() {
-    result == (@disk.bytes.size > @header.size() + @saved().size)
+  claim if @matches_disk() {
+    result == (@disk.bytes.size > @header.size() + @saved_entries().size)
   }
 
   @header.start != @header.size()
@@ -248,7 +278,7 @@ pub fn Journal.save_checkpoint(edit self, entry: [u8], transactions: Size) fails
 
   spec earlier = (old self).saved_contents()
   spec later = (old self).replaced_by(entry, transactions)
-  spec was_safe = (old self).is_sound() and (old self).is_on_disk()
+  spec was_safe = (old self).is_intact()
 
   claim if (old @disk).has_power_for(checkpoint_operations(entry.size)) { succeeds }
   claim if (old @disk).is_off() { fails and identical(self, old self) }
@@ -257,8 +287,7 @@ pub fn Journal.save_checkpoint(edit self, entry: [u8], transactions: Size) fails
   }
 
   claim if succeeds {
-    @is_open()
-      and @is_sound()
+    @is_fully_saved()
       and @is_compact()
       and @contents() == later
       and @disk.bytes.size == long_header_size + entry.size

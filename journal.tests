@@ -35,13 +35,13 @@ test "a power cut at any point keeps all of a sync or none, and the log goes on"
 
     var reopened = Journal.open(journal.disk.after_power_cut(seed))
     reopened.verify()
-    kept = copy reopened.synced()
+    kept = copy reopened.entries_on_disk()
     expect kept == concat(["first", batch]) or (not is_confirmed and kept == "first".bytes)
 
     reopened.save("last")
     reopened = Journal.open(reopened.disk.after_power_cut(seed))
     reopened.verify()
-    expect reopened.synced() == concat([kept, "last"])
+    expect reopened.entries_on_disk() == concat([kept, "last"])
   }
 }
 
@@ -111,7 +111,7 @@ test "a power cut at any point of a checkpoint leaves the old entries or the new
     expect journal.log_size() == if is_confirmed { 0 } else { log.size + 8 }
 
     reopened = journal.after_crash(rng.next())
-    found = (reopened.checkpoint(), copy reopened.synced())
+    found = (reopened.checkpoint(), copy reopened.entries_on_disk())
     expect found == (Checkpoint { transactions: 7, size: entry.size }, entry)
       or (not is_confirmed and found == (Checkpoint {}, log))
   }
@@ -121,13 +121,13 @@ test "checkpoints that keep losing their power don't keep growing the disk" (see
   var rng = random.new(seed), journal = Journal(settings)
   for transactions in 1..40 {
     journal.save("more")
-    before = copy journal.synced()
+    before = copy journal.entries_on_disk()
     entry = rng.bytes(1000 + 10 * transactions)
 
     // This is always too few to move the checkpoint to the front.
     expect not journal.try_checkpoint(entry, transactions, rng.below(5))
     journal = journal.after_crash(rng.next())
-    expect journal.synced() == entry or journal.synced() == before
+    expect journal.entries_on_disk() == entry or journal.entries_on_disk() == before
     expect journal.disk.bytes.size <= long_header_size + 3 * entry.size + 4 * transactions
   }
 }
@@ -154,7 +154,11 @@ test "a new chain limit is saved with the entries, or neither is" (seed: u64) {
       expect is_confirmed == (operations == 4)
 
       reopened = journal.after_crash(seed)
-      found = (Int(reopened.settings().chain_limit), reopened.was_lowered(), copy reopened.synced())
+      found = (
+        Int(reopened.settings().chain_limit),
+        reopened.was_lowered(),
+        copy reopened.entries_on_disk(),
+      )
       expect found == (limit, limit == 5, concat(["first", entries]))
         or (not is_confirmed and found == (20, false, copy "first".bytes))
     }

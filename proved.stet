@@ -8,26 +8,27 @@ import ./journal { Contents, Journal, holds }
 // Once a sync has succeeded, the disk gives back the whole log and the latest settings after any
 // crash.
 pub fn synced_log_survives(take written: Journal, seed: u64) -> Bool {
-  claim if written.is_sound() { succeeds and result }
+  claim if written.has_its_entries() { succeeds and result }
 
   written.sync() catch _ { return true }
   reopened = Journal.open(written.disk.after_power_cut(seed))
   reopened.verify()
-  reopened.synced() == written.synced() and reopened.settings() == written.settings()
+  reopened.entries_on_disk() == written.entries_on_disk()
+    and reopened.settings() == written.settings()
 }
 
 // If the power fails during a sync, the disk gives back the settings and the log from before it, or
 // else those after.
 pub fn sync_is_all_or_nothing(take written: Journal, seed: u64) -> Bool {
-  claim if written.is_sound() and written.is_on_disk() { succeeds and result }
+  claim if written.is_intact() { succeeds and result }
 
-  before = (settings_on(written.disk), copy written.synced())
-  var after = (written.settings(), copy written.synced())
+  before = (settings_on(written.disk), copy written.entries_on_disk())
+  var after = (written.settings(), copy written.entries_on_disk())
   after.1.extend(written.unsynced.bytes())
   written.sync() catch _ {}
   reopened = Journal.open(written.disk.after_power_cut(seed))
   reopened.verify()
-  found = (reopened.settings(), copy reopened.synced())
+  found = (reopened.settings(), copy reopened.entries_on_disk())
   found == before or found == after
 }
 
@@ -40,16 +41,16 @@ pub fn checkpoint_is_all_or_nothing(
   seed: u64,
 ) -> Bool {
   require entry.size > 0
-  claim if written.is_sound() and written.is_on_disk() { succeeds and result }
+  claim if written.is_intact() { succeeds and result }
 
-  before = (settings_on(written.disk), written.checkpoint(), copy written.synced())
+  before = (settings_on(written.disk), written.checkpoint(), copy written.entries_on_disk())
   after = (written.settings(), Checkpoint { transactions, size: entry.size }, copy entry)
   var is_confirmed = true
   written.save_checkpoint(entry, transactions) catch _ { is_confirmed = false }
 
   reopened = Journal.open(written.disk.after_power_cut(seed))
   reopened.verify()
-  found = (reopened.settings(), reopened.checkpoint(), copy reopened.synced())
+  found = (reopened.settings(), reopened.checkpoint(), copy reopened.entries_on_disk())
   found == after or (found == before and not is_confirmed)
 }
 

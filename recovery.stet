@@ -24,7 +24,7 @@ pub data Tuning { section_size: Size = surveys.usual_section_size, shares_any_si
 // Rebuilds a store's contents from a journal that has just been opened.
 pub fn recover(opened: Journal, threads: ThreadCount, tuning: Tuning = Tuning {}) -> Recovered
     fails Damage {
-  claim if succeeds and opened.is_open() { opened.is_sound() }
+  claim if succeeds and opened.matches_disk() { opened.is_intact() }
   claim if succeeds {
     result.chains.limit == opened.settings().chain_limit
       and result.chains.all_records.end == result.records.size
@@ -41,18 +41,21 @@ pub fn recover(opened: Journal, threads: ThreadCount, tuning: Tuning = Tuning {}
   limit = opened.settings().chain_limit
   if not chains.are_within(limit) { fail :bad_header }
 
-  plan = Plan(opened.synced(), chains, history, threads)
-  records = replay.recover_records(opened.synced(), plan) catch bad { fail opened.damage_at(bad) }
+  plan = Plan(opened.entries_on_disk(), chains, history, threads)
+  records = replay.recover_records(opened.entries_on_disk(), plan) catch bad {
+    fail opened.damage_at(bad)
+  }
+
   chains.set_limit(limit)
   Recovered { records, transactions, chains }
 }
 
 // Checks the entries' checksum and surveys them, at the same time if that's worth another thread.
 fn verified_survey(opened: Journal, threads: ThreadCount, tuning: Tuning) -> Survey fails Damage {
-  claim if succeeds and opened.is_open() { opened.is_sound() }
+  claim if succeeds and opened.matches_disk() { opened.is_intact() }
 
   // A survey takes memory for each record, so it starts early only if the entries are as large.
-  is_large = opened.synced().size >= max(least_shared_size, opened.settings().record_count)
+  is_large = opened.entries_on_disk().size >= max(least_shared_size, opened.settings().record_count)
   if threads == 1 or not (is_large or tuning.shares_any_size) {
     opened.verify()
     return survey_of(opened, tuning, uses_two_threads: false)
@@ -74,7 +77,7 @@ fn verified_survey(opened: Journal, threads: ThreadCount, tuning: Tuning) -> Sur
 
 fn survey_of(opened: Journal, tuning: Tuning, uses_two_threads: Bool) -> Survey fails Damage {
   Survey(
-    opened.synced(),
+    opened.entries_on_disk(),
     opened.settings(),
     uses_two_threads,
     tuning.section_size,
@@ -86,7 +89,7 @@ fn survey_of(opened: Journal, tuning: Tuning, uses_two_threads: Bool) -> Survey 
 
 // The bytes that the header calls the checkpoint have to be exactly one entry, of results.
 fn check_checkpoint(opened: Journal) fails Damage {
-  entry = opened.synced()[..opened.checkpoint().size]
+  entry = opened.entries_on_disk()[..opened.checkpoint().size]
   if entry.size > 0 and not entries.is_results(entry, opened.settings().record_count) {
     fail opened.damage_at(BadEntry { offset: 0 })
   }

@@ -97,7 +97,7 @@ spec fn Store.has_logged_chains_over(self, limit: Steps, before: Store) -> Bool 
 spec fn Store.has_same_contents(self, before: Store) -> Bool {
   @records == before.records
     and @transactions == before.transactions
-    and @journal.log() == before.journal.log()
+    and @journal.entries() == before.journal.entries()
     and @journal.checkpoint() == before.journal.checkpoint()
     and @journal.was_lowered() == before.journal.was_lowered()
     and @log_size() == before.log_size()
@@ -107,10 +107,10 @@ spec fn Store.has_same_contents(self, before: Store) -> Bool {
 spec fn Store.has_tried_sync(self, before: Store, is_saved: Bool) -> Bool {
   is_saved == before.journal.can_sync()
     and @has_same_contents(before)
-    and (if before.journal.is_sound() {
-      @journal.is_sound() and (not is_saved or @journal.is_open())
+    and (if before.journal.has_its_entries() {
+      @journal.has_its_entries() and (not is_saved or @journal.is_fully_saved())
     })
-    and if before.journal.is_sound() and before.journal.is_on_disk() {
+    and if before.journal.is_intact() {
       journal.leaves_either(
         @journal.disk,
         before.journal.saved_contents(),
@@ -125,10 +125,9 @@ spec fn Store.has_tried_checkpoint(self, before: Store, is_saved: Bool) -> Bool 
     and @transactions == before.transactions
     and (is_saved or not before.journal.disk.has_power_for(journal.checkpoint_operations(room)))
     and if is_saved {
-      @journal.is_open()
-        and @journal.is_sound()
+      @journal.is_fully_saved()
         and @journal.is_compact()
-        and formats.is_checkpoint_of(@journal.saved(), @records)
+        and formats.is_checkpoint_of(@journal.saved_entries(), @records)
         and @checkpointed_transactions() == @transactions
         and @log_size() == 0
         and (every record: Size { @chains.chain_at(record) == owners.nobody })
@@ -144,7 +143,7 @@ spec fn Store.has_tried_checkpoint(self, before: Store, is_saved: Bool) -> Bool 
 
 // Whether a crash now would leave what was last saved, or a checkpoint of every transaction.
 spec fn Store.is_safe_from_checkpoint(self, before: Store) -> Bool {
-  if before.journal.is_sound() and before.journal.is_on_disk() {
+  if before.journal.is_intact() {
     any entry: List<u8> {
       formats.is_checkpoint_of(entry, @records)
         and journal.leaves_either(
