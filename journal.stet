@@ -171,14 +171,17 @@ pub fn Journal.damage_at(self, entry: BadEntry) -> Damage {
   :bad_entry(@header.start + entry.offset)
 }
 
-// The settings with the latest chain limit, whether or not it has been synced.
-pub fn Journal.settings(self) -> Settings {
-  change = @change else return @header.settings
-  Settings { ..@header.settings, chain_limit: change.chain_limit }
+// The saved header, with any change of the chain limit since.
+inline fn Journal.changed_header(self) -> Header {
+  LimitChange { chain_limit, was_lowered } = @change else return @header
+  Header { ..@header, settings: Settings { ..@header.settings, chain_limit }, was_lowered }
 }
 
+// The settings with the latest chain limit, whether or not it has been synced.
+pub fn Journal.settings(self) -> Settings { @changed_header().settings }
+
 // Whether any of the log may have been written under a higher chain limit than that.
-pub fn Journal.was_lowered(self) -> Bool { @change?.was_lowered else @header.was_lowered }
+pub fn Journal.was_lowered(self) -> Bool { @changed_header().was_lowered }
 
 // The next sync or checkpoint saves it, in the same write that makes its entries count.
 pub fn Journal.set_chain_limit(edit self, limit: Steps) {
@@ -230,15 +233,10 @@ pub fn Journal.sync(edit self) fails PowerLost {
   }
 
   if not @has_anything_to_save() { return }
-  var header = Header {
-    ..@header,
+  header = Header {
+    ..@changed_header(),
     entries_size: @header.entries_size + @unsynced.size,
     entries_checksum: crc32c(@header.entries_checksum, @unsynced.bytes()),
-  }
-
-  if @change is some(change) {
-    header.settings.chain_limit = change.chain_limit
-    header.was_lowered = change.was_lowered
   }
 
   spec earlier = @saved_contents()
