@@ -1,9 +1,9 @@
-// The log has an entry for each transaction. Its first byte is a tag, and its numbers are LEB128
-// varints, in zigzag form where they may be negative.
+// The log has an entry for each transaction. Its first byte is a tag from tags.stet, and its
+// numbers are LEB128 varints, in zigzag form where they may be negative.
 //
-// A command has a tag from 1 to 8, and then its arguments in order. A span is its start and size.
+// A command has its own tag, and then its arguments in order. A span is its start and size.
 //
-// Results have the tag 0, then a run for each stretch of logged records, and then a 0:
+// Results have their tag, a run for each stretch of logged records, and `end_of_runs`. A run is:
 //
 //   varint    8 times the number of records, plus the width in bytes of each, minus 1
 //   zigzag    the first record, minus the end of the run before it
@@ -13,7 +13,7 @@
 //
 // A checkpoint is an entry of results too, which has every record that isn't 0.
 //
-// A bare cut has the tag 9, and then an entry of results. It isn't a transaction, and only ends the
+// A bare cut has its tag, and then an entry of results. It isn't a transaction, and only ends the
 // chains that cost more than a new limit.
 
 import leb128 { from_zigzag, zigzag }
@@ -22,15 +22,16 @@ import ./arithmetic { Denominator }
 import ./buffers { Buffer }
 import ./commands { Command }
 import ./formats {
-  LoggedRun, bare_cut_tag, adds_command, adds_results, adds_run, is_in, is_logged, is_open,
-  last_run, command_at, encodings, entry_end, entry_of, is_command_at, max_run_size, run_at,
-  runs_from,
+  LoggedRun, adds_command, adds_results, adds_run, is_in, is_logged, is_open, last_run, command_at,
+  encodings, entry_end, entry_of, is_command_at, max_run_size, run_at, runs_from,
 }
 import ./packing { Width }
 import ./spans { Span }
+import ./tags
 import ./varints { load_varint, short_limit, short_size, store_short, store_varint, varint_size }
 
-pub const transfer_tag: u8 = 6
+// The byte after an entry's last run. No run starts with it, since each has at least one record.
+pub const end_of_runs: u8 = 0
 
 pub data Run { span: Span, width: Width, values: [u8] } where values.size == span.size() * width
 
@@ -84,7 +85,7 @@ pub inline fn put_transfer(edit out: Buffer, from: Size, to: Size, amount: Int) 
   claim adds_command(out.bytes(), (old out).bytes(), :transfer(from, to, amount))
 
   out.append_by(1 + 3 * leb128.max_size, (edit room) => {
-    room[0] = transfer_tag
+    room[0] = tags.transfer
     var end = store_varint(edit room, 1, u64(from))
     end = store_varint(edit room, end, u64(to))
     store_varint(edit room, end, zigzag(amount))
@@ -135,7 +136,7 @@ pub inline fn ShortTransfer.put(self, edit out: Buffer) -> Size {
   claim result == out.size - old out.size
 
   out.append_in_room(short_transfer_room, (edit room) => {
-    room[0] = transfer_tag
+    room[0] = tags.transfer
     var end = store_short(edit room, 1, @from)
     end = store_short(edit room, end, @to)
     end = store_short(edit room, end, @zigzag_amount)
@@ -157,7 +158,7 @@ pub inline fn put_transfer_results(edit out: Buffer, from: Size, to: Size, recor
   spec var runs: List<LoggedRun> = []
   spec earlier = out.bytes()
   out.append_by(2 + 2 * (1 + leb128.max_size + 8), (edit room) => {
-    room[0] = 0
+    room[0] = tags.results
     spec begun = room[..1]
     var end = store_single_run(edit room, 1, from, records[from])
     spec half = room[..end]
@@ -170,7 +171,7 @@ pub inline fn put_transfer_results(edit out: Buffer, from: Size, to: Size, recor
     proof formats.one_more_single(earlier, room[..end], half, [first], second, records)
     spec runs = [first, second]
 
-    room[end] = 0
+    room[end] = end_of_runs
     end + 1
   })
 
@@ -226,16 +227,17 @@ inline fn store_single_run(edit room: [u8], at: Size, gap: Int, value: Int) -> S
 // Calls `use` once, with the numbers of the command's entry.
 inline fn with_varints(command: Command, use: fn([u64])) {
   match command {
-    :fill(span, value) => use([1, u64(span.start), u64(span.size()), zigzag(value)])
-    :add(span, amount) => use([2, u64(span.start), u64(span.size()), zigzag(amount)])
+    :fill(span, value) => use([tags.fill, u64(span.start), u64(span.size()), zigzag(value)])
+    :add(span, amount) => use([tags.add, u64(span.start), u64(span.size()), zigzag(amount)])
     :scale(span, numerator, denominator) => {
-      use([3, u64(span.start), u64(span.size()), zigzag(numerator), u64(denominator)])
+      use([tags.scale, u64(span.start), u64(span.size()), zigzag(numerator), u64(denominator)])
     }
-    :duplicate(span, to) => use([4, u64(span.start), u64(span.size()), u64(to)])
-    :sort(span) => use([5, u64(span.start), u64(span.size())])
-    :transfer(from, to, amount) => use([6, u64(from), u64(to), zigzag(amount)])
-    :sum(span, to) => use([7, u64(span.start), u64(span.size()), u64(to)])
-    :digest(span, rounds, to) => use([8, u64(span.start), u64(span.size()), u64(rounds), u64(to)])
+    :duplicate(span, to) => use([tags.duplicate, u64(span.start), u64(span.size()), u64(to)])
+    :sort(span) => use([tags.sort, u64(span.start), u64(span.size())])
+    :transfer(from, to, amount) => use([tags.transfer, u64(from), u64(to), zigzag(amount)])
+    :sum(span, to) => use([tags.sum, u64(span.start), u64(span.size()), u64(to)])
+    :digest(span, rounds, to) =>
+      use([tags.digest, u64(span.start), u64(span.size()), u64(rounds), u64(to)])
   }
 }
 
@@ -287,7 +289,7 @@ pub fn put_results(
   claim if result { out.size - old out.size <= max_size } else { max_size < Int.max_value() }
 
   entry_start = out.size
-  out.extend([0])
+  out.extend([tags.results])
   var previous_end = 0, compared = 0
   spec var runs: List<LoggedRun> = []
   for index, span in written {
@@ -328,7 +330,7 @@ pub fn put_results(
   }
 
   proof formats.results_read_back(out.bytes(), entry_start, runs, records)
-  out.extend([0])
+  out.extend([end_of_runs])
   if out.size - entry_start <= max_size { return true }
   out.truncate(entry_start)
   false
@@ -341,7 +343,7 @@ pub fn put_whole_spans(edit out: Buffer, whole: [Span], records: [Int]) {
     is_logged(out.bytes(), old out.size, records.size, record) == spans.cover(whole, record)
   }
 
-  out.extend([0])
+  out.extend([tags.results])
   var previous_end = 0
   spec var runs: List<LoggedRun> = []
   for index, span in whole {
@@ -370,7 +372,7 @@ pub fn put_whole_spans(edit out: Buffer, whole: [Span], records: [Int]) {
   }
 
   proof formats.results_read_back(out.bytes(), old out.size, runs, records)
-  out.extend([0])
+  out.extend([end_of_runs])
 }
 
 pub fn put_bare_cut(edit out: Buffer, whole: [Span], records: [Int]) {
@@ -379,7 +381,7 @@ pub fn put_bare_cut(edit out: Buffer, whole: [Span], records: [Int]) {
     is_logged(out.bytes(), old out.size + 1, records.size, record) == spans.cover(whole, record)
   }
 
-  out.extend([bare_cut_tag])
+  out.extend([tags.bare_cut])
   put_whole_spans(edit out, whole, records)
 }
 
@@ -393,7 +395,7 @@ pub fn put_checkpoint(edit out: Buffer, records: [Int]) {
   proved require out.size == 0
   claim formats.is_checkpoint_of(out.bytes(), records) and out.size <= checkpoint_room(records)
 
-  out.extend([0])
+  out.extend([tags.results])
   var previous_end: Size = 0
   spec var runs: List<LoggedRun> = []
   while next_nonzero_run(records, previous_end) is some(run) {
@@ -418,7 +420,7 @@ pub fn put_checkpoint(edit out: Buffer, records: [Int]) {
   }
 
   proof formats.results_read_back(out.bytes(), 0, runs, records)
-  out.extend([0])
+  out.extend([end_of_runs])
 }
 
 proof fn head_is_short(gap: Size, size: Size, width: Width) {
@@ -499,9 +501,9 @@ pub inline fn read_entry(log: [u8], edit at: Size, record_count: Size, visit: fn
 
   tag = log.get(at) else fail Malformed {}
   at += 1
-  if tag == 0 or tag == bare_cut_tag {
-    if tag == bare_cut_tag {
-      if log.get(at) != 0 { fail Malformed {} }
+  if tag == tags.results or tag == tags.bare_cut {
+    if tag == tags.bare_cut {
+      if log.get(at) != tags.results { fail Malformed {} }
       at += 1
     }
 
@@ -528,7 +530,7 @@ pub fn reread(log: [u8], start: Size, record_count: Size, visit: fn(Run)) -> Com
 pub fn is_results(bytes: [u8], record_count: Size) -> Bool {
   var at: Size = 0
   command = read_entry(bytes, edit at, record_count, _ => {}) catch _ { return false }
-  command is none and at == bytes.size and bytes[0] != bare_cut_tag
+  command is none and at == bytes.size and bytes[0] != tags.bare_cut
 }
 
 // Returns the command whose arguments are at `start`, and where they end.
@@ -541,7 +543,7 @@ fn read_command(log: [u8], start: Size, tag: u8) -> (Command, Size) {
   }
 
   var at = start
-  if tag == transfer_tag {
+  if tag == tags.transfer {
     transfer =
       Command.transfer(read_size(log, edit at), read_size(log, edit at), read_int(log, edit at))
     return (transfer, at)
@@ -550,13 +552,13 @@ fn read_command(log: [u8], start: Size, tag: u8) -> (Command, Size) {
   first = read_size(log, edit at)
   span = Span(first, Size.of(first + read_size(log, edit at)) else fail Malformed {})
   command: Command = match tag {
-    1 => :fill(span, read_int(log, edit at))
-    2 => :add(span, read_int(log, edit at))
-    3 => :scale(span, read_int(log, edit at), read_denominator(log, edit at))
-    4 => :duplicate(span, read_size(log, edit at))
-    5 => :sort(span)
-    7 => :sum(span, read_size(log, edit at))
-    8 => :digest(span, read_size(log, edit at), read_size(log, edit at))
+    tags.fill => :fill(span, read_int(log, edit at))
+    tags.add => :add(span, read_int(log, edit at))
+    tags.scale => :scale(span, read_int(log, edit at), read_denominator(log, edit at))
+    tags.duplicate => :duplicate(span, read_size(log, edit at))
+    tags.sort => :sort(span)
+    tags.sum => :sum(span, read_size(log, edit at))
+    tags.digest => :digest(span, read_size(log, edit at), read_size(log, edit at))
     else => fail Malformed {}
   }
 
@@ -590,7 +592,7 @@ inline fn read_runs(log: [u8], edit at: Size, record_count: Size, visit: fn(Run)
   }
 }
 
-// Reads the next of an entry's runs, or else the 0 that follows them.
+// Reads the next of an entry's runs, or else the `end_of_runs` that follows them.
 pub inline fn read_run(
   log: [u8],
   edit at: Size,
@@ -616,7 +618,7 @@ pub inline fn read_run(
   proof varints.byte_is_varint(log, at)
   var shape: Size = log.get(at) else fail Malformed {}
   if shape < 0x80 { at += 1 } else { shape = read_size(log, edit at) }
-  if shape == 0 { return none }
+  if shape == end_of_runs { return none }
   size = shape / 8
   width = shape % 8 + 1
   gap = read_int(log, edit at)

@@ -2,6 +2,8 @@
 //
 // Every reader is proved to find what these functions do, and every writer to leave bytes in which
 // they find what it was given. So an entry reads back as written, by any shortcut on either side.
+//
+// Nothing here calls those readers and writers or uses their tags, so one slip can't change both.
 
 import leb128 { encoding, from_zigzag, zigzag }
 
@@ -15,8 +17,6 @@ part proofs/formats
 
 // Runs are short, so that one large value widens only its neighbors.
 pub const max_run_size = 256
-
-pub const bare_cut_tag: u8 = 9
 
 spec fn number_at(log: [u8], at: Int) -> u64? {
   if has_varint(log, at) { varint_at(log, at) } else { none }
@@ -153,7 +153,9 @@ pub spec fn entry_end(log: [u8], at: Int, record_count: Size) -> Int? {
   claim if result is some(end) { 0 <= at < end <= log.size }
 
   if command_at(log, at) is some(found) and found.command.fits(record_count) { return found.end }
-  start = if log.get(at) == bare_cut_tag { at + 1 } else { at }
+
+  // A bare cut is results with a tag in front.
+  start = if log.get(at) == 9 { at + 1 } else { at }
   (try results_at(log, start, record_count)).end
 }
 
@@ -178,7 +180,7 @@ pub spec fn adds_changes(log: [u8], earlier: [u8], before: [Int], after: [Int]) 
 
 // Whether the log is an earlier one followed by a bare cut with some of these records' values.
 pub spec fn adds_bare_cut(log: [u8], earlier: [u8], records: [Int]) -> Bool {
-  adds_results(log, earlier + [bare_cut_tag], records)
+  adds_results(log, earlier + [9], records)
 }
 
 // Whether the bytes are just one entry, which gives these records if it's applied to zeros.

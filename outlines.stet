@@ -5,10 +5,11 @@ must only panic explicitly
 
 import ./commands { Command }
 import ./entries
-import ./formats { bare_cut_tag, entry_end }
+import ./formats { entry_end }
 import ./record_sets { RecordSet }
 import ./skimming { Ends, are_within, ends_in }
 import ./spans { Span }
+import ./tags
 
 part proofs/outlines
 
@@ -329,7 +330,7 @@ inline fn Outline.read_entry(edit self, log: [u8], record_count: Size, start: Si
   if entry is some(command) {
     @commands.push(command)
     @items.push(:command)
-  } else if log[start] == bare_cut_tag {
+  } else if log[start] == tags.bare_cut {
     @items.push(:bare_cut(@spans.size - first_span))
   } else {
     @items.push(:results(@spans.size - first_span))

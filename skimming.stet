@@ -6,10 +6,11 @@ must only panic explicitly
 import leb128
 import masks { clear_first_set_bit, first_set_bit }
 
-import ./entries { transfer_tag }
+import ./entries { end_of_runs }
 import ./commands { Command }
 import ./formats { LoggedRun, command_at, results_at }
 import ./packing
+import ./tags
 import ./varints { after_first, first_size, first_value, shifted, starts_short }
 
 part proofs/skimming
@@ -77,7 +78,7 @@ pub inline fn skim(
   claim start <= result <= max(start, log.size)
 
   var at = start
-  while sizes.size < most and at + 80 <= log.size and log[at] == transfer_tag {
+  while sizes.size < most and at + 80 <= log.size and log[at] == tags.transfer {
     log.prefetch(at + 2048)
     window = log[at..at + 80]
 
@@ -90,7 +91,7 @@ pub inline fn skim(
       invariant are_skimmed(log, start, at + used, words[old words.size..], sizes[old sizes.size..])
 
       spec all_stops = stops
-      if window[used] != transfer_tag { return at + used }
+      if window[used] != tags.transfer { return at + used }
       stops = clear_first_set_bit(clear_first_set_bit(stops))
       before_amount = first_set_bit(stops)
       stops = clear_first_set_bit(stops)
@@ -192,7 +193,7 @@ pub simd fn Batch.decode(edit self, log: [u8], offsets: [Int]) {
   // The three arrays start out with the 12 bytes after each entry's tag.
   for at, offset in offsets {
     log.prefetch(offset +% 4096)
-    if 0 <= offset <= log.size - 13 and log[offset] == transfer_tag {
+    if 0 <= offset <= log.size - 13 and log[offset] == tags.transfer {
       bytes = log[offset..offset + 13]
       @from[at] = bytes.load_le32(1)
       @to[at] = bytes.load_le32(5)
@@ -264,11 +265,11 @@ pub inline fn read_pair(log: [u8], start: Size, record_count: Size) -> (Single, 
   }
 
   entry = try log.slice(start, start + 32)
-  if entry[0] != 0 { return none }
+  if entry[0] != tags.results { return none }
   first = try read_single(entry, 1, 0)
   second = try read_single(entry, first.end, first.record + 1)
   fits = 0 <= first.record < record_count and 0 <= second.record < record_count
-  if not fits or entry[second.end] != 0 { return none }
+  if not fits or entry[second.end] != end_of_runs { return none }
   proof single_is_run(log, start, 1, 0, record_count, first)
   proof single_is_run(log, start, first.end, first.record + 1, record_count, second)
   proof varints.byte_is_varint(log, start + second.end)

@@ -41,7 +41,7 @@ spec fn is_loaded(log: [u8], at: Int, first: u32, second: u32, third: u32) -> Bo
 
   if first == not_decoded { return true }
   0 <= at <= log.size - 13
-    and log[at] == transfer_tag
+    and log[at] == tags.transfer
     and first == log.load_le32(at + 1)
     and second == log.load_le32(at + 5)
     and third == log.load_le32(at + 9)
@@ -103,7 +103,7 @@ proof fn four_stops_end_a_transfer(log: [u8], at: Int, used: Int, stops: u64) {
   spec end = first_set_bit(after_to) + 1
 
   require 0 <= at <= log.size - 80, 0 <= used <= 64, has_stops(stops, log[at..at + 80], used)
-  require log[at + used] == transfer_tag, after_to != 0
+  require log[at + used] == tags.transfer, after_to != 0
   require first_set_bit(after_to) - first_set_bit(after_from) < leb128.max_size
 
   claim has_stops(clear_first_set_bit(after_to), log[at..at + 80], end)
