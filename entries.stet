@@ -79,7 +79,7 @@ pub fn command_size(command: Command) -> Size {
   size
 }
 
-// Like `put_command`, for a transfer.
+// Like `put_command`, for a transfer. It's quicker, since it makes room only once.
 pub inline fn put_transfer(edit out: Buffer, from: Size, to: Size, amount: Int) {
   claim out.bytes() == (old out).bytes() + entry_of(:transfer(from, to, amount))
   claim adds_command(out.bytes(), (old out).bytes(), :transfer(from, to, amount))
@@ -145,7 +145,8 @@ pub inline fn ShortTransfer.put(self, edit out: Buffer) -> Size {
   })
 }
 
-// Like `put_results`, for a transfer whose records are both logged.
+// Like `put_results`, for a transfer whose records are both logged. For speed, it makes room once
+// and stores each value as a word, so it doesn't use a ResultsWriter.
 pub inline fn put_transfer_results(edit out: Buffer, from: Size, to: Size, records: [Int]) {
   claim adds_results(out.bytes(), (old out).bytes(), records)
   claim every record in 0..records.size {
@@ -288,15 +289,12 @@ pub fn put_results(
 
   claim if result { out.size - old out.size <= max_size } else { max_size < Int.max_value() }
 
-  entry_start = out.size
-  out.extend([tags.results])
-  var previous_end = 0, compared = 0
-  spec var runs: List<LoggedRun> = []
+  var entry = ResultsWriter(edit out), compared = 0
   for index, span in written {
-    invariant previous_end == formats.record_after(runs, runs.size)
+    invariant entry.is_writing(out.bytes(), (old out).bytes(), records)
       and compared == total_size(written[..index])
-    invariant out.size - entry_start >= max_size or every record in 0..records.size {
-      is_in(runs, record) == has_changed(written[..index], before, records, record)
+    invariant out.size - entry.start >= max_size or every record in 0..records.size {
+      entry.has(record) == has_changed(written[..index], before, records, record)
     }
 
     old_values = before[compared..compared + span.size()]
@@ -304,12 +302,11 @@ pub fn put_results(
     compared += span.size()
 
     var at = 0
-    while out.size - entry_start < max_size and next_run(old_values, new_values, at) is some(run) {
-      invariant (old out).bytes().is_prefix_of(out.bytes())
-        and is_open(out.bytes(), entry_start, runs, records)
-      invariant previous_end == formats.record_after(runs, runs.size) and 0 <= at <= span.size()
-      invariant out.size - entry_start >= max_size or every record in 0..records.size {
-        is_in(runs, record)
+    while out.size - entry.start < max_size
+        and next_run(at, new_values.size, k => old_values[k] != new_values[k]) is some(run) {
+      invariant entry.is_writing(out.bytes(), (old out).bytes(), records) and 0 <= at <= span.size()
+      invariant out.size - entry.start >= max_size or every record in 0..records.size {
+        entry.has(record)
           == (has_changed(written[..index], before, records, record)
             or (span.start <= record < span.start + at
               and old_values[record - span.start] != new_values[record - span.start]))
@@ -317,22 +314,14 @@ pub fn put_results(
 
       decreases span.size() - at
 
-      values = new_values[run.start..run.end]
-      spec earlier = out.bytes()
-      put_run(edit out, span.start + run.start - previous_end, values)
-      spec logged =
-        last_run(out.bytes(), span.start + run.start, values.size, packing.width_needed(values))
-      proof formats.one_more_run(out.bytes(), earlier, entry_start, runs, logged, records)
-      spec runs = runs + [logged]
-      previous_end = span.start + run.end
+      entry.put(edit out, Span(span.start + run.start, span.start + run.end), records)
       at = run.end
     }
   }
 
-  proof formats.results_read_back(out.bytes(), entry_start, runs, records)
-  out.extend([end_of_runs])
-  if out.size - entry_start <= max_size { return true }
-  out.truncate(entry_start)
+  entry.finish(edit out, records)
+  if out.size - entry.start <= max_size { return true }
+  out.truncate(entry.start)
   false
 }
 
@@ -343,36 +332,24 @@ pub fn put_whole_spans(edit out: Buffer, whole: [Span], records: [Int]) {
     is_logged(out.bytes(), old out.size, records.size, record) == spans.cover(whole, record)
   }
 
-  out.extend([tags.results])
-  var previous_end = 0
-  spec var runs: List<LoggedRun> = []
+  var entry = ResultsWriter(edit out)
   for index, span in whole {
-    invariant (old out).bytes().is_prefix_of(out.bytes())
-      and is_open(out.bytes(), old out.size, runs, records)
-      and previous_end == formats.record_after(runs, runs.size)
+    invariant entry.is_writing(out.bytes(), (old out).bytes(), records)
 
     var start = span.start
     while start < span.end {
-      invariant (old out).bytes().is_prefix_of(out.bytes())
-        and is_open(out.bytes(), old out.size, runs, records)
-        and previous_end == formats.record_after(runs, runs.size)
+      invariant entry.is_writing(out.bytes(), (old out).bytes(), records)
       invariant every record in 0..records.size {
-        is_in(runs, record) == (spans.cover(whole[..index], record) or span.start <= record < start)
+        entry.has(record) == (spans.cover(whole[..index], record) or span.start <= record < start)
       }
 
-      values = records[start..min(start + max_run_size, span.end)]
-      spec earlier = out.bytes()
-      put_run(edit out, start - previous_end, values)
-      spec run = last_run(out.bytes(), start, values.size, packing.width_needed(values))
-      proof formats.one_more_run(out.bytes(), earlier, old out.size, runs, run, records)
-      spec runs = runs + [run]
-      start += values.size
-      previous_end = start
+      run = Span(start, min(start + max_run_size, span.end))
+      entry.put(edit out, run, records)
+      start = run.end
     }
   }
 
-  proof formats.results_read_back(out.bytes(), old out.size, runs, records)
-  out.extend([end_of_runs])
+  entry.finish(edit out, records)
 }
 
 pub fn put_bare_cut(edit out: Buffer, whole: [Span], records: [Int]) {
@@ -395,32 +372,26 @@ pub fn put_checkpoint(edit out: Buffer, records: [Int]) {
   proved require out.size == 0
   claim formats.is_checkpoint_of(out.bytes(), records) and out.size <= checkpoint_room(records)
 
-  out.extend([tags.results])
-  var previous_end: Size = 0
-  spec var runs: List<LoggedRun> = []
-  while next_nonzero_run(records, previous_end) is some(run) {
-    invariant is_open(out.bytes(), 0, runs, records)
-      and previous_end == formats.record_after(runs, runs.size)
-    invariant every record in 0..previous_end { records[record] == 0 or is_in(runs, record) }
-    invariant out.size <= 1 + 20 * records[..previous_end].count(value => value != 0)
+  var entry = ResultsWriter(edit out), done: Size = 0
+  while next_run(done, records.size, record => records[record] != 0) is some(run) {
+    invariant entry.is_writing(out.bytes(), [], records) and entry.previous_end == done
+    invariant every record in 0..done { records[record] == 0 or entry.has(record) }
+    invariant out.size <= 1 + 20 * records[..done].count(value => value != 0)
 
     // A run takes 9 bytes a record, or one more if it has no gap. A full run leaves a byte for
     // that.
-    invariant out.size + Int(previous_end == 0 or (records.get(previous_end) else 0) != 0)
-      <= 2 + 9 * previous_end
+    invariant out.size + Int(done == 0 or (records.get(done) else 0) != 0) <= 2 + 9 * done
 
-    values = records[run.start..run.end]
-    spec earlier = out.bytes()
-    put_run(edit out, run.start - previous_end, values)
-    spec logged = last_run(out.bytes(), run.start, values.size, packing.width_needed(values))
-    proof formats.one_more_run(out.bytes(), earlier, 0, runs, logged, records)
-    proof head_is_short(run.start - previous_end, values.size, packing.width_needed(values))
-    spec runs = runs + [logged]
-    previous_end = run.end
+    entry.put(edit out, run, records)
+    proof head_is_short(
+      run.start - done,
+      run.size(),
+      packing.width_needed(records[run.start..run.end]),
+    )
+    done = run.end
   }
 
-  proof formats.results_read_back(out.bytes(), 0, runs, records)
-  out.extend([end_of_runs])
+  entry.finish(edit out, records)
 }
 
 proof fn head_is_short(gap: Size, size: Size, width: Width) {
@@ -431,42 +402,71 @@ proof fn head_is_short(gap: Size, size: Size, width: Width) {
   prove varint_size(zigzag(gap)) <= gap.clamp(1, 9)
 }
 
-// Like `next_run`, if the old values were all 0.
-fn next_nonzero_run(values: [Int], from: Size) -> Span? {
-  claim every at in from..(result?.start else values.size) { values[at] == 0 }
+// Finds the first run of wanted places from `from` up to `size`, and makes it as long as it may be.
+inline fn next_run(from: Size, size: Size, is_wanted: pure fn(Size) -> Bool) -> Span? {
+  claim every at in from..(result?.start else size) { not is_wanted(at) }
   claim if result is some(run) {
-    from <= run.start < run.end <= min(run.start + max_run_size, values.size)
-      and (every at in run.start..run.end { values[at] != 0 })
-      and (run.size() == max_run_size or (values.get(run.end) else 0) == 0)
+    from <= run.start < run.end <= min(run.start + max_run_size, size)
+      and (every at in run.start..run.end { is_wanted(at) })
+      and (run.size() == max_run_size or run.end == size or not is_wanted(run.end))
   }
 
   var start = from
-  while start < values.size and values[start] == 0 { start += 1 }
-  if start >= values.size { return none }
+  while start < size and not is_wanted(start) { start += 1 }
+  if start >= size { return none }
 
-  limit = min(start + max_run_size, values.size)
+  limit = min(start + max_run_size, size)
   var end = start + 1
-  while end < limit and values[end] != 0 { end += 1 }
+  while end < limit and is_wanted(end) { end += 1 }
   Span(start, end)
 }
 
-// Finds the first stretch of values that have changed, at `from` or later.
-fn next_run(old_values: [Int], new_values: [Int], from: Size) -> Span? {
-  require old_values.size == new_values.size
-  claim every at in from..(result?.start else new_values.size) { old_values[at] == new_values[at] }
-  claim if result is some(run) {
-    from <= run.start < run.end <= min(run.start + max_run_size, new_values.size)
-      and every at in run.start..run.end { old_values[at] != new_values[at] }
+// An entry of results that's being written at the end of a buffer, a run at a time.
+type ResultsWriter {
+  // Its first byte in the buffer.
+  start: Size,
+  // The record after its latest run.
+  previous_end: Size = 0,
+  runs: ProofOnly<List<LoggedRun>> = proof_only([]),
+}
+
+// Whether the log is an earlier one followed by these runs, which have the records' values.
+spec fn ResultsWriter.is_writing(self, log: [u8], earlier: [u8], records: [Int]) -> Bool {
+  earlier.is_prefix_of(log) and @start == earlier.size and @is_open_in(log, records)
+}
+
+spec fn ResultsWriter.is_open_in(self, log: [u8], records: [Int]) -> Bool {
+  is_open(log, @start, @runs, records) and @previous_end == formats.record_after(@runs, @runs.size)
+}
+
+spec fn ResultsWriter.has(self, record: Int) -> Bool { is_in(@runs, record) }
+
+inline fn ResultsWriter.new(edit out: Buffer) -> ResultsWriter {
+  start = out.size
+  out.extend([tags.results])
+  ResultsWriter { start }
+}
+
+inline fn ResultsWriter.put(edit self, edit out: Buffer, run: Span, records: [Int]) {
+  proved require @is_open_in(out.bytes(), records) and 1 <= run.size() <= max_run_size
+  claim @is_open_in(out.bytes(), records) and (old out).bytes().is_prefix_of(out.bytes())
+  claim every record in 0..records.size {
+    @has(record) == ((old self).has(record) or run.has(record))
   }
 
-  var start = from
-  while start < new_values.size and old_values[start] == new_values[start] { start += 1 }
-  if start >= new_values.size { return none }
+  values = records[run.start..run.end]
+  put_run(edit out, run.start - @previous_end, values)
+  spec logged = last_run(out.bytes(), run.start, values.size, packing.width_needed(values))
+  proof formats.one_more_run(out.bytes(), (old out).bytes(), @start, @runs, logged, records)
+  @runs = proof_only(@runs + [logged])
+  @previous_end = run.end
+}
 
-  limit = min(start + max_run_size, new_values.size)
-  var end = start + 1
-  while end < limit and old_values[end] != new_values[end] { end += 1 }
-  Span(start, end)
+inline fn ResultsWriter.finish(self, edit out: Buffer, _records: [Int]) {
+  proved require @is_open_in(out.bytes(), _records)
+
+  proof formats.results_read_back(out.bytes(), @start, @runs, _records)
+  out.extend([end_of_runs])
 }
 
 fn put_run(edit out: Buffer, gap: Int, values: [Int]) {
