@@ -62,8 +62,10 @@ pub unique type Store {
   chains: Chains,
   // The fewest bytes that a transfer's command has to save, to be worth its cost.
   least_saving: Int,
-  // What the latest command overwrote. It's a field only so that its memory is reused.
-  overwritten: List<Int> = [],
+  // What the records that a command writes are compared with, since its results have just those
+  // that differ. It's their old values, until `include_owned_records` makes more of them differ.
+  // It means nothing between transactions, and is a field only so that its memory is reused.
+  baseline: List<Int> = [],
 }
   claim @chains.limit == @journal.settings().chain_limit
   claim @chains.all_records.end == @records.size
@@ -141,9 +143,9 @@ pub fn Store.execute(edit self, command: Command, prefer: Form? = none) -> Recei
     @has_executed(command, result, old self) and result.respects(prefer)
   }
 
-  :transfer(from, to, amount) = command else return @execute_any(command, prefer)
-  if prefer is not none { return @execute_odd_transfer(from, to, amount, prefer) }
-  @execute_transfer(from, to, amount)
+  :transfer(from, to, amount) = command else return @execute_any_command(command, prefer)
+  if prefer is not none { return @execute_any_transfer(from, to, amount, prefer) }
+  @execute_usual_transfer(from, to, amount)
 }
 
 // Changes the chain limit, from the next transaction on. It survives a crash only after the next

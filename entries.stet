@@ -264,8 +264,8 @@ pub proof fn changes_in_two_spans(written: [Span; 2], before: [Int], records: [I
   }
 }
 
-// Appends an entry with each of the `written` records that has changed. `before` has their earlier
-// values, one span after another. If the entry would take more than `max_size` bytes, this stops
+// Appends an entry with each of the `written` records that differs from its value in `before`,
+// which has one span after another. If the entry would take more than `max_size` bytes, this stops
 // early, appends nothing and returns false.
 pub fn put_results(
   edit out: Buffer,

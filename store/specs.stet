@@ -17,13 +17,14 @@ spec fn Store.has_refused(self, command: Command, refusal: Refusal, before: Stor
 }
 
 spec fn Store.has_executed(self, command: Command, receipt: Receipt, before: Store) -> Bool {
-  @has_run(command, before)
-    and @has_logged(command, receipt, before)
-    and @has_tracked(command, receipt, before)
+  @has_applied(command, receipt, before) and @transactions == before.transactions + 1
 }
 
-spec fn Store.has_run(self, command: Command, before: Store) -> Bool {
-  command.gives(before.records, @records) and @transactions == before.transactions + 1
+// Whether the records, the log and the chains have all followed the command.
+spec fn Store.has_applied(self, command: Command, receipt: Receipt, before: Store) -> Bool {
+  command.gives(before.records, @records)
+    and @has_logged(command, receipt, before)
+    and @has_tracked(command, receipt, before)
 }
 
 // Whether the log has one more entry, which leads from the old records to the new.

@@ -3,9 +3,11 @@
 
 part of chainlog
 
+// The usual transfer has no `prefer`, is a ShortTransfer, and plainly saves enough as a command.
+//
 // A transfer mostly waits for its two records. The fewer instructions this takes, the more
 // transactions' records the processor fetches at once, so all but the usual case is out of line.
-simd fn Store.execute_transfer(edit self, from: Size, to: Size, amount: Int) -> Receipt
+simd fn Store.execute_usual_transfer(edit self, from: Size, to: Size, amount: Int) -> Receipt
     fails Refusal {
   claim if fails refusal { @has_refused(:transfer(from, to, amount), refusal, old self) }
   claim if succeeds {
@@ -14,8 +16,8 @@ simd fn Store.execute_transfer(edit self, from: Size, to: Size, amount: Int) -> 
 
   proof chains.amount_is_ignored(@chains, from, to, amount)
   short =
-    entries.short_transfer(from, to, amount) else return @execute_odd_transfer(from, to, amount)
-  if short.least_saving() < @least_saving { return @execute_odd_transfer(from, to, amount) }
+    entries.short_transfer(from, to, amount) else return @execute_any_transfer(from, to, amount)
+  if short.least_saving() < @least_saving { return @execute_any_transfer(from, to, amount) }
 
   @skip_measuring(from, to, amount)
   @run_transfer(from, to, amount)
@@ -28,7 +30,9 @@ simd fn Store.execute_transfer(edit self, from: Size, to: Size, amount: Int) -> 
   @log_transfer(from, to, amount, :command)
 }
 
-simd fn Store.execute_odd_transfer(
+// Takes the rest, such as those with a `prefer`, with large numbers or between nearby records. It
+// passes on any that changes nothing, or whose results have to be measured.
+simd fn Store.execute_any_transfer(
   edit self,
   from: Size,
   to: Size,
@@ -43,7 +47,7 @@ simd fn Store.execute_odd_transfer(
   is_form_plain =
     prefer is not none or entries.least_transfer_saving(from, to, amount) >= @least_saving
   if from == to or amount == 0 or not is_form_plain {
-    return @execute_any(:transfer(from, to, amount), prefer)
+    return @execute_any_command(:transfer(from, to, amount), prefer)
   }
 
   if prefer is none { @skip_measuring(from, to, amount) }
