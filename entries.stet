@@ -383,23 +383,13 @@ pub fn put_checkpoint(edit out: Buffer, records: [Int]) {
     invariant out.size + Int(done == 0 or (records.get(done) else 0) != 0) <= 2 + 9 * done
 
     entry.put(edit out, run, records)
-    proof head_is_short(
-      run.start - done,
-      run.size(),
-      packing.width_needed(records[run.start..run.end]),
-    )
+    prove records[run.start..run.end].count(value => value != 0) == run.size()
+    prove records[..run.end].count(value => value != 0)
+      >= records[..done].count(value => value != 0) + run.size()
     done = run.end
   }
 
   entry.finish(edit out, records)
-}
-
-proof fn head_is_short(gap: Size, size: Size, width: Width) {
-  require 1 <= size <= max_run_size
-  claim formats.head_of(gap, size, width).size + size * width
-    <= min(size, 2) + gap.clamp(1, 9) + 8 * size
-
-  prove varint_size(zigzag(gap)) <= gap.clamp(1, 9)
 }
 
 // Finds the first run of wanted places from `from` up to `size`, and makes it as long as it may be.
@@ -454,19 +444,39 @@ inline fn ResultsWriter.put(edit self, edit out: Buffer, run: Span, records: [In
     @has(record) == ((old self).has(record) or run.has(record))
   }
 
+  spec gap = run.start - old @previous_end
+  claim if gap >= 0 { out.size - old out.size <= run_room(gap, run.size()) }
+  claim @start == old @start and @previous_end == run.end
+
   values = records[run.start..run.end]
   put_run(edit out, run.start - @previous_end, values)
   spec logged = last_run(out.bytes(), run.start, values.size, packing.width_needed(values))
   proof formats.one_more_run(out.bytes(), (old out).bytes(), @start, @runs, logged, records)
+  proof if gap >= 0 { run_is_short(gap, values.size, packing.width_needed(values)) }
   @runs = proof_only(@runs + [logged])
   @previous_end = run.end
 }
 
 inline fn ResultsWriter.finish(self, edit out: Buffer, _records: [Int]) {
   proved require @is_open_in(out.bytes(), _records)
+  claim adds_results(out.bytes(), (old out).bytes()[..@start], _records)
+    and out.size == old out.size + 1
+  claim every record in 0.._records.size {
+    is_logged(out.bytes(), @start, _records.size, record) == @has(record)
+  }
 
   proof formats.results_read_back(out.bytes(), @start, @runs, _records)
   out.extend([end_of_runs])
+}
+
+// The most bytes that a run of this many records takes, after a gap of that many.
+spec fn run_room(gap: Int, size: Int) -> Int { min(size, 2) + gap.clamp(1, 9) + 8 * size }
+
+proof fn run_is_short(gap: Size, size: Size, width: Width) {
+  require 1 <= size <= max_run_size
+  claim formats.head_of(gap, size, width).size + size * width <= run_room(gap, size)
+
+  prove varint_size(zigzag(gap)) <= gap.clamp(1, 9)
 }
 
 fn put_run(edit out: Buffer, gap: Int, values: [Int]) {

@@ -24,11 +24,13 @@ fn Store.execute_any_command(edit self, command: Command, prefer: Form?) -> Rece
 
 // Whether it's plain, without running the command, that it changes more records than this.
 inline fn Store.surely_changes_over(self, count: Size, command: Command) -> Bool {
+  proved require command.fits(@records.size)
+
   count < command.writes()[0].size() and command.surely_changes_first(count + 1, @records)
 }
 
 // Chooses the form by `steps_per_byte`.
-fn Store.run_in_better_form(edit self, command: Command) -> Receipt fails Refusal {
+inline fn Store.run_in_better_form(edit self, command: Command) -> Receipt fails Refusal {
   proved require command.fits(@records.size)
   claim if fails refusal { @has_refused(command, refusal, old self) }
   claim if succeeds {
@@ -48,7 +50,8 @@ fn Store.run_in_better_form(edit self, command: Command) -> Receipt fails Refusa
 //
 // If it `is_plain` that it changes records, it looks for its chain first, and so needs no baseline.
 // Any other runs first, since a sum that's refused shouldn't wait for a search of all that it read.
-fn Store.run_as_command(edit self, command: Command, is_plain: Bool) -> Receipt fails Refusal {
+inline fn Store.run_as_command(edit self, command: Command, is_plain: Bool) -> Receipt
+    fails Refusal {
   proved require command.fits(@records.size)
   claim if fails refusal { @has_refused(command, refusal, old self) }
   claim if succeeds {
@@ -92,6 +95,8 @@ fn Store.run_as_results(edit self, command: Command, hit_limit: Bool) -> Receipt
 
 // Keeps the old values of the records that the command writes, and then runs it.
 inline fn Store.run_from_baseline(edit self, command: Command) fails Refusal {
+  proved require command.fits(@records.size)
+
   @baseline.clear()
   for span in command.writes() { @baseline.extend(@records[span.start..span.end]) }
   command.run(edit @records)
@@ -99,6 +104,8 @@ inline fn Store.run_from_baseline(edit self, command: Command) fails Refusal {
 
 // Logs a command that has run from its baseline, as itself unless its chain has no room.
 inline fn Store.log_command_or_cut(edit self, command: Command) -> Receipt {
+  proved require command.fits(@records.size)
+
   if @chains.try_add(command) is none { return @log_results(command, hit_limit: true) }
   @log_command(command)
 }
@@ -112,6 +119,8 @@ inline fn Store.log_command(edit self, command: Command) -> Receipt {
 
 // Logs the results of a command that has run from its baseline, however large they are.
 inline fn Store.log_results(edit self, command: Command, hit_limit: Bool) -> Receipt {
+  proved require command.fits(@records.size)
+
   if hit_limit { @include_owned_records(command) }
   proof entries.changes_in_two_spans(command.writes(), @baseline, @records)
   size = @try_log_results(command, Int.max_value()) else panic("no entry is that large")
