@@ -207,6 +207,7 @@ pub fn Store.sync(edit self) fails PowerLost {
   // However often and wherever the power has failed, this never stops the program.
   claim never panics
 
+  // This is written apart from `is_checkpoint_due`, so that it checks it.
   spec takes_checkpoint = (old self).settings().log_limit is some(limit)
     and ((old self).log_size() > limit
       or ((old @journal).has_unused_space() and (old @journal).has_anything_to_save()))

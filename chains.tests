@@ -49,7 +49,7 @@ test "a cost too large for an Int is over the largest limit" {
   expect chains.try_add(ages) is none
 }
 
-test "it agrees with the plain version" (seed: u64) {
+test "chains agree with the plain version" (seed: u64) {
   var rng = random.new(seed)
   records = List.filled(1 + rng.below(200), 0)
   limit = [0, 10, 100, 1000, 100_000][rng.below(5)]

@@ -12,7 +12,7 @@ fn Owners.listed(self, span: Span) -> List<List<Size>> {
   listed
 }
 
-test "it agrees with a plain list of each record's owner" (seed: u64) {
+test "owners agree with a plain list of each record's owner" (seed: u64) {
   var rng = random.new(seed)
   record_count = [1, 63, 64, 65, 128, 200, 1100][rng.below(7)]
   var owners = Owners(record_count), model = List<List<Size>>.filled(record_count, [])

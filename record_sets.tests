@@ -1,4 +1,4 @@
-test "it counts each record once, until it's cleared" {
+test "a set counts each record once, until it's cleared" {
   var set = RecordSet(300)
   for _ in 0..2 {
     set.add_all([Span(5, 6), Span(3, 200), Span(299, 300), Span(199, 201), Span(250, 250)])

@@ -1,7 +1,7 @@
 // Runs the stages of recovery in order, and checks what no one stage can.
 //
 // A survey finds the chains in the entries, a plan deals them to threads, and a replay runs them.
-// Those stages treat a checkpoint like any other entry of results.
+// Those stages treat a checkpoint like any other results, so their `log` starts with it.
 
 import parallel
 
