@@ -293,6 +293,8 @@ pub fn put_results(
   for index, span in written {
     invariant entry.is_writing(out.bytes(), (old out).bytes(), records)
       and compared == total_size(written[..index])
+
+    // Unless it has grown too large, the entry has just the changes in the spans so far.
     invariant out.size - entry.start >= max_size or every record in 0..records.size {
       entry.has(record) == has_changed(written[..index], before, records, record)
     }
@@ -338,7 +340,6 @@ pub fn put_whole_spans(edit out: Buffer, whole: [Span], records: [Int]) {
 
     var start = span.start
     while start < span.end {
-      invariant entry.is_writing(out.bytes(), (old out).bytes(), records)
       invariant every record in 0..records.size {
         entry.has(record) == (spans.cover(whole[..index], record) or span.start <= record < start)
       }
@@ -384,8 +385,6 @@ pub fn put_checkpoint(edit out: Buffer, records: [Int]) {
 
     entry.put(edit out, run, records)
     prove records[run.start..run.end].count(value => value != 0) == run.size()
-    prove records[..run.end].count(value => value != 0)
-      >= records[..done].count(value => value != 0) + run.size()
     done = run.end
   }
 
